@@ -1,0 +1,121 @@
+// A road's records, once they're known to agree with each other. Every edit, every file that's
+// opened and whatever the browser has saved comes in through `Book.of`.
+import json { Json }
+import unicode
+import ./records { Cost, HaulerId, Load, Records, is_same_bill }
+
+pub type Problem =
+  | repeated_id
+  | repeated_name(Text)
+  | repeated_bill(earlier: Cost)
+  | repeated_ticket(Text)
+  | lighter_than_its_timber
+  | missing_hauler
+  | missing_stretch
+  | missing_site
+
+pub type Book { pub readonly records: Records }
+  claim are_distinct(@records.haulers.map(hauler => hauler.id))
+  claim are_distinct(@records.costs.map(cost => cost.id))
+  claim every load in @records.loads { has_hauler(@records, load.hauler) }
+  claim every cost in @records.costs {
+    if cost.paid_by is some(payer) { has_hauler(@records, payer) }
+  }
+  claim every later in 0..@records.costs.size {
+    every earlier in 0..later {
+      not is_same_bill(@records.costs[earlier], @records.costs[later])
+    }
+  }
+
+pub spec fn are_distinct<T: Equal>(items: [T]) -> Bool {
+  every later in 0..items.size {
+    every earlier in 0..later { items[earlier] != items[later] }
+  }
+}
+
+pub fn has_hauler(records: Records, id: HaulerId) -> Bool {
+  records.haulers.any(hauler => hauler.id == id)
+}
+
+pub fn Book.of(take records: Records) -> Book {
+  claim if succeeds { result.records == records }
+
+  check_ids(records)
+  check_names(records.haulers.map(hauler => hauler.name))
+  check_names(records.road.stretches.map(stretch => stretch.name))
+  check_names(records.road.stretches.filter_map(stretch => stretch.site))
+  for cost in records.costs { check_cost(records, cost) }
+  for load in records.loads { check_load(records, load) }
+  check_bills(records.costs)
+  check_tickets(records.loads)
+  Book { records }
+}
+
+pub Book is StandIn {
+  fn stand_in(self) -> Records { @records }
+
+  fn from_stand_in(take records: Records) -> Book? {
+    Book.of(records) catch _ { return none }
+  }
+}
+
+// Returns the position of the first item that's the same as an earlier one.
+fn first_repeat<T: Key + Copy + Owned>(items: [T]) -> Size? {
+  claim (result is none) == are_distinct(items)
+
+  var seen = Set<T>()
+  for at, item in items {
+    invariant every known in seen {
+      any earlier in 0..at { items[earlier] == known }
+    }
+
+    if seen.has(item) { return at }
+    seen.add(item)
+  }
+
+  none
+}
+
+fn check_ids(records: Records) {
+  if first_repeat(records.haulers.map(hauler => hauler.id)) is not none
+      or first_repeat(records.costs.map(cost => cost.id)) is not none
+      or first_repeat(records.loads.map(load => load.id)) is not none {
+    fail Problem.repeated_id
+  }
+}
+
+fn check_names(names: [Text]) {
+  if first_repeat(names.map(name => unicode.name_key(name))) is some(at) {
+    fail Problem.repeated_name(names[at])
+  }
+}
+
+fn check_cost(records: Records, cost: Cost) {
+  if records.road.find(cost.stretch) is none { fail Problem.missing_stretch }
+  if cost.paid_by is some(payer) and not has_hauler(records, payer) { fail Problem.missing_hauler }
+}
+
+fn check_load(records: Records, load: Load) {
+  start = records.road.find(load.start) else fail Problem.missing_stretch
+  if start.site is none { fail Problem.missing_site }
+  if not has_hauler(records, load.hauler) { fail Problem.missing_hauler }
+  if load.gross <= load.timber { fail Problem.lighter_than_its_timber }
+}
+
+// A bill that was entered twice would be charged twice, and credited twice.
+fn check_bills(costs: [Cost]) {
+  for at, cost in costs {
+    if costs[..at].first_where(other => is_same_bill(other, cost)) is some(earlier) {
+      fail Problem.repeated_bill(earlier)
+    }
+  }
+}
+
+fn check_tickets(loads: [Load]) {
+  var seen = Set<Text>()
+  for load in loads {
+    key = load.ticket_key() else continue
+    if seen.has(key) { fail Problem.repeated_ticket(load.ticket) }
+    seen.add(key)
+  }
+}

@@ -1,0 +1,78 @@
+// What the road manager writes down. book.stet checks that these records agree with each other.
+import json { Json }
+import time { Date }
+import unicode
+import ./period { Cycle }
+import ./road { Road, StretchId }
+
+pub type Money = Decimal(2)
+pub type Tonnes = Decimal(2)
+
+pub type Amount = Money where 0 < it <= 100_000_000, "Enter an amount from 0.01 to 100,000,000."
+pub type Weight = Tonnes where 0 < it <= 250, "Enter a weight in tonnes, from 0.01 to 250."
+
+pub type HaulerId = distinct Int
+pub type CostId = distinct Int
+pub type LoadId = distinct Int
+
+pub data Hauler { key id: HaulerId, name: Text }
+pub Hauler is Json
+
+// A bridge upgrade is needed by the trucks that weigh more than `old_limit`.
+pub type Kind = upkeep | wear | bridge(old_limit: Weight)
+pub Kind is Json
+
+// `paid_by` is the hauler who settled the bill, or none if the owner did.
+pub data Cost {
+  key id: CostId,
+  date: Date,
+  stretch: StretchId,
+  work: Text,
+  kind: Kind,
+  amount: Amount,
+  paid_by: HaulerId? = none,
+  invoice: Text = "",
+}
+
+pub Cost is Json
+
+// One truckload, from the site at the far end of the stretch `start` to the mill. `gross` is the
+// weight of the truck with its timber.
+pub data Load {
+  key id: LoadId,
+  date: Date,
+  hauler: HaulerId,
+  start: StretchId,
+  timber: Weight,
+  gross: Weight,
+  ticket: Text = "",
+}
+
+pub Load is Json
+
+pub data Details { title: Text, mill: Text, owner: Text, cycle: Cycle }
+pub Details is Json
+
+pub data Records {
+  details: Details,
+  road: Road = Road {},
+  haulers: List<Hauler> = [],
+  costs: List<Cost> = [],
+  loads: List<Load> = [],
+}
+
+pub Records is Json
+
+// Whether two entries look like one bill: the same amount on the same stretch, with the same
+// invoice number, or on the same day if either has no number.
+pub fn is_same_bill(a: Cost, b: Cost) -> Bool {
+  if a.stretch != b.stretch or a.amount != b.amount { return false }
+  if a.invoice.is_blank() or b.invoice.is_blank() { return a.date == b.date }
+  unicode.name_key(a.invoice) == unicode.name_key(b.invoice)
+}
+
+// What tells one scale ticket from another. It has the year, since a mill may start its numbers
+// again each January.
+pub fn Load.ticket_key(self) -> Text? {
+  if @ticket.is_blank() { none } else { "{@date.year} {unicode.name_key(@ticket)}" }
+}
