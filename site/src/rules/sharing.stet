@@ -1,0 +1,120 @@
+// How one bill is split among the haulers.
+import ./book { Book }
+import ./period { Period }
+import ./records { Cost, HaulerId, Kind, Load, Money }
+
+// `weight` is what the hauler's part is in proportion to (see `weight_of`). It's 0 if they have no
+// part in this bill.
+pub data Share { hauler: HaulerId, weight: Int, amount: Money }
+
+// There's a share for each of the book's haulers, in the book's order.
+pub type Split {
+  pub readonly cost: Cost,
+  pub readonly shares: List<Share>,
+  pub readonly left_to_owner: Money,
+}
+  // A bill's parts add up to it, to the cent, and nobody's part is negative.
+  claim @shares.sum(share => share.amount.units) + @left_to_owner.units == @cost.amount.units
+  claim @left_to_owner >= 0 and every share in @shares { share.amount >= 0 }
+
+// Whether a load gives its hauler a part in a bill.
+pub spec fn counts_toward(book: Book, period: Period, cost: Cost, load: Load) -> Bool {
+  period.has(load.date)
+    and book.records.road.leads_over(load.start, cost.stretch)
+    and (if cost.kind is :bridge(old_limit) { load.gross > old_limit })
+}
+
+pub fn counted_loads(book: Book, period: Period, cost: Cost) -> List<Load> {
+  claim result == book.records.loads.filter(load => counts_toward(book, period, cost, load))
+
+  starts = book.records.road.beyond(cost.stretch)
+  book.records.loads.filter(
+    load => period.has(load.date) and starts.has(load.start) and needs(load, cost.kind)
+  )
+}
+
+fn needs(load: Load, kind: Kind) -> Bool {
+  match kind {
+    :upkeep | :wear => true
+    :bridge(old_limit) => load.gross > old_limit
+  }
+}
+
+// Upkeep is the same for every user, wear goes by hundredths of a tonne of timber, and a bridge
+// upgrade by the number of heavy loads.
+pub fn weight_of(kind: Kind, counted: [Load], hauler: HaulerId) -> Int {
+  claim result >= 0
+  claim (result > 0) == counted.any(load => load.hauler == hauler)
+
+  spec theirs = counted.filter(load => load.hauler == hauler)
+  claim if kind is :upkeep { result <= 1 }
+  claim if kind is :wear { result == theirs.sum(load => load.timber.units) }
+  claim if kind is :bridge(_) { result == theirs.size }
+
+  match kind {
+    :upkeep => if counted.any(load => load.hauler == hauler) { 1 } else { 0 }
+    :wear => counted.sum(load => if load.hauler == hauler { load.timber.units } else { 0 })
+    :bridge(_) => counted.count(load => load.hauler == hauler)
+  }
+}
+
+// Whether `part` is less than a cent from `weight / whole` of `amount`.
+pub spec fn is_within_a_cent(part: Money, amount: Money, weight: Int, whole: Int) -> Bool {
+  -whole < part.units * whole - amount.units * weight < whole
+}
+
+pub fn split(book: Book, period: Period, cost: Cost) -> Split {
+  spec haulers = book.records.haulers
+  spec loads = book.records.loads
+  spec whole = result.shares.sum(share => share.weight)
+
+  claim result.cost == cost and result.shares.size == haulers.size
+  claim every at, share in result.shares { share.hauler == haulers[at].id }
+
+  // Nobody pays for a road that their loads never crossed in the period, or for a bridge that their
+  // trucks didn't need.
+  claim every share in result.shares {
+    if share.amount != 0 {
+      any load in loads {
+        load.hauler == share.hauler and counts_toward(book, period, cost, load)
+      }
+    }
+  }
+
+  // The owner has all of a bill that no load counts toward, and none of any other.
+  claim result.left_to_owner
+    == if loads.any(load => counts_toward(book, period, cost, load)) { 0 } else { cost.amount }
+
+  // Each hauler's part is in proportion to their weight, as nearly as whole cents allow.
+  claim every share in result.shares {
+    share.weight == weight_of(cost.kind, counted_loads(book, period, cost), share.hauler)
+  }
+
+  claim if result.left_to_owner == 0 {
+    every share in result.shares {
+      is_within_a_cent(share.amount, cost.amount, share.weight, whole)
+    }
+  }
+
+  counted = counted_loads(book, period, cost)
+  weights = book.records.haulers.map(hauler => weight_of(cost.kind, counted, hauler.id))
+  bill: Money = cost.amount
+  (amounts, left_to_owner) = match bill.split_by_weights(weights) {
+    some(parts) => (parts, Money.units(0))
+    none => (List.filled(weights.size, Money.units(0)), bill)
+  }
+
+  shares = List.filled_by(weights.size, at => Share {
+    hauler: book.records.haulers[at].id,
+    weight: weights[at],
+    amount: amounts[at],
+  })
+
+  Split { cost, shares, left_to_owner }
+}
+
+pub fn Split.charge_to(self, hauler: HaulerId) -> Money {
+  @shares.sum(share => if share.hauler == hauler { share.amount } else { 0 })
+}
+
+pub fn Split.total_weight(self) -> Int { @shares.sum(share => share.weight) }
