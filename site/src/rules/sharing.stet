@@ -16,6 +16,7 @@ pub type Split {
   // A bill's parts add up to it, to the cent, and nobody's part is negative.
   claim @shares.sum(share => share.amount.units) + @left_to_owner.units == @cost.amount.units
   claim @left_to_owner >= 0 and every share in @shares { share.amount >= 0 }
+  claim every share in @shares { share.weight != 0 or share.amount == 0 }
 
 // Whether a load gives its hauler a part in a bill.
 pub spec fn counts_toward(book: Book, period: Period, cost: Cost, load: Load) -> Bool {

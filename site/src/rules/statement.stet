@@ -1,0 +1,170 @@
+// What each hauler owes for a period, or is owed.
+import ./period { Period }
+import ./records { Cost, Hauler, HaulerId, Money }
+import ./settlement { Settlement }
+import ./sharing { Split }
+
+// A hauler's part of one bill, which is `weight` out of `total_weight`.
+pub data Charge { cost: Cost, weight: Int, total_weight: Int, amount: Money }
+
+// `credits` has the bills that the hauler paid for themselves. The balance is negative if the road
+// owes them money.
+pub type Statement {
+  pub readonly hauler: HaulerId,
+  pub readonly charges: List<Charge>,
+  pub readonly credits: List<Cost>,
+  pub readonly charged: Money,
+  pub readonly credited: Money,
+  pub readonly balance: Money,
+}
+  claim @charged.units == @charges.sum(charge => charge.amount.units)
+  claim @credited.units == @credits.sum(cost => cost.amount.units)
+  claim @balance.units == @charged.units - @credited.units
+
+// `position` is the hauler's place in the book's list.
+pub fn statement_for(settlement: Settlement, position: Size) -> Statement {
+  require position < settlement.book.records.haulers.size
+
+  claim result.hauler == settlement.book.records.haulers[position].id
+  claim result.charged.units == settlement.splits.sum(it => it.shares[position].amount.units)
+  claim result.credited.units == settlement.splits.sum(it => credit_cents(it, result.hauler))
+
+  // A bill is credited once on the statement of the hauler who paid it, for the period of its date,
+  // and isn't on any other.
+  claim every cost in settlement.book.records.costs {
+    result.credits.count(credit => credit.id == cost.id)
+      == if cost.paid_by == result.hauler and settlement.period.has(cost.date) { 1 } else { 0 }
+  }
+
+  hauler = settlement.book.records.haulers[position].id
+  charges = charges_at(settlement.splits, position)
+  credits = credits_for(settlement, hauler)
+  charged = charges.sum(charge => charge.amount)
+  credited = Money.units(credits.sum(cost => cost.amount.units))
+  Statement { hauler, charges, credits, charged, credited, balance: charged - credited }
+}
+
+fn charges_at(splits: [Split], position: Size) -> List<Charge> {
+  claim result.sum(charge => charge.amount.units)
+    == splits.sum(it => it.shares[position].amount.units)
+
+  var charges = List<Charge>()
+  for at, it in splits {
+    invariant charges.sum(charge => charge.amount.units)
+      == splits[..at].sum(done => done.shares[position].amount.units)
+
+    share = it.shares[position]
+    if share.weight == 0 { continue }
+    charges.push(Charge {
+      cost: it.cost,
+      weight: share.weight,
+      total_weight: it.total_weight(),
+      amount: share.amount,
+    })
+  }
+
+  charges
+}
+
+fn credits_for(settlement: Settlement, hauler: HaulerId) -> List<Cost> {
+  spec costs = settlement.book.records.costs
+  claim result == costs.filter(cost => is_credited(cost, hauler, settlement.period))
+  claim every cost in costs {
+    result.count(credit => credit.id == cost.id)
+      == if is_credited(cost, hauler, settlement.period) { 1 } else { 0 }
+  }
+
+  prove every at in 0..costs.size { costs.map(it => it.id)[at] == costs[at].id }
+  prove every at in 0..costs.size {
+    costs
+        .filter(cost => is_credited(cost, hauler, settlement.period))
+        .count(credit => credit.id == costs[at].id)
+      == if is_credited(costs[at], hauler, settlement.period) { 1 } else { 0 }
+  } by {
+    kept_once(costs, at, hauler, settlement.period)
+  }
+
+  settlement.book.records.costs.filter(cost => is_credited(cost, hauler, settlement.period))
+}
+
+fn is_credited(cost: Cost, hauler: HaulerId, period: Period) -> Bool {
+  cost.paid_by == hauler and period.has(cost.date)
+}
+
+proof fn kept_once(costs: [Cost], at: Size, hauler: HaulerId, period: Period) {
+  require at < costs.size
+  require every other in 0..costs.size { other == at or costs[other].id != costs[at].id }
+  claim costs
+      .filter(cost => is_credited(cost, hauler, period))
+      .count(credit => credit.id == costs[at].id)
+    == if is_credited(costs[at], hauler, period) { 1 } else { 0 }
+
+  prove every n in 0..=costs.size {
+    costs[..n]
+        .filter(cost => is_credited(cost, hauler, period))
+        .count(credit => credit.id == costs[at].id)
+      == if at < n and is_credited(costs[at], hauler, period) { 1 } else { 0 }
+  }
+}
+
+// What a bill adds to the credits of `payer`, who is the owner if that's none.
+fn credit_cents(it: Split, payer: HaulerId?) -> Int {
+  if it.cost.paid_by == payer { it.cost.amount.units } else { 0 }
+}
+
+pub fn paid_by_owner(settlement: Settlement) -> Money {
+  Money.units(settlement.splits.sum(it => credit_cents(it, none)))
+}
+
+pub fn statements(settlement: Settlement) -> List<Statement> {
+  spec haulers = settlement.book.records.haulers
+  spec splits = settlement.splits
+
+  claim result.size == haulers.size and every at, it in result { it.hauler == haulers[at].id }
+
+  // Once every statement is settled, the owner is out of pocket by just what was left to them.
+  claim result.sum(it => it.balance.units) + splits.sum(it => it.left_to_owner.units)
+    == splits.sum(it => credit_cents(it, none))
+
+  var all = List<Statement>()
+  for position in 0..settlement.book.records.haulers.size {
+    invariant all.size == position and every at, it in all { it.hauler == haulers[at].id }
+    invariant all.sum(it => it.balance.units) == splits.sum(it => net_cents(it, haulers, position))
+
+    statement = statement_for(settlement, position)
+    prove every at in 0..haulers.size { haulers.map(it => it.id)[at] == haulers[at].id }
+    prove every it in splits {
+      net_cents(it, haulers, position + 1)
+        == net_cents(it, haulers, position)
+          + it.shares[position].amount.units
+          - credit_cents(it, statement.hauler)
+    }
+
+    prove every n in 0..=splits.size {
+      splits[..n].sum(it => net_cents(it, haulers, position + 1))
+        == splits[..n].sum(it => net_cents(it, haulers, position))
+          + splits[..n].sum(it => it.shares[position].amount.units)
+          - splits[..n].sum(it => credit_cents(it, statement.hauler))
+    }
+
+    prove splits.sum(it => net_cents(it, haulers, position + 1))
+      == splits.sum(it => net_cents(it, haulers, position)) + statement.balance.units
+
+    all.push(statement)
+  }
+
+  prove every it in splits {
+    net_cents(it, haulers, haulers.size) + it.left_to_owner.units == credit_cents(it, none)
+  }
+
+  all
+}
+
+// What a bill adds to the balances of the first `count` haulers.
+spec fn net_cents(it: Split, haulers: [Hauler], count: Int) -> Int {
+  require 0 <= count <= haulers.size and count <= it.shares.size
+
+  is_credited_yet = any at in 0..count { it.cost.paid_by == haulers[at].id }
+  it.shares[..count].sum(share => share.amount.units)
+    - if is_credited_yet { it.cost.amount.units } else { 0 }
+}
