@@ -34,7 +34,7 @@ pub fn counted_loads(book: Book, period: Period, cost: Cost) -> List<Load> {
   )
 }
 
-fn needs(load: Load, kind: Kind) -> Bool {
+pub fn needs(load: Load, kind: Kind) -> Bool {
   match kind {
     :upkeep | :wear => true
     :bridge(old_limit) => load.gross > old_limit
@@ -112,10 +112,6 @@ pub fn split(book: Book, period: Period, cost: Cost) -> Split {
   })
 
   Split { cost, shares, left_to_owner }
-}
-
-pub fn Split.charge_to(self, hauler: HaulerId) -> Money {
-  @shares.sum(share => if share.hauler == hauler { share.amount } else { 0 })
 }
 
 pub fn Split.total_weight(self) -> Int { @shares.sum(share => share.weight) }
