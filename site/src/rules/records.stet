@@ -76,3 +76,8 @@ pub fn is_same_bill(a: Cost, b: Cost) -> Bool {
 pub fn Load.ticket_key(self) -> Text? {
   if @ticket.is_blank() { none } else { "{@date.year} {unicode.name_key(@ticket)}" }
 }
+
+pub fn Records.latest_date(self) -> Date? {
+  dates = @costs.map(cost => cost.date) + @loads.map(load => load.date)
+  dates.max_by(date => date.day_number())
+}

@@ -1,0 +1,15 @@
+// What the page tests share.
+import json
+import test_tabs { BrowserTab, open_blank_tab }
+import ./rules/book { Book }
+import ./rules/creek { creek }
+
+// Opens the page with `book` saved in the browser.
+pub fn open_book(book: Book, address: Str = "/") -> BrowserTab {
+  tab = open_blank_tab()
+  tab.store(:local, "road-book", json.encode(book))
+  tab.visit(address)
+  tab
+}
+
+pub fn open_creek(address: Str = "/") -> BrowserTab { open_book(creek(), address: address) }
