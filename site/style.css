@@ -24,3 +24,9 @@ body { background: var(--paper) }
 .owner { --hauler: light-dark(#a39c8b, #7d786b) }
 
 .swatch { display: inline-block; flex: none; width: 0.7rem; height: 0.7rem; margin-inline-end: 0.45rem; border-radius: 50%; background: var(--hauler) }
+
+.panel { min-width: 0; padding: 1rem 1.1rem; background: var(--card); border: 1px solid var(--border); border-radius: var(--radius); overflow-wrap: anywhere }
+.panel > header { display: flex; flex-wrap: wrap; align-items: center; justify-content: space-between; gap: 0.5rem; margin-bottom: 0.4rem }
+.panel > header h2 { margin: 0; font-size: 1.25rem }
+
+.figure { font-variant-numeric: tabular-nums; text-align: end; white-space: nowrap }

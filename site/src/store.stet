@@ -4,6 +4,8 @@ import storage
 import time { Date }
 import ./example { example_book }
 import ./rules/period { Period }
+import ./rules/records { HaulerId }
+import ./rules/road { StretchId }
 import ./rules/settlement { settle }
 
 live slot = storage.slot("road-book", example_book())
@@ -24,3 +26,8 @@ pub live period =
 pub live settlement = settle(@book, @period)
 
 pub fn show_day(day: Date) { @chosen_day = day }
+
+// A view may ask for a name just as its record goes, so these don't insist on finding one.
+pub fn hauler_name(id: HaulerId) -> Text { @haulers.first_where(it => it.id == id)?.name else "" }
+
+pub fn stretch_name(id: StretchId) -> Text { @road.find(id)?.name else "" }

@@ -1,6 +1,6 @@
 // How amounts and weights are written on the page.
 import locale
-import ./rules/records { Money, Tonnes }
+import ./rules/records { Kind, Money, Tonnes }
 
 pub fn dollars(amount: Money) -> Text {
   sign = if amount < 0 { "−" } else { "" }
@@ -10,3 +10,20 @@ pub fn dollars(amount: Money) -> Text {
 pub fn tonnes(weight: Tonnes) -> Text { "{locale.number(weight)} t" }
 
 pub fn load_count(count: Int) -> Text { count.with_noun("load", "loads") }
+
+pub fn kind_name(kind: Kind) -> Str {
+  match kind {
+    :upkeep => "Fixed upkeep"
+    :wear => "Wear"
+    :bridge(_) => "Bridge upgrade"
+  }
+}
+
+// Why a hauler has the part of a bill that they do, given their weight out of everyone's.
+pub fn basis(kind: Kind, weight: Int, total_weight: Int) -> Text {
+  match kind {
+    :upkeep => if total_weight == 1 { "the only user" } else { "1 of {total_weight} users" }
+    :wear => "{locale.number(Tonnes.units(weight))} of {tonnes(Tonnes.units(total_weight))}"
+    :bridge(old_limit) => "{weight} of {load_count(total_weight)} over {tonnes(old_limit)}"
+  }
+}

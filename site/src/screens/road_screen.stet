@@ -1,8 +1,16 @@
 // The first screen: who pays what, the map, the outline of the road, and one stretch in detail.
 import ../parts/heading { Heading }
+import ../rules/road { StretchId }
 import ../store
 import ../words { dollars, load_count }
+import ./outline { Outline }
 import ./payers { Payers }
+import ./stretch_panel { StretchPanel }
+
+var chosen: StretchId? = none
+
+live selected =
+  store.road.stretches.first_where(it => @chosen == it.id) else store.road.stretches.first()
 
 pub view RoadScreen() {
   live total = dollars(store.settlement.whole_tally().cost)
@@ -13,4 +21,12 @@ pub view RoadScreen() {
     subtitle="{@total} of road work, and {@loads} to {store.details.mill}"
   />
   <Payers/>
+  if @selected is some(stretch) {
+    <div class="road">
+      <div class="overview">
+        <Outline selected={stretch.id} on.select={@chosen = value}/>
+      </div>
+      <StretchPanel stretch={stretch}/>
+    </div>
+  }
 }

@@ -1,0 +1,37 @@
+import test_tabs { css, role }
+import ../helpers { open_creek }
+
+with test_tabs
+
+test "the outline has each stretch with its cost, in order from the mill" {
+  tab = open_creek()
+  expect tab.texts(css(".outline .name"))
+    == ["Main", "North to Birch Block", "South to Cedar Block", "Old Spur"]
+  expect tab.texts(css(".outline .figure")) == ["$1,600.00", "$600.00", "$0.00", "$80.00"]
+}
+
+test "a stretch shows how each of its bills is split, and why" {
+  tab = open_creek()
+  expect tab.texts(css(".traffic")) == ["4 loads crossed it, with 100 t of timber."]
+  expect tab.texts(css(".bill h3")) == ["Mowing $100.00", "Grading $1,000.00", "New deck $500.00"]
+  expect tab.texts(css(".bill li")) == [
+    "Ash 1 of 3 users $33.34",
+    "Bell 1 of 3 users $33.33",
+    "Cole 1 of 3 users $33.33",
+    "Ash 50 of 100 t $500.00",
+    "Bell 40 of 100 t $400.00",
+    "Cole 10 of 100 t $100.00",
+    "Bell 1 of 1 load over 45 t $500.00",
+  ]
+
+  expect tab.texts(css(".stretch .total")) == ["Cost of the stretch $1,600.00"]
+  tab.click(css(".outline .name", text: "North to Birch Block"))
+  expect tab.texts(css(".facts")) == ["Wear · Jun 30 · paid by Cole"]
+}
+
+test "an unused stretch is shown as left to the owner" {
+  tab = open_creek()
+  tab.click(css(".outline .name", text: "Old Spur"))
+  expect tab.is_visible("No loads crossed it in Apr–Jun 2026.")
+  expect tab.texts(css(".bill li")) == ["Creek Estate nobody used it $80.00"]
+}

@@ -1,0 +1,73 @@
+// One stretch in detail: its traffic, and how each of its bills is split.
+import locale
+import ../parts/colors { Swatch }
+import ../parts/share_bar { ShareBar }
+import ../rules/road { Stretch }
+import ../rules/settlement { timber_of }
+import ../rules/sharing { Split }
+import ../store
+import ../words { basis, dollars, kind_name, load_count, tonnes }
+
+pub view StretchPanel(stretch: Stretch) {
+  live loads = store.settlement.loads_over(stretch.id)
+  live splits = store.settlement.splits_on(stretch.id).sorted_by(it => it.cost.date.day_number())
+  live traffic = if @loads.is_empty() {
+    "No loads crossed it in {store.period.title()}."
+  } else {
+    "{load_count(@loads.size)} crossed it, with {tonnes(timber_of(@loads))} of timber."
+  }
+
+  <section class="panel stretch" aria-label="Selected stretch">
+    <header><h2>{stretch.name}</h2></header>
+    <p class="traffic">{@traffic}</p>
+    for it in @splits key it.cost.id { <Bill split={it}/> }
+    if @splits.is_empty() {
+      <p class="nothing">"It had no costs in this period."</p>
+    } else {
+      <p class="total">
+        <span>"Cost of the stretch"</span>
+        <span class="figure">{dollars(store.settlement.tally_on(stretch.id).cost)}</span>
+      </p>
+    }
+  </section>
+}
+
+view Bill(split: Split) {
+  cost = split.cost
+
+  <article class="bill">
+    <h3><span>{cost.work}</span> <span class="figure">{dollars(cost.amount)}</span></h3>
+    <p class="facts">
+      "{kind_name(cost.kind)} · {locale.date(cost.date, :month_and_day)}"
+      if cost.paid_by is some(payer) { " · paid by {store.hauler_name(payer)}" }
+    </p>
+    <ShareBar
+      charges={split.shares.map(share => share.amount)}
+      left_to_owner={split.left_to_owner}
+    />
+    <ul>
+      for position, share in split.shares if share.weight > 0 key share.hauler {
+        <li>
+          <span>
+            <Swatch position={position}/>
+            "{store.hauler_name(share.hauler)} "
+            <small>{basis(cost.kind, share.weight, split.total_weight())}</small>
+          </span>
+          <span class="figure">{dollars(share.amount)}</span>
+        </li>
+      }
+      if split.left_to_owner > 0 {
+        <li>
+          <span>
+            <span class="swatch owner"></span>
+            "{store.details.owner} "
+            <small>
+              if cost.kind is :bridge(_) { "no truck needed it" } else { "nobody used it" }
+            </small>
+          </span>
+          <span class="figure">{dollars(split.left_to_owner)}</span>
+        </li>
+      }
+    </ul>
+  </article>
+}
