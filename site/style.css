@@ -27,6 +27,6 @@ body { background: var(--paper) }
 
 .panel { min-width: 0; padding: 1rem 1.1rem; background: var(--card); border: 1px solid var(--border); border-radius: var(--radius); overflow-wrap: anywhere }
 .panel > header { display: flex; flex-wrap: wrap; align-items: center; justify-content: space-between; gap: 0.5rem; margin-bottom: 0.4rem }
-.panel > header h2 { margin: 0; font-size: 1.25rem }
+.panel > header h2 { margin: 0; font: 600 1.3rem/1.3 var(--font-heading) }
 
 .figure { font-variant-numeric: tabular-nums; text-align: end; white-space: nowrap }

@@ -27,3 +27,14 @@ pub fn basis(kind: Kind, weight: Int, total_weight: Int) -> Text {
     :bridge(old_limit) => "{weight} of {load_count(total_weight)} over {tonnes(old_limit)}"
   }
 }
+
+// Cuts a name that wouldn't fit its place on the map.
+pub fn shortened(name: Str, most_chars: Int) -> Text {
+  if name.char_count() <= most_chars { return name }
+  var start = ""
+  for char in name.chars {
+    if start.char_count() < most_chars - 1 { start.push_char(char) }
+  }
+
+  "{start.trim()}…"
+}

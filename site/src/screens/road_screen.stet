@@ -1,4 +1,5 @@
 // The first screen: who pays what, the map, the outline of the road, and one stretch in detail.
+import ../map/road_map { RoadMap }
 import ../parts/heading { Heading }
 import ../rules/road { StretchId }
 import ../store
@@ -24,6 +25,7 @@ pub view RoadScreen() {
   if @selected is some(stretch) {
     <div class="road">
       <div class="overview">
+        <RoadMap settlement={store.settlement} selected={stretch.id} on.select={@chosen = value}/>
         <Outline selected={stretch.id} on.select={@chosen = value}/>
       </div>
       <StretchPanel stretch={stretch}/>

@@ -35,3 +35,17 @@ test "an unused stretch is shown as left to the owner" {
   expect tab.is_visible("No loads crossed it in Apr–Jun 2026.")
   expect tab.texts(css(".bill li")) == ["Creek Estate nobody used it $80.00"]
 }
+
+test "the map has each stretch's cost and each hauler's ribbons, and a click selects a stretch" {
+  tab = open_creek()
+  expect tab.texts(css(".leg .name")) == ["Main", "North", "South", "Old Spur"]
+  expect tab.texts(css(".leg .cost")) == ["$1,600.00", "$600.00", "$0.00", "$80.00"]
+  expect tab.count(css(".ribbon.hauler-1")) == 2 and tab.count(css(".ribbon")) == 6
+  expect tab.count(css(".rails")) == 1
+
+  tab.click(css(".leg .name", text: "North"))
+  expect tab.texts(css(".stretch h2")) == ["North"]
+  tab.click("Earlier period")
+  expect tab.count(css(".ribbon.hauler-1")) == 2 and tab.count(css(".ribbon")) == 2
+  expect tab.texts(css(".site.idle")) == ["Cedar Block"]
+}

@@ -1,0 +1,25 @@
+.map { overflow: hidden; background: var(--ground); border: 1px solid var(--border); border-radius: var(--radius); --ground: light-dark(#e6ebd6, #1d271e); --gravel: light-dark(#fbf6e6, #4b4738) }
+svg { display: block; width: 100%; height: auto; background: var(--ground); user-select: none }
+
+.shade-0 { fill: light-dark(#bccda5, #29392b) }
+.shade-1 { fill: light-dark(#a6bf96, #2f4533) }
+.shade-2 { fill: light-dark(#cbd7b2, #243126) }
+
+.gravel path, .glow path { stroke-linejoin: round; stroke-linecap: round }
+.gravel path { fill: var(--gravel); stroke: var(--gravel); stroke-width: 8 }
+.gravel .track { fill: none; stroke: light-dark(#a39c8b, #7d786b); stroke-width: 3; stroke-dasharray: 5 7 }
+.glow path { fill: var(--foreground); stroke: var(--foreground); stroke-width: 12 }
+.glow .track { fill: none; stroke-opacity: 0.25 }
+
+.ribbon { fill: var(--hauler); stroke: var(--hauler); stroke-width: 0.6 }
+.trucks { fill: none; stroke: #fff; stroke-opacity: 0.75; stroke-width: 2; stroke-linecap: round; stroke-dasharray: 5 41 }
+
+@media (prefers-reduced-motion: no-preference) { .trucks { animation: haul 2.6s linear infinite } }
+@keyframes haul { to { stroke-dashoffset: 46 } }
+
+.leg { cursor: pointer }
+.target { fill: none; stroke: transparent }
+text { text-anchor: middle; fill: var(--foreground); stroke: var(--ground); stroke-width: 4; stroke-linejoin: round; paint-order: stroke }
+.name { font-size: 13.5px; font-weight: 600 }
+.cost { font-size: 12.5px; fill: var(--muted-foreground) }
+.leg:hover text, .selected text { fill: var(--foreground); font-weight: 700 }

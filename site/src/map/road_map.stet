@@ -1,0 +1,81 @@
+// A map of the road, where each hauler's timber flows to the mill in their color.
+import extra/zoomable { Zoomable }
+import ../parts/colors { color_class }
+import ../rules/road { StretchId }
+import ../rules/settlement { Settlement }
+import ../words { dollars, shortened }
+import ./landmarks { Bridge, Creek, Mill, Site }
+import ./layout { Leg, lay_out }
+import ./shapes
+
+// The outline does all that a click on the map does, so the map is left out of the tab order.
+pub view RoadMap(settlement: Settlement, selected: StretchId? = none, on.select: StretchId) {
+  live layout = lay_out(settlement)
+  live bridges =
+    settlement.book.records.costs.filter(it => it.kind is :bridge(_)).map(it => it.stretch)
+  live stretches = @layout.legs.filter(leg => not leg.is_landing)
+
+  <div class="map">
+    <Zoomable label="Map of the road">
+      <svg
+        viewBox="0 0 {@layout.width} {@layout.height}"
+        role="img"
+        aria-label="The road, and each hauler's timber on it"
+      >
+        for shade, path in shapes.forest(@layout) key shade {
+          <path class="trees shade-{shade}" d={path}/>
+        }
+        for leg in @stretches if @bridges.has(leg.stretch.id) key leg.stretch.id {
+          <Creek at={leg.middle()} span={leg.width()}/>
+        }
+        for leg in @stretches if selected == leg.stretch.id key leg.stretch.id {
+          <g class="glow"><Bed leg={leg}/></g>
+        }
+        for at, leg in @layout.legs key at { <g class="gravel"><Bed leg={leg}/></g> }
+        for at, leg in @layout.legs key at { <Traffic leg={leg}/> }
+        for leg in @stretches key leg.stretch.id {
+          <g
+            class="leg"
+            class.selected={selected == leg.stretch.id}
+            on.click={on.select(leg.stretch.id)}
+          >
+            <path class="target" d={shapes.center_line(leg)} stroke-width={leg.width() + 30.0}/>
+            if @bridges.has(leg.stretch.id) { <Bridge at={leg.middle()} span={leg.width()}/> }
+            <Label leg={leg} cost={dollars(settlement.tally_on(leg.stretch.id).cost)}/>
+          </g>
+        }
+        for at, leg in @layout.legs key at {
+          if leg.site() is some(name) {
+            <Site at={leg.far} name={name} is_active={not leg.ribbons.is_empty()}/>
+          }
+        }
+        <Mill at={@layout.mill} name={settlement.book.records.details.mill}/>
+      </svg>
+    </Zoomable>
+  </div>
+}
+
+// The road's surface is the outline of its ribbons, or a narrow track if it has none.
+view Bed(leg: Leg) {
+  if leg.ribbons.is_empty() { <path class="track" d={shapes.center_line(leg)}/> }
+  for ribbon in leg.ribbons key ribbon.hauler { <path d={shapes.ribbon_outline(leg, ribbon)}/> }
+}
+
+view Traffic(leg: Leg) {
+  for ribbon in leg.ribbons key ribbon.hauler {
+    <path class="ribbon {color_class(ribbon.hauler)}" d={shapes.ribbon_outline(leg, ribbon)}/>
+    if ribbon.width > 4.0 {
+      <path class="trucks" d={shapes.ribbon_middle(leg, ribbon)}/>
+    }
+  }
+}
+
+view Label(leg: Leg, cost: Str) {
+  middle = leg.middle()
+  edge = leg.width() / 2.0
+
+  <text class="name" x={middle.x} y={middle.y - edge - 12.0}>
+    {shortened(leg.stretch.name, 18)}
+  </text>
+  <text class="cost" x={middle.x} y={middle.y + edge + 21.0}>{cost}</text>
+}
