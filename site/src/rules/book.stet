@@ -13,6 +13,7 @@ pub type Problem =
   | missing_hauler
   | missing_stretch
   | missing_site
+  | cut_off
 
 pub type Book { pub readonly records: Records }
   claim are_distinct(@records.haulers.map(hauler => hauler.id))
