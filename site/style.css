@@ -30,3 +30,12 @@ body { background: var(--paper) }
 .panel > header h2 { margin: 0; font: 600 1.3rem/1.3 var(--font-heading) }
 
 .figure { font-variant-numeric: tabular-nums; text-align: end; white-space: nowrap }
+
+.hint { margin: 0.6rem 0 0; color: var(--muted-foreground); font-size: 0.85rem }
+.tools { --gap: 0.15rem; flex-wrap: nowrap }
+
+.form-dialog { width: min(31rem, 100%) }
+.form-dialog > h2 { font: 600 1.4rem/1.3 var(--font-heading) }
+.form-dialog .delete { margin-inline-end: auto; color: var(--destructive) }
+.pair { display: grid; grid-template-columns: repeat(2, minmax(0, 1fr)); align-items: start; gap: 0.9rem }
+.form-dialog .hint { margin: -0.6rem 0 0 }

@@ -2,18 +2,30 @@
 import locale
 import storage
 import time { Date }
+import extra/undo
+import widgets/toasts
 import ./example { example_book }
+import ./rules/book { Book }
+import ./rules/changes { Change, changed }
 import ./rules/period { Period }
 import ./rules/records { HaulerId }
 import ./rules/road { StretchId }
 import ./rules/settlement { settle }
 
-live slot = storage.slot("road-book", example_book())
+const undo_steps = 50
+
+var history = undo.History<Book>.new(max_steps: undo_steps)
+
+// Undo would erase what another tab has done, so that ends the history.
+live slot = storage.slot("road-book", example_book(), on.outside_change: forget_history())
 
 pub live book = @slot.value
 pub live details = @book.records.details
 pub live road = @book.records.road
 pub live haulers = @book.records.haulers
+
+pub live can_undo = @history.can_undo()
+pub live can_redo = @history.can_redo()
 
 pub var today = locale.local_date(Clock.now()) else time.date(Clock.now())
 
@@ -26,6 +38,46 @@ pub live period =
 pub live settlement = settle(@book, @period)
 
 pub fn show_day(day: Date) { @chosen_day = day }
+
+// Makes a change and saves it, or fails with a `book.Problem` and leaves the book alone.
+pub fn make(change: Change) {
+  // Deleting the latest entry shouldn't move the page to another period.
+  if @chosen_day is none { @chosen_day = @book.records.latest_date() }
+  before = @slot.change(it => replace(edit it, changed(it, change)))
+  offer_undo.stop()
+  if before != @book { @history.record(before) }
+}
+
+pub fn undo_change() {
+  var restored = copy @book
+  if @history.undo(edit restored) { restore(restored) }
+}
+
+pub fn redo_change() {
+  var restored = copy @book
+  if @history.redo(edit restored) { restore(restored) }
+}
+
+fn restore(restored: Book) {
+  offer_undo.stop()
+  @slot.set(restored)
+}
+
+fn forget_history() {
+  offer_undo.stop()
+  @history.clear()
+}
+
+// Reports the change that was just made. Any later change stops this, so its button can't undo
+// something else.
+pub action offer_undo(news: Text) {
+  restart if running
+
+  if await toasts.show_with_button(news, "Undo") { undo_change() }
+}
+
+// Ids are random so that two tabs can't give the same one to different records.
+pub fn fresh_id() -> Int { Random.below(1 << 40) }
 
 // A view may ask for a name just as its record goes, so these don't insist on finding one.
 pub fn hauler_name(id: HaulerId) -> Text { @haulers.first_where(it => it.id == id)?.name else "" }

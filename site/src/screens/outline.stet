@@ -1,7 +1,13 @@
 // The stretches, nested outward from the mill, each with its cost and how that's divided.
+import icons { Icon }
 import extra/tree_view
+import extra/tree_view/movable
 import extra/viewers/trees
+import widgets/toasts
+import ../forms/editor
+import ../forms/refusals { explain }
 import ../parts/share_bar { ShareBar }
+import ../rules/changes { Change }
 import ../rules/road { Stretch, StretchId }
 import ../store
 import ../words { dollars }
@@ -17,6 +23,17 @@ fn item_for(stretch: Stretch) -> trees.Item {
 
 fn stretch_id(item_id: Str) -> StretchId {
   StretchId(item_id.to_int() else panic("an item's id is its stretch's"))
+}
+
+fn move_stretch(move: movable.Move) {
+  id = stretch_id(move.id)
+  change = Change.move_stretch(
+    id,
+    move.parent.map(it => stretch_id(it)),
+    move.before.map(it => stretch_id(it)),
+  )
+  store.make(change) catch problem { return toasts.show(explain(problem, change), kind: :error) }
+  store.offer_undo("Moved {store.stretch_name(id)}.")
 }
 
 pub view Outline(selected: StretchId, on.select: StretchId) {
@@ -39,14 +56,18 @@ pub view Outline(selected: StretchId, on.select: StretchId) {
   }
 
   <section class="panel outline">
-    <header><h2>"Outward from {store.details.mill}"</h2></header>
-    <tree_view.Rows tree={@tree} label="Stretches">
-      view row(it) {
-        <tree_view.TreeRow tree={@tree} row={it}>
-          <Line row={it} is_selected={stretch_id(it.id) == selected}/>
-        </tree_view.TreeRow>
+    <header>
+      <h2>"Outward from {store.details.mill}"</h2>
+      <button class="small" on.click={editor.add_stretch(selected)}>
+        <Icon name={icons.plus}/>"Add a stretch"
+      </button>
+    </header>
+    <movable.Movable tree={@tree} label="Stretches" into_leaves on.move={move_stretch(value)}>
+      view text(row) {
+        <Line row={row} is_selected={stretch_id(row.id) == selected}/>
       }
-    </tree_view.Rows>
+    </movable.Movable>
+    <p class="hint">"Drag a stretch onto another to make it a branch of that one."</p>
   </section>
 }
 

@@ -1,5 +1,7 @@
 // One stretch in detail: its traffic, and how each of its bills is split.
+import icons { Icon }
 import locale
+import ../forms/editor
 import ../parts/colors { Swatch }
 import ../parts/share_bar { ShareBar }
 import ../rules/road { Stretch }
@@ -18,7 +20,16 @@ pub view StretchPanel(stretch: Stretch) {
   }
 
   <section class="panel stretch" aria-label="Selected stretch">
-    <header><h2>{stretch.name}</h2></header>
+    <header>
+      <h2>{stretch.name}</h2>
+      <button
+        class="ghost small"
+        aria-label="Edit {stretch.name}"
+        on.click={editor.open(:stretch(stretch))}
+      >
+        <Icon name={icons.pencil}/>"Edit"
+      </button>
+    </header>
     <p class="traffic">{@traffic}</p>
     for it in @splits key it.cost.id { <Bill split={it}/> }
     if @splits.is_empty() {

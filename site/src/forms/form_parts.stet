@@ -1,0 +1,45 @@
+// What the forms have in common.
+import widgets/dialog
+import ../rules/changes { Change }
+import ../store
+import ./editor
+
+pub type Name = Text where not it.is_blank(), "This can't be blank."
+
+// A click outside doesn't close it, so a slip of the mouse can't lose what was typed.
+pub view FormDialog(title: Str, children: view()) {
+  <dialog.AlertDialog
+    class="form-dialog"
+    role="dialog"
+    aria-label={title}
+    on.close={editor.close()}
+  >
+    <h2>{title}</h2>
+    children()
+  </dialog.AlertDialog>
+}
+
+// `removal` is what Delete does. A record that `is_new` has no such button.
+pub view Buttons(is_new: Bool, removal: Change, name: Str, children: view()) {
+  var problem: Text? = none
+
+  fn delete(change: Change) {
+    news = "Deleted {name}."
+    editor.commit(change) catch refusal {
+      @problem = refusal.message
+      return
+    }
+
+    store.offer_undo(news)
+  }
+
+  if @problem is some(message) { <p class="alert danger" role="alert">{message}</p> }
+  <footer>
+    if not is_new {
+      <button type="button" class="ghost delete" on.click={delete(removal)}>"Delete"</button>
+    }
+    <button type="button" on.click={editor.close()}>"Cancel"</button>
+    <button class="primary">"Save"</button>
+    children()
+  </footer>
+}

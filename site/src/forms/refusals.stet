@@ -1,0 +1,21 @@
+// Says why a change was refused, and what to do about it.
+import locale
+import ../rules/book { Problem }
+import ../rules/changes { Change }
+import ../words { dollars }
+
+pub fn explain(problem: Problem, change: Change) -> Text {
+  match problem {
+    :repeated_name(name) => "The name “{name}” is already taken."
+    :repeated_bill(earlier) => "This looks like “{earlier.work}”, which is already entered for {dollars(earlier.amount)} on {locale.date(earlier.date)}. If it's another bill, give each its own invoice number."
+    :repeated_ticket(ticket) => "Ticket {ticket} is already entered for that year."
+    :lighter_than_its_timber => "A loaded truck has to weigh more than its timber."
+    :cut_off => "That would cut the stretch off from the mill."
+    :missing_hauler if change is :remove_hauler(_) => "This hauler has loads, or repairs that they paid for, so they stay in the book. To see the road without them, use What if."
+    :missing_stretch if change is :remove_stretch(_) => "This stretch has branches, costs or loads, in this period or another. Move or delete those first."
+    :missing_site if change is :put_stretch(_) =>
+      "Loads have been hauled from this site, so it has to keep a name."
+    :missing_hauler | :missing_stretch | :missing_site | :repeated_id =>
+      "The book was changed in another tab. Close this, and try again."
+  }
+}
