@@ -1,8 +1,10 @@
 // The page's frame, and the choice of screen.
 import icons { Icon }
+import widgets/dialog
 import widgets/toasts
 import widgets/tooltips
 import ./forms/editor { Editor }
+import ./parts/book_menu { BookMenu }
 import ./screens/road_screen { RoadScreen }
 import ./store
 
@@ -10,10 +12,11 @@ view Page() {
   <div class="shell">
     <header>
       <a class="brand" href="/"><Icon name={icons.trees}/>"Forest Roads"</a>
-      <div class="row tools"><UndoButtons/></div>
+      <div class="row tools"><UndoButtons/><BookMenu/></div>
     </header>
     <main class="screen"><RoadScreen/></main>
     <Editor/>
+    <dialog.ConfirmDialog/>
     <toasts.ToastList/>
     <tooltips.Tooltips/>
   </div>

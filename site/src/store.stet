@@ -48,6 +48,12 @@ pub fn make(change: Change) {
   if before != @book { @history.record(before) }
 }
 
+pub fn start_over(other: Book, news: Str) {
+  make(:start_over(other)) catch _ { panic("a whole book is never refused") }
+  @chosen_day = none
+  offer_undo(news)
+}
+
 pub fn undo_change() {
   var restored = copy @book
   if @history.undo(edit restored) { restore(restored) }

@@ -1,13 +1,17 @@
 // Which form is open. There's one at a time, in a dialog, and any screen can open one.
 import calls
 import ../rules/changes { Change }
+import ../rules/records { Details, Hauler, HaulerId }
 import ../rules/road { Stretch, StretchId }
 import ../store
+import ./details_form { DetailsForm }
+import ./hauler_form { HaulerForm }
+import ./open_copy { OpenCopy }
 import ./refusals { explain }
 import ./stretch_form { StretchForm }
 
 // A form for a new record is given a blank one, which already has its id.
-pub type Subject = stretch(Stretch)
+pub type Subject = stretch(Stretch) | hauler(Hauler) | details(Details?) | saved_copy
 
 var subject: Subject? = none
 
@@ -19,6 +23,10 @@ pub fn add_stretch(parent: StretchId?) {
   open(:stretch(Stretch { id: StretchId(store.fresh_id()), name: "", parent }))
 }
 
+pub fn add_hauler() {
+  open(:hauler(Hauler { id: HaulerId(store.fresh_id()), name: "" }))
+}
+
 // Makes a form's change and closes it. If the book refuses, the form stays open and says why.
 pub fn commit(change: Change) {
   store.make(change) catch problem { fail calls.invalid(explain(problem, change)) }
@@ -28,6 +36,9 @@ pub fn commit(change: Change) {
 pub view Editor() {
   match @subject {
     some(:stretch(stretch)) => <StretchForm stretch={stretch}/>
+    some(:hauler(hauler)) => <HaulerForm hauler={hauler}/>
+    some(:details(details)) => <DetailsForm details={details}/>
+    some(:saved_copy) => <OpenCopy/>
     none => {}
   }
 }

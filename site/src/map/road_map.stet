@@ -36,6 +36,7 @@ pub view RoadMap(settlement: Settlement, selected: StretchId? = none, on.select:
         for leg in @stretches key leg.stretch.id {
           <g
             class="leg"
+            role="presentation"
             class.selected={selected == leg.stretch.id}
             on.click={on.select(leg.stretch.id)}
           >

@@ -1,4 +1,6 @@
 // A card for each hauler and for the owner, with what the period costs them.
+import icons { Icon }
+import ../forms/editor
 import ../parts/colors { color_class }
 import ../rules/settlement { timber_of }
 import ../store
@@ -13,6 +15,13 @@ pub view Payers() {
       count = @loads.count(load => load.hauler == hauler.id)
       <li class={color_class(position)}>
         <h2>{hauler.name}</h2>
+        <button
+          class="ghost icon small"
+          aria-label="Edit {hauler.name}"
+          on.click={editor.open(:hauler(hauler))}
+        >
+          <Icon name={icons.pencil}/>
+        </button>
         <strong>{dollars(@tally.charges.get(position) else 0)}</strong>
         <small>"{load_count(count)} · {tonnes(timber_of(@loads, hauler: hauler.id))}"</small>
       </li>

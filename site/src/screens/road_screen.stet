@@ -1,4 +1,6 @@
 // The first screen: who pays what, the map, the outline of the road, and one stretch in detail.
+import icons { Icon }
+import ../forms/editor
 import ../map/road_map { RoadMap }
 import ../parts/heading { Heading }
 import ../rules/road { StretchId }
@@ -20,7 +22,9 @@ pub view RoadScreen() {
   <Heading
     title={store.details.title}
     subtitle="{@total} of road work, and {@loads} to {store.details.mill}"
-  />
+  >
+    <button on.click={editor.add_hauler()}><Icon name={icons.truck}/>"Add a hauler"</button>
+  </Heading>
   <Payers/>
   if @selected is some(stretch) {
     <div class="road">
@@ -29,6 +33,15 @@ pub view RoadScreen() {
         <Outline selected={stretch.id} on.select={@chosen = value}/>
       </div>
       <StretchPanel stretch={stretch}/>
+    </div>
+  } else {
+    <div class="panel empty">
+      <Icon name={icons.signpost}/>
+      <h2>"Begin at {store.details.mill}"</h2>
+      <p>
+        "Add the stretch that leaves the mill, and then the ones that branch from it, out to each cutting site."
+      </p>
+      <button class="primary" on.click={editor.add_stretch(none)}>"Add the first stretch"</button>
     </div>
   }
 }

@@ -1,0 +1,49 @@
+import test_tabs { BrowserTab, css }
+import ../helpers { open_creek }
+import ../rules/creek { creek }
+
+with test_tabs
+
+fn choose(tab: BrowserTab, item: Str) {
+  tab.click("Road menu")
+  tab.click(item)
+}
+
+test "billing by the year takes in both quarters" {
+  tab = open_creek()
+  choose(tab, "Road details")
+  tab.type("Statements go out", "Every year")
+  tab.click("Save")
+  expect tab.texts(css(".period output")) == ["2026"]
+  expect tab.is_visible("$2,580.00 of road work, and 5 loads to Creek Mill")
+}
+
+test "a new road starts empty, and Undo brings the old one back" {
+  tab = open_creek()
+  choose(tab, "Start a new road")
+  tab.type("Name of the road", "Pine Road")
+  tab.type("Mill", "Pine Mill")
+  tab.type("Owner", "The Crown")
+  tab.click("Save")
+  expect tab.is_visible("Begin at Pine Mill")
+  expect tab.texts(css(".payers li")) == ["The Crown $0.00 Left to the owner"]
+  tab.click("Undo")
+  expect tab.texts(css("h1")) == ["Creek Road"]
+}
+
+test "a saved copy opens again, but a damaged one changes nothing" {
+  tab = open_creek()
+  choose(tab, "Save a copy")
+  [saved] = tab.downloads() else panic("one file is saved")
+  choose(tab, "Load the example")
+  tab.click("Replace it")
+
+  tab.add_file("bad.json", "application/json", saved.body[..saved.body.size - 9])
+  tab.add_file("good.json", "application/json", saved.body)
+  choose(tab, "Open a copy")
+  tab.drop_files(css(".drop-zone"), ["bad.json"])
+  expect tab.has_text(css("dialog .alert"), "Nothing was changed.")
+  expect tab.texts(css("h1")) == ["Kettle Creek Road"]
+  tab.drop_files(css(".drop-zone"), ["good.json"])
+  expect tab.stored(:local, "road-book") == json.encode(creek())
+}
