@@ -1,25 +1,57 @@
 // The page's frame, and the choice of screen.
+import calls { CallError }
 import icons { Icon }
 import widgets/dialog
 import widgets/toasts
 import widgets/tooltips
 import ./forms/editor { Editor }
 import ./parts/book_menu { BookMenu }
+import ./screens/costs_screen { CostsScreen }
 import ./screens/road_screen { RoadScreen }
 import ./store
 
-view Page() {
+table Screen | label: Str {
+  road       | "Road"
+  costs      | "Costs"
+}
+
+// The screen is in the query string, so that a plain file host can serve every address.
+view Home(screen: Screen = :road) at "/" {
+  <title>"{screen.label} · {store.details.title}"</title>
   <div class="shell">
     <header>
       <a class="brand" href="/"><Icon name={icons.trees}/>"Forest Roads"</a>
+      <nav>
+        for it in Screen.all {
+          <a href="/?screen={it.name}" aria-current={if it == screen { "page" }}>
+            <ScreenIcon screen={it}/>{it.label}
+          </a>
+        }
+      </nav>
       <div class="row tools"><UndoButtons/><BookMenu/></div>
     </header>
-    <main class="screen"><RoadScreen/></main>
+    <main class="screen">
+      match screen {
+        :road => <RoadScreen/>
+        :costs => <CostsScreen/>
+      }
+    </main>
     <Editor/>
     <dialog.ConfirmDialog/>
     <toasts.ToastList/>
     <tooltips.Tooltips/>
   </div>
+}
+
+view NotFound(error: CallError) at else {
+  <main class="flow narrow"><h1>{error.message}</h1><a href="/">"Back to the road"</a></main>
+}
+
+view ScreenIcon(screen: Screen) {
+  match screen {
+    :road => <Icon name={icons.route}/>
+    :costs => <Icon name={icons.shovel}/>
+  }
 }
 
 view UndoButtons() {

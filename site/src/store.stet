@@ -27,7 +27,7 @@ pub live haulers = @book.records.haulers
 pub live can_undo = @history.can_undo()
 pub live can_redo = @history.can_redo()
 
-pub var today = locale.local_date(Clock.now()) else time.date(Clock.now())
+var today = locale.local_date(Clock.now()) else time.date(Clock.now())
 
 // A day in the period that's showing. Until one is chosen, that's the period of the latest entry.
 var chosen_day: Date? = none
@@ -36,6 +36,15 @@ pub live period =
   Period.around(@chosen_day else @book.records.latest_date() else @today, @details.cycle)
 
 pub live settlement = settle(@book, @period)
+
+// The date that a new entry starts with: today, or the nearest day in the period that's showing.
+pub live usual_date = if @period.has(@today) {
+  @today
+} else if @today < @period.first_day() {
+  @period.first_day()
+} else {
+  @period.last_day()
+}
 
 pub fn show_day(day: Date) { @chosen_day = day }
 

@@ -1,5 +1,6 @@
 // How amounts and weights are written on the page.
 import locale
+import time { Date }
 import ./rules/records { Kind, Money, Tonnes }
 
 pub fn dollars(amount: Money) -> Text {
@@ -38,3 +39,5 @@ pub fn shortened(name: Str, most_chars: Int) -> Text {
 
   "{start.trim()}…"
 }
+
+pub fn short_date(date: Date) -> Text { locale.date(date, :month_and_day) }

@@ -1,17 +1,23 @@
 // Which form is open. There's one at a time, in a dialog, and any screen can open one.
 import calls
+import widgets/toasts
 import ../rules/changes { Change }
-import ../rules/records { Details, Hauler, HaulerId }
+import ../rules/records { Cost, Details, Hauler, HaulerId }
 import ../rules/road { Stretch, StretchId }
 import ../store
+import ./cost_form { CostForm }
 import ./details_form { DetailsForm }
 import ./hauler_form { HaulerForm }
 import ./open_copy { OpenCopy }
 import ./refusals { explain }
 import ./stretch_form { StretchForm }
 
-// A form for a new record is given a blank one, which already has its id.
-pub type Subject = stretch(Stretch) | hauler(Hauler) | details(Details?) | saved_copy
+pub type Subject =
+  | stretch(Stretch)
+  | hauler(Hauler)
+  | details(Details?)
+  | cost(saved: Cost?, place: StretchId)
+  | saved_copy
 
 var subject: Subject? = none
 
@@ -27,6 +33,14 @@ pub fn add_hauler() {
   open(:hauler(Hauler { id: HaulerId(store.fresh_id()), name: "" }))
 }
 
+pub fn add_cost(place: StretchId? = none) {
+  first = store.road.stretches.first()
+    else return toasts.show("A cost belongs to a stretch, so first add one under Road.")
+  open(:cost(none, place else first.id))
+}
+
+pub fn edit_cost(cost: Cost) { open(:cost(cost, cost.stretch)) }
+
 // Makes a form's change and closes it. If the book refuses, the form stays open and says why.
 pub fn commit(change: Change) {
   store.make(change) catch problem { fail calls.invalid(explain(problem, change)) }
@@ -38,6 +52,7 @@ pub view Editor() {
     some(:stretch(stretch)) => <StretchForm stretch={stretch}/>
     some(:hauler(hauler)) => <HaulerForm hauler={hauler}/>
     some(:details(details)) => <DetailsForm details={details}/>
+    some(:cost(saved, place)) => <CostForm key={saved?.id} saved={saved} place={place}/>
     some(:saved_copy) => <OpenCopy/>
     none => {}
   }

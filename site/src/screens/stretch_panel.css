@@ -9,3 +9,5 @@ h3, .total { font: 600 1rem/1.3 var(--font-sans) }
 .facts { margin-top: -0.3rem; font-size: 0.85rem }
 ul { display: grid; gap: 0.25rem; margin: 0.15rem 0 0; padding: 0; list-style: none; font-size: 0.9rem }
 li small { white-space: nowrap }
+h3 button { color: inherit; font: inherit; text-align: start; white-space: normal }
+.add { width: 100%; margin-top: 1rem }

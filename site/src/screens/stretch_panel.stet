@@ -1,6 +1,5 @@
 // One stretch in detail: its traffic, and how each of its bills is split.
 import icons { Icon }
-import locale
 import ../forms/editor
 import ../parts/colors { Swatch }
 import ../parts/share_bar { ShareBar }
@@ -8,7 +7,7 @@ import ../rules/road { Stretch }
 import ../rules/settlement { timber_of }
 import ../rules/sharing { Split }
 import ../store
-import ../words { basis, dollars, kind_name, load_count, tonnes }
+import ../words { basis, dollars, kind_name, load_count, short_date, tonnes }
 
 pub view StretchPanel(stretch: Stretch) {
   live loads = store.settlement.loads_over(stretch.id)
@@ -40,6 +39,9 @@ pub view StretchPanel(stretch: Stretch) {
         <span class="figure">{dollars(store.settlement.tally_on(stretch.id).cost)}</span>
       </p>
     }
+    <button class="add" on.click={editor.add_cost(place: stretch.id)}>
+      <Icon name={icons.plus}/>"Add a cost here"
+    </button>
   </section>
 }
 
@@ -47,9 +49,13 @@ view Bill(split: Split) {
   cost = split.cost
 
   <article class="bill">
-    <h3><span>{cost.work}</span> <span class="figure">{dollars(cost.amount)}</span></h3>
+    <h3>
+      <button class="link" on.click={editor.edit_cost(cost)}>
+        {cost.work}
+      </button> <span class="figure">{dollars(cost.amount)}</span>
+    </h3>
     <p class="facts">
-      "{kind_name(cost.kind)} · {locale.date(cost.date, :month_and_day)}"
+      "{kind_name(cost.kind)} · {short_date(cost.date)}"
       if cost.paid_by is some(payer) { " · paid by {store.hauler_name(payer)}" }
     </p>
     <ShareBar
