@@ -7,12 +7,14 @@ import widgets/tooltips
 import ./forms/editor { Editor }
 import ./parts/book_menu { BookMenu }
 import ./screens/costs_screen { CostsScreen }
+import ./screens/loads_screen { LoadsScreen }
 import ./screens/road_screen { RoadScreen }
 import ./store
 
 table Screen | label: Str {
   road       | "Road"
   costs      | "Costs"
+  loads      | "Loads"
 }
 
 // The screen is in the query string, so that a plain file host can serve every address.
@@ -34,6 +36,7 @@ view Home(screen: Screen = :road) at "/" {
       match screen {
         :road => <RoadScreen/>
         :costs => <CostsScreen/>
+        :loads => <LoadsScreen/>
       }
     </main>
     <Editor/>
@@ -51,6 +54,7 @@ view ScreenIcon(screen: Screen) {
   match screen {
     :road => <Icon name={icons.route}/>
     :costs => <Icon name={icons.shovel}/>
+    :loads => <Icon name={icons.truck}/>
   }
 }
 

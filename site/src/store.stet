@@ -22,6 +22,7 @@ live slot = storage.slot("road-book", example_book(), on.outside_change: forget_
 pub live book = @slot.value
 pub live details = @book.records.details
 pub live road = @book.records.road
+pub live sites = @road.stretches.filter(it => it.site is not none)
 pub live haulers = @book.records.haulers
 
 pub live can_undo = @history.can_undo()
@@ -98,3 +99,5 @@ pub fn fresh_id() -> Int { Random.below(1 << 40) }
 pub fn hauler_name(id: HaulerId) -> Text { @haulers.first_where(it => it.id == id)?.name else "" }
 
 pub fn stretch_name(id: StretchId) -> Text { @road.find(id)?.name else "" }
+
+pub fn site_name(id: StretchId) -> Text { @road.find(id)?.site else "" }

@@ -10,6 +10,9 @@ pub fn dollars(amount: Money) -> Text {
 
 pub fn tonnes(weight: Tonnes) -> Text { "{locale.number(weight)} t" }
 
+// In a column, every weight has both its decimals, so that they line up.
+pub fn scale_weight(weight: Tonnes) -> Text { "{locale.number(weight, decimals: 2)} t" }
+
 pub fn load_count(count: Int) -> Text { count.with_noun("load", "loads") }
 
 pub fn kind_name(kind: Kind) -> Str {

@@ -2,12 +2,13 @@
 import calls
 import widgets/toasts
 import ../rules/changes { Change }
-import ../rules/records { Cost, Details, Hauler, HaulerId }
+import ../rules/records { Cost, Details, Hauler, HaulerId, Load, LoadId }
 import ../rules/road { Stretch, StretchId }
 import ../store
 import ./cost_form { CostForm }
 import ./details_form { DetailsForm }
 import ./hauler_form { HaulerForm }
+import ./load_form { LoadForm }
 import ./open_copy { OpenCopy }
 import ./refusals { explain }
 import ./stretch_form { StretchForm }
@@ -17,6 +18,7 @@ pub type Subject =
   | hauler(Hauler)
   | details(Details?)
   | cost(saved: Cost?, place: StretchId)
+  | load(id: LoadId, model: Load?)
   | saved_copy
 
 var subject: Subject? = none
@@ -41,6 +43,18 @@ pub fn add_cost(place: StretchId? = none) {
 
 pub fn edit_cost(cost: Cost) { open(:cost(cost, cost.stretch)) }
 
+pub fn add_load(after: Load? = none) {
+  if store.haulers.is_empty() or store.sites.is_empty() {
+    return toasts.show("A load needs a hauler and a cutting site, so first add those under Road.")
+  }
+
+  open(:load(LoadId(store.fresh_id()), after))
+}
+
+pub fn edit_load(id: LoadId) {
+  open(:load(id, store.book.records.loads.first_where(it => it.id == id) else return))
+}
+
 // Makes a form's change and closes it. If the book refuses, the form stays open and says why.
 pub fn commit(change: Change) {
   store.make(change) catch problem { fail calls.invalid(explain(problem, change)) }
@@ -53,6 +67,7 @@ pub view Editor() {
     some(:hauler(hauler)) => <HaulerForm hauler={hauler}/>
     some(:details(details)) => <DetailsForm details={details}/>
     some(:cost(saved, place)) => <CostForm key={saved?.id} saved={saved} place={place}/>
+    some(:load(id, model)) => <LoadForm key={id} id={id} model={model}/>
     some(:saved_copy) => <OpenCopy/>
     none => {}
   }

@@ -1,0 +1,102 @@
+// The period's loads, in a table.
+import fields
+import icons { Icon }
+import time { Date }
+import extra/data_table { DataTable, column }
+import ../forms/editor
+import ../parts/colors { Swatch }
+import ../parts/heading { Heading }
+import ../rules/records { Load, LoadId, Tonnes }
+import ../rules/settlement { timber_of }
+import ../store
+import ../words { load_count, scale_weight, short_date, tonnes }
+
+pub data LoadRow {
+  id: LoadId,
+  date: Date,
+  ticket: Text,
+  hauler: Text,
+  color: Size,
+  site: Text,
+  timber: Tonnes,
+  gross: Tonnes,
+}
+
+pub LoadRow is fields.Fields
+
+fn row_for(load: Load) -> LoadRow {
+  LoadRow {
+    id: load.id,
+    date: load.date,
+    ticket: load.ticket,
+    hauler: store.hauler_name(load.hauler),
+    color: store.haulers.find_where(it => it.id == load.hauler) else 0,
+    site: store.site_name(load.start),
+    timber: load.timber,
+    gross: load.gross,
+  }
+}
+
+pub view LoadsScreen() {
+  live loads = store.settlement.loads()
+  live rows = @loads.map(load => row_for(load))
+  live columns = [
+    column("date", "Date"),
+    column("ticket", "Ticket"),
+    column("hauler", "Hauler", filter: true),
+    column("site", "From", filter: true),
+    column("timber", "Timber"),
+    column("gross", "Loaded truck"),
+    data_table.actions_column("Edit"),
+  ]
+  live table =
+    data_table.table(@rows, row => "{row.id}", @columns, default_sort: "-date", selectable: true)
+
+  fn delete_selected() {
+    ids = @table.selected_rows().map(row => row.id)
+    store.make(:remove_loads(ids)) catch _ { panic("nothing depends on a load") }
+    @table.clear_selection()
+    store.offer_undo("Deleted {load_count(ids.size)}.")
+  }
+
+  <Heading
+    title="Loads"
+    subtitle="{load_count(@loads.size)}, with {tonnes(timber_of(@loads))} of timber"
+  >
+    <button class="primary" on.click={editor.add_load()}>
+      <Icon name={icons.plus}/>"Add a load"
+    </button>
+  </Heading>
+  <section class="panel">
+    <DataTable table={@table} label="Loads" empty="No loads are dated in {store.period.title()}.">
+      view cell(row, field) { <Cell row={row} field={field}/> }
+      view buttons() {
+        if @table.selected.size > 0 {
+          <button class="danger small" on.click={delete_selected()}>
+            "Delete {load_count(@table.selected.size)}"
+          </button>
+        }
+      }
+    </DataTable>
+  </section>
+}
+
+view Cell(row: LoadRow, field: Str) {
+  name = if row.ticket.is_empty() { "{row.hauler} on {short_date(row.date)}" } else { row.ticket }
+
+  match field {
+    "date" => "{short_date(row.date)}"
+    "ticket" => "{row.ticket}"
+    "hauler" => <span><Swatch position={row.color}/>{row.hauler}</span>
+    "site" => "{row.site}"
+    "timber" => "{scale_weight(row.timber)}"
+    "gross" => "{scale_weight(row.gross)}"
+    else => <button
+      class="ghost icon small"
+      aria-label="Edit load {name}"
+      on.click={editor.edit_load(row.id)}
+    >
+      <Icon name={icons.pencil}/>
+    </button>
+  }
+}

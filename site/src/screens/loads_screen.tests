@@ -1,0 +1,80 @@
+import test_tabs { BrowserTab, css }
+import ../helpers { open_book, open_creek }
+import ../rules/creek { checked, creek_records }
+import ../rules/records { Records }
+
+with test_tabs
+
+fn open_loads() -> BrowserTab { open_creek(address: "/?screen=loads") }
+
+fn weigh(tab: BrowserTab, ticket: Str, timber: Str, gross: Str) {
+  tab.type("Ticket (optional)", ticket)
+  tab.type("Timber (t)", timber)
+  tab.type("Loaded truck (t)", gross)
+}
+
+test "the period's loads are listed, latest first" {
+  tab = open_loads()
+  expect tab.is_visible("4 loads, with 100 t of timber")
+  expect tab.texts(css("tbody tr")) == [
+    "Jun 30 T4 Cole Birch Block 10.00 t 22.00 t",
+    "May 2 T3 Ash Birch Block 20.00 t 35.00 t",
+    "Apr 15 T2 Bell Cedar Block 40.00 t 58.00 t",
+    "Apr 1 T1 Ash Birch Block 30.00 t 45.00 t",
+  ]
+}
+
+test "the next load keeps the hauler, the site and the date, but not the ticket or the weights" {
+  tab = open_loads()
+  tab.click("Add a load")
+  tab.type(css("dialog [name=hauler]"), "Cole")
+  tab.type(css("dialog [name=start]"), "Cedar Block")
+  tab.type(css("dialog [name=date]"), "2026-05-20")
+  weigh(tab, "T8", "12.5", "30")
+  tab.click("Save and add another")
+  expect tab.value("Ticket (optional)") == "" and tab.value("Timber (t)") == ""
+  expect tab.is_focused("Ticket (optional)")
+  weigh(tab, "T9", "14", "31")
+  tab.click("Save")
+  expect tab.count(css("dialog")) == 0
+  expect tab.texts(css("tbody tr"))[1..3]
+    == ["May 20 T8 Cole Cedar Block 12.50 t 30.00 t", "May 20 T9 Cole Cedar Block 14.00 t 31.00 t"]
+}
+
+test "swapped weights and a used ticket are refused" {
+  tab = open_loads()
+  tab.click("Add a load")
+  weigh(tab, "T8", "45", "30")
+  tab.click("Save")
+  expect tab.is_visible("A loaded truck has to weigh more than its timber.")
+  weigh(tab, "T2", "30", "45")
+  tab.click("Save")
+  expect tab.is_visible("Ticket T2 is already entered for that year.")
+}
+
+test "correcting a truck's weight to over the limit gives its hauler a part in the bridge" {
+  tab = open_loads()
+  tab.click("Edit load T1")
+  tab.type("Loaded truck (t)", "45.01")
+  tab.click("Save")
+  tab.click("Road")
+  expect tab.texts(css(".payers strong")) == ["$1,283.34", "$683.33", "$233.33", "$80.00"]
+}
+
+test "several loads can be deleted at once, but never one that's out of sight in another period" {
+  tab = open_loads()
+  tab.click(css("thead [type=checkbox]"))
+  expect tab.is_visible("Delete 4 loads")
+  tab.click("Earlier period")
+  tab.click(css("thead [type=checkbox]"))
+  tab.click("Delete 1 load")
+  expect tab.is_visible("No loads are dated in Jan–Mar 2026.")
+  tab.click("Later period")
+  expect tab.is_visible("4 loads, with 100 t of timber")
+}
+
+test "a road with no haulers says what a load needs" {
+  tab = open_book(checked(Records { details: creek_records().details }), address: "/?screen=loads")
+  tab.click("Add a load")
+  expect tab.is_visible("A load needs a hauler and a cutting site, so first add those under Road.")
+}
