@@ -8,6 +8,7 @@ import ../store
 import ./cost_form { CostForm }
 import ./details_form { DetailsForm }
 import ./hauler_form { HaulerForm }
+import ./import_form { ImportForm }
 import ./load_form { LoadForm }
 import ./open_copy { OpenCopy }
 import ./refusals { explain }
@@ -19,6 +20,7 @@ pub type Subject =
   | details(Details?)
   | cost(saved: Cost?, place: StretchId)
   | load(id: LoadId, model: Load?)
+  | tickets
   | saved_copy
 
 var subject: Subject? = none
@@ -68,6 +70,7 @@ pub view Editor() {
     some(:details(details)) => <DetailsForm details={details}/>
     some(:cost(saved, place)) => <CostForm key={saved?.id} saved={saved} place={place}/>
     some(:load(id, model)) => <LoadForm key={id} id={id} model={model}/>
+    some(:tickets) => <ImportForm/>
     some(:saved_copy) => <OpenCopy/>
     none => {}
   }

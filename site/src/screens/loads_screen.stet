@@ -63,6 +63,7 @@ pub view LoadsScreen() {
     title="Loads"
     subtitle="{load_count(@loads.size)}, with {tonnes(timber_of(@loads))} of timber"
   >
+    <button on.click={editor.open(:tickets)}><Icon name={icons.upload}/>"Import"</button>
     <button class="primary" on.click={editor.add_load()}>
       <Icon name={icons.plus}/>"Add a load"
     </button>

@@ -78,3 +78,32 @@ test "a road with no haulers says what a load needs" {
   tab.click("Add a load")
   expect tab.is_visible("A load needs a hauler and a cutting site, so first add those under Road.")
 }
+
+test "importing a file twice adds its loads once" {
+  tab = open_loads()
+  rows = "date,hauler,site,timber,gross,ticket\n2026-05-05,Bell,Cedar Block,12.5,30,A\n2026-05-06,Ash,Birch Block,7,20,B"
+  tab.add_file("may.csv", "text/csv", rows.bytes)
+  tab.click("Import")
+  tab.drop_files(css(".drop-zone"), ["may.csv"])
+  tab.click("Add 2 loads")
+  expect tab.is_visible("6 loads, with 119.5 t of timber")
+
+  tab.click("Import")
+  tab.drop_files(css(".drop-zone"), ["may.csv"])
+  expect tab.texts(css(".findings li")) == ["Leaving out 2 tickets already entered."]
+  expect tab.is_disabled("Add 0 loads")
+}
+
+test "nothing is imported while a row has a mistake" {
+  tab = open_loads()
+  tab.click("Import")
+  tab.type(
+    css("textarea"),
+    "date,hauler,site,timber,gross\n2026-05-05,Bell,Cedar Block,12,30\n2026-05-05,Bel,Cedar Block,12,30",
+  )
+  expect tab.texts(css(".findings li")) == [
+    "Line 3: No hauler is named “Bel”.",
+    "1 load without a ticket can't be checked for repeats.",
+  ]
+  expect tab.is_disabled("Add 1 load")
+}

@@ -1,0 +1,95 @@
+// Reads loads from a mill's list of scale tickets, as CSV or as pasted from a spreadsheet.
+import csv
+import time { Date }
+import unicode
+import ./book { Book }
+import ./records { Load, LoadId, Tonnes, Weight }
+
+pub const heading = "date,hauler,site,timber,gross,ticket"
+
+pub data Mistake { line: Size, message: Text }
+
+// `known` counts the rows that were left out because their ticket is already entered.
+pub data Reading { loads: List<Load> = [], known: Size = 0, mistakes: List<Mistake> = [] }
+
+// The new loads get the ids from `first_id` on.
+pub fn read_tickets(book: Book, text: Str, first_id: Int) -> Reading {
+  var reading = Reading {}
+  _ = add_rows(edit reading, book, text, first_id) catch error {
+    reading.mistakes.push(Mistake {
+      line: error.line,
+      message: "This can't be read: {error.kind.message()}.",
+    })
+  }
+
+  reading
+}
+
+fn add_rows(edit reading: Reading, book: Book, text: Str, first_id: Int) {
+  var rows = csv.named_reader(text, csv.guess_separator(text))
+  rows.rename_columns(name => name.trim().lower_ascii())
+  for name in heading.split(',') {
+    if name != "ticket" and not rows.names.any(it => it == name) {
+      return reading.mistakes.push(Mistake { line: 1, message: "No column is headed “{name}”." })
+    }
+  }
+
+  var by_ticket = Map<Text, Load>()
+  for load in book.records.loads { by_ticket[load.ticket_key() else continue] = load }
+
+  while rows.next() {
+    if rows.row.all(it => it.is_blank()) { continue }
+    _ = add_load(
+      edit reading,
+      edit by_ticket,
+      read_load(book, rows, LoadId(first_id + reading.loads.size)),
+    ) catch bad {
+      reading.mistakes.push(Mistake { line: rows.line, message: bad.message })
+    }
+  }
+}
+
+data BadRow { message: Text }
+
+fn add_load(edit reading: Reading, edit by_ticket: Map<Text, Load>, load: Load) {
+  key = load.ticket_key() else return reading.loads.push(load)
+  if by_ticket.get(key) is some(entered) {
+    if (Load { ..load, id: entered.id, ticket: entered.ticket }) != entered {
+      fail BadRow { message: "Ticket {load.ticket} is already entered, with other details." }
+    }
+
+    reading.known += 1
+  } else {
+    by_ticket[key] = load
+    reading.loads.push(load)
+  }
+}
+
+fn read_load(book: Book, row: csv.Reader, id: LoadId) -> Load {
+  (day, company, place) = (cell(row, "date"), cell(row, "hauler"), cell(row, "site"))
+  date = Date.parse(day) else fail BadRow { message: "“{day}” isn't a date like 2026-10-31." }
+  hauler = book.records.haulers.first_where(it => is_same_name(it.name, company))
+    else fail BadRow { message: "No hauler is named “{company}”." }
+  start = book.records.road.stretches.first_where(
+    it => it.site is some(site) and is_same_name(site, place)
+  ) else fail BadRow { message: "No cutting site is named “{place}”." }
+  (timber, gross) = (read_weight(cell(row, "timber")), read_weight(cell(row, "gross")))
+  if gross <= timber {
+    fail BadRow { message: "The gross weight has to be more than the timber's." }
+  }
+
+  Load { id, date, hauler: hauler.id, start: start.id, timber, gross, ticket: cell(row, "ticket") }
+}
+
+fn cell(row: csv.Reader, name: Str) -> Text { (row.get(name) else "").trim() }
+
+fn is_same_name(a: Str, b: Str) -> Bool { unicode.name_key(a) == unicode.name_key(b) }
+
+// No weight reaches a thousand tonnes, so a comma can only be a decimal mark.
+fn read_weight(text: Str) -> Weight {
+  if Tonnes.read(text.replace(",", ".")) is some(number) and Weight.of(number) is some(weight) {
+    return weight
+  }
+
+  fail BadRow { message: "“{text}” isn't a weight from 0.01 to 250 tonnes." }
+}
