@@ -39,3 +39,36 @@ body { background: var(--paper) }
 .form-dialog .delete { margin-inline-end: auto; color: var(--destructive) }
 .pair { display: grid; grid-template-columns: repeat(2, minmax(0, 1fr)); align-items: start; gap: 0.9rem }
 .form-dialog .hint { margin: -0.6rem 0 0 }
+
+/* A statement or the owner's summary. */
+.sheet { padding: clamp(1rem, 3vw, 2.25rem); background: var(--card); border: 1px solid var(--border); border-top: 6px solid var(--hauler); border-radius: var(--radius); overflow-wrap: break-word }
+.sheet h3 { margin: 1.75rem 0 0.4rem; font: 600 1.1rem/1.3 var(--font-heading); break-after: avoid }
+.sheet table { width: 100% }
+.sheet :is(th, td) { padding: 0.4rem 0.5rem; vertical-align: baseline }
+.sheet :is(th, td):first-child { padding-inline-start: 0 }
+.sheet :is(th, td):last-child { padding-inline-end: 0 }
+.sheet td small { display: block; color: var(--muted-foreground) }
+.sheet tfoot { display: table-row-group }
+.sheet tfoot :is(th, td) { color: inherit; font-size: inherit; font-weight: 600 }
+.sheet .balance { display: flex; justify-content: space-between; gap: 1rem; margin: 1.25rem 0 0; padding: 0.7rem 0; border-top: 1px solid; border-bottom: 3px double }
+
+.letterhead { display: flex; flex-wrap: wrap; align-items: end; justify-content: space-between; gap: 1rem }
+.letterhead p { margin: 0 }
+.letterhead h2 { margin: 0.2rem 0; font: 600 1.8rem/1.2 var(--font-heading); overflow-wrap: anywhere }
+.letterhead .kind { color: var(--muted-foreground); font-size: 0.75rem; letter-spacing: 0.08em; text-transform: uppercase }
+.letterhead .due { display: grid; padding: 0.6rem 1rem; background: color-mix(in srgb, var(--hauler) 13%, transparent); border-radius: var(--radius); text-align: end }
+.letterhead .due strong { font: 600 1.7rem/1.2 var(--font-heading); font-variant-numeric: lining-nums }
+
+@media screen and (max-width: 40rem) {
+  .sheet .optional { display: none }
+  .sheet :is(th, td) { padding-inline: 0.25rem; font-size: 0.8rem }
+}
+
+@media print {
+  body { background: none }
+  .shell > header { display: none }
+  .screen { display: block; padding: 0 }
+  .sheet { padding: 1rem 0 0; border-width: 4px 0 0; border-radius: 0; font-size: 10pt }
+  .sheet + .sheet { break-before: page }
+  .sheet tr { break-inside: avoid }
+}

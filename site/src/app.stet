@@ -9,12 +9,14 @@ import ./parts/book_menu { BookMenu }
 import ./screens/costs_screen { CostsScreen }
 import ./screens/loads_screen { LoadsScreen }
 import ./screens/road_screen { RoadScreen }
+import ./screens/statements_screen { StatementsScreen }
 import ./store
 
 table Screen | label: Str {
   road       | "Road"
   costs      | "Costs"
   loads      | "Loads"
+  statements | "Statements"
 }
 
 // The screen is in the query string, so that a plain file host can serve every address.
@@ -37,6 +39,7 @@ view Home(screen: Screen = :road) at "/" {
         :road => <RoadScreen/>
         :costs => <CostsScreen/>
         :loads => <LoadsScreen/>
+        :statements => <StatementsScreen/>
       }
     </main>
     <Editor/>
@@ -55,6 +58,7 @@ view ScreenIcon(screen: Screen) {
     :road => <Icon name={icons.route}/>
     :costs => <Icon name={icons.shovel}/>
     :loads => <Icon name={icons.truck}/>
+    :statements => <Icon name={icons.receipt_text}/>
   }
 }
 

@@ -44,3 +44,8 @@ pub fn shortened(name: Str, most_chars: Int) -> Text {
 }
 
 pub fn short_date(date: Date) -> Text { locale.date(date, :month_and_day) }
+
+// Why a bill was left to the owner.
+pub fn why_unshared(kind: Kind) -> Str {
+  if kind is :bridge(_) { "no truck needed it" } else { "nobody used it" }
+}

@@ -7,7 +7,7 @@ import ../rules/road { Stretch }
 import ../rules/settlement { timber_of }
 import ../rules/sharing { Split }
 import ../store
-import ../words { basis, dollars, kind_name, load_count, short_date, tonnes }
+import ../words { basis, dollars, kind_name, load_count, short_date, tonnes, why_unshared }
 
 pub view StretchPanel(stretch: Stretch) {
   live loads = store.settlement.loads_over(stretch.id)
@@ -78,9 +78,7 @@ view Bill(split: Split) {
           <span>
             <span class="swatch owner"></span>
             "{store.details.owner} "
-            <small>
-              if cost.kind is :bridge(_) { "no truck needed it" } else { "nobody used it" }
-            </small>
+            <small>{why_unshared(cost.kind)}</small>
           </span>
           <span class="figure">{dollars(split.left_to_owner)}</span>
         </li>

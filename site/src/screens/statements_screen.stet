@@ -1,0 +1,57 @@
+// The period's statements, one at a time or all together, ready to print.
+import icons { Icon }
+import widgets/tabs
+import ../parts/colors { Swatch }
+import ../parts/heading { Heading }
+import ../rules/records { HaulerId }
+import ../rules/statement { statements }
+import ../statements/hauler_sheet { HaulerSheet }
+import ../statements/owner_sheet { OwnerSheet }
+import ../store
+import ../words { dollars }
+
+type Choice = hauler(HaulerId) | owner | everyone
+
+var chosen: Choice? = none
+
+pub view StatementsScreen() {
+  live all = statements(store.settlement)
+  live choices = store.haulers.map(it => Choice.hauler(it.id)) + [Choice.owner, Choice.everyone]
+  live shown = @choices.first_where(it => @chosen == it) else @choices[0]
+
+  <Heading title="Statements" subtitle="What each hauler owes, and the loads behind it">
+    <button class="primary" on.click={Window.print()}>
+      <Icon name={icons.printer}/>if @shown == :everyone { "Print all" } else { "Print" }
+    </button>
+  </Heading>
+  <div class="statements">
+    <tabs.Tabs
+      id="statements"
+      class="choices"
+      aria-label="Statements"
+      items={@choices}
+      selected={@shown}
+      is_vertical
+      on.select={@chosen = value}
+    >
+      view label(choice) {
+        match choice {
+          :hauler(id) => for position, it in @all if it.hauler == id key it.hauler {
+            <span><Swatch position={position}/>{store.hauler_name(id)}</span>
+            <span class="figure">{dollars(it.balance)}</span>
+          }
+          :owner => <span><span class="swatch owner"></span>"Owner's summary"</span>
+          :everyone => <span>"All together"</span>
+        }
+      }
+    </tabs.Tabs>
+    <tabs.Panel id="statements" class="sheets">
+      if @shown is :owner | :everyone { <OwnerSheet statements={@all}/> }
+      for position, it in @all
+          if @shown == :everyone or @shown == :hauler(it.hauler)
+          key it.hauler {
+        <HaulerSheet statement={it} position={position}/>
+      }
+    </tabs.Panel>
+  </div>
+}

@@ -1,0 +1,56 @@
+import test_tabs { BrowserTab, css }
+import ../helpers { open_creek }
+
+with test_tabs
+
+fn open_statement(tab_text: Str) -> BrowserTab {
+  tab = open_creek(address: "/?screen=statements")
+  tab.click(css("[role=tab]", text: tab_text))
+  tab
+}
+
+test "a statement has each charge, with the reason for it" {
+  tab = open_statement("Ash $1,033.34")
+  expect tab.texts(css(".due")) == ["To pay to Creek Estate $1,033.34"]
+  expect tab.is_visible("Apr 1, 2026 to Jun 30, 2026")
+  expect tab.texts(css(".charges :is(tbody, tfoot) tr")) == [
+    "Main Mowing Fixed upkeep, Apr 1 1 of 3 users $100.00 $33.34",
+    "Main Grading Wear, May 10 50 of 100 t $1,000.00 $500.00",
+    "North Gravel Wear, Jun 30 50 of 60 t $600.00 $500.00",
+    "Charged $1,033.34",
+  ]
+
+  expect tab.count(css(".credits")) == 0
+}
+
+test "a repair is credited to the hauler who paid, in its own period and no other" {
+  tab = open_statement("Cole −$366.67")
+  expect tab.texts(css(".due")) == ["Creek Estate owes you $366.67"]
+  expect tab.texts(css(".credits :is(tbody, tfoot) tr"))
+    == ["North Gravel Jun 30 C-7 $600.00", "Credited $600.00"]
+  expect tab.texts(css(".balance")) == ["$233.33 charged, less $600.00 credited −$366.67"]
+
+  tab.click("Later period")
+  expect tab.texts(css(".sheet h2")) == ["Cole"] and tab.count(css(".credits")) == 0
+  expect tab.texts(css(".due")) == ["Nothing to pay $0.00"]
+}
+
+test "the owner's summary accounts for every bill" {
+  tab = open_statement("Owner's summary")
+  expect tab.texts(css(".due")) == ["To collect, on balance $1,600.00"]
+  expect tab.texts(css(".accounts :is(tbody, tfoot) tr")) == [
+    "Ash $1,033.34 $0.00 $1,033.34",
+    "Bell $933.33 $0.00 $933.33",
+    "Cole $233.33 $600.00 −$366.67",
+    "Creek Estate $80.00 $1,680.00 −$1,600.00",
+    "Everyone $2,280.00 $2,280.00 $0.00",
+  ]
+
+  expect tab.texts(css(".unshared tbody tr")) == ["Old Spur Culvert Jun 1 nobody used it $80.00"]
+}
+
+test "all the sheets can be shown together, to print in one go" {
+  tab = open_statement("All together")
+  expect tab.texts(css(".sheet h2")) == ["Creek Estate", "Ash", "Bell", "Cole"]
+  expect tab.is_visible("Print all")
+}

@@ -1,0 +1,102 @@
+// One hauler's statement, as it's printed.
+import ../parts/colors { color_class }
+import ../rules/statement { Charge, Statement }
+import ../store
+import ../words { basis, dollars, kind_name, short_date }
+import ./paper { Letterhead }
+
+pub view HaulerSheet(statement: Statement, position: Size) {
+  <article class="sheet {color_class(position)}">
+    <Letterhead kind="Statement" title={store.hauler_name(statement.hauler)}>
+      <small>{verdict(statement)}</small>
+      <strong>{dollars(statement.balance.abs())}</strong>
+    </Letterhead>
+    <h3>"Your share of the road work"</h3>
+    <Charges statement={statement}/>
+    if not statement.credits.is_empty() {
+      <h3>"Repairs that you paid for"</h3>
+      <Credits statement={statement}/>
+    }
+    <p class="balance">
+      <span>
+        "{dollars(statement.charged)} charged, less {dollars(statement.credited)} credited"
+      </span>
+      <strong class="figure">{dollars(statement.balance)}</strong>
+    </p>
+  </article>
+}
+
+fn verdict(statement: Statement) -> Text {
+  if statement.balance > 0 { return "To pay to {store.details.owner}" }
+  if statement.balance < 0 { return "{store.details.owner} owes you" }
+  "Nothing to pay"
+}
+
+// The charges go outward from the mill, and by date on each stretch.
+fn in_road_order(charges: [Charge]) -> List<Charge> {
+  charges.sorted_by(
+    it => (
+      store.road.stretches.find_where(stretch => stretch.id == it.cost.stretch) else 0,
+      it.cost.date.day_number(),
+    )
+  )
+}
+
+view Charges(statement: Statement) {
+  if statement.charges.is_empty() {
+    <p class="muted">"You have no part in any of this period's bills."</p>
+    return
+  }
+
+  <table class="charges">
+    <thead>
+      <tr>
+        <th>"Stretch"</th>
+        <th>"Work"</th>
+        <th>"Your part"</th>
+        <th class="figure optional">"Whole bill"</th>
+        <th class="figure">"Charge"</th>
+      </tr>
+    </thead>
+    <tbody>
+      for charge in in_road_order(statement.charges) key charge.cost.id {
+        cost = charge.cost
+        <tr>
+          <td>{store.stretch_name(cost.stretch)}</td>
+          <td>"{cost.work} " <small>"{kind_name(cost.kind)}, {short_date(cost.date)}"</small></td>
+          <td>{basis(cost.kind, charge.weight, charge.total_weight)}</td>
+          <td class="figure optional">{dollars(cost.amount)}</td>
+          <td class="figure">{dollars(charge.amount)}</td>
+        </tr>
+      }
+    </tbody>
+    <tfoot>
+      <tr>
+        <th colspan="3">"Charged"</th>
+        <td class="optional"></td>
+        <td class="figure">{dollars(statement.charged)}</td>
+      </tr>
+    </tfoot>
+  </table>
+}
+
+view Credits(statement: Statement) {
+  <table class="credits">
+    <thead>
+      <tr><th>"Stretch"</th><th>"Work"</th><th>"Invoice"</th><th class="figure">"Credit"</th></tr>
+    </thead>
+    <tbody>
+      for cost in statement.credits.sorted_by(it => it.date.day_number()) {
+        <tr>
+          <td>{store.stretch_name(cost.stretch)}</td>
+          <td>"{cost.work} " <small>{short_date(cost.date)}</small></td>
+          <td>{cost.invoice}</td>
+          <td class="figure">{dollars(cost.amount)}</td>
+        </tr>
+      }
+    </tbody>
+    <tfoot>
+      <tr><th colspan="3">"Credited"</th><td class="figure">{dollars(statement.credited)}</td></tr>
+    </tfoot>
+  </table>
+}
