@@ -43,6 +43,7 @@ body { background: var(--paper) }
 /* A statement or the owner's summary. */
 .sheet { padding: clamp(1rem, 3vw, 2.25rem); background: var(--card); border: 1px solid var(--border); border-top: 6px solid var(--hauler); border-radius: var(--radius); overflow-wrap: break-word }
 .sheet h3 { margin: 1.75rem 0 0.4rem; font: 600 1.1rem/1.3 var(--font-heading); break-after: avoid }
+.sheet > .hint { margin: -0.3rem 0 0.3rem }
 .sheet table { width: 100% }
 .sheet :is(th, td) { padding: 0.4rem 0.5rem; vertical-align: baseline }
 .sheet :is(th, td):first-child { padding-inline-start: 0 }
@@ -66,7 +67,7 @@ body { background: var(--paper) }
 
 @media print {
   body { background: none }
-  .shell > header { display: none }
+  .shell > header, .no-print { display: none }
   .screen { display: block; padding: 0 }
   .sheet { padding: 1rem 0 0; border-width: 4px 0 0; border-radius: 0; font-size: 10pt }
   .sheet + .sheet { break-before: page }

@@ -49,3 +49,8 @@ pub fn short_date(date: Date) -> Text { locale.date(date, :month_and_day) }
 pub fn why_unshared(kind: Kind) -> Str {
   if kind is :bridge(_) { "no truck needed it" } else { "nobody used it" }
 }
+
+// What tells a load from its neighbors, for someone who can't see its row.
+pub fn load_name(ticket: Str, date: Date, timber: Tonnes) -> Text {
+  if ticket.is_empty() { "of {tonnes(timber)} on {short_date(date)}" } else { ticket }
+}

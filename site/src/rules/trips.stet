@@ -1,11 +1,21 @@
 // Follows a hauler's charges down to each of their loads.
-import ./records { Load, Money }
+import ./records { Cost, Load, Money }
 import ./settlement { Settlement }
 import ./sharing { counts_toward, needs }
 import ./statement { Charge, Statement }
 
 // What one load cost. `parts` has an amount for each of the statement's charges, in their order.
 pub data Trip { load: Load, parts: List<Money> = [], total: Money = 0 }
+
+// What the load paid toward some of the statement's bills.
+pub fn Trip.total_for(self, statement: Statement, is_wanted: fn(Cost) -> Bool) -> Money {
+  var sum: Money = 0
+  for at, charge in statement.charges {
+    if is_wanted(charge.cost) { sum += @parts[at] }
+  }
+
+  sum
+}
 
 // Returns a trip for each of the hauler's loads in the period, in the book's order.
 pub fn trips(settlement: Settlement, statement: Statement) -> List<Trip> {

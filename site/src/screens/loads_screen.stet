@@ -9,7 +9,7 @@ import ../parts/heading { Heading }
 import ../rules/records { Load, LoadId, Tonnes }
 import ../rules/settlement { timber_of }
 import ../store
-import ../words { load_count, scale_weight, short_date, tonnes }
+import ../words { load_count, load_name, scale_weight, short_date, tonnes }
 
 pub data LoadRow {
   id: LoadId,
@@ -83,7 +83,7 @@ pub view LoadsScreen() {
 }
 
 view Cell(row: LoadRow, field: Str) {
-  name = if row.ticket.is_empty() { "{row.hauler} on {short_date(row.date)}" } else { row.ticket }
+  name = load_name(row.ticket, row.date, row.timber)
 
   match field {
     "date" => "{short_date(row.date)}"

@@ -54,3 +54,30 @@ test "all the sheets can be shown together, to print in one go" {
   expect tab.texts(css(".sheet h2")) == ["Creek Estate", "Ash", "Bell", "Cole"]
   expect tab.is_visible("Print all")
 }
+
+test "a statement's loads add up to its charges" {
+  tab = open_statement("Ash $1,033.34")
+  expect tab.texts(css(".trips :is(tbody, tfoot) tr")) == [
+    "Apr 1 T1 Birch Block 30.00 t 45.00 t $16.67 $600.00 – $616.67",
+    "May 2 T3 Birch Block 20.00 t 35.00 t $16.67 $400.00 – $416.67",
+    "All 50.00 t $33.34 $1,000.00 – $1,033.34",
+  ]
+
+  tab.click(css("[role=tab]", text: "Bell $933.33"))
+  expect tab.texts(css(".trips tbody tr"))
+    == ["Apr 15 T2 Cedar Block 40.00 t 58.00 t $33.33 $400.00 $500.00 $933.33"]
+}
+
+test "a load can be followed from its site to the mill" {
+  tab = open_statement("Ash $1,033.34")
+  tab.click("Follow load T3")
+  expect tab.texts(css(".journey li")) == [
+    "Birch Block",
+    "North $200.00 Gravel $200.00",
+    "Main $216.67 Mowing $16.67 Grading $200.00",
+    "Creek Mill $416.67",
+  ]
+
+  tab.click("Close")
+  expect tab.count(css("dialog")) == 0
+}

@@ -4,6 +4,7 @@ import ../rules/statement { Charge, Statement }
 import ../store
 import ../words { basis, dollars, kind_name, short_date }
 import ./paper { Letterhead }
+import ./trips_table { TripsTable }
 
 pub view HaulerSheet(statement: Statement, position: Size) {
   <article class="sheet {color_class(position)}">
@@ -23,6 +24,7 @@ pub view HaulerSheet(statement: Statement, position: Size) {
       </span>
       <strong class="figure">{dollars(statement.balance)}</strong>
     </p>
+    <TripsTable statement={statement}/>
   </article>
 }
 
