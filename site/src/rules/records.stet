@@ -8,7 +8,9 @@ import ./road { Road, StretchId }
 pub type Money = Decimal(2)
 pub type Tonnes = Decimal(2)
 
-pub type Amount = Money where 0 < it <= 100_000_000, "Enter an amount from 0.01 to 100,000,000."
+pub const largest_amount: Money = 100_000_000
+
+pub type Amount = Money where 0 < it <= largest_amount, "Enter an amount from 0.01 to 100,000,000."
 pub type Weight = Tonnes where 0 < it <= 250, "Enter a weight in tonnes, from 0.01 to 250."
 
 pub type HaulerId = distinct Int
