@@ -10,6 +10,7 @@ import ./screens/costs_screen { CostsScreen }
 import ./screens/loads_screen { LoadsScreen }
 import ./screens/road_screen { RoadScreen }
 import ./screens/statements_screen { StatementsScreen }
+import ./screens/what_if_screen { WhatIfScreen }
 import ./store
 
 table Screen | label: Str {
@@ -17,6 +18,7 @@ table Screen | label: Str {
   costs      | "Costs"
   loads      | "Loads"
   statements | "Statements"
+  what_if    | "What if"
 }
 
 // The screen is in the query string, so that a plain file host can serve every address.
@@ -40,6 +42,7 @@ view Home(screen: Screen = :road) at "/" {
         :costs => <CostsScreen/>
         :loads => <LoadsScreen/>
         :statements => <StatementsScreen/>
+        :what_if => <WhatIfScreen/>
       }
     </main>
     <Editor/>
@@ -59,6 +62,7 @@ view ScreenIcon(screen: Screen) {
     :costs => <Icon name={icons.shovel}/>
     :loads => <Icon name={icons.truck}/>
     :statements => <Icon name={icons.receipt_text}/>
+    :what_if => <Icon name={icons.split}/>
   }
 }
 

@@ -8,6 +8,10 @@ pub fn dollars(amount: Money) -> Text {
   "{sign}${locale.number(amount.abs(), decimals: 2)}"
 }
 
+pub fn signed_dollars(change: Money) -> Text {
+  if change > 0 { "+{dollars(change)}" } else { dollars(change) }
+}
+
 pub fn tonnes(weight: Tonnes) -> Text { "{locale.number(weight)} t" }
 
 // In a column, every weight has both its decimals, so that they line up.

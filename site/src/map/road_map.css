@@ -17,9 +17,9 @@ svg { display: block; width: 100%; height: auto; background: var(--ground); user
 @media (prefers-reduced-motion: no-preference) { .trucks { animation: haul 2.6s linear infinite } }
 @keyframes haul { to { stroke-dashoffset: 46 } }
 
-.leg { cursor: pointer }
+.selectable .leg { cursor: pointer }
 .target { fill: none; stroke: transparent }
 text { text-anchor: middle; fill: var(--foreground); stroke: var(--ground); stroke-width: 4; stroke-linejoin: round; paint-order: stroke }
 .name { font-size: 13.5px; font-weight: 600 }
 .cost { font-size: 12.5px; fill: var(--muted-foreground) }
-.leg:hover text, .selected text { fill: var(--foreground); font-weight: 700 }
+.selectable .leg:hover text, .selected text { fill: var(--foreground); font-weight: 700 }

@@ -15,7 +15,7 @@ pub view RoadMap(settlement: Settlement, selected: StretchId? = none, on.select:
     settlement.book.records.costs.filter(it => it.kind is :bridge(_)).map(it => it.stretch)
   live stretches = @layout.legs.filter(leg => not leg.is_landing)
 
-  <div class="map">
+  <div class="map" class.selectable={selected is not none}>
     <Zoomable label="Map of the road">
       <svg
         viewBox="0 0 {@layout.width} {@layout.height}"
