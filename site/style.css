@@ -5,10 +5,12 @@
 :root {
   --radius: 0.6rem;
   --font-heading: "Iowan Old Style", "Palatino Linotype", Charter, Georgia, serif;
-  --paper: light-dark(#f6f3ea, #171a16);
+  --paper: light-dark(#f6f3ea, #131110);
 }
 
 body { background: var(--paper) }
+
+.shell > header { padding-inline: max(clamp(0.9rem, 3vw, 2rem), (100vw - 84rem) / 2) }
 
 .screen { display: grid; grid-template-columns: minmax(0, 1fr); align-content: start; gap: 1.1rem; width: 100%; max-width: 88rem; margin-inline: auto; padding: 1.25rem clamp(0.9rem, 3vw, 2rem) 3rem }
 
@@ -25,7 +27,10 @@ body { background: var(--paper) }
 
 .swatch { display: inline-block; flex: none; width: 0.7rem; height: 0.7rem; margin-inline-end: 0.45rem; border-radius: 50%; background: var(--hauler) }
 
-.panel { min-width: 0; padding: 1rem 1.1rem; background: var(--card); border: 1px solid var(--border); border-radius: var(--radius); overflow-wrap: anywhere }
+.legend { display: flex; flex-wrap: wrap; gap: 0.25rem 1.1rem; margin: 0.75rem 0 0; padding: 0; color: var(--muted-foreground); font-size: 0.85rem; list-style: none }
+.legend li { margin: 0 }
+
+.panel { --background: var(--card); min-width: 0; padding: 1rem 1.1rem; background: var(--card); border: 1px solid var(--border); border-radius: var(--radius); overflow-wrap: anywhere }
 .panel > header { display: flex; flex-wrap: wrap; align-items: center; justify-content: space-between; gap: 0.5rem; margin-bottom: 0.4rem }
 .panel > header h2 { margin: 0; font: 600 1.3rem/1.3 var(--font-heading) }
 

@@ -5,6 +5,7 @@ import widgets/dialog
 import widgets/toasts
 import widgets/tooltips
 import ./forms/editor { Editor }
+import ./parts/banner { Banner }
 import ./parts/book_menu { BookMenu }
 import ./screens/costs_screen { CostsScreen }
 import ./screens/loads_screen { LoadsScreen }
@@ -37,6 +38,7 @@ view Home(screen: Screen = :road) at "/" {
       <div class="row tools"><UndoButtons/><BookMenu/></div>
     </header>
     <main class="screen">
+      <Banner/>
       match screen {
         :road => <RoadScreen/>
         :costs => <CostsScreen/>

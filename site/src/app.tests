@@ -1,4 +1,4 @@
-import test_tabs { css, open_tab }
+import test_tabs { css, open_blank_tab, open_tab }
 import ./helpers { open_creek }
 
 with test_tabs
@@ -22,4 +22,34 @@ test "each hauler's card has their charges and their loads, for the period that'
   tab.click("Earlier period")
   expect tab.texts(css(".period output")) == ["Jan–Mar 2026"]
   expect tab.texts(css(".payers strong")) == ["$0.00", "$300.00", "$0.00", "$0.00"]
+}
+
+test "the example says that it's one, and a person's own road doesn't" {
+  tab = open_tab("/")
+  tab.click("Start your own")
+  for field in ["Name of the road", "Mill", "Owner"] { tab.type(field, "Pine") }
+  tab.click("Save")
+  expect tab.texts(css("h1")) == ["Pine"] and not tab.is_visible("Start your own")
+}
+
+test "a saved road that can't be read is reported, and isn't passed off as the example" {
+  tab = open_blank_tab()
+  tab.store(:local, "road-book", `{"details":`)
+  tab.visit("/")
+  expect tab.has_text(css("main .alert"), "The road that this browser had saved can't be read")
+}
+
+test "every screen fits a phone" {
+  tab = open_tab("/")
+  tab.resize(360, 740)
+  for screen in ["Road", "Costs", "Loads", "Statements", "What if"] {
+    tab.click(screen)
+    expect not tab.overflows_horizontally(css("html"))
+  }
+}
+
+test "nothing that's clicked or typed at random makes the page panic" {
+  set_time_limit(120s)
+  tab = open_creek(address: "/?screen={each("road", "costs", "loads", "statements", "what_if")}")
+  tab.run_random_steps(40)
 }

@@ -19,6 +19,9 @@ var history = undo.History<Book>.new(max_steps: undo_steps)
 // Undo would erase what another tab has done, so that ends the history.
 live slot = storage.slot("road-book", example_book(), on.outside_change: forget_history())
 
+pub live is_unreadable = @slot.is_unreadable
+pub live is_example = @slot.found is none
+
 pub live book = @slot.value
 pub live details = @book.records.details
 pub live road = @book.records.road

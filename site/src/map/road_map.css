@@ -23,3 +23,8 @@ text { text-anchor: middle; fill: var(--foreground); stroke: var(--ground); stro
 .name { font-size: 13.5px; font-weight: 600 }
 .cost { font-size: 12.5px; fill: var(--muted-foreground) }
 .selectable .leg:hover text, .selected text { fill: var(--foreground); font-weight: 700 }
+
+.caption { margin: 0; padding: 0.45rem 1.1rem; background: var(--card); color: var(--muted-foreground); font-size: 0.85rem }
+
+/* On a phone the zoom buttons would cover a site, so they get a strip of their own. */
+@media (max-width: 40rem) { svg { padding-bottom: 2.5rem } }

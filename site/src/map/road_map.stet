@@ -53,6 +53,10 @@ pub view RoadMap(settlement: Settlement, selected: StretchId? = none, on.select:
         <Mill at={@layout.mill} name={settlement.book.records.details.mill}/>
       </svg>
     </Zoomable>
+    <p class="caption">
+      "Each ribbon is one hauler's timber, and the wider it is, the more they hauled."
+      if selected is not none { " Choose a stretch to see how its bills are split." }
+    </p>
   </div>
 }
 

@@ -4,6 +4,7 @@ import icons { Icon }
 import time { Date }
 import extra/data_table { DataTable, column }
 import ../forms/editor
+import ../parts/colors { Legend }
 import ../parts/heading { Heading }
 import ../parts/share_bar { ShareBar }
 import ../rules/records { Cost, CostId, Money }
@@ -75,6 +76,7 @@ pub view CostsScreen() {
         }
       }
     </DataTable>
+    <div class="wide-only"><Legend/></div>
   </section>
 }
 

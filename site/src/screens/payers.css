@@ -4,3 +4,5 @@ h2 { margin: 0; padding-inline-end: 1.5rem; font: 600 0.9rem/1.3 var(--font-sans
 strong { font: 600 1.4rem/1.3 var(--font-heading); font-variant-numeric: lining-nums tabular-nums }
 small { color: var(--muted-foreground) }
 button { position: absolute; inset-block-start: 0.3rem; inset-inline-end: 0.3rem; color: var(--muted-foreground) }
+
+@media (max-width: 30rem) { .owner:nth-child(odd) { grid-column: 1 / -1 } }

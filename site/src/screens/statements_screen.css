@@ -1,4 +1,4 @@
-.statements { display: grid; grid-template-columns: 18rem minmax(0, 58rem); align-items: start; gap: 1.25rem }
+.statements { display: grid; grid-template-columns: 18rem minmax(0, 1fr); align-items: start; gap: 1.25rem }
 .sheets { display: grid; grid-template-columns: minmax(0, 1fr); gap: 1.25rem; margin: 0; padding: 0 }
 
 .choices { position: sticky; top: 4.5rem; display: grid; gap: 0.2rem; border: 0; box-shadow: none }
@@ -7,7 +7,8 @@
 
 @media screen and (max-width: 56rem) {
   .statements { grid-template-columns: minmax(0, 1fr) }
-  .choices { position: static }
+  .choices { position: static; gap: 0 }
+  .choices :global([role="tab"]) { padding-block: 0.4rem }
 }
 
 @media print {

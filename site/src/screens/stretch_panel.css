@@ -11,3 +11,4 @@ ul { display: grid; gap: 0.25rem; margin: 0.15rem 0 0; padding: 0; list-style: n
 li small { white-space: nowrap }
 h3 button { color: inherit; font: inherit; text-align: start; white-space: normal }
 .add { width: 100%; margin-top: 1rem }
+h3 button:not(:hover) { text-decoration-color: var(--border) }

@@ -1,0 +1,16 @@
+// Says when the road that's showing isn't the person's own.
+import ../forms/editor
+import ../store
+
+pub view Banner() {
+  if store.is_unreadable {
+    <p class="alert danger no-print" role="alert">
+      "The road that this browser had saved can't be read, so this is the example. If you saved a copy, open that from the menu."
+    </p>
+  } else if store.is_example {
+    <p class="banner no-print">
+      "This road is an example, so try anything. "
+      <button class="link" on.click={editor.open(:details(none))}>"Start your own"</button>
+    </p>
+  }
+}
