@@ -76,5 +76,7 @@ body { background: var(--paper) }
   .screen { display: block; padding: 0 }
   .sheet { padding: 1rem 0 0; border-width: 4px 0 0; border-radius: 0; font-size: 10pt }
   .sheet + .sheet { break-before: page }
+  .sheet .link { color: inherit; text-decoration: none }
+  .swatch { print-color-adjust: exact }
   .sheet tr { break-inside: avoid }
 }

@@ -13,9 +13,9 @@ test "a first visit opens the example, at its latest period" {
 test "each hauler's card has their charges and their loads, for the period that's chosen" {
   tab = open_creek()
   expect tab.texts(css(".payers li")) == [
-    "Ash $1,033.34 2 loads · 50 t",
-    "Bell $933.33 1 load · 40 t",
-    "Cole $233.33 1 load · 10 t",
+    "Ash $1,033.34 share 2 loads · 50 t",
+    "Bell $933.33 share 1 load · 40 t",
+    "Cole $233.33 share 1 load · 10 t",
     "Creek Estate $80.00 Left to the owner",
   ]
 

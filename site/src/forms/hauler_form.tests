@@ -8,7 +8,7 @@ test "a hauler can be added, renamed and deleted, and pays nothing without loads
   tab.click("Add a hauler")
   tab.type("Company", "Dale")
   tab.click("Save")
-  expect tab.texts(css(".payers li"))[3] == "Dale $0.00 0 loads · 0 t"
+  expect tab.texts(css(".payers li"))[3] == "Dale $0.00 share 0 loads · 0 t"
 
   tab.click("Edit Dale")
   tab.type("Company", "Dell")

@@ -17,7 +17,7 @@ pub view Mill(at: Point, name: Str) {
 
 // A pile of logs, which is faded if nothing was hauled from it in the period.
 pub view Site(at: Point, name: Str, is_active: Bool) {
-  <g class="site" class.idle={not is_active} transform="translate({at.x} {at.y})">
+  <g class="site" class.idle={not is_active} transform="translate({at.x + 7.0} {at.y})">
     <circle class="landing" cx="8" r="19"/>
     for log, (x, y) in [(-1, 6), (8, 6), (17, 6), (3, -2), (13, -2), (8, -10)] key log {
       <circle class="log" cx={x} cy={y} r="4.2"/>

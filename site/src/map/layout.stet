@@ -7,7 +7,7 @@ pub const mill_x = 100.0
 const column_width = 184.0
 const row_height = 86.0
 const top_margin = 66.0
-const site_margin = 128.0
+const site_margin = 136.0
 
 // A leg bends for this far after it leaves its junction, and then runs level under its label.
 pub const bend_width = 78.0

@@ -14,7 +14,8 @@ svg { display: block; width: 100%; height: auto; background: var(--ground); user
 .ribbon { fill: var(--hauler); stroke: var(--hauler); stroke-width: 0.6 }
 .trucks { fill: none; stroke: #fff; stroke-opacity: 0.75; stroke-width: 2; stroke-linecap: round; stroke-dasharray: 5 41 }
 
-@media (prefers-reduced-motion: no-preference) { .trucks { animation: haul 2.6s linear infinite } }
+/* The trucks show which way the timber goes and then rest, so an idle page draws nothing. */
+@media (prefers-reduced-motion: no-preference) { .trucks { animation: haul 2.6s linear 5 } }
 @keyframes haul { to { stroke-dashoffset: 46 } }
 
 .selectable .leg { cursor: pointer }

@@ -80,7 +80,7 @@ view Label(leg: Leg, cost: Str) {
   edge = leg.width() / 2.0
 
   <text class="name" x={middle.x} y={middle.y - edge - 12.0}>
-    {shortened(leg.stretch.name, 18)}
+    {shortened(leg.stretch.name, 16)}
   </text>
   <text class="cost" x={middle.x} y={middle.y + edge + 21.0}>{cost}</text>
 }

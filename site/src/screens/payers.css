@@ -6,3 +6,4 @@ small { color: var(--muted-foreground) }
 button { position: absolute; inset-block-start: 0.3rem; inset-inline-end: 0.3rem; color: var(--muted-foreground) }
 
 @media (max-width: 30rem) { .owner:nth-child(odd) { grid-column: 1 / -1 } }
+p { margin: 0 }

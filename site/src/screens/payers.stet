@@ -22,7 +22,9 @@ pub view Payers() {
         >
           <Icon name={icons.pencil}/>
         </button>
-        <strong>{dollars(@tally.charges.get(position) else 0)}</strong>
+        <p>
+          <strong>{dollars(@tally.charges.get(position) else 0)}</strong> <small>" share"</small>
+        </p>
         <small>"{load_count(count)} · {tonnes(timber_of(@loads, hauler: hauler.id))}"</small>
       </li>
     }
