@@ -1,4 +1,4 @@
-// The book, which is saved in the browser, and the period that the page is showing.
+// The book, which is saved in the browser, and the period and the stretch that are showing.
 import locale
 import storage
 import time { Date }
@@ -51,6 +51,13 @@ pub live usual_date = if @period.has(@today) {
 }
 
 pub fn show_day(day: Date) { @chosen_day = day }
+
+var chosen_stretch: StretchId? = none
+
+pub live selected =
+  @road.stretches.first_where(it => @chosen_stretch == it.id) else @road.stretches.first()
+
+pub fn select(id: StretchId) { @chosen_stretch = id }
 
 // Makes a change and saves it, or fails with a `book.Problem` and leaves the book alone.
 pub fn make(change: Change) {

@@ -15,6 +15,8 @@ pub view StretchForm(stretch: Stretch) {
       parent,
       site: site_name,
     }))
+
+    store.select(stretch.id)
   }
 
   <FormDialog title={if @is_new { "Add a stretch" } else { "Edit the stretch" }}>

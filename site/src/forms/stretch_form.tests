@@ -76,3 +76,13 @@ test "two tabs keep each other's changes, and Undo can't erase the other's" {
   expect outline(first).size == 6 and outline(second) == outline(first)
   expect first.is_disabled("Undo the last change")
 }
+
+test "the next new stretch carries on from the one that was just added" {
+  tab = open_creek()
+  add_top(tab)
+  tab.click("Add a stretch")
+  tab.type("Name", "Summit")
+  tab.click("Save")
+  expect outline(tab)[2..4] == ["Top to Fir Block", "Summit"]
+  expect tab.texts(css(".stretch h2")) == ["Summit"]
+}

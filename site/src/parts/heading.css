@@ -3,6 +3,6 @@ h1 { font-size: 1.9rem; margin: 0; overflow-wrap: anywhere }
 hgroup p { color: var(--muted-foreground); margin: 0.15rem 0 0 }
 
 .period { display: flex; align-items: center; background: var(--card); border: 1px solid var(--border); border-radius: var(--radius) }
-.period output { min-width: 7.5rem; text-align: center; font-weight: 600 }
+.period output { min-width: 6.5rem; text-align: center; font-weight: 600 }
 
 @media print { .heading { display: none } }

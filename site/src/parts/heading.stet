@@ -1,5 +1,6 @@
 // The top of a screen: its title, the billing period, and its own buttons.
 import icons { Icon }
+import widgets/menus
 import ../store
 
 pub view Heading(title: Str, subtitle: Str, children: view()) {
@@ -13,6 +14,8 @@ pub view Heading(title: Str, subtitle: Str, children: view()) {
 }
 
 view PeriodPicker() {
+  live periods = store.book.records.periods()
+
   fn step(by: Int) {
     if store.period.shifted(by) is some(period) { store.show_day(period.first_day()) }
   }
@@ -21,7 +24,21 @@ view PeriodPicker() {
     <button class="ghost icon" aria-label="Earlier period" on.click={step(-1)}>
       <Icon name={icons.chevron_left}/>
     </button>
-    <output>{store.period.title()}</output>
+    <menus.Menu
+      class="ghost"
+      aria-label="{store.period.title()}: choose a period"
+      disabled={@periods.is_empty()}
+    >
+      view label() { <output>{store.period.title()}</output> }
+      for period in @periods key period.number {
+        <menus.RadioItem
+          checked={period == store.period}
+          on.click={store.show_day(period.first_day())}
+        >
+          {period.title()}
+        </menus.RadioItem>
+      }
+    </menus.Menu>
     <button class="ghost icon" aria-label="Later period" on.click={step(1)}>
       <Icon name={icons.chevron_right}/>
     </button>

@@ -2,7 +2,7 @@
 import json { Json }
 import time { Date }
 import unicode
-import ./period { Cycle }
+import ./period { Cycle, Period }
 import ./road { Road, StretchId }
 
 pub type Money = Decimal(2)
@@ -79,7 +79,19 @@ pub fn Load.ticket_key(self) -> Text? {
   if @ticket.is_blank() { none } else { "{@date.year} {unicode.name_key(@ticket)}" }
 }
 
-pub fn Records.latest_date(self) -> Date? {
-  dates = @costs.map(cost => cost.date) + @loads.map(load => load.date)
-  dates.max_by(date => date.day_number())
+fn Records.dates(self) -> List<Date> {
+  @costs.map(cost => cost.date) + @loads.map(load => load.date)
+}
+
+pub fn Records.latest_date(self) -> Date? { @dates().max_by(date => date.day_number()) }
+
+// The periods that have any entries, latest first.
+pub fn Records.periods(self) -> List<Period> {
+  var periods = List<Period>()
+  for date in @dates() {
+    period = Period.around(date, @details.cycle)
+    if not periods.has(period) { periods.push(period) }
+  }
+
+  periods.sorted_by(period => -period.number)
 }

@@ -104,3 +104,15 @@ test "a later change takes away the offer to undo a deletion" {
   tab.click("Save")
   expect not tab.is_visible("Deleted Culvert.")
 }
+
+test "a bill with a mistyped year can be found again from the list of periods" {
+  tab = open_costs()
+  begin_cost(tab, "Patching", "North", "1,200.50")
+  tab.type(css("dialog [name=date]"), "2062-05-01")
+  tab.click("Save")
+  expect tab.is_visible("1 bill, for $1,200.50 in all")
+  tab.click("Apr–Jun 2062: choose a period")
+  expect tab.texts(css("[role=menuitemradio]")) == ["Apr–Jun 2062", "Apr–Jun 2026", "Jan–Mar 2026"]
+  tab.click("Apr–Jun 2026")
+  expect tab.is_visible("5 bills, for $2,280.00 in all")
+}

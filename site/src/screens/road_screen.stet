@@ -3,17 +3,11 @@ import icons { Icon }
 import ../forms/editor
 import ../map/road_map { RoadMap }
 import ../parts/heading { Heading }
-import ../rules/road { StretchId }
 import ../store
 import ../words { dollars, load_count }
 import ./outline { Outline }
 import ./payers { Payers }
 import ./stretch_panel { StretchPanel }
-
-var chosen: StretchId? = none
-
-live selected =
-  store.road.stretches.first_where(it => @chosen == it.id) else store.road.stretches.first()
 
 pub view RoadScreen() {
   live total = dollars(store.settlement.whole_tally().cost)
@@ -26,11 +20,15 @@ pub view RoadScreen() {
     <button on.click={editor.add_hauler()}><Icon name={icons.truck}/>"Add a hauler"</button>
   </Heading>
   <Payers/>
-  if @selected is some(stretch) {
+  if store.selected is some(stretch) {
     <div class="road">
       <div class="overview">
-        <RoadMap settlement={store.settlement} selected={stretch.id} on.select={@chosen = value}/>
-        <Outline selected={stretch.id} on.select={@chosen = value}/>
+        <RoadMap
+          settlement={store.settlement}
+          selected={stretch.id}
+          on.select={store.select(value)}
+        />
+        <Outline selected={stretch.id} on.select={store.select(value)}/>
       </div>
       <StretchPanel stretch={stretch}/>
     </div>
