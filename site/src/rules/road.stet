@@ -55,8 +55,6 @@ pub fn Road.route(self, start: StretchId) -> List<Stretch> {
   for at, stretch in reverse @stretches {
     invariant next == if route.is_empty() { some(start) } else { route[route.size - 1].parent }
     invariant route.is_empty()
-      == every later in at..@stretches.size { @stretches[later].id != start }
-    invariant route.is_empty()
       or next is none
       or any earlier in 0..at { next == @stretches[earlier].id }
 

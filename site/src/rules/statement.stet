@@ -49,10 +49,7 @@ fn charges_at(splits: [Split], position: Size) -> List<Charge> {
     == splits.sum(it => it.shares[position].amount.units)
 
   var charges = List<Charge>()
-  for at, it in splits {
-    invariant charges.sum(charge => charge.amount.units)
-      == splits[..at].sum(done => done.shares[position].amount.units)
-
+  for it in splits {
     share = it.shares[position]
     if share.weight == 0 { continue }
     charges.push(Charge {
@@ -74,37 +71,11 @@ fn credits_for(settlement: Settlement, hauler: HaulerId) -> List<Cost> {
       == if is_credited(cost, hauler, settlement.period) { 1 } else { 0 }
   }
 
-  prove every at in 0..costs.size { costs.map(it => it.id)[at] == costs[at].id }
-  prove every at in 0..costs.size {
-    costs
-        .filter(cost => is_credited(cost, hauler, settlement.period))
-        .count(credit => credit.id == costs[at].id)
-      == if is_credited(costs[at], hauler, settlement.period) { 1 } else { 0 }
-  } by {
-    kept_once(costs, at, hauler, settlement.period)
-  }
-
   settlement.book.records.costs.filter(cost => is_credited(cost, hauler, settlement.period))
 }
 
 fn is_credited(cost: Cost, hauler: HaulerId, period: Period) -> Bool {
   cost.paid_by == hauler and period.has(cost.date)
-}
-
-proof fn kept_once(costs: [Cost], at: Size, hauler: HaulerId, period: Period) {
-  require at < costs.size
-  require every other in 0..costs.size { other == at or costs[other].id != costs[at].id }
-  claim costs
-      .filter(cost => is_credited(cost, hauler, period))
-      .count(credit => credit.id == costs[at].id)
-    == if is_credited(costs[at], hauler, period) { 1 } else { 0 }
-
-  prove every n in 0..=costs.size {
-    costs[..n]
-        .filter(cost => is_credited(cost, hauler, period))
-        .count(credit => credit.id == costs[at].id)
-      == if at < n and is_credited(costs[at], hauler, period) { 1 } else { 0 }
-  }
 }
 
 // What a bill adds to the credits of `payer`, who is the owner if that's none.
@@ -132,6 +103,8 @@ pub fn statements(settlement: Settlement) -> List<Statement> {
     invariant all.sum(it => it.balance.units) == splits.sum(it => net_cents(it, haulers, position))
 
     statement = statement_for(settlement, position)
+
+    // No two haulers share an id, so each bill's net moves by this hauler's share less their credit.
     prove every at in 0..haulers.size { haulers.map(it => it.id)[at] == haulers[at].id }
     prove every it in splits {
       net_cents(it, haulers, position + 1)
@@ -140,6 +113,7 @@ pub fn statements(settlement: Settlement) -> List<Statement> {
           - credit_cents(it, statement.hauler)
     }
 
+    // Those moves add up to this hauler's balance.
     prove every n in 0..=splits.size {
       splits[..n].sum(it => net_cents(it, haulers, position + 1))
         == splits[..n].sum(it => net_cents(it, haulers, position))
