@@ -75,7 +75,7 @@ pub fn split(book: Book, period: Period, cost: Cost) -> Split {
   // Nobody pays for a road that their loads never crossed in the period, or for a bridge that their
   // trucks didn't need.
   claim every share in result.shares {
-    if share.amount != 0 {
+    if share.amount != 0 or share.weight != 0 {
       any load in loads {
         load.hauler == share.hauler and counts_toward(book, period, cost, load)
       }

@@ -2,7 +2,7 @@
 import ./period { Period }
 import ./records { Cost, Hauler, HaulerId, Money }
 import ./settlement { Settlement }
-import ./sharing { Split }
+import ./sharing { Split, counts_toward }
 
 // A hauler's part of one bill, which is `weight` out of `total_weight`.
 pub data Charge { cost: Cost, weight: Int, total_weight: Int, amount: Money }
@@ -29,6 +29,14 @@ pub fn statement_for(settlement: Settlement, position: Size) -> Statement {
   claim result.charged.units == settlement.splits.sum(it => it.shares[position].amount.units)
   claim result.credited.units == settlement.splits.sum(it => credit_cents(it, result.hauler))
 
+  // No line of a statement is for a road that the hauler's loads never crossed in the period.
+  claim every charge in result.charges {
+    any load in settlement.book.records.loads {
+      load.hauler == result.hauler
+        and counts_toward(settlement.book, settlement.period, charge.cost, load)
+    }
+  }
+
   // A bill is credited once on the statement of the hauler who paid it, for the period of its date,
   // and isn't on any other.
   claim every cost in settlement.book.records.costs {
@@ -47,6 +55,9 @@ pub fn statement_for(settlement: Settlement, position: Size) -> Statement {
 fn charges_at(splits: [Split], position: Size) -> List<Charge> {
   claim result.sum(charge => charge.amount.units)
     == splits.sum(it => it.shares[position].amount.units)
+  claim every charge in result {
+    any it in splits { it.cost == charge.cost and it.shares[position].weight != 0 }
+  }
 
   var charges = List<Charge>()
   for it in splits {
@@ -92,6 +103,7 @@ pub fn statements(settlement: Settlement) -> List<Statement> {
   spec splits = settlement.splits
 
   claim result.size == haulers.size and every at, it in result { it.hauler == haulers[at].id }
+  claim every at, it in result { it == statement_for(settlement, at) }
 
   // Once every statement is settled, the owner is out of pocket by just what was left to them.
   claim result.sum(it => it.balance.units) + splits.sum(it => it.left_to_owner.units)
@@ -104,7 +116,8 @@ pub fn statements(settlement: Settlement) -> List<Statement> {
 
     statement = statement_for(settlement, position)
 
-    // No two haulers share an id, so each bill's net moves by this hauler's share less their credit.
+    // No two haulers share an id, so each bill's net moves by this hauler's share less their
+    // credit.
     prove every at in 0..haulers.size { haulers.map(it => it.id)[at] == haulers[at].id }
     prove every it in splits {
       net_cents(it, haulers, position + 1)
