@@ -1,6 +1,6 @@
 // What the page tests share.
 import json
-import test_tabs { BrowserTab, open_blank_tab }
+import test_tabs { BrowserTab, css, open_blank_tab }
 import ./rules/book { Book }
 import ./rules/creek { creek }
 
@@ -13,3 +13,8 @@ pub fn open_book(book: Book, address: Str = "/") -> BrowserTab {
 }
 
 pub fn open_creek(address: Str = "/") -> BrowserTab { open_book(creek(), address: address) }
+
+// How wide an element is drawn, as a whole percentage of another. Both are CSS selectors.
+pub fn percent_as_wide(tab: BrowserTab, part: Str, whole: Str) -> Text {
+  (100.0 * tab.bounding_box(css(part)).width / tab.bounding_box(css(whole)).width).to_fixed(0)
+}

@@ -116,3 +116,13 @@ test "a bill with a mistyped year can be found again from the list of periods" {
   tab.click("Apr–Jun 2026")
   expect tab.is_visible("5 bills, for $2,280.00 in all")
 }
+
+test "a new repair that a hauler paid for is credited once, even if Save is pressed twice" {
+  tab = open_costs()
+  begin_cost(tab, "Patching", "South", "75")
+  tab.type("Already paid by", "Ash")
+  tab.double_click("Save")
+  tab.click("Statements")
+  expect tab.texts(css(".credits tbody tr")) == ["South Patching Jun 30 $75.00"]
+  expect tab.texts(css(".due strong")) == ["$958.34"]
+}

@@ -1,5 +1,5 @@
 import test_tabs { css, role }
-import ../helpers { open_creek }
+import ../helpers { open_creek, percent_as_wide }
 
 with test_tabs
 
@@ -48,4 +48,17 @@ test "the map has each stretch's cost and each hauler's ribbons, and a click sel
   tab.click("Earlier period")
   expect tab.count(css(".ribbon.hauler-1")) == 2 and tab.count(css(".ribbon")) == 2
   expect tab.texts(css(".site.idle")) == ["Cedar Block"]
+}
+
+test "the bars and the map's ribbons are drawn in proportion, in each hauler's color" {
+  tab = open_creek()
+  grading = ".bill:nth-of-type(2)"
+  ash = "{grading} .share-bar .hauler-0"
+  expect percent_as_wide(tab, "{grading} .share-bar .hauler-1", ash) == "80"
+  expect percent_as_wide(tab, "{grading} .share-bar .hauler-2", ash) == "20"
+  expect tab.texts(css("{grading} li:has(.hauler-1)")) == ["Bell 40 of 100 t $400.00"]
+
+  // Bell's ribbon on Main is the second, and has 40% of a band that's 52 wide, centered on 152.
+  expect tab.attribute(css("svg > .ribbon.hauler-0 + .trucks + .ribbon.hauler-1"), "d")
+    == "M100.0 152.0C139.0 152.0 139.0 152.0 178.0 152.0L284.0 152.0L284.0 172.8L178.0 172.8C139.0 172.8 139.0 172.8 100.0 172.8Z"
 }

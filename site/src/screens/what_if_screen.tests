@@ -1,6 +1,6 @@
 import json
-import test_tabs { BrowserTab, css }
-import ../helpers { open_creek }
+import test_tabs { BrowserTab, css, wait }
+import ../helpers { open_creek, percent_as_wide }
 import ../rules/creek { creek }
 
 with test_tabs
@@ -72,4 +72,14 @@ test "a scenario carries on when the road under it is replaced" {
   expect tab.is_visible("There's no road to try yet. Add its stretches under Road.")
   tab.click("Undo")
   expect tab.texts(css(".shifts .change"))[3] == "+$978.33"
+}
+
+test "the bars show each share before and after, on one scale" {
+  tab = open_what_if()
+  tab.click("Without Bell")
+  wait(1s)
+  longest = ".shifts .hauler-0 .after"
+  expect percent_as_wide(tab, ".shifts .hauler-0 .before", longest) == "75"
+  expect percent_as_wide(tab, ".shifts .owner .before", longest) == "6"
+  expect percent_as_wide(tab, ".shifts .owner .after", longest) == "42"
 }
