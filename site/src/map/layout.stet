@@ -60,7 +60,13 @@ pub fn lay_out(settlement: Settlement) -> Layout {
   loads = settlement.loads()
   scale = full_width / F64(max(1, timber_of(loads).units))
   var planner = Planner { settlement, scale }
-  mill = Point { x: mill_x, y: planner.add_branches(none, none, mill_x) }
+  mill_y = planner.add_branches(none, none, mill_x)
+
+  // The map is at least two rows high, so a road that has only one goes between them.
+  drop = if planner.rows == 1 { row_height / 2.0 } else { 0.0 }
+  for edit leg in planner.legs { leg.far.y += drop }
+
+  mill = Point { x: mill_x, y: mill_y + drop }
   mill_widths = planner.widths_of(loads)
 
   var legs = planner.legs, right = mill_x

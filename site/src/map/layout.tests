@@ -1,6 +1,8 @@
 import ../example { example_book }
-import ../rules/creek { creek, day, spring }
+import ../rules/creek { checked, creek, day, spring }
 import ../rules/period { Period }
+import ../rules/records { Records }
+import ../rules/road { Road }
 import ../rules/settlement { settle }
 
 fn is_near(a: F64, b: F64) -> Bool { (a - b).abs() < 0.001 }
@@ -38,4 +40,10 @@ test "every site has a row to itself, even on a stretch that carries on" {
   expect ends.filter_map(leg => leg.site())
     == ["Heron Flats", "Block 14", "Loon Lake", "Block 9", "Fern Gully"]
   for at in 1..ends.size { expect ends[at].far.y - ends[at - 1].far.y == row_height }
+}
+
+test "a road with no forks runs through the middle of the map" {
+  road = Road { stretches: [Stretch { id: StretchId(1), name: "Main" }] }
+  layout = lay_out(settle(checked(Records { details: creek().records.details, road }), spring()))
+  expect layout.mill.y == layout.height / 2.0 and layout.legs[0].far.y == layout.mill.y
 }
