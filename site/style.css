@@ -12,7 +12,16 @@ body { background: var(--paper) }
 
 .shell > header { padding-inline: max(clamp(0.9rem, 3vw, 2rem), (100vw - 84rem) / 2) }
 
-.screen { display: grid; grid-template-columns: minmax(0, 1fr); align-content: start; gap: 1.1rem; width: 100%; max-width: 88rem; margin-inline: auto; padding: 1.25rem clamp(0.9rem, 3vw, 2rem) 3rem }
+.screen {
+  display: grid;
+  grid-template-columns: minmax(0, 1fr);
+  align-content: start;
+  gap: 1.1rem;
+  width: 100%;
+  max-width: 88rem;
+  margin-inline: auto;
+  padding: 1.25rem clamp(0.9rem, 3vw, 2rem) 3rem;
+}
 
 /* Whatever has one of these classes draws itself in --hauler. */
 .hauler-0 { --hauler: light-dark(#d1542a, #f0794f) }
@@ -25,13 +34,48 @@ body { background: var(--paper) }
 .hauler-7 { --hauler: light-dark(#33415e, #b3c0dc) }
 .owner { --hauler: light-dark(#a39c8b, #7d786b) }
 
-.swatch { display: inline-block; flex: none; width: 0.7rem; height: 0.7rem; margin-inline-end: 0.45rem; border-radius: 50%; background: var(--hauler) }
+.swatch {
+  display: inline-block;
+  flex: none;
+  width: 0.7rem;
+  height: 0.7rem;
+  margin-inline-end: 0.45rem;
+  border-radius: 50%;
+  background: var(--hauler);
+}
 
-.legend { display: flex; flex-wrap: wrap; gap: 0.25rem 1.1rem; margin: 0.75rem 0 0; padding: 0; color: var(--muted-foreground); font-size: 0.85rem; list-style: none }
+.legend {
+  display: flex;
+  flex-wrap: wrap;
+  gap: 0.25rem 1.1rem;
+  margin: 0.75rem 0 0;
+  padding: 0;
+  color: var(--muted-foreground);
+  font-size: 0.85rem;
+  list-style: none;
+}
+
 .legend li { margin: 0 }
 
-.panel { --background: var(--card); min-width: 0; padding: 1rem 1.1rem; background: var(--card); border: 1px solid var(--border); border-radius: var(--radius); overflow-wrap: anywhere }
-.panel > header { display: flex; flex-wrap: wrap; align-items: center; justify-content: space-between; gap: 0.5rem; margin-bottom: 0.4rem }
+.panel {
+  --background: var(--card);
+  min-width: 0;
+  padding: 1rem 1.1rem;
+  background: var(--card);
+  border: 1px solid var(--border);
+  border-radius: var(--radius);
+  overflow-wrap: anywhere;
+}
+
+.panel > header {
+  display: flex;
+  flex-wrap: wrap;
+  align-items: center;
+  justify-content: space-between;
+  gap: 0.5rem;
+  margin-bottom: 0.4rem;
+}
+
 .panel > header h2 { margin: 0; font: 600 1.3rem/1.3 var(--font-heading) }
 
 .figure { font-variant-numeric: tabular-nums; text-align: end; white-space: nowrap }
@@ -42,11 +86,26 @@ body { background: var(--paper) }
 .form-dialog { width: min(31rem, 100%) }
 .form-dialog > h2 { font: 600 1.4rem/1.3 var(--font-heading) }
 .form-dialog .delete { margin-inline-end: auto; color: var(--destructive) }
-.pair { display: grid; grid-template-columns: repeat(2, minmax(0, 1fr)); align-items: start; gap: 0.9rem }
+
+.pair {
+  display: grid;
+  grid-template-columns: repeat(2, minmax(0, 1fr));
+  align-items: start;
+  gap: 0.9rem;
+}
+
 .form-dialog .hint { margin: -0.6rem 0 0 }
 
 /* A statement or the owner's summary. */
-.sheet { padding: clamp(1rem, 3vw, 2.25rem); background: var(--card); border: 1px solid var(--border); border-top: 6px solid var(--hauler); border-radius: var(--radius); overflow-wrap: break-word }
+.sheet {
+  padding: clamp(1rem, 3vw, 2.25rem);
+  background: var(--card);
+  border: 1px solid var(--border);
+  border-top: 6px solid var(--hauler);
+  border-radius: var(--radius);
+  overflow-wrap: break-word;
+}
+
 .sheet h3 { margin: 1.75rem 0 0.4rem; font: 600 1.1rem/1.3 var(--font-heading); break-after: avoid }
 .sheet > .hint { margin: -0.3rem 0 0.3rem }
 .sheet table { width: 100% }
@@ -56,14 +115,52 @@ body { background: var(--paper) }
 .sheet td small { display: block; color: var(--muted-foreground) }
 .sheet tfoot { display: table-row-group }
 .sheet tfoot :is(th, td) { color: inherit; font-size: inherit; font-weight: 600 }
-.sheet .balance { display: flex; justify-content: space-between; gap: 1rem; margin: 1.25rem 0 0; padding: 0.7rem 0; border-top: 1px solid; border-bottom: 3px double }
 
-.letterhead { display: flex; flex-wrap: wrap; align-items: end; justify-content: space-between; gap: 1rem }
+.sheet .balance {
+  display: flex;
+  justify-content: space-between;
+  gap: 1rem;
+  margin: 1.25rem 0 0;
+  padding: 0.7rem 0;
+  border-top: 1px solid;
+  border-bottom: 3px double;
+}
+
+.letterhead {
+  display: flex;
+  flex-wrap: wrap;
+  align-items: end;
+  justify-content: space-between;
+  gap: 1rem;
+}
+
 .letterhead p { margin: 0 }
-.letterhead h2 { margin: 0.2rem 0; font: 600 1.8rem/1.2 var(--font-heading); overflow-wrap: anywhere }
-.letterhead .kind { color: var(--muted-foreground); font-size: 0.75rem; letter-spacing: 0.08em; text-transform: uppercase }
-.letterhead .due { display: grid; padding: 0.6rem 1rem; background: color-mix(in srgb, var(--hauler) 13%, transparent); border-radius: var(--radius); text-align: end }
-.letterhead .due strong { font: 600 1.7rem/1.2 var(--font-heading); font-variant-numeric: lining-nums }
+
+.letterhead h2 {
+  margin: 0.2rem 0;
+  font: 600 1.8rem/1.2 var(--font-heading);
+  overflow-wrap: anywhere;
+}
+
+.letterhead .kind {
+  color: var(--muted-foreground);
+  font-size: 0.75rem;
+  letter-spacing: 0.08em;
+  text-transform: uppercase;
+}
+
+.letterhead .due {
+  display: grid;
+  padding: 0.6rem 1rem;
+  background: color-mix(in srgb, var(--hauler) 13%, transparent);
+  border-radius: var(--radius);
+  text-align: end;
+}
+
+.letterhead .due strong {
+  font: 600 1.7rem/1.2 var(--font-heading);
+  font-variant-numeric: lining-nums;
+}
 
 @media screen and (max-width: 40rem) {
   .sheet .optional { display: none }

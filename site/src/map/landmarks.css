@@ -1,4 +1,12 @@
-text { fill: var(--foreground); stroke: var(--ground); stroke-width: 4; stroke-linejoin: round; paint-order: stroke; font: italic 14px var(--font-heading) }
+text {
+  fill: var(--foreground);
+  stroke: var(--ground);
+  stroke-width: 4;
+  stroke-linejoin: round;
+  paint-order: stroke;
+  font: italic 14px var(--font-heading);
+}
+
 .mill { text-anchor: middle; font-style: normal; font-size: 12px; font-weight: 700 }
 
 .building { fill: light-dark(#3b4a3e, #c9cdbd) }
@@ -10,4 +18,11 @@ text { fill: var(--foreground); stroke: var(--ground); stroke-width: 4; stroke-l
 .idle .log, .idle text { opacity: 0.5 }
 
 .creek { fill: light-dark(#a9cfe0, #2b5163) }
-.rails { fill: none; stroke: light-dark(#4a4238, #c9c2b0); stroke-width: 2.5; stroke-linecap: round; stroke-linejoin: round }
+
+.rails {
+  fill: none;
+  stroke: light-dark(#4a4238, #c9c2b0);
+  stroke-width: 2.5;
+  stroke-linecap: round;
+  stroke-linejoin: round;
+}

@@ -1,4 +1,12 @@
-.map { overflow: hidden; background: var(--ground); border: 1px solid var(--border); border-radius: var(--radius); --ground: light-dark(#e6ebd6, #1d271e); --gravel: light-dark(#fbf6e6, #4b4738) }
+.map {
+  overflow: hidden;
+  background: var(--ground);
+  border: 1px solid var(--border);
+  border-radius: var(--radius);
+  --ground: light-dark(#e6ebd6, #1d271e);
+  --gravel: light-dark(#fbf6e6, #4b4738);
+}
+
 svg { display: block; width: 100%; height: auto; background: var(--ground); user-select: none }
 
 .shade-0 { fill: light-dark(#bccda5, #29392b) }
@@ -7,12 +15,27 @@ svg { display: block; width: 100%; height: auto; background: var(--ground); user
 
 .gravel path, .glow path { stroke-linejoin: round; stroke-linecap: round }
 .gravel path { fill: var(--gravel); stroke: var(--gravel); stroke-width: 8 }
-.gravel .track { fill: none; stroke: light-dark(#a39c8b, #7d786b); stroke-width: 3; stroke-dasharray: 5 7 }
+
+.gravel .track {
+  fill: none;
+  stroke: light-dark(#a39c8b, #7d786b);
+  stroke-width: 3;
+  stroke-dasharray: 5 7;
+}
+
 .glow path { fill: var(--foreground); stroke: var(--foreground); stroke-width: 12 }
 .glow .track { fill: none; stroke-opacity: 0.25 }
 
 .ribbon { fill: var(--hauler); stroke: var(--hauler); stroke-width: 0.6 }
-.trucks { fill: none; stroke: #fff; stroke-opacity: 0.75; stroke-width: 2; stroke-linecap: round; stroke-dasharray: 5 41 }
+
+.trucks {
+  fill: none;
+  stroke: #fff;
+  stroke-opacity: 0.75;
+  stroke-width: 2;
+  stroke-linecap: round;
+  stroke-dasharray: 5 41;
+}
 
 /* The trucks show which way the timber goes and then rest, so an idle page draws nothing. */
 @media (prefers-reduced-motion: no-preference) { .trucks { animation: haul 2.6s linear 5 } }
@@ -20,12 +43,27 @@ svg { display: block; width: 100%; height: auto; background: var(--ground); user
 
 .selectable .leg { cursor: pointer }
 .target { fill: none; stroke: transparent }
-text { text-anchor: middle; fill: var(--foreground); stroke: var(--ground); stroke-width: 4; stroke-linejoin: round; paint-order: stroke }
+
+text {
+  text-anchor: middle;
+  fill: var(--foreground);
+  stroke: var(--ground);
+  stroke-width: 4;
+  stroke-linejoin: round;
+  paint-order: stroke;
+}
+
 .name { font-size: 13.5px; font-weight: 600 }
 .cost { font-size: 12.5px; fill: var(--muted-foreground) }
 .selectable .leg:hover text, .selected text { fill: var(--foreground); font-weight: 700 }
 
-.caption { margin: 0; padding: 0.45rem 1.1rem; background: var(--card); color: var(--muted-foreground); font-size: 0.85rem }
+.caption {
+  margin: 0;
+  padding: 0.45rem 1.1rem;
+  background: var(--card);
+  color: var(--muted-foreground);
+  font-size: 0.85rem;
+}
 
 /* On a phone the zoom buttons would cover a site, so they get a strip of their own. */
 @media (max-width: 40rem) { svg { padding-bottom: 2.5rem } }

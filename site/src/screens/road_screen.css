@@ -1,4 +1,10 @@
-.road { display: grid; grid-template-columns: minmax(0, 1fr) 23rem; align-items: start; gap: 1.1rem }
+.road {
+  display: grid;
+  grid-template-columns: minmax(0, 1fr) 23rem;
+  align-items: start;
+  gap: 1.1rem;
+}
+
 .overview { display: grid; grid-template-columns: minmax(0, 1fr); gap: 1.1rem }
 .road > :global(.stretch) { position: sticky; top: 4.5rem }
 

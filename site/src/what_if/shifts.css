@@ -1,5 +1,14 @@
 .shifts { margin: 0; padding: 0; list-style: none }
-li { display: grid; grid-template-columns: 9.5rem minmax(3rem, 1fr) 12rem 6.5rem; align-items: center; gap: 0.15rem 0.9rem; margin: 0; padding: 0.5rem 0 }
+
+li {
+  display: grid;
+  grid-template-columns: 9.5rem minmax(3rem, 1fr) 12rem 6.5rem;
+  align-items: center;
+  gap: 0.15rem 0.9rem;
+  margin: 0;
+  padding: 0.5rem 0;
+}
+
 li + li { border-top: 1px solid var(--border) }
 h3 { margin: 0; font: 600 0.95rem/1.3 var(--font-sans) }
 p { margin: 0 }
