@@ -6,7 +6,7 @@ keeps your records in the browser. It's written in Stet, whose pages are experim
 tried mostly in Chromium.
 
     stet run --watch    # serves it at http://127.0.0.1:8080
-    stet test           # runs the tests, most of which need Chromium
+    stet test           # runs the tests, and needs Chromium for the page tests
     stet prove          # proves the claims
     stet release        # writes the site to site/dist
 
