@@ -25,6 +25,12 @@ pub spec fn counts_toward(book: Book, period: Period, cost: Cost, load: Load) ->
     and (if cost.kind is :bridge(old_limit) { load.gross > old_limit })
 }
 
+pub spec fn has_part_in(book: Book, period: Period, cost: Cost, hauler: HaulerId) -> Bool {
+  any load in book.records.loads {
+    load.hauler == hauler and counts_toward(book, period, cost, load)
+  }
+}
+
 pub fn counted_loads(book: Book, period: Period, cost: Cost) -> List<Load> {
   claim result == book.records.loads.filter(load => counts_toward(book, period, cost, load))
 

@@ -52,6 +52,13 @@ pub fn statement_for(settlement: Settlement, position: Size) -> Statement {
   Statement { hauler, charges, credits, charged, credited, balance: charged - credited }
 }
 
+// A hauler's card on the Road screen has the figure that their statement charges.
+pub proof fn a_card_agrees_with_its_statement(settlement: Settlement, position: Size) {
+  require position < settlement.book.records.haulers.size
+
+  claim settlement.whole_tally().charges[position] == statement_for(settlement, position).charged
+}
+
 fn charges_at(splits: [Split], position: Size) -> List<Charge> {
   claim result.sum(charge => charge.amount.units)
     == splits.sum(it => it.shares[position].amount.units)
