@@ -88,6 +88,11 @@ pub fn split(book: Book, period: Period, cost: Cost) -> Split {
     }
   }
 
+  // Everyone whose loads do count has a weight in it.
+  claim every share in result.shares {
+    (share.weight > 0) == has_part_in(book, period, cost, share.hauler)
+  }
+
   // The owner has all of a bill that no load counts toward, and none of any other.
   claim result.left_to_owner
     == if loads.any(load => counts_toward(book, period, cost, load)) { 0 } else { cost.amount }

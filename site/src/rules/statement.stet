@@ -2,7 +2,7 @@
 import ./period { Period }
 import ./records { Cost, Hauler, HaulerId, Money }
 import ./settlement { Settlement }
-import ./sharing { Split, counts_toward }
+import ./sharing { Split, counts_toward, has_part_in }
 
 // A hauler's part of one bill, which is `weight` out of `total_weight`.
 pub data Charge { cost: Cost, weight: Int, total_weight: Int, amount: Money }
@@ -17,35 +17,83 @@ pub type Statement {
   pub readonly credited: Money,
   pub readonly balance: Money,
 }
+  claim every charge in @charges { charge.amount >= 0 }
   claim @charged.units == @charges.sum(charge => charge.amount.units)
   claim @credited.units == @credits.sum(cost => cost.amount.units)
   claim @balance.units == @charged.units - @credited.units
+
+// Whether a line of a statement gives the share that's at `position` in a split.
+pub spec fn is_line_for(charge: Charge, it: Split, position: Size) -> Bool {
+  position < it.shares.size
+    and charge.cost == it.cost
+    and charge.amount == it.shares[position].amount
+    and charge.weight == it.shares[position].weight
+    and charge.total_weight == it.shares.sum(share => share.weight)
+}
 
 // `position` is the hauler's place in the book's list.
 pub fn statement_for(settlement: Settlement, position: Size) -> Statement {
   require position < settlement.book.records.haulers.size
 
-  claim result.hauler == settlement.book.records.haulers[position].id
+  spec book = settlement.book
+  spec period = settlement.period
+  spec costs = book.records.costs
+
+  claim result.hauler == book.records.haulers[position].id
   claim result.charged.units == settlement.splits.sum(it => it.shares[position].amount.units)
   claim result.credited.units == settlement.splits.sum(it => credit_cents(it, result.hauler))
 
   // No line of a statement is for a road that the hauler's loads never crossed in the period.
   claim every charge in result.charges {
-    any load in settlement.book.records.loads {
-      load.hauler == result.hauler
-        and counts_toward(settlement.book, settlement.period, charge.cost, load)
+    any load in book.records.loads {
+      load.hauler == result.hauler and counts_toward(book, period, charge.cost, load)
     }
   }
 
-  // A bill is credited once on the statement of the hauler who paid it, for the period of its date,
-  // and isn't on any other.
-  claim every cost in settlement.book.records.costs {
-    result.credits.count(credit => credit.id == cost.id)
-      == if cost.paid_by == result.hauler and settlement.period.has(cost.date) { 1 } else { 0 }
+  // Each of the period's bills that the hauler has a part in has one line, and no other bill has.
+  claim result.charges.map(charge => charge.cost) == costs.filter(
+    cost => period.has(cost.date) and has_part_in(book, period, cost, result.hauler)
+  )
+
+  // A line gives this hauler's share of that bill, and the weights that it came from.
+  claim every charge in result.charges {
+    any it in settlement.splits { is_line_for(charge, it, position) }
   }
+
+  // A bill is credited once on the statement of the hauler who paid it, for the period of its date,
+  // and isn't on any other. Nothing else is credited.
+  claim every cost in costs {
+    result.credits.count(credit => credit.id == cost.id)
+      == if cost.paid_by == result.hauler and period.has(cost.date) { 1 } else { 0 }
+  }
+
+  claim every credit in result.credits { costs.has(credit) }
 
   hauler = settlement.book.records.haulers[position].id
   charges = charges_at(settlement.splits, position)
+
+  // The splits are the period's bills, and the hauler has a weight in those that they have a part
+  // in.
+  prove charges.map(charge => charge.cost) == costs
+      .filter(cost => period.has(cost.date))
+      .filter(cost => has_part_in(book, period, cost, hauler)) by {
+    prove every it in settlement.splits {
+      (it.shares[position].weight != 0) == has_part_in(book, period, it.cost, hauler)
+    }
+
+    prove settlement.splits.map(it => it.cost) == costs.filter(cost => period.has(cost.date))
+  }
+
+  // Filtering twice is the same as filtering by both.
+  prove every n in 0..=costs.size {
+    costs[..n]
+        .filter(cost => period.has(cost.date))
+        .filter(cost => has_part_in(book, period, cost, hauler))
+      == costs[..n].filter(
+        cost => period.has(cost.date) and has_part_in(book, period, cost, hauler)
+      )
+  }
+
   credits = credits_for(settlement, hauler)
   charged = charges.sum(charge => charge.amount)
   credited = Money.units(credits.sum(cost => cost.amount.units))
@@ -63,8 +111,11 @@ fn charges_at(splits: [Split], position: Size) -> List<Charge> {
   claim result.sum(charge => charge.amount.units)
     == splits.sum(it => it.shares[position].amount.units)
   claim every charge in result {
-    any it in splits { it.cost == charge.cost and it.shares[position].weight != 0 }
+    charge.weight != 0 and any it in splits { is_line_for(charge, it, position) }
   }
+
+  claim result.map(charge => charge.cost)
+    == splits.filter(it => it.shares[position].weight != 0).map(it => it.cost)
 
   var charges = List<Charge>()
   for it in splits {
@@ -102,6 +153,15 @@ fn credit_cents(it: Split, payer: HaulerId?) -> Int {
 }
 
 pub fn paid_by_owner(settlement: Settlement) -> Money {
+  claim result.units
+    == settlement.book.records.costs.sum(
+      cost => if settlement.period.has(cost.date) and cost.paid_by is none {
+        cost.amount.units
+      } else {
+        0
+      }
+    )
+
   Money.units(settlement.splits.sum(it => credit_cents(it, none)))
 }
 
