@@ -1,7 +1,7 @@
 // Follows a hauler's charges down to each of their loads.
 import ./records { Cost, Load, Money }
 import ./settlement { Settlement }
-import ./sharing { counts_toward, needs }
+import ./sharing { counts_toward, is_within_a_cent, needs }
 import ./statement { Charge, Statement }
 
 // What one load cost. `parts` has an amount for each of the statement's charges, in their order.
@@ -9,6 +9,10 @@ pub data Trip { load: Load, parts: List<Money> = [], total: Money = 0 }
 
 // What the load paid toward some of the statement's bills.
 pub fn Trip.total_for(self, statement: Statement, is_wanted: fn(Cost) -> Bool) -> Money {
+  claim result.units
+    == range_list(0, statement.charges.size)
+      .sum(at => if is_wanted(statement.charges[at].cost) { @parts[at].units } else { 0 })
+
   var sum: Money = 0
   for at, charge in statement.charges {
     if is_wanted(charge.cost) { sum += @parts[at] }
@@ -17,14 +21,62 @@ pub fn Trip.total_for(self, statement: Statement, is_wanted: fn(Cost) -> Bool) -
   sum
 }
 
+// What a load's part of a charge is in proportion to: its timber for wear, and otherwise the same
+// for every load that counts.
+pub spec fn load_weight(settlement: Settlement, cost: Cost, load: Load) -> Int {
+  if not counts_toward(settlement.book, settlement.period, cost, load) { return 0 }
+  if cost.kind is :wear { load.timber.units } else { 1 }
+}
+
+// Whether `part` is what one of a hauler's `loads` should bear of a charge: nothing unless it
+// counts toward that bill, and otherwise its exact part to within a cent.
+pub spec fn is_fair_part(
+  settlement: Settlement,
+  charge: Charge,
+  loads: [Load],
+  load: Load,
+  part: Money,
+) -> Bool {
+  whole = loads.sum(other => load_weight(settlement, charge.cost, other))
+  part >= 0
+    and (part == 0 or counts_toward(settlement.book, settlement.period, charge.cost, load))
+    and is_within_a_cent(part, charge.amount, load_weight(settlement, charge.cost, load), whole)
+}
+
 // Returns a trip for each of the hauler's loads in the period, in the book's order.
 pub fn trips(settlement: Settlement, statement: Statement) -> List<Trip> {
-  claim result.map(trip => trip.load) == settlement.book.records.loads.filter(
+  spec theirs = settlement.book.records.loads.filter(
     load => settlement.period.has(load.date) and load.hauler == statement.hauler
   )
 
-  // The loads account for every cent of the charges.
+  claim result.map(trip => trip.load) == theirs
+
+  // A load has a part for each charge, and those add up to its total.
+  claim every trip in result {
+    trip.parts.size == statement.charges.size
+      and trip.parts.sum(part => part.units) == trip.total.units
+  }
+
+  // The loads account for every cent of each charge, and so of them all.
+  claim every at, charge in statement.charges {
+    result.sum(trip => trip.parts[at].units) == charge.amount.units
+  }
+
   claim result.sum(trip => trip.total.units) == statement.charged.units
+
+  // A load bears nothing of a stretch that it never crossed.
+  claim every trip in result {
+    every at, charge in statement.charges {
+      trip.parts[at] == 0
+        or settlement.book.records.road.leads_over(trip.load.start, charge.cost.stretch)
+    }
+  }
+
+  claim every trip in result {
+    every at, charge in statement.charges {
+      is_fair_part(settlement, charge, theirs, trip.load, trip.parts[at])
+    }
+  }
 
   loads = settlement.book.records.loads.filter(
     load => settlement.period.has(load.date) and load.hauler == statement.hauler
@@ -33,6 +85,19 @@ pub fn trips(settlement: Settlement, statement: Statement) -> List<Trip> {
   for at, charge in statement.charges {
     invariant all.sum(trip => trip.total.units)
       == statement.charges[..at].sum(done => done.amount.units)
+    invariant every trip in all {
+      trip.parts.size == at and trip.parts.sum(part => part.units) == trip.total.units
+    }
+
+    invariant every done in 0..at {
+      all.sum(trip => trip.parts[done].units) == statement.charges[done].amount.units
+    }
+
+    invariant every trip in all {
+      every done in 0..at {
+        is_fair_part(settlement, statement.charges[done], loads, trip.load, trip.parts[done])
+      }
+    }
 
     add_parts(edit all, spread(settlement, charge, loads))
   }
@@ -45,6 +110,10 @@ fn add_parts(edit all: List<Trip>, parts: [Money]) {
   claim all.map(trip => trip.load) == (old all).map(trip => trip.load)
   claim all.sum(trip => trip.total.units)
     == (old all).sum(trip => trip.total.units) + parts.sum(part => part.units)
+  claim every at, trip in all {
+    trip.parts == (old all)[at].parts + [parts[at]]
+      and trip.total.units == (old all)[at].total.units + parts[at].units
+  }
 
   for at, part in parts {
     all[at].parts.push(part)
@@ -54,10 +123,9 @@ fn add_parts(edit all: List<Trip>, parts: [Money]) {
 
 // Divides a charge among the loads that brought it on: wear by their timber, and the rest evenly.
 fn spread(settlement: Settlement, charge: Charge, loads: [Load]) -> List<Money> {
+  proved require charge.amount >= 0
   claim result.size == loads.size and result.sum(part => part.units) == charge.amount.units
-  claim every at, part in result {
-    part == 0 or counts_toward(settlement.book, settlement.period, charge.cost, loads[at])
-  }
+  claim every at, part in result { is_fair_part(settlement, charge, loads, loads[at], part) }
 
   cost = charge.cost
   starts = settlement.book.records.road.beyond(cost.stretch)
