@@ -3,6 +3,7 @@
 import json { Json }
 import unicode
 import ./records { Cost, HaulerId, Load, Records, is_same_bill }
+import ./road { StretchId }
 
 pub type Problem =
   | repeated_id
@@ -16,17 +17,56 @@ pub type Problem =
   | cut_off
 
 pub type Book { pub readonly records: Records }
-  claim are_distinct(@records.haulers.map(hauler => hauler.id))
-  claim are_distinct(@records.costs.map(cost => cost.id))
-  claim every load in @records.loads { has_hauler(@records, load.hauler) }
-  claim every cost in @records.costs {
-    if cost.paid_by is some(payer) { has_hauler(@records, payer) }
+  claim agree(@records)
+
+pub spec fn has_stretch(records: Records, id: StretchId) -> Bool {
+  any stretch in records.road.stretches { stretch.id == id }
+}
+
+pub spec fn has_site(records: Records, id: StretchId) -> Bool {
+  any stretch in records.road.stretches { stretch.id == id and stretch.site is not none }
+}
+
+// All that a book asks of its records.
+pub spec fn agree(records: Records) -> Bool {
+  are_distinct(records.haulers.map(hauler => hauler.id))
+    and are_distinct(records.costs.map(cost => cost.id))
+    and are_distinct(records.loads.map(load => load.id))
+    and are_distinct_names(records.haulers.map(hauler => hauler.name))
+    and are_distinct_names(records.road.stretches.map(stretch => stretch.name))
+    and are_distinct_names(records.road.stretches.filter_map(stretch => stretch.site))
+    and (every cost in records.costs { cost_fits(records, cost) })
+    and (every load in records.loads { load_fits(records, load) })
+    and has_each_bill_once(records.costs)
+    and has_each_ticket_once(records.loads)
+}
+
+spec fn are_distinct_names(names: [Text]) -> Bool {
+  are_distinct(names.map(name => unicode.name_key(name)))
+}
+
+spec fn cost_fits(records: Records, cost: Cost) -> Bool {
+  has_stretch(records, cost.stretch)
+    and (if cost.paid_by is some(payer) { has_hauler(records, payer) })
+}
+
+spec fn load_fits(records: Records, load: Load) -> Bool {
+  has_site(records, load.start) and has_hauler(records, load.hauler) and load.timber < load.gross
+}
+
+spec fn has_each_bill_once(costs: [Cost]) -> Bool {
+  every later in 0..costs.size {
+    every earlier in 0..later { not is_same_bill(costs[earlier], costs[later]) }
   }
-  claim every later in 0..@records.costs.size {
+}
+
+spec fn has_each_ticket_once(loads: [Load]) -> Bool {
+  every later in 0..loads.size {
     every earlier in 0..later {
-      not is_same_bill(@records.costs[earlier], @records.costs[later])
+      loads[later].ticket_key() is none or loads[earlier].ticket_key() != loads[later].ticket_key()
     }
   }
+}
 
 pub spec fn are_distinct<T: Equal>(items: [T]) -> Bool {
   every later in 0..items.size {
@@ -39,6 +79,7 @@ pub fn has_hauler(records: Records, id: HaulerId) -> Bool {
 }
 
 pub fn Book.of(take records: Records) -> Book {
+  claim succeeds == agree(records)
   claim if succeeds { result.records == records }
 
   check_ids(records)
@@ -86,17 +127,23 @@ fn check_ids(records: Records) {
 }
 
 fn check_names(names: [Text]) {
+  claim succeeds == are_distinct_names(names)
+
   if first_repeat(names.map(name => unicode.name_key(name))) is some(at) {
     fail Problem.repeated_name(names[at])
   }
 }
 
 fn check_cost(records: Records, cost: Cost) {
+  claim succeeds == cost_fits(records, cost)
+
   if records.road.find(cost.stretch) is none { fail Problem.missing_stretch }
   if cost.paid_by is some(payer) and not has_hauler(records, payer) { fail Problem.missing_hauler }
 }
 
 fn check_load(records: Records, load: Load) {
+  claim succeeds == load_fits(records, load)
+
   start = records.road.find(load.start) else fail Problem.missing_stretch
   if start.site is none { fail Problem.missing_site }
   if not has_hauler(records, load.hauler) { fail Problem.missing_hauler }
@@ -105,6 +152,8 @@ fn check_load(records: Records, load: Load) {
 
 // A bill that was entered twice would be charged twice, and credited twice.
 fn check_bills(costs: [Cost]) {
+  claim succeeds == has_each_bill_once(costs)
+
   for at, cost in costs {
     if costs[..at].first_where(other => is_same_bill(other, cost)) is some(earlier) {
       fail Problem.repeated_bill(earlier)
@@ -113,8 +162,20 @@ fn check_bills(costs: [Cost]) {
 }
 
 fn check_tickets(loads: [Load]) {
+  claim succeeds == has_each_ticket_once(loads)
+
   var seen = Set<Text>()
-  for load in loads {
+  for at, load in loads {
+    invariant every known in seen {
+      any earlier in 0..at { loads[earlier].ticket_key() == known }
+    }
+
+    invariant every earlier in 0..at {
+      if loads[earlier].ticket_key() is some(known) { seen.has(known) }
+    }
+
+    invariant has_each_ticket_once(loads[..at])
+
     key = load.ticket_key() else continue
     if seen.has(key) { fail Problem.repeated_ticket(load.ticket) }
     seen.add(key)

@@ -1,6 +1,6 @@
 import ./creek { ash, bell, cost, creek, creek_records, day, load, north, spur, trunk }
 import ./records { CostId, Hauler }
-import ./road { StretchId }
+import ./road { Road, StretchId }
 
 fn with_cost(extra: Cost) -> Book {
   records = creek_records()
@@ -14,6 +14,30 @@ fn with_load(extra: Load) -> Book {
 
 test "a book reads back as it was saved" {
   expect json.decode<Book>(json.encode(creek())) == creek()
+}
+
+// This is what the first version of the page saved, which people may still have.
+const first_saved = [
+  `{"details":{"title":"Creek Road","mill":"Creek Mill","owner":"Creek Estate",`,
+  `"cycle":"quarterly"},"road":{"stretches":[{"id":1,"name":"Main"},`,
+  `{"id":2,"name":"North","parent":1,"site":"Birch Block"}]},`,
+  `"haulers":[{"id":1,"name":"Ash"},{"id":3,"name":"Cole"}],`,
+  `"costs":[{"id":3,"date":"2026-05-20","stretch":1,"work":"New deck","kind":{"bridge":45.00},`,
+  `"amount":500.00,"invoice":""},{"id":4,"date":"2026-06-30","stretch":2,"work":"Gravel",`,
+  `"kind":"wear","amount":600.00,"paid_by":3,"invoice":"C-7"}],`,
+  `"loads":[{"id":1,"date":"2026-04-01","hauler":1,"start":2,"timber":30.00,"gross":45.00,`,
+  `"ticket":"T1"}]}`,
+].join("")
+
+test "a book that the first version saved still reads the same" {
+  whole = creek_records()
+  expect json.decode<Book>(first_saved).records == Records {
+    details: whole.details,
+    road: Road { stretches: whole.road.stretches[..2] },
+    haulers: [whole.haulers[0], whole.haulers[2]],
+    costs: whole.costs[2..4],
+    loads: whole.loads[..1],
+  }
 }
 
 test "saved records that disagree aren't read" {

@@ -33,6 +33,11 @@ pub proof fn a_date_is_in_one_period(date: Date, period: Period) {
   claim period.has(date) == (period == Period.around(date, period.cycle))
 }
 
+// A period has just the days that are printed at the top of its statements.
+pub proof fn a_period_has_its_printed_days(date: Date, period: Period) {
+  claim period.has(date) == (period.first_day() <= date <= period.last_day())
+}
+
 // Returns the period that's `steps` later, or none past either end of the calendar.
 pub fn Period.shifted(self, steps: Int) -> Period? {
   number = @number + steps

@@ -68,6 +68,14 @@ pub Records is Json
 // Whether two entries look like one bill: the same amount on the same stretch, with the same
 // invoice number, or on the same day if either has no number.
 pub fn is_same_bill(a: Cost, b: Cost) -> Bool {
+  // A second copy of an entry is never missed, whoever is said to have paid and for what work.
+  claim if a.stretch == b.stretch
+      and a.amount == b.amount
+      and a.date == b.date
+      and a.invoice == b.invoice {
+    result
+  }
+
   if a.stretch != b.stretch or a.amount != b.amount { return false }
   if a.invoice.is_blank() or b.invoice.is_blank() { return a.date == b.date }
   unicode.name_key(a.invoice) == unicode.name_key(b.invoice)

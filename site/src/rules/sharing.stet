@@ -1,5 +1,5 @@
 // How one bill is split among the haulers.
-import ./book { Book }
+import ./book { Book, has_hauler }
 import ./period { Period }
 import ./records { Cost, HaulerId, Kind, Load, Money }
 
@@ -110,6 +110,15 @@ pub fn split(book: Book, period: Period, cost: Cost) -> Split {
 
   counted = counted_loads(book, period, cost)
   weights = book.records.haulers.map(hauler => weight_of(cost.kind, counted, hauler.id))
+
+  // Every load's hauler is in the book, so a load that counts gives someone a weight.
+  prove every load in loads { has_hauler(book.records, load.hauler) }
+  prove every load in counted {
+    any at in 0..haulers.size { haulers[at].id == load.hauler and weights[at] > 0 }
+  }
+
+  prove counted.is_empty() or weights.sum() > 0
+
   bill: Money = cost.amount
   (amounts, left_to_owner) = match bill.split_by_weights(weights) {
     some(parts) => (parts, Money.units(0))
