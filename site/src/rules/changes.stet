@@ -1,7 +1,7 @@
 // The changes that can be made to a book. Each one gives a new book, or is refused whole.
 import extra/viewers/nesting
-import ./book { Book, Problem }
-import ./records { Cost, CostId, Details, Hauler, HaulerId, Load, LoadId }
+import ./book { Book, Problem, agree }
+import ./records { Cost, CostId, Details, Hauler, HaulerId, Load, LoadId, Records }
 import ./road { Road, Stretch, StretchId }
 
 // A `put` replaces the record that has the same id, or else adds a new one. So a change that's made
@@ -19,7 +19,78 @@ pub type Change =
   | remove_loads(List<LoadId>)
   | start_over(Book)
 
+// Whether `after` is `before` with the change made, and with every other record as it was.
+pub spec fn is_after(change: Change, before: Records, after: Records) -> Bool {
+  stretches = before.road.stretches
+  match change {
+    :set_details(details) => after == Records { ..before, details }
+    :put_stretch(stretch) =>
+      after == Records { ..before, road: after.road } and has_just(after.road, stretches, stretch)
+    :move_stretch(id, parent, _) => after == Records { ..before, road: after.road }
+      and any stretch in stretches {
+        stretch.id == id and has_just(after.road, stretches, Stretch { ..stretch, parent })
+      }
+    :remove_stretch(id) => after == Records { ..before, road: after.road }
+      and after.road.stretches == stretches.filter(it => it.id != id)
+    :put_hauler(hauler) => after == Records { ..before, haulers: after.haulers }
+      and is_put(hauler, before.haulers, after.haulers, it => it.id == hauler.id)
+    :remove_hauler(id) => after == Records { ..before, haulers: after.haulers }
+      and after.haulers == before.haulers.filter(it => it.id != id)
+    :put_cost(cost) => after == Records { ..before, costs: after.costs }
+      and is_put(cost, before.costs, after.costs, it => it.id == cost.id)
+    :remove_cost(id) => after == Records { ..before, costs: after.costs }
+      and after.costs == before.costs.filter(it => it.id != id)
+    :put_loads(loads) => after == Records { ..before, loads: after.loads }
+      and are_put(loads, before.loads, after.loads)
+    :remove_loads(ids) => after == Records { ..before, loads: after.loads }
+      and after.loads == before.loads.filter(it => not ids.has(it.id))
+    :start_over(other) => after == other.records
+  }
+}
+
+// The item takes the place of the one that it's the same as, or else goes last.
+spec fn is_put<T: Equal>(item: T, before: [T], after: [T], is_same: fn(T) -> Bool) -> Bool {
+  if not before.any(is_same) { return after == before + [item] }
+  after.size == before.size and every at, it in before {
+    after[at] == if is_same(it) { item } else { it }
+  }
+}
+
+// The loads that weren't named keep their places. Each new load is there, unless a later one has
+// its id, and nothing else is.
+spec fn are_put(loads: [Load], before: [Load], after: [Load]) -> Bool {
+  before.size <= after.size
+    and (every at, it in before {
+      after[at] == it or (after[at].id == it.id and loads.has(after[at]))
+    })
+    and (every at in before.size..after.size { loads.has(after[at]) })
+    and (every at, load in loads {
+      after.has(load) or any later in at + 1..loads.size { loads[later].id == load.id }
+    })
+}
+
+// The road has `stretch` and those of `others` that have another id, in some order.
+spec fn has_just(road: Road, others: [Stretch], stretch: Stretch) -> Bool {
+  road.stretches.has(stretch)
+    and (every it in others { it.id == stretch.id or road.stretches.has(it) })
+    and (every it in road.stretches { it == stretch or (it.id != stretch.id and others.has(it)) })
+}
+
 pub fn changed(book: Book, change: Change) -> Book {
+  claim if succeeds { is_after(change, book.records, result.records) }
+
+  // Nothing depends on a bill, a load or the road's details.
+  claim if change is :set_details(_) | :remove_cost(_) | :remove_loads(_) | :start_over(_) {
+    succeeds
+  }
+
+  // These are only refused if the records would then disagree.
+  claim if change is :put_cost(_) | :put_hauler(_) | :remove_hauler(_) | :remove_stretch(_) {
+    every after: Records {
+      if is_after(change, book.records, after) and agree(after) { succeeds }
+    }
+  }
+
   var records = book.records
   match change {
     :set_details(details) => records.details = details
@@ -37,7 +108,7 @@ pub fn changed(book: Book, change: Change) -> Book {
     :remove_hauler(id) => records.haulers.retain(it => it.id != id)
     :put_cost(cost) => put(edit records.costs, cost, it => it.id == cost.id)
     :remove_cost(id) => records.costs.retain(it => it.id != id)
-    :put_loads(loads) => for load in loads { put(edit records.loads, load, it => it.id == load.id) }
+    :put_loads(loads) => put_loads(edit records.loads, loads)
     :remove_loads(ids) => records.loads.retain(it => not ids.has(it.id))
     :start_over(other) => return other
   }
@@ -49,7 +120,23 @@ fn put<T: Copy + Owned>(edit items: List<T>, item: T, is_same: fn(T) -> Bool) {
   if items.find_where(is_same) is some(at) { items[at] = item } else { items.push(item) }
 }
 
+fn put_loads(edit all: List<Load>, loads: [Load]) {
+  claim are_put(loads, old all, all)
+
+  for at, load in loads {
+    invariant are_put(loads[..at], old all, all)
+
+    put(edit all, load, it => it.id == load.id)
+  }
+}
+
 fn moved(road: Road, id: StretchId, parent: StretchId?, before: StretchId?) -> Road {
+  claim if succeeds {
+    any stretch in road.stretches {
+      stretch.id == id and has_just(result, road.stretches, Stretch { ..stretch, parent })
+    }
+  }
+
   stretch = road.find(id) else fail Problem.missing_stretch
   var rest = road.stretches.filter(it => it.id != id)
   rest.insert(rest.find_where(it => before == it.id) else rest.size, Stretch { ..stretch, parent })
@@ -58,6 +145,14 @@ fn moved(road: Road, id: StretchId, parent: StretchId?, before: StretchId?) -> R
 
 // Puts each stretch straight after its parent or an earlier sibling's branches.
 fn in_outline_order(stretches: [Stretch]) -> Road {
+  claim if succeeds {
+    every it in stretches { result.stretches.has(it) }
+  }
+
+  claim if succeeds {
+    every it in result.stretches { stretches.has(it) }
+  }
+
   parents = nesting.parents_of(stretches, it => "{it.id}", it => it.parent.map(id => "{id}"))
   Road.of(nesting.nest(parents).order.map(at => stretches[at])) else fail Problem.cut_off
 }
