@@ -36,6 +36,10 @@ pub fn Road.find(self, id: StretchId) -> Stretch? {
   @stretches.first_where(stretch => stretch.id == id)
 }
 
+pub spec fn Road.has_all_of(self, other: Road) -> Bool {
+  every stretch in other.stretches { @stretches.has(stretch) }
+}
+
 // The stretches that branch from `parent`, or from the mill if that's none.
 pub fn Road.branches(self, parent: StretchId?) -> List<Stretch> {
   @stretches.filter(stretch => stretch.parent == parent)

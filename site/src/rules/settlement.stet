@@ -1,8 +1,8 @@
 // All of a period's bills, split, and what they come to on each stretch.
-import ./book { Book }
+import ./book { Book, has_stretch }
 import ./period { Period }
 import ./records { HaulerId, Load, Money, Tonnes }
-import ./road { StretchId }
+import ./road { Road, StretchId }
 import ./sharing { Split, has_part_in, split }
 
 pub type Settlement {
@@ -14,6 +14,9 @@ pub type Settlement {
   claim @splits == @book.records.costs
     .filter(cost => @period.has(cost.date))
     .map(cost => split(@book, @period, cost))
+  claim every it in @splits {
+    it.shares.size == @book.records.haulers.size and has_stretch(@book.records, it.cost.stretch)
+  }
 
 pub fn settle(book: Book, period: Period) -> Settlement {
   claim result.book == book and result.period == period
@@ -26,6 +29,26 @@ pub fn settle(book: Book, period: Period) -> Settlement {
 // haulers, in the book's order.
 pub data Tally { cost: Money, charges: List<Money>, left_to_owner: Money }
 
+// `payer` is a hauler's place in the book, or none for the owner. One who isn't in the book, such
+// as a what-if's newcomer, bears nothing.
+pub fn Tally.part_of(self, payer: Size?) -> Money {
+  if payer is some(position) { @charges.get(position) else 0 } else { @left_to_owner }
+}
+
+// What a payer bears of one bill, of some bills and of a stretch's bills, in cents.
+pub spec fn share_cents(it: Split, payer: Size?) -> Int {
+  position = payer else return it.left_to_owner.units
+  if position < it.shares.size { it.shares[position].amount.units } else { 0 }
+}
+
+pub spec fn cents_borne(splits: [Split], payer: Size?) -> Int {
+  splits.sum(it => share_cents(it, payer))
+}
+
+pub spec fn Settlement.cents_on(self, stretch: StretchId, payer: Size?) -> Int {
+  cents_borne(@splits.filter(it => it.cost.stretch == stretch), payer)
+}
+
 fn tally(splits: [Split], hauler_count: Size) -> Tally {
   require every it in splits { it.shares.size == hauler_count }
   claim result.cost.units == splits.sum(it => it.cost.amount.units)
@@ -36,6 +59,7 @@ fn tally(splits: [Split], hauler_count: Size) -> Tally {
   }
 
   claim result.charges.sum(charge => charge.units) + result.left_to_owner.units == result.cost.units
+  claim every payer: Size? { result.part_of(payer).units == cents_borne(splits, payer) }
 
   var total = Tally {
     cost: 0,
@@ -76,6 +100,7 @@ pub fn Settlement.tally_on(self, stretch: StretchId) -> Tally {
   }
 
   claim result.left_to_owner.units == bills.sum(it => it.left_to_owner.units)
+  claim every payer: Size? { result.part_of(payer).units == @cents_on(stretch, payer) }
   claim result.left_to_owner >= 0 and every charge in result.charges { charge >= 0 }
 
   // Nobody pays for a stretch that their loads never crossed in the period.
@@ -119,6 +144,53 @@ pub fn Settlement.whole_tally(self) -> Tally {
   }
 
   tally(@splits, @book.records.haulers.size)
+}
+
+// Each bill is on just one stretch, so what a payer bears on each adds up to what they bear in all.
+// That holds on a `road` that has more stretches too.
+pub proof fn stretches_add_up(settlement: Settlement, road: Road, payer: Size?) {
+  claim if road.has_all_of(settlement.book.records.road) {
+    road.stretches.sum(it => settlement.cents_on(it.id, payer))
+      == cents_borne(settlement.splits, payer)
+  }
+
+  first_stretches_add_up(settlement, road, payer, road.stretches.size)
+  prove if road.has_all_of(settlement.book.records.road) {
+    every it in settlement.splits {
+      cents_so_far(it, road, road.stretches.size, payer) == share_cents(it, payer)
+    }
+  }
+}
+
+// What a payer bears of a bill, if it's on one of the road's first `count` stretches.
+spec fn cents_so_far(it: Split, road: Road, count: Int, payer: Size?) -> Int {
+  require 0 <= count <= road.stretches.size
+
+  is_reached = any at in 0..count { road.stretches[at].id == it.cost.stretch }
+  if is_reached { share_cents(it, payer) } else { 0 }
+}
+
+proof fn first_stretches_add_up(settlement: Settlement, road: Road, payer: Size?, count: Int) {
+  require 0 <= count <= road.stretches.size
+  claim road.stretches[..count].sum(it => settlement.cents_on(it.id, payer))
+    == settlement.splits.sum(it => cents_so_far(it, road, count, payer))
+
+  if count > 0 {
+    first_stretches_add_up(settlement, road, payer, count - 1)
+    last = road.stretches[count - 1].id
+    splits = settlement.splits
+    prove every it in splits {
+      cents_so_far(it, road, count, payer)
+        == cents_so_far(it, road, count - 1, payer)
+          + if it.cost.stretch == last { share_cents(it, payer) } else { 0 }
+    }
+
+    prove every n in 0..=splits.size {
+      splits[..n].sum(it => cents_so_far(it, road, count, payer))
+        == splits[..n].sum(it => cents_so_far(it, road, count - 1, payer))
+          + splits[..n].sum(it => if it.cost.stretch == last { share_cents(it, payer) } else { 0 })
+    }
+  }
 }
 
 pub fn Settlement.loads(self) -> List<Load> {

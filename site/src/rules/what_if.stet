@@ -5,7 +5,7 @@ import ./period { Period }
 import ./records { Amount, Cost, CostId, Hauler, HaulerId, Load, LoadId, Money, Records, Weight }
 import ./records { largest_amount }
 import ./road { Road, Stretch, StretchId }
-import ./settlement { Settlement, Tally, settle, timber_of }
+import ./settlement { Settlement, Tally, cents_borne, settle, stretches_add_up, timber_of }
 
 // A site on a new spur from the far end of `junction`. `hauler` is none for a company that's new to
 // the road.
@@ -130,24 +130,108 @@ pub data Shift { hauler: Size?, before: Money, after: Money, by_stretch: List<(S
 
 // Returns a shift for each hauler, and then the owner's.
 pub fn compare(real: Settlement, imagined: Settlement) -> List<Shift> {
-  stretches = imagined.book.records.road.stretches
-  tallies = stretches.map(it => (it, real.tally_on(it.id), imagined.tally_on(it.id)))
-  hauler_count = imagined.book.records.haulers.size
-  List.filled_by(hauler_count + 1, at => {
-    payer: Size? = if at < hauler_count { at } else { none }
-    changes = tallies.map(
-      ((stretch, before, after)) => (stretch, part_of(after, payer) - part_of(before, payer))
-    )
-    Shift {
-      hauler: payer,
-      before: tallies.sum(((_, before, _)) => part_of(before, payer)),
-      after: tallies.sum(((_, _, after)) => part_of(after, payer)),
-      by_stretch: changes.filter(((_, change)) => change != 0),
+  spec road = imagined.book.records.road
+  spec payers = imagined.book.records.haulers.size
+  spec keeps_the_road = road.has_all_of(real.book.records.road)
+
+  claim result.size == payers + 1
+  claim every at, shift in result {
+    shift.hauler == if at < payers { some(at) } else { none }
+  }
+
+  claim every shift in result {
+    shift.after.units == cents_borne(imagined.splits, shift.hauler)
+  }
+
+  claim if keeps_the_road {
+    every shift in result { shift.before.units == cents_borne(real.splits, shift.hauler) }
+  }
+
+  // Each change is that payer's on that stretch, and together they're the whole difference.
+  claim every shift in result {
+    every (stretch, change) in shift.by_stretch {
+      change != 0
+        and change.units
+          == imagined.cents_on(stretch.id, shift.hauler) - real.cents_on(stretch.id, shift.hauler)
     }
+  }
+
+  claim every shift in result {
+    shift.by_stretch.sum(((_, change)) => change.units) == shift.after.units - shift.before.units
+  }
+
+  stretches = imagined.book.records.road.stretches
+  tallies = stretches.map(it => StretchTallies {
+    stretch: it,
+    before: real.tally_on(it.id),
+    after: imagined.tally_on(it.id),
   })
+
+  hauler_count = imagined.book.records.haulers.size
+
+  prove every payer: Size? {
+    every it in tallies {
+      it.before.part_of(payer).units == real.cents_on(it.stretch.id, payer)
+    }
+  }
+
+  prove every payer: Size? {
+    every it in tallies {
+      it.after.part_of(payer).units == imagined.cents_on(it.stretch.id, payer)
+    }
+  }
+
+  prove every payer: Size? {
+    tallies.sum(it => it.before.part_of(payer).units)
+      == stretches.sum(it => real.cents_on(it.id, payer))
+  }
+
+  prove every payer: Size? {
+    tallies.sum(it => it.after.part_of(payer).units)
+      == stretches.sum(it => imagined.cents_on(it.id, payer))
+  }
+
+  prove every payer: Size? {
+    stretches.sum(it => imagined.cents_on(it.id, payer)) == cents_borne(imagined.splits, payer)
+  } by {
+    stretches_add_up(imagined, road, payer)
+  }
+
+  prove every payer: Size? {
+    if keeps_the_road {
+      stretches.sum(it => real.cents_on(it.id, payer)) == cents_borne(real.splits, payer)
+    }
+  } by {
+    stretches_add_up(real, road, payer)
+  }
+
+  List.filled_by(
+    hauler_count + 1,
+    at => shift_for(tallies, if at < hauler_count { at } else { none }),
+  )
 }
 
-// A newcomer has no place in a real tally, and paid nothing.
-fn part_of(tally: Tally, payer: Size?) -> Money {
-  if payer is some(position) { tally.charges.get(position) else 0 } else { tally.left_to_owner }
+data StretchTallies { stretch: Stretch, before: Tally, after: Tally }
+
+fn shift_for(tallies: [StretchTallies], payer: Size?) -> Shift {
+  claim result.hauler == payer
+  claim result.before.units == tallies.sum(it => it.before.part_of(payer).units)
+  claim result.after.units == tallies.sum(it => it.after.part_of(payer).units)
+  claim every (stretch, change) in result.by_stretch {
+    change != 0 and any it in tallies {
+      it.stretch == stretch
+        and change.units == it.after.part_of(payer).units - it.before.part_of(payer).units
+    }
+  }
+
+  claim result.by_stretch.sum(((_, change)) => change.units)
+    == result.after.units - result.before.units
+
+  changes = tallies.map(it => (it.stretch, it.after.part_of(payer) - it.before.part_of(payer)))
+  Shift {
+    hauler: payer,
+    before: tallies.sum(it => it.before.part_of(payer)),
+    after: tallies.sum(it => it.after.part_of(payer)),
+    by_stretch: changes.filter(((_, change)) => change != 0),
+  }
 }
