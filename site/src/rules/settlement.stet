@@ -131,6 +131,7 @@ pub fn Settlement.whole_tally(self) -> Tally {
   }
 
   claim result.left_to_owner.units == @splits.sum(it => it.left_to_owner.units)
+  claim every payer: Size? { result.part_of(payer).units == cents_borne(@splits, payer) }
 
   // Nobody's figure is negative, or more than the bills that their own loads count toward.
   claim every at, charge in result.charges {
@@ -144,6 +145,16 @@ pub fn Settlement.whole_tally(self) -> Tally {
   }
 
   tally(@splits, @book.records.haulers.size)
+}
+
+pub proof fn no_loads_no_charge(settlement: Settlement, position: Size) {
+  require position < settlement.book.records.haulers.size
+
+  spec records = settlement.book.records
+  spec has_loads = any load in records.loads { load.hauler == records.haulers[position].id }
+  claim has_loads or cents_borne(settlement.splits, position) == 0
+
+  prove has_loads or every it in settlement.splits { it.shares[position].amount == 0 }
 }
 
 // Each bill is on just one stretch, so what a payer bears on each adds up to what they bear in all.

@@ -1,5 +1,5 @@
 import ./changes { changed }
-import ./creek { ash, bell, cole, cost, creek, north, spring, spur }
+import ./creek { ash, bell, checked, cole, cost, creek, creek_records, north, spring, spur, trunk }
 
 fn shifts(scenario: Scenario, book: Book = creek()) -> List<Shift> {
   real = settle(book, spring())
@@ -41,6 +41,24 @@ test "a hauler who opens a second site is still one user of the shared road" {
 test "if wear follows the traffic, the others' wear stays as it was" {
   expect shares(Scenario { gone: [bell], wear_follows_traffic: true }) == [1050, 0, 250, 580]
   expect shares(Scenario { gone: [ash, bell, cole], wear_follows_traffic: true }) == [0, 0, 0, 680]
+}
+
+// What a wear bill on Main comes to, once only Cole's 10 t of the 100 t are left.
+fn with_a_tenth_of_the_timber(amount: Amount) -> List<Money> {
+  records = Records {
+    ..creek_records(),
+    costs: [cost(1, "2026-05-10", trunk, "Grading", :wear, amount)],
+  }
+
+  scenario = Scenario { gone: [ash, bell], wear_follows_traffic: true }
+  imagine(settle(checked(records), spring()), scenario).splits.map(it => it.cost.amount)
+}
+
+test "a wear bill shrinks to the nearest cent, and is dropped if that's nothing" {
+  expect with_a_tenth_of_the_timber(100.04) == [10]
+  expect with_a_tenth_of_the_timber(100.05) == [10.01]
+  expect with_a_tenth_of_the_timber(0.05) == [0.01]
+  expect with_a_tenth_of_the_timber(0.04).is_empty()
 }
 
 test "a scenario copes with names that are taken, and with the largest bill" {
