@@ -1,4 +1,6 @@
 import ./creek { ash, cole, creek, load, north, south, spur, trunk }
+import ./plain
+import ./world { Haul, Place, World, load_of, stretch_id }
 
 fn names(book: Book) -> List<Text> { book.records.road.stretches.map(it => it.name) }
 
@@ -35,4 +37,63 @@ test "nothing can be removed while other records depend on it" {
 test "putting a load twice adds it once" {
   change = Change.put_loads([load(9, "2026-04-02", ash, south, 10, 20)])
   expect changed(changed(creek(), change), change).records.loads.size == 6
+}
+
+// The stretches from `parent` outward, each followed by its own branches.
+fn outline(stretches: [Stretch], parent: StretchId? = none) -> List<Stretch> {
+  var all = List<Stretch>()
+  for it in stretches.filter(branch => branch.parent == parent) {
+    all.push(it)
+    all.append(outline(stretches, parent: it.id))
+  }
+
+  all
+}
+
+// A stretch is dragged to a place among its new siblings, or else given its parent in the form.
+data Move { place: Place, parent: Place?, is_dragged: Bool, siblings_before: Place }
+
+test "a move is refused only if it makes a loop, and keeps the other stretches in order" (
+  world: World,
+  moves: List<Move>,
+) {
+  var book = world.book()
+  for move in moves {
+    was = copy book.records
+    (id, parent) = (stretch_id(move.place), move.parent.map(it => stretch_id(it)))
+    stretch = Stretch { ..was.road.find(id) else panic("each place is a stretch"), parent }
+    var expected = was.road.stretches.map(it => if it.id == id { stretch } else { it })
+    var change = Change.put_stretch(stretch)
+    if move.is_dragged {
+      siblings = expected.filter(it => it.id != id and it.parent == parent)
+      count = min(move.siblings_before, siblings.size)
+      change = :move_stretch(id, parent, siblings.get(count)?.id)
+      expected = siblings[..count]
+        + [stretch]
+        + siblings[count..]
+        + expected.filter(it => it.parent != parent)
+    }
+
+    if parent is some(start) and plain.crosses(was, start, id) {
+      expect changed(book, change) fails :cut_off
+    } else {
+      book = changed(book, change)
+      expect book.records == Records { ..was, road: Road { stretches: outline(expected) } }
+    }
+  }
+}
+
+type SmallId = Int where 0 <= it < 8
+
+test "good loads are always taken, in place of those with their ids or else at the end" (
+  world: World,
+  hauls: List<(SmallId, Haul)>,
+) {
+  book = world.book()
+  loads = hauls.map(((id, haul)) => load_of(id, haul))
+  var by_id = Map<LoadId, Load>()
+  for it in book.records.loads + loads { by_id[it.id] = it }
+
+  expect changed(book, :put_loads(loads)).records
+    == Records { ..book.records, loads: by_id.values() }
 }

@@ -1,4 +1,7 @@
+import ./changes { changed }
 import ./creek { bell, creek, load, south }
+import ./records { Records }
+import ./world { Haul, World, load_of }
 
 fn mistakes(rows: Str) -> List<Text> {
   read_tickets(creek(), "{heading}\n{rows}", 100).mistakes.map(it => "{it.line}: {it.message}")
@@ -46,4 +49,46 @@ test "a missing column or a short row is a mistake" {
   expect read_tickets(creek(), "date,hauler,site,timber\n", 100).mistakes
     == [Mistake { line: 1, message: "No column is headed “gross”." }]
   expect mistakes("2026-05-05,Bell")[0].starts_with("2: This can't be read")
+}
+
+fn row_for(haul: Haul, it: Load) -> Text {
+  "{it.date},Hauler {haul.company},Site {haul.place},{it.timber},{it.gross},{it.ticket}"
+}
+
+test "an import adds just its rows, and a longer list of the same tickets adds just the rest" (
+  world: World,
+  earlier: List<Haul>,
+  later: List<Haul>,
+) {
+  hauls = earlier + later
+  first_id = world.hauls.size
+  loads =
+    List.filled_by(hauls.size, at => Load { ..load_of(first_id + at, hauls[at]), ticket: "T{at}" })
+  rows = List.filled_by(hauls.size, at => row_for(hauls[at], loads[at]))
+
+  book = world.book()
+  first = read_tickets(book, "{heading}\n{rows[..earlier.size].join("\n")}", first_id)
+  expect first == Reading { loads: loads[..earlier.size] }
+
+  halfway = changed(book, :put_loads(first.loads))
+  second = read_tickets(halfway, "{heading}\n{rows.join("\n")}", first_id + earlier.size)
+  expect second == Reading { loads: loads[earlier.size..], known: earlier.size }
+  expect changed(halfway, :put_loads(second.loads)).records
+    == Records { ..book.records, loads: book.records.loads + loads }
+}
+
+test "a ticket that differs from the entered one in any detail is a mistake" {
+  for row in [
+    "2026-04-16,Bell,Cedar Block,40,58,T2",
+    "2026-04-15,Ash,Cedar Block,40,58,T2",
+    "2026-04-15,Bell,Birch Block,40,58,T2",
+    "2026-04-15,Bell,Cedar Block,40,59,T2",
+  ] {
+    expect mistakes(row) == ["2: Ticket T2 is already entered, with other details."]
+  }
+}
+
+test "a truck that weighs no more than its timber is a mistake" {
+  expect mistakes("2026-05-05,Bell,Cedar Block,30,30,")
+    == ["2: The gross weight has to be more than the timber's."]
 }
