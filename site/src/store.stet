@@ -74,12 +74,16 @@ pub fn start_over(other: Book, news: Str) {
   offer_undo(news)
 }
 
+// A tab that the browser had frozen may not have heard of another's change. So these two first read
+// what's saved, which ends the history if that has changed.
 pub fn undo_change() {
+  @slot.read_again()
   var restored = copy @book
   if @history.undo(edit restored) { restore(restored) }
 }
 
 pub fn redo_change() {
+  @slot.read_again()
   var restored = copy @book
   if @history.redo(edit restored) { restore(restored) }
 }

@@ -1,0 +1,81 @@
+import json
+import test_tabs { BrowserTab, css }
+import ./helpers { open_creek }
+import ./rules/records { Hauler, Records }
+
+with test_tabs
+
+fn add_hauler(tab: BrowserTab, name: Str) {
+  tab.click("Add a hauler")
+  tab.type("Company", name)
+  tab.click("Save")
+}
+
+fn saved_haulers(tab: BrowserTab) -> List<Text> {
+  saved = json.decode<Records>(tab.stored(:local, "road-book") else "")
+  saved.haulers.map(it => it.name)
+}
+
+// Another tab adds Elm, and this one isn't told, as when the browser has frozen it.
+fn add_elm_unheard(tab: BrowserTab) {
+  var records = json.decode<Records>(tab.stored(:local, "road-book") else "")
+  records.haulers.push(Hauler { id: HaulerId(9), name: "Elm" })
+  tab.store(:local, "road-book", json.encode(records), is_heard: false)
+}
+
+test "Undo can't erase another tab's change that this one hasn't heard of" {
+  tab = open_creek()
+  add_hauler(tab, "Dale")
+  add_elm_unheard(tab)
+  tab.click("Undo the last change")
+  expect saved_haulers(tab) == ["Ash", "Bell", "Cole", "Dale", "Elm"]
+  expect tab.is_disabled("Undo the last change") and tab.is_disabled("Redo")
+}
+
+test "Redo can't erase another tab's change that this one hasn't heard of" {
+  tab = open_creek()
+  add_hauler(tab, "Dale")
+  tab.click("Undo the last change")
+  add_elm_unheard(tab)
+  tab.click("Redo")
+  expect saved_haulers(tab) == ["Ash", "Bell", "Cole", "Elm"]
+}
+
+test "an edit keeps a change that this tab hasn't heard of, and Undo stops there" {
+  tab = open_creek()
+  add_hauler(tab, "Dale")
+  add_elm_unheard(tab)
+  add_hauler(tab, "Fir")
+  expect saved_haulers(tab) == ["Ash", "Bell", "Cole", "Dale", "Elm", "Fir"]
+  tab.click("Undo the last change")
+  expect saved_haulers(tab) == ["Ash", "Bell", "Cole", "Dale", "Elm"]
+  expect tab.is_disabled("Undo the last change")
+}
+
+test "Undo goes back 50 changes" {
+  set_time_limit(120s)
+  tab = open_creek(address: "/?screen=statements")
+  for number in 1..=51 {
+    tab.click("Road menu")
+    tab.click("Road details")
+    tab.type("Name of the road", "{number}")
+    tab.click("Save")
+  }
+
+  for _ in 0..50 { tab.click("Undo the last change") }
+  expect tab.title() == "Statements · 1" and tab.is_disabled("Undo the last change")
+}
+
+test "a change that can't be saved is reported, can be undone, and is saved with the next one" {
+  tab = open_creek()
+  tab.set_storage_full(true)
+  add_hauler(tab, "Dale")
+  expect tab.has_text(css("[role=alert]"), "Your changes couldn't be saved on this device.")
+  add_hauler(tab, "Elm")
+  tab.click("Undo the last change")
+  expect tab.texts(css(".payers h2")) == ["Ash", "Bell", "Cole", "Dale", "Creek Estate"]
+  expect saved_haulers(tab) == ["Ash", "Bell", "Cole"]
+  tab.set_storage_full(false)
+  add_hauler(tab, "Fir")
+  expect saved_haulers(tab) == ["Ash", "Bell", "Cole", "Dale", "Fir"]
+}
