@@ -12,7 +12,10 @@ import ./screens/loads_screen { LoadsScreen }
 import ./screens/road_screen { RoadScreen }
 import ./screens/statements_screen { StatementsScreen }
 import ./screens/what_if_screen { WhatIfScreen }
+import ./statements/printer { BrowserPrinter, Printer }
 import ./store
+
+with Printer = BrowserPrinter {}
 
 table Screen | label: Str {
   road       | "Road"

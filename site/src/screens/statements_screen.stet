@@ -7,6 +7,7 @@ import ../rules/records { HaulerId }
 import ../rules/statement { statements }
 import ../statements/hauler_sheet { HaulerSheet }
 import ../statements/owner_sheet { OwnerSheet }
+import ../statements/printer { Printer }
 import ../store
 import ../words { dollars }
 
@@ -20,7 +21,7 @@ pub view StatementsScreen() {
   live shown = @choices.first_where(it => @chosen == it) else @choices[0]
 
   <Heading title="Statements" subtitle="What each hauler owes, and the loads behind it">
-    <button class="primary" on.click={Window.print()}>
+    <button class="primary" on.click={Printer.print()}>
       <Icon name={icons.printer}/>if @shown == :everyone { "Print all" } else { "Print" }
     </button>
   </Heading>

@@ -1,5 +1,7 @@
 import test_tabs { BrowserTab, css }
-import ../helpers { open_creek }
+import ../helpers { open_book, open_creek }
+import ../rules/creek { ash, checked, creek_records }
+import ../rules/records { Cost }
 
 with test_tabs
 
@@ -80,4 +82,50 @@ test "a load can be followed from its site to the mill" {
 
   tab.click("Close")
   expect tab.count(css("dialog")) == 0
+}
+
+data FakePrinter {}
+
+FakePrinter is Printer {
+  fn print(self) {}
+}
+
+test "Print and Print all each open the browser's print dialog once" with Printer = FakePrinter {} {
+  tab = open_statement("Ash $1,033.34")
+  expect Printer.print.calls.is_empty()
+  tab.click("Print")
+  expect Printer.print.calls.size == 1
+  tab.click("All together")
+  tab.click("Print all")
+  expect Printer.print.calls.size == 2
+}
+
+test "a hauler's printout has all of their own statement, and nobody else's figures" {
+  tab = open_statement("Cole −$366.67")
+  expect tab.has_text(css("body"), "$933.33") and tab.is_visible("Print")
+  on_screen = tab.texts(css(".sheet tr"))
+
+  // A sheet of A4 is about this wide inside its margins.
+  tab.resize(718, 1000)
+  tab.set_printing(true)
+  expect tab.texts(css(".sheet h2")) == ["Cole"] and tab.texts(css(".sheet tr")) == on_screen
+  expect tab.texts(css("body")) == tab.texts(css(".sheet"))
+  expect not tab.overflows_horizontally(css("html"))
+}
+
+test "the owner is told to pay out when haulers have paid for more than their shares" {
+  // Ash paid for the culvert, which is left to the owner, and there are no other bills.
+  var records = creek_records()
+  records.costs = [Cost { ..records.costs[4], paid_by: ash }]
+  tab = open_book(checked(records), address: "/?screen=statements")
+  expect tab.texts(css(".due")) == ["Creek Estate owes you $80.00"]
+  tab.click("Owner's summary")
+  expect tab.texts(css(".due")) == ["To pay out, on balance $80.00"]
+  expect tab.texts(css(".accounts :is(tbody, tfoot) tr")) == [
+    "Ash $0.00 $80.00 −$80.00",
+    "Bell $0.00 $0.00 $0.00",
+    "Cole $0.00 $0.00 $0.00",
+    "Creek Estate $80.00 $0.00 $80.00",
+    "Everyone $80.00 $80.00 $0.00",
+  ]
 }
