@@ -86,3 +86,23 @@ test "the next new stretch carries on from the one that was just added" {
   expect outline(tab)[2..4] == ["Top to Fir Block", "Summit"]
   expect tab.texts(css(".stretch h2")) == ["Summit"]
 }
+
+test "saving a stretch unchanged keeps its site and its place" {
+  tab = open_creek()
+  tab.click(css(".outline .name", text: "North to Birch Block"))
+  tab.click("Edit North")
+  tab.click("Save")
+  expect tab.count(css("dialog")) == 0 and tab.is_disabled("Undo the last change")
+}
+
+test "a stretch that's dropped above a sibling goes before it" {
+  tab = open_creek()
+  tab.hover(css(".outline .name", text: "Old Spur"))
+  tab.pointer_down()
+  for y in [8.0, 1.0] {
+    tab.point_at(css(".outline [role=treeitem]", showing: "Cedar Block"), 120.0, y)
+  }
+
+  tab.pointer_up()
+  expect outline(tab) == ["Main", "North to Birch Block", "Old Spur", "South to Cedar Block"]
+}

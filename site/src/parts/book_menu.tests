@@ -1,6 +1,6 @@
 import test_tabs { BrowserTab, css }
-import ../helpers { open_creek }
-import ../rules/creek { creek }
+import ../helpers { open_book, open_creek }
+import ../rules/creek { checked, creek, creek_records }
 
 with test_tabs
 
@@ -46,4 +46,15 @@ test "a saved copy opens again, but a damaged one changes nothing" {
   expect tab.texts(css("h1")) == ["Kettle Creek Road"]
   tab.drop_files(css(".drop-zone"), ["good.json"])
   expect tab.stored(:local, "road-book") == json.encode(creek())
+}
+
+test "renaming the road keeps its billing cycle and its other details" {
+  var records = creek_records()
+  records.details.cycle = :monthly
+  tab = open_book(checked(records))
+  choose(tab, "Road details")
+  tab.type("Name of the road", "Pine Road")
+  tab.click("Save")
+  records.details.title = "Pine Road"
+  expect tab.stored(:local, "road-book") == json.encode(records)
 }

@@ -82,3 +82,14 @@ test "two haulers can't share a name" {
   records.haulers.push(Hauler { id: HaulerId(9), name: "ASH" })
   expect Book.of(records) fails :repeated_name("ASH")
 }
+
+test "a bill with no number is a repeat of a numbered one on its day, whichever came first" {
+  grading = Cost { ..creek_records().costs[1], id: CostId(9), invoice: "G-1" }
+  expect with_cost(grading) fails :repeated_bill(_)
+  expect with_cost(Cost { ..grading, date: day("2026-05-11") }) succeeds
+}
+
+test "one invoice can have bills for different amounts" {
+  gravel = Cost { ..creek_records().costs[3], id: CostId(9) }
+  expect with_cost(Cost { ..gravel, amount: 600.01 }) succeeds
+}

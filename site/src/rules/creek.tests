@@ -84,3 +84,16 @@ pub fn checked(take records: Records) -> Book {
 }
 
 pub fn creek() -> Book { checked(creek_records()) }
+
+// The same road with more entries, which were made out of order. Cole has a heavy load from the
+// south and a second repair, and the north has a bridge that no truck needed.
+pub fn busy_creek() -> Book {
+  var records = creek_records()
+  records.costs += [
+    Cost { ..cost(7, "2026-04-20", south, "Ditching", :upkeep, 90), paid_by: cole },
+    cost(8, "2026-04-05", north, "Piers", :bridge(60), 200),
+    cost(9, "2026-04-10", trunk, "Brushing", :upkeep, 30),
+  ]
+  records.loads.push(load(6, "2026-04-09", cole, south, 25, 50))
+  checked(records)
+}

@@ -1,5 +1,5 @@
 import test_tabs { BrowserTab, css }
-import ../helpers { open_creek }
+import ../helpers { bar_cents, open_creek }
 
 with test_tabs
 
@@ -125,4 +125,17 @@ test "a new repair that a hauler paid for is credited once, even if Save is pres
   tab.click("Statements")
   expect tab.texts(css(".credits tbody tr")) == ["South Patching Jun 30 $75.00"]
   expect tab.texts(css(".due strong")) == ["$958.34"]
+}
+
+test "each bill's bar has each payer's part of it" {
+  tab = open_costs()
+  expect bar_cents(tab, "tbody tr:nth-child(2)") == [50000, 40000, 10000, 0]
+  expect bar_cents(tab, "tbody tr:nth-child(4)") == [0, 0, 0, 8000]
+}
+
+test "a new bill in a period that's still to come starts on its first day" {
+  tab = open_costs()
+  for _ in 0..4 { tab.click("Later period") }
+  tab.click("Add a cost")
+  expect tab.value(css("dialog [name=date]")) == "2027-04-01"
 }

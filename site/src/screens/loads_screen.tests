@@ -107,3 +107,10 @@ test "nothing is imported while a row has a mistake" {
   ]
   expect tab.is_disabled("Add 1 load")
 }
+
+test "saving a load unchanged keeps all of it" {
+  tab = open_loads()
+  tab.click("Edit load T2")
+  tab.click("Save")
+  expect tab.count(css("dialog")) == 0 and tab.is_disabled("Undo the last change")
+}

@@ -1,5 +1,6 @@
 import test_tabs { css, role }
-import ../helpers { open_creek, percent_as_wide }
+import ../helpers { bar_cents, open_book, open_creek, percent_as_wide }
+import ../rules/creek { busy_creek }
 
 with test_tabs
 
@@ -61,4 +62,19 @@ test "the bars and the map's ribbons are drawn in proportion, in each hauler's c
   // Bell's ribbon on Main is the second, and has 40% of a band that's 52 wide, centered on 152.
   expect tab.attribute(css("svg > .ribbon.hauler-0 + .trucks + .ribbon.hauler-1"), "d")
     == "M100.0 152.0C139.0 152.0 139.0 152.0 178.0 152.0L284.0 152.0L284.0 172.8L178.0 172.8C139.0 172.8 139.0 172.8 100.0 172.8Z"
+}
+
+test "a stretch's bills are listed by date, however they were entered" {
+  tab = open_book(busy_creek())
+  expect tab.texts(css(".bill h3"))
+    == ["Mowing $100.00", "Brushing $30.00", "Grading $1,000.00", "New deck $500.00"]
+}
+
+test "the outline's bars have each payer's part of each stretch" {
+  tab = open_creek()
+  expect bar_cents(tab, ".outline .line.selected") == [53334, 93333, 13333, 0]
+  tab.click(css(".outline .name", text: "North to Birch Block"))
+  expect bar_cents(tab, ".outline .line.selected") == [50000, 0, 10000, 0]
+  tab.click(css(".outline .name", text: "Old Spur"))
+  expect bar_cents(tab, ".outline .line.selected") == [0, 0, 0, 8000]
 }

@@ -1,6 +1,6 @@
 import test_tabs { BrowserTab, css }
 import ../helpers { open_book, open_creek }
-import ../rules/creek { ash, checked, creek_records }
+import ../rules/creek { ash, busy_creek, checked, creek_records }
 import ../rules/records { Cost }
 
 with test_tabs
@@ -128,4 +128,51 @@ test "the owner is told to pay out when haulers have paid for more than their sh
     "Creek Estate $80.00 $0.00 $80.00",
     "Everyone $80.00 $80.00 $0.00",
   ]
+}
+
+fn open_busy_statement(tab_text: Str) -> BrowserTab {
+  tab = open_book(busy_creek(), address: "/?screen=statements")
+  tab.click(css("[role=tab]", text: tab_text))
+  tab
+}
+
+test "a statement has all its charges from the mill outward, and its credits and loads by date" {
+  tab = open_busy_statement("Cole $28.33")
+  expect tab.texts(css(".charges :is(tbody, tfoot) tr")) == [
+    "Main Mowing Fixed upkeep, Apr 1 1 of 3 users $100.00 $33.33",
+    "Main Brushing Fixed upkeep, Apr 10 1 of 3 users $30.00 $10.00",
+    "Main Grading Wear, May 10 35 of 125 t $1,000.00 $280.00",
+    "Main New deck Bridge upgrade, May 20 1 of 2 loads over 45 t $500.00 $250.00",
+    "North Gravel Wear, Jun 30 10 of 60 t $600.00 $100.00",
+    "South Ditching Fixed upkeep, Apr 20 1 of 2 users $90.00 $45.00",
+    "Charged $718.33",
+  ]
+  expect tab.texts(css(".credits :is(tbody, tfoot) tr"))
+    == ["South Ditching Apr 20 $90.00", "North Gravel Jun 30 C-7 $600.00", "Credited $690.00"]
+  expect tab.texts(css(".trips :is(tbody, tfoot) tr")) == [
+    "Apr 9 T6 Cedar Block 25.00 t 50.00 t $66.66 $200.00 $250.00 $516.66",
+    "Jun 30 T4 Birch Block 10.00 t 22.00 t $21.67 $180.00 – $201.67",
+    "All 35.00 t $88.33 $380.00 $250.00 $718.33",
+  ]
+}
+
+test "a light load's journey leaves out the bridge that its hauler's heavy load needed" {
+  tab = open_busy_statement("Cole $28.33")
+  tab.click("Follow load T4")
+  expect tab.is_visible("Jun 30, 2026 · 10 t of timber · 22 t with the truck")
+  expect tab.texts(css(".journey li")) == [
+    "Birch Block",
+    "North $100.00 Gravel $100.00",
+    "Main $101.67 Mowing $16.67 Grading $80.00 Brushing $5.00",
+    "Creek Mill $201.67",
+  ]
+}
+
+test "the owner's summary lists every bill that's left to them, each with its reason" {
+  tab = open_busy_statement("Owner's summary")
+  expect tab.texts(css(".unshared tbody tr")) == [
+    "Old Spur Culvert Jun 1 nobody used it $80.00",
+    "North Piers Apr 5 no truck needed it $200.00",
+  ]
+  expect tab.texts(css(".accounts tbody tr"))[3] == "Creek Estate $280.00 $1,910.00 −$1,630.00"
 }

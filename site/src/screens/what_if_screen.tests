@@ -83,3 +83,15 @@ test "the bars show each share before and after, on one scale" {
   expect percent_as_wide(tab, ".shifts .owner .before", longest) == "6"
   expect percent_as_wide(tab, ".shifts .owner .after", longest) == "42"
 }
+
+test "two haulers can leave, one can come back, and Reset closes the new site too" {
+  tab = open_what_if()
+  tab.click("Without Bell")
+  tab.click("Without Cole")
+  expect tab.texts(css(".shifts .change")) == ["+$666.66", "−$933.33", "−$233.33", "+$500.00"]
+  tab.click("Without Cole")
+  expect tab.texts(css(".shifts .change")) == ["+$349.99", "−$933.33", "+$83.34", "+$500.00"]
+  open_site(tab)
+  tab.click("Reset")
+  expect tab.texts(css(".shifts .change")) == ["No change", "No change", "No change", "No change"]
+}
