@@ -1,4 +1,5 @@
 import ./changes { changed }
+import ./comparison { Shift, compare }
 import ./creek { ash, bell, checked, cole, cost, creek, creek_records, north, spring, spur, trunk }
 
 fn shifts(scenario: Scenario, book: Book = creek()) -> List<Shift> {

@@ -1,11 +1,12 @@
 // Compares What if with the plain model, on generated roads and scenarios.
+import ./comparison { compare }
 import ./creek { day, spring }
 import ./plain
 import ./records { Amount, Cost, CostId, Hauler, HaulerId, Load, LoadId, Money, Records }
 import ./records { largest_amount }
 import ./road { Road, Stretch, StretchId }
 import ./settlement { settle }
-import ./what_if { Opening, Scenario, compare, imagine }
+import ./what_if { Opening, Scenario, imagine }
 import ./world { Company, Mass, Place, World, gross, hauler_id, stretch_id, timber }
 
 // No generated road has these.

@@ -2,7 +2,8 @@
 import icons { Icon }
 import ../map/road_map { RoadMap }
 import ../parts/heading { Heading }
-import ../rules/what_if { compare, imagine }
+import ../rules/comparison { compare }
+import ../rules/what_if { imagine }
 import ../store
 import ../what_if/plan { Controls }
 import ../what_if/shifts { Shifts }

@@ -1,7 +1,7 @@
 // Each payer's share as it is and as it would be, and the stretches where it changes.
 import ../parts/colors { color_class }
+import ../rules/comparison { Shift }
 import ../rules/records { Hauler, Money }
-import ../rules/what_if { Shift }
 import ../store
 import ../words { dollars, signed_dollars }
 
