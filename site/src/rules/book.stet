@@ -174,8 +174,6 @@ fn check_tickets(loads: [Load]) {
       if loads[earlier].ticket_key() is some(known) { seen.has(known) }
     }
 
-    invariant has_each_ticket_once(loads[..at])
-
     key = load.ticket_key() else continue
     if seen.has(key) { fail Problem.repeated_ticket(load.ticket) }
     seen.add(key)

@@ -123,11 +123,7 @@ fn put<T: Copy + Owned>(edit items: List<T>, item: T, is_same: fn(T) -> Bool) {
 fn put_loads(edit all: List<Load>, loads: [Load]) {
   claim are_put(loads, old all, all)
 
-  for at, load in loads {
-    invariant are_put(loads[..at], old all, all)
-
-    put(edit all, load, it => it.id == load.id)
-  }
+  for load in loads { put(edit all, load, it => it.id == load.id) }
 }
 
 fn moved(road: Road, id: StretchId, parent: StretchId?, before: StretchId?) -> Road {

@@ -54,6 +54,7 @@ pub fn compare(real: Settlement, imagined: Settlement) -> List<Shift> {
 
   hauler_count = imagined.book.records.haulers.size
 
+  // A tally has what each payer bears on its stretch.
   prove every payer: Size? {
     every it in tallies {
       it.before.part_of(payer).units == real.cents_on(it.stretch.id, payer)
@@ -76,6 +77,7 @@ pub fn compare(real: Settlement, imagined: Settlement) -> List<Shift> {
       == stretches.sum(it => imagined.cents_on(it.id, payer))
   }
 
+  // What they bear on the stretches adds up to what they bear in all.
   prove every payer: Size? {
     stretches.sum(it => imagined.cents_on(it.id, payer)) == cents_borne(imagined.splits, payer)
   } by {

@@ -147,6 +147,7 @@ pub fn Settlement.whole_tally(self) -> Tally {
   tally(@splits, @book.records.haulers.size)
 }
 
+// A hauler who has no loads in the book bears nothing.
 pub proof fn no_loads_no_charge(settlement: Settlement, position: Size) {
   require position < settlement.book.records.haulers.size
 
@@ -194,12 +195,6 @@ proof fn first_stretches_add_up(settlement: Settlement, road: Road, payer: Size?
       cents_so_far(it, road, count, payer)
         == cents_so_far(it, road, count - 1, payer)
           + if it.cost.stretch == last { share_cents(it, payer) } else { 0 }
-    }
-
-    prove every n in 0..=splits.size {
-      splits[..n].sum(it => cents_so_far(it, road, count, payer))
-        == splits[..n].sum(it => cents_so_far(it, road, count - 1, payer))
-          + splits[..n].sum(it => if it.cost.stretch == last { share_cents(it, payer) } else { 0 })
     }
   }
 }

@@ -71,6 +71,8 @@ pub fn imagine(real: Settlement, scenario: Scenario) -> Settlement {
 
   if scenario.opening is some(opening) { open_site(edit records, opening, real.period) }
 
+  // The loads are now the period's own and then the new site's, and each part is filtered by
+  // itself.
   spec opened = records.loads
   spec count = real.loads().size
   prove opened == real.loads() + opened[count..]
@@ -253,7 +255,6 @@ fn rescaled(cost: Cost, real: Settlement, imagined: Records) -> Cost? {
   if cost.kind is not :wear or before == 0 { return cost }
   starts = imagined.road.beyond(cost.stretch)
   after = timber_of(imagined.loads.filter(load => starts.has(load.start)))
-  prove before.units == was and after.units == now
   Cost { ..cost, amount: try Amount.of(scaled(cost.amount, after, before)) }
 }
 
