@@ -76,6 +76,16 @@ pub fn Road.leads_over(self, start: StretchId, stretch: StretchId) -> Bool {
   @route(start).any(crossed => crossed.id == stretch)
 }
 
+// A load crosses a stretch just if it starts there, or crosses one of that stretch's branches. The
+// claims about who pays all rest on `leads_over`, so this pins down what it means.
+pub proof fn a_load_comes_from_a_branch(road: Road, start: StretchId, stretch: Stretch) {
+  require road.stretches.has(stretch)
+  claim road.leads_over(start, stretch.id)
+    == (start == stretch.id or any branch in road.stretches {
+      branch.parent == stretch.id and road.leads_over(start, branch.id)
+    })
+}
+
 // The stretches whose loads cross this one: itself, and all that branch from it at any depth.
 pub fn Road.beyond(self, stretch: StretchId) -> List<StretchId> {
   claim every start: StretchId { result.has(start) == @leads_over(start, stretch) }
