@@ -41,6 +41,8 @@ The brief left some things open, and this is what was decided.
   left to the owner, and heavy trucks that come later pay nothing toward it.
 - A truck that's exactly at the old limit doesn't need the upgrade.
 - Odd cents go to whoever lost most in rounding down, and on a tie to the hauler who's listed first.
+- A hauler's charge is divided among the loads that count toward that bill: wear by their timber,
+  and upkeep or a bridge upgrade evenly.
 - A hauler who paid a bill is credited all of it, and still bears their share.
 - A statement covers one period. The page doesn't record payments of statements, or carry a balance
   forward.
@@ -49,12 +51,16 @@ The brief left some things open, and this is what was decided.
 - A bill is refused as a repeat if it has the stretch, amount and invoice number of another, or its
   stretch, amount and date where either has no number. A ticket can be used once in a calendar year.
 - A hauler or a stretch can't be deleted while other records depend on it.
+- When wear follows the tonnage in What if, half a cent rounds up, and no bill grows past
+  $100,000,000. A stretch that carried no timber keeps its bills as they are.
 - Money is in dollars and weights are in tonnes. There are eight colors for haulers, which then repeat.
 
 ## What's proved
 
-These hold for every road and every set of entries. The claims are in site/src/rules, and each is
-about calls that return, so none of them rules out a panic.
+These hold for every road and every set of entries. The claims are in site/src/rules, and are about
+calls that return, so they don't rule out a panic. They stop at the figures that a screen is given.
+
+**Bills**
 
 - **A stretch's charges add up to its cost, to the cent,** and no charge is negative.
 - **An unused stretch is left to the owner.** The owner has all of a bill that no load counts toward,
@@ -62,27 +68,66 @@ about calls that return, so none of them rules out a panic.
 - **Nobody pays for a road that their loads never crossed in that period,** or for a bridge upgrade
   unless one of those loads was over the old limit. A load's route is the unbroken chain of stretches
   from its site to the mill.
-- **Each share is less than a cent from its exact part,** by the table above.
+- **Each share is less than a cent from its exact part,** by the table above. Who gets an odd cent is
+  only tested.
+- **The figures on the Road cards and in the outline are each payer's own shares, added up.** So the
+  rules above hold for those too, and a hauler's card agrees with their statement.
+
+**Statements**
+
+- **Each of the period's bills that a hauler has a part in has just one line,** with that hauler's
+  share of it. No other bill has one.
 - **A bill that a hauler paid is credited exactly once:** on that hauler's statement, for the period
-  of its date. In any one billing cycle, each date is in just one period.
+  of its date. In any one billing cycle, each date is in just one period, and a period has just the
+  days from its first to its last.
 - **The books balance.** Once the statements are settled, the owner is out of pocket by just what
   was left to them.
-- **The costs of a statement's loads add up to its charges.**
+- **A hauler's loads bear every cent of each charge,** and a load's parts add up to its cost. It
+  bears nothing of a stretch that it never crossed, or of a bridge upgrade that it didn't need. Each
+  part is less than a cent from its exact one.
+
+**Changes**
+
+- **An edit, a move or a deletion does what it says, and leaves every other record as it was.** The
+  order of the stretches after an edit or a move is only tested.
+- **Adding loads leaves the others as they were,** unless one has a new load's id. That an import's
+  ids are new rests on their being random, and reading its rows is only tested.
+- **Deleting a bill or a load is never refused.** Saving a bill or a hauler, or deleting a hauler or
+  a stretch, is refused only if the records would then disagree. That good loads, stretches and moves
+  are accepted is only tested.
+
+**What if**
+
+- **A scenario keeps the period's loads, less those of the haulers who leave,** and adds just the new
+  site's. The period's bills stay as they were, unless wear follows the tonnage.
+- **It starts from the figures on the Road cards,** and its new ones are each payer's own shares of
+  the imagined bills, split by the rules above. A hauler who leaves pays nothing, and a payer's
+  changes on the stretches add up to their whole change.
+- **A wear bill that follows the tonnage is scaled to the nearest cent.** That's proved of one bill.
+  Applying it to all of them, and the new spur's own bill, are only tested.
+
+One claim is outside the rules: the page's printer opens the browser's print dialog. That the Print
+button calls it is tested.
+
+## What's checked as it runs
 
 That the records agree with each other is checked on every change, and whenever they're read.
-Nothing that fails that check is used.
+Nothing that fails that check is used. It's proved that the check passes just the records that agree
+(`agree`, in rules/book.stet), and that it catches an exact copy of a bill.
 
 ## What's only tested
 
-- Spotting that two entries are the same bill or the same ticket, and that good entries are accepted.
-- How a charge is divided among a hauler's loads, and the words and dates on a statement.
-- The what-if scenarios, though the imagined period is then split by the proved rules.
-- Editing, importing, saving, Undo, the map, and everything else that's drawn. Page tests read the
-  figures back and compare them with answers that were worked out by hand.
+- Which other entries count as the same bill, the same ticket or the same name.
+- The forms, reading scale tickets, saving, Undo, and two tabs that share a road.
+- All that's drawn or printed, with its words, its order and the sums that a screen makes itself,
+  such as the totals on the owner's summary. Page tests read these back, and compare them with
+  answers that were worked out by hand.
 
-rules/model.tests also compares the statements with a slow, plain model on generated roads. The
-printout and the page's speed were only looked at by hand. With 40 stretches, 300 bills and 8,000
-loads, saving an edit took about a tenth of a second.
+rules/plain.tests is a slow, plain model. The statements, each load's parts, the tallies and What if
+are compared with it to the cent, on generated roads. Moves and imports are tried on those roads too.
+
+The printout's page breaks and the page's speed were only looked at by hand. With 40 stretches, 300
+bills and 8,000 loads, saving an edit took about a tenth of a second.
 
 ## The code
 
