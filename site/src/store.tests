@@ -1,5 +1,5 @@
 import json
-import test_tabs { BrowserTab, css }
+import test_tabs { BrowserTab, css, open_tab }
 import ./helpers { open_creek }
 import ./rules/records { Hauler, Records }
 
@@ -78,4 +78,28 @@ test "a change that can't be saved is reported, can be undone, and is saved with
   tab.set_storage_full(false)
   add_hauler(tab, "Fir")
   expect saved_haulers(tab) == ["Ash", "Bell", "Cole", "Dale", "Fir"]
+}
+
+test "a form that was left open can't take away a credit that another tab has given" {
+  first = open_creek(address: "/?screen=costs")
+  second = open_tab("/?screen=costs")
+  first.click("Edit Grading")
+  first.type("Invoice (optional)", "G-1")
+  second.click("Edit Grading")
+  second.type("Already paid by", "Ash")
+  second.click("Save")
+  first.click("Save")
+  expect second.texts(css("tbody tr"))[1] == "Grading May 10 Main Wear Ash $1,000.00"
+  expect first.has_text(css("dialog"), "This has been changed since you opened it")
+  expect first.value("Invoice (optional)") == "G-1"
+}
+
+test "a form that was left open can't bring back a bill that another tab has deleted" {
+  first = open_creek(address: "/?screen=costs")
+  second = open_tab("/?screen=costs")
+  first.click("Edit Gravel")
+  second.click("Edit Gravel")
+  second.click("Delete")
+  first.click("Save")
+  expect second.is_visible("4 bills, for $1,680.00 in all")
 }
