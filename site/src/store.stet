@@ -6,7 +6,8 @@ import extra/undo
 import widgets/toasts
 import ./example { example_book }
 import ./rules/book { Book }
-import ./rules/changes { Change, changed }
+import ./rules/changes { Change }
+import ./rules/meanwhile { changed_since }
 import ./rules/period { Period }
 import ./rules/records { HaulerId }
 import ./rules/road { StretchId }
@@ -59,17 +60,18 @@ pub live selected =
 
 pub fn select(id: StretchId) { @chosen_stretch = id }
 
-// Makes a change and saves it, or fails with a `book.Problem` and leaves the book alone.
-pub fn make(change: Change) {
+// Makes a change and saves it, or fails with a `book.Problem` and leaves the book alone. `seen` is
+// the book that the person was looking at when they began the change.
+pub fn make(change: Change, seen: Book) {
   // Deleting the latest entry shouldn't move the page to another period.
   if @chosen_day is none { @chosen_day = @book.records.latest_date() }
-  before = @slot.change(it => replace(edit it, changed(it, change)))
+  before = @slot.change(it => replace(edit it, changed_since(seen, it, change)))
   offer_undo.stop()
   if before != @book { @history.record(before) }
 }
 
 pub fn start_over(other: Book, news: Str) {
-  make(:start_over(other)) catch _ { panic("a whole book is never refused") }
+  make(:start_over(other), copy @book) catch _ { panic("a whole book is never refused") }
   @chosen_day = none
   offer_undo(news)
 }

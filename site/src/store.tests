@@ -1,6 +1,7 @@
 import json
 import test_tabs { BrowserTab, css, open_tab }
 import ./helpers { open_creek }
+import ./rules/creek { creek_records }
 import ./rules/records { Hauler, Records }
 
 with test_tabs
@@ -102,4 +103,33 @@ test "a form that was left open can't bring back a bill that another tab has del
   second.click("Delete")
   first.click("Save")
   expect second.is_visible("4 bills, for $1,680.00 in all")
+}
+
+// Another tab corrects the first record of every kind.
+fn correct_elsewhere(tab: BrowserTab, is_heard: Bool) -> Text {
+  text = json.encode(creek_records())
+    .replace("Creek Road", "Pine Road")
+    .replace("Main", "Trunk")
+    .replace("Ash", "Aspen")
+    .replace("Mowing", "Brushing")
+    .replace("T1", "T100")
+  tab.store(:local, "road-book", text, is_heard: is_heard)
+  text
+}
+
+test "no form saves over a correction that was made elsewhere, heard of or not" (is_heard: Bool) {
+  set_time_limit(120s)
+  (screen, steps) = each(
+    ("costs", "Road menu/Road details"),
+    ("road", "Edit Main"),
+    ("road", "Edit Ash"),
+    ("costs", "Edit Mowing"),
+    ("loads", "Edit load T1"),
+  )
+  tab = open_creek(address: "/?screen={screen}")
+  for step in steps.split('/') { tab.click(step) }
+  corrected = correct_elsewhere(tab, is_heard)
+  tab.click("Save")
+  expect tab.stored(:local, "road-book") == corrected
+  expect tab.has_text(css("dialog"), "This has been changed since you opened it")
 }

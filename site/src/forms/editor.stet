@@ -25,7 +25,10 @@ pub type Subject =
 
 var subject: Subject? = none
 
-pub fn open(it: Subject) { @subject = it }
+// The book as it was when the form opened.
+var seen = store.book
+
+pub fn open(it: Subject) { (@subject, @seen) = (it, store.book) }
 
 pub fn close() { @subject = none }
 
@@ -59,7 +62,7 @@ pub fn edit_load(id: LoadId) {
 
 // Makes a form's change and closes it. If the book refuses, the form stays open and says why.
 pub fn commit(change: Change) {
-  store.make(change) catch problem { fail calls.invalid(explain(problem, change)) }
+  store.make(change, @seen) catch problem { fail calls.invalid(explain(problem, change)) }
   close()
 }
 

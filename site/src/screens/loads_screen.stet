@@ -54,7 +54,7 @@ pub view LoadsScreen() {
 
   fn delete_selected() {
     ids = @table.selected_rows().map(row => row.id)
-    store.make(:remove_loads(ids)) catch _ { panic("nothing depends on a load") }
+    store.make(:remove_loads(ids), store.book) catch _ { panic("nothing depends on a load") }
     @table.clear_selection()
     store.offer_undo("Deleted {load_count(ids.size)}.")
   }

@@ -32,7 +32,10 @@ fn move_stretch(move: movable.Move) {
     move.parent.map(it => stretch_id(it)),
     move.before.map(it => stretch_id(it)),
   )
-  store.make(change) catch problem { return toasts.show(explain(problem, change), kind: :error) }
+  store.make(change, store.book) catch problem {
+    return toasts.show(explain(problem, change), kind: :error)
+  }
+
   store.offer_undo("Moved {store.stretch_name(id)}.")
 }
 
