@@ -60,7 +60,7 @@ pub live selected =
 
 pub fn select(id: StretchId) { @chosen_stretch = id }
 
-// Makes a change and saves it, or fails with a `book.Problem` and leaves the book alone. `seen` is
+// Makes a change and saves it, or fails with a `Refusal` and leaves the book alone. `seen` is
 // the book that the person was looking at when they began the change.
 pub fn make(change: Change, seen: Book) {
   // Deleting the latest entry shouldn't move the page to another period.

@@ -117,7 +117,7 @@ fn correct_elsewhere(tab: BrowserTab, is_heard: Bool) -> Text {
   text
 }
 
-test "no form saves over a correction that was made elsewhere, heard of or not" (is_heard: Bool) {
+test "no form saves over a correction that was made elsewhere, heard of or not" {
   set_time_limit(120s)
   (screen, steps) = each(
     ("costs", "Road menu/Road details"),
@@ -128,8 +128,27 @@ test "no form saves over a correction that was made elsewhere, heard of or not" 
   )
   tab = open_creek(address: "/?screen={screen}")
   for step in steps.split('/') { tab.click(step) }
-  corrected = correct_elsewhere(tab, is_heard)
+  corrected = correct_elsewhere(tab, each(true, false))
   tab.click("Save")
   expect tab.stored(:local, "road-book") == corrected
   expect tab.has_text(css("dialog"), "This has been changed since you opened it")
+}
+
+test "a load isn't deleted while a correction to it is unheard of, but can be once that shows" {
+  tab = open_creek(address: "/?screen=loads")
+  tab.click(css("thead [type=checkbox]"))
+  corrected = correct_elsewhere(tab, false)
+  tab.click("Delete 4 loads")
+  expect tab.stored(:local, "road-book") == corrected and tab.is_visible("T100")
+  tab.click("Delete 4 loads")
+  expect tab.is_visible("No loads are dated in Apr–Jun 2026.")
+}
+
+test "a form saves if another tab has only changed other records" {
+  tab = open_creek(address: "/?screen=costs")
+  tab.click("Edit Grading")
+  _ = correct_elsewhere(tab, true)
+  tab.type("Amount ($)", "900")
+  tab.click("Save")
+  expect tab.is_visible("5 bills, for $2,180.00 in all") and tab.is_visible("Brushing")
 }

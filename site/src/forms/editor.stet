@@ -62,7 +62,7 @@ pub fn edit_load(id: LoadId) {
 
 // Makes a form's change and closes it. If the book refuses, the form stays open and says why.
 pub fn commit(change: Change) {
-  store.make(change, @seen) catch problem { fail calls.invalid(explain(problem, change)) }
+  store.make(change, @seen) catch refusal { fail calls.invalid(explain(refusal, change)) }
   close()
 }
 

@@ -2,9 +2,17 @@
 import locale
 import ../rules/book { Problem }
 import ../rules/changes { Change }
+import ../rules/meanwhile { Refusal }
 import ../words { dollars }
 
-pub fn explain(problem: Problem, change: Change) -> Text {
+pub fn explain(refusal: Refusal, change: Change) -> Text {
+  match refusal {
+    :changed_meanwhile => "This has been changed since you opened it, perhaps in another tab. Look at it again, and then make your change."
+    :problem(problem) => explain_problem(problem, change)
+  }
+}
+
+fn explain_problem(problem: Problem, change: Change) -> Text {
   match problem {
     :repeated_name(name) => "The name “{name}” is already taken."
     :repeated_bill(earlier) => "This looks like “{earlier.work}”, which is already entered for {dollars(earlier.amount)} on {locale.date(earlier.date)}. If it's another bill, give each its own invoice number."

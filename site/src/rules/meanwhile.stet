@@ -1,8 +1,11 @@
 // A change is decided on from the book that's showing, and another tab may have changed that by the
 // time it's made.
-import ./book { Book }
+import ./book { Book, Problem }
 import ./changes { Change, changed }
-import ./records { Records }
+import ./records { Cost, Hauler, Records }
+import ./road { Stretch }
+
+pub type Refusal = changed_meanwhile | problem(Problem)
 
 // Makes a change to `book` that was decided on from `seen`.
 pub fn changed_since(seen: Book, book: Book, change: Change) -> Book {
@@ -17,7 +20,30 @@ pub fn changed_since(seen: Book, book: Book, change: Change) -> Book {
     succeeds
   }
 
-  changed(book, change)
+  if not agree_on(change, seen.records, book.records) { fail Refusal.changed_meanwhile }
+  changed(book, change) catch problem { fail Refusal.problem(problem) }
+}
+
+// Whether the records that a change names are the same in both books, or are in neither.
+fn agree_on(change: Change, a: Records, b: Records) -> Bool {
+  match change {
+    :set_details(_) => a.details == b.details
+    :put_stretch(Stretch { id, .. }) | :move_stretch(id, _, _) | :remove_stretch(id) =>
+      are_alike(a.road.stretches, b.road.stretches, it => it.id == id)
+    :put_hauler(Hauler { id, .. }) | :remove_hauler(id) =>
+      are_alike(a.haulers, b.haulers, it => it.id == id)
+    :put_cost(Cost { id, .. }) | :remove_cost(id) => are_alike(a.costs, b.costs, it => it.id == id)
+    :put_loads(loads) => {
+      ids = Set.of(loads.map(it => it.id))
+      are_alike(a.loads, b.loads, it => ids.has(it.id))
+    }
+    :remove_loads(ids) => are_alike(a.loads, b.loads, it => ids.has(it.id))
+    :start_over(_) => true
+  }
+}
+
+fn are_alike<T: Equal + Copy + Owned>(a: [T], b: [T], is_named: fn(T) -> Bool) -> Bool {
+  a.filter(is_named) == b.filter(is_named)
 }
 
 // Whether `after` still has all that was entered, corrected or deleted between `seen` and `now`.

@@ -3,9 +3,12 @@ import fields
 import icons { Icon }
 import time { Date }
 import extra/data_table { DataTable, column }
+import widgets/toasts
 import ../forms/editor
+import ../forms/refusals { explain }
 import ../parts/colors { Swatch }
 import ../parts/heading { Heading }
+import ../rules/changes { Change }
 import ../rules/records { Load, LoadId, Tonnes }
 import ../rules/settlement { timber_of }
 import ../store
@@ -54,7 +57,11 @@ pub view LoadsScreen() {
 
   fn delete_selected() {
     ids = @table.selected_rows().map(row => row.id)
-    store.make(:remove_loads(ids), store.book) catch _ { panic("nothing depends on a load") }
+    change = Change.remove_loads(ids)
+    store.make(change, store.book) catch refusal {
+      return toasts.show(explain(refusal, change), kind: :error)
+    }
+
     @table.clear_selection()
     store.offer_undo("Deleted {load_count(ids.size)}.")
   }

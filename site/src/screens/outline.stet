@@ -32,8 +32,8 @@ fn move_stretch(move: movable.Move) {
     move.parent.map(it => stretch_id(it)),
     move.before.map(it => stretch_id(it)),
   )
-  store.make(change, store.book) catch problem {
-    return toasts.show(explain(problem, change), kind: :error)
+  store.make(change, store.book) catch refusal {
+    return toasts.show(explain(refusal, change), kind: :error)
   }
 
   store.offer_undo("Moved {store.stretch_name(id)}.")
