@@ -152,3 +152,10 @@ test "a form saves if another tab has only changed other records" {
   tab.click("Save")
   expect tab.is_visible("5 bills, for $2,180.00 in all") and tab.is_visible("Brushing")
 }
+
+// A test can't kill the browser, so this just checks the area.
+test "a change is saved in the one area of storage that outlasts a crash" {
+  tab = open_creek()
+  add_hauler(tab, "Dale")
+  expect (tab.stored(:unsent, "road-book") else "").contains("Dale")
+}
