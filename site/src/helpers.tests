@@ -4,7 +4,8 @@ import test_tabs { BrowserTab, css, open_blank_tab }
 import ./rules/book { Book }
 import ./rules/creek { creek }
 
-// Opens the page with `book` saved in the browser.
+// Opens the page with `book` saved in the browser. A blank tab can't write to `:unsent`, so this
+// leaves the page to move it there.
 pub fn open_book(book: Book, address: Str = "/") -> BrowserTab {
   tab = open_blank_tab()
   tab.store(:local, "road-book", json.encode(book))

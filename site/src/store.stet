@@ -1,5 +1,6 @@
 // The book, which is saved in the browser, and the period and the stretch that are showing.
 import locale
+import page { StorageArea }
 import storage
 import time { Date }
 import extra/undo
@@ -14,11 +15,25 @@ import ./rules/road { StretchId }
 import ./rules/settlement { settle }
 
 const undo_steps = 50
+const book_key = "road-book"
 
 var history = undo.History<Book>.new(max_steps: undo_steps)
 
+var area = move_to_lasting_area()
+
 // Undo would erase what another tab has done, so that ends the history.
-live slot = storage.slot("road-book", example_book(), on.outside_change: forget_history())
+live slot = storage.slot(book_key, example_book(), area: @area, on.outside_change: forget_history())
+
+// Returns where the book is kept. Only `:unsent` outlasts a crash, but the page's first version
+// used `:local`. A book that's there is moved, unless there's no room for a second copy.
+fn move_to_lasting_area() -> StorageArea {
+  if Storage.get(:unsent, book_key) is none and Storage.get(:local, book_key) is some(text) {
+    if not Storage.set(:unsent, book_key, text) { return :local }
+    _ = Storage.set(:local, book_key, none)
+  }
+
+  :unsent
+}
 
 pub live is_unreadable = @slot.is_unreadable
 pub live is_example = @slot.found is none

@@ -1,5 +1,5 @@
 import json
-import test_tabs { BrowserTab, css, open_tab }
+import test_tabs { BrowserTab, css, open_blank_tab, open_tab }
 import ./helpers { open_creek }
 import ./rules/creek { creek_records }
 import ./rules/records { Hauler, Records }
@@ -13,15 +13,15 @@ fn add_hauler(tab: BrowserTab, name: Str) {
 }
 
 fn saved_haulers(tab: BrowserTab) -> List<Text> {
-  saved = json.decode<Records>(tab.stored(:local, "road-book") else "")
+  saved = json.decode<Records>(tab.stored(:unsent, "road-book") else "")
   saved.haulers.map(it => it.name)
 }
 
 // Another tab adds Elm, and this one isn't told, as when the browser has frozen it.
 fn add_elm_unheard(tab: BrowserTab) {
-  var records = json.decode<Records>(tab.stored(:local, "road-book") else "")
+  var records = json.decode<Records>(tab.stored(:unsent, "road-book") else "")
   records.haulers.push(Hauler { id: HaulerId(9), name: "Elm" })
-  tab.store(:local, "road-book", json.encode(records), is_heard: false)
+  tab.store(:unsent, "road-book", json.encode(records), is_heard: false)
 }
 
 test "Undo can't erase another tab's change that this one hasn't heard of" {
@@ -113,7 +113,7 @@ fn correct_elsewhere(tab: BrowserTab, is_heard: Bool) -> Text {
     .replace("Ash", "Aspen")
     .replace("Mowing", "Brushing")
     .replace("T1", "T100")
-  tab.store(:local, "road-book", text, is_heard: is_heard)
+  tab.store(:unsent, "road-book", text, is_heard: is_heard)
   text
 }
 
@@ -130,7 +130,7 @@ test "no form saves over a correction that was made elsewhere, heard of or not" 
   for step in steps.split('/') { tab.click(step) }
   corrected = correct_elsewhere(tab, each(true, false))
   tab.click("Save")
-  expect tab.stored(:local, "road-book") == corrected
+  expect tab.stored(:unsent, "road-book") == corrected
   expect tab.has_text(css("dialog"), "This has been changed since you opened it")
 }
 
@@ -139,7 +139,7 @@ test "a load isn't deleted while a correction to it is unheard of, but can be on
   tab.click(css("thead [type=checkbox]"))
   corrected = correct_elsewhere(tab, false)
   tab.click("Delete 4 loads")
-  expect tab.stored(:local, "road-book") == corrected and tab.is_visible("T100")
+  expect tab.stored(:unsent, "road-book") == corrected and tab.is_visible("T100")
   tab.click("Delete 4 loads")
   expect tab.is_visible("No loads are dated in Apr–Jun 2026.")
 }
@@ -158,4 +158,35 @@ test "a change is saved in the one area of storage that outlasts a crash" {
   tab = open_creek()
   add_hauler(tab, "Dale")
   expect (tab.stored(:unsent, "road-book") else "").contains("Dale")
+}
+
+fn tab_with_first_versions(text: Str) -> BrowserTab {
+  tab = open_blank_tab()
+  tab.store(:local, "road-book", text)
+  tab
+}
+
+test "what the first version saved is moved whole, even if it can't be read" {
+  text = each(json.encode(creek_records()), Text(`{"details":`))
+  tab = tab_with_first_versions(text)
+  tab.visit("/?screen=costs")
+  expect tab.stored(:unsent, "road-book") == text and tab.stored(:local, "road-book") is none
+  expect tab.is_visible("5 bills, for $2,280.00 in all") == text.contains("Creek")
+}
+
+test "what the first version saved never replaces a later book" {
+  tab = open_creek(address: "/?screen=costs")
+  tab.store(:local, "road-book", json.encode(Records { ..creek_records(), costs: [] }))
+  tab.reload()
+  expect tab.is_visible("5 bills, for $2,280.00 in all")
+}
+
+test "a book that there's no room to move is used where it is" {
+  tab = tab_with_first_versions(json.encode(creek_records()))
+  tab.set_storage_full(true)
+  tab.visit("/")
+  tab.set_storage_full(false)
+  add_hauler(tab, "Dale")
+  tab.reload()
+  expect saved_haulers(tab) == ["Ash", "Bell", "Cole", "Dale"]
 }

@@ -45,7 +45,7 @@ test "a saved copy opens again, but a damaged one changes nothing" {
   expect tab.has_text(css("dialog .alert"), "Nothing was changed.")
   expect tab.texts(css("h1")) == ["Kettle Creek Road"]
   tab.drop_files(css(".drop-zone"), ["good.json"])
-  expect tab.stored(:local, "road-book") == json.encode(creek())
+  expect tab.stored(:unsent, "road-book") == json.encode(creek())
 }
 
 test "renaming the road keeps its billing cycle and its other details" {
@@ -56,5 +56,5 @@ test "renaming the road keeps its billing cycle and its other details" {
   tab.type("Name of the road", "Pine Road")
   tab.click("Save")
   records.details.title = "Pine Road"
-  expect tab.stored(:local, "road-book") == json.encode(records)
+  expect tab.stored(:unsent, "road-book") == json.encode(records)
 }

@@ -40,7 +40,7 @@ test "a new site is drawn on the map and shares the road, but isn't saved" {
     == ["−$258.34", "−$541.66", "−$58.33", "+$978.33", "−$80.00"]
   expect tab.texts(css(".shifts h3"))[3] == "Newcomer"
   expect tab.texts(css(".site")) == ["Birch Block", "Cedar Block", "New site"]
-  expect tab.stored(:local, "road-book") == json.encode(creek())
+  expect tab.stored(:unsent, "road-book") == json.encode(creek())
 }
 
 test "the new site's trucks share the bridge only if they're over its limit" {
