@@ -190,3 +190,12 @@ test "a book that there's no room to move is used where it is" {
   tab.reload()
   expect saved_haulers(tab) == ["Ash", "Bell", "Cole", "Dale"]
 }
+
+test "a second change that can't be saved is reported, though the first notice was dismissed" {
+  tab = open_creek()
+  tab.set_storage_full(true)
+  add_hauler(tab, "Dale")
+  tab.click("Dismiss")
+  add_hauler(tab, "Elm")
+  expect tab.has_text(css("body"), "couldn't be saved")
+}
