@@ -199,3 +199,37 @@ test "a second change that can't be saved is reported, though the first notice w
   add_hauler(tab, "Elm")
   expect tab.has_text(css("body"), "couldn't be saved")
 }
+
+type Step = rename | undo | redo | fill_storage | free_storage
+
+fn take_step(tab: BrowserTab, step: Step, new_title: Str) {
+  match step {
+    :rename => {
+      tab.click("Road menu")
+      tab.click("Road details")
+      tab.type("Name of the road", new_title)
+      tab.click("Save")
+    }
+    :undo => if tab.is_enabled("Undo the last change") { tab.click("Undo the last change") }
+    :redo => if tab.is_enabled("Redo") { tab.click("Redo") }
+    :fill_storage => tab.set_storage_full(true)
+    :free_storage => tab.set_storage_full(false)
+  }
+
+  if tab.count("Dismiss") > 0 { tab.click("Dismiss") }
+}
+
+test "the page warns for as long as what it shows isn't what's saved" (steps: [Step; 6]) {
+  set_time_limit(120s)
+  tab = open_creek(address: "/?screen=statements")
+  for at, step in steps {
+    take_step(tab, step, "{at}")
+    saved = json.decode<Records>(tab.stored(:unsent, "road-book") else "")
+    is_saved = tab.title() == "Statements · {saved.details.title}"
+    expect is_saved or tab.has_text(css("body"), "couldn't be saved")
+  }
+
+  take_step(tab, :free_storage, "")
+  take_step(tab, :rename, "Last")
+  expect not tab.has_text(css("body"), "couldn't be saved")
+}
