@@ -36,6 +36,7 @@ fn move_to_lasting_area() -> StorageArea {
 }
 
 pub live is_unreadable = @slot.is_unreadable
+pub live is_unsaved = @slot.has_failed
 pub live is_example = @slot.found is none
 
 pub live book = @slot.value

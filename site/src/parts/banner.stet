@@ -1,9 +1,14 @@
-// Says when the road that's showing isn't the person's own.
+// Says when the road that's showing isn't saved, or isn't the person's own.
 import ../forms/editor
 import ../store
 
 pub view Banner() {
-  if store.is_unreadable {
+  // The notice of a failed save comes only once, and can be dismissed.
+  if store.is_unsaved {
+    <p class="alert danger no-print">
+      "Your latest changes couldn't be saved in this browser, and will be lost when you leave. To keep them, save a copy from the menu."
+    </p>
+  } else if store.is_unreadable {
     <p class="alert danger no-print" role="alert">
       "The road that this browser had saved can't be read, so this is the example. If you saved a copy, open that from the menu."
     </p>
