@@ -139,3 +139,12 @@ test "a new bill in a period that's still to come starts on its first day" {
   tab.click("Add a cost")
   expect tab.value(css("dialog [name=date]")) == "2027-04-01"
 }
+
+test "a bill that's edited into a repeat of a later one is refused by that one's name" {
+  tab = open_costs()
+  tab.click("Edit Mowing")
+  tab.type("Amount ($)", "1000")
+  tab.type(css("dialog [name=date]"), "2026-05-10")
+  tab.click("Save")
+  expect tab.has_text(css("dialog"), "This looks like “Grading”")
+}
