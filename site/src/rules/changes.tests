@@ -97,3 +97,20 @@ test "good loads are always taken, in place of those with their ids or else at t
   expect changed(book, :put_loads(loads)).records
     == Records { ..book.records, loads: by_id.values() }
 }
+
+test "a repeated bill is refused with the one that's already entered, wherever the two are" (
+  world: World,
+) {
+  book = world.book()
+  for entered in book.records.costs {
+    for id in book.records.costs.map(it => it.id) + [CostId(-1)] {
+      if id == entered.id { continue }
+      expect refusal(book, :put_cost(Cost { ..entered, id })) == :repeated_bill(entered)
+    }
+  }
+}
+
+fn refusal(book: Book, change: Change) -> Problem? {
+  _ = changed(book, change) catch problem { return problem }
+  none
+}
