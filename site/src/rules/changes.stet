@@ -2,6 +2,7 @@
 import extra/viewers/nesting
 import ./book { Book, Problem, agree }
 import ./records { Cost, CostId, Details, Hauler, HaulerId, Load, LoadId, Records }
+import ./repeats { check_new_bill }
 import ./road { Road, Stretch, StretchId }
 
 // A `put` replaces the record that has the same id, or else adds a new one. So a change that's made
@@ -106,7 +107,10 @@ pub fn changed(book: Book, change: Change) -> Book {
     }
     :put_hauler(hauler) => put(edit records.haulers, hauler, it => it.id == hauler.id)
     :remove_hauler(id) => records.haulers.retain(it => it.id != id)
-    :put_cost(cost) => put(edit records.costs, cost, it => it.id == cost.id)
+    :put_cost(cost) => {
+      check_new_bill(records.costs, cost)
+      put(edit records.costs, cost, it => it.id == cost.id)
+    }
     :remove_cost(id) => records.costs.retain(it => it.id != id)
     :put_loads(loads) => put_loads(edit records.loads, loads)
     :remove_loads(ids) => records.loads.retain(it => not ids.has(it.id))
