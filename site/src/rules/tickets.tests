@@ -92,3 +92,9 @@ test "a truck that weighs no more than its timber is a mistake" {
   expect mistakes("2026-05-05,Bell,Cedar Block,30,30,")
     == ["2: The gross weight has to be more than the timber's."]
 }
+
+test "a ticket is known again after a spreadsheet has dropped its leading zeros" {
+  row = "{heading}\n2026-05-05,Bell,Cedar Block,12.5,30"
+  book = changed(creek(), :put_loads(read_tickets(creek(), "{row},004001", 100).loads))
+  expect read_tickets(book, "{row},4001", 200) == Reading { known: 1 }
+}

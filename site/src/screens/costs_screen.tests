@@ -148,3 +148,13 @@ test "a bill that's edited into a repeat of a later one is refused by that one's
   tab.click("Save")
   expect tab.has_text(css("dialog"), "This looks like “Grading”")
 }
+
+test "a repair isn't credited again when its invoice is typed as the list of costs shows it" {
+  tab = open_costs()
+  begin_cost(tab, "Gravel", "North", "600")
+  tab.type("Already paid by", "Cole")
+  tab.type("Invoice (optional)", "#C-7")
+  tab.click("Save")
+  expect tab.is_visible("5 bills, for $2,280.00 in all")
+  expect tab.has_text(css("dialog"), "This looks like “Gravel”")
+}

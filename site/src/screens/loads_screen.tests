@@ -114,3 +114,13 @@ test "saving a load unchanged keeps all of it" {
   tab.click("Save")
   expect tab.count(css("dialog")) == 0 and tab.is_disabled("Undo the last change")
 }
+
+test "a ticket that's just a no-break space is warned of as missing" {
+  tab = open_loads()
+  tab.click("Import")
+  tab.type(
+    css("textarea"),
+    "date,hauler,site,timber,gross,ticket\n2026-05-05,Bell,Cedar Block,12,30,\u{a0}",
+  )
+  expect tab.texts(css(".findings li")) == ["1 load without a ticket can't be checked for repeats."]
+}
