@@ -2,7 +2,7 @@
 import extra/viewers/nesting
 import ./book { Book, Problem, agree }
 import ./records { Cost, CostId, Details, Hauler, HaulerId, Load, LoadId, Records }
-import ./repeats { check_new_bill }
+import ./repeats { check_new_bill, check_new_loads, repeats_bill }
 import ./road { Road, Stretch, StretchId }
 
 // A `put` replaces the record that has the same id, or else adds a new one. So a change that's made
@@ -85,8 +85,13 @@ pub fn changed(book: Book, change: Change) -> Book {
     succeeds
   }
 
-  // These are only refused if the records would then disagree.
-  claim if change is :put_cost(_) | :put_hauler(_) | :remove_hauler(_) | :remove_stretch(_) {
+  spec is_repeat =
+    change is :put_cost(cost) and book.records.costs.any(other => repeats_bill(cost, other))
+  claim if is_repeat { fails }
+
+  // Otherwise these are only refused if the records would then disagree.
+  claim if not is_repeat
+      and change is :put_cost(_) | :put_hauler(_) | :remove_hauler(_) | :remove_stretch(_) {
     every after: Records {
       if is_after(change, book.records, after) and agree(after) { succeeds }
     }
@@ -112,7 +117,10 @@ pub fn changed(book: Book, change: Change) -> Book {
       put(edit records.costs, cost, it => it.id == cost.id)
     }
     :remove_cost(id) => records.costs.retain(it => it.id != id)
-    :put_loads(loads) => put_loads(edit records.loads, loads)
+    :put_loads(loads) => {
+      put_loads(edit records.loads, loads)
+      check_new_loads(records.loads, loads)
+    }
     :remove_loads(ids) => records.loads.retain(it => not ids.has(it.id))
     :start_over(other) => return other
   }

@@ -100,13 +100,12 @@ test "good loads are always taken, in place of those with their ids or else at t
 
 test "a repeated bill is refused with the one that's already entered, wherever the two are" (
   world: World,
+  edited: SmallId,
 ) {
   book = world.book()
-  for entered in book.records.costs {
-    for id in book.records.costs.map(it => it.id) + [CostId(-1)] {
-      if id == entered.id { continue }
-      expect refusal(book, :put_cost(Cost { ..entered, id })) == :repeated_bill(entered)
-    }
+  id = CostId(edited)
+  for entered in book.records.costs.filter(it => it.id != id) {
+    expect refusal(book, :put_cost(Cost { ..entered, id })) == :repeated_bill(entered)
   }
 }
 

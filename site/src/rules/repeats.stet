@@ -1,13 +1,49 @@
-// Checks a new or edited entry against those that are already in the book.
+// Checks a new or edited entry against those that are already in the book. A book makes the same
+// checks, but by each number's spelling. They can't be made stricter there, since a saved book that
+// failed them could no longer be read.
+import unicode
 import ./book { Problem }
-import ./records { Cost, is_same_bill }
+import ./records { Cost, Load, is_same_bill }
+
+// What's left of an invoice's or a ticket's number without its case, spaces, punctuation and
+// leading zeros. Each run of digits begins with a #, which keeps 1-23 apart from 12-3.
+fn plain_number(written: Str) -> Text {
+  var plain = "", was_digit = false, is_padding = false
+  for char in unicode.name_key(written).chars {
+    if char.is_digit() and not was_digit { plain.push('#') }
+    is_padding = char == '0' and (is_padding or not was_digit)
+    was_digit = char.is_digit()
+    is_gap = char.is_space() or unicode.is_punctuation_or_symbol(char)
+    if not is_padding and not is_gap { plain.push_char(char) }
+  }
+
+  if plain.is_empty() { written } else { plain }
+}
+
+fn plain_bill(cost: Cost) -> Cost { Cost { ..cost, invoice: plain_number(cost.invoice) } }
 
 pub fn repeats_bill(cost: Cost, other: Cost) -> Bool {
-  other.id != cost.id and is_same_bill(other, cost)
+  other.id != cost.id and is_same_bill(plain_bill(other), plain_bill(cost))
 }
 
 pub fn check_new_bill(costs: [Cost], cost: Cost) {
   if costs.first_where(other => repeats_bill(cost, other)) is some(entered) {
     fail Problem.repeated_bill(entered)
+  }
+}
+
+// Two loads have the same ticket if this is the same for both. It's none for a load without one.
+pub fn plain_ticket(load: Load) -> Text? {
+  Load { ..load, ticket: plain_number(load.ticket) }.ticket_key()
+}
+
+// `all` already has the loads that were `added`.
+pub fn check_new_loads(all: [Load], added: [Load]) {
+  var uses = Map<Text, Int>()
+  for ticket in all.filter_map(plain_ticket) { uses.get_or_insert(ticket, 0) += 1 }
+
+  for load in added {
+    ticket = plain_ticket(load) else continue
+    if (uses.get(ticket) else 0) > 1 { fail Problem.repeated_ticket(load.ticket) }
   }
 }

@@ -1,8 +1,8 @@
-import unicode
+import json
 import ./book { Book }
 import ./changes { Change, changed }
 import ./creek { bell, creek, creek_records, load, south }
-import ./records { CostId, Load }
+import ./records { CostId }
 import ./tickets { heading, read_tickets }
 
 // The parts are few, so that two numbers are often the same. Some differ only in where their
@@ -75,4 +75,12 @@ test "a load counts once, typed or imported, however its ticket is written" (pai
 
   reading = read_tickets(book, "{heading}\n2026-05-05,Bell,Cedar Block,12,30,{second}", 100)
   expect (reading.known, reading.loads.size) == if pair.is_same() { (1, 0) } else { (0, 1) }
+}
+
+test "a saved book that has one bill under two spellings is read, and either can be deleted" {
+  var records = creek_records()
+  records.costs.push(Cost { ..records.costs[3], id: CostId(9), invoice: "#C7" })
+  book = json.decode<Book>(json.encode(records))
+  expect changed(book, :put_cost(records.costs[0])) == book
+  expect changed(book, :remove_cost(CostId(9))) == creek()
 }

@@ -4,6 +4,7 @@ import time { Date }
 import unicode
 import ./book { Book }
 import ./records { Load, LoadId, Tonnes, Weight }
+import ./repeats { plain_ticket }
 
 pub const heading = "date,hauler,site,timber,gross,ticket"
 
@@ -35,7 +36,7 @@ fn add_rows(edit reading: Reading, book: Book, text: Str, first_id: Int) {
   }
 
   var by_ticket = Map<Text, Load>()
-  for load in book.records.loads { by_ticket[load.ticket_key() else continue] = load }
+  for load in book.records.loads { by_ticket[plain_ticket(load) else continue] = load }
 
   while rows.next() {
     if rows.row.all(it => it.is_blank()) { continue }
@@ -52,7 +53,7 @@ fn add_rows(edit reading: Reading, book: Book, text: Str, first_id: Int) {
 data BadRow { message: Text }
 
 fn add_load(edit reading: Reading, edit by_ticket: Map<Text, Load>, load: Load) {
-  key = load.ticket_key() else return reading.loads.push(load)
+  key = plain_ticket(load) else return reading.loads.push(load)
   if by_ticket.get(key) is some(entered) {
     if (Load { ..load, id: entered.id, ticket: entered.ticket }) != entered {
       fail BadRow { message: "Ticket {load.ticket} is already entered, with other details." }
@@ -81,7 +82,7 @@ fn read_load(book: Book, row: csv.Reader, id: LoadId) -> Load {
   Load { id, date, hauler: hauler.id, start: start.id, timber, gross, ticket: cell(row, "ticket") }
 }
 
-fn cell(row: csv.Reader, name: Str) -> Text { (row.get(name) else "").trim() }
+fn cell(row: csv.Reader, name: Str) -> Text { unicode.trim(row.get(name) else "") }
 
 fn is_same_name(a: Str, b: Str) -> Bool { unicode.name_key(a) == unicode.name_key(b) }
 
