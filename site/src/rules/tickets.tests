@@ -98,3 +98,15 @@ test "a ticket is known again after a spreadsheet has dropped its leading zeros"
   book = changed(creek(), :put_loads(read_tickets(creek(), "{row},004001", 100).loads))
   expect read_tickets(book, "{row},4001", 200) == Reading { known: 1 }
 }
+
+test "a weight in pounds, with a comma for its thousands, isn't taken for tonnes" {
+  rows = "date\thauler\tsite\ttimber\tgross\n2026-05-05\tAsh\tBirch Block\t44,100\t77,160"
+  expect read_tickets(creek(), rows, 100) == Reading {
+    mistakes: [
+      Mistake {
+        line: 2,
+        message: "“44,100” could be in thousands. Write it in tonnes, with at most two decimals.",
+      },
+    ],
+  }
+}
