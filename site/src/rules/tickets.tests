@@ -110,3 +110,23 @@ test "a weight in pounds, with a comma for its thousands, isn't taken for tonnes
     ],
   }
 }
+
+// What's read from a row whose gross weight is `written`.
+fn gross_read(written: Str, separator: Str) -> List<Tonnes> {
+  row = ["2026-05-05", "Ash", "Birch Block", "0.01", "\"{written}\"", ""].join(separator)
+  read_tickets(creek(), "{heading.replace(",", separator)}\n{row}", 100).loads.map(it => it.gross)
+}
+
+type Gross = Tonnes where 1 <= it <= 250
+
+test "a weight is read just as it's meant, and a number of thousands never is" (gross: Gross) {
+  separator = each(",", "\t", ";")
+  for mark in [".", ","] {
+    expect gross_read("{gross}".replace(".", mark), separator) == [gross]
+  }
+
+  // A spreadsheet only writes semicolons where the comma is its decimal mark.
+  pounds = gross.units * 10
+  expect gross_read(pounds.with_commas(), separator).is_empty() == (separator != ";")
+  expect gross_read("{pounds}", separator).is_empty()
+}
