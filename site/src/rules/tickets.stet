@@ -27,7 +27,8 @@ pub fn read_tickets(book: Book, text: Str, first_id: Int) -> Reading {
 }
 
 fn add_rows(edit reading: Reading, book: Book, text: Str, first_id: Int) {
-  var rows = csv.named_reader(text, csv.guess_separator(text))
+  separator = csv.guess_separator(text)
+  var rows = csv.named_reader(text, separator)
   rows.rename_columns(name => name.trim().lower_ascii())
   for name in heading.split(',') {
     if name != "ticket" and not rows.names.any(it => it == name) {
@@ -43,7 +44,7 @@ fn add_rows(edit reading: Reading, book: Book, text: Str, first_id: Int) {
     _ = add_load(
       edit reading,
       edit by_ticket,
-      read_load(book, rows, LoadId(first_id + reading.loads.size)),
+      read_load(book, rows, separator, LoadId(first_id + reading.loads.size)),
     ) catch bad {
       reading.mistakes.push(Mistake { line: rows.line, message: bad.message })
     }
@@ -66,7 +67,7 @@ fn add_load(edit reading: Reading, edit by_ticket: Map<Text, Load>, load: Load) 
   }
 }
 
-fn read_load(book: Book, row: csv.Reader, id: LoadId) -> Load {
+fn read_load(book: Book, row: csv.Reader, separator: csv.Separator, id: LoadId) -> Load {
   (day, company, place) = (cell(row, "date"), cell(row, "hauler"), cell(row, "site"))
   date = Date.parse(day) else fail BadRow { message: "“{day}” isn't a date like 2026-10-31." }
   hauler = book.records.haulers.first_where(it => is_same_name(it.name, company))
@@ -74,7 +75,8 @@ fn read_load(book: Book, row: csv.Reader, id: LoadId) -> Load {
   start = book.records.road.stretches.first_where(
     it => it.site is some(site) and is_same_name(site, place)
   ) else fail BadRow { message: "No cutting site is named “{place}”." }
-  (timber, gross) = (read_weight(cell(row, "timber")), read_weight(cell(row, "gross")))
+  timber = read_weight(cell(row, "timber"), separator)
+  gross = read_weight(cell(row, "gross"), separator)
   if gross <= timber {
     fail BadRow { message: "The gross weight has to be more than the timber's." }
   }
@@ -86,8 +88,16 @@ fn cell(row: csv.Reader, name: Str) -> Text { unicode.trim(row.get(name) else ""
 
 fn is_same_name(a: Str, b: Str) -> Bool { unicode.name_key(a) == unicode.name_key(b) }
 
-// No weight reaches a thousand tonnes, so a comma can only be a decimal mark.
-fn read_weight(text: Str) -> Weight {
+// A comma is a decimal mark, but before three digits it may mark thousands of pounds. There's no
+// such doubt between semicolons, which a spreadsheet only writes where decimals have commas.
+fn read_weight(text: Str, separator: csv.Separator) -> Weight {
+  (_, after_comma) = text.cut(',')
+  if after_comma?.size == 3 and separator != ';' {
+    fail BadRow {
+      message: "“{text}” could be in thousands. Write it in tonnes, with at most two decimals.",
+    }
+  }
+
   if Tonnes.read(text.replace(",", ".")) is some(number) and Weight.of(number) is some(weight) {
     return weight
   }
