@@ -130,3 +130,9 @@ test "a weight is read just as it's meant, and a number of thousands never is" (
   expect gross_read(pounds.with_commas(), separator).is_empty() == (separator != ";")
   expect gross_read("{pounds}", separator).is_empty()
 }
+
+test "an import replaces no load, even if its first id is taken" {
+  reading = read_tickets(creek(), "{heading}\n2026-05-05,Bell,Cedar Block,12.5,30,T9", 2)
+  loads = changed(creek(), :put_loads(reading.loads)).records.loads
+  expect loads.map(it => it.ticket) == ["T1", "T2", "T3", "T4", "T5", "T9"]
+}
