@@ -15,6 +15,12 @@ pub data Reading { loads: List<Load> = [], known: Size = 0, mistakes: List<Mista
 
 // The new loads get the ids from `first_id` on.
 pub fn read_tickets(book: Book, text: Str, first_id: Int) -> Reading {
+  // No row can take the place of a load that's in the book, or of another row.
+  claim every load in result.loads { not book.records.loads.any(it => it.id == load.id) }
+  claim every later, load in result.loads {
+    every earlier in 0..later { result.loads[earlier].id != load.id }
+  }
+
   var reading = Reading {}
   _ = add_rows(edit reading, book, text, first_id) catch error {
     reading.mistakes.push(Mistake {
