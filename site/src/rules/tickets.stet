@@ -13,7 +13,7 @@ pub data Mistake { line: Size, message: Text }
 // `known` counts the rows that were left out because their ticket is already entered.
 pub data Reading { loads: List<Load> = [], known: Size = 0, mistakes: List<Mistake> = [] }
 
-// The new loads get the ids from `first_id` on.
+// The new loads get the unused ids from `first_id` on.
 pub fn read_tickets(book: Book, text: Str, first_id: Int) -> Reading {
   // No row can take the place of a load that's in the book, or of another row.
   claim every load in result.loads { not book.records.loads.any(it => it.id == load.id) }
@@ -22,17 +22,35 @@ pub fn read_tickets(book: Book, text: Str, first_id: Int) -> Reading {
   }
 
   var reading = Reading {}
-  _ = add_rows(edit reading, book, text, first_id) catch error {
+  _ = add_rows(edit reading, book, text) catch error {
     reading.mistakes.push(Mistake {
       line: error.line,
       message: "This can't be read: {error.kind.message()}.",
     })
   }
 
+  give_ids(edit reading.loads, Set.of(book.records.loads.map(it => it.id)), first_id)
   reading
 }
 
-fn add_rows(edit reading: Reading, book: Book, text: Str, first_id: Int) {
+fn give_ids(edit loads: List<Load>, taken: Set<LoadId>, first_id: Int) {
+  claim every load in loads { not taken.has(load.id) }
+  claim every later, load in loads {
+    every earlier in 0..later { loads[earlier].id != load.id }
+  }
+
+  var next = first_id
+  for at in 0..loads.size {
+    invariant every done in 0..at { Int(loads[done].id) < next and not taken.has(loads[done].id) }
+
+    while taken.has(LoadId(next)) { next += 1 }
+
+    loads[at].id = LoadId(next)
+    next += 1
+  }
+}
+
+fn add_rows(edit reading: Reading, book: Book, text: Str) {
   separator = csv.guess_separator(text)
   var rows = csv.named_reader(text, separator)
   rows.rename_columns(name => name.trim().lower_ascii())
@@ -47,11 +65,7 @@ fn add_rows(edit reading: Reading, book: Book, text: Str, first_id: Int) {
 
   while rows.next() {
     if rows.row.all(it => it.is_blank()) { continue }
-    _ = add_load(
-      edit reading,
-      edit by_ticket,
-      read_load(book, rows, separator, LoadId(first_id + reading.loads.size)),
-    ) catch bad {
+    _ = add_load(edit reading, edit by_ticket, read_load(book, rows, separator)) catch bad {
       reading.mistakes.push(Mistake { line: rows.line, message: bad.message })
     }
   }
@@ -73,7 +87,8 @@ fn add_load(edit reading: Reading, edit by_ticket: Map<Text, Load>, load: Load) 
   }
 }
 
-fn read_load(book: Book, row: csv.Reader, separator: csv.Separator, id: LoadId) -> Load {
+// The load has no id of its own yet.
+fn read_load(book: Book, row: csv.Reader, separator: csv.Separator) -> Load {
   (day, company, place) = (cell(row, "date"), cell(row, "hauler"), cell(row, "site"))
   date = Date.parse(day) else fail BadRow { message: "“{day}” isn't a date like 2026-10-31." }
   hauler = book.records.haulers.first_where(it => is_same_name(it.name, company))
@@ -87,7 +102,15 @@ fn read_load(book: Book, row: csv.Reader, separator: csv.Separator, id: LoadId) 
     fail BadRow { message: "The gross weight has to be more than the timber's." }
   }
 
-  Load { id, date, hauler: hauler.id, start: start.id, timber, gross, ticket: cell(row, "ticket") }
+  Load {
+    id: LoadId(0),
+    date,
+    hauler: hauler.id,
+    start: start.id,
+    timber,
+    gross,
+    ticket: cell(row, "ticket"),
+  }
 }
 
 fn cell(row: csv.Reader, name: Str) -> Text { unicode.trim(row.get(name) else "") }
