@@ -124,3 +124,31 @@ test "a ticket that's just a no-break space is warned of as missing" {
   )
   expect tab.texts(css(".findings li")) == ["1 load without a ticket can't be checked for repeats."]
 }
+
+fn one_ticket(ticket: Str) -> Text {
+  "date,hauler,site,timber,gross,ticket\n2026-05-05,Bell,Cedar Block,12.5,30,{ticket}"
+}
+
+// Opens Import, on a device that has two lists of tickets and a file that isn't text.
+fn open_import() -> BrowserTab {
+  tab = open_loads()
+  for name in ["A", "B"] { tab.add_file(name, "text/csv", one_ticket(name).bytes) }
+  tab.add_file("sheet.xlsx", "application/zip", [80, 75, 255, 254])
+  tab.click("Import")
+  tab
+}
+
+test "the second of two dropped files isn't left out without a word" {
+  tab = open_import()
+  tab.drop_files(css(".drop-zone"), ["A", "B"])
+  expect tab.texts(css("dialog .alert")) == ["Drop one file at a time."]
+  expect tab.is_disabled("Add 0 loads")
+}
+
+test "a file that can't be read leaves the rows that were typed" {
+  tab = open_import()
+  tab.type(css("textarea"), one_ticket("C"))
+  tab.drop_files(css(".drop-zone"), ["sheet.xlsx"])
+  expect tab.texts(css("dialog .alert")) == ["That file isn't text. Save it as CSV in UTF-8."]
+  expect tab.value(css("textarea")) == one_ticket("C")
+}
