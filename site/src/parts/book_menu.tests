@@ -58,3 +58,15 @@ test "renaming the road keeps its billing cycle and its other details" {
   records.details.title = "Pine Road"
   expect tab.stored(:unsent, "road-book") == json.encode(records)
 }
+
+test "when two copies are dropped at once, neither replaces the road" {
+  tab = open_creek(address: "/?screen=costs")
+  for name in ["Pine", "Fir"] {
+    tab.add_file(name, "application/json", json.encode(creek()).replace("Creek", name).bytes)
+  }
+
+  choose(tab, "Open a copy")
+  tab.drop_files(css(".drop-zone"), ["Pine", "Fir"])
+  expect tab.title() == "Costs · Creek Road"
+  expect tab.texts(css("dialog .alert")) == ["Drop one file at a time."]
+}

@@ -152,3 +152,14 @@ test "a file that can't be read leaves the rows that were typed" {
   expect tab.texts(css("dialog .alert")) == ["That file isn't text. Save it as CSV in UTF-8."]
   expect tab.value(css("textarea")) == one_ticket("C")
 }
+
+test "a drop is read whole, or else is refused and changes nothing" {
+  set_time_limit(120s)
+  names = [each("A", "sheet.xlsx"), each("", "B", "sheet.xlsx")].filter(it => not it.is_empty())
+  tab = open_import()
+  tab.type(css("textarea"), "typed")
+  tab.drop_files(css(".drop-zone"), names)
+  is_read = names == ["A"]
+  expect tab.value(css("textarea")) == if is_read { one_ticket("A") } else { "typed" }
+  expect tab.count(css("dialog .alert")) == if is_read { 0 } else { 1 }
+}
