@@ -6,6 +6,8 @@ import ./editor
 
 pub type Name = Text where not it.is_blank(), "This can't be blank."
 
+pub const one_file_only = "Drop one file at a time."
+
 // A click outside doesn't close it, so a slip of the mouse can't lose what was typed.
 pub view FormDialog(title: Str, children: view()) {
   <dialog.AlertDialog

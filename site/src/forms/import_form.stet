@@ -4,13 +4,13 @@ import ../rules/tickets { Reading, heading, read_tickets }
 import ../store
 import ../words { load_count }
 import ./editor
-import ./form_parts { FormDialog }
+import ./form_parts { FormDialog, one_file_only }
 
 const most_mistakes_shown = 4
 
 pub view ImportForm() {
   var text = ""
-  var is_unreadable = false
+  var problem: Text? = none
   var first_id = store.fresh_id()
   live reading = if @text.is_blank() {
     Reading {}
@@ -21,9 +21,13 @@ pub view ImportForm() {
   action read(files: List<File>) {
     restart if running
 
-    found = await Files.read_text(files.first() else return)
-    @is_unreadable = found is none
-    @text = found else ""
+    if files.size > 1 {
+      @problem = one_file_only
+    } else if await Files.read_text(files.first() else return) is some(found) {
+      (@text, @problem) = (found, none)
+    } else {
+      @problem = "That file isn't text. Save it as CSV in UTF-8."
+    }
   }
 
   fn save() {
@@ -45,7 +49,7 @@ pub view ImportForm() {
             spellcheck="false"
             placeholder={sample()}
             value={edit @text}
-            on.input={@is_unreadable = false}
+            on.input={@problem = none}
             autofocus
           ></textarea>
         </label>
@@ -53,9 +57,7 @@ pub view ImportForm() {
       <p class="hint">
         "The first row names the columns: date, hauler, site, timber, gross and ticket. Weights are in tonnes."
       </p>
-      if @is_unreadable {
-        <p class="alert danger" role="alert">"That file isn't text. Save it as CSV in UTF-8."</p>
-      }
+      if @problem is some(message) { <p class="alert danger" role="alert">{message}</p> }
       <Findings reading={@reading}/>
       <footer>
         <uploads.FileButton

@@ -4,13 +4,18 @@ import uploads
 import ../rules/book { Book }
 import ../store
 import ./editor
-import ./form_parts { FormDialog }
+import ./form_parts { FormDialog, one_file_only }
 
 pub view OpenCopy() {
   var problem: Text? = none
 
   action read(files: List<File>) {
     restart if running
+
+    if files.size > 1 {
+      @problem = one_file_only
+      return
+    }
 
     text = await Files.read_text(files.first() else return)
     if json.try_decode<Book>(text else "") is some(book) {
