@@ -1,4 +1,4 @@
-import test_tabs { BrowserTab, css }
+import test_tabs { BrowserTab, css, wait }
 import ../helpers { bar_cents, open_creek }
 
 with test_tabs
@@ -157,4 +157,15 @@ test "a repair isn't credited again when its invoice is typed as the list of cos
   tab.click("Save")
   expect tab.is_visible("5 bills, for $2,280.00 in all")
   expect tab.has_text(css("dialog"), "This looks like “Gravel”")
+}
+
+// A test's clock starts on 2027-03-01.
+test "a new bill starts on today's date, in a tab that has been open for days" {
+  tab = open_costs()
+  for _ in 0..3 { tab.click("Later period") }
+  tab.hide()
+  wait(48h)
+  tab.show()
+  tab.click("Add a cost")
+  expect tab.value(css("dialog [name=date]")) == "2027-03-03"
 }
