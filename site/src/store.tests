@@ -1,5 +1,5 @@
 import json
-import test_tabs { BrowserTab, css, open_blank_tab, open_tab }
+import test_tabs { BrowserTab, css, open_blank_tab, open_tab, wait }
 import ./helpers { open_creek }
 import ./rules/creek { creek_records }
 import ./rules/records { Hauler, Records }
@@ -160,7 +160,7 @@ test "a change is saved in the one area of storage that outlasts a crash" {
   expect (tab.stored(:unsent, "road-book") else "").contains("Dale")
 }
 
-fn tab_with_first_versions(text: Str) -> BrowserTab {
+fn blank_tab_with_old_save(text: Str) -> BrowserTab {
   tab = open_blank_tab()
   tab.store(:local, "road-book", text)
   tab
@@ -168,7 +168,7 @@ fn tab_with_first_versions(text: Str) -> BrowserTab {
 
 test "what the first version saved is moved whole, even if it can't be read" {
   text = each(json.encode(creek_records()), Text(`{"details":`))
-  tab = tab_with_first_versions(text)
+  tab = blank_tab_with_old_save(text)
   tab.visit("/?screen=costs")
   expect tab.stored(:unsent, "road-book") == text and tab.stored(:local, "road-book") is none
   expect tab.is_visible("5 bills, for $2,280.00 in all") == text.contains("Creek")
@@ -182,7 +182,7 @@ test "what the first version saved never replaces a later book" {
 }
 
 test "a book that there's no room to move is used where it is" {
-  tab = tab_with_first_versions(json.encode(creek_records()))
+  tab = blank_tab_with_old_save(json.encode(creek_records()))
   tab.set_storage_full(true)
   tab.visit("/")
   tab.set_storage_full(false)
@@ -232,4 +232,20 @@ test "the page warns for as long as what it shows isn't what's saved" (steps: [S
   take_step(tab, :free_storage, "")
   take_step(tab, :rename, "Last")
   expect not tab.has_text(css("body"), "couldn't be saved")
+}
+
+test "each form offers the device's date at the moment that it opens" {
+  set_time_limit(120s)
+  (screen, button) = each(("costs", "Add a cost"), ("loads", "Add a load"))
+
+  // The clock starts at 01:00 on March 1 in Los Angeles.
+  (hours, expected) = each((22, "2027-03-01"), (23, "2027-03-02"), (240, "2027-03-11"))
+  tab = blank_tab_with_old_save(json.encode(Records { ..creek_records(), costs: [], loads: [] }))
+  tab.set_time_zone("America/Los_Angeles")
+  tab.visit("/?screen={screen}")
+  tab.hide()
+  wait(1h * hours)
+  tab.show()
+  tab.click(button)
+  expect tab.value(css("dialog [name=date]")) == expected
 }
