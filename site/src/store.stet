@@ -48,7 +48,12 @@ pub live haulers = @book.records.haulers
 pub live can_undo = @history.can_undo()
 pub live can_redo = @history.can_redo()
 
-var today = locale.local_date(Clock.now()) else time.date(Clock.now())
+var today = local_date()
+
+fn local_date() -> Date { locale.local_date(Clock.now()) else time.date(Clock.now()) }
+
+// A tab may stay open for days.
+pub fn update_today() { @today = local_date() }
 
 // A day in the period that's showing. Until one is chosen, that's the period of the latest entry.
 var chosen_day: Date? = none

@@ -28,7 +28,10 @@ var subject: Subject? = none
 // The book as it was when the form opened.
 var seen = store.book
 
-pub fn open(it: Subject) { (@subject, @seen) = (it, store.book) }
+pub fn open(it: Subject) {
+  store.update_today()
+  (@subject, @seen) = (it, store.book)
+}
 
 pub fn close() { @subject = none }
 
