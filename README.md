@@ -10,6 +10,27 @@ tried mostly in Chromium.
     stet prove          # proves the claims
     stet release        # writes the site to site/dist
 
+## Questions for the owner
+
+The first three let an ordinary edit break a promise in SPEC.md, so settle them before a release.
+
+1. **Should a period be locked once its statements are sent?** Today it isn't. If a repair dated
+   June 30 is corrected to July 1, it's credited again on the next statement, and nothing takes the
+   first credit back. Changing the billing cycle can do the same. The alternative is to close a
+   period, and put later corrections on the next statement.
+2. **Does moving a stretch correct a mistake, or record a new route?** Today it's a correction, and
+   reroutes every past load. So if the road was really rebuilt, haulers are charged in old periods
+   for stretches that they never crossed. The alternative is to give each move a date.
+3. **Should a likely repeat be queried?** A repair is taken, and credited, a second time if it's put
+   on another stretch, has another amount, or has no invoice number and another date. So is a load
+   that was typed without its ticket and is then imported. Each can be a real second entry, so the
+   alternative is to ask, and not to refuse.
+4. **Should a bridge upgrade be spread over later periods?** Today its own period's heavy loads pay
+   all of it, even if there's just one, or they crossed before the work. If there are none, the owner
+   does. Heavy trucks that come later pay nothing.
+5. **Should odd cents take turns?** On a tie they always go to the hauler who's listed first. Thirty
+   upkeep bills of $100 among three haulers cost that one $1,000.20, and the others $999.90.
+
 ## Using it
 
 It opens with an example. "Start your own" gives you an empty road.
@@ -23,7 +44,11 @@ It opens with an example. "Start your own" gives you an empty road.
 
 The menu at the top right sets the billing cycle, and saves or opens a copy. Save one now and then,
 since clearing the browser's data erases the road. Undo goes back 50 changes, until you reload or
-another tab changes the road.
+another tab changes the road. What's in a form is kept only once it's saved.
+
+The browser has room for about 35,000 loads. If a change can't be saved, a banner says so until one
+is. If what's saved can't be read, the page says so and shows the example. The next change then sets
+the unreadable text aside, where only the browser's developer tools can reach it.
 
 ## The rules
 
@@ -50,6 +75,12 @@ The brief left some things open, and this is what was decided.
   them out again, so they may no longer match statements that were sent.
 - A bill is refused as a repeat if it has the stretch, amount and invoice number of another, or its
   stretch, amount and date where either has no number. A ticket can be used once in a calendar year.
+  Case, spaces, punctuation and leading zeros don't make a number different, so C-7 is #c07. A break
+  between digits does, so 1-23 isn't 123.
+- A change to a record is refused if that record has been changed or deleted since it was opened, as
+  in another tab. Starting a new road, or opening a copy, replaces whatever is there.
+- An import takes one file at a time. A weight such as 77,160 is refused, since it may be in pounds,
+  unless the cells are divided by semicolons.
 - A hauler or a stretch can't be deleted while other records depend on it.
 - When wear follows the tonnage in What if, half a cent rounds up, and no bill grows past
   $100,000,000. A stretch that carried no timber keeps its bills as they are.
@@ -59,6 +90,8 @@ The brief left some things open, and this is what was decided.
 
 These hold for every road and every set of entries. The claims are in site/src/rules, and are about
 calls that return, so they don't rule out a panic. They stop at the figures that a screen is given.
+They're about the road and its entries as they are now, and not about statements that were printed
+before an edit.
 
 **Bills**
 
@@ -78,8 +111,9 @@ calls that return, so they don't rule out a panic. They stop at the figures that
 - **Each of the period's bills that a hauler has a part in has just one line,** with that hauler's
   share of it. No other bill has one.
 - **A bill that a hauler paid is credited exactly once:** on that hauler's statement, for the period
-  of its date. In any one billing cycle, each date is in just one period, and a period has just the
-  days from its first to its last.
+  of its date. A bill here is one entry, so a repair that gets past the check for repeats is two. In
+  any one billing cycle, each date is in just one period, and a period has just the days from its
+  first to its last.
 - **The books balance.** Once the statements are settled, the owner is out of pocket by just what
   was left to them.
 - **A hauler's loads bear every cent of each charge,** and a load's parts add up to its cost. It
@@ -90,11 +124,15 @@ calls that return, so they don't rule out a panic. They stop at the figures that
 
 - **An edit, a move or a deletion does what it says, and leaves every other record as it was.** The
   order of the stretches after an edit or a move is only tested.
-- **Adding loads leaves the others as they were,** unless one has a new load's id. That an import's
-  ids are new rests on their being random, and reading its rows is only tested.
-- **Deleting a bill or a load is never refused.** Saving a bill or a hauler, or deleting a hauler or
-  a stretch, is refused only if the records would then disagree. That good loads, stretches and moves
-  are accepted is only tested.
+- **Adding loads leaves the others as they were,** unless one has a new load's id. An import's ids
+  are all new, but reading its rows is only tested. That a record from a form has a new id rests on
+  its being random.
+- **No change but starting over undoes what was entered, corrected or deleted since it began.** That
+  each form remembers the book that it began with is only tested, and so are Undo and Redo.
+- **If nothing has changed meanwhile, deleting a bill or a load is never refused.** Saving a bill or
+  a hauler, or deleting a hauler or a stretch, is then refused only if the bill is a repeat or the
+  records would disagree. That good loads, stretches and moves are accepted is only tested, as is
+  saving after another tab has changed other records.
 
 **What if**
 
@@ -126,8 +164,11 @@ Nothing that fails that check is used. It's proved that the check passes just th
 rules/plain.tests is a slow, plain model. The statements, each load's parts, the tallies and What if
 are compared with it to the cent, on generated roads. Moves and imports are tried on those roads too.
 
-The printout's page breaks and the page's speed were only looked at by hand. With 40 stretches, 300
-bills and 8,000 loads, saving an edit took about a tenth of a second.
+The printout's page breaks, the page's speed and what outlasts a crash were only tried by hand. With
+40 stretches, 300 bills and 8,000 loads in one period, saving an edit took about a quarter of a
+second, and showing all the statements took three. Killing Chromium lost no saved change. But a book
+from the page's first version that has over about 19,000 loads is too large to move to the storage
+that outlasts a crash, and can still lose its last minute.
 
 ## The code
 
