@@ -1,4 +1,4 @@
-import test_tabs { BrowserTab, css, open_tab }
+import test_tabs { BrowserTab, css, open_blank_tab, open_tab }
 
 with test_tabs
 
@@ -25,4 +25,54 @@ test "a road that can't be read can be downloaded, also after a change and a rel
   tab.click("Road menu")
   tab.click("Download the unreadable road")
   expect downloaded(tab) == [damaged, damaged]
+}
+
+// Presses each of the menu's offers of an unreadable road, and returns the files' texts.
+fn on_offer(tab: BrowserTab) -> List<Text> {
+  offers = "[role=menuitem].unreadable"
+  earlier = tab.downloads().size
+  tab.click("Road menu")
+  labels = tab.texts(css(offers))
+  tab.press("escape")
+  for label in labels {
+    tab.click("Road menu")
+    tab.click(label)
+  }
+
+  downloaded(tab)[earlier..].sorted()
+}
+
+type Step = damage | damage_unheard | rename | reload | fill_storage
+
+test "every road that couldn't be read stays on offer, whatever happens next" (steps: [Step; 5]) {
+  set_time_limit(120s)
+  tab = open_tab("/?screen=statements")
+  var texts = List<Text>()
+  for at, step in steps[..] + [Step.reload, :rename] {
+    is_damaged = texts.has(tab.stored(:unsent, "road-book") else "")
+    if step is :damage | :damage_unheard and not is_damaged {
+      texts.push("{damaged} é{at}\n")
+      tab.set_storage_full(false)
+      tab.store(:unsent, "road-book", texts[texts.size - 1], is_heard: step == :damage)
+    }
+
+    if step == :reload { tab.reload() }
+    if step == :fill_storage { tab.set_storage_full(true) }
+    if step is :rename | :damage_unheard {
+      tab.click("Road menu")
+      tab.click("Road details")
+      tab.type("Name of the road", "{at}")
+      tab.click("Save")
+      if tab.count("Cancel") > 0 { tab.click("Cancel") }
+    }
+
+    expect on_offer(tab) == texts
+  }
+}
+
+test "a road that the page's first version set aside is on offer too" {
+  tab = open_blank_tab()
+  tab.store(:local, "road-book.unread", damaged)
+  tab.visit("/?screen=statements")
+  expect on_offer(tab) == [damaged]
 }
