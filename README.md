@@ -47,8 +47,8 @@ since clearing the browser's data erases the road. Undo goes back 50 changes, un
 another tab changes the road. What's in a form is kept only once it's saved.
 
 The browser has room for about 35,000 loads. If a change can't be saved, a banner says so until one
-is. If what's saved can't be read, the page says so and shows the example. The next change then sets
-the unreadable text aside, where only the browser's developer tools can reach it.
+is. If what's saved can't be read, the page says so and shows the example. The unreadable text
+can be downloaded from that notice, and stays in the menu after later changes.
 
 ## The rules
 

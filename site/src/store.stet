@@ -1,4 +1,5 @@
 // The book, which is saved in the browser, and the period and the stretch that are showing.
+import json
 import locale
 import page { StorageArea }
 import storage
@@ -33,6 +34,33 @@ fn move_to_lasting_area() -> StorageArea {
   }
 
   :unsent
+}
+
+// The text of each saved road that couldn't be read, oldest first.
+pub var unreadable_texts = List<Text>()
+
+live other_tabs = storage.watch(book_key, on.outside_change: find_unreadable_texts())
+
+task follow_unreadable_texts {
+  restart on @slot.is_unreadable, @slot.value
+
+  find_unreadable_texts()
+}
+
+// The slot sets such a text aside under a key of its own, once there's room to save over it.
+fn find_unreadable_texts() {
+  var texts = List<Text>()
+  for place in [StorageArea.local, :unsent] {
+    for key in Storage.keys(place).filter(it => it.starts_with("{book_key}.unread")) {
+      texts.push(Storage.get(place, key) else continue)
+    }
+  }
+
+  if (@is_unreadable or @is_unsaved) and Storage.get(@area, book_key) is some(text) {
+    if json.try_decode<Book>(text) is none and not texts.has(text) { texts.push(text) }
+  }
+
+  @unreadable_texts = texts
 }
 
 pub live is_unreadable = @slot.is_unreadable

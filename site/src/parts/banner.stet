@@ -1,6 +1,7 @@
 // Says when the road that's showing isn't saved, or isn't the person's own.
 import ../forms/editor
 import ../store
+import ./book_menu { download_unreadable }
 
 pub view Banner() {
   // The notice of a failed save comes only once, and can be dismissed.
@@ -10,7 +11,10 @@ pub view Banner() {
     </p>
   } else if store.is_unreadable {
     <p class="alert danger no-print" role="alert">
-      "The road that this browser had saved can't be read, so this is the example. If you saved a copy, open that from the menu."
+      "The road that this browser had saved can't be read, so this is the example. If you saved a copy, open that from the menu. "
+      if store.unreadable_texts.last() is some(text) {
+        <button class="link" on.click={download_unreadable(text)}>"Download its text"</button>
+      }
     </p>
   } else if store.is_example {
     <p class="banner no-print">

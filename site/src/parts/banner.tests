@@ -1,4 +1,4 @@
-import test_tabs { BrowserTab, css, open_blank_tab, open_tab }
+import test_tabs { BrowserTab, css, open_blank_tab, open_tab, wait }
 
 with test_tabs
 
@@ -39,16 +39,18 @@ fn on_offer(tab: BrowserTab) -> List<Text> {
     tab.click(label)
   }
 
+  // A browser only begins so many downloads each second.
+  wait(2s)
   downloaded(tab)[earlier..].sorted()
 }
 
 type Step = damage | damage_unheard | rename | reload | fill_storage
 
-test "every road that couldn't be read stays on offer, whatever happens next" (steps: [Step; 5]) {
+test "every road that couldn't be read stays on offer, whatever happens next" {
   set_time_limit(120s)
   tab = open_tab("/?screen=statements")
   var texts = List<Text>()
-  for at, step in steps[..] + [Step.reload, :rename] {
+  for at, step in [Step.all[each(0..5)], Step.all[each(0..5)], :damage, :reload, :rename] {
     is_damaged = texts.has(tab.stored(:unsent, "road-book") else "")
     if step is :damage | :damage_unheard and not is_damaged {
       texts.push("{damaged} é{at}\n")
@@ -74,5 +76,13 @@ test "a road that the page's first version set aside is on offer too" {
   tab = open_blank_tab()
   tab.store(:local, "road-book.unread", damaged)
   tab.visit("/?screen=statements")
+  expect on_offer(tab) == [damaged]
+}
+
+test "a road that there's no room to set aside is still on offer after a change" {
+  tab = open_tab("/")
+  tab.store(:unsent, "road-book", damaged)
+  tab.set_storage_full(true)
+  add_hauler(tab, "Elm")
   expect on_offer(tab) == [damaged]
 }

@@ -23,12 +23,24 @@ pub view BookMenu() {
       <Icon name={icons.file_plus}/>"Start a new road"
     </MenuItem>
     <MenuItem on.click={show_example()}><Icon name={icons.trees}/>"Load the example"</MenuItem>
+    for at, text in store.unreadable_texts key at {
+      <MenuItem class="unreadable" on.click={download_unreadable(text)}>
+        <Icon name={icons.file_x}/>
+        if store.unreadable_texts.size == 1 {
+          "Download the unreadable road"
+        } else {
+          "Download unreadable road {at + 1}"
+        }
+      </MenuItem>
+    }
   </Menu>
 }
 
 fn download() {
   Files.download(File([json.encode(store.book)], "{store.details.title}.json"))
 }
+
+pub fn download_unreadable(text: Str) { Files.download(File([text], "Unreadable road.txt")) }
 
 action show_example() {
   skip if running
