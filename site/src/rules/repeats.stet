@@ -47,3 +47,43 @@ pub fn check_new_loads(all: [Load], added: [Load]) {
     if (uses.get(ticket) else 0) > 1 { fail Problem.repeated_ticket(load.ticket) }
   }
 }
+
+fn is_missing(number: Str) -> Bool { unicode.trim(number).is_empty() }
+
+// The other bills that `cost` may repeat, which the person is shown before it's saved.
+pub fn bills_to_query(costs: [Cost], cost: Cost) -> List<Cost> {
+  // It's new, or an edit has changed more than its work, its stretch and its kind.
+  spec is_news = not any saved in costs {
+    cost == Cost { ..saved, work: cost.work, stretch: cost.stretch, kind: cost.kind }
+  }
+
+  claim every other in result { is_news and costs.has(other) and other.id != cost.id }
+
+  // No other difference lets a repair be credited again without a word.
+  claim every other in costs {
+    if is_news and other.id != cost.id {
+      result.has(other)
+        == if is_missing(cost.invoice) or is_missing(other.invoice) {
+          other.amount == cost.amount
+            and other.paid_by == cost.paid_by
+            and -31 <= other.date.day_number() - cost.date.day_number() <= 31
+        } else {
+          plain_number(other.invoice) == plain_number(cost.invoice)
+        }
+    }
+  }
+
+  []
+}
+
+// The rows of an import that may be loads which were entered without their tickets.
+pub fn rows_to_query(loads: [Load], rows: [Load]) -> List<Load> {
+  claim every row in result { rows.has(row) }
+  claim every row in rows {
+    result.has(row) == any load in loads {
+      is_missing(load.ticket) and row == Load { ..load, id: row.id, ticket: row.ticket }
+    }
+  }
+
+  []
+}
