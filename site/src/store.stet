@@ -125,16 +125,18 @@ pub fn start_over(other: Book, news: Str) {
   offer_undo(news)
 }
 
-// A tab that the browser had frozen may not have heard of another's change. So these two first read
-// what's saved, which ends the history if that has changed.
+// A tab that the browser had frozen may not have heard of another's change. So this reads what's
+// saved, and ends the history if that has changed.
+pub fn catch_up() { @slot.read_again() }
+
 pub fn undo_change() {
-  @slot.read_again()
+  catch_up()
   var restored = copy @book
   if @history.undo(edit restored) { restore(restored) }
 }
 
 pub fn redo_change() {
-  @slot.read_again()
+  catch_up()
   var restored = copy @book
   if @history.redo(edit restored) { restore(restored) }
 }

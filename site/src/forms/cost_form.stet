@@ -1,8 +1,12 @@
 import calls
+import locale
 import time { Date }
+import widgets/dialog
 import ../rules/records { Amount, Cost, CostId, HaulerId, Kind, Weight }
+import ../rules/repeats { bills_to_query }
 import ../rules/road { StretchId }
 import ../store
+import ../words { dollars }
 import ./editor
 import ./form_parts { Buttons, FormDialog, Name }
 
@@ -27,6 +31,33 @@ fn kind_of(purpose: Purpose, old_limit: Weight?) -> Kind {
   }
 }
 
+fn describe(other: Cost) -> Text {
+  payer = other.paid_by.map(id => store.hauler_name(id)) else store.details.owner
+  number = if other.invoice.is_blank() { "no invoice number" } else { "invoice {other.invoice}" }
+  "“{other.work}” on {store.stretch_name(other.stretch)} is already entered for {dollars(other.amount)} on {locale.date(other.date)}, paid by {payer}, with {number}."
+}
+
+// Asks about the bills that `cost` may repeat, and again if another tab adds one meanwhile. A bill
+// that would be refused fails instead.
+fn is_meant(cost: Cost) -> Bool {
+  var shown = List<Cost>()
+  loop {
+    store.catch_up()
+    others = bills_to_query(store.book.records.costs, cost)
+    if others.all(other => shown.has(other)) { return true }
+    editor.check(:put_cost(cost))
+    is_wanted = await dialog.confirm(
+      "Is this bill already entered?",
+      detail: others.map(other => describe(other)).join(" "),
+      accept: "Save anyway",
+      decline: "Go back",
+    )
+
+    if not is_wanted { return false }
+    shown = others
+  }
+}
+
 // `saved` is none for a new cost, which starts out on the stretch `place`.
 pub view CostForm(saved: Cost?, place: StretchId) {
   var id = saved?.id else CostId(store.fresh_id())
@@ -43,7 +74,7 @@ pub view CostForm(saved: Cost?, place: StretchId) {
     invoice: Text,
   ) {
     kind = kind_of(@purpose, old_limit)
-    editor.commit(:put_cost(Cost {
+    cost = Cost {
       id: @id,
       date,
       stretch,
@@ -52,13 +83,15 @@ pub view CostForm(saved: Cost?, place: StretchId) {
       amount,
       paid_by,
       invoice: invoice.trim(),
-    }))
+    }
 
+    if not await is_meant(cost) { return }
+    editor.commit(:put_cost(cost))
     store.show_day(date)
   }
 
   <FormDialog title={if saved is none { "Add a cost" } else { "Edit the cost" }}>
-    <form on.submit={save(form)}>
+    <form on.submit={await save(form)}>
       <label>"Work done" <input name="work" value={saved?.work else ""} autofocus/></label>
       <div class="pair">
         <label>

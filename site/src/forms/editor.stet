@@ -2,6 +2,7 @@
 import calls
 import widgets/toasts
 import ../rules/changes { Change }
+import ../rules/meanwhile { changed_since }
 import ../rules/records { Cost, Details, Hauler, HaulerId, Load, LoadId }
 import ../rules/road { Stretch, StretchId }
 import ../store
@@ -67,6 +68,13 @@ pub fn edit_load(id: LoadId) {
 pub fn commit(change: Change) {
   store.make(change, @seen) catch refusal { fail calls.invalid(explain(refusal, change)) }
   close()
+}
+
+// Fails as `commit` would, but changes nothing.
+pub fn check(change: Change) {
+  _ = changed_since(@seen, store.book, change) catch refusal {
+    fail calls.invalid(explain(refusal, change))
+  }
 }
 
 pub view Editor() {

@@ -56,6 +56,18 @@ test "a likely repeat can be saved anyway, and its work corrected without anothe
   expect alders_credits(tab) == ["$4,900.00"]
 }
 
+test "a repeat that another tab enters is asked about, even while the question is open" {
+  tab = open_tab("/?screen=costs")
+  add_culvert(tab, "Raven Ridge", "2026-10-09", "2450", "2659")
+  add_culvert(open_tab("/?screen=costs"), "Lakeshore", "2026-10-12", "2450", "2700")
+  saved = tab.stored(:unsent, "road-book") else ""
+  tab.store(:unsent, "road-book", saved.replace(`"2700"`, `"2659"`), is_heard: false)
+  tab.click("Save anyway")
+  expect tab.has_text(css("body"), "“New culvert” on Lakeshore is already entered")
+  tab.click("Save anyway")
+  expect alders_credits(tab) == ["$7,350.00"]
+}
+
 const dunmores_rows = """
   {heading}
   2026-12-18,Dunmore Timber,Fern Gully,17,28,5001

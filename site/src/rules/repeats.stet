@@ -48,6 +48,9 @@ pub fn check_new_loads(all: [Load], added: [Load]) {
   }
 }
 
+// Bills that have no invoice numbers to tell them apart are queried if they're this close.
+const most_days_apart = 31
+
 fn is_missing(number: Str) -> Bool { unicode.trim(number).is_empty() }
 
 // The other bills that `cost` may repeat, which the person is shown before it's saved.
@@ -73,7 +76,21 @@ pub fn bills_to_query(costs: [Cost], cost: Cost) -> List<Cost> {
     }
   }
 
-  []
+  if costs.any(saved => saved.id == cost.id and has_same_facts(saved, cost)) { return [] }
+  costs.filter(other => other.id != cost.id and looks_like(cost, other))
+}
+
+fn has_same_facts(a: Cost, b: Cost) -> Bool {
+  a.invoice == b.invoice and a.amount == b.amount and a.paid_by == b.paid_by and a.date == b.date
+}
+
+fn looks_like(a: Cost, b: Cost) -> Bool {
+  if not is_missing(a.invoice) and not is_missing(b.invoice) {
+    return plain_number(a.invoice) == plain_number(b.invoice)
+  }
+
+  days_apart = (a.date.day_number() - b.date.day_number()).abs()
+  a.amount == b.amount and a.paid_by == b.paid_by and days_apart <= most_days_apart
 }
 
 // The rows of an import that may be loads which were entered without their tickets.

@@ -1,7 +1,7 @@
 import json
 import ./book { Book }
 import ./changes { Change, changed }
-import ./creek { bell, creek, creek_records, load, south }
+import ./creek { bell, creek, creek_records, day, load, south }
 import ./records { CostId }
 import ./tickets { heading, read_tickets }
 
@@ -64,6 +64,24 @@ test "a bill is refused just if its invoice has the same number, however that's 
   book = changed(creek(), :put_cost(Cost { ..gravel, invoice: first }))
   expect is_refused(book, :put_cost(Cost { ..gravel, id: CostId(9), invoice: second }))
     == pair.is_same()
+}
+
+test "a bill on any stretch is queried just if its invoice has the same number" (pair: Pair) {
+  (first, second) = pair.texts()
+  gravel = Cost { ..creek_records().costs[3], invoice: first }
+  other = Cost { ..creek_records().costs[0], invoice: second }
+  expect bills_to_query([gravel], other).size == if pair.is_same() { 1 } else { 0 }
+}
+
+test "a bill with no number is queried for 31 days either way, if it has the amount and the payer" {
+  gravel = creek_records().costs[3]
+  again = Cost { ..gravel, id: CostId(9), stretch: south, invoice: each("", "\u{a0}") }
+  dates = ["2026-05-29", "2026-05-30", "2026-07-31", "2026-08-01"]
+  expect dates.map(it => bills_to_query([gravel], Cost { ..again, date: day(it) }).size)
+    == [0, 1, 1, 0]
+  expect bills_to_query([again], gravel) == [again]
+  expect bills_to_query([gravel], Cost { ..again, paid_by: none }).is_empty()
+  expect bills_to_query([gravel], Cost { ..again, amount: 600.01 }).is_empty()
 }
 
 test "a load counts once, typed or imported, however its ticket is written" (pair: Pair) {
