@@ -12,7 +12,7 @@ tried mostly in Chromium.
 
 ## Questions for the owner
 
-The first three let an ordinary edit break a promise in SPEC.md, so settle them before a release.
+These let an ordinary edit break a promise in SPEC.md, so settle them before a release.
 
 1. **Should a period be locked once its statements are sent?** Today it isn't. If a repair dated
    June 30 is corrected to July 1, it's credited again on the next statement, and nothing takes the
@@ -21,15 +21,6 @@ The first three let an ordinary edit break a promise in SPEC.md, so settle them 
 2. **Does moving a stretch correct a mistake, or record a new route?** Today it's a correction, and
    reroutes every past load. So if the road was really rebuilt, haulers are charged in old periods
    for stretches that they never crossed. The alternative is to give each move a date.
-3. **Should a likely repeat be queried?** A repair is taken, and credited, a second time if it's put
-   on another stretch, has another amount, or has no invoice number and another date. So is a load
-   that was typed without its ticket and is then imported. Each can be a real second entry, so the
-   alternative is to ask, and not to refuse.
-4. **Should a bridge upgrade be spread over later periods?** Today its own period's heavy loads pay
-   all of it, even if there's just one, or they crossed before the work. If there are none, the owner
-   does. Heavy trucks that come later pay nothing.
-5. **Should odd cents take turns?** On a tie they always go to the hauler who's listed first. Thirty
-   upkeep bills of $100 among three haulers cost that one $1,000.20, and the others $999.90.
 
 ## Using it
 
@@ -77,6 +68,14 @@ The brief left some things open, and this is what was decided.
   stretch, amount and date where either has no number. A ticket can be used once in a calendar year.
   Case, spaces, punctuation and leading zeros don't make a number different, so C-7 is #c07. A break
   between digits does, so 1-23 isn't 123.
+- Any other bill is queried if it has another's invoice number, or, where either has no number, its
+  amount and payer with dates at most 31 days apart. You can save it anyway. An edit isn't queried
+  unless it changes the invoice, the amount, the payer or the date.
+- An import lists each row that has the date, hauler, site and both weights of a load that was
+  entered without a ticket, and leaves it out unless you tick it.
+- **Other repeats pass.** That includes a bill under two invoice numbers, one with no number and
+  another amount or payer, a load that's typed twice without a ticket, and a row with no ticket that
+  repeats another row or a load that has one.
 - A change to a record is refused if that record has been changed or deleted since it was opened, as
   in another tab. Starting a new road, or opening a copy, replaces whatever is there.
 - An import takes one file at a time. A weight such as 77,160 is refused, since it may be in pounds,

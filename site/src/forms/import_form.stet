@@ -1,8 +1,12 @@
 // Adds many loads at once. Nothing is added until every row is right.
+import calls
+import locale
 import uploads
+import ../rules/records { Load }
+import ../rules/repeats { rows_to_query }
 import ../rules/tickets { Reading, heading, read_tickets }
 import ../store
-import ../words { load_count }
+import ../words { load_count, tonnes }
 import ./editor
 import ./form_parts { FormDialog, one_file_only }
 
@@ -18,6 +22,12 @@ pub view ImportForm() {
     read_tickets(store.book, @text, @first_id)
   }
 
+  live repeats = rows_to_query(store.book.records.loads, @reading.loads)
+
+  // These are whole rows, so that a tick can't pass to another row when the text changes.
+  var ticked = Set<Load>()
+  live chosen = without(@reading.loads, @repeats.filter(row => not @ticked.has(row)))
+
   action read(files: List<File>) {
     restart if running
 
@@ -31,7 +41,12 @@ pub view ImportForm() {
   }
 
   fn save() {
-    loads = copy @reading.loads
+    loads = copy @chosen
+    store.catch_up()
+    if loads != @chosen {
+      fail calls.invalid("Another tab has changed the loads. Look at these rows again.")
+    }
+
     latest = loads.max_by(load => load.date.day_number()) else return
     editor.commit(:put_loads(loads))
     store.show_day(latest.date)
@@ -58,7 +73,8 @@ pub view ImportForm() {
         "The first row names the columns: date, hauler, site, timber, gross and ticket. Weights are in tonnes."
       </p>
       if @problem is some(message) { <p class="alert danger" role="alert">{message}</p> }
-      <Findings reading={@reading}/>
+      <Findings reading={Reading { ..@reading, loads: without(@reading.loads, @repeats) }}/>
+      if not @repeats.is_empty() { <Repeats rows={@repeats} ticked={edit @ticked}/> }
       <footer>
         <uploads.FileButton
           class="ghost aside"
@@ -71,13 +87,18 @@ pub view ImportForm() {
         <button type="button" on.click={editor.close()}>"Cancel"</button>
         <button
           class="primary"
-          disabled={@reading.loads.is_empty() or not @reading.mistakes.is_empty()}
+          disabled={@chosen.is_empty() or not @reading.mistakes.is_empty()}
         >
-          "Add {load_count(@reading.loads.size)}"
+          "Add {load_count(@chosen.size)}"
         </button>
       </footer>
     </form>
   </FormDialog>
+}
+
+fn without(rows: [Load], others: [Load]) -> List<Load> {
+  ids = Set.of(others.map(row => row.id))
+  rows.filter(row => not ids.has(row.id))
 }
 
 fn sample() -> Text {
@@ -105,4 +126,28 @@ view Findings(reading: Reading) {
       </li>
     }
   </ul>
+}
+
+view Repeats(rows: [Load], edit ticked: Set<Load>) {
+  fn tick(row: Load, is_ticked: Bool) {
+    if is_ticked { @ticked.add(row) } else { _ = @ticked.swap_remove(row) }
+  }
+
+  <fieldset class="repeats">
+    <legend>{rows.size.with_noun("likely repeat", "likely repeats")}</legend>
+    <p class="muted">
+      "Each matches a load that was entered without a ticket, and is left out unless you tick it."
+    </p>
+    for row in rows {
+      <label>
+        <input type="checkbox" checked={@ticked.has(row)} on.change={tick(row, checked)}/>
+        {describe(row)}
+      </label>
+    }
+  </fieldset>
+}
+
+fn describe(row: Load) -> Text {
+  name = if row.ticket.is_empty() { "No ticket" } else { "Ticket {row.ticket}" }
+  "{name}: {locale.date(row.date)}, {store.hauler_name(row.hauler)}, {store.site_name(row.start)}, {tonnes(row.timber)} of timber, {tonnes(row.gross)} loaded"
 }

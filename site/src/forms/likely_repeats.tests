@@ -1,5 +1,8 @@
 // A bill or a load that may already be entered is queried, on the example.
+import json
 import test_tabs { BrowserTab, css, open_tab }
+import ../helpers { open_creek }
+import ../rules/creek { creek }
 import ../rules/tickets { heading }
 
 with test_tabs
@@ -96,4 +99,16 @@ test "an import lists a row that repeats a ticketless load, and leaves it out un
     tab.click("Add 1 load")
     expect tab.is_visible("90 loads, with 2,651.9 t of timber")
   }
+}
+
+test "an import doesn't add a row that a tab which it hasn't heard from has entered" {
+  tab = open_creek(address: "/?screen=loads")
+  tab.click("Import")
+  tab.type(css("textarea"), "{heading}\n2026-04-15,Bell,Cedar Block,40,58,\n")
+  saved = json.encode(creek()).replace("T2", "")
+  tab.store(:unsent, "road-book", saved, is_heard: false)
+  tab.click("Add 1 load")
+  expect tab.texts(css(".repeats label"))
+    == ["No ticket: Apr 15, 2026, Bell, Cedar Block, 40 t of timber, 58 t loaded"]
+  expect tab.stored(:unsent, "road-book") == saved and tab.is_disabled("Add 0 loads")
 }

@@ -3,7 +3,7 @@
 // failed them could no longer be read.
 import unicode
 import ./book { Problem }
-import ./records { Cost, Load, is_same_bill }
+import ./records { Cost, Load, LoadId, is_same_bill }
 
 // What's left of an invoice's or a ticket's number without its case, spaces, punctuation and
 // leading zeros. Each run of digits begins with a #, which keeps 1-23 apart from 12-3.
@@ -102,5 +102,8 @@ pub fn rows_to_query(loads: [Load], rows: [Load]) -> List<Load> {
     }
   }
 
-  []
+  ticketless = Set.of(loads.filter(load => is_missing(load.ticket)).map(unnumbered))
+  rows.filter(row => ticketless.has(unnumbered(row)))
 }
+
+fn unnumbered(load: Load) -> Load { Load { ..load, id: LoadId(0), ticket: "" } }
