@@ -29,3 +29,31 @@ pub fn bar_cents(tab: BrowserTab, place: Str) -> List<Int> {
     (grow else "").replace(";", "").trim().to_int() else panic("a part grows by its cents")
   })
 }
+
+// The example's shares: Alder's, Boreal's, Cedar's, Dunmore's and the owner's.
+pub const summer_shares: List<Text> = ["$2,069.24", "$3,039.55", "$2,691.21", "$0.00", "$1,375.00"]
+pub const autumn_shares: List<Text> = ["$5,818.57", "$21,862.44", "$9,625.32", "$4,104.42", "$1,260.00"]
+
+// The autumn's, once Lakeshore has branched from South Fork since November 16.
+pub const rerouted_shares: List<Text> = ["$5,666.66", "$23,686.75", "$8,155.56", "$3,901.78", "$1,260.00"]
+
+pub fn show_period(tab: BrowserTab, title: Str) {
+  tab.click(css(".period [aria-haspopup]"))
+  tab.click(css("[role=menuitemradio]", text: title))
+}
+
+pub fn shares_in(tab: BrowserTab, period: Str) -> List<Text> {
+  tab.click("Road")
+  show_period(tab, period)
+  tab.texts(css(".payers strong"))
+}
+
+// Gives a stretch another parent in its form. It's a correction unless it has a date.
+pub fn move_by_form(tab: BrowserTab, stretch: Str, parent: Str, from: Str? = none) {
+  tab.click(css(".outline .name", showing: stretch))
+  tab.click("Edit {stretch}")
+  tab.type("Branches from", parent)
+  tab.click(if from is none { "It corrects a mistake" } else { "It's a new route" })
+  if from is some(date) { tab.type("First day of the new route", date) }
+  tab.click("Save")
+}
