@@ -2,9 +2,10 @@
 // need, a spur that nobody uses, repairs that haulers paid for, and a hauler who comes late.
 import time { Date }
 import ./rules/book { Book }
+import ./rules/network { Network }
 import ./rules/records { Amount, Cost, CostId, Details, Hauler, HaulerId, Kind, Load, LoadId }
 import ./rules/records { Records, Tonnes }
-import ./rules/road { Road, Stretch, StretchId }
+import ./rules/road { Stretch, StretchId }
 
 table Part    | label: Str      | parent: Part? | site: Str? {
   mill_road   | "Mill Road"     | none          | none
@@ -124,7 +125,7 @@ pub fn example_book() -> Book {
       owner: "Kettle Forest Trust",
       cycle: :quarterly,
     },
-    road: Road { stretches: Part.all.map(part => stretch_of(part)) },
+    road: Network { stretches: Part.all.map(part => stretch_of(part)) },
     haulers: Company.all.map(company => Hauler { id: hauler_id(company), name: company.label }),
     costs: List.filled_by(bills.size, at => cost_at(at)),
     loads: loads(),

@@ -32,10 +32,15 @@ pub fn bar_cents(tab: BrowserTab, place: Str) -> List<Int> {
 
 // The example's shares: Alder's, Boreal's, Cedar's, Dunmore's and the owner's.
 pub const summer_shares: List<Text> = ["$2,069.24", "$3,039.55", "$2,691.21", "$0.00", "$1,375.00"]
-pub const autumn_shares: List<Text> = ["$5,818.57", "$21,862.44", "$9,625.32", "$4,104.42", "$1,260.00"]
+
+pub const autumn_shares: List<Text> = [
+  "$5,818.57", "$21,862.44", "$9,625.32", "$4,104.42", "$1,260.00",
+]
 
 // The autumn's, once Lakeshore has branched from South Fork since November 16.
-pub const rerouted_shares: List<Text> = ["$5,666.66", "$23,686.75", "$8,155.56", "$3,901.78", "$1,260.00"]
+pub const rerouted_shares: List<Text> = [
+  "$5,666.66", "$23,686.75", "$8,155.56", "$3,901.78", "$1,260.00",
+]
 
 pub fn show_period(tab: BrowserTab, title: Str) {
   tab.click(css(".period [aria-haspopup]"))

@@ -69,8 +69,6 @@ pub live is_example = @slot.found is none
 
 pub live book = @slot.value
 pub live details = @book.records.details
-pub live road = @book.records.road
-pub live sites = @road.stretches.filter(it => it.site is not none)
 pub live haulers = @book.records.haulers
 
 pub live can_undo = @history.can_undo()
@@ -88,6 +86,10 @@ var chosen_day: Date? = none
 
 pub live period =
   Period.around(@chosen_day else @book.records.latest_date() else @today, @details.cycle)
+
+// The road as it is on the last day of the period that's showing.
+pub live road = @book.records.road.on(@period.last_day())
+pub live sites = @road.stretches.filter(it => it.site is not none)
 
 pub live settlement = settle(@book, @period)
 

@@ -85,10 +85,7 @@ pub view ImportForm() {
           "Choose a file"
         </uploads.FileButton>
         <button type="button" on.click={editor.close()}>"Cancel"</button>
-        <button
-          class="primary"
-          disabled={@chosen.is_empty() or not @reading.mistakes.is_empty()}
-        >
+        <button class="primary" disabled={@chosen.is_empty() or not @reading.mistakes.is_empty()}>
           "Add {load_count(@chosen.size)}"
         </button>
       </footer>

@@ -1,5 +1,5 @@
 // Lays the road out from left to right, with a ribbon on each stretch for each hauler's timber.
-import ../rules/road { Stretch, StretchId }
+import ../rules/road { Road, Stretch, StretchId }
 import ../rules/settlement { Settlement, timber_of }
 import ../rules/records { Load }
 
@@ -54,12 +54,18 @@ fn total(widths: [F64]) -> F64 {
   sum
 }
 
-type Planner { settlement: read Settlement, scale: F64, legs: List<Leg> = [], rows: Int = 0 }
+type Planner {
+  settlement: read Settlement,
+  road: Road,
+  scale: F64,
+  legs: List<Leg> = [],
+  rows: Int = 0,
+}
 
 pub fn lay_out(settlement: Settlement) -> Layout {
   loads = settlement.loads()
   scale = full_width / F64(max(1, timber_of(loads).units))
-  var planner = Planner { settlement, scale }
+  var planner = Planner { settlement, road: settlement.road(), scale }
   mill_y = planner.add_branches(none, none, mill_x)
 
   // The map is at least two rows high, so a road that has only one goes between them.
@@ -98,7 +104,7 @@ fn Planner.next_row(edit self) -> F64 {
 // Adds all that lies beyond a junction, and returns the junction's height on the map, which is
 // midway between its first branch and its last.
 fn Planner.add_branches(edit self, from: Stretch?, parent: Size?, x: F64) -> F64 {
-  branches = @settlement.book.records.road.branches(from?.id)
+  branches = @road.branches(from?.id)
   var heights = List<F64>()
   if from is some(stretch) and stretch.site is not none and not branches.is_empty() {
     heights.push(@add_landing(stretch, parent, x))
@@ -113,7 +119,7 @@ fn Planner.add_stretch(edit self, stretch: Stretch, parent: Size?, x: F64) -> F6
   at = @legs.size
   far = Point { x: x + column_width, y: 0.0 }
   widths = @widths_of(@settlement.loads_over(stretch.id))
-  has_branches = not @settlement.book.records.road.branches(stretch.id).is_empty()
+  has_branches = not @road.branches(stretch.id).is_empty()
   @legs.push(Leg { stretch, is_landing: false, has_branches, parent, near: far, far, widths })
   y = @add_branches(stretch, at, far.x)
   @legs[at].far.y = y

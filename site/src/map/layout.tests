@@ -1,8 +1,8 @@
 import ../example { example_book }
 import ../rules/creek { checked, creek, day, spring }
+import ../rules/network { Network }
 import ../rules/period { Period }
 import ../rules/records { Records }
-import ../rules/road { Road }
 import ../rules/settlement { settle }
 
 fn is_near(a: F64, b: F64) -> Bool { (a - b).abs() < 0.001 }
@@ -43,7 +43,7 @@ test "every site has a row to itself, even on a stretch that carries on" {
 }
 
 test "a road with no forks runs through the middle of the map" {
-  road = Road { stretches: [Stretch { id: StretchId(1), name: "Main" }] }
+  road = Network { stretches: [Stretch { id: StretchId(1), name: "Main" }] }
   layout = lay_out(settle(checked(Records { details: creek().records.details, road }), spring()))
   expect layout.mill.y == layout.height / 2.0 and layout.legs[0].far.y == layout.mill.y
 }

@@ -1,6 +1,7 @@
 import ./creek { ash, bell, cost, creek, creek_records, day, load, north, spur, trunk }
+import ./network { Network }
 import ./records { CostId, Hauler }
-import ./road { Road, StretchId }
+import ./road { StretchId }
 
 fn with_cost(extra: Cost) -> Book {
   records = creek_records()
@@ -33,7 +34,7 @@ test "a book that the first version saved still reads the same" {
   whole = creek_records()
   expect json.decode<Book>(first_saved).records == Records {
     details: whole.details,
-    road: Road { stretches: whole.road.stretches[..2] },
+    road: Network { stretches: whole.road.stretches[..2] },
     haulers: [whole.haulers[0], whole.haulers[2]],
     costs: whole.costs[2..4],
     loads: whole.loads[..1],

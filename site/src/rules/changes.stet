@@ -1,9 +1,9 @@
 // The changes that can be made to a book. Each one gives a new book, or is refused whole.
-import extra/viewers/nesting
 import ./book { Book, Problem, agree }
+import ./network { Network, in_outline_order }
 import ./records { Cost, CostId, Details, Hauler, HaulerId, Load, LoadId, Records }
 import ./repeats { check_new_bill, check_new_loads, repeats_bill }
-import ./road { Road, Stretch, StretchId }
+import ./road { Stretch, StretchId }
 
 // A `put` replaces the record that has the same id, or else adds a new one. So a change that's made
 // twice has the effect of one.
@@ -71,7 +71,7 @@ spec fn are_put(loads: [Load], before: [Load], after: [Load]) -> Bool {
 }
 
 // The road has `stretch` and those of `others` that have another id, in some order.
-spec fn has_just(road: Road, others: [Stretch], stretch: Stretch) -> Bool {
+spec fn has_just(road: Network, others: [Stretch], stretch: Stretch) -> Bool {
   road.stretches.has(stretch)
     and (every it in others { it.id == stretch.id or road.stretches.has(it) })
     and (every it in road.stretches { it == stretch or (it.id != stretch.id and others.has(it)) })
@@ -103,12 +103,12 @@ pub fn changed(book: Book, change: Change) -> Book {
     :put_stretch(stretch) => {
       var stretches = records.road.stretches
       put(edit stretches, stretch, it => it.id == stretch.id)
-      records.road = in_outline_order(stretches)
+      records.road = laid_out(stretches)
     }
     :move_stretch(id, parent, before) => records.road = moved(records.road, id, parent, before)
     :remove_stretch(id) => {
       rest = records.road.stretches.filter(it => it.id != id)
-      records.road = Road.of(rest) else fail Problem.missing_stretch
+      records.road = Network.of(rest, records.road.moves) else fail Problem.missing_stretch
     }
     :put_hauler(hauler) => put(edit records.haulers, hauler, it => it.id == hauler.id)
     :remove_hauler(id) => records.haulers.retain(it => it.id != id)
@@ -138,7 +138,7 @@ fn put_loads(edit all: List<Load>, loads: [Load]) {
   for load in loads { put(edit all, load, it => it.id == load.id) }
 }
 
-fn moved(road: Road, id: StretchId, parent: StretchId?, before: StretchId?) -> Road {
+fn moved(road: Network, id: StretchId, parent: StretchId?, before: StretchId?) -> Network {
   claim if succeeds {
     any stretch in road.stretches {
       stretch.id == id and has_just(result, road.stretches, Stretch { ..stretch, parent })
@@ -148,11 +148,10 @@ fn moved(road: Road, id: StretchId, parent: StretchId?, before: StretchId?) -> R
   stretch = road.find(id) else fail Problem.missing_stretch
   var rest = road.stretches.filter(it => it.id != id)
   rest.insert(rest.find_where(it => before == it.id) else rest.size, Stretch { ..stretch, parent })
-  in_outline_order(rest)
+  laid_out(rest)
 }
 
-// Puts each stretch straight after its parent or an earlier sibling's branches.
-fn in_outline_order(stretches: [Stretch]) -> Road {
+fn laid_out(stretches: [Stretch]) -> Network {
   claim if succeeds {
     every it in stretches { result.stretches.has(it) }
   }
@@ -161,6 +160,6 @@ fn in_outline_order(stretches: [Stretch]) -> Road {
     every it in result.stretches { stretches.has(it) }
   }
 
-  parents = nesting.parents_of(stretches, it => "{it.id}", it => it.parent.map(id => "{id}"))
-  Road.of(nesting.nest(parents).order.map(at => stretches[at])) else fail Problem.cut_off
+  road = in_outline_order(stretches) else fail Problem.cut_off
+  Network.of(road.stretches, []) else fail Problem.cut_off
 }

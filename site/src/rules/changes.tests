@@ -1,4 +1,4 @@
-import ./creek { ash, cole, creek, load, north, south, spur, trunk }
+import ./creek { ash, cole, creek, day, load, north, south, spur, trunk }
 import ./plain
 import ./world { Haul, Place, World, load_of, stretch_id }
 
@@ -13,7 +13,8 @@ test "a stretch moves with its branches, and its loads take the new route" {
   book =
     changed(changed(creek(), :move_stretch(north, spur, none)), :move_stretch(spur, trunk, south))
   expect names(book) == ["Main", "Old Spur", "North", "South"]
-  expect book.records.road.route(north).map(it => it.name) == ["North", "Old Spur", "Main"]
+  expect book.records.road.on(day("2026-04-01")).route(north).map(it => it.name)
+    == ["North", "Old Spur", "Main"]
 }
 
 test "a stretch can't branch from itself, or from one of its own branches" {
@@ -78,7 +79,7 @@ test "a move is refused only if it makes a loop, and keeps the other stretches i
       expect changed(book, change) fails :cut_off
     } else {
       book = changed(book, change)
-      expect book.records == Records { ..was, road: Road { stretches: outline(expected) } }
+      expect book.records == Records { ..was, road: Network { stretches: outline(expected) } }
     }
   }
 }

@@ -5,10 +5,11 @@
 //                   └─ Old Spur
 import time { Date }
 import ./book { Book }
+import ./network { Network }
 import ./period { Period }
 import ./records { Amount, Cost, CostId, Details, Hauler, HaulerId, Kind, Load, LoadId }
 import ./records { Records, Weight }
-import ./road { Road, Stretch, StretchId }
+import ./road { Stretch, StretchId }
 
 pub const trunk = StretchId(1)
 pub const north = StretchId(2)
@@ -48,7 +49,7 @@ pub fn creek_records() -> Records {
       owner: "Creek Estate",
       cycle: :quarterly,
     },
-    road: Road {
+    road: Network {
       stretches: [
         Stretch { id: trunk, name: "Main" },
         Stretch { id: north, name: "North", parent: trunk, site: "Birch Block" },

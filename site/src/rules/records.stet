@@ -2,8 +2,9 @@
 import json { Json }
 import time { Date }
 import unicode
+import ./network { Network }
 import ./period { Cycle, Period }
-import ./road { Road, StretchId }
+import ./road { StretchId }
 
 pub type Money = Decimal(2)
 pub type Tonnes = Decimal(2)
@@ -57,7 +58,7 @@ pub Details is Json
 
 pub data Records {
   details: Details,
-  road: Road = Road {},
+  road: Network = Network {},
   haulers: List<Hauler> = [],
   costs: List<Cost> = [],
   loads: List<Load> = [],

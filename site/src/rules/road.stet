@@ -1,4 +1,5 @@
-// The road: stretches that branch outward from the mill, and the route that a load takes over them.
+// The road on one day: stretches that branch outward from the mill, and the route that a load takes
+// over them.
 import json { Json }
 
 pub type StretchId = distinct Int
@@ -9,7 +10,6 @@ pub Stretch is Json
 
 // Each stretch comes after the one that it branches from, so the road can't run in a circle.
 pub data Road { stretches: List<Stretch> = [] } where runs_outward(stretches)
-pub Road is Json
 
 fn runs_outward(stretches: [Stretch]) -> Bool {
   claim result == every at in 0..stretches.size {
@@ -34,10 +34,6 @@ pub fn Road.of(take stretches: List<Stretch>) -> Road? {
 
 pub fn Road.find(self, id: StretchId) -> Stretch? {
   @stretches.first_where(stretch => stretch.id == id)
-}
-
-pub spec fn Road.has_all_of(self, other: Road) -> Bool {
-  every stretch in other.stretches { @stretches.has(stretch) }
 }
 
 // The stretches that branch from `parent`, or from the mill if that's none.

@@ -1,5 +1,6 @@
 // All of a period's bills, split, and what they come to on each stretch.
 import ./book { Book, has_stretch }
+import ./network { Network }
 import ./period { Period }
 import ./records { HaulerId, Load, Money, Tonnes }
 import ./road { Road, StretchId }
@@ -24,6 +25,9 @@ pub fn settle(book: Book, period: Period) -> Settlement {
   costs = book.records.costs.filter(cost => period.has(cost.date))
   Settlement { book, period, splits: costs.map(cost => split(book, period, cost)) }
 }
+
+// The road as it is on the period's last day, which is how it's drawn.
+pub fn Settlement.road(self) -> Road { @book.records.road.on(@period.last_day()) }
 
 // What some bills come to, and who bears that. `charges` has an amount for each of the book's
 // haulers, in the book's order.
@@ -108,7 +112,7 @@ pub fn Settlement.tally_on(self, stretch: StretchId) -> Tally {
     charge == 0 or any load in @book.records.loads {
       load.hauler == @book.records.haulers[at].id
         and @period.has(load.date)
-        and @book.records.road.leads_over(load.start, stretch)
+        and @book.records.road.on(@period.last_day()).leads_over(load.start, stretch)
     }
   }
 
@@ -160,7 +164,7 @@ pub proof fn no_loads_no_charge(settlement: Settlement, position: Size) {
 
 // Each bill is on just one stretch, so what a payer bears on each adds up to what they bear in all.
 // That holds on a `road` that has more stretches too.
-pub proof fn stretches_add_up(settlement: Settlement, road: Road, payer: Size?) {
+pub proof fn stretches_add_up(settlement: Settlement, road: Network, payer: Size?) {
   claim if road.has_all_of(settlement.book.records.road) {
     road.stretches.sum(it => settlement.cents_on(it.id, payer))
       == cents_borne(settlement.splits, payer)
@@ -175,14 +179,14 @@ pub proof fn stretches_add_up(settlement: Settlement, road: Road, payer: Size?) 
 }
 
 // What a payer bears of a bill, if it's on one of the road's first `count` stretches.
-spec fn cents_so_far(it: Split, road: Road, count: Int, payer: Size?) -> Int {
+spec fn cents_so_far(it: Split, road: Network, count: Int, payer: Size?) -> Int {
   require 0 <= count <= road.stretches.size
 
   is_reached = any at in 0..count { road.stretches[at].id == it.cost.stretch }
   if is_reached { share_cents(it, payer) } else { 0 }
 }
 
-proof fn first_stretches_add_up(settlement: Settlement, road: Road, payer: Size?, count: Int) {
+proof fn first_stretches_add_up(settlement: Settlement, road: Network, payer: Size?, count: Int) {
   require 0 <= count <= road.stretches.size
   claim road.stretches[..count].sum(it => settlement.cents_on(it.id, payer))
     == settlement.splits.sum(it => cents_so_far(it, road, count, payer))
@@ -205,10 +209,11 @@ pub fn Settlement.loads(self) -> List<Load> {
 
 pub fn Settlement.loads_over(self, stretch: StretchId) -> List<Load> {
   claim result == @book.records.loads.filter(
-    load => @period.has(load.date) and @book.records.road.leads_over(load.start, stretch)
+    load => @period.has(load.date)
+      and @book.records.road.on(@period.last_day()).leads_over(load.start, stretch)
   )
 
-  starts = @book.records.road.beyond(stretch)
+  starts = @book.records.road.on(@period.last_day()).beyond(stretch)
   @book.records.loads.filter(load => @period.has(load.date) and starts.has(load.start))
 }
 

@@ -67,8 +67,7 @@ pub fn trips(settlement: Settlement, statement: Statement) -> List<Trip> {
   // A load bears nothing of a stretch that it never crossed.
   claim every trip in result {
     every at, charge in statement.charges {
-      trip.parts[at] == 0
-        or settlement.book.records.road.leads_over(trip.load.start, charge.cost.stretch)
+      trip.parts[at] == 0 or settlement.road().leads_over(trip.load.start, charge.cost.stretch)
     }
   }
 
@@ -128,7 +127,7 @@ fn spread(settlement: Settlement, charge: Charge, loads: [Load]) -> List<Money> 
   claim every at, part in result { is_fair_part(settlement, charge, loads, loads[at], part) }
 
   cost = charge.cost
-  starts = settlement.book.records.road.beyond(cost.stretch)
+  starts = settlement.road().beyond(cost.stretch)
   weights = loads.map(load => {
     is_counted =
       settlement.period.has(load.date) and starts.has(load.start) and needs(load, cost.kind)

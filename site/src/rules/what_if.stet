@@ -1,10 +1,11 @@
 // Imagines a period with fewer haulers or one more site.
 import unicode
 import ./book { Book, has_stretch }
+import ./network { Network }
 import ./period { Period }
 import ./records { Amount, Cost, CostId, Hauler, HaulerId, Load, LoadId, Money, Records, Weight }
 import ./records { Tonnes, largest_amount }
-import ./road { Road, Stretch, StretchId }
+import ./road { Stretch, StretchId }
 import ./settlement { Settlement, settle, timber_of }
 
 // A site on a new spur from the far end of `junction`. `hauler` is none for a company that's new to
@@ -181,7 +182,8 @@ fn open_site(edit records: Records, opening: Opening, period: Period) {
     site: unused_name("New site", stretches.filter_map(it => it.site)),
   }
 
-  records.road = Road.of(stretches + [spur]) else panic("the junction is on the road")
+  records.road =
+    Network.of(stretches + [spur], records.road.moves) else panic("the junction is on the road")
   hauler = opening.hauler else add_newcomer(edit records.haulers)
   date = period.first_day()
   load = Load {
@@ -235,13 +237,10 @@ fn unused_name(wanted: Str, taken: [Text]) -> Text {
 // go by, so its bills stay as they are.
 fn rescaled(cost: Cost, real: Settlement, imagined: Records) -> Cost? {
   spec was = real.book.records.loads
-    .filter(
-      load => real.period.has(load.date)
-        and real.book.records.road.leads_over(load.start, cost.stretch)
-    )
+    .filter(load => real.period.has(load.date) and real.road().leads_over(load.start, cost.stretch))
     .sum(load => load.timber.units)
   spec now = imagined.loads
-    .filter(load => imagined.road.leads_over(load.start, cost.stretch))
+    .filter(load => imagined.road.on(real.period.last_day()).leads_over(load.start, cost.stretch))
     .sum(load => load.timber.units)
 
   claim if cost.kind is not :wear or was == 0 { result == cost }
@@ -253,7 +252,7 @@ fn rescaled(cost: Cost, real: Settlement, imagined: Records) -> Cost? {
 
   before = timber_of(real.loads_over(cost.stretch))
   if cost.kind is not :wear or before == 0 { return cost }
-  starts = imagined.road.beyond(cost.stretch)
+  starts = imagined.road.on(real.period.last_day()).beyond(cost.stretch)
   after = timber_of(imagined.loads.filter(load => starts.has(load.start)))
   Cost { ..cost, amount: try Amount.of(scaled(cost.amount, after, before)) }
 }

@@ -1,10 +1,11 @@
 // Compares What if with the plain model, on generated roads and scenarios.
 import ./comparison { compare }
 import ./creek { day, spring }
+import ./network { Network }
 import ./plain
 import ./records { Amount, Cost, CostId, Hauler, HaulerId, Load, LoadId, Money, Records }
 import ./records { largest_amount }
-import ./road { Road, Stretch, StretchId }
+import ./road { Stretch, StretchId }
 import ./settlement { settle }
 import ./what_if { Opening, Scenario, imagine }
 import ./world { Company, Mass, Place, World, gross, hauler_id, stretch_id, timber }
@@ -41,7 +42,7 @@ fn timber_over(records: Records, stretch: StretchId) -> Int {
 
 fn add_site(edit records: Records, opening: Opening) {
   spur = Stretch { id: new_spur, name: "New spur", parent: opening.junction }
-  records.road = Road { stretches: records.road.stretches + [spur] }
+  records.road = Network { stretches: records.road.stretches + [spur] }
   if opening.hauler is none {
     records.haulers.push(Hauler { id: newcomer, name: "Newcomer" })
   }

@@ -2,9 +2,10 @@
 import time { Date }
 import ./book { Book }
 import ./creek { checked }
+import ./network { Network }
 import ./records { Amount, Cost, CostId, Details, Hauler, HaulerId, Kind, Load, LoadId, Records }
 import ./records { Tonnes }
-import ./road { Road, Stretch, StretchId }
+import ./road { Stretch, StretchId }
 
 const stretch_count = 5
 const hauler_count = 3
@@ -76,7 +77,7 @@ pub fn World.book(self) -> Book {
 
   checked(Records {
     details: Details { title: "Road", mill: "Mill", owner: "Owner", cycle: :quarterly },
-    road: Road { stretches },
+    road: Network { stretches },
     haulers: List.filled_by(hauler_count, at => Hauler { id: hauler_id(at), name: "Hauler {at}" }),
     costs: List.filled_by(@bills.size, at => cost_of(at, @bills[at])),
     loads: List.filled_by(@hauls.size, at => load_of(at, @hauls[at])),

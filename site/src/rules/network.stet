@@ -1,0 +1,88 @@
+// The road through time: its stretches as they were first laid out, and the dated moves that have
+// given some of them new routes since. A route only has a meaning on some day, so `on` gives that
+// day's Road.
+import json { Json }
+import time { Date }
+import extra/viewers/nesting
+import ./road { Road, Stretch, StretchId }
+
+// From `date` on, the stretch branches from `parent`, or from the mill if that's none.
+pub data Move { stretch: StretchId, date: Date, parent: StretchId? = none }
+pub Move is Json
+
+// A stretch's own `parent` holds until its first move. Siblings go in the order of `stretches`.
+pub data Network { stretches: List<Stretch> = [], moves: List<Move> = [] }
+  where holds_together(stretches, moves)
+
+pub Network is Json
+
+fn holds_together(stretches: [Stretch], moves: [Move]) -> Bool {
+  for at, stretch in stretches {
+    if stretches[..at].any(earlier => earlier.id == stretch.id) { return false }
+  }
+
+  for at, move in moves {
+    if not stretches.any(it => it.id == move.stretch) { return false }
+    if moves[..at].any(it => it.stretch == move.stretch and it.date == move.date) { return false }
+  }
+
+  road_after(stretches, []) is not none and cut_off_days(stretches, moves).is_empty()
+}
+
+// Returns none if an id repeats, a move has no stretch or has another's stretch and date, or some
+// stretch wouldn't reach the mill on some day.
+pub fn Network.of(take stretches: List<Stretch>, take moves: List<Move>) -> Network? {
+  if holds_together(stretches, moves) { Network { stretches, moves } } else { none }
+}
+
+// The dates of those moves that leave some stretch with no way to the mill.
+pub fn cut_off_days(stretches: [Stretch], moves: [Move]) -> List<Date> {
+  moves.map(move => move.date).filter(day => road_after(stretches, made_by(moves, day)) is none)
+}
+
+fn made_by(moves: [Move], day: Date) -> List<Move> { moves.filter(move => move.date <= day) }
+
+fn latest_of(moves: [Move], stretch: StretchId) -> Move? {
+  moves.filter(move => move.stretch == stretch).max_by(move => move.date)
+}
+
+fn road_after(stretches: [Stretch], moves: [Move]) -> Road? {
+  in_outline_order(stretches.map(stretch => stretch_after(stretch, moves)))
+}
+
+fn stretch_after(stretch: Stretch, moves: [Move]) -> Stretch {
+  move = latest_of(moves, stretch.id) else return stretch
+  Stretch { ..stretch, parent: move.parent }
+}
+
+// Puts each stretch straight after its parent or an earlier sibling's branches. Returns none if one
+// doesn't reach the mill.
+pub fn in_outline_order(stretches: [Stretch]) -> Road? {
+  claim if result is some(road) {
+    every it in stretches { road.stretches.has(it) }
+  }
+
+  claim if result is some(road) {
+    every it in road.stretches { stretches.has(it) }
+  }
+
+  parents = nesting.parents_of(stretches, it => "{it.id}", it => it.parent.map(id => "{id}"))
+  Road.of(nesting.nest(parents).order.map(at => stretches[at]))
+}
+
+pub fn Network.on(self, day: Date) -> Road {
+  road_after(@stretches, made_by(@moves, day)) else panic("a road only changes on a move's date")
+}
+
+// The move that gave a stretch the route that it has on a day. It's none for its first route.
+pub fn Network.move_in_force(self, stretch: StretchId, day: Date) -> Move? {
+  latest_of(made_by(@moves, day), stretch)
+}
+
+pub fn Network.find(self, id: StretchId) -> Stretch? {
+  @stretches.first_where(stretch => stretch.id == id)
+}
+
+pub spec fn Network.has_all_of(self, other: Network) -> Bool {
+  every stretch in other.stretches { @stretches.has(stretch) }
+}
