@@ -58,7 +58,7 @@ test "a move is refused only if it makes a loop, and keeps the other stretches i
   world: World,
   moves: List<Move>,
 ) {
-  var book = world.book()
+  var book = World { ..world, reroutes: [] }.book()
   for move in moves {
     was = copy book.records
     (id, parent) = (stretch_id(move.place), move.parent.map(it => stretch_id(it)))
@@ -75,7 +75,8 @@ test "a move is refused only if it makes a loop, and keeps the other stretches i
         + expected.filter(it => it.parent != parent)
     }
 
-    if parent is some(start) and plain.crosses(was, start, id) {
+    if parent is some(start)
+        and plain.way(was.road.stretches, [], start, day("2026-04-01")).has(id) {
       expect changed(book, change) fails :cut_off
     } else {
       book = changed(book, change)

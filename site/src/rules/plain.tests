@@ -1,21 +1,46 @@
 // A slow, plain reading of the rules in README.md, for the spring of 2026. It calls none of the
 // code that it checks, and works in whole cents.
 import time { Date }
+import ./network { Move }
 import ./records { Cost, HaulerId, Load, Records }
-import ./road { StretchId }
+import ./road { Stretch, StretchId }
 
 pub fn is_in_spring(date: Date) -> Bool { date.year == 2026 and 4 <= date.month <= 6 }
 
-pub fn crosses(records: Records, start: StretchId, stretch: StretchId) -> Bool {
-  start == stretch
-    or records.road.stretches.any(
-      it => it.id == start and it.parent is some(parent) and crosses(records, parent, stretch)
-    )
+// What a stretch branches from on a day: whatever its latest move by then says, if it has one.
+pub fn parent_on(stretches: [Stretch], moves: [Move], id: StretchId, day: Date) -> StretchId? {
+  var parent = stretches.first_where(it => it.id == id)?.parent
+  for move in moves.sorted_by(it => it.date.day_number()) {
+    if move.stretch == id and not move.date.is_after(day) { parent = move.parent }
+  }
+
+  parent
+}
+
+// The stretches from `start` to the mill on a day. One that runs in a circle is cut short, once it
+// has more stretches than the road has.
+pub fn way(stretches: [Stretch], moves: [Move], start: StretchId, day: Date) -> List<StretchId> {
+  var crossed = List<StretchId>(), next: StretchId? = start
+  while crossed.size <= stretches.size {
+    id = next else break
+    crossed.push(id)
+    next = parent_on(stretches, moves, id, day)
+  }
+
+  crossed
+}
+
+pub fn route(records: Records, load: Load) -> List<StretchId> {
+  way(records.road.stretches, records.road.moves, load.start, load.date)
+}
+
+pub fn crosses(records: Records, load: Load, stretch: StretchId) -> Bool {
+  route(records, load).has(stretch)
 }
 
 // How much one load counts toward a bill.
 pub fn load_usage(records: Records, cost: Cost, load: Load) -> Int {
-  if not is_in_spring(load.date) or not crosses(records, load.start, cost.stretch) { return 0 }
+  if not is_in_spring(load.date) or not crosses(records, load, cost.stretch) { return 0 }
   match cost.kind {
     :upkeep => 1
     :wear => load.timber.units

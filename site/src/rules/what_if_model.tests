@@ -36,18 +36,19 @@ fn Plan.scenario(self) -> Scenario {
 
 fn timber_over(records: Records, stretch: StretchId) -> Int {
   records.loads
-    .filter(load => plain.is_in_spring(load.date) and plain.crosses(records, load.start, stretch))
+    .filter(load => plain.is_in_spring(load.date) and plain.crosses(records, load, stretch))
     .sum(load => load.timber.units)
 }
 
 fn add_site(edit records: Records, opening: Opening) {
   spur = Stretch { id: new_spur, name: "New spur", parent: opening.junction }
-  records.road = Network { stretches: records.road.stretches + [spur] }
+  records.road = Network { ..records.road, stretches: records.road.stretches + [spur] }
   if opening.hauler is none {
     records.haulers.push(Hauler { id: newcomer, name: "Newcomer" })
   }
 
-  date = day("2026-05-15")
+  // The new spur is on the road as it is on the period's last day.
+  date = day("2026-06-30")
   for _ in 0..opening.count {
     records.loads.push(Load {
       id: LoadId(0),

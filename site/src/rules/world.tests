@@ -2,7 +2,7 @@
 import time { Date }
 import ./book { Book }
 import ./creek { checked }
-import ./network { Network }
+import ./network { Move, Network }
 import ./records { Amount, Cost, CostId, Details, Hauler, HaulerId, Kind, Load, LoadId, Records }
 import ./records { Tonnes }
 import ./road { Stretch, StretchId }
@@ -20,8 +20,11 @@ pub type Purpose = upkeep | wear | bridge(Mass)
 pub data Bill { month: Month, place: Place, purpose: Purpose, amount: Amount, payer: Company? }
 pub data Haul { month: Month, place: Place, company: Company, mass: Mass, has_trailer: Bool }
 
+// Loads are on the first of the month, so a move is on a load's day or just after it.
+pub data Reroute { month: Month, is_late: Bool, place: Place, parent: Place? }
+
 // A stretch branches from its entry in `forks` if that's an earlier one, or else from the mill.
-pub data World { forks: [Place; stretch_count], bills: List<Bill>, hauls: List<Haul> }
+pub data World { forks: [Place; stretch_count], bills: List<Bill>, hauls: List<Haul>, reroutes: List<Reroute> }
 
 // Ids run the other way from places in the book, so that one can't pass for the other.
 pub fn hauler_id(company: Int) -> HaulerId { HaulerId(hauler_count - company) }
@@ -67,6 +70,14 @@ pub fn load_of(at: Int, haul: Haul) -> Load {
   }
 }
 
+pub fn move_of(reroute: Reroute) -> Move {
+  Move {
+    stretch: stretch_id(reroute.place),
+    date: in_month(reroute.month).with_day(if reroute.is_late { 2 } else { 1 }),
+    parent: reroute.parent.map(it => stretch_id(it)),
+  }
+}
+
 pub fn World.book(self) -> Book {
   stretches = List.filled_by(stretch_count, at => Stretch {
     id: stretch_id(at),
@@ -75,9 +86,15 @@ pub fn World.book(self) -> Book {
     site: "Site {at}",
   })
 
+  // A move that the road can't have is left out.
+  var road = Network { stretches }
+  for reroute in @reroutes {
+    road = Network.of(stretches, road.moves + [move_of(reroute)]) else continue
+  }
+
   checked(Records {
     details: Details { title: "Road", mill: "Mill", owner: "Owner", cycle: :quarterly },
-    road: Network { stretches },
+    road,
     haulers: List.filled_by(hauler_count, at => Hauler { id: hauler_id(at), name: "Hauler {at}" }),
     costs: List.filled_by(@bills.size, at => cost_of(at, @bills[at])),
     loads: List.filled_by(@hauls.size, at => load_of(at, @hauls[at])),
