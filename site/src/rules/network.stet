@@ -4,6 +4,8 @@
 import json { Json }
 import time { Date }
 import extra/viewers/nesting
+import ./period { Period }
+import ./records { Load }
 import ./road { Road, Stretch, StretchId }
 
 // From `date` on, the stretch branches from `parent`, or from the mill if that's none.
@@ -72,6 +74,52 @@ pub fn in_outline_order(stretches: [Stretch]) -> Road? {
 
 pub fn Network.on(self, day: Date) -> Road {
   road_after(@stretches, made_by(@moves, day)) else panic("a road only changes on a move's date")
+}
+
+// Something that's worked out from the road, for each of a run of days. `later` has its value from
+// the date of each move in that run, latest first.
+pub type ByDay<T> { first: T, later: List<(Date, T)> }
+
+pub fn ByDay.on<T>(self, day: Date) -> read T {
+  at = @later.find_where(((from, _)) => from <= day) else return @first
+  @later[at].1
+}
+
+// Works out `value_of` once for each shape that the road has from `first` to `last`, since doing so
+// for each load would be slow.
+pub fn Network.by_day<T: Equal + Copy + Owned>(
+  self,
+  first: Date,
+  last: Date,
+  value_of: fn(Road) -> T,
+) -> ByDay<T> {
+  claim every day: Date {
+    if first <= day <= last { result.on(day) == value_of(@on(day)) }
+  }
+
+  days = @moves.map(move => move.date).filter(day => first < day <= last).sorted().reversed()
+  ByDay { first: value_of(@on(first)), later: days.map(day => (day, value_of(@on(day)))) }
+}
+
+// Whether a load crosses a stretch, by its route on its own date.
+pub spec fn Network.is_crossed(self, stretch: StretchId, load: Load) -> Bool {
+  @on(load.date).leads_over(load.start, stretch)
+}
+
+// The stretches whose loads cross one stretch, on each day of a period.
+pub type Catchment { period: Period, starts: ByDay<List<StretchId>> }
+
+pub fn Network.catchment(self, stretch: StretchId, period: Period) -> Catchment {
+  claim every load: Load {
+    result.has(load) == (period.has(load.date) and @is_crossed(stretch, load))
+  }
+
+  starts = @by_day(period.first_day(), period.last_day(), road => road.beyond(stretch))
+  Catchment { period, starts }
+}
+
+pub fn Catchment.has(self, load: Load) -> Bool {
+  @period.has(load.date) and @starts.on(load.date).has(load.start)
 }
 
 // The move that gave a stretch the route that it has on a day. It's none for its first route.

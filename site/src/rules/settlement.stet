@@ -112,7 +112,7 @@ pub fn Settlement.tally_on(self, stretch: StretchId) -> Tally {
     charge == 0 or any load in @book.records.loads {
       load.hauler == @book.records.haulers[at].id
         and @period.has(load.date)
-        and @book.records.road.on(@period.last_day()).leads_over(load.start, stretch)
+        and @book.records.road.is_crossed(stretch, load)
     }
   }
 
@@ -209,12 +209,11 @@ pub fn Settlement.loads(self) -> List<Load> {
 
 pub fn Settlement.loads_over(self, stretch: StretchId) -> List<Load> {
   claim result == @book.records.loads.filter(
-    load => @period.has(load.date)
-      and @book.records.road.on(@period.last_day()).leads_over(load.start, stretch)
+    load => @period.has(load.date) and @book.records.road.is_crossed(stretch, load)
   )
 
-  starts = @book.records.road.on(@period.last_day()).beyond(stretch)
-  @book.records.loads.filter(load => @period.has(load.date) and starts.has(load.start))
+  catchment = @book.records.road.catchment(stretch, @period)
+  @book.records.loads.filter(load => catchment.has(load))
 }
 
 pub fn timber_of(loads: [Load], hauler: HaulerId? = none) -> Tonnes {

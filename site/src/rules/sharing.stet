@@ -21,7 +21,7 @@ pub type Split {
 // Whether a load gives its hauler a part in a bill.
 pub spec fn counts_toward(book: Book, period: Period, cost: Cost, load: Load) -> Bool {
   period.has(load.date)
-    and book.records.road.on(period.last_day()).leads_over(load.start, cost.stretch)
+    and book.records.road.is_crossed(cost.stretch, load)
     and (if cost.kind is :bridge(old_limit) { load.gross > old_limit })
 }
 
@@ -34,10 +34,8 @@ pub spec fn has_part_in(book: Book, period: Period, cost: Cost, hauler: HaulerId
 pub fn counted_loads(book: Book, period: Period, cost: Cost) -> List<Load> {
   claim result == book.records.loads.filter(load => counts_toward(book, period, cost, load))
 
-  starts = book.records.road.on(period.last_day()).beyond(cost.stretch)
-  book.records.loads.filter(
-    load => period.has(load.date) and starts.has(load.start) and needs(load, cost.kind)
-  )
+  catchment = book.records.road.catchment(cost.stretch, period)
+  book.records.loads.filter(load => catchment.has(load) and needs(load, cost.kind))
 }
 
 pub fn needs(load: Load, kind: Kind) -> Bool {

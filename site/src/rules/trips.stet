@@ -67,7 +67,7 @@ pub fn trips(settlement: Settlement, statement: Statement) -> List<Trip> {
   // A load bears nothing of a stretch that it never crossed.
   claim every trip in result {
     every at, charge in statement.charges {
-      trip.parts[at] == 0 or settlement.road().leads_over(trip.load.start, charge.cost.stretch)
+      trip.parts[at] == 0 or settlement.book.records.road.is_crossed(charge.cost.stretch, trip.load)
     }
   }
 
@@ -127,10 +127,9 @@ fn spread(settlement: Settlement, charge: Charge, loads: [Load]) -> List<Money> 
   claim every at, part in result { is_fair_part(settlement, charge, loads, loads[at], part) }
 
   cost = charge.cost
-  starts = settlement.road().beyond(cost.stretch)
+  catchment = settlement.book.records.road.catchment(cost.stretch, settlement.period)
   weights = loads.map(load => {
-    is_counted =
-      settlement.period.has(load.date) and starts.has(load.start) and needs(load, cost.kind)
+    is_counted = catchment.has(load) and needs(load, cost.kind)
     if not is_counted { 0 } else if cost.kind is :wear { load.timber.units } else { 1 }
   })
 

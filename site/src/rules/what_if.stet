@@ -155,7 +155,8 @@ pub spec fn hauler_of(opening: Opening, now: Records) -> HaulerId? {
 }
 
 pub spec fn is_new_load(load: Load, now: Records, opening: Opening, period: Period) -> Bool {
-  period.has(load.date)
+  load.date == period.last_day()
+    and period.has(load.date)
     and load.timber == opening.timber
     and load.gross == opening.gross
     and load.start == now.road.stretches.last()?.id
@@ -185,7 +186,9 @@ fn open_site(edit records: Records, opening: Opening, period: Period) {
   records.road =
     Network.of(stretches + [spur], records.road.moves) else panic("the junction is on the road")
   hauler = opening.hauler else add_newcomer(edit records.haulers)
-  date = period.first_day()
+
+  // The new site's loads take the road as it is at the end of the period.
+  date = period.last_day()
   load = Load {
     id: LoadId(0),
     date,
@@ -237,10 +240,12 @@ fn unused_name(wanted: Str, taken: [Text]) -> Text {
 // go by, so its bills stay as they are.
 fn rescaled(cost: Cost, real: Settlement, imagined: Records) -> Cost? {
   spec was = real.book.records.loads
-    .filter(load => real.period.has(load.date) and real.road().leads_over(load.start, cost.stretch))
+    .filter(
+      load => real.period.has(load.date) and real.book.records.road.is_crossed(cost.stretch, load)
+    )
     .sum(load => load.timber.units)
   spec now = imagined.loads
-    .filter(load => imagined.road.on(real.period.last_day()).leads_over(load.start, cost.stretch))
+    .filter(load => real.period.has(load.date) and imagined.road.is_crossed(cost.stretch, load))
     .sum(load => load.timber.units)
 
   claim if cost.kind is not :wear or was == 0 { result == cost }
@@ -252,8 +257,8 @@ fn rescaled(cost: Cost, real: Settlement, imagined: Records) -> Cost? {
 
   before = timber_of(real.loads_over(cost.stretch))
   if cost.kind is not :wear or before == 0 { return cost }
-  starts = imagined.road.on(real.period.last_day()).beyond(cost.stretch)
-  after = timber_of(imagined.loads.filter(load => starts.has(load.start)))
+  catchment = imagined.road.catchment(cost.stretch, real.period)
+  after = timber_of(imagined.loads.filter(load => catchment.has(load)))
   Cost { ..cost, amount: try Amount.of(scaled(cost.amount, after, before)) }
 }
 

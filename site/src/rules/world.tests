@@ -24,7 +24,12 @@ pub data Haul { month: Month, place: Place, company: Company, mass: Mass, has_tr
 pub data Reroute { month: Month, is_late: Bool, place: Place, parent: Place? }
 
 // A stretch branches from its entry in `forks` if that's an earlier one, or else from the mill.
-pub data World { forks: [Place; stretch_count], bills: List<Bill>, hauls: List<Haul>, reroutes: List<Reroute> }
+pub data World {
+  forks: [Place; stretch_count],
+  bills: List<Bill>,
+  hauls: List<Haul>,
+  reroutes: List<Reroute>,
+}
 
 // Ids run the other way from places in the book, so that one can't pass for the other.
 pub fn hauler_id(company: Int) -> HaulerId { HaulerId(hauler_count - company) }

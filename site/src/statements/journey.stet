@@ -17,7 +17,7 @@ pub view Journey(statement: Statement, trip: Trip, on.close) {
     </p>
     <ol class="journey">
       <li class="stop"><strong>{store.site_name(load.start)}</strong></li>
-      for stretch in store.road.route(load.start) {
+      for stretch in store.book.records.road.on(load.date).route(load.start) {
         <li>
           <p>
             <span>{stretch.name}</span>
