@@ -3,6 +3,7 @@ import locale
 import ../rules/book { Problem }
 import ../rules/changes { Change }
 import ../rules/meanwhile { Refusal }
+import ../store
 import ../words { dollars }
 
 pub fn explain(refusal: Refusal, change: Change) -> Text {
@@ -18,10 +19,12 @@ fn explain_problem(problem: Problem, change: Change) -> Text {
     :repeated_bill(earlier) => "This looks like “{earlier.work}”, which is already entered for {dollars(earlier.amount)} on {locale.date(earlier.date)}. If it's another bill, give each its own invoice number."
     :repeated_ticket(ticket) => "Ticket {ticket} is already entered for that year."
     :lighter_than_its_timber => "A loaded truck has to weigh more than its timber."
-    :cut_off => "That would cut the stretch off from the mill."
+    :cut_off(none) => "That would cut the stretch off from the mill."
+    :cut_off(some(day)) => "That would cut the stretch off from the mill on {locale.date(day)}."
+    :needed_by(move) => "The move of {store.stretch_name(move.stretch)} on {locale.date(move.date)} depends on this stretch. Delete that move first."
     :missing_hauler if change is :remove_hauler(_) => "This hauler has loads, or repairs that they paid for, so they stay in the book. To see the road without them, use What if."
     :missing_stretch if change is :remove_stretch(_) => "This stretch has branches, costs or loads, in this period or another. Move or delete those first."
-    :missing_site if change is :put_stretch(_) =>
+    :missing_site if change is :put_stretch(_, _) =>
       "Loads have been hauled from this site, so it has to keep a name."
     :missing_hauler | :missing_stretch | :missing_site | :repeated_id =>
       "The book was changed in another tab. Close this, and try again."

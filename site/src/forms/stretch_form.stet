@@ -14,7 +14,7 @@ pub view StretchForm(stretch: Stretch) {
       name: name.trim(),
       parent,
       site: site_name,
-    }))
+    }, none))
 
     store.select(stretch.id)
   }

@@ -1,7 +1,9 @@
 // A road's records, once they're known to agree with each other. Every edit, every file that's
 // opened and whatever the browser has saved comes in through `Book.of`.
 import json { Json }
+import time { Date }
 import unicode
+import ./network { Move }
 import ./records { Cost, HaulerId, Load, Records, is_same_bill }
 import ./road { StretchId }
 
@@ -14,7 +16,8 @@ pub type Problem =
   | missing_hauler
   | missing_stretch
   | missing_site
-  | cut_off
+  | cut_off(on: Date?)
+  | needed_by(Move)
 
 pub type Book { pub readonly records: Records }
   claim agree(@records)

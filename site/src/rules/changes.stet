@@ -1,16 +1,19 @@
 // The changes that can be made to a book. Each one gives a new book, or is refused whole.
+import time { Date }
 import ./book { Book, Problem, agree }
-import ./network { Network, in_outline_order }
+import ./network { Move, Network, first_cut_off, in_outline_order }
 import ./records { Cost, CostId, Details, Hauler, HaulerId, Load, LoadId, Records }
 import ./repeats { check_new_bill, check_new_loads, repeats_bill }
 import ./road { Stretch, StretchId }
 
 // A `put` replaces the record that has the same id, or else adds a new one. So a change that's made
-// twice has the effect of one.
+// twice has the effect of one. A stretch's parent is for its first route, unless it has a `since`.
+// Then it's for a move on that date, which replaces any that the stretch has then.
 pub type Change =
   | set_details(Details)
-  | put_stretch(Stretch)
-  | move_stretch(id: StretchId, parent: StretchId?, before: StretchId?)
+  | put_stretch(stretch: Stretch, since: Date?)
+  | move_stretch(id: StretchId, parent: StretchId?, before: StretchId?, since: Date?)
+  | remove_move(id: StretchId, date: Date)
   | remove_stretch(StretchId)
   | put_hauler(Hauler)
   | remove_hauler(HaulerId)
@@ -25,14 +28,19 @@ pub spec fn is_after(change: Change, before: Records, after: Records) -> Bool {
   stretches = before.road.stretches
   match change {
     :set_details(details) => after == Records { ..before, details }
-    :put_stretch(stretch) =>
-      after == Records { ..before, road: after.road } and has_just(after.road, stretches, stretch)
-    :move_stretch(id, parent, _) => after == Records { ..before, road: after.road }
+    :put_stretch(stretch, since) => after == Records { ..before, road: after.road }
+      and is_placed(stretch, since, before.road, after.road)
+    :move_stretch(id, parent, _, since) => after == Records { ..before, road: after.road }
       and any stretch in stretches {
-        stretch.id == id and has_just(after.road, stretches, Stretch { ..stretch, parent })
+        stretch.id == id
+          and is_placed(Stretch { ..stretch, parent }, since, before.road, after.road)
       }
+    :remove_move(id, date) => after == Records { ..before, road: after.road }
+      and after.road.stretches == stretches
+      and after.road.moves == before.road.moves.filter(it => not it.is_of(id, date))
     :remove_stretch(id) => after == Records { ..before, road: after.road }
       and after.road.stretches == stretches.filter(it => it.id != id)
+      and after.road.moves == before.road.moves
     :put_hauler(hauler) => after == Records { ..before, haulers: after.haulers }
       and is_put(hauler, before.haulers, after.haulers, it => it.id == hauler.id)
     :remove_hauler(id) => after == Records { ..before, haulers: after.haulers }
@@ -70,6 +78,18 @@ spec fn are_put(loads: [Load], before: [Load], after: [Load]) -> Bool {
     })
 }
 
+// A dated move leaves the stretch's first route as it was, and a change to that leaves the moves.
+spec fn is_placed(stretch: Stretch, since: Date?, before: Network, after: Network) -> Bool {
+  date =
+    since else return has_just(after, before.stretches, stretch) and after.moves == before.moves
+  move = Move { stretch: stretch.id, date, parent: stretch.parent }
+  is_put(move, before.moves, after.moves, it => it.is_of(stretch.id, date))
+    and any was in before.stretches {
+      was.id == stretch.id
+        and has_just(after, before.stretches, Stretch { ..stretch, parent: was.parent })
+    }
+}
+
 // The road has `stretch` and those of `others` that have another id, in some order.
 spec fn has_just(road: Network, others: [Stretch], stretch: Stretch) -> Bool {
   road.stretches.has(stretch)
@@ -100,13 +120,18 @@ pub fn changed(book: Book, change: Change) -> Book {
   var records = book.records
   match change {
     :set_details(details) => records.details = details
-    :put_stretch(stretch) => {
-      var stretches = records.road.stretches
-      put(edit stretches, stretch, it => it.id == stretch.id)
-      records.road = laid_out(stretches)
+    :put_stretch(stretch, since) => records.road = placed(records.road, stretch, since)
+    :move_stretch(id, parent, before, since) =>
+      records.road = moved(records.road, id, parent, before, since)
+    :remove_move(id, date) => {
+      rest = records.road.moves.filter(it => not it.is_of(id, date))
+      records.road = joined(records.road.stretches, rest)
     }
-    :move_stretch(id, parent, before) => records.road = moved(records.road, id, parent, before)
     :remove_stretch(id) => {
+      if records.road.moves.first_where(it => it.stretch == id or it.parent == id) is some(move) {
+        fail Problem.needed_by(move)
+      }
+
       rest = records.road.stretches.filter(it => it.id != id)
       records.road = Network.of(rest, records.road.moves) else fail Problem.missing_stretch
     }
@@ -138,28 +163,48 @@ fn put_loads(edit all: List<Load>, loads: [Load]) {
   for load in loads { put(edit all, load, it => it.id == load.id) }
 }
 
-fn moved(road: Network, id: StretchId, parent: StretchId?, before: StretchId?) -> Network {
+fn moved(
+  road: Network,
+  id: StretchId,
+  parent: StretchId?,
+  before: StretchId?,
+  since: Date?,
+) -> Network {
   claim if succeeds {
     any stretch in road.stretches {
-      stretch.id == id and has_just(result, road.stretches, Stretch { ..stretch, parent })
+      stretch.id == id and is_placed(Stretch { ..stretch, parent }, since, road, result)
     }
   }
 
   stretch = road.find(id) else fail Problem.missing_stretch
   var rest = road.stretches.filter(it => it.id != id)
-  rest.insert(rest.find_where(it => before == it.id) else rest.size, Stretch { ..stretch, parent })
-  laid_out(rest)
+  rest.insert(rest.find_where(it => before == it.id) else rest.size, stretch)
+  reordered = Network.of(rest, copy road.moves) else panic("any order makes the same road")
+  placed(reordered, Stretch { ..stretch, parent }, since)
 }
 
-fn laid_out(stretches: [Stretch]) -> Network {
-  claim if succeeds {
-    every it in stretches { result.stretches.has(it) }
+fn placed(road: Network, stretch: Stretch, since: Date?) -> Network {
+  claim if succeeds { is_placed(stretch, since, road, result) }
+
+  var stretches = copy road.stretches, moves = copy road.moves, first_parent = stretch.parent
+  if since is some(date) {
+    first_parent = (road.find(stretch.id) else fail Problem.missing_stretch).parent
+    move = Move { stretch: stretch.id, date, parent: stretch.parent }
+    put(edit moves, move, it => it.is_of(stretch.id, date))
   }
 
-  claim if succeeds {
-    every it in result.stretches { stretches.has(it) }
+  put(edit stretches, Stretch { ..stretch, parent: first_parent }, it => it.id == stretch.id)
+
+  // A road that has moves has no one outline to be kept in.
+  if moves.is_empty() {
+    stretches = (in_outline_order(stretches) else fail Problem.cut_off(none)).stretches
   }
 
-  road = in_outline_order(stretches) else fail Problem.cut_off
-  Network.of(road.stretches, []) else fail Problem.cut_off
+  joined(stretches, moves)
+}
+
+fn joined(stretches: [Stretch], moves: [Move]) -> Network {
+  claim if succeeds { result.stretches == stretches and result.moves == moves }
+
+  Network.of(stretches, moves) else fail Problem.cut_off(first_cut_off(stretches, moves))
 }

@@ -28,8 +28,11 @@ pub fn changed_since(seen: Book, book: Book, change: Change) -> Book {
 fn agree_on(change: Change, a: Records, b: Records) -> Bool {
   match change {
     :set_details(_) => a.details == b.details
-    :put_stretch(Stretch { id, .. }) | :move_stretch(id, _, _) | :remove_stretch(id) =>
-      are_alike(a.road.stretches, b.road.stretches, it => it.id == id)
+    :put_stretch(Stretch { id, .. }, _)
+      | :move_stretch(id, _, _, _)
+      | :remove_move(id, _)
+      | :remove_stretch(id) => are_alike(a.road.stretches, b.road.stretches, it => it.id == id)
+      and are_alike(a.road.moves, b.road.moves, it => it.stretch == id)
     :put_hauler(Hauler { id, .. }) | :remove_hauler(id) =>
       are_alike(a.haulers, b.haulers, it => it.id == id)
     :put_cost(Cost { id, .. }) | :remove_cost(id) => are_alike(a.costs, b.costs, it => it.id == id)
@@ -49,13 +52,14 @@ fn are_alike<T: Equal + Copy + Owned>(a: [T], b: [T], is_named: fn(T) -> Bool) -
 // Whether `after` still has all that was entered, corrected or deleted between `seen` and `now`.
 spec fn keeps_news(seen: Records, now: Records, after: Records) -> Bool {
   (now.details == seen.details or after.details == now.details)
-    and keeps(seen.road.stretches, now.road.stretches, after.road.stretches, it => Int(it.id))
-    and keeps(seen.haulers, now.haulers, after.haulers, it => Int(it.id))
-    and keeps(seen.costs, now.costs, after.costs, it => Int(it.id))
-    and keeps(seen.loads, now.loads, after.loads, it => Int(it.id))
+    and keeps(seen.road.stretches, now.road.stretches, after.road.stretches, it => it.id)
+    and keeps(seen.road.moves, now.road.moves, after.road.moves, it => (it.stretch, it.date))
+    and keeps(seen.haulers, now.haulers, after.haulers, it => it.id)
+    and keeps(seen.costs, now.costs, after.costs, it => it.id)
+    and keeps(seen.loads, now.loads, after.loads, it => it.id)
 }
 
-spec fn keeps<T: Equal>(seen: [T], now: [T], after: [T], id_of: fn(T) -> Int) -> Bool {
+spec fn keeps<T: Equal, K: Equal>(seen: [T], now: [T], after: [T], id_of: fn(T) -> K) -> Bool {
   (every it in now { seen.has(it) or after.has(it) }) and every it in seen {
     now.any(other => id_of(other) == id_of(it)) or not after.any(other => id_of(other) == id_of(it))
   }

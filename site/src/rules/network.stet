@@ -12,6 +12,10 @@ import ./road { Road, Stretch, StretchId }
 pub data Move { stretch: StretchId, date: Date, parent: StretchId? = none }
 pub Move is Json
 
+pub fn Move.is_of(self, stretch: StretchId, date: Date) -> Bool {
+  @stretch == stretch and @date == date
+}
+
 // A stretch's own `parent` holds until its first move. Siblings go in the order of `stretches`.
 pub data Network { stretches: List<Stretch> = [], moves: List<Move> = [] }
   where holds_together(stretches, moves)
@@ -25,10 +29,10 @@ fn holds_together(stretches: [Stretch], moves: [Move]) -> Bool {
 
   for at, move in moves {
     if not stretches.any(it => it.id == move.stretch) { return false }
-    if moves[..at].any(it => it.stretch == move.stretch and it.date == move.date) { return false }
+    if moves[..at].any(it => it.is_of(move.stretch, move.date)) { return false }
   }
 
-  road_after(stretches, []) is not none and cut_off_days(stretches, moves).is_empty()
+  road_after(stretches, []) is not none and first_cut_off(stretches, moves) is none
 }
 
 // Returns none if an id repeats, a move has no stretch or has another's stretch and date, or some
@@ -37,9 +41,10 @@ pub fn Network.of(take stretches: List<Stretch>, take moves: List<Move>) -> Netw
   if holds_together(stretches, moves) { Network { stretches, moves } } else { none }
 }
 
-// The dates of those moves that leave some stretch with no way to the mill.
-pub fn cut_off_days(stretches: [Stretch], moves: [Move]) -> List<Date> {
-  moves.map(move => move.date).filter(day => road_after(stretches, made_by(moves, day)) is none)
+// The date of the first move after which some stretch has no way to the mill.
+pub fn first_cut_off(stretches: [Stretch], moves: [Move]) -> Date? {
+  days = moves.map(move => move.date)
+  days.filter(day => road_after(stretches, made_by(moves, day)) is none).min()
 }
 
 fn made_by(moves: [Move], day: Date) -> List<Move> { moves.filter(move => move.date <= day) }

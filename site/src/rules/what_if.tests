@@ -64,8 +64,10 @@ test "a wear bill shrinks to the nearest cent, and is dropped if that's nothing"
 
 test "a scenario copes with names that are taken, and with the largest bill" {
   var book = changed(creek(), :put_hauler(Hauler { id: HaulerId(0), name: "newcomer" }))
-  book =
-    changed(book, :put_stretch(Stretch { id: StretchId(0), name: "New spur", site: "New site" }))
+  book = changed(
+    book,
+    :put_stretch(Stretch { id: StretchId(0), name: "New spur", site: "New site" }, none),
+  )
   book = changed(book, :put_cost(cost(9, "2026-04-01", north, "Paving", :wear, largest_amount)))
   scenario = Scenario {
     opening: Opening { ..opening(), junction: north },

@@ -31,6 +31,7 @@ fn move_stretch(move: movable.Move) {
     id,
     move.parent.map(it => stretch_id(it)),
     move.before.map(it => stretch_id(it)),
+    none,
   )
   store.make(change, store.book) catch refusal {
     return toasts.show(explain(refusal, change), kind: :error)
