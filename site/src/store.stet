@@ -170,3 +170,8 @@ pub fn hauler_name(id: HaulerId) -> Text { @haulers.first_where(it => it.id == i
 pub fn stretch_name(id: StretchId) -> Text { @road.find(id)?.name else "" }
 
 pub fn site_name(id: StretchId) -> Text { @road.find(id)?.site else "" }
+
+// What a stretch branches from.
+pub fn junction_name(parent: StretchId?) -> Text {
+  parent.map(id => stretch_name(id)) else @details.mill
+}

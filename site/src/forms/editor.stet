@@ -11,12 +11,14 @@ import ./details_form { DetailsForm }
 import ./hauler_form { HaulerForm }
 import ./import_form { ImportForm }
 import ./load_form { LoadForm }
+import ./move_form { MoveForm }
 import ./open_copy { OpenCopy }
 import ./refusals { explain }
 import ./stretch_form { StretchForm }
 
 pub type Subject =
   | stretch(Stretch)
+  | move(id: StretchId, parent: StretchId?, before: StretchId?)
   | hauler(Hauler)
   | details(Details?)
   | cost(saved: Cost?, place: StretchId)
@@ -79,7 +81,8 @@ pub fn check(change: Change) {
 
 pub view Editor() {
   match @subject {
-    some(:stretch(stretch)) => <StretchForm stretch={stretch}/>
+    some(:stretch(stretch)) => <StretchForm key={stretch.id} stretch={stretch}/>
+    some(:move(id, parent, before)) => <MoveForm key={id} id={id} parent={parent} before={before}/>
     some(:hauler(hauler)) => <HaulerForm hauler={hauler}/>
     some(:details(details)) => <DetailsForm details={details}/>
     some(:cost(saved, place)) => <CostForm key={saved?.id} saved={saved} place={place}/>

@@ -1,5 +1,9 @@
-import test_tabs { css, open_tab }
-import ../helpers { move_by_form, rerouted_shares, shares_in, summer_shares }
+import json
+import test_tabs { BrowserTab, css, open_tab }
+import ../helpers { autumn_shares, move_by_form, open_book, rerouted_shares, shares_in }
+import ../helpers { show_period, summer_shares }
+import ../rules/creek { checked, creek, creek_records }
+import ../rules/records { Records }
 
 with test_tabs
 
@@ -9,4 +13,104 @@ test "a new route leaves the loads before its date on the old one, also after a 
   tab.reload()
   expect shares_in(tab, "Jul–Sep 2026") == summer_shares
   expect shares_in(tab, "Oct–Dec 2026") == rerouted_shares
+}
+
+fn drag(tab: BrowserTab, stretch: Str, parent: Str) {
+  tab.drag(css(".outline .name", showing: stretch), css(".outline .name", showing: parent))
+}
+
+// The stretch that's above Lakeshore on the map, and the one that its form says it branches from.
+fn lakeshores_place(tab: BrowserTab, period: Str) -> (Text, Text) {
+  show_period(tab, period)
+  names = tab.texts(css(".leg .name"))
+  tab.click(css(".outline .name", showing: "Lakeshore"))
+  tab.click("Edit Lakeshore")
+  parent = tab.texts(css("dialog option[value='{tab.value("Branches from")}']")).join("")
+  tab.click("Cancel")
+  (names[(names.find("Lakeshore") else panic("it's on the map")) - 1], parent)
+}
+
+test "a drag asks too, and each period is drawn as the road was on its last day" {
+  tab = open_tab("/")
+  drag(tab, "Lakeshore", "South Fork")
+  tab.click("Move")
+  expect tab.is_visible("Choose one of these.")
+  tab.click("It's a new route")
+  tab.click("Move")
+  expect tab.is_visible("Enter the date.") and tab.is_disabled("Undo the last change")
+  tab.type("First day of the new route", "2026-11-16")
+  tab.click("Move")
+  expect tab.texts(css(".payers strong")) == rerouted_shares
+  expect lakeshores_place(tab, "Oct–Dec 2026") == ("Moss Hollow", "South Fork")
+  expect lakeshores_place(tab, "Jul–Sep 2026") == ("Burnt Spur", "Kettle Bridge")
+}
+
+test "a correction reroutes past loads too" {
+  tab = open_tab("/")
+  move_by_form(tab, "Lakeshore", "South Fork")
+  expect shares_in(tab, "Jul–Sep 2026")
+    == ["$2,544.24", "$3,114.55", "$2,141.21", "$0.00", "$1,375.00"]
+}
+
+test "a move that was recorded wrongly is corrected or replaced, and the first route stays" {
+  tab = open_tab("/")
+  move_by_form(tab, "Lakeshore", "Mill Road", from: "2026-11-16")
+  move_by_form(tab, "Lakeshore", "South Fork", from: each(none, some("2026-11-16")))
+  expect shares_in(tab, "Jul–Sep 2026") == summer_shares
+  expect shares_in(tab, "Oct–Dec 2026") == rerouted_shares
+}
+
+test "renaming a stretch that has moved leaves its routes alone" {
+  tab = open_tab("/")
+  move_by_form(tab, "Lakeshore", "South Fork", from: "2026-11-16")
+  show_period(tab, each("Jul–Sep 2026", "Oct–Dec 2026"))
+  tab.click("Edit Lakeshore")
+  tab.type("Name", "Shore Road")
+  tab.click("Save")
+  expect tab.texts(css(".stretch h2")) == ["Shore Road"]
+  expect shares_in(tab, "Jul–Sep 2026") == summer_shares
+  expect shares_in(tab, "Oct–Dec 2026") == rerouted_shares
+}
+
+test "a move is refused if a later one would then leave no way to the mill" {
+  tab = open_tab("/")
+  move_by_form(tab, "Lakeshore", "South Fork", from: "2026-11-16")
+  show_period(tab, "Jul–Sep 2026")
+  move_by_form(tab, "South Fork", "Lakeshore", from: "2026-11-01")
+  expect tab.is_visible("That would cut the stretch off from the mill on Nov 16, 2026.")
+  tab.click("Cancel")
+  expect shares_in(tab, "Oct–Dec 2026") == rerouted_shares
+}
+
+test "a move that reroutes no load isn't asked about" {
+  tab = open_tab("/")
+  drag(tab, "Burnt Spur", "South Fork")
+  expect tab.is_visible("Moved Burnt Spur.") and tab.texts(css(".payers strong")) == autumn_shares
+}
+
+test "a move is asked about if a tab that this one hasn't heard from has added loads" {
+  tab = open_book(checked(Records { ..creek_records(), loads: [] }))
+  tab.store(:unsent, "road-book", json.encode(creek()), is_heard: false)
+  if each(true, false) {
+    drag(tab, "South", "Old Spur")
+  } else {
+    tab.click(css(".outline .name", showing: "South"))
+    tab.click("Edit South")
+    tab.type("Branches from", "Old Spur")
+    tab.click("Save")
+  }
+
+  expect tab.is_visible("It's a new route")
+  expect tab.stored(:unsent, "road-book") == json.encode(creek())
+}
+
+test "a form that was left open can't undo another tab's move" {
+  first = open_tab("/")
+  first.click(css(".outline .name", showing: "Lakeshore"))
+  first.click("Edit Lakeshore")
+  second = open_tab("/")
+  move_by_form(second, "Lakeshore", "South Fork", from: "2026-11-16")
+  first.click("Save")
+  expect first.has_text(css("dialog"), "This has been changed since you opened it")
+  expect second.texts(css(".payers strong")) == rerouted_shares
 }

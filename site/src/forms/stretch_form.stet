@@ -1,21 +1,24 @@
+import time { Date }
 import ../rules/road { Stretch, StretchId }
 import ../store
 import ./editor
 import ./form_parts { Buttons, FormDialog, Name }
+import ./move_form { MoveQuestion, Reason, must_ask, shown_since, since_for }
 
 pub view StretchForm(stretch: Stretch) {
   live is_new = store.road.find(stretch.id) is none
   live own_branches = store.road.beyond(stretch.id)
+  var parent = stretch.parent
+  var shown = shown_since(stretch.id)
+  live is_asking = @parent != stretch.parent and must_ask(stretch.id)
 
-  fn save(name: Name, parent: StretchId?, site: Text) {
+  fn save(name: Name, site: Text, reason: Reason?, from: Date?) {
+    store.catch_up()
+    since = if @is_asking { since_for(reason, from, @shown) } else { @shown }
     site_name = if site.is_blank() { none } else { some(site.trim()) }
-    editor.commit(:put_stretch(Stretch {
-      id: stretch.id,
-      name: name.trim(),
-      parent,
-      site: site_name,
-    }, none))
-
+    entered = Stretch { id: stretch.id, name: name.trim(), parent: @parent, site: site_name }
+    editor.commit(:put_stretch(entered, since))
+    if from is some(date) { store.show_day(date) }
     store.select(stretch.id)
   }
 
@@ -24,13 +27,14 @@ pub view StretchForm(stretch: Stretch) {
       <label>"Name" <input name="name" value={stretch.name} autofocus/></label>
       <label>
         "Branches from"
-        <select name="parent" value={stretch.parent}>
+        <select value={edit @parent}>
           <option value="">{store.details.mill}</option>
           for other in store.road.stretches if not @own_branches.has(other.id) {
             <option value="{other.id}">{other.name}</option>
           }
         </select>
       </label>
+      if @is_asking { <MoveQuestion shown={@shown}/> }
       <label>"Cutting site" <input name="site" value={stretch.site else ""}/></label>
       <p class="hint">
         "If timber is loaded at its far end, name the place. Otherwise leave this blank."

@@ -62,6 +62,8 @@ test "moving a site beyond the spur makes its haulers pay for the spur" {
     css(".outline .name", text: "South to Cedar Block"),
     css(".outline .name", text: "Old Spur"),
   )
+  tab.click("It corrects a mistake")
+  tab.click("Move")
   expect tab.is_visible("Moved South.")
   expect tab.texts(css(".payers strong")) == ["$1,033.34", "$1,013.33", "$233.33", "$0.00"]
 }

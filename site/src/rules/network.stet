@@ -106,6 +106,18 @@ pub fn Network.by_day<T: Equal + Copy + Owned>(
   ByDay { first: value_of(@on(first)), later: days.map(day => (day, value_of(@on(day)))) }
 }
 
+pub const first_day_ever = Date { year: 0, month: 1, day: 1 }
+pub const last_day_ever = Date { year: 9999, month: 12, day: 31 }
+
+// Whether moving a stretch would rewrite any history: a load that crossed it, or an earlier move.
+pub fn Network.has_history(self, stretch: StretchId, loads: [Load]) -> Bool {
+  claim if any load in loads { @is_crossed(stretch, load) } { result }
+
+  starts = @by_day(first_day_ever, last_day_ever, road => road.beyond(stretch))
+  @moves.any(move => move.stretch == stretch)
+    or loads.any(load => starts.on(load.date).has(load.start))
+}
+
 // Whether a load crosses a stretch, by its route on its own date.
 pub spec fn Network.is_crossed(self, stretch: StretchId, load: Load) -> Bool {
   @on(load.date).leads_over(load.start, stretch)

@@ -5,6 +5,7 @@ import extra/tree_view/movable
 import extra/viewers/trees
 import widgets/toasts
 import ../forms/editor
+import ../forms/move_form { must_ask, shown_since }
 import ../forms/refusals { explain }
 import ../parts/share_bar { ShareBar }
 import ../rules/changes { Change }
@@ -27,13 +28,12 @@ fn stretch_id(item_id: Str) -> StretchId {
 
 fn move_stretch(move: movable.Move) {
   id = stretch_id(move.id)
-  change = Change.move_stretch(
-    id,
-    move.parent.map(it => stretch_id(it)),
-    move.before.map(it => stretch_id(it)),
-    none,
-  )
-  store.make(change, store.book) catch refusal {
+  (parent, before) = (move.parent.map(it => stretch_id(it)), move.before.map(it => stretch_id(it)))
+  change = Change.move_stretch(id, parent, before, shown_since(id))
+  (seen, has_new_parent) = (copy store.book, store.road.find(id)?.parent != parent)
+  store.catch_up()
+  if has_new_parent and must_ask(id) { return editor.open(:move(id, parent, before)) }
+  store.make(change, seen) catch refusal {
     return toasts.show(explain(refusal, change), kind: :error)
   }
 
