@@ -114,3 +114,30 @@ test "a form that was left open can't undo another tab's move" {
   expect first.has_text(css("dialog"), "This has been changed since you opened it")
   expect second.texts(css(".payers strong")) == rerouted_shares
 }
+
+test "a stretch's panel lists its moves by date, and deleting them brings back the old figures" {
+  tab = open_tab("/")
+  move_by_form(tab, "Lakeshore", "Tamarack Mill", from: "2027-02-01")
+  show_period(tab, "Oct–Dec 2026")
+  move_by_form(tab, "Lakeshore", "South Fork", from: "2026-11-16")
+  expect tab.texts(css(".moves li")) == [
+    "At first it branched from Kettle Bridge.",
+    "From Nov 16, 2026, it branches from South Fork.",
+    "From Feb 1, 2027, it branches from Tamarack Mill.",
+  ]
+
+  tab.click("Delete the move of Nov 16, 2026")
+  expect tab.texts(css(".payers strong")) == autumn_shares and tab.count(css(".moves li")) == 2
+  tab.click("Undo")
+  expect tab.texts(css(".payers strong")) == rerouted_shares
+}
+
+test "a move can't be deleted if a later one needs it" {
+  tab = open_tab("/")
+  move_by_form(tab, "Lakeshore", "South Fork", from: "2026-11-16")
+  move_by_form(tab, "Kettle Bridge", "Lakeshore", from: "2026-12-01")
+  tab.click(css(".outline .name", showing: "Lakeshore"))
+  tab.click("Delete the move of Nov 16, 2026")
+  expect tab.is_visible("That would cut the stretch off from the mill on Dec 1, 2026.")
+  expect tab.count(css(".moves li")) == 2
+}

@@ -1,7 +1,7 @@
 .traffic, .facts, .nothing, small { color: var(--muted-foreground) }
 p { margin: 0 }
 
-.bill, .total, .nothing {
+.bill, .total, .nothing, .moves {
   margin-top: 0.9rem;
   padding-top: 0.9rem;
   border-top: 1px solid var(--border);
@@ -26,3 +26,4 @@ li small { white-space: nowrap }
 h3 button { color: inherit; font: inherit; text-align: start; white-space: normal }
 .add { width: 100%; margin-top: 1rem }
 h3 button:not(:hover) { text-decoration-color: var(--border) }
+.moves li { align-items: center }

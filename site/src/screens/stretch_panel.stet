@@ -1,9 +1,14 @@
 // One stretch in detail: its traffic, and how each of its bills is split.
 import icons { Icon }
+import locale
+import widgets/toasts
 import ../forms/editor
+import ../forms/refusals { explain }
 import ../parts/colors { Swatch }
 import ../parts/share_bar { ShareBar }
-import ../rules/road { Stretch }
+import ../rules/changes { Change }
+import ../rules/network { Move }
+import ../rules/road { Stretch, StretchId }
 import ../rules/settlement { timber_of }
 import ../rules/sharing { Split }
 import ../store
@@ -42,7 +47,44 @@ pub view StretchPanel(stretch: Stretch) {
     <button class="add" on.click={editor.add_cost(place: stretch.id)}>
       <Icon name={icons.plus}/>"Add a cost here"
     </button>
+    <Moves id={stretch.id}/>
   </section>
+}
+
+fn delete_move(move: Move) {
+  change = Change.remove_move(move.stretch, move.date)
+  store.make(change, store.book) catch refusal {
+    return toasts.show(explain(refusal, change), kind: :error)
+  }
+
+  store.offer_undo("Deleted the move of {locale.date(move.date)}.")
+}
+
+// All of a stretch's moves, whichever period is showing.
+view Moves(id: StretchId) {
+  live moves = store.book.records.road.moves.filter(it => it.stretch == id).sorted_by(it => it.date)
+
+  if @moves.is_empty() { return }
+
+  <div class="moves">
+    <h3>"Moves"</h3>
+    <ul>
+      <li>"At first it branched from {store.junction_name(store.book.records.road.find(id)?.parent)}."</li>
+      for move in @moves key move.date.day_number() {
+        day = locale.date(move.date)
+        <li>
+          "From {day}, it branches from {store.junction_name(move.parent)}."
+          <button
+            class="ghost icon small"
+            aria-label="Delete the move of {day}"
+            on.click={delete_move(move)}
+          >
+            <Icon name={icons.trash_2}/>
+          </button>
+        </li>
+      }
+    </ul>
+  </div>
 }
 
 view Bill(split: Split) {
