@@ -12,15 +12,12 @@ tried mostly in Chromium.
 
 ## Questions for the owner
 
-These let an ordinary edit break a promise in SPEC.md, so settle them before a release.
+This lets an ordinary edit break a promise in SPEC.md, so settle it before a release.
 
 1. **Should a period be locked once its statements are sent?** Today it isn't. If a repair dated
    June 30 is corrected to July 1, it's credited again on the next statement, and nothing takes the
    first credit back. Changing the billing cycle can do the same. The alternative is to close a
    period, and put later corrections on the next statement.
-2. **Does moving a stretch correct a mistake, or record a new route?** Today it's a correction, and
-   reroutes every past load. So if the road was really rebuilt, haulers are charged in old periods
-   for stretches that they never crossed. The alternative is to give each move a date.
 
 ## Using it
 
@@ -64,6 +61,15 @@ The brief left some things open, and this is what was decided.
   forward.
 - Past periods aren't locked. Editing an entry, moving a stretch or changing the billing cycle works
   them out again, so they may no longer match statements that were sent.
+- A move is either a correction or a new route from a date, and you're asked which if any load has
+  crossed the stretch or it has moved before. Each load takes the route of its own date, so one
+  that's dated on the day of a move takes the new one. A second move on a date replaces the first.
+- A correction changes the route that's showing: the stretch's first, or else the move that's in
+  force on the period's last day. It reroutes all the loads that took that route.
+- The map, the outline and What if's new spur use the road as on the period's last day. The map's
+  ribbons are still the timber that really crossed each stretch, so they may not meet after a move.
+- No change can cut a stretch off from the mill on any day. A stretch can't be deleted while a move
+  is of it, or leads to it or from it.
 - A bill is refused as a repeat if it has the stretch, amount and invoice number of another, or its
   stretch, amount and date where either has no number. A ticket can be used once in a calendar year.
   Case, spaces, punctuation and leading zeros don't make a number different, so C-7 is #c07. A break

@@ -3,6 +3,7 @@ import time { Date }
 import ./creek { spring }
 import ./period { Cycle, Period }
 import ./plain
+import ./routes { runs_of }
 import ./settlement { Tally, settle }
 import ./statement { paid_by_owner, statements }
 import ./trips { trips }
@@ -41,6 +42,21 @@ test "every load bears what the plain model gives it" (world: World) {
     for at, charge in statement.charges {
       weights = loads.map(load => plain.load_usage(book.records, charge.cost, load))
       expect all.map(trip => trip.parts[at].units) == plain.divide(charge.amount.units, weights)
+    }
+  }
+}
+
+test "each load is in one of its statement's routes, which is the plain model's" (world: World) {
+  book = world.book()
+  for hauler in book.records.haulers {
+    runs = runs_of(settle(book, spring()), hauler.id)
+    loads = book.records.loads.filter(it => it.hauler == hauler.id and plain.is_in_spring(it.date))
+    expect runs.sum(run => run.count) == loads.size
+    for load in loads {
+      expect runs
+          .filter(run => run.start == load.start and run.first <= load.date <= run.last)
+          .map(run => run.route)
+        == [plain.route(book.records, load)]
     }
   }
 }

@@ -1,5 +1,5 @@
-import test_tabs { BrowserTab, css }
-import ../helpers { open_book, open_creek }
+import test_tabs { BrowserTab, css, open_tab }
+import ../helpers { move_by_form, open_book, open_creek }
 import ../rules/creek { ash, busy_creek, checked, creek_records }
 import ../rules/records { Cost }
 
@@ -175,4 +175,29 @@ test "the owner's summary lists every bill that's left to them, each with its re
     "North Piers Apr 5 no truck needed it $200.00",
   ]
   expect tab.texts(css(".accounts tbody tr"))[3] == "Creek Estate $280.00 $1,910.00 −$1,630.00"
+}
+
+fn stretches_crossed(tab: BrowserTab, ticket: Str) -> List<Text> {
+  tab.click("Follow load {ticket}")
+  names = tab.texts(css(".journey li:not(.stop) p:not(.part) span:first-child"))
+  tab.click("Close")
+  names
+}
+
+test "a statement has each route, with dates where a site had two, and follows each load by its own" {
+  tab = open_tab("/")
+  move_by_form(tab, "Lakeshore", "South Fork", from: "2026-11-16")
+  tab.click("Statements")
+  tab.click(css("[role=tab]", showing: "Cedar Line"))
+  expect tab.texts(css(".routes tbody tr")) == [
+    "Block 9 Quarry Hill → South Fork → Mill Road 8",
+    "Loon Lake Oct 7 to Nov 12 Lakeshore → Kettle Bridge → Mill Road 10",
+    "Loon Lake Nov 16 to Dec 6 Lakeshore → South Fork → Mill Road 6",
+  ]
+
+  expect tab.texts(css(".charges tr", showing: "Steel girders")) == [
+    "Kettle Bridge Steel girders Bridge upgrade, Oct 1 5 of 31 loads over 46 t $14,800.00 $2,387.10",
+  ]
+  expect stretches_crossed(tab, "4097") == ["Lakeshore", "Kettle Bridge", "Mill Road"]
+  expect stretches_crossed(tab, "4104") == ["Lakeshore", "South Fork", "Mill Road"]
 }

@@ -1,6 +1,6 @@
 import json
-import test_tabs { BrowserTab, css, wait }
-import ../helpers { open_creek, percent_as_wide }
+import test_tabs { BrowserTab, css, open_tab, wait }
+import ../helpers { move_by_form, open_creek, percent_as_wide }
 import ../rules/creek { creek }
 
 with test_tabs
@@ -94,4 +94,14 @@ test "two haulers can leave, one can come back, and Reset closes the new site to
   open_site(tab)
   tab.click("Reset")
   expect tab.texts(css(".shifts .change")) == ["No change", "No change", "No change", "No change"]
+}
+
+test "a new spur's loads take the road as it is on the period's last day" {
+  tab = open_tab("/")
+  move_by_form(tab, "Lakeshore", "South Fork", from: "2026-12-31")
+  tab.click("What if")
+  tab.click("Open a new cutting site")
+  tab.type("On a spur beyond", "Lakeshore")
+  reasons = tab.texts(css(".shifts .hauler-4 .reasons")).join("")
+  expect reasons.contains("South Fork") and not reasons.contains("Kettle Bridge")
 }

@@ -4,6 +4,7 @@ import ../rules/statement { Charge, Statement }
 import ../store
 import ../words { basis, dollars, kind_name, short_date }
 import ./paper { Letterhead }
+import ./routes_table { RoutesTable }
 import ./trips_table { TripsTable }
 
 pub view HaulerSheet(statement: Statement, position: Size) {
@@ -24,6 +25,7 @@ pub view HaulerSheet(statement: Statement, position: Size) {
       </span>
       <strong class="figure">{dollars(statement.balance)}</strong>
     </p>
+    <RoutesTable hauler={statement.hauler}/>
     <TripsTable statement={statement}/>
   </article>
 }
