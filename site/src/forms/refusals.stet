@@ -22,6 +22,8 @@ fn explain_problem(problem: Problem, change: Change) -> Text {
     :cut_off(none) => "That would cut the stretch off from the mill."
     :cut_off(some(day)) => "That would cut the stretch off from the mill on {locale.date(day)}."
     :needed_by(move) => "The move of {store.stretch_name(move.stretch)} on {locale.date(move.date)} depends on this stretch. Delete that move first."
+    :not_ended(period) => "{period.title()} hasn't ended, so it can't be closed yet."
+    :not_latest_closed(latest) => "{latest.title()} is closed too, and has to be reopened first."
     :missing_hauler if change is :remove_hauler(_) => "This hauler has loads, or repairs that they paid for, so they stay in the book. To see the road without them, use What if."
     :missing_stretch if change is :remove_stretch(_) => "This stretch has branches, costs or loads, in this period or another. Move or delete those first."
     :missing_site if change is :put_stretch(_, _) =>

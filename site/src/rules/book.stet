@@ -4,6 +4,7 @@ import json { Json }
 import time { Date }
 import unicode
 import ./network { Move }
+import ./period { Period }
 import ./records { Cost, HaulerId, Load, Records, is_same_bill }
 import ./road { StretchId }
 
@@ -18,6 +19,8 @@ pub type Problem =
   | missing_site
   | cut_off(on: Date?)
   | needed_by(Move)
+  | not_ended(Period)
+  | not_latest_closed(Period)
 
 pub type Book { pub readonly records: Records }
   claim agree(@records)

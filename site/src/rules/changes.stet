@@ -1,6 +1,7 @@
 // The changes that can be made to a book. Each one gives a new book, or is refused whole.
 import time { Date }
 import ./book { Book, Problem, agree }
+import ./closing { after_closing, after_reopening }
 import ./network { Move, Network, first_cut_off, in_outline_order }
 import ./records { Cost, CostId, Details, Hauler, HaulerId, Load, LoadId, Records }
 import ./repeats { check_new_bill, check_new_loads, repeats_bill }
@@ -21,6 +22,8 @@ pub type Change =
   | remove_cost(CostId)
   | put_loads(List<Load>)
   | remove_loads(List<LoadId>)
+  | close_period(day: Date, today: Date)
+  | reopen_period(day: Date)
   | start_over(Book)
 
 // Whether `after` is `before` with the change made, and with every other record as it was.
@@ -53,6 +56,10 @@ pub spec fn is_after(change: Change, before: Records, after: Records) -> Bool {
       and are_put(loads, before.loads, after.loads)
     :remove_loads(ids) => after == Records { ..before, loads: after.loads }
       and after.loads == before.loads.filter(it => not ids.has(it.id))
+    :close_period(day, today) => after_closing(before, day, today) returns closed_through
+      and after == Records { ..before, closed_through }
+    :reopen_period(day) => after_reopening(before, day) returns closed_through
+      and after == Records { ..before, closed_through }
     :start_over(other) => after == other.records
   }
 }
@@ -147,6 +154,8 @@ pub fn changed(book: Book, change: Change) -> Book {
       check_new_loads(records.loads, loads)
     }
     :remove_loads(ids) => records.loads.retain(it => not ids.has(it.id))
+    :close_period(day, today) => records.closed_through = after_closing(records, day, today)
+    :reopen_period(day) => records.closed_through = after_reopening(records, day)
     :start_over(other) => return other
   }
 

@@ -32,7 +32,7 @@ fn agree_on(change: Change, a: Records, b: Records) -> Bool {
       | :move_stretch(id, _, _, _)
       | :remove_move(id, _)
       | :remove_stretch(id) => are_alike(a.road.stretches, b.road.stretches, it => it.id == id)
-      and are_alike(a.road.moves, b.road.moves, it => it.stretch == id)
+        and are_alike(a.road.moves, b.road.moves, it => it.stretch == id)
     :put_hauler(Hauler { id, .. }) | :remove_hauler(id) =>
       are_alike(a.haulers, b.haulers, it => it.id == id)
     :put_cost(Cost { id, .. }) | :remove_cost(id) => are_alike(a.costs, b.costs, it => it.id == id)
@@ -41,6 +41,8 @@ fn agree_on(change: Change, a: Records, b: Records) -> Bool {
       are_alike(a.loads, b.loads, it => ids.has(it.id))
     }
     :remove_loads(ids) => are_alike(a.loads, b.loads, it => ids.has(it.id))
+    :close_period(_, _) | :reopen_period(_) =>
+      a.closed_through == b.closed_through and a.details.cycle == b.details.cycle
     :start_over(_) => true
   }
 }
@@ -52,6 +54,7 @@ fn are_alike<T: Equal + Copy + Owned>(a: [T], b: [T], is_named: fn(T) -> Bool) -
 // Whether `after` still has all that was entered, corrected or deleted between `seen` and `now`.
 spec fn keeps_news(seen: Records, now: Records, after: Records) -> Bool {
   (now.details == seen.details or after.details == now.details)
+    and (now.closed_through == seen.closed_through or after.closed_through == now.closed_through)
     and keeps(seen.road.stretches, now.road.stretches, after.road.stretches, it => it.id)
     and keeps(seen.road.moves, now.road.moves, after.road.moves, it => (it.stretch, it.date))
     and keeps(seen.haulers, now.haulers, after.haulers, it => it.id)

@@ -28,6 +28,9 @@ pub fn Period.has(self, date: Date) -> Bool {
   month_number(date) / @cycle.months == @number
 }
 
+// Whether a date is in this period or an earlier one.
+pub fn Period.reaches(self, date: Date) -> Bool { month_number(date) / @cycle.months <= @number }
+
 // Periods leave no gaps and never overlap, so nothing that has a date is billed twice or missed.
 pub proof fn a_date_is_in_one_period(date: Date, period: Period) {
   claim period.has(date) == (period == Period.around(date, period.cycle))

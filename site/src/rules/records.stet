@@ -56,12 +56,14 @@ pub Load is Json
 pub data Details { title: Text, mill: Text, owner: Text, cycle: Cycle }
 pub Details is Json
 
+// The period of `closed_through` is closed, and so are all before it.
 pub data Records {
   details: Details,
   road: Network = Network {},
   haulers: List<Hauler> = [],
   costs: List<Cost> = [],
   loads: List<Load> = [],
+  closed_through: Date? = none,
 }
 
 pub Records is Json
@@ -88,11 +90,17 @@ pub fn Load.ticket_key(self) -> Text? {
   if @ticket.is_blank() { none } else { "{@date.year} {unicode.name_key(@ticket)}" }
 }
 
-fn Records.dates(self) -> List<Date> {
+pub fn Records.dates(self) -> List<Date> {
   @costs.map(cost => cost.date) + @loads.map(load => load.date)
 }
 
 pub fn Records.latest_date(self) -> Date? { @dates().max_by(date => date.day_number()) }
+
+pub fn Records.latest_closed(self) -> Period? { Period.around(try @closed_through, @details.cycle) }
+
+pub fn Records.is_closed(self, date: Date) -> Bool {
+  @latest_closed() is some(period) and period.reaches(date)
+}
 
 // The periods that have any entries, latest first.
 pub fn Records.periods(self) -> List<Period> {

@@ -69,7 +69,9 @@ view Moves(id: StretchId) {
   <div class="moves">
     <h3>"Moves"</h3>
     <ul>
-      <li>"At first it branched from {store.junction_name(store.book.records.road.find(id)?.parent)}."</li>
+      <li>
+        "At first it branched from {store.junction_name(store.book.records.road.find(id)?.parent)}."
+      </li>
       for move in @moves key move.date.day_number() {
         day = locale.date(move.date)
         <li>

@@ -17,7 +17,9 @@ pub view RoutesTable(hauler: HaulerId) {
   <h3>"The routes that your loads took"</h3>
   <table class="routes">
     <thead>
-      <tr><th>"From"</th><th>"Route to {store.details.mill}"</th><th class="figure">"Loads"</th></tr>
+      <tr>
+        <th>"From"</th><th>"Route to {store.details.mill}"</th><th class="figure">"Loads"</th>
+      </tr>
     </thead>
     <tbody>
       for at, run in @runs key at {

@@ -1,0 +1,135 @@
+import json
+import ./book { Book }
+import ./changes { Change, changed }
+import ./creek { creek, day }
+import ./period { Cycle }
+import ./plain
+import ./records { Cost, CostId, Details, Hauler, HaulerId, Load, LoadId }
+import ./settlement { settle }
+import ./statement { statements }
+import ./trips { trips }
+import ./world { Bill, Company, Haul, Place, Reroute, World, cost_of, hauler_id, load_of, move_of }
+
+const today = day("2027-01-01")
+
+fn closed(book: Book, date: Str) -> Book { changed(book, :close_period(day(date), today)) }
+
+fn reopened(book: Book, date: Str) -> Book { changed(book, :reopen_period(day(date))) }
+
+test "a period can be closed from the day after its last, and that never reopens a later one" {
+  expect changed(creek(), :close_period(day("2026-04-01"), day("2026-06-30"))) fails :not_ended(_)
+  book = changed(creek(), :close_period(day("2026-04-01"), day("2026-07-01")))
+  expect ["0000-01-01", "2026-06-30", "2026-07-01"].map(it => book.records.is_closed(day(it)))
+    == [true, true, false]
+  expect closed(book, "2026-01-01") == book
+}
+
+test "periods reopen one at a time, latest first, but a run of empty ones reopens together" {
+  var book = closed(creek(), "2026-10-01")
+  expect reopened(book, "2026-04-01") fails :not_latest_closed(_)
+  var still_closed = List<Text>()
+  while book.records.latest_closed() is some(latest) {
+    still_closed.push(latest.title())
+    book = changed(book, :reopen_period(latest.first_day()))
+  }
+
+  expect still_closed == ["Oct–Dec 2026", "Apr–Jun 2026", "Jan–Mar 2026", "Oct–Dec 2025"]
+  expect book == creek()
+}
+
+type Edit =
+  | bill(Place, Bill)
+  | hauls(Place, Haul, Haul)
+  | drop_bill(Place)
+  | drop_load(Place)
+  | reroute(Reroute)
+  | correct(Reroute)
+  | drop_move(Place)
+  | cycle(Cycle)
+  | rename(Company)
+  | add_hauler
+  | drop_hauler(Company)
+
+fn change_for(it: Edit, records: Records) -> Change? {
+  match it {
+    :bill(at, bill) => :put_cost(cost_of(at, bill))
+    :hauls(at, first, second) => :put_loads([load_of(at, first), load_of(1000, second)])
+    :drop_bill(at) => :remove_cost(CostId(at))
+    :drop_load(at) => :remove_loads([LoadId(at)])
+    :reroute(reroute) | :correct(reroute) => {
+      move = move_of(reroute)
+      :move_stretch(
+        move.stretch,
+        move.parent,
+        none,
+        if it is :reroute(_) { move.date } else { none },
+      )
+    }
+    :drop_move(at) => {
+      move = try records.road.moves.get(at)
+      :remove_move(move.stretch, move.date)
+    }
+    :cycle(cycle) => :set_details(Details { ..records.details, title: "Renamed", cycle })
+    :rename(company) => :put_hauler(Hauler { id: hauler_id(company), name: "Renamed" })
+    :add_hauler => :put_hauler(Hauler { id: HaulerId(99), name: "Newcomer" })
+    :drop_hauler(company) => :remove_hauler(hauler_id(company))
+  }
+}
+
+fn attempt(book: Book, change: Change) -> Book? {
+  changed(book, change) catch _ { return none }
+}
+
+// Every figure on the statements that have any, for the period of a day.
+fn figures(book: Book, date: Str) -> List<Text> {
+  settlement = settle(book, Period.around(day(date), book.records.details.cycle))
+  var lines = List<Text>()
+  lines.push("{settlement.period.title()} leaves {settlement.whole_tally().left_to_owner}")
+  for it in statements(settlement) {
+    for charge in it.charges {
+      lines.push("{it.hauler} owes {charge.amount} of {charge.cost.id}")
+    }
+
+    for credit in it.credits {
+      lines.push("{it.hauler} paid {credit.amount} for {credit.id}")
+    }
+
+    for trip in trips(settlement, it) {
+      lines.push("{trip.load.id} of {trip.load.timber} bore {trip.total}")
+    }
+  }
+
+  lines
+}
+
+test "no change alters a closed period's figures" (world: World, edits: List<Edit>) {
+  sent = closed(world.book(), "2026-04-01")
+  var book = sent
+  for it in edits {
+    book = attempt(book, change_for(it, book.records) else continue) else continue
+  }
+
+  for date in ["2026-01-01", "2026-04-01"] { expect figures(book, date) == figures(sent, date) }
+}
+
+// All that the ticket says can't change once the spring is closed.
+fn closed_part(records: Records) -> (Cycle, List<Cost>, List<Load>, List<List<Int>>, Set<Text>) {
+  july = day("2026-07-01")
+  loads = records.loads.filter(it => it.date < july)
+  (
+    records.details.cycle,
+    records.costs.filter(it => it.date < july),
+    loads,
+    loads.map(load => plain.route(records, load).map(id => Int(id))),
+    Set.of(records.road.moves.filter(it => it.date < july).map(it => json.encode(it))),
+  )
+}
+
+test "closing refuses a change just if it touches what's closed" (world: World, it: Edit) {
+  book = world.book()
+  change = change_for(it, book.records) else return
+  allowed = attempt(book, change)
+  is_free = allowed is some(after) and closed_part(after.records) == closed_part(book.records)
+  expect attempt(closed(book, "2026-04-01"), change)
+    == if is_free { allowed.map(after => closed(after, "2026-04-01")) } else { none }
+}
