@@ -19,6 +19,9 @@ pub type Problem =
   | missing_site
   | cut_off(on: Date?)
   | needed_by(Move)
+  | closed(Period)
+  | reroutes_closed(Period)
+  | cycle_is_closed(Period)
   | not_ended(Period)
   | not_latest_closed(Period)
 

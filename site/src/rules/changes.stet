@@ -1,7 +1,7 @@
 // The changes that can be made to a book. Each one gives a new book, or is refused whole.
 import time { Date }
 import ./book { Book, Problem, agree }
-import ./closing { after_closing, after_reopening }
+import ./closing { after_closing, after_reopening, check_closed, keeps_closed }
 import ./network { Move, Network, first_cut_off, in_outline_order }
 import ./records { Cost, CostId, Details, Hauler, HaulerId, Load, LoadId, Records }
 import ./repeats { check_new_bill, check_new_loads, repeats_bill }
@@ -105,6 +105,19 @@ spec fn has_just(road: Network, others: [Stretch], stretch: Stretch) -> Bool {
 }
 
 pub fn changed(book: Book, change: Change) -> Book {
+  spec is_allowed = edited(book, change) returns after
+    and (change is :start_over(_) or keeps_closed(book.records, after.records))
+  claim succeeds == is_allowed
+  claim if succeeds { edited(book, change) returns after and after == result }
+  claim if succeeds { is_after(change, book.records, result.records) }
+
+  after = edited(book, change)
+  if change is not :start_over(_) { check_closed(book.records, after.records) }
+  after
+}
+
+// Makes the change as if no period were closed.
+fn edited(book: Book, change: Change) -> Book {
   claim if succeeds { is_after(change, book.records, result.records) }
 
   // Nothing depends on a bill, a load or the road's details.

@@ -1,8 +1,74 @@
 // Closing a period, which keeps its figures as they were sent, and reopening it.
 import time { Date }
 import ./book { Problem }
+import ./network { Network, first_day_ever, last_day_ever }
 import ./period { Period }
 import ./records { Records }
+
+// Whether `after` has all that `before` has closed, just as it was: the billing cycle, the bills,
+// the loads and their routes, and the moves.
+pub spec fn keeps_closed(before: Records, after: Records) -> Bool {
+  before.closed_through is none
+    or (after.details.cycle == before.details.cycle
+      and after.costs.filter(it => before.is_closed(it.date))
+        == before.costs.filter(it => before.is_closed(it.date))
+      and after.loads.filter(it => before.is_closed(it.date))
+        == before.loads.filter(it => before.is_closed(it.date))
+      and after.road.moves.filter(it => before.is_closed(it.date))
+        == before.road.moves.filter(it => before.is_closed(it.date))
+      and keeps_routes(before, after.road))
+}
+
+spec fn keeps_routes(before: Records, road: Network) -> Bool {
+  every load in before.loads {
+    if before.is_closed(load.date) {
+      road.on(load.date).way_from(load.start) == before.road.on(load.date).way_from(load.start)
+    }
+  }
+}
+
+// This goes by what a change has done, so it holds for any kind of change.
+pub fn check_closed(before: Records, after: Records) {
+  claim succeeds == keeps_closed(before, after)
+
+  latest = before.latest_closed() else return
+  if after.details.cycle != before.details.cycle { fail Problem.cycle_is_closed(latest) }
+  check_entries(before, before.costs, after.costs, it => it.date)
+  check_entries(before, before.loads, after.loads, it => it.date)
+  check_entries(before, before.road.moves, after.road.moves, it => it.date)
+  if after.road != before.road { check_routes(before, after.road) }
+}
+
+fn check_entries<T: Equal + Copy + Owned>(
+  records: Records,
+  before: [T],
+  after: [T],
+  date_of: fn(T) -> Date,
+) {
+  was = before.filter(it => records.is_closed(date_of(it)))
+  now = after.filter(it => records.is_closed(date_of(it)))
+  if was == now { return }
+
+  // The first entry that differs was added, or else was edited or deleted.
+  var at = 0
+  while was.get(at) == now.get(at) { at += 1 }
+
+  entry = if now.size > was.size { now[at] } else { was[at] }
+  fail Problem.closed(Period.around(date_of(entry), records.details.cycle))
+}
+
+fn check_routes(before: Records, road: Network) {
+  claim succeeds == keeps_routes(before, road)
+
+  was = before.road.by_day(first_day_ever, last_day_ever, it => it)
+  now = road.by_day(first_day_ever, last_day_ever, it => it)
+  for load in before.loads {
+    if not before.is_closed(load.date) { continue }
+    if now.on(load.date).way_from(load.start) != was.on(load.date).way_from(load.start) {
+      fail Problem.reroutes_closed(Period.around(load.date, before.details.cycle))
+    }
+  }
+}
 
 // What `closed_through` becomes when the period of `day` is closed.
 pub fn after_closing(records: Records, day: Date, today: Date) -> Date? {

@@ -67,6 +67,11 @@ pub fn Road.route(self, start: StretchId) -> List<Stretch> {
   route
 }
 
+// The same, without the names, which can be corrected at any time.
+pub fn Road.way_from(self, start: StretchId) -> List<StretchId> {
+  @route(start).map(stretch => stretch.id)
+}
+
 // Whether a load from the far end of `start` crosses `stretch` on its way to the mill.
 pub fn Road.leads_over(self, start: StretchId, stretch: StretchId) -> Bool {
   @route(start).any(crossed => crossed.id == stretch)

@@ -14,7 +14,7 @@ pub fn runs_of(settlement: Settlement, hauler: HaulerId) -> List<Run> {
   roads = settlement.book.records.road.by_day(period.first_day(), period.last_day(), road => road)
   var runs = List<Run>()
   for load in settlement.loads().filter(it => it.hauler == hauler).sorted_by(it => it.date) {
-    route = roads.on(load.date).route(load.start).map(stretch => stretch.id)
+    route = roads.on(load.date).way_from(load.start)
     if runs.find_last_where(it => it.start == load.start) is some(at) and runs[at].route == route {
       runs[at].last = load.date
       runs[at].count += 1
