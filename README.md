@@ -12,12 +12,12 @@ tried mostly in Chromium.
 
 ## Questions for the owner
 
-This lets an ordinary edit break a promise in SPEC.md, so settle it before a release.
-
-1. **Should a period be locked once its statements are sent?** Today it isn't. If a repair dated
-   June 30 is corrected to July 1, it's credited again on the next statement, and nothing takes the
-   first credit back. Changing the billing cycle can do the same. The alternative is to close a
-   period, and put later corrections on the next statement.
+1. **Should reopening an empty period reopen the empty ones before it?** Closing a period closes all
+   earlier ones, without end, so reopening them singly would never free the billing cycle. Today a
+   period with no bills or loads takes the empty ones just before it along, and the warning says so.
+   On the example, that's one more step after Jul–Sep: reopen Apr–Jun.
+2. **What should a correction do to a stretch that has already moved?** Today it changes just the
+   route that's showing, and keeps the stretch's other moves. The alternative is to erase them all.
 
 ## Using it
 
@@ -27,7 +27,8 @@ It opens with an example. "Start your own" gives you an empty road.
   the cutting site at the far end of each stretch that has one. Choose a stretch to see its split.
 - **Costs** are dated bills for fixed upkeep, wear or a bridge upgrade, and say who paid.
 - **Loads** are typed in, or imported from the mill's scale tickets.
-- **Statements** has one to print for each hauler, and a summary for the owner.
+- **Statements** has one to print for each hauler, and a summary for the owner. It's also where a
+  period is closed or reopened.
 - **What if** takes haulers away or opens a site, and shows how everyone's share changes.
 
 The menu at the top right sets the billing cycle, and saves or opens a copy. Save one now and then,
@@ -59,8 +60,12 @@ The brief left some things open, and this is what was decided.
 - A hauler who paid a bill is credited all of it, and still bears their share.
 - A statement covers one period. The page doesn't record payments of statements, or carry a balance
   forward.
-- Past periods aren't locked. Editing an entry, moving a stretch or changing the billing cycle works
-  them out again, so they may no longer match statements that were sent.
+- A period can be closed once it has ended by the device's date, which closes all earlier ones too.
+  A change is then refused whole if it adds, edits or deletes a bill, a load or a move whose old or
+  new date is closed, reroutes a closed load, or changes the billing cycle. The names of the road,
+  its stretches, sites and haulers can be corrected, but not the words of a closed bill.
+- Only the latest closed period can be reopened. Undo covers closing and reopening.
+- An open period is worked out again at each change, so close it when you send its statements.
 - A move is either a correction or a new route from a date, and you're asked which if any load has
   crossed the stretch or it has moved before. Each load takes the route of its own date, so one
   that's dated on the day of a move takes the new one. A second move on a date replaces the first.
@@ -83,7 +88,7 @@ The brief left some things open, and this is what was decided.
   another amount or payer, a load that's typed twice without a ticket, and a row with no ticket that
   repeats another row or a load that has one.
 - A change to a record is refused if that record has been changed or deleted since it was opened, as
-  in another tab. Starting a new road, or opening a copy, replaces whatever is there.
+  in another tab. Starting a new road, or opening a copy, replaces whatever is there, closed or not.
 - An import takes one file at a time. A weight such as 77,160 is refused, since it may be in pounds,
   unless the cells are divided by semicolons.
 - A hauler or a stretch can't be deleted while other records depend on it.

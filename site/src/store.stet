@@ -76,7 +76,7 @@ pub live can_redo = @history.can_redo()
 
 var today = local_date()
 
-fn local_date() -> Date { locale.local_date(Clock.now()) else time.date(Clock.now()) }
+pub fn local_date() -> Date { locale.local_date(Clock.now()) else time.date(Clock.now()) }
 
 // A tab may stay open for days.
 pub fn update_today() { @today = local_date() }
@@ -90,6 +90,8 @@ pub live period =
 // The road as it is on the last day of the period that's showing.
 pub live road = @book.records.road.on(@period.last_day())
 pub live sites = @road.stretches.filter(it => it.site is not none)
+
+pub live is_closed = @book.records.is_closed(@period.last_day())
 
 pub live settlement = settle(@book, @period)
 

@@ -36,7 +36,9 @@ pub view DetailsForm(details: Details?) {
           for cycle in Cycle.all { <option value={cycle.name}>{cycle.label}</option> }
         </select>
       </label>
-      if details is not none {
+      if details is not none and store.book.records.closed_through is not none {
+        <p class="hint">"This can't change while any period is closed."</p>
+      } else if details is not none {
         <p class="hint">
           "Changing this works out past periods again, so they won't match statements that you've already sent."
         </p>

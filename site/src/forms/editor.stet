@@ -1,6 +1,7 @@
 // Which form is open. There's one at a time, in a dialog, and any screen can open one.
 import calls
 import widgets/toasts
+import ../rules/book { Book }
 import ../rules/changes { Change }
 import ../rules/meanwhile { changed_since }
 import ../rules/records { Cost, Details, Hauler, HaulerId, Load, LoadId }
@@ -70,6 +71,15 @@ pub fn edit_load(id: LoadId) {
 pub fn commit(change: Change) {
   store.make(change, @seen) catch refusal { fail calls.invalid(explain(refusal, change)) }
   close()
+}
+
+// Makes a change that has no form, and either offers to undo it or says why it was refused.
+pub fn make_at_once(change: Change, before: Book, news: Str) {
+  store.make(change, before) catch refusal {
+    return toasts.show(explain(refusal, change), kind: :error)
+  }
+
+  store.offer_undo(news)
 }
 
 // Fails as `commit` would, but changes nothing.

@@ -3,10 +3,8 @@ import icons { Icon }
 import extra/tree_view
 import extra/tree_view/movable
 import extra/viewers/trees
-import widgets/toasts
 import ../forms/editor
 import ../forms/move_form { must_ask, shown_since }
-import ../forms/refusals { explain }
 import ../parts/share_bar { ShareBar }
 import ../rules/changes { Change }
 import ../rules/road { Stretch, StretchId }
@@ -33,11 +31,7 @@ fn move_stretch(move: movable.Move) {
   (seen, has_new_parent) = (copy store.book, store.road.find(id)?.parent != parent)
   store.catch_up()
   if has_new_parent and must_ask(id) { return editor.open(:move(id, parent, before)) }
-  store.make(change, seen) catch refusal {
-    return toasts.show(explain(refusal, change), kind: :error)
-  }
-
-  store.offer_undo("Moved {store.stretch_name(id)}.")
+  editor.make_at_once(change, seen, "Moved {store.stretch_name(id)}.")
 }
 
 pub view Outline(selected: StretchId, on.select: StretchId) {

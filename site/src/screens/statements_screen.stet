@@ -5,6 +5,7 @@ import ../parts/colors { Swatch }
 import ../parts/heading { Heading }
 import ../rules/records { HaulerId }
 import ../rules/statement { statements }
+import ../statements/close_button { CloseButton }
 import ../statements/hauler_sheet { HaulerSheet }
 import ../statements/owner_sheet { OwnerSheet }
 import ../statements/printer { Printer }
@@ -21,6 +22,7 @@ pub view StatementsScreen() {
   live shown = @choices.first_where(it => @chosen == it) else @choices[0]
 
   <Heading title="Statements" subtitle="What each hauler owes, and the loads behind it">
+    <CloseButton/>
     <button class="primary" on.click={Printer.print()}>
       <Icon name={icons.printer}/>if @shown == :everyone { "Print all" } else { "Print" }
     </button>

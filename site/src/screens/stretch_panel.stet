@@ -1,12 +1,9 @@
 // One stretch in detail: its traffic, and how each of its bills is split.
 import icons { Icon }
 import locale
-import widgets/toasts
 import ../forms/editor
-import ../forms/refusals { explain }
 import ../parts/colors { Swatch }
 import ../parts/share_bar { ShareBar }
-import ../rules/changes { Change }
 import ../rules/network { Move }
 import ../rules/road { Stretch, StretchId }
 import ../rules/settlement { timber_of }
@@ -52,12 +49,8 @@ pub view StretchPanel(stretch: Stretch) {
 }
 
 fn delete_move(move: Move) {
-  change = Change.remove_move(move.stretch, move.date)
-  store.make(change, store.book) catch refusal {
-    return toasts.show(explain(refusal, change), kind: :error)
-  }
-
-  store.offer_undo("Deleted the move of {locale.date(move.date)}.")
+  news = "Deleted the move of {locale.date(move.date)}."
+  editor.make_at_once(:remove_move(move.stretch, move.date), store.book, news)
 }
 
 // All of a stretch's moves, whichever period is showing.
