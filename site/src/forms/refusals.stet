@@ -22,9 +22,11 @@ fn explain_problem(problem: Problem, change: Change) -> Text {
     :cut_off(none) => "That would cut the stretch off from the mill."
     :cut_off(some(day)) => "That would cut the stretch off from the mill on {locale.date(day)}."
     :needed_by(move) => "The move of {store.stretch_name(move.stretch)} on {locale.date(move.date)} depends on this stretch. Delete that move first."
-    :closed(period) => "{period.title()} is closed, so nothing was changed. You can reopen it under Statements."
+    :closed(period) =>
+      "{period.title()} is closed, so nothing was changed. You can reopen it under Statements."
     :reroutes_closed(period) => "{period.title()} is closed, and this would reroute its loads. Make it a new route from a later date, or reopen the period under Statements."
-    :cycle_is_closed(latest) => "{latest.title()} is closed, and the billing cycle can't change while any period is."
+    :cycle_is_closed(latest) =>
+      "{latest.title()} is closed, and the billing cycle can't change while any period is."
     :not_ended(period) => "{period.title()} hasn't ended, so it can't be closed yet."
     :not_latest_closed(latest) => "{latest.title()} is closed too, and has to be reopened first."
     :missing_hauler if change is :remove_hauler(_) => "This hauler has loads, or repairs that they paid for, so they stay in the book. To see the road without them, use What if."

@@ -7,7 +7,9 @@ pub view Heading(title: Str, subtitle: Str, children: view()) {
   <header class="heading">
     <hgroup><h1>{title}</h1><p>{subtitle}</p></hgroup>
     <div class="row">
-      if store.is_closed { <span class="badge warning closed"><Icon name={icons.lock}/>"Closed"</span> }
+      if store.is_closed {
+        <span class="badge warning closed"><Icon name={icons.lock}/>"Closed"</span>
+      }
       <PeriodPicker/>
       children()
     </div>

@@ -110,6 +110,7 @@ pub fn changed(book: Book, change: Change) -> Book {
   claim succeeds == is_allowed
   claim if succeeds { edited(book, change) returns after and after == result }
   claim if succeeds { is_after(change, book.records, result.records) }
+  claim if succeeds and change is not :start_over(_) { keeps_closed(book.records, result.records) }
 
   after = edited(book, change)
   if change is not :start_over(_) { check_closed(book.records, after.records) }
@@ -148,12 +149,9 @@ fn edited(book: Book, change: Change) -> Book {
       records.road = joined(records.road.stretches, rest)
     }
     :remove_stretch(id) => {
-      if records.road.moves.first_where(it => it.stretch == id or it.parent == id) is some(move) {
-        fail Problem.needed_by(move)
-      }
-
       rest = records.road.stretches.filter(it => it.id != id)
-      records.road = Network.of(rest, records.road.moves) else fail Problem.missing_stretch
+      records.road =
+        Network.of(rest, copy records.road.moves) else fail why_needed(records.road, id)
     }
     :put_hauler(hauler) => put(edit records.haulers, hauler, it => it.id == hauler.id)
     :remove_hauler(id) => records.haulers.retain(it => it.id != id)
@@ -173,6 +171,11 @@ fn edited(book: Book, change: Change) -> Book {
   }
 
   Book.of(records)
+}
+
+fn why_needed(road: Network, id: StretchId) -> Problem {
+  move = road.moves.first_where(it => it.stretch == id or it.parent == id)
+  :needed_by(move else return :missing_stretch)
 }
 
 fn put<T: Copy + Owned>(edit items: List<T>, item: T, is_same: fn(T) -> Bool) {

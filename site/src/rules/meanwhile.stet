@@ -1,7 +1,7 @@
 // A change is decided on from the book that's showing, and another tab may have changed that by the
 // time it's made.
 import ./book { Book, Problem }
-import ./changes { Change, changed }
+import ./changes { Change, changed, is_after }
 import ./records { Cost, Hauler, Records }
 import ./road { Stretch }
 
@@ -21,7 +21,22 @@ pub fn changed_since(seen: Book, book: Book, change: Change) -> Book {
   }
 
   if not agree_on(change, seen.records, book.records) { fail Refusal.changed_meanwhile }
-  changed(book, change) catch problem { fail Refusal.problem(problem) }
+  after = changed(book, change) catch problem { fail Refusal.problem(problem) }
+  proof if change is not :start_over(_) {
+    news_is_kept(change, seen.records, book.records, after.records)
+  }
+
+  after
+}
+
+proof fn news_is_kept(change: Change, seen: Records, now: Records, after: Records) {
+  require change is not :start_over(_)
+  require agree_on(change, seen, now) and is_after(change, now, after)
+  claim keeps_news(seen, now, after)
+
+  prove keeps(seen.road.stretches, now.road.stretches, after.road.stretches, it => it.id)
+  prove keeps(seen.road.moves, now.road.moves, after.road.moves, it => (it.stretch, it.date))
+  prove keeps(seen.loads, now.loads, after.loads, it => it.id)
 }
 
 // Whether the records that a change names are the same in both books, or are in neither.

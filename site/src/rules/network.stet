@@ -3,7 +3,6 @@
 // day's Road.
 import json { Json }
 import time { Date }
-import extra/viewers/nesting
 import ./period { Period }
 import ./records { Load }
 import ./road { Road, Stretch, StretchId }
@@ -65,6 +64,7 @@ fn stretch_after(stretch: Stretch, moves: [Move]) -> Stretch {
 // Puts each stretch straight after its parent or an earlier sibling's branches. Returns none if one
 // doesn't reach the mill.
 pub fn in_outline_order(stretches: [Stretch]) -> Road? {
+  claim never panics
   claim if result is some(road) {
     every it in stretches { road.stretches.has(it) }
   }
@@ -73,12 +73,72 @@ pub fn in_outline_order(stretches: [Stretch]) -> Road? {
     every it in road.stretches { stretches.has(it) }
   }
 
-  parents = nesting.parents_of(stretches, it => "{it.id}", it => it.parent.map(id => "{id}"))
-  Road.of(nesting.nest(parents).order.map(at => stretches[at]))
+  var ordered = List<Stretch>(), waiting = stretches.filter(it => it.parent is none).reversed()
+  for count in 0..stretches.size {
+    invariant ordered.size == count and waiting.size <= stretches.size
+    invariant (every it in ordered { stretches.has(it) })
+      and every it in waiting { stretches.has(it) }
+
+    stretch = waiting.pop() else break
+    branches = stretches.filter(it => it.parent == stretch.id)
+
+    // Only a repeated id can make more stretches wait than there are.
+    if branches.size > stretches.size - waiting.size { return none }
+    waiting.append(branches.reversed())
+    ordered.push(stretch)
+  }
+
+  if stretches.all(it => ordered.has(it)) { Road.of(ordered) } else { none }
+}
+
+// Whether a stretch branches from `parent` on a day, as its latest move by then says, or else as it
+// did at first.
+spec fn Network.branches_from(self, stretch: Stretch, parent: StretchId?, day: Date) -> Bool {
+  if not @moves.any(move => move.stretch == stretch.id and move.date <= day) {
+    return parent == stretch.parent
+  }
+
+  any move in @moves {
+    move.stretch == stretch.id
+      and move.date <= day
+      and move.parent == parent
+      and not @moves.any(later => later.stretch == stretch.id and move.date < later.date <= day)
+  }
+}
+
+// No stretch is cut off from the mill on any day, though only the days of moves are checked.
+pub proof fn every_day_has_a_road(network: Network, day: Date) {
+  claim road_after(network.stretches, made_by(network.moves, day)) is not none
+
+  if made_by(network.moves, day).max_by(move => move.date) is some(latest) {
+    filter_same(network.moves, move => move.date <= day, move => move.date <= latest.date)
+  }
 }
 
 pub fn Network.on(self, day: Date) -> Road {
+  claim never panics
+  claim terminates
+  claim every stretch in @stretches { result.stretches.any(it => it.id == stretch.id) }
+  claim every it in result.stretches {
+    any stretch in @stretches {
+      it == Stretch { ..stretch, parent: it.parent } and @branches_from(stretch, it.parent, day)
+    }
+  }
+
+  proof every_day_has_a_road(self, day)
+  prove every stretch in @stretches {
+    @branches_from(stretch, stretch_after(stretch, made_by(@moves, day)).parent, day)
+  }
+
   road_after(@stretches, made_by(@moves, day)) else panic("a road only changes on a move's date")
+}
+
+// The road stays as it is from one move to the next.
+proof fn same_road(network: Network, from: Date, day: Date) {
+  require from <= day and not network.moves.any(move => from < move.date <= day)
+  claim network.on(day) == network.on(from)
+
+  filter_same(network.moves, move => move.date <= day, move => move.date <= from)
 }
 
 // Something that's worked out from the road, for each of a run of days. `later` has its value from
@@ -102,8 +162,41 @@ pub fn Network.by_day<T: Equal + Copy + Owned>(
     if first <= day <= last { result.on(day) == value_of(@on(day)) }
   }
 
-  days = @moves.map(move => move.date).filter(day => first < day <= last).sorted().reversed()
-  ByDay { first: value_of(@on(first)), later: days.map(day => (day, value_of(@on(day)))) }
+  days = @move_days(first, last)
+  values = ByDay { first: value_of(@on(first)), later: days.map(day => (day, value_of(@on(day)))) }
+  prove every day: Date {
+    if first <= day <= last { values.on(day) == value_of(@on(day)) }
+  } by {
+    if first <= day <= last {
+      if values.later.find_where(((from, _)) => from <= day) is some(at) {
+        prove every earlier in 0..at {
+          values.later[earlier].0 == days[earlier] and day < days[earlier]
+        }
+
+        prove every from in days { from <= days[at] or day < from }
+        same_road(self, days[at], day)
+      } else {
+        prove every at in 0..days.size { values.later[at].0 == days[at] and day < days[at] }
+        same_road(self, first, day)
+      }
+    }
+  }
+
+  values
+}
+
+// The dates of the moves that come after `first` and by `last`, latest first.
+fn Network.move_days(self, first: Date, last: Date) -> List<Date> {
+  claim every day in result { first < day <= last }
+  claim every move in @moves {
+    if first < move.date <= last { result.has(move.date) }
+  }
+
+  claim every at in 0..result.size {
+    every later in 0..at { result[at] <= result[later] }
+  }
+
+  @moves.map(move => move.date).filter(day => first < day <= last).sorted().reversed()
 }
 
 pub const first_day_ever = Date { year: 0, month: 1, day: 1 }
@@ -111,7 +204,9 @@ pub const last_day_ever = Date { year: 9999, month: 12, day: 31 }
 
 // Whether moving a stretch would rewrite any history: a load that crossed it, or an earlier move.
 pub fn Network.has_history(self, stretch: StretchId, loads: [Load]) -> Bool {
-  claim if any load in loads { @is_crossed(stretch, load) } { result }
+  claim result
+    == (@moves.any(move => move.stretch == stretch)
+      or any load in loads { @is_crossed(stretch, load) })
 
   starts = @by_day(first_day_ever, last_day_ever, road => road.beyond(stretch))
   @moves.any(move => move.stretch == stretch)
@@ -120,6 +215,7 @@ pub fn Network.has_history(self, stretch: StretchId, loads: [Load]) -> Bool {
 
 // Whether a load crosses a stretch, by its route on its own date.
 pub spec fn Network.is_crossed(self, stretch: StretchId, load: Load) -> Bool {
+  opaque
   @on(load.date).leads_over(load.start, stretch)
 }
 

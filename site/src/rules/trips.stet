@@ -133,5 +133,7 @@ fn spread(settlement: Settlement, charge: Charge, loads: [Load]) -> List<Money> 
     if not is_counted { 0 } else if cost.kind is :wear { load.timber.units } else { 1 }
   })
 
+  prove every at, load in loads { weights[at] == load_weight(settlement, cost, load) }
+  prove weights.sum() == loads.sum(load => load_weight(settlement, cost, load))
   charge.amount.split_by_weights(weights) else panic("a hauler is only charged for their loads")
 }

@@ -34,13 +34,19 @@ action reopen() {
     return toasts.show(explain(Refusal.problem(problem), change), kind: :error)
   }
 
-  var detail = "Its figures can then change, so statements that you've already sent must be replaced."
+  var detail =
+    "Its figures can then change, so statements that you've already sent must be replaced."
   if closed_through != period.shifted(-1)?.last_day() {
     detail += " It has no bills or loads, so the empty periods just before it reopen too."
   }
 
   title = period.title()
-  if await dialog.confirm("Reopen {title}?", detail: detail, accept: "Reopen", is_destructive: true) {
+  if await dialog.confirm(
+    "Reopen {title}?",
+    detail: detail,
+    accept: "Reopen",
+    is_destructive: true,
+  ) {
     editor.make_at_once(change, seen, "Reopened {title}.")
   }
 }
