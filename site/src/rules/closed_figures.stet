@@ -55,6 +55,7 @@ proof fn figures_are_kept(book: Book, after: Book, period: Period, cost: Cost) {
   require is_closed(book, period) and keeps_closed(book.records, after.records)
   claim has_same_figures(book, after, period, cost)
 
+  // All of the period's days are closed, so its entries are among those that are kept.
   (was, now) = (book.records, after.records)
   prove every date: Date {
     if period.has(date) { was.is_closed(date) }
@@ -94,6 +95,7 @@ proof fn same_crossings(was: Network, now: Network, stretch: StretchId, load: Lo
   require now.on(load.date).way_from(load.start) == was.on(load.date).way_from(load.start)
   claim now.is_crossed(stretch, load) == was.is_crossed(stretch, load)
 
+  // On either road, a load crosses just the stretches of its route.
   prove now.is_crossed(stretch, load) == now.on(load.date).way_from(load.start).has(stretch)
   prove was.is_crossed(stretch, load) == was.on(load.date).way_from(load.start).has(stretch)
 }

@@ -158,8 +158,6 @@ pub proof fn no_loads_no_charge(settlement: Settlement, position: Size) {
   spec records = settlement.book.records
   spec has_loads = any load in records.loads { load.hauler == records.haulers[position].id }
   claim has_loads or cents_borne(settlement.splits, position) == 0
-
-  prove has_loads or every it in settlement.splits { it.shares[position].amount == 0 }
 }
 
 // Each bill is on just one stretch, so what a payer bears on each adds up to what they bear in all.
