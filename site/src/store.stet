@@ -57,7 +57,7 @@ fn find_unreadable_texts() {
   }
 
   if (@is_unreadable or @is_unsaved) and Storage.get(@area, book_key) is some(text) {
-    if json.try_decode<Book>(text) is none and not texts.has(text) { texts.push(text) }
+    if json.try_decode<Book>(text) is none { texts = texts.filter(it => it != text) + [text] }
   }
 
   @unreadable_texts = texts

@@ -86,3 +86,12 @@ test "a road that there's no room to set aside is still on offer after a change"
   add_hauler(tab, "Elm")
   expect on_offer(tab) == [damaged]
 }
+
+test "the banner offers the road that's damaged now, even if that text was set aside before" {
+  tab = open_tab("/?screen=statements")
+  tab.store(:unsent, "road-book.unread", damaged)
+  tab.store(:unsent, "road-book.unread.2", "another")
+  tab.store(:unsent, "road-book", damaged)
+  tab.click("Download its text")
+  expect downloaded(tab) == [damaged]
+}
