@@ -24,7 +24,8 @@ tried mostly in Chromium.
 It opens with an example. "Start your own" gives you an empty road.
 
 - **Road** has the map and the outline. Add haulers, nest stretches outward from the mill, and name
-  the cutting site at the far end of each stretch that has one. Choose a stretch to see its split.
+  the cutting site at the far end of each stretch that has one. Choose a stretch to see its split
+  and its moves.
 - **Costs** are dated bills for fixed upkeep, wear or a bridge upgrade, and say who paid.
 - **Loads** are typed in, or imported from the mill's scale tickets.
 - **Statements** has one to print for each hauler, and a summary for the owner. It's also where a
@@ -38,6 +39,10 @@ another tab changes the road. What's in a form is kept only once it's saved.
 The browser has room for about 35,000 loads. If a change can't be saved, a banner says so until one
 is. If what's saved can't be read, the page says so and shows the example. The unreadable text
 can be downloaded from that notice, and stays in the menu after later changes.
+
+Roads and copies that were saved earlier open with nothing closed. An earlier version of the page
+drops a road's moves and closings, or can't read a road that has had moves, so reload any tab that's
+still running one.
 
 ## The rules
 
@@ -73,6 +78,8 @@ The brief left some things open, and this is what was decided.
   force on the period's last day. It reroutes all the loads that took that route.
 - The map, the outline and What if's new spur use the road as on the period's last day. The map's
   ribbons are still the timber that really crossed each stretch, so they may not meet after a move.
+- Stretches have one order for all periods, so dragging one can change its place in an earlier
+  period's outline, and the order of a statement's lines.
 - No change can cut a stretch off from the mill on any day. A stretch can't be deleted while a move
   is of it, or leads to it or from it.
 - A bill is refused as a repeat if it has the stretch, amount and invoice number of another, or its
@@ -100,8 +107,8 @@ The brief left some things open, and this is what was decided.
 
 These hold for every road and every set of entries. The claims are in site/src/rules, and are about
 calls that return, so they don't rule out a panic. They stop at the figures that a screen is given.
-They're about the road and its entries as they are now, and not about statements that were printed
-before an edit.
+They're about the road and its entries as they are now, so they only hold of a statement that was
+printed earlier if its period has been closed since.
 
 **Bills**
 
@@ -110,7 +117,9 @@ before an edit.
   and none of any other.
 - **Nobody pays for a road that their loads never crossed in that period,** or for a bridge upgrade
   unless one of those loads was over the old limit. A load's route is the unbroken chain of stretches
-  from its site to the mill.
+  from its site to the mill, on the load's own date.
+- **On any day, every stretch reaches the mill,** and branches as its latest move by then says, or
+  else as it did at first.
 - **Each share is less than a cent from its exact part,** by the table above. Who gets an odd cent is
   only tested.
 - **The figures on the Road cards and in the outline are each payer's own shares, added up.** So the
@@ -130,24 +139,43 @@ before an edit.
   bears nothing of a stretch that it never crossed, or of a bridge upgrade that it didn't need. Each
   part is less than a cent from its exact one.
 
+**Closed periods**
+
+- **A closed period keeps its bills and its loads, and the same loads count toward each bill,**
+  through any change but starting a new road or opening a copy. So each bill is split just as it was.
+  That adding or deleting a hauler who has no loads moves no odd cent is only tested, and so is each
+  load's part of a charge.
+- **It stays closed until it's reopened.** Reopening one reopens no other that has a bill or a load.
+  That Undo and Redo go back through closings in order is only tested.
+- **Closing is refused just if the period hasn't ended,** and closes just the days up to its last.
+  That the page gives it the device's date is only tested.
+- **A closed period stops a change just if that would alter its bills, its loads, their routes, its
+  moves or the billing cycle.** Which period the refusal names is only tested.
+
+**Repeats**
+
+- **The bills and the imported rows that are picked out to ask about are just those that the rules
+  above describe.** Whether two numbers are the same, and that the forms do ask, are only tested.
+
 **Changes**
 
-- **An edit, a move or a deletion does what it says, and leaves every other record as it was.** The
-  order of the stretches after an edit or a move is only tested.
+- **An edit, a move or a deletion does what it says, and leaves every other record as it was.** A new
+  route leaves the stretch's first route and its other moves alone. The order of the stretches after
+  an edit or a move is only tested, and so is which route a correction is applied to.
 - **Adding loads leaves the others as they were,** unless one has a new load's id. An import's ids
   are all new, but reading its rows is only tested. That a record from a form has a new id rests on
   its being random.
 - **No change but starting over undoes what was entered, corrected or deleted since it began.** That
   each form remembers the book that it began with is only tested, and so are Undo and Redo.
-- **If nothing has changed meanwhile, deleting a bill or a load is never refused.** Saving a bill or
-  a hauler, or deleting a hauler or a stretch, is then refused only if the bill is a repeat or the
-  records would disagree. That good loads, stretches and moves are accepted is only tested, as is
-  saving after another tab has changed other records.
+- **If nothing has changed meanwhile, deleting a bill or a load is only refused if it's closed.**
+  Saving a bill or a hauler, or deleting a hauler or a stretch, is then refused only if the bill is
+  closed or a repeat, or the records would disagree. That good loads, stretches and moves are
+  accepted is only tested, as is saving after another tab has changed other records.
 
 **What if**
 
 - **A scenario keeps the period's loads, less those of the haulers who leave,** and adds just the new
-  site's. The period's bills stay as they were, unless wear follows the tonnage.
+  site's, on its last day. The period's bills stay as they were, unless wear follows the tonnage.
 - **It starts from the figures on the Road cards,** and its new ones are each payer's own shares of
   the imagined bills, split by the rules above. A hauler who leaves pays nothing, and a payer's
   changes on the stretches add up to their whole change.
@@ -167,18 +195,21 @@ Nothing that fails that check is used. It's proved that the check passes just th
 
 - Which other entries count as the same bill, the same ticket or the same name.
 - The forms, reading scale tickets, saving, Undo, and two tabs that share a road.
+- The list of routes on a statement, and downloading a road that can't be read.
 - All that's drawn or printed, with its words, its order and the sums that a screen makes itself,
   such as the totals on the owner's summary. Page tests read these back, and compare them with
   answers that were worked out by hand.
 
 rules/plain.tests is a slow, plain model. The statements, each load's parts, the tallies and What if
-are compared with it to the cent, on generated roads. Moves and imports are tried on those roads too.
+are compared with it to the cent, on generated roads that have dated moves. Moves, imports and
+changes to a closed period are tried on those roads too.
 
 The printout's page breaks, the page's speed and what outlasts a crash were only tried by hand. With
-40 stretches, 300 bills and 8,000 loads in one period, saving an edit took about a quarter of a
-second, and showing all the statements took three. Killing Chromium lost no saved change. But a book
-from the page's first version that has over about 19,000 loads is too large to move to the storage
-that outlasts a crash, and can still lose its last minute.
+40 stretches, 300 bills and 8,000 loads in one period, saving an edit took about a tenth of a
+second, and showing all the statements took two. With 20 moves in that period, a save took a third of
+a second. Killing Chromium lost no saved change. But a book from the page's first version that has
+over about 19,000 loads is too large to move to the storage that outlasts a crash, and can still lose
+its last minute.
 
 ## The code
 
