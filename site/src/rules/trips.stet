@@ -98,7 +98,15 @@ pub fn trips(settlement: Settlement, statement: Statement) -> List<Trip> {
       }
     }
 
+    spec before = all
     add_parts(edit all, spread(settlement, charge, loads))
+
+    // Adding a part leaves the earlier ones as they were.
+    prove every done in 0..at {
+      all.sum(trip => trip.parts[done].units) == before.sum(trip => trip.parts[done].units)
+    } by {
+      prove every index, trip in all { trip.parts[done] == before[index].parts[done] }
+    }
   }
 
   all
