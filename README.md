@@ -12,12 +12,12 @@ tried mostly in Chromium.
 
 ## Questions for the owner
 
-1. **Should reopening an empty period reopen the empty ones before it?** Closing a period closes all
-   earlier ones, without end, so reopening them singly would never free the billing cycle. Today a
-   period with no bills or loads takes the empty ones just before it along, and the warning says so.
-   On the example, that's one more step after Jul–Sep: reopen Apr–Jun.
-2. **What should a correction do to a stretch that has already moved?** Today it changes just the
-   route that's showing, and keeps the stretch's other moves. The alternative is to erase them all.
+1. **When is a balance from before statements had due dates overdue?** Those statements have no due
+   date of their own. Today what's left of them falls due with the first numbered statement that
+   brings it forward. The alternative is that it's never overdue.
+2. **Can a refund make an old statement overdue again?** Today it can't. A refund is owed from its
+   date, but falls due with the statement that lists it. The alternative is to take it off the
+   payments, which would unsettle the last statement that they paid.
 
 ## Using it
 
@@ -30,19 +30,20 @@ It opens with an example. "Start your own" gives you an empty road.
 - **Loads** are typed in, or imported from the mill's scale tickets.
 - **Statements** has one to print for each hauler, and a summary for the owner. It's also where a
   period is closed or reopened.
+- **Accounts** has each hauler's closed statements and payments, what they owe and what's overdue.
+  Payments and refunds are recorded there.
 - **What if** takes haulers away or opens a site, and shows how everyone's share changes.
 
-The menu at the top right sets the billing cycle, and saves or opens a copy. Save one now and then,
-since clearing the browser's data erases the road. Undo goes back 50 changes, until you reload or
-another tab changes the road. What's in a form is kept only once it's saved.
+The menu at the top right sets the billing cycle and the days to pay, and saves or opens a copy. Save
+one now and then, since clearing the browser's data erases the road. Undo goes back 50 changes, until
+you reload or another tab changes the road. What's in a form is kept only once it's saved.
 
 The browser has room for about 35,000 loads. If a change can't be saved, a banner says so until one
 is. If what's saved can't be read, the page says so and shows the example. The unreadable text
 can be downloaded from that notice, and stays in the menu after later changes.
 
-Roads and copies that were saved earlier open with nothing closed. An earlier version of the page
-drops a road's moves and closings, or can't read a road that has had moves, so reload any tab that's
-still running one.
+Roads and copies that were saved earlier still open. An earlier version of the page drops a road's
+payments, statement numbers and Late marks when it saves, so reload any tab that's still running one.
 
 ## The rules
 
@@ -63,21 +64,26 @@ The brief left some things open, and this is what was decided.
 - A hauler's charge is divided among the loads that count toward that bill: wear by their timber,
   and upkeep or a bridge upgrade evenly.
 - A hauler who paid a bill is credited all of it, and still bears their share.
-- A statement covers one period. The page doesn't record payments of statements, or carry a balance
-  forward.
 - A period can be closed once it has ended by the device's date, which closes all earlier ones too.
-  A change is then refused whole if it adds, edits or deletes a bill, a load or a move whose old or
-  new date is closed, reroutes a closed load, or changes the billing cycle. The names of the road,
-  its stretches, sites and haulers can be corrected, but not the words of a closed bill.
-- Only the latest closed period can be reopened. Undo covers closing and reopening.
+  A change is then refused whole if it edits or deletes a bill, a load or a payment that a closed
+  period has billed, reroutes such a load, touches a move whose date is closed, or changes the billing
+  cycle. A closed entry's form says so as it opens. The names of the road, its stretches, sites and
+  haulers can be corrected, but not the words of a closed bill.
+- Only the latest closed period can be reopened. An empty one takes the empty ones just before it
+  along, and the warning says so. A period isn't empty if it has or carries a bill, a load or a
+  payment, or has numbered statements. Undo covers closing and reopening.
 - An open period is worked out again at each change, so close it when you send its statements.
 - A move is either a correction or a new route from a date, and you're asked which if any load has
   crossed the stretch or it has moved before. Each load takes the route of its own date, so one
   that's dated on the day of a move takes the new one. A second move on a date replaces the first.
 - A correction changes the route that's showing: the stretch's first, or else the move that's in
-  force on the period's last day. It reroutes all the loads that took that route.
+  force on the period's last day. It reroutes all the loads that took that route, and keeps the
+  stretch's other moves.
 - The map, the outline and What if's new spur use the road as on the period's last day. The map's
-  ribbons are still the timber that really crossed each stretch, so they may not meet after a move.
+  ribbons are still the timber that really crossed each stretch, so a ribbon may stop short after a
+  move. The caption then names the move.
+- The map is never taller than the window. If its labels would be too small to read, as on a phone,
+  it starts zoomed in at the mill.
 - Stretches have one order for all periods, so dragging one can change its place in an earlier
   period's outline, and the order of a statement's lines.
 - No change can cut a stretch off from the mill on any day. A stretch can't be deleted while a move
@@ -98,10 +104,52 @@ The brief left some things open, and this is what was decided.
   in another tab. Starting a new road, or opening a copy, replaces whatever is there, closed or not.
 - An import takes one file at a time. A weight such as 77,160 is refused, since it may be in pounds,
   unless the cells are divided by semicolons.
-- A hauler or a stretch can't be deleted while other records depend on it.
+- A hauler or a stretch can't be deleted while other records, such as payments, depend on it.
 - When wear follows the tonnage in What if, half a cent rounds up, and no bill grows past
   $100,000,000. A stretch that carried no timber keeps its bills as they are.
 - Money is in dollars and weights are in tonnes. There are eight colors for haulers, which then repeat.
+
+### Accounts
+
+- A payment or a refund has a date, an amount and an optional reference. A date after the device's is
+  refused. One with another's hauler, direction, amount and date is asked about, unless it's an edit
+  that changes none of those.
+- A statement has the balance brought forward, the period's payments and refunds, its charges and
+  credits, any adjustments, and the balance due. An open period's are marked Draft.
+- Closing numbers each statement that has a load, a line or a balance, counting from 1, by period and
+  then in the haulers' order. It's issued that day, and due after the road's days to pay. Those are
+  30 at first, and can be set from 0 to 120 for later closings.
+- Reopening cancels a period's numbers, which are never reused. Undoing a closing frees them.
+- What a hauler owes today is what their closed statements added, less all their payments and plus
+  all their refunds. Drafts' charges aren't owed yet.
+- Payments and credit balances settle the oldest statement first. What's left of one is overdue from
+  the day after it's due, and bringing it forward doesn't put that off.
+- Periods that were closed before there were accounts keep their statements as sent, with nothing
+  brought forward, no number and no due date. Their balances are brought forward to the next period.
+  One that's reopened becomes a period like any other.
+
+### Late entries
+
+- A bill, load or payment that's added, imported or redated into a closed period is asked about, once
+  for a whole import, and saved as late. It's in the list of its own date, marked Late, and is checked
+  for repeats as usual. The closed period keeps its figures on every screen.
+- The earliest open period carries it. A late payment is listed with that period's payments.
+- For a late bill or load, its own period is worked out again, and what has already been billed is
+  taken off, earlier adjustments included. A statement gets an adjustment for each bill whose share
+  or credit changes, and lists the hauler's late loads. The owner's summary has everyone's
+  adjustments. Road and What if ignore them.
+- A late entry can be edited or deleted until the period that carries it closes. It's only asked
+  about again if it's redated into another closed period, and it's no longer late if it's redated
+  into an open one.
+- Reopening a period makes the late entries that are dated in it ordinary ones, and it then carries
+  any other unbilled ones.
+
+### What must always hold
+
+- Every share, credit and payment enters a hauler's account exactly once, so their latest balance is
+  what it would be had everything been entered on time.
+- A closed statement's figures, number and dates never change until it's reopened.
+- A bill's charges and adjustments, with the owner's, add up to its cost to the cent.
 
 ## What's proved
 
