@@ -29,7 +29,8 @@ fn explain_problem(problem: Problem, change: Change) -> Text {
       "{latest.title()} is closed, and the billing cycle can't change while any period is."
     :not_ended(period) => "{period.title()} hasn't ended, so it can't be closed yet."
     :not_latest_closed(latest) => "{latest.title()} is closed too, and has to be reopened first."
-    :missing_hauler if change is :remove_hauler(_) => "This hauler has loads, or repairs that they paid for, so they stay in the book. To see the road without them, use What if."
+    :future_payment => "That date is in the future. Record it once the money has changed hands."
+    :missing_hauler if change is :remove_hauler(_) => "This hauler has loads, payments or repairs that they paid for, so they stay in the book. To see the road without them, use What if."
     :missing_stretch if change is :remove_stretch(_) => "This stretch has branches, costs or loads, in this period or another. Move or delete those first."
     :missing_site if change is :put_stretch(_, _) =>
       "Loads have been hauled from this site, so it has to keep a name."

@@ -5,7 +5,7 @@ import time { Date }
 import unicode
 import ./network { Move }
 import ./period { Period }
-import ./records { Cost, HaulerId, Load, Records, is_same_bill }
+import ./records { Cost, HaulerId, Load, Payment, Records, is_same_bill }
 import ./road { StretchId }
 
 pub type Problem =
@@ -24,6 +24,7 @@ pub type Problem =
   | cycle_is_closed(Period)
   | not_ended(Period)
   | not_latest_closed(Period)
+  | future_payment
 
 pub type Book { pub readonly records: Records }
   claim agree(@records)
@@ -41,11 +42,13 @@ pub spec fn agree(records: Records) -> Bool {
   are_distinct(records.haulers.map(hauler => hauler.id))
     and are_distinct(records.costs.map(cost => cost.id))
     and are_distinct(records.loads.map(load => load.id))
+    and are_distinct(records.payments.map(payment => payment.id))
     and are_distinct_names(records.haulers.map(hauler => hauler.name))
     and are_distinct_names(records.road.stretches.map(stretch => stretch.name))
     and are_distinct_names(records.road.stretches.filter_map(stretch => stretch.site))
     and (every cost in records.costs { cost_fits(records, cost) })
     and (every load in records.loads { load_fits(records, load) })
+    and (every payment in records.payments { payment_fits(records, payment) })
     and has_each_bill_once(records.costs)
     and has_each_ticket_once(records.loads)
 }
@@ -61,6 +64,10 @@ spec fn cost_fits(records: Records, cost: Cost) -> Bool {
 
 spec fn load_fits(records: Records, load: Load) -> Bool {
   has_site(records, load.start) and has_hauler(records, load.hauler) and load.timber < load.gross
+}
+
+spec fn payment_fits(records: Records, payment: Payment) -> Bool {
+  has_hauler(records, payment.hauler)
 }
 
 spec fn has_each_bill_once(costs: [Cost]) -> Bool {
@@ -97,6 +104,7 @@ pub fn Book.of(take records: Records) -> Book {
   check_names(records.road.stretches.filter_map(stretch => stretch.site))
   for cost in records.costs { check_cost(records, cost) }
   for load in records.loads { check_load(records, load) }
+  for payment in records.payments { check_payment(records, payment) }
   check_bills(records.costs)
   check_tickets(records.loads)
   Book { records }
@@ -130,7 +138,8 @@ fn first_repeat<T: Key + Copy + Owned>(items: [T]) -> Size? {
 fn check_ids(records: Records) {
   if first_repeat(records.haulers.map(hauler => hauler.id)) is not none
       or first_repeat(records.costs.map(cost => cost.id)) is not none
-      or first_repeat(records.loads.map(load => load.id)) is not none {
+      or first_repeat(records.loads.map(load => load.id)) is not none
+      or first_repeat(records.payments.map(payment => payment.id)) is not none {
     fail Problem.repeated_id
   }
 }
@@ -157,6 +166,12 @@ fn check_load(records: Records, load: Load) {
   if start.site is none { fail Problem.missing_site }
   if not has_hauler(records, load.hauler) { fail Problem.missing_hauler }
   if load.gross <= load.timber { fail Problem.lighter_than_its_timber }
+}
+
+fn check_payment(records: Records, payment: Payment) {
+  claim succeeds == payment_fits(records, payment)
+
+  if not has_hauler(records, payment.hauler) { fail Problem.missing_hauler }
 }
 
 // A bill that was entered twice would be charged twice, and credited twice.

@@ -4,6 +4,7 @@ import ./book { Book, Problem, agree }
 import ./closing { after_closing, after_reopening, check_closed, keeps_closed }
 import ./network { Move, Network, first_cut_off, in_outline_order }
 import ./records { Cost, CostId, Details, Hauler, HaulerId, Load, LoadId, Records }
+import ./records { Payment, PaymentId }
 import ./repeats { check_new_bill, check_new_loads, repeats_bill }
 import ./road { Stretch, StretchId }
 
@@ -22,6 +23,8 @@ pub type Change =
   | remove_cost(CostId)
   | put_loads(List<Load>)
   | remove_loads(List<LoadId>)
+  | put_payment(payment: Payment, today: Date)
+  | remove_payment(PaymentId)
   | close_period(day: Date, today: Date)
   | reopen_period(day: Date)
   | start_over(Book)
@@ -56,6 +59,10 @@ pub spec fn is_after(change: Change, before: Records, after: Records) -> Bool {
       and are_put(loads, before.loads, after.loads)
     :remove_loads(ids) => after == Records { ..before, loads: after.loads }
       and after.loads == before.loads.filter(it => not ids.has(it.id))
+    :put_payment(payment, _) => after == Records { ..before, payments: after.payments }
+      and is_put(payment, before.payments, after.payments, it => it.id == payment.id)
+    :remove_payment(id) => after == Records { ..before, payments: after.payments }
+      and after.payments == before.payments.filter(it => it.id != id)
     :close_period(day, today) => after_closing(before, day, today) returns closed_through
       and after == Records { ..before, closed_through }
     :reopen_period(day) => after_reopening(before, day) returns closed_through
@@ -121,10 +128,13 @@ pub fn changed(book: Book, change: Change) -> Book {
 fn edited(book: Book, change: Change) -> Book {
   claim if succeeds { is_after(change, book.records, result.records) }
 
-  // Nothing depends on a bill, a load or the road's details.
+  // Nothing depends on a bill, a load, a payment or the road's details.
   claim if change is :set_details(_) | :remove_cost(_) | :remove_loads(_) | :start_over(_) {
     succeeds
   }
+
+  claim if change is :remove_payment(_) { succeeds }
+  claim if change is :put_payment(payment, today) and today < payment.date { fails }
 
   spec is_repeat =
     change is :put_cost(cost) and book.records.costs.any(other => repeats_bill(cost, other))
@@ -165,6 +175,11 @@ fn edited(book: Book, change: Change) -> Book {
       check_new_loads(records.loads, loads)
     }
     :remove_loads(ids) => records.loads.retain(it => not ids.has(it.id))
+    :put_payment(payment, today) => {
+      if today < payment.date { fail Problem.future_payment }
+      put(edit records.payments, payment, it => it.id == payment.id)
+    }
+    :remove_payment(id) => records.payments.retain(it => it.id != id)
     :close_period(day, today) => records.closed_through = after_closing(records, day, today)
     :reopen_period(day) => records.closed_through = after_reopening(records, day)
     :start_over(other) => return other

@@ -6,7 +6,7 @@ import ./period { Period }
 import ./records { Records }
 
 // Whether `after` has all that `before` has closed, just as it was: the billing cycle, the bills,
-// the loads and their routes, and the moves.
+// the loads and their routes, the payments and the moves.
 pub spec fn keeps_closed(before: Records, after: Records) -> Bool {
   before.closed_through is none
     or (after.details.cycle == before.details.cycle
@@ -14,6 +14,8 @@ pub spec fn keeps_closed(before: Records, after: Records) -> Bool {
         == before.costs.filter(it => before.is_closed(it.date))
       and after.loads.filter(it => before.is_closed(it.date))
         == before.loads.filter(it => before.is_closed(it.date))
+      and after.payments.filter(it => before.is_closed(it.date))
+        == before.payments.filter(it => before.is_closed(it.date))
       and after.road.moves.filter(it => before.is_closed(it.date))
         == before.road.moves.filter(it => before.is_closed(it.date))
       and keeps_routes(before, after.road))
@@ -35,6 +37,7 @@ pub fn check_closed(before: Records, after: Records) {
   if after.details.cycle != before.details.cycle { fail Problem.cycle_is_closed(latest) }
   check_entries(before, before.costs, after.costs, it => it.date)
   check_entries(before, before.loads, after.loads, it => it.date)
+  check_entries(before, before.payments, after.payments, it => it.date)
   check_entries(before, before.road.moves, after.road.moves, it => it.date)
   if after.road != before.road { check_routes(before, after.road) }
 }

@@ -8,7 +8,7 @@ import ./book { Book }
 import ./network { Network }
 import ./period { Period }
 import ./records { Amount, Cost, CostId, Details, Hauler, HaulerId, Kind, Load, LoadId }
-import ./records { Records, Weight }
+import ./records { Payment, PaymentId, Records, Weight }
 import ./road { Stretch, StretchId }
 
 pub const trunk = StretchId(1)
@@ -37,6 +37,10 @@ pub fn load(
   gross: Weight,
 ) -> Load {
   Load { id: LoadId(id), date: day(date), hauler, start, timber, gross, ticket: "T{id}" }
+}
+
+pub fn payment(id: Int, date: Str, hauler: HaulerId, amount: Amount) -> Payment {
+  Payment { id: PaymentId(id), date: day(date), hauler, direction: :payment, amount }
 }
 
 // In spring, Ash hauls 50 t from the north, Bell 40 t from the south, and Cole 10 t from the north.

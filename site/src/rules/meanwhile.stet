@@ -2,7 +2,7 @@
 // time it's made.
 import ./book { Book, Problem }
 import ./changes { Change, changed, is_after }
-import ./records { Cost, Hauler, Records }
+import ./records { Cost, Hauler, Payment, Records }
 import ./road { Stretch }
 
 pub type Refusal = changed_meanwhile | problem(Problem)
@@ -56,6 +56,8 @@ fn agree_on(change: Change, a: Records, b: Records) -> Bool {
       are_alike(a.loads, b.loads, it => ids.has(it.id))
     }
     :remove_loads(ids) => are_alike(a.loads, b.loads, it => ids.has(it.id))
+    :put_payment(Payment { id, .. }, _) | :remove_payment(id) =>
+      are_alike(a.payments, b.payments, it => it.id == id)
     :close_period(_, _) | :reopen_period(_) =>
       a.closed_through == b.closed_through and a.details.cycle == b.details.cycle
     :start_over(_) => true
@@ -75,6 +77,7 @@ spec fn keeps_news(seen: Records, now: Records, after: Records) -> Bool {
     and keeps(seen.haulers, now.haulers, after.haulers, it => it.id)
     and keeps(seen.costs, now.costs, after.costs, it => it.id)
     and keeps(seen.loads, now.loads, after.loads, it => it.id)
+    and keeps(seen.payments, now.payments, after.payments, it => it.id)
 }
 
 spec fn keeps<T: Equal, K: Equal>(seen: [T], now: [T], after: [T], id_of: fn(T) -> K) -> Bool {

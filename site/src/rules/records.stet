@@ -17,6 +17,7 @@ pub type Weight = Tonnes where 0 < it <= 250, "Enter a weight in tonnes, from 0.
 pub type HaulerId = distinct Int
 pub type CostId = distinct Int
 pub type LoadId = distinct Int
+pub type PaymentId = distinct Int
 
 pub data Hauler { key id: HaulerId, name: Text }
 pub Hauler is Json
@@ -53,6 +54,29 @@ pub data Load {
 
 pub Load is Json
 
+pub type Direction = payment | refund
+pub Direction is Json
+
+// Money that a hauler paid to the owner, or that the owner refunded to them.
+pub data Payment {
+  key id: PaymentId,
+  date: Date,
+  hauler: HaulerId,
+  direction: Direction,
+  amount: Amount,
+  reference: Text = "",
+}
+
+pub Payment is Json
+
+// What it adds to the hauler's balance.
+pub fn Payment.effect(self) -> Money {
+  claim result.units == if @direction is :refund { @amount.units } else { -@amount.units }
+
+  amount: Money = @amount
+  if @direction is :refund { amount } else { -amount }
+}
+
 pub data Details { title: Text, mill: Text, owner: Text, cycle: Cycle }
 pub Details is Json
 
@@ -63,6 +87,7 @@ pub data Records {
   haulers: List<Hauler> = [],
   costs: List<Cost> = [],
   loads: List<Load> = [],
+  payments: List<Payment> = [],
   closed_through: Date? = none,
 }
 

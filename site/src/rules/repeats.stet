@@ -3,7 +3,7 @@
 // failed them could no longer be read.
 import unicode
 import ./book { Problem }
-import ./records { Cost, Load, LoadId, is_same_bill }
+import ./records { Cost, Load, LoadId, Payment, is_same_bill }
 
 // What's left of an invoice's or a ticket's number without its case, spaces, punctuation and
 // leading zeros. Each run of digits begins with a #, which keeps 1-23 apart from 12-3.
@@ -107,3 +107,18 @@ pub fn rows_to_query(loads: [Load], rows: [Load]) -> List<Load> {
 }
 
 fn unnumbered(load: Load) -> Load { Load { ..load, id: LoadId(0), ticket: "" } }
+
+// The other payments that `payment` may repeat. An edit to just its reference repeats none.
+pub fn payments_to_query(payments: [Payment], payment: Payment) -> List<Payment> {
+  spec is_news = not any saved in payments { saved.id == payment.id and is_like(saved, payment) }
+  claim every other: Payment {
+    result.has(other) == (is_news and payments.has(other) and is_like(other, payment))
+  }
+
+  alike = payments.filter(other => is_like(other, payment))
+  if alike.any(saved => saved.id == payment.id) { [] } else { alike }
+}
+
+fn is_like(a: Payment, b: Payment) -> Bool {
+  a.hauler == b.hauler and a.direction == b.direction and a.amount == b.amount and a.date == b.date
+}
