@@ -93,7 +93,8 @@ pub live sites = @road.stretches.filter(it => it.site is not none)
 
 pub live is_closed = @book.records.is_closed(@period.last_day())
 
-pub live settlement = settle(@book, @period)
+// The period's own figures, which its late entries are no part of.
+pub live settlement = settle(@book.known_in(@period), @period)
 
 // The date that a new entry starts with: today, or the nearest day in the period that's showing.
 pub live usual_date = if @period.has(@today) {

@@ -25,6 +25,7 @@ pub type Problem =
   | not_ended(Period)
   | not_latest_closed(Period)
   | future_payment
+  | wrongly_late
 
 pub type Book { pub readonly records: Records }
   claim agree(@records)
@@ -60,14 +61,24 @@ spec fn are_distinct_names(names: [Text]) -> Bool {
 spec fn cost_fits(records: Records, cost: Cost) -> Bool {
   has_stretch(records, cost.stretch)
     and (if cost.paid_by is some(payer) { has_hauler(records, payer) })
+    and mark_fits(records, cost.date, cost.late_after)
 }
 
 spec fn load_fits(records: Records, load: Load) -> Bool {
-  has_site(records, load.start) and has_hauler(records, load.hauler) and load.timber < load.gross
+  has_site(records, load.start)
+    and has_hauler(records, load.hauler)
+    and load.timber < load.gross
+    and mark_fits(records, load.date, load.late_after)
 }
 
 spec fn payment_fits(records: Records, payment: Payment) -> Bool {
-  has_hauler(records, payment.hauler)
+  has_hauler(records, payment.hauler) and mark_fits(records, payment.date, payment.late_after)
+}
+
+// A late entry's own period is closed, and so are all before the one that carries it.
+fn mark_fits(records: Records, date: Date, late_after: Date?) -> Bool {
+  closed_day = late_after else return true
+  records.closed_through is some(last) and date <= closed_day <= last
 }
 
 spec fn has_each_bill_once(costs: [Cost]) -> Bool {
@@ -107,6 +118,25 @@ pub fn Book.of(take records: Records) -> Book {
   for payment in records.payments { check_payment(records, payment) }
   check_bills(records.costs)
   check_tickets(records.loads)
+  Book { records }
+}
+
+// The book as a period's statements know it, without the late bills and loads that later periods
+// carry.
+pub fn Book.known_in(self, period: Period) -> Book {
+  claim result.records == Records {
+    ..@records,
+    costs: @records.costs.filter(
+      it => it.late_after is none or it.billed_in(period.cycle) <= period.number
+    ),
+    loads: @records.loads.filter(
+      it => it.late_after is none or it.billed_in(period.cycle) <= period.number
+    ),
+  }
+
+  var records = @records
+  records.costs.retain(it => it.late_after is none or it.billed_in(period.cycle) <= period.number)
+  records.loads.retain(it => it.late_after is none or it.billed_in(period.cycle) <= period.number)
   Book { records }
 }
 
@@ -157,6 +187,7 @@ fn check_cost(records: Records, cost: Cost) {
 
   if records.road.find(cost.stretch) is none { fail Problem.missing_stretch }
   if cost.paid_by is some(payer) and not has_hauler(records, payer) { fail Problem.missing_hauler }
+  if not mark_fits(records, cost.date, cost.late_after) { fail Problem.wrongly_late }
 }
 
 fn check_load(records: Records, load: Load) {
@@ -166,12 +197,14 @@ fn check_load(records: Records, load: Load) {
   if start.site is none { fail Problem.missing_site }
   if not has_hauler(records, load.hauler) { fail Problem.missing_hauler }
   if load.gross <= load.timber { fail Problem.lighter_than_its_timber }
+  if not mark_fits(records, load.date, load.late_after) { fail Problem.wrongly_late }
 }
 
 fn check_payment(records: Records, payment: Payment) {
   claim succeeds == payment_fits(records, payment)
 
   if not has_hauler(records, payment.hauler) { fail Problem.missing_hauler }
+  if not mark_fits(records, payment.date, payment.late_after) { fail Problem.wrongly_late }
 }
 
 // A bill that was entered twice would be charged twice, and credited twice.

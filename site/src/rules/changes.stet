@@ -1,7 +1,7 @@
 // The changes that can be made to a book. Each one gives a new book, or is refused whole.
 import time { Date }
 import ./book { Book, Problem, agree }
-import ./closing { after_closing, after_reopening, check_closed, keeps_closed }
+import ./closing { after_closing, check_closed, keeps_closed, with_reopened }
 import ./network { Move, Network, first_cut_off, in_outline_order }
 import ./records { Cost, CostId, Details, Hauler, HaulerId, Load, LoadId, Records }
 import ./records { Payment, PaymentId }
@@ -65,8 +65,7 @@ pub spec fn is_after(change: Change, before: Records, after: Records) -> Bool {
       and after.payments == before.payments.filter(it => it.id != id)
     :close_period(day, today) => after_closing(before, day, today) returns closed_through
       and after == Records { ..before, closed_through }
-    :reopen_period(day) => after_reopening(before, day) returns closed_through
-      and after == Records { ..before, closed_through }
+    :reopen_period(day) => with_reopened(before, day) returns records and after == records
     :start_over(other) => after == other.records
   }
 }
@@ -113,14 +112,16 @@ spec fn has_just(road: Network, others: [Stretch], stretch: Stretch) -> Bool {
 
 pub fn changed(book: Book, change: Change) -> Book {
   spec is_allowed = edited(book, change) returns after
-    and (change is :start_over(_) or keeps_closed(book.records, after.records))
+    and (change is :start_over(_) | :reopen_period(_) or keeps_closed(book.records, after.records))
   claim succeeds == is_allowed
   claim if succeeds { edited(book, change) returns after and after == result }
   claim if succeeds { is_after(change, book.records, result.records) }
-  claim if succeeds and change is not :start_over(_) { keeps_closed(book.records, result.records) }
+  claim if succeeds and change is not :start_over(_) | :reopen_period(_) {
+    keeps_closed(book.records, result.records)
+  }
 
   after = edited(book, change)
-  if change is not :start_over(_) { check_closed(book.records, after.records) }
+  if change is not :start_over(_) | :reopen_period(_) { check_closed(book.records, after.records) }
   after
 }
 
@@ -181,7 +182,7 @@ fn edited(book: Book, change: Change) -> Book {
     }
     :remove_payment(id) => records.payments.retain(it => it.id != id)
     :close_period(day, today) => records.closed_through = after_closing(records, day, today)
-    :reopen_period(day) => records.closed_through = after_reopening(records, day)
+    :reopen_period(day) => records = with_reopened(records, day)
     :start_over(other) => return other
   }
 

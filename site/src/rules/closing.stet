@@ -3,27 +3,28 @@ import time { Date }
 import ./book { Problem }
 import ./network { Network, first_day_ever, last_day_ever }
 import ./period { Period }
-import ./records { Records }
+import ./records { Cost, Load, Payment, Records }
 
 // Whether `after` has all that `before` has closed, just as it was: the billing cycle, the bills,
-// the loads and their routes, the payments and the moves.
+// loads and payments that its closed periods have billed, those loads' routes, and the moves.
 pub spec fn keeps_closed(before: Records, after: Records) -> Bool {
+  (cycle, open) = (before.details.cycle, before.first_open())
   before.closed_through is none
-    or (after.details.cycle == before.details.cycle
-      and after.costs.filter(it => before.is_closed(it.date))
-        == before.costs.filter(it => before.is_closed(it.date))
-      and after.loads.filter(it => before.is_closed(it.date))
-        == before.loads.filter(it => before.is_closed(it.date))
-      and after.payments.filter(it => before.is_closed(it.date))
-        == before.payments.filter(it => before.is_closed(it.date))
-      and after.road.moves.filter(it => before.is_closed(it.date))
-        == before.road.moves.filter(it => before.is_closed(it.date))
+    or (after.details.cycle == cycle
+      and after.costs.filter(it => it.billed_in(cycle) < open)
+        == before.costs.filter(it => it.billed_in(cycle) < open)
+      and after.loads.filter(it => it.billed_in(cycle) < open)
+        == before.loads.filter(it => it.billed_in(cycle) < open)
+      and after.payments.filter(it => it.billed_in(cycle) < open)
+        == before.payments.filter(it => it.billed_in(cycle) < open)
+      and after.road.moves.filter(it => Period.around(it.date, cycle).number < open)
+        == before.road.moves.filter(it => Period.around(it.date, cycle).number < open)
       and keeps_routes(before, after.road))
 }
 
 spec fn keeps_routes(before: Records, road: Network) -> Bool {
   every load in before.loads {
-    if before.is_closed(load.date) {
+    if load.billed_in(before.details.cycle) < before.first_open() {
       road.on(load.date).way_from(load.start) == before.road.on(load.date).way_from(load.start)
     }
   }
@@ -34,11 +35,17 @@ pub fn check_closed(before: Records, after: Records) {
   claim succeeds == keeps_closed(before, after)
 
   latest = before.latest_closed() else return
-  if after.details.cycle != before.details.cycle { fail Problem.cycle_is_closed(latest) }
-  check_entries(before, before.costs, after.costs, it => it.date)
-  check_entries(before, before.loads, after.loads, it => it.date)
-  check_entries(before, before.payments, after.payments, it => it.date)
-  check_entries(before, before.road.moves, after.road.moves, it => it.date)
+  cycle = before.details.cycle
+  if after.details.cycle != cycle { fail Problem.cycle_is_closed(latest) }
+  check_entries(before, before.costs, after.costs, it => it.billed_in(cycle))
+  check_entries(before, before.loads, after.loads, it => it.billed_in(cycle))
+  check_entries(before, before.payments, after.payments, it => it.billed_in(cycle))
+  check_entries(
+    before,
+    before.road.moves,
+    after.road.moves,
+    it => Period.around(it.date, cycle).number,
+  )
   if after.road != before.road { check_routes(before, after.road) }
 }
 
@@ -46,10 +53,11 @@ fn check_entries<T: Equal + Copy + Owned>(
   records: Records,
   before: [T],
   after: [T],
-  date_of: fn(T) -> Date,
+  number_of: fn(T) -> Int,
 ) {
-  was = before.filter(it => records.is_closed(date_of(it)))
-  now = after.filter(it => records.is_closed(date_of(it)))
+  open = records.first_open()
+  was = before.filter(it => number_of(it) < open)
+  now = after.filter(it => number_of(it) < open)
   if was == now { return }
 
   // The first entry that differs was added, or else was edited or deleted.
@@ -57,18 +65,19 @@ fn check_entries<T: Equal + Copy + Owned>(
   while was.get(at) == now.get(at) { at += 1 }
 
   entry = if now.size > was.size { now[at] } else { was[at] }
-  fail Problem.closed(Period.around(date_of(entry), records.details.cycle))
+  fail Problem.closed(Period { cycle: records.details.cycle, number: number_of(entry) })
 }
 
 fn check_routes(before: Records, road: Network) {
   claim succeeds == keeps_routes(before, road)
 
+  cycle = before.details.cycle
   was = before.road.by_day(first_day_ever, last_day_ever, it => it)
   now = road.by_day(first_day_ever, last_day_ever, it => it)
   for load in before.loads {
-    if not before.is_closed(load.date) { continue }
+    if load.billed_in(cycle) >= before.first_open() { continue }
     if now.on(load.date).way_from(load.start) != was.on(load.date).way_from(load.start) {
-      fail Problem.reroutes_closed(Period.around(load.date, before.details.cycle))
+      fail Problem.reroutes_closed(Period { cycle, number: load.billed_in(cycle) })
     }
   }
 }
@@ -89,7 +98,7 @@ pub fn after_closing(records: Records, day: Date, today: Date) -> Date? {
   if records.is_closed(day) { records.closed_through } else { closing.last_day() }
 }
 
-// What `closed_through` becomes when the period of `day` is reopened. A period that has no entries
+// What `closed_through` becomes when the period of `day` is reopened. An empty period
 // takes the empty ones before it along, or there would be no end of closed periods to reopen.
 pub fn after_reopening(records: Records, day: Date) -> Date? {
   spec period = Period.around(day, records.details.cycle)
@@ -101,16 +110,44 @@ pub fn after_reopening(records: Records, day: Date) -> Date? {
     }
   }
 
-  // No other period that has a bill or a load is reopened with it.
+  // No other period is reopened with it, unless that's empty.
   claim if succeeds {
-    every date in records.dates() {
+    every date in records.busy_days() {
       if records.is_closed(date) and not period.has(date) { after.is_closed(date) }
     }
   }
 
   latest = records.latest_closed() else return none
   if not latest.has(day) { fail Problem.not_latest_closed(latest) }
-  dates = records.dates().filter(date => latest.reaches(date))
+  dates = records.busy_days().filter(date => latest.reaches(date))
   if dates.any(date => latest.has(date)) { return latest.shifted(-1)?.last_day() }
   Period.around(try dates.max(), latest.cycle).last_day()
+}
+
+// The records once the period of `day` is reopened.
+pub fn with_reopened(take records: Records, day: Date) -> Records {
+  closed_through = after_reopening(records, day)
+  Records {
+    ..records,
+    closed_through,
+    costs: records.costs.map(it => Cost {
+      ..it,
+      late_after: mark_left(it.date, it.late_after, closed_through),
+    }),
+    loads: records.loads.map(it => Load {
+      ..it,
+      late_after: mark_left(it.date, it.late_after, closed_through),
+    }),
+    payments: records.payments.map(it => Payment {
+      ..it,
+      late_after: mark_left(it.date, it.late_after, closed_through),
+    }),
+  }
+}
+
+// A late entry becomes an ordinary one if its own period is open again. Otherwise it passes to the
+// earliest open period, unless a closed one carries it.
+fn mark_left(date: Date, late_after: Date?, closed_through: Date?) -> Date? {
+  (mark, last) = (try late_after, try closed_through)
+  if last < date { none } else if last < mark { last } else { mark }
 }

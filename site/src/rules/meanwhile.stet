@@ -58,10 +58,17 @@ fn agree_on(change: Change, a: Records, b: Records) -> Bool {
     :remove_loads(ids) => are_alike(a.loads, b.loads, it => ids.has(it.id))
     :put_payment(Payment { id, .. }, _) | :remove_payment(id) =>
       are_alike(a.payments, b.payments, it => it.id == id)
-    :close_period(_, _) | :reopen_period(_) =>
-      a.closed_through == b.closed_through and a.details.cycle == b.details.cycle
+    :close_period(_, _) => have_same_closings(a, b)
+    :reopen_period(_) => have_same_closings(a, b)
+      and are_alike(a.costs, b.costs, it => it.late_after is not none)
+      and are_alike(a.loads, b.loads, it => it.late_after is not none)
+      and are_alike(a.payments, b.payments, it => it.late_after is not none)
     :start_over(_) => true
   }
+}
+
+fn have_same_closings(a: Records, b: Records) -> Bool {
+  a.closed_through == b.closed_through and a.details.cycle == b.details.cycle
 }
 
 fn are_alike<T: Equal + Copy + Owned>(a: [T], b: [T], is_named: fn(T) -> Bool) -> Bool {

@@ -26,6 +26,14 @@ pub Hauler is Json
 pub type Kind = upkeep | wear | bridge(old_limit: Weight)
 pub Kind is Json
 
+// A bill, a load or a payment is late if it was entered once its period had closed. Its
+// `late_after` is then the last day that was closed, and the period after that day carries it. This
+// returns the number of the period whose statements have the entry.
+fn billing_number(date: Date, late_after: Date?, cycle: Cycle) -> Int {
+  closed_day = late_after else return Period.around(date, cycle).number
+  Period.around(closed_day, cycle).number + 1
+}
+
 // `paid_by` is the hauler who settled the bill, or none if the owner did.
 pub data Cost {
   key id: CostId,
@@ -36,9 +44,12 @@ pub data Cost {
   amount: Amount,
   paid_by: HaulerId? = none,
   invoice: Text = "",
+  late_after: Date? = none,
 }
 
 pub Cost is Json
+
+pub fn Cost.billed_in(self, cycle: Cycle) -> Int { billing_number(@date, @late_after, cycle) }
 
 // One truckload, from the site at the far end of the stretch `start` to the mill. `gross` is the
 // weight of the truck with its timber.
@@ -50,9 +61,12 @@ pub data Load {
   timber: Weight,
   gross: Weight,
   ticket: Text = "",
+  late_after: Date? = none,
 }
 
 pub Load is Json
+
+pub fn Load.billed_in(self, cycle: Cycle) -> Int { billing_number(@date, @late_after, cycle) }
 
 pub type Direction = payment | refund
 pub Direction is Json
@@ -65,9 +79,12 @@ pub data Payment {
   direction: Direction,
   amount: Amount,
   reference: Text = "",
+  late_after: Date? = none,
 }
 
 pub Payment is Json
+
+pub fn Payment.billed_in(self, cycle: Cycle) -> Int { billing_number(@date, @late_after, cycle) }
 
 // What it adds to the hauler's balance.
 pub fn Payment.effect(self) -> Money {
@@ -119,6 +136,14 @@ pub fn Records.dates(self) -> List<Date> {
   @costs.map(cost => cost.date) + @loads.map(load => load.date)
 }
 
+// A day of each period that isn't empty, since it has an entry or carries a late one.
+pub fn Records.busy_days(self) -> List<Date> {
+  marks = @costs.filter_map(it => it.late_after)
+    + @loads.filter_map(it => it.late_after)
+    + @payments.filter_map(it => it.late_after)
+  @dates() + @payments.map(it => it.date) + marks.filter_map(day => day.plus_days(1))
+}
+
 pub fn Records.latest_date(self) -> Date? { @dates().max_by(date => date.day_number()) }
 
 pub fn Records.latest_closed(self) -> Period? { Period.around(try @closed_through, @details.cycle) }
@@ -127,10 +152,13 @@ pub fn Records.is_closed(self, date: Date) -> Bool {
   @latest_closed() is some(period) and period.reaches(date)
 }
 
-// The periods that have any entries, latest first.
+// The number of the earliest open period.
+pub fn Records.first_open(self) -> Int { (@latest_closed() else return 0).number + 1 }
+
+// The periods that aren't empty, latest first.
 pub fn Records.periods(self) -> List<Period> {
   var periods = List<Period>()
-  for date in @dates() {
+  for date in @busy_days() {
     period = Period.around(date, @details.cycle)
     if not periods.has(period) { periods.push(period) }
   }

@@ -57,7 +57,13 @@ fn is_missing(number: Str) -> Bool { unicode.trim(number).is_empty() }
 pub fn bills_to_query(costs: [Cost], cost: Cost) -> List<Cost> {
   // It's new, or an edit has changed more than its work, its stretch and its kind.
   spec is_news = not any saved in costs {
-    cost == Cost { ..saved, work: cost.work, stretch: cost.stretch, kind: cost.kind }
+    cost == Cost {
+      ..saved,
+      work: cost.work,
+      stretch: cost.stretch,
+      kind: cost.kind,
+      late_after: cost.late_after,
+    }
   }
 
   claim every other in result { is_news and costs.has(other) and other.id != cost.id }
@@ -98,7 +104,8 @@ pub fn rows_to_query(loads: [Load], rows: [Load]) -> List<Load> {
   claim every row in result { rows.has(row) }
   claim every row in rows {
     result.has(row) == any load in loads {
-      is_missing(load.ticket) and row == Load { ..load, id: row.id, ticket: row.ticket }
+      is_missing(load.ticket)
+        and row == Load { ..load, id: row.id, ticket: row.ticket, late_after: row.late_after }
     }
   }
 
@@ -106,7 +113,7 @@ pub fn rows_to_query(loads: [Load], rows: [Load]) -> List<Load> {
   rows.filter(row => ticketless.has(unnumbered(row)))
 }
 
-fn unnumbered(load: Load) -> Load { Load { ..load, id: LoadId(0), ticket: "" } }
+fn unnumbered(load: Load) -> Load { Load { ..load, id: LoadId(0), ticket: "", late_after: none } }
 
 // The other payments that `payment` may repeat. An edit to just its reference repeats none.
 pub fn payments_to_query(payments: [Payment], payment: Payment) -> List<Payment> {

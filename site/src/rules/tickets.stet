@@ -76,7 +76,7 @@ data BadRow { message: Text }
 fn add_load(edit reading: Reading, edit by_ticket: Map<Text, Load>, load: Load) {
   key = plain_ticket(load) else return reading.loads.push(load)
   if by_ticket.get(key) is some(entered) {
-    if (Load { ..load, id: entered.id, ticket: entered.ticket }) != entered {
+    if (Load { ..entered, id: load.id, ticket: load.ticket, late_after: none }) != load {
       fail BadRow { message: "Ticket {load.ticket} is already entered, with other details." }
     }
 
