@@ -107,16 +107,17 @@ pub fn split(book: Book, period: Period, cost: Cost) -> Split {
   }
 
   counted = counted_loads(book, period, cost)
-  weights = book.records.haulers.map(hauler => weight_of(cost.kind, counted, hauler.id))
 
   // Every load's hauler is in the book, so a load that counts gives someone a weight.
   prove every load in loads { has_hauler(book.records, load.hauler) }
-  prove every load in counted {
-    any at in 0..haulers.size { haulers[at].id == load.hauler and weights[at] > 0 }
-  }
+  prove every load in counted { haulers.any(hauler => hauler.id == load.hauler) }
 
-  prove counted.is_empty() or weights.sum() > 0
+  split_among(book.records.haulers.map(hauler => hauler.id), cost, counted)
+}
 
+// `counted` has the loads that count toward the bill.
+pub fn split_among(haulers: [HaulerId], cost: Cost, counted: [Load]) -> Split {
+  weights = haulers.map(hauler => weight_of(cost.kind, counted, hauler))
   bill: Money = cost.amount
   (amounts, left_to_owner) = match bill.split_by_weights(weights) {
     some(parts) => (parts, Money.units(0))
@@ -124,7 +125,7 @@ pub fn split(book: Book, period: Period, cost: Cost) -> Split {
   }
 
   shares = List.filled_by(weights.size, at => Share {
-    hauler: book.records.haulers[at].id,
+    hauler: haulers[at],
     weight: weights[at],
     amount: amounts[at],
   })

@@ -1,0 +1,65 @@
+import ./changes { Change, changed }
+import ./creek { ash, bell, cole, cost, creek, day, load, north, payment, spring, spur, trunk }
+import ./late { marked }
+import ./road { Stretch }
+
+const today = day("2027-01-01")
+
+fn entered(book: Book, changes: [Change]) -> Book {
+  var after = book
+  for change in changes { after = changed(after, marked(after.records, change)) }
+
+  after
+}
+
+fn closing(date: Str) -> Change { :close_period(day(date), today) }
+
+// Ash's, Bell's and Cole's, so many periods after the spring.
+fn balances(book: Book, steps: Int) -> List<Money> {
+  List.filled_by(3, at => Ledger.of(book).balance_by(spring().number + steps, at))
+}
+
+fn adjustments(book: Book, steps: Int, payer: Size?) -> List<Text> {
+  parts = Ledger.of(book).adjustments(spring().number + steps, payer)
+  parts.map(it => "{it.cost.work} {it.share} {it.credit}")
+}
+
+test "a balance runs on from period to period, with payments and refunds" {
+  book = entered(creek(), [
+    :put_payment(payment(1, "2026-07-01", bell, 1000), today),
+    :put_payment(Payment { ..payment(2, "2026-10-01", cole, 366.67), direction: :refund }, today),
+  ])
+  expect [-2, -1, 0, 1, 2].map(steps => balances(book, steps)) == [
+    [0, 0, 0],
+    [-300, 300, 0],
+    [733.34, 1233.33, -366.67],
+    [733.34, 233.33, -366.67],
+    [733.34, 233.33, 0],
+  ]
+}
+
+test "a late bill is credited once, though a later load changes its shares again" {
+  book = entered(creek(), [
+    closing("2026-04-01"),
+    :put_cost(Cost { ..cost(9, "2026-05-01", north, "Patching", :wear, 120), paid_by: ash }),
+    closing("2026-07-01"),
+    :put_loads([load(9, "2026-05-01", cole, north, 40, 44)]),
+  ])
+  expect balances(book, 0) == balances(creek(), 0) and adjustments(book, 0, 0).is_empty()
+  expect adjustments(book, 1, 0) == ["Patching 100.00 120.00"]
+  expect adjustments(book, 1, 1).is_empty()
+  expect adjustments(book, 2, 0)
+    == ["Grading -142.86 0.00", "Gravel -200.00 0.00", "Patching -40.00 0.00"]
+  expect adjustments(book, 3, 0).is_empty()
+}
+
+test "a late load takes an unused stretch's bill from the owner" {
+  book = entered(creek(), [
+    closing("2026-04-01"),
+    :put_stretch(Stretch { ..creek().records.road.stretches[3], site: "Elm Block" }, none),
+    :put_loads([load(9, "2026-05-01", bell, spur, 1, 20)]),
+    :put_cost(cost(9, "2026-01-01", trunk, "Signs", :upkeep, 7)),
+  ])
+  expect adjustments(book, 1, none) == ["Culvert -80.00 0.00", "Signs 0.00 7.00"]
+  expect adjustments(book, 1, 1) == ["Grading 5.94 0.00", "Culvert 80.00 0.00", "Signs 7.00 0.00"]
+}
