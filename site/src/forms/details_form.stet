@@ -1,15 +1,15 @@
-// The road's names and its billing cycle. The same form starts a new road.
+// The road's names, its billing cycle and its days to pay. The same form starts a new road.
 import ../rules/book { Book }
 import ../rules/period { Cycle }
-import ../rules/records { Details, Records }
+import ../rules/records { DaysToPay, Details, Records, usual_days_to_pay }
 import ../store
 import ./editor
 import ./form_parts { FormDialog, Name }
 
 // `details` is none for a new road.
 pub view DetailsForm(details: Details?) {
-  fn save(title: Name, mill: Name, owner: Name, cycle: Cycle) {
-    entered = Details { title: title.trim(), mill: mill.trim(), owner: owner.trim(), cycle }
+  fn save(title: Name, mill: Name, owner: Name, cycle: Cycle, days_to_pay: DaysToPay) {
+    entered = Details { title: title.trim(), mill: mill.trim(), owner: owner.trim(), cycle, days_to_pay }
     if details is not none { return editor.commit(:set_details(entered)) }
     empty = Book.of(Records { details: entered }) catch _ { panic("an empty book can't disagree") }
     editor.close()
@@ -43,6 +43,13 @@ pub view DetailsForm(details: Details?) {
           "Changing this works out past periods again, so they won't match statements that you've already sent."
         </p>
       }
+      <label>
+        "Days to pay"
+        <input name="days_to_pay" inputmode="numeric" value={details?.days_to_pay else usual_days_to_pay}/>
+      </label>
+      <p class="hint">
+        "A statement is due this long after you close its period. Those that are already closed keep their dates."
+      </p>
       <footer>
         <button type="button" on.click={editor.close()}>"Cancel"</button>
         <button class="primary">"Save"</button>

@@ -26,6 +26,7 @@ pub type Problem =
   | not_latest_closed(Period)
   | future_payment
   | wrongly_late
+  | wrongly_numbered
 
 pub type Book { pub readonly records: Records }
   claim agree(@records)
@@ -50,6 +51,7 @@ pub spec fn agree(records: Records) -> Bool {
     and (every cost in records.costs { cost_fits(records, cost) })
     and (every load in records.loads { load_fits(records, load) })
     and (every payment in records.payments { payment_fits(records, payment) })
+    and are_numbered_well(records)
     and has_each_bill_once(records.costs)
     and has_each_ticket_once(records.loads)
 }
@@ -79,6 +81,13 @@ spec fn payment_fits(records: Records, payment: Payment) -> Bool {
 fn mark_fits(records: Records, date: Date, late_after: Date?) -> Bool {
   closed_day = late_after else return true
   records.closed_through is some(last) and date <= closed_day <= last
+}
+
+// Only closed statements have numbers. None has two, or shares one, or has one that's still to come.
+fn are_numbered_well(records: Records) -> Bool {
+  records.issues.all(it => it.number <= records.last_number and records.closed_through is some(last) and it.period_end <= last)
+    and first_repeat(records.issues.map(it => it.number)) is none
+    and first_repeat(records.issues.map(it => (it.hauler, it.period_end))) is none
 }
 
 spec fn has_each_bill_once(costs: [Cost]) -> Bool {
@@ -116,6 +125,7 @@ pub fn Book.of(take records: Records) -> Book {
   for cost in records.costs { check_cost(records, cost) }
   for load in records.loads { check_load(records, load) }
   for payment in records.payments { check_payment(records, payment) }
+  if not are_numbered_well(records) { fail Problem.wrongly_numbered }
   check_bills(records.costs)
   check_tickets(records.loads)
   Book { records }

@@ -1,8 +1,9 @@
 // The changes that can be made to a book. Each one gives a new book, or is refused whole.
 import time { Date }
 import ./book { Book, Problem, agree }
-import ./closing { after_closing, check_closed, keeps_closed, with_reopened }
+import ./closing { check_closed, keeps_closed, with_reopened }
 import ./network { Move, Network, first_cut_off, in_outline_order }
+import ./numbering { with_closed }
 import ./records { Cost, CostId, Details, Hauler, HaulerId, Load, LoadId, Records }
 import ./records { Payment, PaymentId }
 import ./repeats { check_new_bill, check_new_loads, repeats_bill }
@@ -63,8 +64,8 @@ pub spec fn is_after(change: Change, before: Records, after: Records) -> Bool {
       and is_put(payment, before.payments, after.payments, it => it.id == payment.id)
     :remove_payment(id) => after == Records { ..before, payments: after.payments }
       and after.payments == before.payments.filter(it => it.id != id)
-    :close_period(day, today) => after_closing(before, day, today) returns closed_through
-      and after == Records { ..before, closed_through }
+    :close_period(day, today) => Book.of(before) returns book
+      and with_closed(book, day, today) returns records and after == records
     :reopen_period(day) => with_reopened(before, day) returns records and after == records
     :start_over(other) => after == other.records
   }
@@ -181,7 +182,7 @@ fn edited(book: Book, change: Change) -> Book {
       put(edit records.payments, payment, it => it.id == payment.id)
     }
     :remove_payment(id) => records.payments.retain(it => it.id != id)
-    :close_period(day, today) => records.closed_through = after_closing(records, day, today)
+    :close_period(day, today) => records = with_closed(book, day, today)
     :reopen_period(day) => records = with_reopened(records, day)
     :start_over(other) => return other
   }

@@ -6,7 +6,8 @@ import ./period { Period }
 import ./records { Cost, Load, Payment, Records }
 
 // Whether `after` has all that `before` has closed, just as it was: the billing cycle, the bills,
-// loads and payments that its closed periods have billed, those loads' routes, and the moves.
+// loads and payments that its closed periods have billed, those loads' routes, the moves, and
+// the statements' numbers and dates.
 pub spec fn keeps_closed(before: Records, after: Records) -> Bool {
   (cycle, open) = (before.details.cycle, before.first_open())
   before.closed_through is none
@@ -19,6 +20,8 @@ pub spec fn keeps_closed(before: Records, after: Records) -> Bool {
         == before.payments.filter(it => it.billed_in(cycle) < open)
       and after.road.moves.filter(it => Period.around(it.date, cycle).number < open)
         == before.road.moves.filter(it => Period.around(it.date, cycle).number < open)
+      and after.issues.filter(it => Period.around(it.period_end, cycle).number < open)
+        == before.issues.filter(it => Period.around(it.period_end, cycle).number < open)
       and keeps_routes(before, after.road))
 }
 
@@ -45,6 +48,12 @@ pub fn check_closed(before: Records, after: Records) {
     before.road.moves,
     after.road.moves,
     it => Period.around(it.date, cycle).number,
+  )
+  check_entries(
+    before,
+    before.issues,
+    after.issues,
+    it => Period.around(it.period_end, cycle).number,
   )
   if after.road != before.road { check_routes(before, after.road) }
 }
@@ -124,12 +133,13 @@ pub fn after_reopening(records: Records, day: Date) -> Date? {
   Period.around(try dates.max(), latest.cycle).last_day()
 }
 
-// The records once the period of `day` is reopened.
+// The records once the period of `day` is reopened, which cancels its statements' numbers.
 pub fn with_reopened(take records: Records, day: Date) -> Records {
   closed_through = after_reopening(records, day)
   Records {
     ..records,
     closed_through,
+    issues: records.issues.filter(it => closed_through is some(last) and it.period_end <= last),
     costs: records.costs.map(it => Cost {
       ..it,
       late_after: mark_left(it.date, it.late_after, closed_through),

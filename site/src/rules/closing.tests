@@ -1,7 +1,7 @@
 import json
 import ./book { Book }
 import ./changes { Change, changed }
-import ./creek { creek, day }
+import ./creek { ash, bell, cole, creek, day, payment }
 import ./period { Cycle }
 import ./plain
 import ./records { Cost, CostId, Details, Hauler, HaulerId, Load, LoadId }
@@ -25,16 +25,36 @@ test "a period can be closed from the day after its last, and that never reopens
 }
 
 test "periods reopen one at a time, latest first, but a run of empty ones reopens together" {
-  var book = closed(creek(), "2026-10-01")
-  expect reopened(book, "2026-04-01") fails :not_latest_closed(_)
+  // Everyone settles up in the spring, so the later periods have no numbered statements.
+  var settled = creek()
+  for it in [
+    payment(1, "2026-06-30", ash, 733.34),
+    payment(2, "2026-06-30", bell, 1233.33),
+    Payment { ..payment(3, "2026-06-30", cole, 366.67), direction: :refund },
+  ] {
+    settled = changed(settled, :put_payment(it, today))
+  }
+
+  expect reopened(closed(settled, "2026-10-01"), "2026-04-01") fails :not_latest_closed(_)
+  expect reopened_in_turn(settled)
+    == ["Oct–Dec 2026", "Apr–Jun 2026", "Jan–Mar 2026", "Oct–Dec 2025"]
+}
+
+test "a period that has numbered statements isn't empty" {
+  expect reopened_in_turn(creek())[..3] == ["Oct–Dec 2026", "Jul–Sep 2026", "Apr–Jun 2026"]
+}
+
+// Closes the year, and returns the periods that it takes to reopen it.
+fn reopened_in_turn(open: Book) -> List<Text> {
+  var book = closed(open, "2026-10-01")
   var still_closed = List<Text>()
   while book.records.latest_closed() is some(latest) {
     still_closed.push(latest.title())
     book = changed(book, :reopen_period(latest.first_day()))
   }
 
-  expect still_closed == ["Oct–Dec 2026", "Apr–Jun 2026", "Jan–Mar 2026", "Oct–Dec 2025"]
-  expect book == creek()
+  expect Records { ..book.records, last_number: 0 } == open.records
+  still_closed
 }
 
 type Edit =

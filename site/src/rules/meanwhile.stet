@@ -68,7 +68,7 @@ fn agree_on(change: Change, a: Records, b: Records) -> Bool {
 }
 
 fn have_same_closings(a: Records, b: Records) -> Bool {
-  a.closed_through == b.closed_through and a.details.cycle == b.details.cycle
+  a.closed_through == b.closed_through and a.details.cycle == b.details.cycle and a.issues == b.issues
 }
 
 fn are_alike<T: Equal + Copy + Owned>(a: [T], b: [T], is_named: fn(T) -> Bool) -> Bool {
@@ -79,6 +79,7 @@ fn are_alike<T: Equal + Copy + Owned>(a: [T], b: [T], is_named: fn(T) -> Bool) -
 spec fn keeps_news(seen: Records, now: Records, after: Records) -> Bool {
   (now.details == seen.details or after.details == now.details)
     and (now.closed_through == seen.closed_through or after.closed_through == now.closed_through)
+    and (now.issues == seen.issues or after.issues == now.issues)
     and keeps(seen.road.stretches, now.road.stretches, after.road.stretches, it => it.id)
     and keeps(seen.road.moves, now.road.moves, after.road.moves, it => (it.stretch, it.date))
     and keeps(seen.haulers, now.haulers, after.haulers, it => it.id)

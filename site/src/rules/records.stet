@@ -94,10 +94,25 @@ pub fn Payment.effect(self) -> Money {
   if @direction is :refund { amount } else { -amount }
 }
 
-pub data Details { title: Text, mill: Text, owner: Text, cycle: Cycle }
+// What a statement was given when its period was closed. `period_end` is that period's last day.
+pub data Issue { number: Int, hauler: HaulerId, period_end: Date, issued: Date, due: Date }
+pub Issue is Json
+
+pub type DaysToPay = Int where 0 <= it <= 120, "Enter a number of days from 0 to 120."
+pub const usual_days_to_pay = 30
+
+pub data Details {
+  title: Text,
+  mill: Text,
+  owner: Text,
+  cycle: Cycle,
+  days_to_pay: DaysToPay = usual_days_to_pay,
+}
+
 pub Details is Json
 
-// The period of `closed_through` is closed, and so are all before it.
+// The period of `closed_through` is closed, and so are all before it. `last_number` is the
+// highest that any statement has had, even one that has been canceled.
 pub data Records {
   details: Details,
   road: Network = Network {},
@@ -106,6 +121,8 @@ pub data Records {
   loads: List<Load> = [],
   payments: List<Payment> = [],
   closed_through: Date? = none,
+  issues: List<Issue> = [],
+  last_number: Int = 0,
 }
 
 pub Records is Json
@@ -136,12 +153,14 @@ pub fn Records.dates(self) -> List<Date> {
   @costs.map(cost => cost.date) + @loads.map(load => load.date)
 }
 
-// A day of each period that isn't empty, since it has an entry or carries a late one.
+// A day of each period that isn't empty, since it has an entry, carries a late one or has a
+// numbered statement.
 pub fn Records.busy_days(self) -> List<Date> {
   marks = @costs.filter_map(it => it.late_after)
     + @loads.filter_map(it => it.late_after)
     + @payments.filter_map(it => it.late_after)
   @dates() + @payments.map(it => it.date) + marks.filter_map(day => day.plus_days(1))
+    + @issues.map(it => it.period_end)
 }
 
 pub fn Records.latest_date(self) -> Date? { @dates().max_by(date => date.day_number()) }

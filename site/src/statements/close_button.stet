@@ -36,6 +36,10 @@ action reopen() {
 
   var detail =
     "Its figures can then change, so statements that you've already sent must be replaced."
+  if seen.records.issues.any(it => period.has(it.period_end)) {
+    detail += " Their numbers are canceled, and won't be used again."
+  }
+
   if closed_through != period.shifted(-1)?.last_day() {
     detail += " It has no bills or loads, so the empty periods just before it reopen too."
   }

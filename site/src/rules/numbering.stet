@@ -1,0 +1,55 @@
+// Closing a period numbers its statements, and says when they're due.
+import time { Date }
+import ./book { Book }
+import ./closing { after_closing }
+import ./ledger { Ledger }
+import ./period { Period }
+import ./records { HaulerId, Issue, Records }
+
+// The records once the period of `day` is closed, with any open ones before it.
+pub fn with_closed(book: Book, day: Date, today: Date) -> Records {
+  var records = book.records
+  records.closed_through = after_closing(records, day, today)
+  due = today.plus_days(records.details.days_to_pay) else panic("the calendar goes on after today")
+  for (period, hauler) in to_number(book, records.first_open()) {
+    records.last_number += 1
+    records.issues.push(Issue {
+      number: records.last_number,
+      hauler,
+      period_end: period.last_day(),
+      issued: today,
+      due,
+    })
+  }
+
+  records
+}
+
+// The drafts that have a load, a line or a balance, in the periods that are numbered below `end`.
+fn to_number(book: Book, end: Int) -> List<(Period, HaulerId)> {
+  (records, cycle) = (book.records, book.records.details.cycle)
+  first_busy = Period.around(records.busy_days().min() else return [], cycle)
+  with_entries = Set.of(
+    records.loads.map(it => (it.billed_in(cycle), it.hauler))
+      + records.payments.map(it => (it.billed_in(cycle), it.hauler))
+      + records.costs.filter_map(it => (it.billed_in(cycle), try it.paid_by))
+  )
+
+  ledger = Ledger.of(book)
+  var drafts = List<(Period, HaulerId)>()
+  for number in max(records.first_open(), first_busy.number)..end {
+    for position, hauler in records.haulers {
+      if with_entries.has((number, hauler.id))
+          or ledger.balance_by(number - 1, position) != 0
+          or not ledger.adjustments(number, position).is_empty() {
+        drafts.push((Period { cycle, number }, hauler.id))
+      }
+    }
+  }
+
+  drafts
+}
+
+pub fn issue_for(records: Records, period: Period, hauler: HaulerId) -> Issue? {
+  records.issues.first_where(it => it.hauler == hauler and period.has(it.period_end))
+}
