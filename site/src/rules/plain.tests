@@ -1,4 +1,4 @@
-// A slow, plain reading of the rules in README.md, for the spring of 2026. It calls none of the
+// A slow, plain reading of the rules in README.md, for the quarters of 2026. It calls none of the
 // code that it checks, and works in whole cents.
 import time { Date }
 import ./network { Move }
@@ -6,6 +6,9 @@ import ./records { Cost, HaulerId, Load, Records }
 import ./road { Stretch, StretchId }
 
 pub fn is_in_spring(date: Date) -> Bool { date.year == 2026 and 4 <= date.month <= 6 }
+
+// Counts from 0 for Jan–Mar 2026.
+pub fn quarter(date: Date) -> Int { (date.year - 2026) * 4 + (date.month - 1) / 3 }
 
 // What a stretch branches from on a day: whatever its latest move by then says, if it has one.
 pub fn parent_on(stretches: [Stretch], moves: [Move], id: StretchId, day: Date) -> StretchId? {
@@ -40,7 +43,7 @@ pub fn crosses(records: Records, load: Load, stretch: StretchId) -> Bool {
 
 // How much one load counts toward a bill.
 pub fn load_usage(records: Records, cost: Cost, load: Load) -> Int {
-  if not is_in_spring(load.date) or not crosses(records, load, cost.stretch) { return 0 }
+  if quarter(load.date) != quarter(cost.date) or not crosses(records, load, cost.stretch) { return 0 }
   match cost.kind {
     :upkeep => 1
     :wear => load.timber.units

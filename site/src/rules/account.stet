@@ -1,0 +1,58 @@
+// A hauler's whole statement for a period: their balance from before, and all that changes it.
+import ./ledger { Ledger, Part }
+import ./numbering { issue_for }
+import ./period { Period }
+import ./records { Issue, Load, Money, Payment, Records }
+import ./settlement { Settlement }
+import ./statement { Statement, statements }
+
+// `statement` has the period's own charges and credits. `brought_forward` is none on a statement
+// that's kept as it was sent.
+pub data Account {
+  statement: Statement,
+  issue: Issue?,
+  brought_forward: Money?,
+  payments: List<Payment>,
+  adjustments: List<Part>,
+  late_loads: List<Load>,
+}
+
+pub fn Account.paid(self) -> Money { -@payments.sum(it => it.effect()) }
+
+pub fn Account.adjusted(self) -> Money { @adjustments.sum(it => it.net()) }
+
+pub fn Account.due(self) -> Money {
+  (@brought_forward else 0) - @paid() + @statement.balance + @adjusted()
+}
+
+// Whether a period was closed before statements had numbers, and so brought nothing forward. That
+// needs no record, since a later closing only numbers nothing if there's nothing to bring forward.
+pub fn is_as_sent(records: Records, period: Period) -> Bool {
+  period.number < records.first_open()
+    and not records.issues.any(it => period.reaches(it.period_end))
+}
+
+// `settlement` is of the ledger's book, as that period knows it.
+pub fn accounts(ledger: Ledger, settlement: Settlement) -> List<Account> {
+  own = statements(settlement)
+  List.filled_by(
+    own.size,
+    position => account_for(ledger, settlement.period, position, own[position]),
+  )
+}
+
+fn account_for(ledger: Ledger, period: Period, position: Size, statement: Statement) -> Account {
+  records = ledger.book.records
+  Account {
+    statement,
+    issue: issue_for(records, period, records.haulers[position].id),
+    brought_forward: if is_as_sent(records, period) {
+      none
+    } else {
+      ledger.balance_by(period.number - 1, position)
+    },
+    payments: ledger.payments(period.number, position),
+    adjustments: ledger.adjustments(period.number, position),
+    late_loads: ledger.late_loads(period.number, position),
+  }
+}

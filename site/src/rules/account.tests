@@ -1,0 +1,24 @@
+import ./book { Book }
+import ./changes { changed }
+import ./creek { checked, creek_records, day }
+import ./settlement { settle }
+
+// Ash's balance brought forward, balance due and statement number.
+fn ashs(book: Book, date: Str) -> (Money?, Money, Int?) {
+  period = Period.around(day(date), :quarterly)
+  it = accounts(Ledger.of(book), settle(book.known_in(period), period))[0]
+  (it.brought_forward, it.due(), it.issue?.number)
+}
+
+test "a period that was closed before statements had numbers is as sent, until it's reopened" {
+  (spring, summer, today) = ("2026-06-30", "2026-09-30", day("2027-01-01"))
+  old_book = checked(Records { ..creek_records(), closed_through: day(spring) })
+  later = changed(old_book, :close_period(day(summer), today))
+  expect ashs(old_book, spring) == (none, 1033.34, none)
+    and ashs(later, spring) == ashs(old_book, spring)
+  expect ashs(later, summer) == (733.34, 733.34, 1)
+
+  reopened = changed(old_book, :reopen_period(day(spring)))
+  expect ashs(reopened, spring) == (-300, 733.34, none)
+  expect ashs(changed(reopened, :close_period(day(spring), today)), spring) == (-300, 733.34, 1)
+}

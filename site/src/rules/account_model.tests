@@ -1,0 +1,176 @@
+// Compares the accounts with a clerk's, through generated sessions. The clerk knows nothing of late
+// marks. They file each closed quarter's sheets, and draft the next from all that isn't yet billed.
+import time { Date }
+import ./account { accounts }
+import ./book { Book }
+import ./changes { Change, changed }
+import ./late { marked }
+import ./ledger { Ledger }
+import ./period { Period }
+import ./plain { quarter }
+import ./records { Amount, CostId, Direction, HaulerId, LoadId, Payment, PaymentId, Records }
+import ./settlement { settle }
+import ./world { Bill, Company, Haul, Month, Place, Reroute, World }
+import ./world { cost_of, hauler_id, load_of, move_of }
+
+const today = Date { year: 2027, month: 1, day: 1 }
+
+// The generated roads' haulers are the first payers, and the owner is the next.
+const owner = 3
+
+// An adjustment is a bill, and the change in its share and in its credit.
+data Sheet {
+  number: Int? = none,
+  own: Int = 0,
+  adjustments: List<(CostId, Int, Int)> = [],
+  payments: List<PaymentId> = [],
+  late_loads: List<LoadId> = [],
+  has_loads_or_credits: Bool = false,
+  due: Int = 0,
+}
+
+// A quarter's sheets, and all that has been billed up to them.
+data Folder {
+  sheets: List<Sheet> = List.filled(owner + 1, Sheet {}),
+  billed: Map<(CostId, Int), (Int, Int)> = Map(),
+  loads: List<LoadId> = [],
+  payments: List<PaymentId> = [],
+}
+
+fn drafted(records: Records, at: Int, last: Folder) -> Folder {
+  var folder = last
+  for payer in 0..=owner {
+    id: HaulerId? = if payer < owner { hauler_id(payer) } else { none }
+    var sheet = Sheet { due: last.sheets[payer].due }
+    for cost in records.costs.filter(it => quarter(it.date) <= at) {
+      share = plain.shares(records, cost)[payer]
+      credit = if cost.paid_by == id { cost.amount.units } else { 0 }
+      (old_share, old_credit) = last.billed.get((cost.id, payer)) else (0, 0)
+      folder.billed[(cost.id, payer)] = (share, credit)
+      sheet.due += share - old_share - (credit - old_credit)
+      if quarter(cost.date) == at {
+        sheet.own += share - credit
+        if credit > 0 { sheet.has_loads_or_credits = true }
+      } else if (share, credit) != (old_share, old_credit) {
+        sheet.adjustments.push((cost.id, share - old_share, credit - old_credit))
+      }
+    }
+
+    for it in records.loads {
+      if id != it.hauler or quarter(it.date) > at or last.loads.has(it.id) { continue }
+      folder.loads.push(it.id)
+      sheet.has_loads_or_credits = true
+      if quarter(it.date) < at { sheet.late_loads.push(it.id) }
+    }
+
+    for it in records.payments {
+      if id != it.hauler or quarter(it.date) > at or last.payments.has(it.id) { continue }
+      folder.payments.push(it.id)
+      sheet.payments.push(it.id)
+      sheet.due += if it.direction is :refund { it.amount.units } else { -it.amount.units }
+    }
+
+    folder.sheets[payer] = sheet
+  }
+
+  folder
+}
+
+data Clerk { filed: List<Folder> = [], last_number: Int = 0 }
+
+fn Clerk.file_next(edit self, records: Records) {
+  var folder = drafted(records, @filed.size, @filed.last() else Folder {})
+  for edit sheet in folder.sheets[..owner] {
+    has_lines = not sheet.adjustments.is_empty() or not sheet.payments.is_empty()
+    if sheet.has_loads_or_credits or has_lines or sheet.due != 0 {
+      @last_number += 1
+      sheet.number = @last_number
+    }
+  }
+
+  @filed.push(folder)
+}
+
+fn expect_same_sheets(book: Book, clerk: Clerk) {
+  ledger = Ledger.of(book)
+  var last = Folder {}
+  for at in 0..4 {
+    folder = clerk.filed.get(at) else drafted(book.records, at, last)
+    period = Period.around(Date { year: 2026, month: 3 * at + 1, day: 1 }, :quarterly)
+    all = accounts(ledger, settle(book.known_in(period), period))
+    for payer, sheet in folder.sheets {
+      parts = if payer < owner {
+        all[payer].adjustments
+      } else {
+        ledger.adjustments(period.number, none)
+      }
+
+      expect parts.map(it => (it.cost.id, it.share.units, it.credit.units)) == sheet.adjustments
+      account = all.get(payer) else continue
+      expect account.issue?.number == sheet.number
+      expect (account.brought_forward?.units else 0) == last.sheets[payer].due
+      expect account.statement.balance.units == sheet.own and account.due().units == sheet.due
+      expect account.payments.map(it => it.id) == sheet.payments
+      expect account.late_loads.map(it => it.id) == sheet.late_loads
+    }
+
+    last = folder
+  }
+}
+
+type Quarter = Int where 0 <= it <= 2
+
+type Step =
+  | bill(Place, Bill)
+  | haul(Place, Haul)
+  | pay(Place, Month, Company, Direction, Amount)
+  | drop(Place)
+  | correct(Reroute)
+  | close(Quarter)
+  | reopen
+
+// An entry's id is one of a few new ones, so that late entries are often edited.
+fn change_for(step: Step, records: Records) -> Change? {
+  match step {
+    :bill(at, bill) => :put_cost(cost_of(1000 + at, bill))
+    :haul(at, haul) => :put_loads([load_of(1000 + at, haul)])
+    :pay(at, month, company, direction, amount) => {
+      date = Date { year: 2026, month, day: 30 }
+      :put_payment(
+        Payment { id: PaymentId(at), date, hauler: hauler_id(company), direction, amount },
+        today,
+      )
+    }
+    :drop(at) => match at % 3 {
+      0 => :remove_cost((try records.costs.last()).id)
+      1 => :remove_loads([(try records.loads.last()).id])
+      else => :remove_payment((try records.payments.last()).id)
+    }
+    :correct(reroute) =>
+      :move_stretch(move_of(reroute).stretch, move_of(reroute).parent, none, none)
+    :close(at) => :close_period(Date { year: 2026, month: 3 * at + 1, day: 1 }, today)
+    :reopen => :reopen_period(try records.closed_through)
+  }
+}
+
+test "every statement is the clerk's, after each entry, closing and reopening" (
+  world: World,
+  early: [Step; 3],
+  steps: [Step; 12],
+) {
+  var book = world.book(), clerk = Clerk {}
+  for step in early[..] + [Step.close(1)] + steps[..] {
+    change = change_for(step, book.records) else continue
+    book = changed(book, marked(book.records, change)) catch _ { continue }
+    closed_count = if book.records.closed_through is some(day) {
+      max(0, quarter(day) + 1)
+    } else {
+      0
+    }
+
+    clerk.filed.truncate(closed_count)
+    while clerk.filed.size < closed_count { clerk.file_next(book.records) }
+
+    expect_same_sheets(book, clerk)
+  }
+}
