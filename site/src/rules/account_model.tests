@@ -10,6 +10,7 @@ import ./period { Period }
 import ./plain { quarter }
 import ./records { Amount, CostId, Direction, HaulerId, LoadId, Payment, PaymentId, Records }
 import ./settlement { settle }
+import ./standing { standing_of }
 import ./world { Bill, Company, Haul, Month, Place, Reroute, World }
 import ./world { cost_of, hauler_id, load_of, move_of }
 
@@ -118,6 +119,25 @@ fn expect_same_sheets(book: Book, clerk: Clerk) {
   }
 }
 
+// Once every statement is past due, all that's owed is overdue but for refunds that are on none.
+fn expect_same_standing(book: Book, clerk: Clerk, payer: Size) {
+  standing = standing_of(Ledger.of(book), payer)
+  sheets = clerk.filed.map(it => it.sheets[payer]).filter(it => it.number is not none)
+  expect standing.statements.map(it => (it.issue?.number, it.balance.units))
+    == sheets.map(it => (it.number, it.due))
+
+  last = clerk.filed.last() else Folder {}
+  since = book.records.payments.filter(
+    it => it.hauler == hauler_id(payer) and not last.payments.has(it.id)
+  )
+  unpaid =
+    last.sheets[payer].due - since.filter(it => it.direction is :payment).sum(it => it.amount.units)
+  expect standing.owed.units
+    == unpaid + since.filter(it => it.direction is :refund).sum(it => it.amount.units)
+  expect standing.overdue(today.with_day(31)) == 0
+  expect standing.overdue(Date { year: 2027, month: 2, day: 1 }).units == max(0, unpaid)
+}
+
 type Quarter = Int where 0 <= it <= 2
 
 type Step =
@@ -172,5 +192,6 @@ test "every statement is the clerk's, after each entry, closing and reopening" (
     while clerk.filed.size < closed_count { clerk.file_next(book.records) }
 
     expect_same_sheets(book, clerk)
+    for payer in 0..owner { expect_same_standing(book, clerk, payer) }
   }
 }
