@@ -149,6 +149,15 @@ body { background: var(--paper) }
   text-transform: uppercase;
 }
 
+.letterhead .draft {
+  margin-inline-end: 0.3rem;
+  padding: 0.1rem 0.45rem;
+  border: 1.5px solid;
+  border-radius: 0.3rem;
+  color: var(--foreground);
+  font-weight: 700;
+}
+
 .letterhead .due {
   display: grid;
   padding: 0.6rem 1rem;

@@ -9,6 +9,7 @@ import widgets/toasts
 import ./example { example_book }
 import ./rules/book { Book }
 import ./rules/changes { Change }
+import ./rules/ledger { Ledger }
 import ./rules/meanwhile { changed_since }
 import ./rules/period { Period }
 import ./rules/records { HaulerId }
@@ -95,6 +96,8 @@ pub live is_closed = @book.records.is_closed(@period.last_day())
 
 // The period's own figures, which its late entries are no part of.
 pub live settlement = settle(@book.known_in(@period), @period)
+
+pub live ledger = Ledger.of(@book)
 
 // The date that a new entry starts with: today, or the nearest day in the period that's showing.
 pub live usual_date = if @period.has(@today) {

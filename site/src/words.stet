@@ -1,7 +1,7 @@
 // How amounts and weights are written on the page.
 import locale
 import time { Date }
-import ./rules/records { Kind, Money, Tonnes }
+import ./rules/records { Direction, Kind, Money, Tonnes }
 
 pub fn dollars(amount: Money) -> Text {
   sign = if amount < 0 { "−" } else { "" }
@@ -25,6 +25,11 @@ pub fn kind_name(kind: Kind) -> Str {
     :wear => "Wear"
     :bridge(_) => "Bridge upgrade"
   }
+}
+
+pub table direction_name(direction: Direction) -> Str {
+  :payment => "Payment"
+  :refund  => "Refund"
 }
 
 // Why a hauler has the part of a bill that they do, given their weight out of everyone's.

@@ -9,7 +9,14 @@ import ./form_parts { FormDialog, Name }
 // `details` is none for a new road.
 pub view DetailsForm(details: Details?) {
   fn save(title: Name, mill: Name, owner: Name, cycle: Cycle, days_to_pay: DaysToPay) {
-    entered = Details { title: title.trim(), mill: mill.trim(), owner: owner.trim(), cycle, days_to_pay }
+    entered = Details {
+      title: title.trim(),
+      mill: mill.trim(),
+      owner: owner.trim(),
+      cycle,
+      days_to_pay,
+    }
+
     if details is not none { return editor.commit(:set_details(entered)) }
     empty = Book.of(Records { details: entered }) catch _ { panic("an empty book can't disagree") }
     editor.close()
@@ -45,7 +52,11 @@ pub view DetailsForm(details: Details?) {
       }
       <label>
         "Days to pay"
-        <input name="days_to_pay" inputmode="numeric" value={details?.days_to_pay else usual_days_to_pay}/>
+        <input
+          name="days_to_pay"
+          inputmode="numeric"
+          value={details?.days_to_pay else usual_days_to_pay}
+        />
       </label>
       <p class="hint">
         "A statement is due this long after you close its period. Those that are already closed keep their dates."

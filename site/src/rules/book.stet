@@ -83,9 +83,14 @@ fn mark_fits(records: Records, date: Date, late_after: Date?) -> Bool {
   records.closed_through is some(last) and date <= closed_day <= last
 }
 
-// Only closed statements have numbers. None has two, or shares one, or has one that's still to come.
+// Only closed statements have numbers. None has two, or shares one, or has one that's still to
+// come.
 fn are_numbered_well(records: Records) -> Bool {
-  records.issues.all(it => it.number <= records.last_number and records.closed_through is some(last) and it.period_end <= last)
+  records.issues.all(
+    it => it.number <= records.last_number
+      and records.closed_through is some(last)
+      and it.period_end <= last
+  )
     and first_repeat(records.issues.map(it => it.number)) is none
     and first_repeat(records.issues.map(it => (it.hauler, it.period_end))) is none
 }

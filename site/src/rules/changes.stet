@@ -65,7 +65,8 @@ pub spec fn is_after(change: Change, before: Records, after: Records) -> Bool {
     :remove_payment(id) => after == Records { ..before, payments: after.payments }
       and after.payments == before.payments.filter(it => it.id != id)
     :close_period(day, today) => Book.of(before) returns book
-      and with_closed(book, day, today) returns records and after == records
+      and with_closed(book, day, today) returns records
+      and after == records
     :reopen_period(day) => with_reopened(before, day) returns records and after == records
     :start_over(other) => after == other.records
   }

@@ -68,7 +68,9 @@ fn agree_on(change: Change, a: Records, b: Records) -> Bool {
 }
 
 fn have_same_closings(a: Records, b: Records) -> Bool {
-  a.closed_through == b.closed_through and a.details.cycle == b.details.cycle and a.issues == b.issues
+  a.closed_through == b.closed_through
+    and a.details.cycle == b.details.cycle
+    and a.issues == b.issues
 }
 
 fn are_alike<T: Equal + Copy + Owned>(a: [T], b: [T], is_named: fn(T) -> Bool) -> Bool {

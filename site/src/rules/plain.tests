@@ -43,7 +43,10 @@ pub fn crosses(records: Records, load: Load, stretch: StretchId) -> Bool {
 
 // How much one load counts toward a bill.
 pub fn load_usage(records: Records, cost: Cost, load: Load) -> Int {
-  if quarter(load.date) != quarter(cost.date) or not crosses(records, load, cost.stretch) { return 0 }
+  if quarter(load.date) != quarter(cost.date) or not crosses(records, load, cost.stretch) {
+    return 0
+  }
+
   match cost.kind {
     :upkeep => 1
     :wear => load.timber.units

@@ -159,7 +159,9 @@ pub fn Records.busy_days(self) -> List<Date> {
   marks = @costs.filter_map(it => it.late_after)
     + @loads.filter_map(it => it.late_after)
     + @payments.filter_map(it => it.late_after)
-  @dates() + @payments.map(it => it.date) + marks.filter_map(day => day.plus_days(1))
+  @dates()
+    + @payments.map(it => it.date)
+    + marks.filter_map(day => day.plus_days(1))
     + @issues.map(it => it.period_end)
 }
 

@@ -124,7 +124,9 @@ test "a new repair that a hauler paid for is credited once, even if Save is pres
   tab.double_click("Save")
   tab.click("Statements")
   expect tab.texts(css(".credits tbody tr")) == ["South Patching Jun 30 $75.00"]
-  expect tab.texts(css(".due strong")) == ["$958.34"]
+
+  // That comes to $958.34, and Ash brings a credit of $300 forward from the winter.
+  expect tab.texts(css(".due strong")) == ["$658.34"]
 }
 
 test "each bill's bar has each payer's part of it" {

@@ -3,8 +3,8 @@ import icons { Icon }
 import widgets/tabs
 import ../parts/colors { Swatch }
 import ../parts/heading { Heading }
+import ../rules/account { accounts }
 import ../rules/records { HaulerId }
-import ../rules/statement { statements }
 import ../statements/close_button { CloseButton }
 import ../statements/hauler_sheet { HaulerSheet }
 import ../statements/owner_sheet { OwnerSheet }
@@ -17,7 +17,7 @@ type Choice = hauler(HaulerId) | owner | everyone
 var chosen: Choice? = none
 
 pub view StatementsScreen() {
-  live all = statements(store.settlement)
+  live all = accounts(store.ledger, store.settlement)
   live choices = store.haulers.map(it => Choice.hauler(it.id)) + [Choice.owner, Choice.everyone]
   live shown = @choices.first_where(it => @chosen == it) else @choices[0]
 
@@ -39,9 +39,11 @@ pub view StatementsScreen() {
     >
       view label(choice) {
         match choice {
-          :hauler(id) => for position, it in @all if it.hauler == id key it.hauler {
+          :hauler(id) => for position, it in @all
+              if it.statement.hauler == id
+              key it.statement.hauler {
             <span><Swatch position={position}/>{store.hauler_name(id)}</span>
-            <span class="figure">{dollars(it.balance)}</span>
+            <span class="figure">{dollars(it.due())}</span>
           }
           :owner => <span><span class="swatch owner"></span>"Owner's summary"</span>
           :everyone => <span>"All together"</span>
@@ -49,11 +51,11 @@ pub view StatementsScreen() {
       }
     </tabs.Tabs>
     <tabs.Panel id="statements" class="sheets">
-      if @shown is :owner | :everyone { <OwnerSheet statements={@all}/> }
+      if @shown is :owner | :everyone { <OwnerSheet accounts={@all}/> }
       for position, it in @all
-          if @shown == :everyone or @shown == :hauler(it.hauler)
-          key it.hauler {
-        <HaulerSheet statement={it} position={position}/>
+          if @shown == :everyone or @shown == :hauler(it.statement.hauler)
+          key it.statement.hauler {
+        <HaulerSheet account={it} position={position}/>
       }
     </tabs.Panel>
   </div>

@@ -1,7 +1,10 @@
 import test_tabs { BrowserTab, css, open_tab }
 import ../helpers { move_by_form, open_book, open_creek }
-import ../rules/creek { ash, busy_creek, checked, creek_records }
-import ../rules/records { Cost }
+import ../rules/book { Book }
+import ../rules/changes { Change, changed }
+import ../rules/creek { ash, busy_creek, checked, creek, creek_records, day, load, north, payment }
+import ../rules/late { marked }
+import ../rules/records { Cost, Payment }
 
 with test_tabs
 
@@ -12,8 +15,8 @@ fn open_statement(tab_text: Str) -> BrowserTab {
 }
 
 test "a statement has each charge, with the reason for it" {
-  tab = open_statement("Ash $1,033.34")
-  expect tab.texts(css(".due")) == ["To pay to Creek Estate $1,033.34"]
+  tab = open_statement("Ash $733.34")
+  expect tab.texts(css(".due")) == ["To pay to Creek Estate $733.34"]
   expect tab.is_visible("Apr 1, 2026 to Jun 30, 2026")
   expect tab.texts(css(".charges :is(tbody, tfoot) tr")) == [
     "Main Mowing Fixed upkeep, Apr 1 1 of 3 users $100.00 $33.34",
@@ -30,10 +33,19 @@ test "a repair is credited to the hauler who paid, in its own period and no othe
   expect tab.texts(css(".due")) == ["Creek Estate owes you $366.67"]
   expect tab.texts(css(".credits :is(tbody, tfoot) tr"))
     == ["North Gravel Jun 30 C-7 $600.00", "Credited $600.00"]
-  expect tab.texts(css(".balance")) == ["$233.33 charged, less $600.00 credited −$366.67"]
+  expect tab.texts(css(".summary tr")) == [
+    "Balance brought forward $0.00",
+    "Payments and refunds $0.00",
+    "Charges $233.33",
+    "Credits −$600.00",
+    "Balance due −$366.67",
+  ]
 
   tab.click("Later period")
   expect tab.texts(css(".sheet h2")) == ["Cole"] and tab.count(css(".credits")) == 0
+  expect tab.texts(css(".summary .figure")) == ["−$366.67", "$0.00", "$0.00", "$0.00", "−$366.67"]
+  tab.click("Earlier period")
+  tab.click("Earlier period")
   expect tab.texts(css(".due")) == ["Nothing to pay $0.00"]
 }
 
@@ -58,20 +70,20 @@ test "all the sheets can be shown together, to print in one go" {
 }
 
 test "a statement's loads add up to its charges" {
-  tab = open_statement("Ash $1,033.34")
+  tab = open_statement("Ash $733.34")
   expect tab.texts(css(".trips :is(tbody, tfoot) tr")) == [
     "Apr 1 T1 Birch Block 30.00 t 45.00 t $16.67 $600.00 – $616.67",
     "May 2 T3 Birch Block 20.00 t 35.00 t $16.67 $400.00 – $416.67",
     "All 50.00 t $33.34 $1,000.00 – $1,033.34",
   ]
 
-  tab.click(css("[role=tab]", text: "Bell $933.33"))
+  tab.click(css("[role=tab]", text: "Bell $1,233.33"))
   expect tab.texts(css(".trips tbody tr"))
     == ["Apr 15 T2 Cedar Block 40.00 t 58.00 t $33.33 $400.00 $500.00 $933.33"]
 }
 
 test "a load can be followed from its site to the mill" {
-  tab = open_statement("Ash $1,033.34")
+  tab = open_statement("Ash $733.34")
   tab.click("Follow load T3")
   expect tab.texts(css(".journey li")) == [
     "Birch Block",
@@ -91,7 +103,7 @@ FakePrinter is Printer {
 }
 
 test "Print and Print all each open the browser's print dialog once" with Printer = FakePrinter {} {
-  tab = open_statement("Ash $1,033.34")
+  tab = open_statement("Ash $733.34")
   expect Printer.print.calls.is_empty()
   tab.click("Print")
   expect Printer.print.calls.size == 1
@@ -102,7 +114,7 @@ test "Print and Print all each open the browser's print dialog once" with Printe
 
 test "a hauler's printout has all of their own statement, and nobody else's figures" {
   tab = open_statement("Cole −$366.67")
-  expect tab.has_text(css("body"), "$933.33") and tab.is_visible("Print")
+  expect tab.has_text(css("body"), "$1,233.33") and tab.is_visible("Print")
   on_screen = tab.texts(css(".sheet tr"))
 
   // A sheet of A4 is about this wide inside its margins.
@@ -200,4 +212,63 @@ test "a statement has each route, with dates where a site had two, and follows e
   ]
   expect stretches_crossed(tab, "4097") == ["Lakeshore", "Kettle Bridge", "Mill Road"]
   expect stretches_crossed(tab, "4104") == ["Lakeshore", "South Fork", "Mill Road"]
+}
+
+// The winter is closed, and then a load and a payment of Ash's are entered in it.
+fn late_creek() -> Book {
+  today = day("2026-07-01")
+  var book = changed(creek(), :close_period(day("2026-03-31"), today))
+  for change in [
+    Change.put_payment(Payment { ..payment(1, "2026-04-20", ash, 50), direction: :refund }, today),
+    Change.put_payment(
+      Payment { ..payment(2, "2026-03-20", ash, 20), reference: "Check 7" },
+      today,
+    ),
+    Change.put_loads([load(9, "2026-03-02", ash, north, 30, 45)]),
+  ] {
+    book = changed(book, marked(book.records, change))
+  }
+
+  book
+}
+
+test "a draft carries the account on, with payments, refunds, adjustments and late loads" {
+  tab = open_book(late_creek(), address: "/?screen=statements")
+  expect tab.texts(css(".kind")) == ["Draft Statement · Creek Road"]
+    and tab.count(css(".dates")) == 0
+  expect tab.texts(css(".summary tr")) == [
+    "Balance brought forward −$300.00",
+    "Payments and refunds $30.00",
+    "Charges $1,033.34",
+    "Credits $0.00",
+    "Adjustments $150.00",
+    "Balance due $913.34",
+  ]
+  expect tab.texts(css(".payments tbody tr"))
+    == ["Mar 20, 2026 Payment Entered late Check 7 −$20.00", "Apr 20, 2026 Refund $50.00"]
+  expect tab.texts(css(".adjustments :is(tbody, tfoot) tr"))
+    == ["Plowing Main, Jan–Mar 2026 $150.00 –", "Shares less credits $150.00"]
+  expect tab.texts(css(".late-loads tbody tr")) == ["Mar 2, 2026 T9 Birch Block 30.00 t 45.00 t"]
+
+  tab.click("Earlier period")
+  expect tab.texts(css(".kind")) == ["Statement 1 · Creek Road"]
+  expect tab.texts(css(".dates")) == ["Issued Jul 1, 2026 · Due Jul 31, 2026"]
+  expect tab.texts(css(".due")) == ["Creek Estate owes you $300.00"]
+  expect tab.count(css(".payments, .adjustments, .late-loads, .trips")) == 0
+}
+
+test "the owner's summary has each statement's balance, and everyone's adjustments" {
+  tab = open_book(late_creek(), address: "/?screen=statements")
+  tab.click("Owner's summary")
+  expect tab.texts(css(".due")) == ["To collect, on balance $1,630.00"]
+  expect tab.texts(css(".balances tbody tr")) == [
+    "Ash −$300.00 $30.00 $1,033.34 $150.00 $913.34",
+    "Bell $300.00 $0.00 $933.33 −$150.00 $1,083.33",
+    "Cole $0.00 $0.00 −$366.67 $0.00 −$366.67",
+  ]
+  expect tab.texts(css(".adjustments :is(tbody, tfoot) tr")) == [
+    "Plowing Main, Jan–Mar 2026 Ash $150.00 –",
+    "Plowing Main, Jan–Mar 2026 Bell −$150.00 –",
+    "Everyone $0.00 $0.00",
+  ]
 }

@@ -1,38 +1,49 @@
 // One hauler's statement, as it's printed.
 import ../parts/colors { color_class }
+import ../rules/account { Account }
+import ../rules/records { Money }
 import ../rules/statement { Charge, Statement }
 import ../store
 import ../words { basis, dollars, kind_name, short_date }
+import ./account_tables { Adjustments, LateLoads, Payments, Summary }
 import ./paper { Letterhead }
 import ./routes_table { RoutesTable }
 import ./trips_table { TripsTable }
 
-pub view HaulerSheet(statement: Statement, position: Size) {
+pub view HaulerSheet(account: Account, position: Size) {
+  statement = account.statement
+
   <article class="sheet {color_class(position)}">
-    <Letterhead kind="Statement" title={store.hauler_name(statement.hauler)}>
-      <small>{verdict(statement)}</small>
-      <strong>{dollars(statement.balance.abs())}</strong>
+    <Letterhead kind="Statement" title={store.hauler_name(statement.hauler)} issue={account.issue}>
+      <small>{verdict(account.due())}</small>
+      <strong>{dollars(account.due().abs())}</strong>
     </Letterhead>
+    <Summary account={account}/>
+    <Payments account={account}/>
     <h3>"Your share of the road work"</h3>
     <Charges statement={statement}/>
     if not statement.credits.is_empty() {
       <h3>"Repairs that you paid for"</h3>
       <Credits statement={statement}/>
     }
-    <p class="balance">
-      <span>
-        "{dollars(statement.charged)} charged, less {dollars(statement.credited)} credited"
-      </span>
-      <strong class="figure">{dollars(statement.balance)}</strong>
-    </p>
+    if account.brought_forward is none {
+      <p class="balance">
+        <span>
+          "{dollars(statement.charged)} charged, less {dollars(statement.credited)} credited"
+        </span>
+        <strong class="figure">{dollars(statement.balance)}</strong>
+      </p>
+    }
+    <Adjustments account={account}/>
+    <LateLoads loads={account.late_loads}/>
     <RoutesTable hauler={statement.hauler}/>
     <TripsTable statement={statement}/>
   </article>
 }
 
-fn verdict(statement: Statement) -> Text {
-  if statement.balance > 0 { return "To pay to {store.details.owner}" }
-  if statement.balance < 0 { return "{store.details.owner} owes you" }
+fn verdict(due: Money) -> Text {
+  if due > 0 { return "To pay to {store.details.owner}" }
+  if due < 0 { return "{store.details.owner} owes you" }
   "Nothing to pay"
 }
 

@@ -1,15 +1,19 @@
 // The owner's summary, which shows that the statements account for every bill.
 import ../parts/colors { Swatch }
+import ../rules/account { Account }
+import ../rules/ledger { Part }
 import ../rules/records { Money }
-import ../rules/statement { Statement, paid_by_owner }
+import ../rules/statement { paid_by_owner }
 import ../store
 import ../words { dollars, short_date, why_unshared }
+import ./account_tables { AdjustedBill }
 import ./paper { Letterhead }
 
-pub view OwnerSheet(statements: [Statement]) {
+pub view OwnerSheet(accounts: [Account]) {
+  live statements = accounts.map(it => it.statement)
   live tally = store.settlement.whole_tally()
   live paid = paid_by_owner(store.settlement)
-  live to_collect = statements.sum(it => it.balance)
+  live to_collect = accounts.sum(it => it.due())
   live unshared = store.settlement.splits.filter(it => it.left_to_owner > 0).map(it => it.cost)
 
   <article class="sheet owner">
@@ -19,6 +23,7 @@ pub view OwnerSheet(statements: [Statement]) {
       </small>
       <strong>{dollars(@to_collect.abs())}</strong>
     </Letterhead>
+    if accounts.any(it => it.brought_forward is not none) { <Balances accounts={accounts}/> }
     <h3>"Who bears the cost, and who has paid it"</h3>
     <table class="accounts">
       <thead>
@@ -30,7 +35,7 @@ pub view OwnerSheet(statements: [Statement]) {
         </tr>
       </thead>
       <tbody>
-        for position, it in statements key it.hauler {
+        for position, it in @statements key it.hauler {
           <tr>
             <td><Swatch position={position}/>{store.hauler_name(it.hauler)}</td>
             <Figures share={it.charged} paid={it.credited}/>
@@ -45,8 +50,8 @@ pub view OwnerSheet(statements: [Statement]) {
         <tr>
           <th>"Everyone"</th>
           <Figures
-            share={statements.sum(it => it.charged) + @tally.left_to_owner}
-            paid={statements.sum(it => it.credited) + @paid}
+            share={@statements.sum(it => it.charged) + @tally.left_to_owner}
+            paid={@statements.sum(it => it.credited) + @paid}
           />
         </tr>
       </tfoot>
@@ -69,7 +74,95 @@ pub view OwnerSheet(statements: [Statement]) {
         </tbody>
       </table>
     }
+    <Adjustments accounts={accounts}/>
   </article>
+}
+
+// What each hauler's statement comes to, and so where the figure at the top comes from.
+view Balances(accounts: [Account]) {
+  <h3>"The haulers' statements"</h3>
+  <table class="balances">
+    <thead>
+      <tr>
+        <th>"Who"</th>
+        for heading in ["Brought forward", "Payments", "This period", "Adjustments"] {
+          <th class="figure optional">{heading}</th>
+        }
+        <th class="figure">"Balance due"</th>
+      </tr>
+    </thead>
+    <tbody>
+      for position, it in accounts key it.statement.hauler {
+        <tr>
+          <td>
+            <Swatch position={position}/>"{store.hauler_name(it.statement.hauler)} "
+            if it.issue is some(issue) { <small>"Statement {issue.number}"</small> }
+          </td>
+          for at, amount in [
+            it.brought_forward else 0,
+            -it.paid(),
+            it.statement.balance,
+            it.adjusted(),
+          ]
+              key at {
+            <td class="figure optional">{dollars(amount)}</td>
+          }
+          <td class="figure">{dollars(it.due())}</td>
+        </tr>
+      }
+    </tbody>
+  </table>
+}
+
+data Adjustment { payer: Text, part: Part }
+
+// Each bill's are together, with the haulers' in order and then the owner's.
+fn everyones(accounts: [Account]) -> List<Adjustment> {
+  haulers = accounts.flat_map(it => it.adjustments.map(part => Adjustment {
+    payer: store.hauler_name(it.statement.hauler),
+    part,
+  }))
+
+  owners = store.ledger.adjustments(store.period.number, none)
+    .map(part => Adjustment { payer: store.details.owner, part })
+  (haulers + owners).sorted_by(it => (it.part.cost.date, Int(it.part.cost.id)))
+}
+
+view Adjustments(accounts: [Account]) {
+  live all = everyones(accounts)
+
+  if @all.is_empty() { return }
+
+  <h3>"Adjustments to earlier periods"</h3>
+  <table class="adjustments">
+    <thead>
+      <tr>
+        <th>"Bill"</th>
+        <th>"Who"</th>
+        <th class="figure">"Share"</th>
+        <th class="figure">"Already paid"</th>
+      </tr>
+    </thead>
+    <tbody>
+      for at, it in @all key at {
+        <tr>
+          <AdjustedBill cost={it.part.cost}/>
+          <td>{it.payer}</td>
+          <td class="figure">{dollars(it.part.share)}</td>
+          <td class="figure">
+            {if it.part.credit == 0 { "–" } else { dollars(it.part.credit) }}
+          </td>
+        </tr>
+      }
+    </tbody>
+    <tfoot>
+      <tr>
+        <th colspan="2">"Everyone"</th>
+        <td class="figure">{dollars(@all.sum(it => it.part.share))}</td>
+        <td class="figure">{dollars(@all.sum(it => it.part.credit))}</td>
+      </tr>
+    </tfoot>
+  </table>
 }
 
 view Figures(share: Money, paid: Money) {

@@ -1,15 +1,22 @@
 // What every printed sheet has at its top.
 import locale
+import ../rules/records { Issue }
 import ../store
 
-pub view Letterhead(kind: Str, title: Str, children: view()) {
+pub view Letterhead(kind: Str, title: Str, issue: Issue? = none, children: view()) {
   <header class="letterhead">
     <div>
-      <p class="kind">"{kind} · {store.details.title}"</p>
+      <p class="kind">
+        if not store.is_closed { <span class="draft">"Draft"</span> " " }
+        {kind} if issue is some(it) { " {it.number}" } " · {store.details.title}"
+      </p>
       <h2>{title}</h2>
       <p class="muted">
         "{locale.date(store.period.first_day())} to {locale.date(store.period.last_day())}"
       </p>
+      if issue is some(it) {
+        <p class="dates">"Issued {locale.date(it.issued)} · Due {locale.date(it.due)}"</p>
+      }
     </div>
     <p class="due">children()</p>
   </header>

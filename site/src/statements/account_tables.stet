@@ -1,0 +1,117 @@
+// The parts of a statement that carry a hauler's account on from earlier periods.
+import locale
+import ../rules/account { Account }
+import ../rules/period { Period }
+import ../rules/records { Cost, Load, Money }
+import ../store
+import ../words { direction_name, dollars, scale_weight }
+
+pub view Summary(account: Account) {
+  brought_forward = account.brought_forward else return
+
+  <h3>"Your account"</h3>
+  <table class="summary">
+    <tbody>
+      <Line label="Balance brought forward" amount={brought_forward}/>
+      <Line label="Payments and refunds" amount={-account.paid()}/>
+      <Line label="Charges" amount={account.statement.charged}/>
+      <Line label="Credits" amount={-account.statement.credited}/>
+      if not account.adjustments.is_empty() {
+        <Line label="Adjustments" amount={account.adjusted()}/>
+      }
+    </tbody>
+    <tfoot><Line label="Balance due" amount={account.due()}/></tfoot>
+  </table>
+}
+
+view Line(label: Str, amount: Money) {
+  <tr><td>{label}</td><td class="figure">{dollars(amount)}</td></tr>
+}
+
+pub view Payments(account: Account) {
+  if account.payments.is_empty() { return }
+
+  <h3>"Payments and refunds"</h3>
+  <table class="payments">
+    <thead>
+      <tr><th>"Date"</th><th>"Entry"</th><th>"Reference"</th><th class="figure">"Amount"</th></tr>
+    </thead>
+    <tbody>
+      for it in account.payments.sorted_by(payment => payment.date) {
+        <tr>
+          <td>{locale.date(it.date)}</td>
+          <td>
+            "{direction_name(it.direction)} "
+            if it.late_after is not none { <small>"Entered late"</small> }
+          </td>
+          <td>{it.reference}</td>
+          <td class="figure">{dollars(it.effect())}</td>
+        </tr>
+      }
+    </tbody>
+  </table>
+}
+
+// Names the bill that an adjustment is for, and its period.
+pub view AdjustedBill(cost: Cost) {
+  period = Period.around(cost.date, store.details.cycle)
+
+  <td>"{cost.work} " <small>"{store.stretch_name(cost.stretch)}, {period.title()}"</small></td>
+}
+
+pub view Adjustments(account: Account) {
+  if account.adjustments.is_empty() { return }
+
+  <h3>"Adjustments to earlier periods"</h3>
+  <p class="hint">"These bills were entered late, or are shared anew because a load was."</p>
+  <table class="adjustments">
+    <thead>
+      <tr><th>"Bill"</th><th class="figure">"Your share"</th><th class="figure">"Credit"</th></tr>
+    </thead>
+    <tbody>
+      for it in account.adjustments.sorted_by(part => part.cost.date) key it.cost.id {
+        <tr>
+          <AdjustedBill cost={it.cost}/>
+          <td class="figure">{dollars(it.share)}</td>
+          <td class="figure">
+            {if it.credit == 0 { "–" } else { dollars(it.credit) }}
+          </td>
+        </tr>
+      }
+    </tbody>
+    <tfoot>
+      <tr>
+        <th colspan="2">"Shares less credits"</th>
+        <td class="figure">{dollars(account.adjusted())}</td>
+      </tr>
+    </tfoot>
+  </table>
+}
+
+pub view LateLoads(loads: [Load]) {
+  if loads.is_empty() { return }
+
+  <h3>"Your loads that were entered late"</h3>
+  <table class="late-loads">
+    <thead>
+      <tr>
+        <th>"Date"</th>
+        <th>"Ticket"</th>
+        <th>"From"</th>
+        <th class="figure">"Timber"</th>
+        <th class="figure optional">"Truck"</th>
+      </tr>
+    </thead>
+    <tbody>
+      for load in loads.sorted_by(it => it.date) {
+        <tr>
+          <td>{locale.date(load.date)}</td>
+          <td>{load.ticket}</td>
+          <td>{store.site_name(load.start)}</td>
+          <td class="figure">{scale_weight(load.timber)}</td>
+          <td class="figure optional">{scale_weight(load.gross)}</td>
+        </tr>
+      }
+    </tbody>
+  </table>
+}
