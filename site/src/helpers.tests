@@ -1,6 +1,6 @@
 // What the page tests share.
 import json
-import test_tabs { BrowserTab, css, open_blank_tab }
+import test_tabs { BrowserTab, css, open_blank_tab, open_tab }
 import ./rules/book { Book }
 import ./rules/creek { creek }
 
@@ -62,3 +62,51 @@ pub fn move_by_form(tab: BrowserTab, stretch: Str, parent: Str, from: Str? = non
   if from is some(date) { tab.type("First day of the new route", date) }
   tab.click("Save")
 }
+
+pub const summer = "Jul–Sep 2026"
+pub const autumn = "Oct–Dec 2026"
+
+pub fn close_period(tab: BrowserTab, period: Str) {
+  tab.click("Statements")
+  show_period(tab, period)
+  tab.click("Close the period")
+}
+
+pub fn reopen(tab: BrowserTab, period: Str) {
+  show_period(tab, period)
+  tab.click("Reopen the period")
+  expect tab.has_text(css("dialog"), "statements that you've already sent must be replaced")
+  tab.click("Reopen")
+}
+
+pub fn saved(tab: BrowserTab) -> Text { tab.stored(:unsent, "road-book") else "" }
+
+// Opens the example, and closes Jul–Sep. A test's clock starts on 2027-03-01.
+pub fn open_after_summer() -> BrowserTab {
+  tab = open_tab("/?screen=statements")
+  close_period(tab, summer)
+  tab
+}
+
+// What each hauler's statement comes to.
+pub fn balances_in(tab: BrowserTab, period: Str) -> List<Text> {
+  tab.click("Statements")
+  show_period(tab, period)
+  tab.texts(css("[role=tab] .figure"))
+}
+
+// What's at `place` on each hauler's statement, with a bar between rows.
+pub fn on_sheets(tab: BrowserTab, period: Str, place: Str) -> List<Text> {
+  tab.click("Statements")
+  show_period(tab, period)
+  tab.click("All together")
+  [0, 1, 2, 3].map(at => tab.texts(css(".sheet.hauler-{at} {place}")).join(" | "))
+}
+
+// The numbers at the top of the statements. It's "Draft" for a draft, and empty for no number.
+pub fn numbers_in(tab: BrowserTab, period: Str) -> List<Text> {
+  on_sheets(tab, period, ".kind").map(it => it.cut_text("·").0.replace("Statement", "").trim())
+}
+
+pub const summer_balances: List<Text> = ["$2,069.24", "$2,259.55", "$2,691.21", "$0.00"]
+pub const autumn_balances: List<Text> = ["$5,437.81", "$20,221.99", "$12,316.53", "$2,464.42"]

@@ -19,6 +19,11 @@ pub fn scale_weight(weight: Tonnes) -> Text { "{locale.number(weight, decimals: 
 
 pub fn load_count(count: Int) -> Text { count.with_noun("load", "loads") }
 
+// What follows a period's totals, which leave out its late entries.
+pub fn and_late(count: Int) -> Text {
+  if count == 0 { "" } else { ", not counting {count} entered late" }
+}
+
 pub fn kind_name(kind: Kind) -> Str {
   match kind {
     :upkeep => "Fixed upkeep"

@@ -1,14 +1,11 @@
 import calls
-import locale
 import time { Date }
-import widgets/dialog
 import ../rules/records { Amount, Cost, CostId, HaulerId, Kind, Weight }
-import ../rules/repeats { bills_to_query }
 import ../rules/road { StretchId }
 import ../store
-import ../words { dollars }
 import ./editor
-import ./form_parts { Buttons, FormDialog, Name }
+import ./form_parts { BilledNotice, Buttons, FormDialog, Name }
+import ./questions { confirmed }
 
 table Purpose | label: Str       | rule: Str {
   upkeep      | "Fixed upkeep"   | "Shared equally by the haulers who crossed the stretch in the period."
@@ -28,33 +25,6 @@ fn kind_of(purpose: Purpose, old_limit: Weight?) -> Kind {
     :wear => :wear
     :bridge =>
       :bridge(old_limit else fail calls.invalid("Enter the old limit.", field: "old_limit"))
-  }
-}
-
-fn describe(other: Cost) -> Text {
-  payer = other.paid_by.map(id => store.hauler_name(id)) else store.details.owner
-  number = if other.invoice.is_blank() { "no invoice number" } else { "invoice {other.invoice}" }
-  "“{other.work}” on {store.stretch_name(other.stretch)} is already entered for {dollars(other.amount)} on {locale.date(other.date)}, paid by {payer}, with {number}."
-}
-
-// Asks about the bills that `cost` may repeat, and again if another tab adds one meanwhile. A bill
-// that would be refused fails instead.
-fn is_meant(cost: Cost) -> Bool {
-  var shown = List<Cost>()
-  loop {
-    store.catch_up()
-    others = bills_to_query(store.book.records.costs, cost)
-    if others.all(other => shown.has(other)) { return true }
-    editor.check(:put_cost(cost))
-    is_wanted = await dialog.confirm(
-      "Is this bill already entered?",
-      detail: others.map(other => describe(other)).join(" "),
-      accept: "Save anyway",
-      decline: "Go back",
-    )
-
-    if not is_wanted { return false }
-    shown = others
   }
 }
 
@@ -85,13 +55,18 @@ pub view CostForm(saved: Cost?, place: StretchId) {
       invoice: invoice.trim(),
     }
 
-    if not await is_meant(cost) { return }
-    editor.commit(:put_cost(cost))
+    editor.commit(await confirmed(:put_cost(cost)) else return)
     store.show_day(date)
   }
 
   <FormDialog title={if saved is none { "Add a cost" } else { "Edit the cost" }}>
     <form on.submit={await save(form)}>
+      if saved is some(it) {
+        <BilledNotice
+          number={it.billed_in(store.details.cycle)}
+          is_late={it.late_after is not none}
+        />
+      }
       <label>"Work done" <input name="work" value={saved?.work else ""} autofocus/></label>
       <div class="pair">
         <label>

@@ -1,6 +1,7 @@
 // What the forms have in common.
 import widgets/dialog
 import ../rules/changes { Change }
+import ../rules/period { Period }
 import ../store
 import ./editor
 
@@ -19,6 +20,19 @@ pub view FormDialog(title: Str, children: view()) {
     <h2>{title}</h2>
     children()
   </dialog.AlertDialog>
+}
+
+// Says whether a saved entry can still be changed. `number` is that of the period that bills it.
+pub view BilledNotice(number: Int, is_late: Bool) {
+  period = Period { cycle: store.details.cycle, number }.title()
+
+  if number < store.book.records.first_open() {
+    <p class="alert warning billed">
+      "This can't be changed or deleted, since {period} has billed it and been closed. You can reopen that under Statements."
+    </p>
+  } else if is_late {
+    <p class="alert billed">"This is late, and can be changed until {period} is closed."</p>
+  }
 }
 
 // `removal` is what Delete does. A record that `is_new` has no such button.

@@ -9,6 +9,7 @@ import ../store
 import ../words { load_count, tonnes }
 import ./editor
 import ./form_parts { FormDialog, one_file_only }
+import ./questions { confirmed }
 
 const most_mistakes_shown = 4
 
@@ -42,19 +43,19 @@ pub view ImportForm() {
 
   fn save() {
     loads = copy @chosen
-    store.catch_up()
+    change = await confirmed(:put_loads(loads)) else return
     if loads != @chosen {
       fail calls.invalid("Another tab has changed the loads. Look at these rows again.")
     }
 
     latest = loads.max_by(load => load.date.day_number()) else return
-    editor.commit(:put_loads(loads))
+    editor.commit(change)
     store.show_day(latest.date)
     store.offer_undo("Added {load_count(loads.size)}.")
   }
 
   <FormDialog title="Import scale tickets">
-    <form on.submit={save()}>
+    <form on.submit={await save()}>
       <uploads.DropZone on.files={read(value)}>
         <label>
           "Paste rows from a spreadsheet, or drop a CSV file"

@@ -5,7 +5,8 @@ import ../rules/road { StretchId }
 import ../store
 import ../words { tonnes }
 import ./editor
-import ./form_parts { Buttons, FormDialog }
+import ./form_parts { BilledNotice, Buttons, FormDialog }
+import ./questions { confirmed }
 
 // `model` is the load that's being edited, or for a new one, the load that was entered before it.
 // A new load takes only that one's date, hauler and site.
@@ -22,7 +23,7 @@ pub view LoadForm(id: LoadId, model: Load?) {
     again: Bool = false,
   ) {
     load = Load { id, date, hauler, start, timber, gross, ticket: ticket.trim() }
-    editor.commit(:put_loads([load]))
+    editor.commit(await confirmed(:put_loads([load])) else return)
     store.show_day(date)
     if again {
       toasts.show("Added {tonnes(timber)} for {store.hauler_name(hauler)}.", kind: :success)
@@ -31,7 +32,13 @@ pub view LoadForm(id: LoadId, model: Load?) {
   }
 
   <FormDialog title={if @saved is none { "Add a load" } else { "Edit the load" }}>
-    <form on.submit={save(form)}>
+    <form on.submit={await save(form)}>
+      if @saved is some(it) {
+        <BilledNotice
+          number={it.billed_in(store.details.cycle)}
+          is_late={it.late_after is not none}
+        />
+      }
       <div class="pair">
         <label>
           "Hauler"

@@ -1,19 +1,10 @@
 // Closing and reopening periods, on the example. A test's clock starts on 2027-03-01.
 import test_tabs { BrowserTab, css, open_tab, wait }
 import ../helpers { autumn_shares, move_by_form, rerouted_shares, shares_in, show_period }
-import ../helpers { summer_shares }
+import ../helpers { autumn, close_period, reopen, saved, summer, summer_shares }
 import ../rules/tickets { heading }
 
 with test_tabs
-
-const summer = "Jul–Sep 2026"
-const autumn = "Oct–Dec 2026"
-
-fn close_period(tab: BrowserTab, period: Str) {
-  tab.click("Statements")
-  show_period(tab, period)
-  tab.click("Close the period")
-}
 
 fn credits_in(tab: BrowserTab, period: Str, hauler: Str) -> List<Text> {
   tab.click("Statements")
@@ -40,18 +31,9 @@ test "a repair that's on a closed statement can't be credited again on the next"
   expect credits_in(tab, "Oct–Dec 2026", "Boreal") == ["$3,900.00"]
 }
 
-fn saved(tab: BrowserTab) -> Text { tab.stored(:unsent, "road-book") else "" }
-
 fn is_shown_closed(tab: BrowserTab, period: Str) -> Bool {
   show_period(tab, period)
   tab.texts(css(".heading .closed")) == ["Closed"]
-}
-
-fn reopen(tab: BrowserTab, period: Str) {
-  show_period(tab, period)
-  tab.click("Reopen the period")
-  expect tab.has_text(css("dialog"), "statements that you've already sent must be replaced")
-  tab.click("Reopen")
 }
 
 fn make_yearly(tab: BrowserTab) {
@@ -61,15 +43,16 @@ fn make_yearly(tab: BrowserTab) {
   tab.click("Save")
 }
 
-table Try          | period: Str {
-  redate_in        | summer
-  delete_load      | summer
-  delete_all_loads | summer
-  add_bill         | "Apr–Jun 2026"
-  import_rows      | summer
-  change_cycle     | summer
-  correct_route    | summer
-  date_route       | summer
+// Some of these are asked about, and saved only as late.
+table Try          | period: Str    | is_asked: Bool {
+  redate_in        | summer         | true
+  delete_load      | summer         | false
+  delete_all_loads | summer         | false
+  add_bill         | "Apr–Jun 2026" | true
+  import_rows      | summer         | true
+  change_cycle     | summer         | false
+  correct_route    | summer         | false
+  date_route       | summer         | false
 }
 
 fn attempt(tab: BrowserTab, it: Try) {
@@ -106,7 +89,7 @@ fn attempt(tab: BrowserTab, it: Try) {
   }
 }
 
-test "after a reload, a change to a closed period is refused whole, and names the period" {
+test "after a reload, a change to a closed period is refused or asked about, and names the period" {
   set_time_limit(120s)
   it = Try.all[each(0..Try.all.size)]
   tab = open_tab("/")
@@ -115,6 +98,8 @@ test "after a reload, a change to a closed period is refused whole, and names th
   before = saved(tab)
   attempt(tab, it)
   expect tab.has_text(css("body"), "{it.period} is closed")
+  expect tab.is_visible("Save as late") == it.is_asked
+  if it.is_asked { tab.click("Go back") }
   expect saved(tab) == before and tab.is_disabled("Undo the last change")
 }
 

@@ -6,11 +6,12 @@ import extra/data_table { DataTable, column }
 import ../forms/editor
 import ../parts/colors { Legend }
 import ../parts/heading { Heading }
+import ../parts/late_badge { LateBadge }
 import ../parts/share_bar { ShareBar }
 import ../rules/records { Cost, CostId, Money }
 import ../rules/sharing { Split }
 import ../store
-import ../words { dollars, kind_name, short_date }
+import ../words { and_late, dollars, kind_name, short_date }
 
 pub data CostRow {
   id: CostId,
@@ -21,6 +22,7 @@ pub data CostRow {
   kind: Text,
   paid_by: Text,
   amount: Money,
+  is_late: Bool,
 }
 
 pub CostRow is fields.Fields
@@ -35,11 +37,13 @@ fn row_for(cost: Cost) -> CostRow {
     kind: kind_name(cost.kind),
     paid_by: cost.paid_by.map(id => store.hauler_name(id)) else store.details.owner,
     amount: cost.amount,
+    is_late: cost.late_after is not none,
   }
 }
 
 pub view CostsScreen() {
-  live rows = store.settlement.splits.map(it => row_for(it.cost))
+  live costs = store.book.records.costs.filter(it => store.period.has(it.date))
+  live rows = @costs.map(cost => row_for(cost))
   live columns = [
     column("work", "Work", cell_class: "wrap", also_shows: ["invoice"]),
     column("date", "Date"),
@@ -52,8 +56,10 @@ pub view CostsScreen() {
   ]
   live table = data_table.table(@rows, row => "{row.id}", @columns, default_sort: "date")
   live total = dollars(store.settlement.whole_tally().cost)
+  live count = store.settlement.splits.size.with_noun("bill", "bills")
+  live late = and_late(@rows.count(row => row.is_late))
 
-  <Heading title="Costs" subtitle="{@rows.size.with_noun("bill", "bills")}, for {@total} in all">
+  <Heading title="Costs" subtitle="{@count}, for {@total} in all{@late}">
     <button class="primary" on.click={editor.add_cost()}>
       <Icon name={icons.plus}/>"Add a cost"
     </button>
@@ -66,11 +72,18 @@ pub view CostsScreen() {
             {row.work} if not row.invoice.is_empty() {
               <small class="muted">" #{row.invoice}"</small>
             }
+            if row.is_late { <LateBadge/> }
           </span>
           "date" => "{short_date(row.date)}"
           "amount" => "{dollars(row.amount)}"
-          "split" | "actions" => if split_of(row.id) is some(split) {
-            <SplitCell split={split} field={field}/>
+          "split" => if split_of(row.id) is some(split) {
+            <ShareBar
+              charges={split.shares.map(it => it.amount)}
+              left_to_owner={split.left_to_owner}
+            />
+          }
+          "actions" => if @costs.first_where(it => it.id == row.id) is some(cost) {
+            <EditButton cost={cost}/>
           }
           else => "{@table.cell_text(row, field)}"
         }
@@ -82,16 +95,8 @@ pub view CostsScreen() {
 
 fn split_of(id: CostId) -> Split? { store.settlement.splits.first_where(it => it.cost.id == id) }
 
-view SplitCell(split: Split, field: Str) {
-  if field == "split" {
-    <ShareBar charges={split.shares.map(it => it.amount)} left_to_owner={split.left_to_owner}/>
-  } else {
-    <button
-      class="ghost icon small"
-      aria-label="Edit {split.cost.work}"
-      on.click={editor.edit_cost(split.cost)}
-    >
-      <Icon name={icons.pencil}/>
-    </button>
-  }
+view EditButton(cost: Cost) {
+  <button class="ghost icon small" aria-label="Edit {cost.work}" on.click={editor.edit_cost(cost)}>
+    <Icon name={icons.pencil}/>
+  </button>
 }

@@ -8,11 +8,12 @@ import ../forms/editor
 import ../forms/refusals { explain }
 import ../parts/colors { Swatch }
 import ../parts/heading { Heading }
+import ../parts/late_badge { LateBadge }
 import ../rules/changes { Change }
 import ../rules/records { Load, LoadId, Tonnes }
 import ../rules/settlement { timber_of }
 import ../store
-import ../words { load_count, load_name, scale_weight, short_date, tonnes }
+import ../words { and_late, load_count, load_name, scale_weight, short_date, tonnes }
 
 pub data LoadRow {
   id: LoadId,
@@ -23,6 +24,7 @@ pub data LoadRow {
   site: Text,
   timber: Tonnes,
   gross: Tonnes,
+  is_late: Bool,
 }
 
 pub LoadRow is fields.Fields
@@ -37,12 +39,15 @@ fn row_for(load: Load) -> LoadRow {
     site: store.site_name(load.start),
     timber: load.timber,
     gross: load.gross,
+    is_late: load.late_after is not none,
   }
 }
 
 pub view LoadsScreen() {
   live loads = store.settlement.loads()
-  live rows = @loads.map(load => row_for(load))
+  live rows =
+    store.book.records.loads.filter(it => store.period.has(it.date)).map(load => row_for(load))
+  live late = and_late(@rows.count(row => row.is_late))
   live columns = [
     column("date", "Date"),
     column("ticket", "Ticket"),
@@ -68,7 +73,7 @@ pub view LoadsScreen() {
 
   <Heading
     title="Loads"
-    subtitle="{load_count(@loads.size)}, with {tonnes(timber_of(@loads))} of timber"
+    subtitle="{load_count(@loads.size)}, with {tonnes(timber_of(@loads))} of timber{@late}"
   >
     <button on.click={editor.open(:tickets)}><Icon name={icons.upload}/>"Import"</button>
     <button class="primary" on.click={editor.add_load()}>
@@ -94,7 +99,9 @@ view Cell(row: LoadRow, field: Str) {
 
   match field {
     "date" => "{short_date(row.date)}"
-    "ticket" => "{row.ticket}"
+    "ticket" => <span>
+      {row.ticket} if row.is_late { <LateBadge/> }
+    </span>
     "hauler" => <span><Swatch position={row.color}/>{row.hauler}</span>
     "site" => "{row.site}"
     "timber" => "{scale_weight(row.timber)}"

@@ -1,0 +1,75 @@
+// What's asked before an entry is saved: whether it's a repeat, and whether it's meant to be late.
+import locale
+import widgets/dialog
+import ../rules/changes { Change }
+import ../rules/late { late_arrivals, marked }
+import ../rules/period { Period }
+import ../rules/records { Cost }
+import ../rules/repeats { bills_to_query }
+import ../store
+import ../words { dollars, load_count }
+import ./editor
+
+data Question { title: Text, detail: Text, accept: Text }
+
+// Returns the change with its late entries marked, or none if the person goes back. It asks again
+// if another tab changes the facts meanwhile. A change that would be refused fails instead.
+pub fn confirmed(entered: Change) -> Change? {
+  var answered = List<Question>()
+  loop {
+    store.catch_up()
+    change = marked(store.book.records, entered)
+    questions = [about_repeats(change), about_lateness(change)].filter_map(it => it)
+    question = questions.first_where(it => not answered.has(it)) else return change
+    editor.check(change)
+    is_wanted = await dialog.confirm(
+      question.title,
+      detail: question.detail,
+      accept: question.accept,
+      decline: "Go back",
+    )
+
+    if not is_wanted { return none }
+    answered.push(question)
+  }
+}
+
+fn about_repeats(change: Change) -> Question? {
+  :put_cost(cost) = change else return none
+  others = bills_to_query(store.book.records.costs, cost).map(other => describe(other))
+  if others.is_empty() { return none }
+  Question {
+    title: "Is this bill already entered?",
+    detail: others.join(" "),
+    accept: "Save anyway",
+  }
+}
+
+fn describe(other: Cost) -> Text {
+  payer = other.paid_by.map(id => store.hauler_name(id)) else store.details.owner
+  number = if other.invoice.is_blank() { "no invoice number" } else { "invoice {other.invoice}" }
+  "“{other.work}” on {store.stretch_name(other.stretch)} is already entered for {dollars(other.amount)} on {locale.date(other.date)}, paid by {payer}, with {number}."
+}
+
+fn about_lateness(change: Change) -> Question? {
+  records = store.book.records
+  arrivals = late_arrivals(records, change)
+  if arrivals.is_empty() { return none }
+  periods = Set.of(arrivals.sorted_by(it => it.number).map(it => it.title())).keys()
+  carrier = Period { cycle: records.details.cycle, number: records.first_open() }.title()
+  (subject, outcome) = match change {
+    :put_cost(_) => ("this bill", "adjust for it")
+    :put_payment(it, _) => ("this {it.direction.name}", "list it")
+    else => (
+      load_count(arrivals.size),
+      if arrivals.size == 1 { "adjust for it" } else { "adjust for them" },
+    )
+  }
+
+  closed = if periods.size == 1 { "is closed, and keeps its" } else { "are closed, and keep their" }
+  Question {
+    title: "Save {subject} as late?",
+    detail: "{locale.list(periods)} {closed} figures. The statements for {carrier} will {outcome}.",
+    accept: "Save as late",
+  }
+}

@@ -1,0 +1,4 @@
+// Marks a late entry in its list.
+pub view LateBadge() {
+  " " <span class="badge warning late">"Late"</span>
+}
