@@ -96,6 +96,55 @@ body { background: var(--paper) }
 
 .form-dialog .hint { margin: -0.6rem 0 0 }
 
+/* Tabs down the side, and the statement or account that's chosen among them. */
+.chooser {
+  display: grid;
+  grid-template-columns: 18rem minmax(0, 1fr);
+  align-items: start;
+  gap: 1.25rem;
+}
+
+.chosen {
+  display: grid;
+  grid-template-columns: minmax(0, 1fr);
+  gap: 1.25rem;
+  margin: 0;
+  padding: 0;
+}
+
+.choices { position: sticky; top: 4.5rem; display: grid; gap: 0.2rem; border: 0; box-shadow: none }
+
+.choices [role="tab"] {
+  display: flex;
+  justify-content: space-between;
+  gap: 0.75rem;
+  height: auto;
+  margin: 0;
+  padding: 0.65rem 0.8rem;
+  border: 1px solid transparent;
+  border-radius: var(--radius);
+  box-shadow: none;
+  text-align: start;
+  white-space: normal;
+}
+
+.choices [aria-selected="true"] {
+  background: var(--card);
+  border-color: var(--border);
+  font-weight: 600;
+}
+
+@media screen and (max-width: 56rem) {
+  .chooser { grid-template-columns: minmax(0, 1fr) }
+  .choices { position: static; gap: 0 }
+  .choices [role="tab"] { padding-block: 0.4rem }
+}
+
+@media print {
+  .chooser, .chosen { display: block }
+  .choices { display: none }
+}
+
 /* A statement or the owner's summary. */
 .sheet {
   padding: clamp(1rem, 3vw, 2.25rem);

@@ -7,6 +7,7 @@ import widgets/tooltips
 import ./forms/editor { Editor }
 import ./parts/banner { Banner }
 import ./parts/book_menu { BookMenu }
+import ./screens/accounts_screen { AccountsScreen }
 import ./screens/costs_screen { CostsScreen }
 import ./screens/loads_screen { LoadsScreen }
 import ./screens/road_screen { RoadScreen }
@@ -22,6 +23,7 @@ table Screen | label: Str {
   costs      | "Costs"
   loads      | "Loads"
   statements | "Statements"
+  accounts   | "Accounts"
   what_if    | "What if"
 }
 
@@ -47,6 +49,7 @@ view Home(screen: Screen = :road) at "/" {
         :costs => <CostsScreen/>
         :loads => <LoadsScreen/>
         :statements => <StatementsScreen/>
+        :accounts => <AccountsScreen/>
         :what_if => <WhatIfScreen/>
       }
     </main>
@@ -67,6 +70,7 @@ view ScreenIcon(screen: Screen) {
     :costs => <Icon name={icons.shovel}/>
     :loads => <Icon name={icons.truck}/>
     :statements => <Icon name={icons.receipt_text}/>
+    :accounts => <Icon name={icons.wallet}/>
     :what_if => <Icon name={icons.split}/>
   }
 }

@@ -42,7 +42,7 @@ test "a saved road that can't be read is reported, and isn't passed off as the e
 test "every screen fits a phone" {
   tab = open_tab("/")
   tab.resize(360, 740)
-  for screen in ["Road", "Costs", "Loads", "Statements", "What if"] {
+  for screen in ["Road", "Costs", "Loads", "Statements", "Accounts", "What if"] {
     tab.click(screen)
     expect not tab.overflows_horizontally(css("html"))
   }
@@ -50,6 +50,8 @@ test "every screen fits a phone" {
 
 test "nothing that's clicked or typed at random makes the page panic" {
   set_time_limit(120s)
-  tab = open_creek(address: "/?screen={each("road", "costs", "loads", "statements", "what_if")}")
+  tab = open_creek(
+    address: "/?screen={each("road", "costs", "loads", "statements", "accounts", "what_if")}"
+  )
   tab.run_random_steps(40)
 }

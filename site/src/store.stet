@@ -1,4 +1,4 @@
-// The book, which is saved in the browser, and the period and the stretch that are showing.
+// The book, which is saved in the browser, and the period, stretch and account that are showing.
 import json
 import locale
 import page { StorageArea }
@@ -75,7 +75,7 @@ pub live haulers = @book.records.haulers
 pub live can_undo = @history.can_undo()
 pub live can_redo = @history.can_redo()
 
-var today = local_date()
+pub var today = local_date()
 
 pub fn local_date() -> Date { locale.local_date(Clock.now()) else time.date(Clock.now()) }
 
@@ -116,6 +116,13 @@ pub live selected =
   @road.stretches.first_where(it => @chosen_stretch == it.id) else @road.stretches.first()
 
 pub fn select(id: StretchId) { @chosen_stretch = id }
+
+var chosen_account: HaulerId? = none
+
+// The place in the book of the hauler whose account is showing.
+pub live shown_account: Size = @haulers.find_where(it => @chosen_account == it.id) else 0
+
+pub fn show_account(id: HaulerId) { @chosen_account = id }
 
 // Makes a change and saves it, or fails with a `Refusal` and leaves the book alone. `seen` is
 // the book that the person was looking at when they began the change.

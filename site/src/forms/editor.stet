@@ -4,7 +4,7 @@ import widgets/toasts
 import ../rules/book { Book }
 import ../rules/changes { Change }
 import ../rules/meanwhile { changed_since }
-import ../rules/records { Cost, Details, Hauler, HaulerId, Load, LoadId }
+import ../rules/records { Cost, Details, Hauler, HaulerId, Load, LoadId, Payment }
 import ../rules/road { Stretch, StretchId }
 import ../store
 import ./cost_form { CostForm }
@@ -14,6 +14,7 @@ import ./import_form { ImportForm }
 import ./load_form { LoadForm }
 import ./move_form { MoveForm }
 import ./open_copy { OpenCopy }
+import ./payment_form { PaymentForm }
 import ./refusals { explain }
 import ./stretch_form { StretchForm }
 
@@ -24,6 +25,7 @@ pub type Subject =
   | details(Details?)
   | cost(saved: Cost?, place: StretchId)
   | load(id: LoadId, model: Load?)
+  | payment(saved: Payment?, payer: HaulerId)
   | tickets
   | saved_copy
 
@@ -97,6 +99,7 @@ pub view Editor() {
     some(:details(details)) => <DetailsForm details={details}/>
     some(:cost(saved, place)) => <CostForm key={saved?.id} saved={saved} place={place}/>
     some(:load(id, model)) => <LoadForm key={id} id={id} model={model}/>
+    some(:payment(saved, payer)) => <PaymentForm key={saved?.id} saved={saved} payer={payer}/>
     some(:tickets) => <ImportForm/>
     some(:saved_copy) => <OpenCopy/>
     none => {}

@@ -4,8 +4,8 @@ import widgets/dialog
 import ../rules/changes { Change }
 import ../rules/late { late_arrivals, marked }
 import ../rules/period { Period }
-import ../rules/records { Cost }
-import ../rules/repeats { bills_to_query }
+import ../rules/records { Cost, Payment }
+import ../rules/repeats { bills_to_query, payments_to_query }
 import ../store
 import ../words { dollars, load_count }
 import ./editor
@@ -35,17 +35,36 @@ pub fn confirmed(entered: Change) -> Change? {
 }
 
 fn about_repeats(change: Change) -> Question? {
-  :put_cost(cost) = change else return none
-  others = bills_to_query(store.book.records.costs, cost).map(other => describe(other))
+  records = store.book.records
+  (noun, others) = match change {
+    :put_cost(cost) => ("bill", bills_to_query(records.costs, cost).map(it => describe_bill(it)))
+    :put_payment(payment, _) => (
+      payment.direction.name,
+      payments_to_query(records.payments, payment).map(it => describe_payment(it)),
+    )
+    else => return none
+  }
+
   if others.is_empty() { return none }
   Question {
-    title: "Is this bill already entered?",
+    title: "Is this {noun} already entered?",
     detail: others.join(" "),
     accept: "Save anyway",
   }
 }
 
-fn describe(other: Cost) -> Text {
+fn describe_payment(other: Payment) -> Text {
+  way = if other.direction is :refund { "to" } else { "from" }
+  reference = if other.reference.is_empty() {
+    "no reference"
+  } else {
+    "reference {other.reference}"
+  }
+
+  "A {other.direction.name} of {dollars(other.amount)} {way} {store.hauler_name(other.hauler)} is already entered on {locale.date(other.date)}, with {reference}."
+}
+
+fn describe_bill(other: Cost) -> Text {
   payer = other.paid_by.map(id => store.hauler_name(id)) else store.details.owner
   number = if other.invoice.is_blank() { "no invoice number" } else { "invoice {other.invoice}" }
   "“{other.work}” on {store.stretch_name(other.stretch)} is already entered for {dollars(other.amount)} on {locale.date(other.date)}, paid by {payer}, with {number}."

@@ -3,14 +3,14 @@ import icons { Icon }
 import widgets/menus
 import ../store
 
-pub view Heading(title: Str, subtitle: Str, children: view()) {
+pub view Heading(title: Str, subtitle: Str, has_period: Bool = true, children: view()) {
   <header class="heading">
     <hgroup><h1>{title}</h1><p>{subtitle}</p></hgroup>
     <div class="row">
-      if store.is_closed {
+      if has_period and store.is_closed {
         <span class="badge warning closed"><Icon name={icons.lock}/>"Closed"</span>
       }
-      <PeriodPicker/>
+      if has_period { <PeriodPicker/> }
       children()
     </div>
   </header>

@@ -27,7 +27,7 @@ pub view StatementsScreen() {
       <Icon name={icons.printer}/>if @shown == :everyone { "Print all" } else { "Print" }
     </button>
   </Heading>
-  <div class="statements">
+  <div class="chooser">
     <tabs.Tabs
       id="statements"
       class="choices"
@@ -50,7 +50,7 @@ pub view StatementsScreen() {
         }
       }
     </tabs.Tabs>
-    <tabs.Panel id="statements" class="sheets">
+    <tabs.Panel id="statements" class="chosen">
       if @shown is :owner | :everyone { <OwnerSheet accounts={@all}/> }
       for position, it in @all
           if @shown == :everyone or @shown == :hauler(it.statement.hauler)
