@@ -1,4 +1,7 @@
 .map {
+  display: flex;
+  flex-direction: column;
+  max-height: calc(100svh - var(--look-bars) - 2rem);
   overflow: hidden;
   background: var(--ground);
   border: 1px solid var(--border);
@@ -7,7 +10,22 @@
   --gravel: light-dark(#fbf6e6, #4b4738);
 }
 
-svg { display: block; width: 100%; height: auto; background: var(--ground); user-select: none }
+/* The frame has the map's shape, unless that would be too tall for the window. */
+.frame {
+  container-type: size;
+  width: 100%;
+  min-height: 5rem;
+  aspect-ratio: var(--map-width) / var(--map-height);
+}
+
+.frame :global(.zoomable-picture) { width: fit-content; margin-inline: auto }
+
+svg {
+  display: block;
+  width: min(100cqw, 100cqh * var(--map-width) / var(--map-height));
+  height: auto;
+  user-select: none;
+}
 
 .shade-0 { fill: light-dark(#bccda5, #29392b) }
 .shade-1 { fill: light-dark(#a6bf96, #2f4533) }
@@ -65,5 +83,7 @@ text {
   font-size: 0.85rem;
 }
 
-/* On a phone the zoom buttons would cover a site, so they get a strip of their own. */
-@media (max-width: 40rem) { svg { padding-bottom: 2.5rem } }
+/* On a phone the map is enlarged, and a drag moves it. So it leaves room to scroll the page by. */
+@media (max-width: 40rem) {
+  .frame { height: min(55svh, var(--map-height) * 0.9px + 2.5rem) }
+}

@@ -1,10 +1,13 @@
 // A map of the road, where each hauler's timber flows to the mill in their color.
+import page { Rect }
 import extra/zoomable { Zoomable }
+import extra/zoomable/zoom { Zoom }
 import ../parts/colors { color_class }
 import ../rules/road { StretchId }
 import ../rules/settlement { Settlement }
 import ../words { dollars, shortened }
 import ./landmarks { Bridge, Creek, Mill, Site }
+import ./framing
 import ./layout { Leg, lay_out }
 import ./shapes
 
@@ -14,47 +17,69 @@ pub view RoadMap(settlement: Settlement, selected: StretchId? = none, on.select:
   live bridges =
     settlement.book.records.costs.filter(it => it.kind is :bridge(_)).map(it => it.stretch)
   live stretches = @layout.legs.filter(leg => not leg.is_landing)
+  var frame: Rect? = none
+  var zoom = Zoom.new()
+  live first_zoom = framing.first_zoom(@layout, @frame)
+
+  task measure {
+    await page.watch_rect(".map .frame", box => @frame =
+      box.map(it => Rect { ..it, x: 0.0, y: 0.0 }))
+  }
+
+  task start_at_the_mill {
+    restart on @first_zoom
+
+    @zoom = @first_zoom
+  }
 
   <div class="map" class.selectable={selected is not none}>
-    <Zoomable label="Map of the road">
-      <svg
-        viewBox="0 0 {@layout.width} {@layout.height}"
-        role="img"
-        aria-label="The road, and each hauler's timber on it"
+    <div class="frame" style.--map-width="{@layout.width}" style.--map-height="{@layout.height}">
+      <Zoomable
+        label="Map of the road"
+        zoom={edit @zoom}
+        most={max(8.0, 2.0 * @first_zoom.scale)}
+        fills
       >
-        for shade, path in shapes.forest(@layout) key shade {
-          <path class="trees shade-{shade}" d={path}/>
-        }
-        for leg in @stretches if @bridges.has(leg.stretch.id) key leg.stretch.id {
-          <Creek at={leg.middle()} span={leg.width()}/>
-        }
-        for leg in @stretches if selected == leg.stretch.id key leg.stretch.id {
-          <g class="glow"><Bed leg={leg}/></g>
-        }
-        for at, leg in @layout.legs key at { <g class="gravel"><Bed leg={leg}/></g> }
-        for at, leg in @layout.legs key at { <Traffic leg={leg}/> }
-        for leg in @stretches key leg.stretch.id {
-          <g
-            class="leg"
-            role="presentation"
-            class.selected={selected == leg.stretch.id}
-            on.click={on.select(leg.stretch.id)}
-          >
-            <path class="target" d={shapes.center_line(leg)} stroke-width={leg.width() + 30.0}/>
-            if @bridges.has(leg.stretch.id) { <Bridge at={leg.middle()} span={leg.width()}/> }
-            <Label leg={leg} cost={dollars(settlement.tally_on(leg.stretch.id).cost)}/>
-          </g>
-        }
-        for at, leg in @layout.legs key at {
-          if leg.site() is some(name) {
-            <Site at={leg.far} name={name} is_active={not leg.ribbons.is_empty()}/>
+        <svg
+          viewBox="0 0 {@layout.width} {@layout.height}"
+          role="img"
+          aria-label="The road, and each hauler's timber on it"
+        >
+          for shade, path in shapes.forest(@layout) key shade {
+            <path class="trees shade-{shade}" d={path}/>
           }
-        }
-        <Mill at={@layout.mill} name={settlement.book.records.details.mill}/>
-      </svg>
-    </Zoomable>
+          for leg in @stretches if @bridges.has(leg.stretch.id) key leg.stretch.id {
+            <Creek at={leg.middle()} span={leg.width()}/>
+          }
+          for leg in @stretches if selected == leg.stretch.id key leg.stretch.id {
+            <g class="glow"><Bed leg={leg}/></g>
+          }
+          for at, leg in @layout.legs key at { <g class="gravel"><Bed leg={leg}/></g> }
+          for at, leg in @layout.legs key at { <Traffic leg={leg}/> }
+          for leg in @stretches key leg.stretch.id {
+            <g
+              class="leg"
+              role="presentation"
+              class.selected={selected == leg.stretch.id}
+              on.click={on.select(leg.stretch.id)}
+            >
+              <path class="target" d={shapes.center_line(leg)} stroke-width={leg.width() + 30.0}/>
+              if @bridges.has(leg.stretch.id) { <Bridge at={leg.middle()} span={leg.width()}/> }
+              <Label leg={leg} cost={dollars(settlement.tally_on(leg.stretch.id).cost)}/>
+            </g>
+          }
+          for at, leg in @layout.legs key at {
+            if leg.site() is some(name) {
+              <Site at={leg.far} name={name} is_active={not leg.ribbons.is_empty()}/>
+            }
+          }
+          <Mill at={@layout.mill} name={settlement.book.records.details.mill}/>
+        </svg>
+      </Zoomable>
+    </div>
     <p class="caption">
       "Each ribbon is one hauler's timber, and the wider it is, the more they hauled."
+      <span class="narrow-only">" Drag the map to see the rest."</span>
       if selected is not none { " Choose a stretch to see how its bills are split." }
     </p>
   </div>
