@@ -3,10 +3,10 @@ import page { Rect }
 import extra/zoomable/zoom { Zoom }
 import ./layout { Layout }
 
-// In pixels for each of the map's units. The whole map shows if its names are then 8 pixels high,
+// In pixels for each of the map's units. The whole map shows if its names are then over 8 pixels high,
 // and otherwise it's enlarged until they're 12.
 const least_scale = 0.6
-const easy_scale = 0.9
+const easy_scale = 0.85
 
 // An enlarged map starts at its left edge, level with the mill.
 pub fn first_zoom(layout: Layout, frame: Rect?) -> Zoom {

@@ -26,11 +26,11 @@ pub view Site(at: Point, name: Str, is_active: Bool) {
   </g>
 }
 
-// `span` is the width of the road that crosses it.
+// `span` is the width of the road that crosses it. It stops short of the next row's labels.
 pub view Creek(at: Point, span: F64) {
   <path
     class="creek"
-    transform="translate({at.x} {at.y}) scale(1 {1.0 + span / 90.0})"
+    transform="translate({at.x} {at.y}) scale(1 {(span / 2.0 + 32.0) / 62.0})"
     d="M14 -62C-14 -42 -16 -22 -12 0S-6 40 -20 62C8 44 16 22 13 0S2 -40 14 -62z"
   />
 }

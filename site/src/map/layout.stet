@@ -12,6 +12,9 @@ const site_margin = 136.0
 // A leg bends for this far after it leaves its junction, and then runs level under its label.
 pub const bend_width = 78.0
 
+// A leg that has a bridge is this much longer, so that the bridge stands clear of its label.
+const bridge_width = 84.0
+
 // How wide all of the period's timber is, where it reaches the mill.
 pub const full_width = 52.0
 
@@ -26,6 +29,7 @@ pub data Leg {
   stretch: Stretch,
   is_landing: Bool,
   has_branches: Bool,
+  has_bridge: Bool = false,
   parent: Size?,
   near: Point,
   far: Point,
@@ -45,6 +49,10 @@ pub fn Leg.site(self) -> Text? {
 // The middle of the leg's level part.
 pub fn Leg.middle(self) -> Point {
   Point { x: (@near.x + bend_width + @far.x) / 2.0, y: @far.y }
+}
+
+pub fn Leg.bridge(self) -> Point? {
+  if @has_bridge { Point { x: @far.x - 36.0, y: @far.y } } else { none }
 }
 
 fn total(widths: [F64]) -> F64 {
@@ -117,10 +125,22 @@ fn Planner.add_branches(edit self, from: Stretch?, parent: Size?, x: F64) -> F64
 
 fn Planner.add_stretch(edit self, stretch: Stretch, parent: Size?, x: F64) -> F64 {
   at = @legs.size
-  far = Point { x: x + column_width, y: 0.0 }
+  has_bridge =
+    @settlement.book.records.costs.any(it => it.stretch == stretch.id and it.kind is :bridge(_))
+  far = Point { x: x + column_width + if has_bridge { bridge_width } else { 0.0 }, y: 0.0 }
   widths = @widths_of(@settlement.loads_over(stretch.id))
   has_branches = not @road.branches(stretch.id).is_empty()
-  @legs.push(Leg { stretch, is_landing: false, has_branches, parent, near: far, far, widths })
+  @legs.push(Leg {
+    stretch,
+    is_landing: false,
+    has_branches,
+    has_bridge,
+    parent,
+    near: far,
+    far,
+    widths,
+  })
+
   y = @add_branches(stretch, at, far.x)
   @legs[at].far.y = y
   y

@@ -71,8 +71,9 @@ text {
   paint-order: stroke;
 }
 
-.name { font-size: 13.5px; font-weight: 600 }
-.cost { font-size: 12.5px; fill: var(--muted-foreground) }
+.beside-bridge text { text-anchor: end }
+.name { font-size: 14.5px; font-weight: 600 }
+.cost { font-size: 13.5px; fill: var(--muted-foreground) }
 .selectable .leg:hover text, .selected text { fill: var(--foreground); font-weight: 700 }
 
 .caption {
@@ -85,5 +86,5 @@ text {
 
 /* On a phone the map is enlarged, and a drag moves it. So it leaves room to scroll the page by. */
 @media (max-width: 40rem) {
-  .frame { height: min(55svh, var(--map-height) * 0.9px + 2.5rem) }
+  .frame { height: min(55svh, var(--map-height) * 0.85px + 2.5rem) }
 }

@@ -14,8 +14,6 @@ import ./shapes
 // The outline does all that a click on the map does, so the map is left out of the tab order.
 pub view RoadMap(settlement: Settlement, selected: StretchId? = none, on.select: StretchId) {
   live layout = lay_out(settlement)
-  live bridges =
-    settlement.book.records.costs.filter(it => it.kind is :bridge(_)).map(it => it.stretch)
   live stretches = @layout.legs.filter(leg => not leg.is_landing)
   var frame: Rect? = none
   var zoom = Zoom.new()
@@ -48,8 +46,8 @@ pub view RoadMap(settlement: Settlement, selected: StretchId? = none, on.select:
           for shade, path in shapes.forest(@layout) key shade {
             <path class="trees shade-{shade}" d={path}/>
           }
-          for leg in @stretches if @bridges.has(leg.stretch.id) key leg.stretch.id {
-            <Creek at={leg.middle()} span={leg.width()}/>
+          for leg in @stretches key leg.stretch.id {
+            if leg.bridge() is some(at) { <Creek at={at} span={leg.width()}/> }
           }
           for leg in @stretches if selected == leg.stretch.id key leg.stretch.id {
             <g class="glow"><Bed leg={leg}/></g>
@@ -64,7 +62,7 @@ pub view RoadMap(settlement: Settlement, selected: StretchId? = none, on.select:
               on.click={on.select(leg.stretch.id)}
             >
               <path class="target" d={shapes.center_line(leg)} stroke-width={leg.width() + 30.0}/>
-              if @bridges.has(leg.stretch.id) { <Bridge at={leg.middle()} span={leg.width()}/> }
+              if leg.bridge() is some(at) { <Bridge at={at} span={leg.width()}/> }
               <Label leg={leg} cost={dollars(settlement.tally_on(leg.stretch.id).cost)}/>
             </g>
           }
@@ -79,7 +77,7 @@ pub view RoadMap(settlement: Settlement, selected: StretchId? = none, on.select:
     </div>
     <p class="caption">
       "Each ribbon is one hauler's timber, and the wider it is, the more they hauled."
-      <span class="narrow-only">" Drag the map to see the rest."</span>
+      <span class="narrow-only">" Drag or pinch the map to look around."</span>
       if selected is not none { " Choose a stretch to see how its bills are split." }
     </p>
   </div>
@@ -100,12 +98,13 @@ view Traffic(leg: Leg) {
   }
 }
 
+// Beside a bridge the words end short of its rails, however long they are.
 view Label(leg: Leg, cost: Str) {
-  middle = leg.middle()
+  x = if leg.bridge() is some(bridge) { bridge.x - 35.0 } else { leg.middle().x }
   edge = leg.width() / 2.0
 
-  <text class="name" x={middle.x} y={middle.y - edge - 12.0}>
-    {shortened(leg.stretch.name, 16)}
-  </text>
-  <text class="cost" x={middle.x} y={middle.y + edge + 21.0}>{cost}</text>
+  <g class.beside-bridge={leg.has_bridge}>
+    <text class="name" x={x} y={leg.far.y - edge - 12.0}>{shortened(leg.stretch.name, 16)}</text>
+    <text class="cost" x={x} y={leg.far.y + edge + 21.0}>{cost}</text>
+  </g>
 }

@@ -1,7 +1,7 @@
 import test_tabs { BrowserTab, css, open_tab, wait }
 import ../helpers { open_book }
 import ../rules/book { Book }
-import ../rules/creek { checked, creek_records, trunk }
+import ../rules/creek { checked, cost, creek_records, trunk }
 import ../rules/network { Network }
 import ../rules/records { Records }
 import ../rules/road { Stretch }
@@ -49,4 +49,24 @@ test "a map that starts enlarged can be shown whole" {
   tab.press_in("Map of the road", "0")
   wait(1s)
   expect shows_every_name(tab)
+}
+
+// Every stretch has a bridge, a long name and a large bill.
+fn all_bridges() -> Book {
+  var records = creek_records()
+  for at, stretch in copy records.road.stretches {
+    records.costs.push(cost(10 + at, "2026-04-01", stretch.id, "Deck", :bridge(40), 12_345_678))
+  }
+
+  stretches = records.road.stretches.map(it => Stretch { ..it, name: "HAMMOND MEADOW {it.id}" })
+  checked(Records { ..records, road: Network { stretches } })
+}
+
+test "no label is on a bridge's rails or its river" {
+  tab = if each(true, false) { open_book(all_bridges()) } else { open_tab("/") }
+  parts = tab.bounding_boxes(css(".rails, .creek"))
+  expect parts.size >= 2
+  for label in tab.bounding_boxes(css(".map text")) {
+    expect not parts.any(part => part.overlaps(label))
+  }
 }

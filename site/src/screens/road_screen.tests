@@ -61,7 +61,7 @@ test "the bars and the map's ribbons are drawn in proportion, in each hauler's c
 
   // Bell's ribbon on Main is the second, and has 40% of a band that's 52 wide, centered on 152.
   expect tab.attribute(css("svg > .ribbon.hauler-0 + .trucks + .ribbon.hauler-1"), "d")
-    == "M100.0 152.0C139.0 152.0 139.0 152.0 178.0 152.0L284.0 152.0L284.0 172.8L178.0 172.8C139.0 172.8 139.0 172.8 100.0 172.8Z"
+    == "M100.0 152.0C139.0 152.0 139.0 152.0 178.0 152.0L368.0 152.0L368.0 172.8L178.0 172.8C139.0 172.8 139.0 172.8 100.0 172.8Z"
 }
 
 test "a stretch's bills are listed by date, however they were entered" {
