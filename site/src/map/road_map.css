@@ -84,6 +84,8 @@ text {
   font-size: 0.85rem;
 }
 
+.moved { display: block; color: var(--foreground) }
+
 /* On a phone the map is enlarged, and a drag moves it. So it leaves room to scroll the page by. */
 @media (max-width: 40rem) {
   .frame { height: min(55svh, var(--map-height) * 0.85px + 2.5rem) }

@@ -4,8 +4,9 @@ import extra/zoomable { Zoomable }
 import extra/zoomable/zoom { Zoom }
 import ../parts/colors { color_class }
 import ../rules/road { StretchId }
+import ../rules/routes { moves_after_loads }
 import ../rules/settlement { Settlement }
-import ../words { dollars, shortened }
+import ../words { dollars, short_date, shortened }
 import ./landmarks { Bridge, Creek, Mill, Site }
 import ./framing
 import ./layout { Leg, lay_out }
@@ -79,8 +80,30 @@ pub view RoadMap(settlement: Settlement, selected: StretchId? = none, on.select:
       "Each ribbon is one hauler's timber, and the wider it is, the more they hauled."
       <span class="narrow-only">" Drag or pinch the map to look around."</span>
       if selected is not none { " Choose a stretch to see how its bills are split." }
+      <MovesNote settlement={settlement}/>
     </p>
   </div>
+}
+
+const most_moves_named = 2
+
+// Says why a ribbon stops short.
+view MovesNote(settlement: Settlement) {
+  live moves = moves_after_loads(settlement)
+
+  if @moves.is_empty() { return }
+
+  road = settlement.road()
+  named = @moves.map(it => "{road.find(it.stretch)?.name else ""} moved on {short_date(it.date)}")
+  news = if named.size <= most_moves_named {
+    named.join(", and ")
+  } else {
+    "{named[0]}, and {named.size - 1} more moves followed"
+  }
+
+  <span class="moved">
+    "{news}. The map has the road as on {short_date(settlement.period.last_day())}, so a ribbon may stop short where earlier loads went the old way."
+  </span>
 }
 
 // The road's surface is the outline of its ribbons, or a narrow track if it has none.

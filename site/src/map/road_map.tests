@@ -1,7 +1,8 @@
 import test_tabs { BrowserTab, css, open_tab, wait }
-import ../helpers { open_book }
+import ../helpers { move_by_form, open_book }
 import ../rules/book { Book }
-import ../rules/creek { checked, cost, creek_records, trunk }
+import ../rules/changes { changed }
+import ../rules/creek { checked, cost, creek, creek_records, day, north, south, spur, trunk }
 import ../rules/network { Network }
 import ../rules/records { Records }
 import ../rules/road { Stretch }
@@ -69,4 +70,34 @@ test "no label is on a bridge's rails or its river" {
   for label in tab.bounding_boxes(css(".map text")) {
     expect not parts.any(part => part.overlaps(label))
   }
+}
+
+test "a ribbon that stops short is explained, in the period of the move and no other" {
+  tab = open_tab("/")
+  move_by_form(tab, "Lakeshore", "South Fork", from: "2026-11-16")
+  note = "Lakeshore moved on Nov 16. The map has the road as on Dec 31, so a ribbon may stop short where earlier loads went the old way."
+  expect tab.texts(css(".moved")) == [note]
+  tab.click("What if")
+  expect tab.texts(css(".moved")) == [note]
+  tab.click("Earlier period")
+  expect tab.count(css(".map")) == 1 and tab.count(css(".moved")) == 0
+}
+
+test "a move needs no explaining unless one of the period's loads went the old way" {
+  (date, count) = each(("2026-04-15", 0), ("2026-04-16", 1))
+  tab = open_book(changed(creek(), :move_stretch(south, spur, none, day(date))))
+  expect tab.count(css(".moved")) == count
+}
+
+test "many moves are counted, and not all named" {
+  var book = creek()
+  for (stretch, parent, date) in [
+    (north, spur, "2026-06-01"),
+    (south, spur, "2026-05-01"),
+    (north, south, "2026-06-10"),
+  ] {
+    book = changed(book, :move_stretch(stretch, parent, none, day(date)))
+  }
+
+  expect open_book(book).has_text(css(".moved"), "South moved on May 1, and 2 more moves followed.")
 }

@@ -1,5 +1,6 @@
 // The routes that a hauler's loads took in a period.
 import time { Date }
+import ./network { Move }
 import ./records { HaulerId }
 import ./road { StretchId }
 import ./settlement { Settlement }
@@ -24,4 +25,18 @@ pub fn runs_of(settlement: Settlement, hauler: HaulerId) -> List<Run> {
   }
 
   runs
+}
+
+// The period's moves that some of its earlier loads would have been rerouted by. The map can't show
+// those loads' routes whole, since it has the road as it is on the last day.
+pub fn moves_after_loads(settlement: Settlement) -> List<Move> {
+  (road, period) = (settlement.book.records.road, settlement.period)
+  roads = road.by_day(period.first_day(), period.last_day(), it => it)
+  moves = road.moves.filter(
+    move => period.has(move.date) and settlement.loads_over(move.stretch).any(
+      load => load.date < move.date and roads.on(load.date).find(move.stretch)?.parent != move.parent
+    )
+  )
+
+  moves.sorted_by(it => it.date)
 }
