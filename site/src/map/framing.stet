@@ -3,8 +3,8 @@ import page { Rect }
 import extra/zoomable/zoom { Zoom }
 import ./layout { Layout }
 
-// In pixels for each of the map's units. The whole map shows if its names are then over 8 pixels high,
-// and otherwise it's enlarged until they're 12.
+// In pixels for each of the map's units. The whole map shows if its names are then over 8 pixels
+// high, and otherwise it's enlarged until they're 12.
 const least_scale = 0.6
 const easy_scale = 0.85
 

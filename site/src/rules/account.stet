@@ -1,10 +1,11 @@
 // A hauler's whole statement for a period: their balance from before, and all that changes it.
-import ./ledger { Ledger, Part }
+import ./billed { owed_by, payments_in }
+import ./ledger { Ledger, Part, adjustment }
 import ./numbering { issue_for }
 import ./period { Period }
 import ./records { Issue, Load, Money, Payment, Records }
 import ./settlement { Settlement }
-import ./statement { Statement, statements }
+import ./statement { Statement, statement_for, statements }
 
 // `statement` has the period's own charges and credits. `brought_forward` is none on a statement
 // that's kept as it was sent.
@@ -17,9 +18,17 @@ pub data Account {
   late_loads: List<Load>,
 }
 
-pub fn Account.paid(self) -> Money { -@payments.sum(it => it.effect()) }
+pub fn Account.paid(self) -> Money {
+  claim result.units == -@payments.sum(it => it.effect().units)
 
-pub fn Account.adjusted(self) -> Money { @adjustments.sum(it => it.net()) }
+  -@payments.sum(it => it.effect())
+}
+
+pub fn Account.adjusted(self) -> Money {
+  claim result.units == @adjustments.sum(it => it.share.units - it.credit.units)
+
+  @adjustments.sum(it => it.net())
+}
 
 pub fn Account.due(self) -> Money {
   (@brought_forward else 0) - @paid() + @statement.balance + @adjusted()
@@ -32,8 +41,31 @@ pub fn is_as_sent(records: Records, period: Period) -> Bool {
     and not records.issues.any(it => period.reaches(it.period_end))
 }
 
+pub spec fn is_account_for(ledger: Ledger, period: Period, position: Size, it: Account) -> Bool {
+  records = ledger.book.records
+  position < records.haulers.size
+    and it.issue == issue_for(records, period, records.haulers[position].id)
+    and (it.brought_forward is none) == is_as_sent(records, period)
+    and (if it.brought_forward is some(balance) {
+      balance.units == owed_by(ledger.book, period.number - 1, position)
+    })
+    and it.payments == ledger.payments(period.number, position)
+    and it.adjustments == ledger.adjustments(period.number, position)
+    and it.payments.sum(payment => payment.effect().units)
+      == payments_in(ledger.book, period.number, position)
+    and it.adjustments.sum(part => part.share.units - part.credit.units)
+      == records.costs.sum(cost => adjustment(ledger.book, cost, period.number, position))
+    and it.late_loads == ledger.late_loads(period.number, position)
+}
+
 // `settlement` is of the ledger's book, as that period knows it.
 pub fn accounts(ledger: Ledger, settlement: Settlement) -> List<Account> {
+  claim result.size == settlement.book.records.haulers.size
+  claim every at, it in result {
+    it.statement == statement_for(settlement, at)
+      and is_account_for(ledger, settlement.period, at, it)
+  }
+
   own = statements(settlement)
   List.filled_by(
     own.size,
@@ -42,6 +74,8 @@ pub fn accounts(ledger: Ledger, settlement: Settlement) -> List<Account> {
 }
 
 fn account_for(ledger: Ledger, period: Period, position: Size, statement: Statement) -> Account {
+  claim result.statement == statement and is_account_for(ledger, period, position, result)
+
   records = ledger.book.records
   Account {
     statement,

@@ -3,7 +3,7 @@ import time { Date }
 import ./book { Book, Problem, agree }
 import ./closing { check_closed, keeps_closed, with_reopened }
 import ./network { Move, Network, first_cut_off, in_outline_order }
-import ./numbering { with_closed }
+import ./numbering { is_closing, with_closed }
 import ./records { Cost, CostId, Details, Hauler, HaulerId, Load, LoadId, Records }
 import ./records { Payment, PaymentId }
 import ./repeats { check_new_bill, check_new_loads, repeats_bill }
@@ -64,9 +64,7 @@ pub spec fn is_after(change: Change, before: Records, after: Records) -> Bool {
       and is_put(payment, before.payments, after.payments, it => it.id == payment.id)
     :remove_payment(id) => after == Records { ..before, payments: after.payments }
       and after.payments == before.payments.filter(it => it.id != id)
-    :close_period(day, today) => Book.of(before) returns book
-      and with_closed(book, day, today) returns records
-      and after == records
+    :close_period(day, today) => is_closing(day, today, before, after)
     :reopen_period(day) => with_reopened(before, day) returns records and after == records
     :start_over(other) => after == other.records
   }
@@ -121,6 +119,8 @@ pub fn changed(book: Book, change: Change) -> Book {
   claim if succeeds and change is not :start_over(_) | :reopen_period(_) {
     keeps_closed(book.records, result.records)
   }
+
+  claim if succeeds and change is :reopen_period(_) { keeps_closed(result.records, book.records) }
 
   after = edited(book, change)
   if change is not :start_over(_) | :reopen_period(_) { check_closed(book.records, after.records) }

@@ -1,11 +1,16 @@
 // Proves that a closed period's figures never change until it's reopened.
 import time { Date }
+import ./account { is_as_sent }
+import ./billed { credit_by, known_entries, net_by, owed_by, own_period, share_by, split_by }
 import ./book { Book }
 import ./changes { Change, changed }
 import ./closing { keeps_closed }
+import ./filters { filter_twice, same_sums, same_within }
+import ./ledger { Ledger, Part, is_adjusted, is_change }
 import ./network { Network }
+import ./numbering { issue_for }
 import ./period { Period }
-import ./records { Cost, Load }
+import ./records { Cost, HaulerId, Load }
 import ./road { StretchId }
 import ./sharing { counts_toward, split }
 
@@ -14,27 +19,312 @@ pub proof fn a_period_stays_closed(book: Book, change: Change, date: Date) {
   claim if changed(book, change) returns after { after.records.is_closed(date) }
 }
 
+// A number is only given to a statement once, even if that statement has since been canceled.
+pub proof fn a_number_is_never_reused(book: Book, change: Change) {
+  require change is not :start_over(_)
+  claim every it in book.records.issues { it.number <= book.records.last_number }
+  claim if changed(book, change) returns after {
+    after.records.last_number >= book.records.last_number and every it in after.records.issues {
+      book.records.issues.has(it) or it.number > book.records.last_number
+    }
+  }
+}
+
+// Whether a period is closed in both books, and one has all that the other has closed.
+spec fn are_both_closed(book: Book, after: Book, period: Period) -> Bool {
+  is_closed(book, period)
+    and is_closed(after, period)
+    and (keeps_closed(book.records, after.records) or keeps_closed(after.records, book.records))
+}
+
+// Each lemma below takes this as given, so they hold through any change that leaves a period
+// closed.
+pub proof fn a_change_keeps_what_stays_closed(book: Book, change: Change, period: Period) {
+  require is_closed(book, period) and change is not :start_over(_)
+  claim if changed(book, change) returns after and after.records.is_closed(period.last_day()) {
+    are_both_closed(book, after, period)
+  }
+}
+
+// Whether two books have the same entries up to a period's statements, with the same routes.
+spec fn have_same_entries(book: Book, after: Book, number: Int) -> Bool {
+  (was, now, cycle) = (book.records, after.records, book.records.details.cycle)
+  now.details.cycle == cycle
+    and now.costs.filter(it => it.billed_in(cycle) <= number)
+      == was.costs.filter(it => it.billed_in(cycle) <= number)
+    and now.loads.filter(it => it.billed_in(cycle) <= number)
+      == was.loads.filter(it => it.billed_in(cycle) <= number)
+    and now.payments.filter(it => it.billed_in(cycle) <= number)
+      == was.payments.filter(it => it.billed_in(cycle) <= number)
+    and every load in was.loads {
+      if load.billed_in(cycle) <= number {
+        now.road.on(load.date).way_from(load.start) == was.road.on(load.date).way_from(load.start)
+      }
+    }
+}
+
+proof fn entries_are_kept(book: Book, after: Book, number: Int) {
+  require 0 < book.records.first_open()
+    and number < book.records.first_open()
+    and keeps_closed(book.records, after.records)
+  claim have_same_entries(book, after, number) and have_same_entries(after, book, number)
+
+  (was, now, cycle, open) =
+    (book.records, after.records, book.records.details.cycle, book.records.first_open())
+  same_within(
+    was.costs,
+    now.costs,
+    it => it.billed_in(cycle) < open,
+    it => it.billed_in(cycle) <= number,
+  )
+  same_within(
+    was.loads,
+    now.loads,
+    it => it.billed_in(cycle) < open,
+    it => it.billed_in(cycle) <= number,
+  )
+  same_within(
+    was.payments,
+    now.payments,
+    it => it.billed_in(cycle) < open,
+    it => it.billed_in(cycle) <= number,
+  )
+}
+
+spec fn have_same_haulers(book: Book, after: Book) -> Bool {
+  after.records.haulers.map(it => it.id) == book.records.haulers.map(it => it.id)
+}
+
+// The period's own bills and loads are the same, and the same loads count toward each bill. With
+// the same haulers, whatever their names, each bill is split just as it was.
 pub proof fn a_closed_period_keeps_its_figures(
   book: Book,
-  change: Change,
+  after: Book,
   period: Period,
   cost: Cost,
 ) {
-  require is_closed(book, period) and change is not :start_over(_)
-  claim if changed(book, change) returns after { has_same_figures(book, after, period, cost) }
-
-  // With the same haulers, whatever their names, each bill is split just as it was.
-  claim if changed(book, change) returns after
-      and after.records.haulers.map(it => it.id) == book.records.haulers.map(it => it.id)
-      and split(book, period, cost) returns was
-      and split(after, period, cost) returns now {
+  require are_both_closed(book, after, period)
+  claim has_same_figures(book.known_in(period), after.known_in(period), period, cost)
+  claim if have_same_haulers(book, after)
+      and split(book.known_in(period), period, cost) returns was
+      and split(after.known_in(period), period, cost) returns now {
     now == was
   }
 
-  if changed(book, change) returns after {
-    figures_are_kept(book, after, period, cost)
-    splits_are_kept(book, after, period, cost)
+  both_have_same_entries(book, after, period, period.number)
+  figures_are_kept(book, after, period, cost)
+  splits_are_kept(book.known_in(period), after.known_in(period), period, cost)
+}
+
+pub proof fn a_closed_statement_keeps_its_number_and_dates(
+  book: Book,
+  after: Book,
+  period: Period,
+  hauler: HaulerId,
+) {
+  require are_both_closed(book, after, period)
+  claim issue_for(after.records, period, hauler) == issue_for(book.records, period, hauler)
+  claim is_as_sent(after.records, period) == is_as_sent(book.records, period)
+
+  (was, now, cycle) = (book.records, after.records, period.cycle)
+  open = if keeps_closed(was, now) { was.first_open() } else { now.first_open() }
+  same_within(
+    was.issues,
+    now.issues,
+    it => Period.around(it.period_end, cycle).number < open,
+    it => it.hauler == hauler and period.has(it.period_end),
+  )
+  same_within(
+    was.issues,
+    now.issues,
+    it => Period.around(it.period_end, cycle).number < open,
+    it => period.reaches(it.period_end),
+  )
+}
+
+pub proof fn a_closed_statement_keeps_its_payments_and_late_loads(
+  ledger: Ledger,
+  after: Ledger,
+  period: Period,
+  position: Size,
+) {
+  require are_both_closed(ledger.book, after.book, period)
+    and have_same_haulers(ledger.book, after.book)
+  require position < ledger.book.records.haulers.size
+  claim after.payments(period.number, position) == ledger.payments(period.number, position)
+  claim after.late_loads(period.number, position) == ledger.late_loads(period.number, position)
+
+  (was, now, cycle, number) = (ledger.book.records, after.book.records, period.cycle, period.number)
+  hauler = was.haulers[position].id
+  prove now.haulers[position].id == hauler
+  both_have_same_entries(ledger.book, after.book, period, number)
+  same_within(
+    was.payments,
+    now.payments,
+    it => it.billed_in(cycle) <= number,
+    it => it.hauler == hauler and it.billed_in(cycle) == number,
+  )
+  same_within(
+    was.loads,
+    now.loads,
+    it => it.billed_in(cycle) <= number,
+    it => it.late_after is not none and it.hauler == hauler and it.billed_in(cycle) == number,
+  )
+}
+
+// The balance that's brought forward, and the balance due.
+pub proof fn a_closed_statement_keeps_its_balances(
+  book: Book,
+  after: Book,
+  period: Period,
+  position: Size,
+) {
+  require are_both_closed(book, after, period) and have_same_haulers(book, after)
+  require position < book.records.haulers.size
+  claim owed_by(after, period.number - 1, position) == owed_by(book, period.number - 1, position)
+  claim owed_by(after, period.number, position) == owed_by(book, period.number, position)
+
+  both_have_same_entries(book, after, period, period.number - 1)
+  both_have_same_entries(book, after, period, period.number)
+  balance_is_kept(book, after, period.number - 1, position)
+  balance_is_kept(book, after, period.number, position)
+}
+
+// The same bills are adjusted for each payer, and by the same amounts.
+pub proof fn a_closed_statement_keeps_its_adjustments(
+  book: Book,
+  after: Book,
+  period: Period,
+  payer: Size?,
+) {
+  require are_both_closed(book, after, period) and have_same_haulers(book, after)
+  claim every part: Part {
+    is_change(after, part, period.number, payer) == is_change(book, part, period.number, payer)
   }
+
+  claim after.records.costs.filter(it => is_adjusted(after, it, period.number, payer))
+    == book.records.costs.filter(it => is_adjusted(book, it, period.number, payer))
+
+  (was, now, cycle, number) = (book.records, after.records, period.cycle, period.number)
+  both_have_same_entries(book, after, period, number - 1)
+  both_have_same_entries(book, after, period, number)
+  prove every cost: Cost {
+    is_billed_alike(book, after, cost, number, payer)
+      and is_billed_alike(book, after, cost, number - 1, payer)
+  } by {
+    bill_is_kept(book, after, cost, number, payer)
+    bill_is_kept(book, after, cost, number - 1, payer)
+  }
+
+  same_within(
+    was.costs,
+    now.costs,
+    it => it.billed_in(cycle) <= number,
+    it => is_adjusted(book, it, number, payer),
+  )
+  filter_same(
+    now.costs,
+    it => is_adjusted(after, it, number, payer),
+    it => is_adjusted(book, it, number, payer),
+  )
+}
+
+proof fn both_have_same_entries(book: Book, after: Book, period: Period, number: Int) {
+  require are_both_closed(book, after, period) and number <= period.number
+  claim have_same_entries(book, after, number)
+
+  if keeps_closed(book.records, after.records) {
+    entries_are_kept(book, after, number)
+  } else {
+    entries_are_kept(after, book, number)
+  }
+}
+
+proof fn counted_are_kept(book: Book, after: Book, period: Period, cost: Cost, number: Int) {
+  require have_same_entries(book, after, number)
+
+  spec cycle = book.records.details.cycle
+  claim after.records.loads.filter(
+    it => counts_toward(after, period, cost, it) and it.billed_in(cycle) <= number
+  )
+    == book.records.loads.filter(
+      it => counts_toward(book, period, cost, it) and it.billed_in(cycle) <= number
+    )
+
+  (was, now) = (book.records, after.records)
+  same_within(
+    was.loads,
+    now.loads,
+    it => it.billed_in(cycle) <= number,
+    it => counts_toward(after, period, cost, it) and it.billed_in(cycle) <= number,
+  )
+  prove every load in was.loads {
+    if load.billed_in(cycle) <= number {
+      counts_toward(after, period, cost, load) == counts_toward(book, period, cost, load)
+    }
+  } by {
+    if load.billed_in(cycle) <= number { same_crossings(was.road, now.road, cost.stretch, load) }
+  }
+
+  filter_same(
+    was.loads,
+    it => counts_toward(after, period, cost, it) and it.billed_in(cycle) <= number,
+    it => counts_toward(book, period, cost, it) and it.billed_in(cycle) <= number,
+  )
+}
+
+spec fn is_billed_alike(book: Book, after: Book, cost: Cost, number: Int, payer: Size?) -> Bool {
+  share_by(after, cost, number, payer) == share_by(book, cost, number, payer)
+    and credit_by(after, cost, number, payer) == credit_by(book, cost, number, payer)
+}
+
+proof fn bill_is_kept(book: Book, after: Book, cost: Cost, number: Int, payer: Size?) {
+  require have_same_entries(book, after, number) and have_same_haulers(book, after)
+  claim is_billed_alike(book, after, cost, number, payer)
+
+  (period, cycle) = (own_period(book, cost), book.records.details.cycle)
+  counted_are_kept(book, after, period, cost, number)
+  filter_twice(
+    book.records.loads,
+    it => counts_toward(book, period, cost, it),
+    it => it.billed_in(cycle) <= number,
+    it => counts_toward(book, period, cost, it) and it.billed_in(cycle) <= number,
+  )
+  filter_twice(
+    after.records.loads,
+    it => counts_toward(after, period, cost, it),
+    it => it.billed_in(cycle) <= number,
+    it => counts_toward(after, period, cost, it) and it.billed_in(cycle) <= number,
+  )
+  prove split_by(after, cost, number) == split_by(book, cost, number)
+}
+
+proof fn balance_is_kept(book: Book, after: Book, number: Int, position: Size) {
+  require have_same_entries(book, after, number) and have_same_haulers(book, after)
+  require position < book.records.haulers.size
+  claim owed_by(after, number, position) == owed_by(book, number, position)
+
+  (was, now, cycle) = (book.records, after.records, book.records.details.cycle)
+  hauler = was.haulers[position].id
+  prove now.haulers[position].id == hauler
+  prove every cost in now.costs {
+    net_by(after, cost, number, position) == net_by(book, cost, number, position)
+  } by {
+    bill_is_kept(book, after, cost, number, position)
+  }
+
+  same_sums(
+    was.costs,
+    now.costs,
+    it => it.billed_in(cycle) <= number,
+    cost => net_by(book, cost, number, position),
+  )
+  same_sums(
+    was.payments,
+    now.payments,
+    it => it.billed_in(cycle) <= number,
+    it => if it.hauler == hauler and it.billed_in(cycle) <= number { it.effect().units } else { 0 },
+  )
 }
 
 spec fn is_closed(book: Book, period: Period) -> Bool {
@@ -52,34 +342,26 @@ spec fn has_same_figures(book: Book, after: Book, period: Period, cost: Cost) ->
 }
 
 proof fn figures_are_kept(book: Book, after: Book, period: Period, cost: Cost) {
-  require is_closed(book, period) and keeps_closed(book.records, after.records)
-  claim has_same_figures(book, after, period, cost)
+  require period.cycle == book.records.details.cycle
+    and have_same_entries(book, after, period.number)
+  claim has_same_figures(book.known_in(period), after.known_in(period), period, cost)
 
-  // All of the period's days are closed, so its entries are among those that are kept.
-  (was, now) = (book.records, after.records)
-  prove every date: Date {
-    if period.has(date) { was.is_closed(date) }
-  }
-
-  same_within(was.costs, now.costs, it => was.is_closed(it.date), it => period.has(it.date))
-  same_within(was.loads, now.loads, it => was.is_closed(it.date), it => period.has(it.date))
+  (was, now, cycle, number) = (book.records, after.records, period.cycle, period.number)
+  known_entries(book, period, cost)
+  known_entries(after, period, cost)
+  same_within(
+    was.costs,
+    now.costs,
+    it => it.billed_in(cycle) <= number,
+    it => period.has(it.date) and it.billed_in(cycle) <= number,
+  )
   same_within(
     was.loads,
     now.loads,
-    it => was.is_closed(it.date),
-    it => counts_toward(after, period, cost, it),
+    it => it.billed_in(cycle) <= number,
+    it => period.has(it.date) and it.billed_in(cycle) <= number,
   )
-  prove every load in was.loads {
-    counts_toward(after, period, cost, load) == counts_toward(book, period, cost, load)
-  } by {
-    if period.has(load.date) { same_crossings(was.road, now.road, cost.stretch, load) }
-  }
-
-  filter_same(
-    was.loads,
-    it => counts_toward(after, period, cost, it),
-    it => counts_toward(book, period, cost, it),
-  )
+  counted_are_kept(book, after, period, cost, number)
 }
 
 proof fn splits_are_kept(book: Book, after: Book, period: Period, cost: Cost) {
@@ -98,20 +380,4 @@ proof fn same_crossings(was: Network, now: Network, stretch: StretchId, load: Lo
   // On either road, a load crosses just the stretches of its route.
   prove now.is_crossed(stretch, load) == now.on(load.date).way_from(load.start).has(stretch)
   prove was.is_crossed(stretch, load) == was.on(load.date).way_from(load.start).has(stretch)
-}
-
-// Lists that agree on what passes a wide test agree on what passes a narrower one.
-proof fn same_within<T: Exact>(a: [T], b: [T], wide: fn(T) -> Bool, narrow: fn(T) -> Bool) {
-  require a.filter(wide) == b.filter(wide)
-  require (every it in a {
-    if narrow(it) { wide(it) }
-  })
-    and every it in b {
-      if narrow(it) { wide(it) }
-    }
-
-  claim a.filter(narrow) == b.filter(narrow)
-
-  prove every n in 0..=a.size { a[..n].filter(narrow) == a[..n].filter(wide).filter(narrow) }
-  prove every n in 0..=b.size { b[..n].filter(narrow) == b[..n].filter(wide).filter(narrow) }
 }

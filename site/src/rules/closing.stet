@@ -1,6 +1,7 @@
 // Closing a period, which keeps its figures as they were sent, and reopening it.
 import time { Date }
-import ./book { Problem }
+import ./book { Problem, agree }
+import ./filters { filter_twice, map_keeps }
 import ./network { Network, first_day_ever, last_day_ever }
 import ./period { Period }
 import ./records { Cost, Load, Payment, Records }
@@ -119,6 +120,10 @@ pub fn after_reopening(records: Records, day: Date) -> Date? {
     }
   }
 
+  claim if succeeds and result is some(last) {
+    last == Period.around(last, records.details.cycle).last_day()
+  }
+
   // No other period is reopened with it, unless that's empty.
   claim if succeeds {
     every date in records.busy_days() {
@@ -135,24 +140,51 @@ pub fn after_reopening(records: Records, day: Date) -> Date? {
 
 // The records once the period of `day` is reopened, which cancels its statements' numbers.
 pub fn with_reopened(take records: Records, day: Date) -> Records {
+  // The periods that stay closed keep all that they have.
+  claim if succeeds and agree(records) { keeps_closed(result, records) }
+
   closed_through = after_reopening(records, day)
-  Records {
+  spec before = records
+  after = Records {
     ..records,
     closed_through,
     issues: records.issues.filter(it => closed_through is some(last) and it.period_end <= last),
-    costs: records.costs.map(it => Cost {
-      ..it,
-      late_after: mark_left(it.date, it.late_after, closed_through),
-    }),
-    loads: records.loads.map(it => Load {
-      ..it,
-      late_after: mark_left(it.date, it.late_after, closed_through),
-    }),
-    payments: records.payments.map(it => Payment {
-      ..it,
-      late_after: mark_left(it.date, it.late_after, closed_through),
-    }),
+    costs: records.costs.map(it => cost_left(it, closed_through)),
+    loads: records.loads.map(it => load_left(it, closed_through)),
+    payments: records.payments.map(it => payment_left(it, closed_through)),
   }
+
+  proof if agree(before) and closed_through is some(last) {
+    (cycle, open) = (before.details.cycle, after.first_open())
+    prove every date: Date { (date <= last) == (Period.around(date, cycle).number < open) }
+    map_keeps(before.costs, it => cost_left(it, closed_through), it => it.billed_in(cycle) < open)
+    map_keeps(before.loads, it => load_left(it, closed_through), it => it.billed_in(cycle) < open)
+    map_keeps(
+      before.payments,
+      it => payment_left(it, closed_through),
+      it => it.billed_in(cycle) < open,
+    )
+    filter_twice(
+      before.issues,
+      it => closed_through is some(day_closed) and it.period_end <= day_closed,
+      it => Period.around(it.period_end, cycle).number < open,
+      it => Period.around(it.period_end, cycle).number < open,
+    )
+  }
+
+  after
+}
+
+fn cost_left(it: Cost, closed_through: Date?) -> Cost {
+  Cost { ..it, late_after: mark_left(it.date, it.late_after, closed_through) }
+}
+
+fn load_left(it: Load, closed_through: Date?) -> Load {
+  Load { ..it, late_after: mark_left(it.date, it.late_after, closed_through) }
+}
+
+fn payment_left(it: Payment, closed_through: Date?) -> Payment {
+  Payment { ..it, late_after: mark_left(it.date, it.late_after, closed_through) }
 }
 
 // A late entry becomes an ordinary one if its own period is open again. Otherwise it passes to the

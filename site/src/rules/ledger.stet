@@ -1,5 +1,6 @@
 // What has been billed to each payer by any period, as late entries change the bills' splits. A
 // period is given by its number, and a payer by their place in the book, or none for the owner.
+import ./billed { credit_by, net_by, owed_by, own_period, payments_in, share_by, split_by }
 import ./book { Book }
 import ./period { Period }
 import ./records { Cost, Load, Money, Payment }
@@ -16,17 +17,42 @@ data Version { since: Int, split: Split }
 data History { cost: Cost, versions: List<Version> }
 
 pub type Ledger { pub readonly book: Book, histories: List<History> }
+  claim @histories.map(it => it.cost) == @book.records.costs
+  claim every it in @histories { is_whole(@book, it) }
+
+// A history begins when its bill is first billed, and has a version for each later change.
+spec fn is_whole(book: Book, history: History) -> Bool {
+  (cost, cycle) = (history.cost, book.records.details.cycle)
+  (any it in history.versions { it.since == cost.billed_in(cycle) })
+    and (every it in history.versions {
+      it.since >= cost.billed_in(cycle) and it.split == split_by(book, cost, it.since)
+    })
+    and every load in counted_loads(book, own_period(book, cost), cost) {
+      load.billed_in(cycle) <= cost.billed_in(cycle)
+        or any it in history.versions { it.since == load.billed_in(cycle) }
+    }
+}
 
 pub fn Ledger.of(book: Book) -> Ledger {
+  claim result.book == book
+
   Ledger { book, histories: book.records.costs.map(cost => history_of(book, cost)) }
 }
 
 fn history_of(book: Book, cost: Cost) -> History {
+  claim result.cost == cost and is_whole(book, result)
+
   cycle = book.records.details.cycle
   haulers = book.records.haulers.map(it => it.id)
   counted = counted_loads(book, Period.around(cost.date, cycle), cost)
   var changes: List<Int> = [cost.billed_in(cycle)]
-  for load in counted {
+  for at, load in counted {
+    invariant changes.size > 0 and changes[0] == cost.billed_in(cycle)
+    invariant every it in changes { it >= changes[0] }
+    invariant every it in counted[..at] {
+      it.billed_in(cycle) <= changes[0] or changes.has(it.billed_in(cycle))
+    }
+
     number = load.billed_in(cycle)
     if number > changes[0] and not changes.has(number) { changes.push(number) }
   }
@@ -41,9 +67,22 @@ fn history_of(book: Book, cost: Cost) -> History {
 
 // What the statements up to a period have billed to a payer, adjustments included.
 fn Ledger.part_by(self, history: History, number: Int, payer: Size?) -> Part {
+  proved require is_whole(@book, history)
+  claim result.cost == history.cost
+  claim result.share.units == share_by(@book, history.cost, number, payer)
+  claim result.credit.units == credit_by(@book, history.cost, number, payer)
+
   cost = history.cost
   version = history.versions.filter(it => it.since <= number).max_by(it => it.since)
     else return Part { cost, share: 0, credit: 0 }
+
+  // No load has been billed since that version.
+  proof filter_same(
+    counted_loads(@book, own_period(@book, cost), cost),
+    it => it.billed_in(@book.records.details.cycle) <= version.since,
+    it => it.billed_in(@book.records.details.cycle) <= number,
+  )
+
   share = if payer is some(at) {
     version.split.shares[at].amount
   } else {
@@ -56,27 +95,75 @@ fn Ledger.part_by(self, history: History, number: Int, payer: Size?) -> Part {
 
 // A hauler's balance at the end of a period.
 pub fn Ledger.balance_by(self, number: Int, position: Size) -> Money {
+  require position < @book.records.haulers.size
+  claim result.units == owed_by(@book, number, position)
+
   (hauler, cycle) = (@book.records.haulers[position].id, @book.records.details.cycle)
   payments =
     @book.records.payments.filter(it => it.hauler == hauler and it.billed_in(cycle) <= number)
   @histories.sum(it => @part_by(it, number, position).net()) + payments.sum(it => it.effect())
 }
 
+pub spec fn is_adjusted(book: Book, cost: Cost, number: Int, payer: Size?) -> Bool {
+  own_period(book, cost).number < number
+    and (share_by(book, cost, number, payer) != share_by(book, cost, number - 1, payer)
+      or credit_by(book, cost, number, payer) != credit_by(book, cost, number - 1, payer))
+}
+
+// Whether a part is what should have been billed by now, less what already has been.
+pub spec fn is_change(book: Book, it: Part, number: Int, payer: Size?) -> Bool {
+  it.share.units
+      == share_by(book, it.cost, number, payer) - share_by(book, it.cost, number - 1, payer)
+    and it.credit.units
+      == credit_by(book, it.cost, number, payer) - credit_by(book, it.cost, number - 1, payer)
+}
+
+pub spec fn adjustment(book: Book, cost: Cost, number: Int, payer: Size?) -> Int {
+  if own_period(book, cost).number >= number { return 0 }
+  net_by(book, cost, number, payer) - net_by(book, cost, number - 1, payer)
+}
+
 // The changes that a period makes to a payer's part of earlier periods' bills.
 pub fn Ledger.adjustments(self, number: Int, payer: Size?) -> List<Part> {
-  @histories
-    .filter(it => Period.around(it.cost.date, @book.records.details.cycle).number < number)
-    .map(it => @change_in(it, number, payer))
-    .filter(it => it.share != 0 or it.credit != 0)
+  // There's a line for each earlier bill whose share or credit changes, and for no other.
+  claim result.map(it => it.cost)
+    == @book.records.costs.filter(cost => is_adjusted(@book, cost, number, payer))
+  claim every it in result { is_change(@book, it, number, payer) }
+  claim result.sum(it => it.share.units - it.credit.units)
+    == @book.records.costs.sum(cost => adjustment(@book, cost, number, payer))
+
+  var parts = List<Part>()
+  for at, history in @histories {
+    spec done = @book.records.costs[..at]
+
+    invariant parts.map(it => it.cost)
+      == done.filter(cost => is_adjusted(@book, cost, number, payer))
+    invariant every it in parts { is_change(@book, it, number, payer) }
+    invariant parts.sum(it => it.share.units - it.credit.units)
+      == done.sum(cost => adjustment(@book, cost, number, payer))
+
+    prove history.cost == @book.records.costs[at]
+    if own_period(@book, history.cost).number >= number { continue }
+    part = @change_in(history, number, payer)
+    if part.share != 0 or part.credit != 0 { parts.push(part) }
+  }
+
+  parts
 }
 
 fn Ledger.change_in(self, history: History, number: Int, payer: Size?) -> Part {
+  proved require is_whole(@book, history)
+  claim result.cost == history.cost and is_change(@book, result, number, payer)
+
   (was, now) = (@part_by(history, number - 1, payer), @part_by(history, number, payer))
   Part { cost: history.cost, share: now.share - was.share, credit: now.credit - was.credit }
 }
 
 // The payments and refunds that a period's statement lists.
 pub fn Ledger.payments(self, number: Int, position: Size) -> List<Payment> {
+  require position < @book.records.haulers.size
+  claim result.sum(it => it.effect().units) == payments_in(@book, number, position)
+
   (hauler, cycle) = (@book.records.haulers[position].id, @book.records.details.cycle)
   @book.records.payments.filter(it => it.hauler == hauler and it.billed_in(cycle) == number)
 }

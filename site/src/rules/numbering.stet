@@ -6,8 +6,28 @@ import ./ledger { Ledger }
 import ./period { Period }
 import ./records { HaulerId, Issue, Records }
 
+// Whether `after` is `before` with a period closed. The new statements take the next numbers in
+// turn, are issued today, and are due after the days to pay.
+pub spec fn is_closing(day: Date, today: Date, before: Records, after: Records) -> Bool {
+  count = before.issues.size
+  after_closing(before, day, today) returns closed_through
+    and after
+      == Records { ..before, closed_through, issues: after.issues, last_number: after.last_number }
+    and count <= after.issues.size
+    and after.issues[..count] == before.issues
+    and after.last_number == before.last_number + after.issues.size - count
+    and every at in count..after.issues.size {
+      it = after.issues[at]
+      it.number == before.last_number + 1 + at - count
+        and it.issued == today
+        and it.due.day_number() == today.day_number() + before.details.days_to_pay
+    }
+}
+
 // The records once the period of `day` is closed, with any open ones before it.
 pub fn with_closed(book: Book, day: Date, today: Date) -> Records {
+  claim if succeeds { is_closing(day, today, book.records, result) }
+
   var records = book.records
   records.closed_through = after_closing(records, day, today)
   due = today.plus_days(records.details.days_to_pay) else panic("the calendar goes on after today")

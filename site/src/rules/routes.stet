@@ -33,9 +33,11 @@ pub fn moves_after_loads(settlement: Settlement) -> List<Move> {
   (road, period) = (settlement.book.records.road, settlement.period)
   roads = road.by_day(period.first_day(), period.last_day(), it => it)
   moves = road.moves.filter(
-    move => period.has(move.date) and settlement.loads_over(move.stretch).any(
-      load => load.date < move.date and roads.on(load.date).find(move.stretch)?.parent != move.parent
-    )
+    move => period.has(move.date)
+      and settlement.loads_over(move.stretch).any(
+        load => load.date < move.date
+          and roads.on(load.date).find(move.stretch)?.parent != move.parent
+      )
   )
 
   moves.sorted_by(it => it.date)

@@ -117,18 +117,39 @@ pub fn split(book: Book, period: Period, cost: Cost) -> Split {
 
 // `counted` has the loads that count toward the bill.
 pub fn split_among(haulers: [HaulerId], cost: Cost, counted: [Load]) -> Split {
+  spec whole = result.shares.sum(share => share.weight)
+
+  claim result.cost == cost and result.shares.size == haulers.size
+  claim every at, share in result.shares {
+    share.hauler == haulers[at] and share.weight == weight_of(cost.kind, counted, haulers[at])
+  }
+
+  claim result.left_to_owner
+    == if result.shares.any(share => share.weight > 0) { 0 } else { cost.amount }
+  claim if result.left_to_owner == 0 {
+    every share in result.shares {
+      is_within_a_cent(share.amount, cost.amount, share.weight, whole)
+    }
+  }
+
   weights = haulers.map(hauler => weight_of(cost.kind, counted, hauler))
+  prove weights.size == haulers.size
   bill: Money = cost.amount
   (amounts, left_to_owner) = match bill.split_by_weights(weights) {
     some(parts) => (parts, Money.units(0))
     none => (List.filled(weights.size, Money.units(0)), bill)
   }
 
-  shares = List.filled_by(weights.size, at => Share {
-    hauler: haulers[at],
-    weight: weights[at],
-    amount: amounts[at],
-  })
+  var shares = List<Share>()
+  for at, hauler in haulers {
+    invariant shares.map(it => it.hauler) == haulers[..at]
+    invariant shares.map(it => it.weight) == weights[..at]
+      and shares.map(it => it.amount) == amounts[..at]
+    invariant shares.sum(it => it.amount.units) == amounts[..at].sum(it => it.units)
+    invariant shares.sum(it => it.weight) == weights[..at].sum()
+
+    shares.push(Share { hauler, weight: weights[at], amount: amounts[at] })
+  }
 
   Split { cost, shares, left_to_owner }
 }

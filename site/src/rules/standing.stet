@@ -1,6 +1,7 @@
 // What a hauler owes today on their closed statements, and how much of that is overdue.
 import time { Date }
 import ./account { is_as_sent }
+import ./billed { net_by }
 import ./ledger { Ledger }
 import ./numbering { issue_for }
 import ./period { Period }
@@ -30,10 +31,28 @@ pub fn Sent.is_overdue(self, today: Date) -> Bool {
 pub data Standing { hauler: HaulerId, statements: List<Sent>, payments: List<Payment>, owed: Money }
 
 pub fn Standing.overdue(self, today: Date) -> Money {
+  claim result.units == @statements.sum(it => if it.falls_due is some(day) and today > day {
+    max(0, it.unpaid.units)
+  } else {
+    0
+  })
+
   @statements.filter(it => it.is_overdue(today)).sum(it => it.unpaid)
 }
 
 pub fn standing_of(ledger: Ledger, position: Size) -> Standing {
+  require position < ledger.book.records.haulers.size
+
+  // It's the closed statements' bills, and all the payments and refunds, whichever period has them.
+  spec book = ledger.book
+  claim result.owed.units
+    == book.records.costs.sum(cost => net_by(book, cost, book.records.first_open() - 1, position))
+      + book.records.payments.sum(it => if it.hauler == book.records.haulers[position].id {
+        it.effect().units
+      } else {
+        0
+      })
+
   records = ledger.book.records
   (hauler, open) = (records.haulers[position].id, records.first_open())
   payments = records.payments.filter(it => it.hauler == hauler)
@@ -88,11 +107,42 @@ fn sent_for(ledger: Ledger, period: Period, position: Size) -> Sent {
   }
 }
 
+spec fn asked_cents(it: Sent) -> Int { max(0, it.billed.units + it.refunded.units) }
+
 // Has the payments and the credit balances settle the oldest statement first.
 fn settled(sent: [Sent], paid: Money) -> List<Sent> {
+  proved require paid >= 0
+  claim result.size == sent.size and every at, it in result {
+    it == Sent { ..sent[at], unpaid: it.unpaid } and 0 <= it.unpaid.units <= asked_cents(sent[at])
+  }
+
+  // Nothing goes to a statement while an older one is unpaid.
+  claim every later, it in result {
+    every earlier in 0..later {
+      result[earlier].unpaid == 0 or it.unpaid.units == asked_cents(sent[later])
+    }
+  }
+
+  // No cent that was paid or credited is overlooked, or is used twice.
+  claim result.sum(it => it.unpaid.units)
+    == max(0, sent.sum(it => it.billed.units + it.refunded.units) - paid.units)
+
   var spare = paid + sent.sum(it => max(0, -it.added()))
   var after = List<Sent>()
-  for it in sent {
+  spec pool = spare.units
+  prove pool == paid.units + sent.sum(it => max(0, -(it.billed.units + it.refunded.units)))
+  prove every n in 0..=sent.size {
+    sent[..n].sum(it => asked_cents(it))
+        - sent[..n].sum(it => max(0, -(it.billed.units + it.refunded.units)))
+      == sent[..n].sum(it => it.billed.units + it.refunded.units)
+  }
+
+  for at, it in sent {
+    invariant spare.units == max(0, pool - sent[..at].sum(done => asked_cents(done)))
+    invariant after.sum(done => done.unpaid.units)
+      == max(0, sent[..at].sum(done => asked_cents(done)) - pool)
+    invariant spare == 0 or every done in after { done.unpaid == 0 }
+
     asked = max(0, it.added())
     used = min(asked, spare)
     spare -= used

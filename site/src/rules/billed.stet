@@ -1,0 +1,107 @@
+// What should have been billed by any period, in the plainest terms, for the claims about accounts.
+// A period is given by its number, and a payer by their place in the book, or none for the owner.
+import ./book { Book }
+import ./filters { filter_twice }
+import ./period { Period }
+import ./records { Cost }
+import ./settlement { share_cents }
+import ./sharing { Split, counted_loads, counts_toward, split_among }
+
+pub fn own_period(book: Book, cost: Cost) -> Period {
+  Period.around(cost.date, book.records.details.cycle)
+}
+
+// A bill's split by the usual rules, among the loads that a period's statements know of.
+pub fn split_by(book: Book, cost: Cost, number: Int) -> Split {
+  counted = counted_loads(book, own_period(book, cost), cost)
+  known = counted.filter(it => it.billed_in(book.records.details.cycle) <= number)
+  split_among(book.records.haulers.map(it => it.id), cost, known)
+}
+
+// A payer's charge for a bill with all its adjustments up to a period, in cents.
+pub spec fn share_by(book: Book, cost: Cost, number: Int, payer: Size?) -> Int {
+  if number < cost.billed_in(book.records.details.cycle) { return 0 }
+  share_cents(split_by(book, cost, number), payer)
+}
+
+pub spec fn credit_by(book: Book, cost: Cost, number: Int, payer: Size?) -> Int {
+  has_paid = if payer is some(at) {
+    at < book.records.haulers.size and cost.paid_by == book.records.haulers[at].id
+  } else {
+    cost.paid_by is none
+  }
+
+  if has_paid and cost.billed_in(book.records.details.cycle) <= number {
+    cost.amount.units
+  } else {
+    0
+  }
+}
+
+pub spec fn net_by(book: Book, cost: Cost, number: Int, payer: Size?) -> Int {
+  share_by(book, cost, number, payer) - credit_by(book, cost, number, payer)
+}
+
+// What a hauler's payments and refunds add to their balance up to a period, and in just that one.
+pub spec fn payments_by(book: Book, number: Int, position: Size) -> Int {
+  require position < book.records.haulers.size
+
+  (hauler, cycle) = (book.records.haulers[position].id, book.records.details.cycle)
+  book.records.payments.sum(it => if it.hauler == hauler and it.billed_in(cycle) <= number {
+    it.effect().units
+  } else {
+    0
+  })
+}
+
+pub spec fn payments_in(book: Book, number: Int, position: Size) -> Int {
+  require position < book.records.haulers.size
+
+  (hauler, cycle) = (book.records.haulers[position].id, book.records.details.cycle)
+  book.records.payments.sum(it => if it.hauler == hauler and it.billed_in(cycle) == number {
+    it.effect().units
+  } else {
+    0
+  })
+}
+
+// A hauler's balance at the end of a period, which has each bill and each payment so far once.
+pub spec fn owed_by(book: Book, number: Int, position: Size) -> Int {
+  require position < book.records.haulers.size
+
+  book.records.costs.sum(cost => net_by(book, cost, number, position))
+    + payments_by(book, number, position)
+}
+
+// Of a period's own entries, its statements know just those that they bill.
+pub proof fn known_entries(book: Book, period: Period, cost: Cost) {
+  spec known = book.known_in(period)
+  spec cycle = period.cycle
+  claim known.records.costs.filter(it => period.has(it.date))
+    == book.records.costs.filter(it => period.has(it.date) and it.billed_in(cycle) <= period.number)
+  claim known.records.loads.filter(it => period.has(it.date))
+    == book.records.loads.filter(it => period.has(it.date) and it.billed_in(cycle) <= period.number)
+  claim known.records.loads.filter(it => counts_toward(known, period, cost, it))
+    == book.records.loads.filter(
+      it => counts_toward(book, period, cost, it) and it.billed_in(cycle) <= period.number
+    )
+
+  filter_twice(
+    book.records.costs,
+    it => it.late_after is none or it.billed_in(cycle) <= period.number,
+    it => period.has(it.date),
+    it => period.has(it.date) and it.billed_in(cycle) <= period.number,
+  )
+  filter_twice(
+    book.records.loads,
+    it => it.late_after is none or it.billed_in(cycle) <= period.number,
+    it => period.has(it.date),
+    it => period.has(it.date) and it.billed_in(cycle) <= period.number,
+  )
+  filter_twice(
+    book.records.loads,
+    it => it.late_after is none or it.billed_in(cycle) <= period.number,
+    it => counts_toward(known, period, cost, it),
+    it => counts_toward(book, period, cost, it) and it.billed_in(cycle) <= period.number,
+  )
+}
