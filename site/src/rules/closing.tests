@@ -1,12 +1,14 @@
 import json
+import ./account { accounts }
 import ./book { Book }
 import ./changes { Change, changed }
 import ./creek { ash, bell, cole, creek, day, payment }
+import ./late { marked }
+import ./ledger { Ledger }
 import ./period { Cycle }
 import ./plain
 import ./records { Cost, CostId, Details, Hauler, HaulerId, Load, LoadId }
 import ./settlement { settle }
-import ./statement { statements }
 import ./trips { trips }
 import ./world { Bill, Company, Haul, Place, Reroute, World, cost_of, hauler_id, load_of, move_of }
 
@@ -102,10 +104,20 @@ fn attempt(book: Book, change: Change) -> Book? {
 
 // Every figure on the statements that have any, for the period of a day.
 fn figures(book: Book, date: Str) -> List<Text> {
-  settlement = settle(book, Period.around(day(date), book.records.details.cycle))
+  period = Period.around(day(date), book.records.details.cycle)
+  settlement = settle(book.known_in(period), period)
   var lines = List<Text>()
   lines.push("{settlement.period.title()} leaves {settlement.whole_tally().left_to_owner}")
-  for it in statements(settlement) {
+  for account in accounts(Ledger.of(book), settlement) {
+    it = account.statement
+    if account.issue is some(issue) {
+      lines.push("{json.encode(issue)} has {account.brought_forward else 0} and {account.due()}")
+    }
+
+    for part in account.adjustments {
+      lines.push("{it.hauler} is adjusted by {part.share} and {part.credit} for {part.cost.id}")
+    }
+
     for charge in it.charges {
       lines.push("{it.hauler} owes {charge.amount} of {charge.cost.id}")
     }
@@ -122,12 +134,24 @@ fn figures(book: Book, date: Str) -> List<Text> {
   lines
 }
 
-test "no change alters a closed period's figures" (world: World, edits: List<Edit>) {
-  sent = closed(world.book(), "2026-04-01")
-  var book = sent
+// Each edit is tried as it is, and then as a late entry.
+fn after_edits(first: Book, edits: [Edit]) -> Book {
+  var book = first
   for it in edits {
-    book = attempt(book, change_for(it, book.records) else continue) else continue
+    change = change_for(it, book.records) else continue
+    book = attempt(book, change) else attempt(book, marked(book.records, change)) else continue
   }
+
+  book
+}
+
+test "no change alters a closed period's figures" (
+  world: World,
+  earlier: List<Edit>,
+  edits: List<Edit>,
+) {
+  sent = closed(after_edits(closed(world.book(), "2026-01-01"), earlier), "2026-04-01")
+  book = after_edits(sent, edits)
 
   for date in ["2026-01-01", "2026-04-01"] { expect figures(book, date) == figures(sent, date) }
 }

@@ -2,9 +2,16 @@
 import time { Date }
 import ./changes { Change }
 import ./period { Period }
-import ./records { Cost, Load, Payment, Records }
+import ./records { Cost, Load, Payment, Records, billing_number }
 
 fn mark_for(records: Records, date: Date) -> Date? {
+  spec cycle = records.details.cycle
+  claim (result is none) == not records.is_closed(date)
+
+  // The earliest open period carries a late entry, and any other is billed in its own.
+  claim billing_number(date, result, cycle)
+    == max(Period.around(date, cycle).number, records.first_open())
+
   if records.is_closed(date) { records.closed_through } else { none }
 }
 

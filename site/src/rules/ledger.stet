@@ -162,6 +162,13 @@ fn Ledger.change_in(self, history: History, number: Int, payer: Size?) -> Part {
 // The payments and refunds that a period's statement lists.
 pub fn Ledger.payments(self, number: Int, position: Size) -> List<Payment> {
   require position < @book.records.haulers.size
+  claim every it: Payment {
+    result.has(it)
+      == (@book.records.payments.has(it)
+        and it.hauler == @book.records.haulers[position].id
+        and it.billed_in(@book.records.details.cycle) == number)
+  }
+
   claim result.sum(it => it.effect().units) == payments_in(@book, number, position)
 
   (hauler, cycle) = (@book.records.haulers[position].id, @book.records.details.cycle)

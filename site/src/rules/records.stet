@@ -29,7 +29,7 @@ pub Kind is Json
 // A bill, a load or a payment is late if it was entered once its period had closed. Its
 // `late_after` is then the last day that was closed, and the period after that day carries it. This
 // returns the number of the period whose statements have the entry.
-fn billing_number(date: Date, late_after: Date?, cycle: Cycle) -> Int {
+pub fn billing_number(date: Date, late_after: Date?, cycle: Cycle) -> Int {
   closed_day = late_after else return Period.around(date, cycle).number
   Period.around(closed_day, cycle).number + 1
 }
