@@ -130,6 +130,12 @@ pub fn Book.of(take records: Records) -> Book {
   for cost in records.costs { check_cost(records, cost) }
   for load in records.loads { check_load(records, load) }
   for payment in records.payments { check_payment(records, payment) }
+
+  // The search is slow to see these once the later checks are in view too.
+  prove every cost in records.costs { cost_fits(records, cost) }
+  prove every load in records.loads { load_fits(records, load) }
+  prove every payment in records.payments { payment_fits(records, payment) }
+
   if not are_numbered_well(records) { fail Problem.wrongly_numbered }
   check_bills(records.costs)
   check_tickets(records.loads)
