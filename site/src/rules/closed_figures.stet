@@ -113,7 +113,6 @@ pub proof fn a_closed_period_keeps_its_figures(
 
   both_have_same_entries(book, after, period, period.number)
   figures_are_kept(book, after, period, cost)
-  splits_are_kept(book.known_in(period), after.known_in(period), period, cost)
 }
 
 pub proof fn a_closed_statement_keeps_its_number_and_dates(
@@ -184,6 +183,7 @@ pub proof fn a_closed_statement_keeps_its_balances(
   claim owed_by(after, period.number - 1, position) == owed_by(book, period.number - 1, position)
   claim owed_by(after, period.number, position) == owed_by(book, period.number, position)
 
+  // Each balance rests only on the entries that were billed by then.
   both_have_same_entries(book, after, period, period.number - 1)
   both_have_same_entries(book, after, period, period.number)
   balance_is_kept(book, after, period.number - 1, position)
@@ -206,6 +206,8 @@ pub proof fn a_closed_statement_keeps_its_adjustments(
     == book.records.costs.filter(it => is_adjusted(book, it, period.number, payer))
 
   (was, now, cycle, number) = (book.records, after.records, period.cycle, period.number)
+
+  // An adjustment is the difference of two figures, and both are kept.
   both_have_same_entries(book, after, period, number - 1)
   both_have_same_entries(book, after, period, number)
   prove every cost: Cost {
@@ -266,6 +268,7 @@ proof fn counted_are_kept(book: Book, after: Book, period: Period, cost: Cost, n
     if load.billed_in(cycle) <= number { same_crossings(was.road, now.road, cost.stretch, load) }
   }
 
+  // So either book's test picks the same loads.
   filter_same(
     was.loads,
     it => counts_toward(after, period, cost, it) and it.billed_in(cycle) <= number,
@@ -362,15 +365,6 @@ proof fn figures_are_kept(book: Book, after: Book, period: Period, cost: Cost) {
     it => period.has(it.date) and it.billed_in(cycle) <= number,
   )
   counted_are_kept(book, after, period, cost, number)
-}
-
-proof fn splits_are_kept(book: Book, after: Book, period: Period, cost: Cost) {
-  require has_same_figures(book, after, period, cost)
-  claim if after.records.haulers.map(it => it.id) == book.records.haulers.map(it => it.id)
-      and split(book, period, cost) returns was
-      and split(after, period, cost) returns now {
-    now == was
-  }
 }
 
 proof fn same_crossings(was: Network, now: Network, stretch: StretchId, load: Load) {

@@ -167,13 +167,6 @@ proof fn a_period_adds(book: Book, number: Size, position: Size) {
         + adjustment(book, cost, number, position)
   }
 
-  prove every n in 0..=costs.size {
-    costs[..n].sum(cost => net_by(book, cost, number, position))
-      == costs[..n].sum(cost => net_by(book, cost, number - 1, position))
-        + costs[..n].sum(cost => own_part(book, cost, number, position))
-        + costs[..n].sum(cost => adjustment(book, cost, number, position))
-  }
-
   prove payments_by(book, number, position)
     == payments_by(book, number - 1, position) + payments_in(book, number, position)
 }

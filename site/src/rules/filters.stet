@@ -7,8 +7,6 @@ pub proof fn filter_twice<T: Exact>(
 ) {
   require every it in xs { both(it) == (first(it) and second(it)) }
   claim xs.filter(first).filter(second) == xs.filter(both)
-
-  prove every n in 0..=xs.size { xs[..n].filter(first).filter(second) == xs[..n].filter(both) }
 }
 
 // Lists that agree on what passes a wide test agree on what passes a narrower one.
@@ -33,9 +31,6 @@ pub proof fn same_sums<T: Exact>(a: [T], b: [T], wide: fn(T) -> Bool, term: fn(T
   require (every it in a { wide(it) or term(it) == 0 })
     and every it in b { wide(it) or term(it) == 0 }
   claim a.sum(term) == b.sum(term)
-
-  prove every n in 0..=a.size { a[..n].sum(term) == a[..n].filter(wide).sum(term) }
-  prove every n in 0..=b.size { b[..n].sum(term) == b[..n].filter(wide).sum(term) }
 }
 
 // A map that neither alters what passes a test, nor lets anything else pass it.
@@ -45,6 +40,4 @@ pub proof fn map_keeps<T: Exact>(xs: [T], changed: fn(T) -> T, test: fn(T) -> Bo
   }
 
   claim xs.map(changed).filter(test) == xs.filter(test)
-
-  prove every n in 0..=xs.size { xs[..n].map(changed).filter(test) == xs[..n].filter(test) }
 }

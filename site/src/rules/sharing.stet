@@ -110,7 +110,6 @@ pub fn split(book: Book, period: Period, cost: Cost) -> Split {
 
   // Every load's hauler is in the book, so a load that counts gives someone a weight.
   prove every load in loads { has_hauler(book.records, load.hauler) }
-  prove every load in counted { haulers.any(hauler => hauler.id == load.hauler) }
 
   split_among(book.records.haulers.map(hauler => hauler.id), cost, counted)
 }

@@ -141,7 +141,6 @@ fn settled(sent: [Sent], paid: Money) -> List<Sent> {
     invariant spare.units == max(0, pool - sent[..at].sum(done => asked_cents(done)))
     invariant after.sum(done => done.unpaid.units)
       == max(0, sent[..at].sum(done => asked_cents(done)) - pool)
-    invariant spare == 0 or every done in after { done.unpaid == 0 }
 
     asked = max(0, it.added())
     used = min(asked, spare)

@@ -94,6 +94,10 @@ pub fn statement_for(settlement: Settlement, position: Size) -> Statement {
       )
   }
 
+  // Together, those two give the claim about which bills have lines.
+  prove charges.map(charge => charge.cost)
+    == costs.filter(cost => period.has(cost.date) and has_part_in(book, period, cost, hauler))
+
   credits = credits_for(settlement, hauler)
   charged = charges.sum(charge => charge.amount)
   credited = Money.units(credits.sum(cost => cost.amount.units))
