@@ -1,7 +1,6 @@
 // Each hauler's closed statements and payments, what they owe on those, and what's overdue.
 import icons { Icon }
 import locale
-import tab
 import widgets/tabs
 import ../forms/editor
 import ../parts/colors { Swatch }
@@ -17,11 +16,13 @@ pub view AccountsScreen() {
 
   // A statement can become overdue while this is showing.
   task follow_the_date {
-    run while tab.visible
-
     loop {
       store.update_today()
-      await sleep(1m)
+      if Window.is_visible() {
+        await sleep(1m)
+      } else {
+        await Window.wait_for(["visibilitychange"])
+      }
     }
   }
 

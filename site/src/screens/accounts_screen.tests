@@ -248,3 +248,11 @@ test "a road with no haulers has no accounts" {
   )
   expect tab.is_visible("There are no haulers yet. Add them under Road.")
 }
+
+test "a statement becomes overdue at midnight, while the screen is showing" {
+  tab = open_after_summer()
+  pass_days(tab, 30)
+  expect owing(tab)[0] == "$2,069.24"
+  wait(16h)
+  expect tab.texts(css(".stats div")) == ["Owes $2,069.24", "Overdue $2,069.24"]
+}

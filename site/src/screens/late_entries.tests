@@ -219,3 +219,29 @@ test "the question is asked again if another tab closes the period that would ca
   expect balances_in(tab, autumn) == autumn_balances and balances_in(tab, winter) == with_gravel
   expect balances_in(tab, summer) == summer_balances
 }
+
+test "a typed load can be saved late, with another to follow" {
+  tab = open_after_summer()
+  tab.click("Loads")
+  tab.click("Add a load")
+  tab.type("Timber (t)", "20")
+  tab.type("Loaded truck (t)", "35")
+  tab.click("Save and add another")
+  tab.click("Save as late")
+  expect tab.value("Timber (t)") == "" and tab.value(css("dialog [name=date]")) == "2026-09-30"
+  tab.click("Cancel")
+  expect tab.texts(css("tr:has(.late)")) == ["Sep 30 Late Alder & Sons Heron Flats 20.00 t 35.00 t"]
+}
+
+test "a late bill that's a likely repeat is asked about as both" {
+  tab = open_after_summer()
+  add_gravel(tab)
+  tab.click("Add a cost")
+  tab.type("Work done", "More gravel")
+  tab.type("Amount ($)", "90")
+  tab.type("Invoice (optional)", "3001")
+  tab.click("Save")
+  tab.click("Save anyway")
+  tab.click("Save as late")
+  expect tab.count(css(".late")) == 2
+}
