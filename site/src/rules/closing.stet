@@ -140,6 +140,37 @@ pub fn after_reopening(records: Records, day: Date) -> Date? {
 
 // The records once the period of `day` is reopened, which cancels its statements' numbers.
 pub fn with_reopened(take records: Records, day: Date) -> Records {
+  claim if succeeds {
+    after_reopening(records, day) returns last and result.closed_through == last
+  }
+
+  // Only late marks and the reopened statements' numbers change with it.
+  claim if succeeds {
+    result == Records {
+      ..records,
+      closed_through: result.closed_through,
+      issues: result.issues,
+      costs: result.costs,
+      loads: result.loads,
+      payments: result.payments,
+    }
+      and result.issues == records.issues.filter(
+        it => result.closed_through is some(last) and it.period_end <= last
+      )
+      and result.costs.size == records.costs.size
+      and result.loads.size == records.loads.size
+      and result.payments.size == records.payments.size
+      and (every at, it in result.costs {
+        it == Cost { ..records.costs[at], late_after: it.late_after }
+      })
+      and (every at, it in result.loads {
+        it == Load { ..records.loads[at], late_after: it.late_after }
+      })
+      and every at, it in result.payments {
+        it == Payment { ..records.payments[at], late_after: it.late_after }
+      }
+  }
+
   // The periods that stay closed keep all that they have.
   claim if succeeds and agree(records) { keeps_closed(result, records) }
 
