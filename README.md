@@ -34,16 +34,17 @@ It opens with an example. "Start your own" gives you an empty road.
   Payments and refunds are recorded there.
 - **What if** takes haulers away or opens a site, and shows how everyone's share changes.
 
-The menu at the top right sets the billing cycle and the days to pay, and saves or opens a copy. Save
-one now and then, since clearing the browser's data erases the road. Undo goes back 50 changes, until
-you reload or another tab changes the road. What's in a form is kept only once it's saved.
+The menu at the top right sets the billing cycle and the days to pay, and saves or opens a copy.
+Save one now and then, since clearing the browser's data erases the road. Undo goes back 50 changes,
+until you reload or another tab changes the road. What's in a form is kept only once it's saved.
 
 The browser has room for about 35,000 loads. If a change can't be saved, a banner says so until one
 is. If what's saved can't be read, the page says so and shows the example. The unreadable text
 can be downloaded from that notice, and stays in the menu after later changes.
 
 Roads and copies that were saved earlier still open. An earlier version of the page drops a road's
-payments, statement numbers and Late marks when it saves, so reload any tab that's still running one.
+payments, statement numbers and Late marks when it saves, so reload any tab that's still running
+one.
 
 ## The rules
 
@@ -66,9 +67,9 @@ The brief left some things open, and this is what was decided.
 - A hauler who paid a bill is credited all of it, and still bears their share.
 - A period can be closed once it has ended by the device's date, which closes all earlier ones too.
   A change is then refused whole if it edits or deletes a bill, a load or a payment that a closed
-  period has billed, reroutes such a load, touches a move whose date is closed, or changes the billing
-  cycle. A closed entry's form says so as it opens. The names of the road, its stretches, sites and
-  haulers can be corrected, but not the words of a closed bill.
+  period has billed, reroutes such a load, touches a move whose date is closed, or changes the
+  billing cycle. A closed entry's form says so as it opens. The names of the road, its stretches,
+  sites and haulers can be corrected, but not the words of a closed bill.
 - Only the latest closed period can be reopened. An empty one takes the empty ones just before it
   along, and the warning says so. A period isn't empty if it has or carries a bill, a load or a
   payment, or has numbered statements. Undo covers closing and reopening.
@@ -107,18 +108,19 @@ The brief left some things open, and this is what was decided.
 - A hauler or a stretch can't be deleted while other records, such as payments, depend on it.
 - When wear follows the tonnage in What if, half a cent rounds up, and no bill grows past
   $100,000,000. A stretch that carried no timber keeps its bills as they are.
-- Money is in dollars and weights are in tonnes. There are eight colors for haulers, which then repeat.
+- Money is in dollars and weights are in tonnes. There are eight colors for haulers, which then
+  repeat.
 
 ### Accounts
 
-- A payment or a refund has a date, an amount and an optional reference. A date after the device's is
-  refused. One with another's hauler, direction, amount and date is asked about, unless it's an edit
-  that changes none of those.
+- A payment or a refund has a date, an amount and an optional reference. A date after the device's
+  is refused. One with another's hauler, direction, amount and date is asked about, unless it's an
+  edit that changes none of those.
 - A statement has the balance brought forward, the period's payments and refunds, its charges and
   credits, any adjustments, and the balance due. An open period's are marked Draft.
-- Closing numbers each statement that has a load, a line or a balance, counting from 1, by period and
-  then in the haulers' order. It's issued that day, and due after the road's days to pay. Those are
-  30 at first, and can be set from 0 to 120 for later closings.
+- Closing numbers each statement that has a load, a line or a balance, counting from 1, by period
+  and then in the haulers' order. It's issued that day, and due after the road's days to pay. Those
+  are 30 at first, and can be set from 0 to 120 for later closings.
 - Reopening cancels a period's numbers, which are never reused. Undoing a closing frees them.
 - What a hauler owes today is what their closed statements added, less all their payments and plus
   all their refunds. Drafts' charges aren't owed yet.
@@ -130,9 +132,9 @@ The brief left some things open, and this is what was decided.
 
 ### Late entries
 
-- A bill, load or payment that's added, imported or redated into a closed period is asked about, once
-  for a whole import, and saved as late. It's in the list of its own date, marked Late, and is checked
-  for repeats as usual. The closed period keeps its figures on every screen.
+- A bill, load or payment that's added, imported or redated into a closed period is asked about,
+  once for a whole import, and saved as late. It's in the list of its own date, marked Late, and is
+  checked for repeats as usual. The closed period keeps its figures on every screen.
 - The earliest open period carries it. A late payment is listed with that period's payments.
 - For a late bill or load, its own period is worked out again, and what has already been billed is
   taken off, earlier adjustments included. A statement gets an adjustment for each bill whose share
@@ -161,19 +163,22 @@ printed earlier if its period has been closed since.
 **Bills**
 
 - **A stretch's charges add up to its cost, to the cent,** and no charge is negative.
-- **An unused stretch is left to the owner.** The owner has all of a bill that no load counts toward,
-  and none of any other.
+- **An unused stretch is left to the owner.** The owner has all of a bill that no load counts
+  toward, and none of any other.
 - **Nobody pays for a road that their loads never crossed in that period,** or for a bridge upgrade
-  unless one of those loads was over the old limit. A load's route is the unbroken chain of stretches
-  from its site to the mill, on the load's own date.
+  unless one of those loads was over the old limit. A load's route is the unbroken chain of
+  stretches from its site to the mill, on the load's own date.
 - **On any day, every stretch reaches the mill,** and branches as its latest move by then says, or
   else as it did at first.
-- **Each share is less than a cent from its exact part,** by the table above. Who gets an odd cent is
-  only tested.
+- **Each share is less than a cent from its exact part,** by the table above. Who gets an odd cent
+  is only tested.
 - **The figures on the Road cards and in the outline are each payer's own shares, added up.** So the
   rules above hold for those too, and a hauler's card agrees with their statement.
 
 **Statements**
+
+These are about a period's own lines, which leave out its late entries. That each screen is given
+the period without those is only tested.
 
 - **Each of the period's bills that a hauler has a part in has just one line,** with that hauler's
   share of it. No other bill has one.
@@ -181,49 +186,79 @@ printed earlier if its period has been closed since.
   of its date. A bill here is one entry, so a repair that gets past the check for repeats is two. In
   any one billing cycle, each date is in just one period, and a period has just the days from its
   first to its last.
-- **The books balance.** Once the statements are settled, the owner is out of pocket by just what
-  was left to them.
+- **The books balance.** Once a period's own charges and credits are settled, the owner is out of
+  pocket by just what was left to them.
 - **A hauler's loads bear every cent of each charge,** and a load's parts add up to its cost. It
   bears nothing of a stretch that it never crossed, or of a bridge upgrade that it didn't need. Each
   part is less than a cent from its exact one.
 
+**Accounts and late entries**
+
+- **Every share, credit and payment enters a hauler's account exactly once.** An account starts at
+  nothing. Each statement's lines take it from the balance brought forward to the balance due, which
+  is what the next one brings forward. A statement that's kept as sent has just its own period's
+  lines, and those are in the next balance all the same.
+- **Once every entry has been billed, the balance is what it would be had all been entered on
+  time.**
+- **A bill's charges and adjustments, with the owner's, add up to its cost,** to the cent.
+- **An adjustment is the bill's share or credit as it's now known, less what has already been
+  billed.** A payer has one for each earlier bill where that isn't zero, and for no other.
+- **An entry is marked late just if its date is closed, and the earliest open period carries it.**
+  That the forms ask, and apply the mark, is only tested. So are which loads a statement lists as
+  late, and which period carries an entry after a reopening.
+- **A payment that's dated after today is refused.** That the page gives the device's date is only
+  tested, here and for closing.
+- **What a hauler owes is what the closed periods have billed them, less their payments and plus
+  their refunds.**
+- **Payments and credit balances settle the oldest statement first, and no cent is overlooked or
+  used twice.** Only what's left of a statement is overdue, and only after its due date. Finding a
+  hauler's closed statements, with their order, amounts and due dates, is only tested.
+
 **Closed periods**
 
-- **A closed period keeps its bills and its loads, and the same loads count toward each bill,**
-  through any change but starting a new road or opening a copy. So each bill is split just as it was.
-  That adding or deleting a hauler who has no loads moves no odd cent is only tested, and so is each
-  load's part of a charge.
-- **It stays closed until it's reopened.** Reopening one reopens no other that has a bill or a load.
-  That Undo and Redo go back through closings in order is only tested.
-- **Closing is refused just if the period hasn't ended,** and closes just the days up to its last.
-  That the page gives it the device's date is only tested.
-- **A closed period stops a change just if that would alter its bills, its loads, their routes, its
-  moves or the billing cycle.** Which period the refusal names is only tested.
+- **A closed statement keeps its figures, its number and its dates,** through any change that leaves
+  its period closed, but for starting a new road or opening a copy. It has the same bills and loads,
+  each bill is split just as it was, and it has the same payments, adjustments, late loads and
+  balances. That adding or deleting a hauler who has no loads moves no odd cent is only tested, and
+  so is each load's part of a charge.
+- **It stays closed until it's reopened.** Reopening one reopens no other that has an entry or a
+  numbered statement, and changes only late marks and the reopened statements' numbers. That Undo
+  and Redo go back through closings in order, and so free their numbers, is only tested.
+- **Closing is refused if the period hasn't ended,** and closes just the days up to its last. Its
+  statements take the next numbers in turn, are issued that day, and are due after the days to pay.
+  Which statements get a number, and in what order, is only tested.
+- **No change gives out a number that has been used,** even one that has been canceled.
+- **A closed period stops a change just if that would alter the bills, loads or payments that it has
+  billed, those loads' routes, its moves, its numbers or the billing cycle.** Which period the
+  refusal names is only tested.
 
 **Repeats**
 
-- **The bills and the imported rows that are picked out to ask about are just those that the rules
-  above describe.** Whether two numbers are the same, and that the forms do ask, are only tested.
+- **The bills, payments and imported rows that are picked out to ask about are just those that the
+  rules above describe.** Whether two numbers are the same or two payments are alike, and that the
+  forms do ask, are only tested.
 
 **Changes**
 
-- **An edit, a move or a deletion does what it says, and leaves every other record as it was.** A new
-  route leaves the stretch's first route and its other moves alone. The order of the stretches after
-  an edit or a move is only tested, and so is which route a correction is applied to.
+- **An edit, a move or a deletion does what it says, and leaves every other record as it was.** A
+  new route leaves the stretch's first route and its other moves alone. The order of the stretches
+  after an edit or a move is only tested, and so is which route a correction is applied to.
 - **Adding loads leaves the others as they were,** unless one has a new load's id. An import's ids
   are all new, but reading its rows is only tested. That a record from a form has a new id rests on
   its being random.
 - **No change but starting over undoes what was entered, corrected or deleted since it began.** That
   each form remembers the book that it began with is only tested, and so are Undo and Redo.
-- **If nothing has changed meanwhile, deleting a bill or a load is only refused if it's closed.**
-  Saving a bill or a hauler, or deleting a hauler or a stretch, is then refused only if the bill is
-  closed or a repeat, or the records would disagree. That good loads, stretches and moves are
-  accepted is only tested, as is saving after another tab has changed other records.
+- **If nothing has changed meanwhile, deleting a bill, load or payment is only refused if it's
+  closed.** Saving a bill or a hauler, or deleting a hauler or a stretch, is then refused only if
+  the bill is closed or a repeat, or the records would disagree. That good loads, payments,
+  stretches, moves and closings are accepted is only tested, as is saving after another tab has
+  changed other records.
 
 **What if**
 
-- **A scenario keeps the period's loads, less those of the haulers who leave,** and adds just the new
-  site's, on its last day. The period's bills stay as they were, unless wear follows the tonnage.
+- **A scenario keeps the period's loads, less those of the haulers who leave,** and adds just the
+  new site's, on its last day. The period's bills stay as they were, unless wear follows the
+  tonnage.
 - **It starts from the figures on the Road cards,** and its new ones are each payer's own shares of
   the imagined bills, split by the rules above. A hauler who leaves pays nothing, and a payer's
   changes on the stretches add up to their whole change.
@@ -237,7 +272,8 @@ button calls it is tested.
 
 That the records agree with each other is checked on every change, and whenever they're read.
 Nothing that fails that check is used. It's proved that the check passes just the records that agree
-(`agree`, in rules/book.stet), and that it catches an exact copy of a bill.
+(`agree`, in rules/book.stet), and that it catches an exact copy of a bill. It also refuses a late
+mark on an open period's entry, and a statement number that's repeated or not yet given out.
 
 ## What's only tested
 
@@ -250,26 +286,29 @@ Nothing that fails that check is used. It's proved that the check passes just th
 
 rules/plain.tests is a slow, plain model. The statements, each load's parts, the tallies and What if
 are compared with it to the cent, on generated roads that have dated moves. Moves, imports and
-changes to a closed period are tried on those roads too.
+changes to a closed period are tried on those roads too. rules/account_model.tests is a clerk who
+files each closed period's sheets, and knows nothing of late marks. Every statement, number and
+amount owed is compared with theirs, after each step of generated sessions.
 
 The printout's page breaks, the page's speed and what outlasts a crash were only tried by hand. With
 40 stretches, 300 bills and 8,000 loads in one period, saving an edit took about a tenth of a
-second, and showing all the statements took two. With 20 moves in that period, a save took a third of
-a second. Killing Chromium lost no saved change. But a book from the page's first version that has
-over about 19,000 loads is too large to move to the storage that outlasts a crash, and can still lose
-its last minute.
+second, and showing all the statements took two. With 20 moves in that period, a save took a third
+of a second. With 33,000 loads and 1,200 bills over four quarters, opening Statements took 0.8
+seconds, recording a payment 0.6 and closing a period 1.2. Killing Chromium lost no saved change.
+But a book from the page's first version that has over about 19,000 loads is too large to move to
+the storage that outlasts a crash, and can still lose its last minute.
 
 ## The code
 
 In site/src, rules/ has no vars or views. store.stet holds the saved book, app.stet has the frame,
-and screens/ has the five screens, which are built from map/, statements/, what_if/, forms/ and
+and screens/ has the six screens, which are built from map/, statements/, what_if/, forms/ and
 parts/.
 
 The page uses Stet's look, data_table, tree_view, zoomable, undo, uploads, icons, dialog, toasts,
 tabs, menus and tooltips. It leaves out these parts.
 
-- data_table, on the statements alone. They're paper documents with a fixed order and a row of
-  totals, which shouldn't be sorted, filtered or paged.
+- data_table, on the printed statements alone. They're paper documents with a fixed order and a row
+  of totals, which shouldn't be sorted, filtered or paged.
 - combobox, since the lists of haulers and stretches are short enough for a select.
 - panes, since the screens scroll as a whole, and have nothing to resize.
 - shortcuts, since the work is done in forms, where Tab and Enter are enough.
