@@ -12,6 +12,9 @@ body { background: var(--paper) }
 
 .shell > header { padding-inline: max(clamp(0.9rem, 3vw, 2rem), (100vw - 84rem) / 2) }
 
+/* On a tablet the six screens only fit beside the brand without their icons. */
+@media (48rem < width < 54rem) { .shell > header nav svg { display: none } }
+
 .screen {
   display: grid;
   grid-template-columns: minmax(0, 1fr);
