@@ -10,14 +10,12 @@ tried mostly in Chromium.
     stet prove          # proves the claims
     stet release        # writes the site to site/dist
 
-## Questions for the owner
+## A question for the owner
 
-1. **When is a balance from before statements had due dates overdue?** Those statements have no due
-   date of their own. Today what's left of them falls due with the first numbered statement that
-   brings it forward. The alternative is that it's never overdue.
-2. **Can a refund make an old statement overdue again?** Today it can't. A refund is owed from its
-   date, but falls due with the statement that lists it. The alternative is to take it off the
-   payments, which would unsettle the last statement that they paid.
+**When is a hauler credited for a spread upgrade that they paid for?** Today they're credited all of
+it at once, in the period of its date, as for any other bill. The owner then recovers it from the
+later installments. The alternative is to credit one installment in each period, which would leave
+the hauler out of pocket until the last.
 
 ## Using it
 
@@ -26,7 +24,8 @@ It opens with an example. "Start your own" gives you an empty road.
 - **Road** has the map and the outline. Add haulers, nest stretches outward from the mill, and name
   the cutting site at the far end of each stretch that has one. Choose a stretch to see its split
   and its moves.
-- **Costs** are dated bills for fixed upkeep, wear or a bridge upgrade, and say who paid.
+- **Costs** are dated bills for fixed upkeep, wear or a bridge upgrade, and say who paid. An upgrade
+  can be spread over several periods.
 - **Loads** are typed in, or imported from the mill's scale tickets.
 - **Statements** has one to print for each hauler, and a summary for the owner. It's also where a
   period is closed or reopened.
@@ -43,12 +42,13 @@ is. If what's saved can't be read, the page says so and shows the example. The u
 can be downloaded from that notice, and stays in the menu after later changes.
 
 Roads and copies that were saved earlier still open. An earlier version of the page drops a road's
-payments, statement numbers and Late marks when it saves, so reload any tab that's still running
-one.
+spreads when it saves, and may drop its payments, statement numbers and Late marks, so reload any tab
+that's still running one.
 
 ## The rules
 
-Each bill is split by itself, among the loads that crossed its stretch in the period of its date.
+Each bill is split by itself, among the loads that crossed its stretch in the period of its date. A
+spread upgrade is split an installment at a time, each in its own period.
 
 | Kind of bill | It's shared |
 |-|-|
@@ -58,8 +58,6 @@ Each bill is split by itself, among the loads that crossed its stretch in the pe
 
 The brief left some things open, and this is what was decided.
 
-- A bridge upgrade is charged whole in its own period. If no heavy truck crossed in that period it's
-  left to the owner, and heavy trucks that come later pay nothing toward it.
 - A truck that's exactly at the old limit doesn't need the upgrade.
 - Odd cents go to whoever lost most in rounding down, and on a tie to the hauler who's listed first.
 - A hauler's charge is divided among the loads that count toward that bill: wear by their timber,
@@ -111,6 +109,26 @@ The brief left some things open, and this is what was decided.
 - Money is in dollars and weights are in tonnes. There are eight colors for haulers, which then
   repeat.
 
+### Spread upgrades
+
+- A bridge upgrade is spread over 1 to 60 periods. That's 1 at first, and for those that were saved
+  earlier. No other kind of bill is spread, so changing an upgrade's kind ends its spread.
+- It has that many equal installments, one for the period of its date and one for each that follows.
+  Odd cents go to the earliest. Changing the billing cycle keeps the number.
+- It's refused if an installment would be under a cent, or if yearly ones would run past 9999, where
+  the calendar ends.
+- Each installment is shared among its own period's heavy loads, or else left to the owner. Road,
+  Costs, Statements and What if count just that period's, and list it as "2 of 4, of $14,800.00".
+- It's one entry, which opens from any of its periods. Once a closed period has billed any of it,
+  it can't be edited or deleted. The period menu lists all its periods, and none of them is empty,
+  but the page still opens on the period of the latest date that was entered.
+- A hauler who paid for it is credited all of it in the period of its date. On the owner's summary,
+  the part that's for later installments has a row of its own. Any other installment counts as
+  already paid by the owner.
+- If it's entered late, its installments in closed periods are marked Late, and each is an
+  adjustment. Those in open periods are ordinary charges. A late load shares just its own period's
+  installment anew.
+
 ### Accounts
 
 - A payment or a refund has a date, an amount and an optional reference. A date after the device's
@@ -126,9 +144,12 @@ The brief left some things open, and this is what was decided.
   all their refunds. Drafts' charges aren't owed yet.
 - Payments and credit balances settle the oldest statement first. What's left of one is overdue from
   the day after it's due, and bringing it forward doesn't put that off.
+- A refund is owed from its date, but falls due with the statement that lists it. It doesn't make an
+  older statement overdue again.
 - Periods that were closed before there were accounts keep their statements as sent, with nothing
-  brought forward, no number and no due date. Their balances are brought forward to the next period.
-  One that's reopened becomes a period like any other.
+  brought forward, no number and no due date. Their balances are brought forward to the next period,
+  and what's left of them falls due with the first numbered statement that does so. One that's
+  reopened becomes a period like any other.
 
 ### Late entries
 
@@ -140,6 +161,8 @@ The brief left some things open, and this is what was decided.
   taken off, earlier adjustments included. A statement gets an adjustment for each bill whose share
   or credit changes, and lists the hauler's late loads. The owner's summary has everyone's
   adjustments. Road and What if ignore them.
+- A hauler's adjustment shows the whole bill, and their part of it in a charge's words, or "none".
+  That's their part as that statement knows it, so a later load doesn't change it.
 - A late entry can be edited or deleted until the period that carries it closes. It's only asked
   about again if it's redated into another closed period, and it's no longer late if it's redated
   into an open one.
@@ -151,7 +174,11 @@ The brief left some things open, and this is what was decided.
 - Every share, credit and payment enters a hauler's account exactly once, so their latest balance is
   what it would be had everything been entered on time.
 - A closed statement's figures, number and dates never change until it's reopened.
-- A bill's charges and adjustments, with the owner's, add up to its cost to the cent.
+- A bill's charges and adjustments, with the owner's, add up to its cost to the cent, once all its
+  installments have been billed.
+- An upgrade's installments add up to its cost, to the cent.
+- A hauler bears part of an installment only if a load of theirs crossed that bridge, over its old
+  limit, in that installment's period.
 
 ## What's proved
 
