@@ -39,6 +39,7 @@ pub table direction_name(direction: Direction) -> Str {
 
 // Why a hauler has the part of a bill that they do, given their weight out of everyone's.
 pub fn basis(kind: Kind, weight: Int, total_weight: Int) -> Text {
+  if weight == 0 { return "none" }
   match kind {
     :upkeep => if total_weight == 1 { "the only user" } else { "1 of {total_weight} users" }
     :wear => "{locale.number(Tonnes.units(weight))} of {tonnes(Tonnes.units(total_weight))}"

@@ -19,11 +19,13 @@ const today = Date { year: 2027, month: 1, day: 1 }
 // The generated roads' haulers are the first payers, and the owner is the next.
 const owner = 3
 
-// An adjustment is a bill, and the change in its share and in its credit.
+// The changes in a bill's share and credit, and the payer's usage out of everyone's.
+data Adjustment { bill: CostId, share: Int, credit: Int, usage: (Int, Int) }
+
 data Sheet {
   number: Int? = none,
   own: Int = 0,
-  adjustments: List<(CostId, Int, Int)> = [],
+  adjustments: List<Adjustment> = [],
   payments: List<PaymentId> = [],
   late_loads: List<LoadId> = [],
   has_loads_or_credits: Bool = false,
@@ -53,7 +55,13 @@ fn drafted(records: Records, at: Int, last: Folder) -> Folder {
         sheet.own += share - credit
         if credit > 0 { sheet.has_loads_or_credits = true }
       } else if (share, credit) != (old_share, old_credit) {
-        sheet.adjustments.push((cost.id, share - old_share, credit - old_credit))
+        usages = records.haulers.map(it => plain.usage(records, cost, it.id)) + [0]
+        sheet.adjustments.push(Adjustment {
+          bill: cost.id,
+          share: share - old_share,
+          credit: credit - old_credit,
+          usage: (usages[payer], usages.sum()),
+        })
       }
     }
 
@@ -106,7 +114,13 @@ fn expect_same_sheets(book: Book, clerk: Clerk) {
         ledger.adjustments(period.number, none)
       }
 
-      expect parts.map(it => (it.cost.id, it.share.units, it.credit.units)) == sheet.adjustments
+      expect parts.map(it => Adjustment {
+        bill: it.cost.id,
+        share: it.share.units,
+        credit: it.credit.units,
+        usage: (it.weight, it.total_weight),
+      }) == sheet.adjustments
+
       account = all.get(payer) else continue
       expect account.issue?.number == sheet.number
       expect (account.brought_forward?.units else 0) == last.sheets[payer].due

@@ -24,6 +24,14 @@ pub spec fn share_by(book: Book, cost: Cost, number: Int, payer: Size?) -> Int {
   share_cents(split_by(book, cost, number), payer)
 }
 
+// The weight that a payer's share then rests on, and everyone's together.
+pub spec fn weights_by(book: Book, cost: Cost, number: Int, payer: Size?) -> (Int, Int) {
+  if number < cost.billed_in(book.records.details.cycle) { return (0, 0) }
+  shares = split_by(book, cost, number).shares
+  own = if payer is some(at) and at < shares.size { shares[at].weight } else { 0 }
+  (own, shares.sum(share => share.weight))
+}
+
 pub spec fn credit_by(book: Book, cost: Cost, number: Int, payer: Size?) -> Int {
   has_paid = if payer is some(at) {
     at < book.records.haulers.size and cost.paid_by == book.records.haulers[at].id

@@ -1,7 +1,7 @@
 // Proves that a closed period's figures never change until it's reopened.
 import time { Date }
 import ./account { is_as_sent }
-import ./billed { credit_by, known_entries, net_by, owed_by, own_period, share_by, split_by }
+import ./billed { credit_by, known_entries, net_by, owed_by, own_period, share_by, split_by, weights_by }
 import ./book { Book }
 import ./changes { Change, changed }
 import ./closing { keeps_closed }
@@ -190,7 +190,7 @@ pub proof fn a_closed_statement_keeps_its_balances(
   balance_is_kept(book, after, period.number, position)
 }
 
-// The same bills are adjusted for each payer, and by the same amounts.
+// The same bills are adjusted for each payer, by the same amounts and with the same weights.
 pub proof fn a_closed_statement_keeps_its_adjustments(
   book: Book,
   after: Book,
@@ -279,6 +279,7 @@ proof fn counted_are_kept(book: Book, after: Book, period: Period, cost: Cost, n
 spec fn is_billed_alike(book: Book, after: Book, cost: Cost, number: Int, payer: Size?) -> Bool {
   share_by(after, cost, number, payer) == share_by(book, cost, number, payer)
     and credit_by(after, cost, number, payer) == credit_by(book, cost, number, payer)
+    and weights_by(after, cost, number, payer) == weights_by(book, cost, number, payer)
 }
 
 proof fn bill_is_kept(book: Book, after: Book, cost: Cost, number: Int, payer: Size?) {

@@ -1,13 +1,14 @@
 // What has been billed to each payer by any period, as late entries change the bills' splits. A
 // period is given by its number, and a payer by their place in the book, or none for the owner.
-import ./billed { credit_by, net_by, owed_by, own_period, payments_in, share_by, split_by }
+import ./billed { credit_by, net_by, owed_by, own_period, payments_in, share_by, split_by, weights_by }
 import ./book { Book }
 import ./period { Period }
 import ./records { Cost, Load, Money, Payment }
 import ./sharing { Split, counted_loads, split_among }
 
-// A payer's share of a bill and their credit for paying it, or a change in those.
-pub data Part { cost: Cost, share: Money, credit: Money }
+// A payer's share of a bill and their credit for paying it, or a change in those. Their whole share
+// is now for `weight` out of `total_weight`.
+pub data Part { cost: Cost, share: Money, credit: Money, weight: Int, total_weight: Int }
 
 pub fn Part.net(self) -> Money { @share - @credit }
 
@@ -71,10 +72,11 @@ fn Ledger.part_by(self, history: History, number: Int, payer: Size?) -> Part {
   claim result.cost == history.cost
   claim result.share.units == share_by(@book, history.cost, number, payer)
   claim result.credit.units == credit_by(@book, history.cost, number, payer)
+  claim (result.weight, result.total_weight) == weights_by(@book, history.cost, number, payer)
 
   cost = history.cost
   version = history.versions.filter(it => it.since <= number).max_by(it => it.since)
-    else return Part { cost, share: 0, credit: 0 }
+    else return Part { cost, share: 0, credit: 0, weight: 0, total_weight: 0 }
 
   // No load has been billed since that version.
   proof filter_same(
@@ -83,14 +85,14 @@ fn Ledger.part_by(self, history: History, number: Int, payer: Size?) -> Part {
     it => it.billed_in(@book.records.details.cycle) <= number,
   )
 
-  share = if payer is some(at) {
-    version.split.shares[at].amount
+  (share, weight) = if payer is some(at) {
+    (version.split.shares[at].amount, version.split.shares[at].weight)
   } else {
-    version.split.left_to_owner
+    (version.split.left_to_owner, 0)
   }
 
   has_paid = cost.paid_by == payer.map(at => @book.records.haulers[at].id)
-  Part { cost, share, credit: if has_paid { cost.amount } else { 0 } }
+  Part { cost, share, credit: if has_paid { cost.amount } else { 0 }, weight, total_weight: version.split.total_weight() }
 }
 
 // A hauler's balance at the end of a period.
@@ -110,12 +112,14 @@ pub spec fn is_adjusted(book: Book, cost: Cost, number: Int, payer: Size?) -> Bo
       or credit_by(book, cost, number, payer) != credit_by(book, cost, number - 1, payer))
 }
 
-// Whether a part is what should have been billed by now, less what already has been.
+// Whether a part is what should have been billed by now, less what already has been, and has the
+// weights that are known by now.
 pub spec fn is_change(book: Book, it: Part, number: Int, payer: Size?) -> Bool {
   it.share.units
       == share_by(book, it.cost, number, payer) - share_by(book, it.cost, number - 1, payer)
     and it.credit.units
       == credit_by(book, it.cost, number, payer) - credit_by(book, it.cost, number - 1, payer)
+    and (it.weight, it.total_weight) == weights_by(book, it.cost, number, payer)
 }
 
 pub spec fn adjustment(book: Book, cost: Cost, number: Int, payer: Size?) -> Int {
@@ -156,7 +160,7 @@ fn Ledger.change_in(self, history: History, number: Int, payer: Size?) -> Part {
   claim result.cost == history.cost and is_change(@book, result, number, payer)
 
   (was, now) = (@part_by(history, number - 1, payer), @part_by(history, number, payer))
-  Part { cost: history.cost, share: now.share - was.share, credit: now.credit - was.credit }
+  Part { ..now, share: now.share - was.share, credit: now.credit - was.credit }
 }
 
 // The payments and refunds that a period's statement lists.

@@ -12,13 +12,13 @@ const ticket_5001 = "2026-09-28,Dunmore Timber,Fern Gully,17,28,5001"
 const with_gravel: List<Text> = ["$4,819.80", "$20,558.88", "$12,597.65", "$2,464.42"]
 const with_both: List<Text> = ["$4,652.82", "$20,389.42", "$11,880.73", "$4,892.78"]
 
-fn enter_gravel(tab: BrowserTab) {
+fn enter_gravel(tab: BrowserTab, payer: Str = "Alder & Sons") {
   tab.click("Costs")
   tab.click("Add a cost")
   tab.type("Work done", "Spot gravel")
   tab.type(css("dialog [name=date]"), "2026-09-20")
   tab.type("Amount ($)", "900")
-  tab.type("Already paid by", "Alder & Sons")
+  tab.type("Already paid by", payer)
   tab.type("Invoice (optional)", "3001")
   tab.click("Save")
 }
@@ -80,9 +80,9 @@ test "a late bill is asked about and marked, and the next drafts adjust for it" 
   expect summers_screens(tab) == sent and shares_in(tab, autumn) == autumn_shares
   expect balances_in(tab, autumn) == with_gravel
   expect on_sheets(tab, autumn, ".adjustments tbody tr") == [
-    "Spot gravel Mill Road, {summer} $281.99 $900.00",
-    "Spot gravel Mill Road, {summer} $336.89 –",
-    "Spot gravel Mill Road, {summer} $281.12 –",
+    "Spot gravel Mill Road, {summer} 518.8 of 1,655.8 t $900.00 $281.99 $900.00",
+    "Spot gravel Mill Road, {summer} 619.8 of 1,655.8 t $900.00 $336.89 –",
+    "Spot gravel Mill Road, {summer} 517.2 of 1,655.8 t $900.00 $281.12 –",
     "",
   ]
 
@@ -106,7 +106,7 @@ test "a late load shares its period's bills anew, and importing it again adds no
   expect tab.texts(css("hgroup p")) == ["{totals}, not counting 1 entered late"]
   expect summers_screens(tab) == sent and shares_in(tab, summer) == summer_shares
   expect balances_in(tab, autumn) == ["$5,273.70", "$20,055.95", "$11,602.47", "$4,883.63"]
-  expect on_sheets(tab, autumn, ".adjustments tbody td:nth-child(2)") == [
+  expect on_sheets(tab, autumn, ".adjustments tbody td:nth-child(4)") == [
     "−$154.17 | −$9.94",
     "−$154.17 | −$11.87",
     "−$154.16 | −$9.90 | −$550.00",
@@ -119,6 +119,33 @@ test "a late load shares its period's bills anew, and importing it again adds no
 
   paste_rows(tab, ticket_5001)
   expect tab.is_visible("Leaving out 1 ticket already entered.") and tab.is_disabled("Add 0 loads")
+}
+
+test "an adjustment shows the whole bill and the hauler's part, which a later load leaves alone" {
+  set_time_limit(120s)
+  tab = open_after_summer()
+  import_ticket(tab)
+  rows = on_sheets(tab, autumn, ".adjustments tbody tr")
+  expect rows[3].contains("Summer grading Mill Road, {summer} 17 of 1,672.8 t $3,120.00 $31.71 –")
+  expect rows[2].contains("Brush cutting South Fork, {summer} 1 of 2 users $1,100.00 −$550.00 –")
+  expect rows[3].contains("Moss Hollow, {summer} the only user $1,375.00 $1,375.00 –")
+
+  close_period(tab, autumn)
+  paste_rows(tab, "2026-09-29,Dunmore Timber,Fern Gully,20,31,5002")
+  tab.click("Add 1 load")
+  tab.click("Save as late")
+  expect on_sheets(tab, autumn, ".adjustments tbody tr") == rows
+  tab.click("Later period")
+  expect tab.texts(css(".sheet.hauler-3 .adjustments tbody tr"))
+    == ["Summer grading Mill Road, {summer} 37 of 1,692.8 t $3,120.00 $36.49 –"]
+}
+
+test "a hauler who paid a late bill that they have no part in is told so" {
+  tab = open_after_summer()
+  enter_gravel(tab, payer: "Dunmore Timber")
+  tab.click("Save as late")
+  expect on_sheets(tab, autumn, ".adjustments tbody tr")[3]
+    == "Spot gravel Mill Road, {summer} none $900.00 $0.00 $900.00"
 }
 
 test "a billed late entry is closed, a later one adjusts it, and reopening takes both back" {

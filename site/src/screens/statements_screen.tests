@@ -246,8 +246,10 @@ test "a draft carries the account on, with payments, refunds, adjustments and la
   ]
   expect tab.texts(css(".payments tbody tr"))
     == ["Mar 20, 2026 Payment Entered late Check 7 −$20.00", "Apr 20, 2026 Refund $50.00"]
-  expect tab.texts(css(".adjustments :is(tbody, tfoot) tr"))
-    == ["Plowing Main, Jan–Mar 2026 $150.00 –", "Shares less credits $150.00"]
+  expect tab.texts(css(".adjustments :is(tbody, tfoot) tr")) == [
+    "Plowing Main, Jan–Mar 2026 1 of 2 users $300.00 $150.00 –",
+    "Adjustments less credits $150.00",
+  ]
   expect tab.texts(css(".late-loads tbody tr")) == ["Mar 2, 2026 T9 Birch Block 30.00 t 45.00 t"]
 
   tab.click("Earlier period")

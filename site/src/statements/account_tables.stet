@@ -4,7 +4,7 @@ import ../rules/account { Account }
 import ../rules/period { Period }
 import ../rules/records { Cost, Load, Money }
 import ../store
-import ../words { direction_name, dollars, scale_weight }
+import ../words { basis, direction_name, dollars, scale_weight }
 
 pub view Summary(account: Account) {
   brought_forward = account.brought_forward else return
@@ -66,12 +66,20 @@ pub view Adjustments(account: Account) {
   <p class="hint">"These bills were entered late, or are shared anew because a load was."</p>
   <table class="adjustments">
     <thead>
-      <tr><th>"Bill"</th><th class="figure">"Your share"</th><th class="figure">"Credit"</th></tr>
+      <tr>
+        <th>"Bill"</th>
+        <th>"Your part"</th>
+        <th class="figure">"Whole bill"</th>
+        <th class="figure">"Adjustment"</th>
+        <th class="figure">"Credit"</th>
+      </tr>
     </thead>
     <tbody>
       for it in account.adjustments.sorted_by(part => part.cost.date) key it.cost.id {
         <tr>
           <AdjustedBill cost={it.cost}/>
+          <td>{basis(it.cost.kind, it.weight, it.total_weight)}</td>
+          <td class="figure">{dollars(it.cost.amount)}</td>
           <td class="figure">{dollars(it.share)}</td>
           <td class="figure">
             {if it.credit == 0 { "–" } else { dollars(it.credit) }}
@@ -81,7 +89,7 @@ pub view Adjustments(account: Account) {
     </tbody>
     <tfoot>
       <tr>
-        <th colspan="2">"Shares less credits"</th>
+        <th colspan="4">"Adjustments less credits"</th>
         <td class="figure">{dollars(account.adjusted())}</td>
       </tr>
     </tfoot>
