@@ -19,6 +19,9 @@ fn explain_problem(problem: Problem, change: Change) -> Text {
     :repeated_bill(earlier) => "This looks like “{earlier.work}”, which is already entered for {dollars(earlier.amount)} on {locale.date(earlier.date)}. If it's another bill, give each its own invoice number."
     :repeated_ticket(ticket) => "Ticket {ticket} is already entered for that year."
     :lighter_than_its_timber => "A loaded truck has to weigh more than its timber."
+    :spread_but_no_upgrade => "Only a bridge upgrade can be spread over several periods."
+    :spread_too_thin => "An installment can't be less than a cent. Spread it over fewer periods."
+    :spread_too_far => "Its installments could run past the year 9999. Check its date."
     :cut_off(none) => "That would cut the stretch off from the mill."
     :cut_off(some(day)) => "That would cut the stretch off from the mill on {locale.date(day)}."
     :needed_by(move) => "The move of {store.stretch_name(move.stretch)} on {locale.date(move.date)} depends on this stretch. Delete that move first."

@@ -3,7 +3,7 @@
 import json { Json }
 import time { Date }
 import unicode
-import ./network { Move }
+import ./network { Move, last_day_ever }
 import ./period { Period }
 import ./records { Cost, HaulerId, Load, Payment, Records, is_same_bill }
 import ./road { StretchId }
@@ -14,6 +14,9 @@ pub type Problem =
   | repeated_bill(earlier: Cost)
   | repeated_ticket(Text)
   | lighter_than_its_timber
+  | spread_but_no_upgrade
+  | spread_too_thin
+  | spread_too_far
   | missing_hauler
   | missing_stretch
   | missing_site
@@ -64,6 +67,15 @@ spec fn cost_fits(records: Records, cost: Cost) -> Bool {
   has_stretch(records, cost.stretch)
     and (if cost.paid_by is some(payer) { has_hauler(records, payer) })
     and mark_fits(records, cost.date, cost.late_after)
+    and spread_fits(cost)
+}
+
+// Only an upgrade is spread. Each installment is a cent or more, and is within the calendar in any
+// billing cycle.
+pub spec fn spread_fits(cost: Cost) -> Bool {
+  (cost.spread_over == 1 or cost.kind is :bridge(_))
+    and cost.spread_over <= cost.amount.units
+    and cost.date.year + cost.spread_over - 1 <= last_day_ever.year
 }
 
 spec fn load_fits(records: Records, load: Load) -> Bool {
@@ -209,6 +221,9 @@ fn check_cost(records: Records, cost: Cost) {
   if records.road.find(cost.stretch) is none { fail Problem.missing_stretch }
   if cost.paid_by is some(payer) and not has_hauler(records, payer) { fail Problem.missing_hauler }
   if not mark_fits(records, cost.date, cost.late_after) { fail Problem.wrongly_late }
+  if cost.spread_over > 1 and cost.kind is not :bridge(_) { fail Problem.spread_but_no_upgrade }
+  if cost.spread_over > cost.amount.units { fail Problem.spread_too_thin }
+  if cost.spread_over - 1 > last_day_ever.year - cost.date.year { fail Problem.spread_too_far }
 }
 
 fn check_load(records: Records, load: Load) {

@@ -14,6 +14,8 @@ pub const largest_amount: Money = 100_000_000
 pub type Amount = Money where 0 < it <= largest_amount, "Enter an amount from 0.01 to 100,000,000."
 pub type Weight = Tonnes where 0 < it <= 250, "Enter a weight in tonnes, from 0.01 to 250."
 
+pub type Spread = Int where 1 <= it <= 60, "Enter a whole number of periods from 1 to 60."
+
 pub type HaulerId = distinct Int
 pub type CostId = distinct Int
 pub type LoadId = distinct Int
@@ -34,7 +36,8 @@ pub fn billing_number(date: Date, late_after: Date?, cycle: Cycle) -> Int {
   Period.around(closed_day, cycle).number + 1
 }
 
-// `paid_by` is the hauler who settled the bill, or none if the owner did.
+// `paid_by` is the hauler who settled the bill, or none if the owner did. The bill has an
+// installment in each of `spread_over` periods, starting with that of its date.
 pub data Cost {
   key id: CostId,
   date: Date,
@@ -45,11 +48,45 @@ pub data Cost {
   paid_by: HaulerId? = none,
   invoice: Text = "",
   late_after: Date? = none,
+  spread_over: Spread = 1,
 }
 
 pub Cost is Json
 
 pub fn Cost.billed_in(self, cycle: Cycle) -> Int { billing_number(@date, @late_after, cycle) }
+
+// Which of the bill's installments a period would have, counting from 1.
+pub fn Cost.place_of(self, period: Period) -> Int {
+  period.number - Period.around(@date, period.cycle).number + 1
+}
+
+pub fn Cost.falls_in(self, period: Period) -> Bool { 1 <= @place_of(period) <= @spread_over }
+
+// The bill's installment for a period, or nothing if it has none there.
+pub fn Cost.amount_in(self, period: Period) -> Money {
+  claim 0 <= result <= @amount
+  claim if not @falls_in(period) { result == 0 }
+  claim if @spread_over == 1 {
+    result == if period.has(@date) { @amount } else { 0 }
+  }
+
+  if not @falls_in(period) { return 0 }
+  odd_cent = if @place_of(period) <= @amount.units % @spread_over { 1 } else { 0 }
+  Money.units(@amount.units / @spread_over + odd_cent)
+}
+
+// One period's part of a bill. A bill that isn't spread has just one.
+pub data Installment { cost: Cost, period: Period }
+
+pub fn Installment.amount(self) -> Money { @cost.amount_in(@period) }
+
+pub fn Cost.installments(self, cycle: Cycle) -> List<Installment> {
+  first = Period.around(@date, cycle).number
+  List.filled_by(@spread_over, steps => Installment {
+    cost: self,
+    period: Period { cycle, number: first + steps },
+  })
+}
 
 // One truckload, from the site at the far end of the stretch `start` to the mill. `gross` is the
 // weight of the truck with its timber.
@@ -149,12 +186,16 @@ pub fn Load.ticket_key(self) -> Text? {
   if @ticket.is_blank() { none } else { "{@date.year} {unicode.name_key(@ticket)}" }
 }
 
+pub fn Records.installments(self) -> List<Installment> {
+  @costs.flat_map(cost => cost.installments(@details.cycle))
+}
+
 pub fn Records.dates(self) -> List<Date> {
   @costs.map(cost => cost.date) + @loads.map(load => load.date)
 }
 
-// A day of each period that isn't empty, since it has an entry, carries a late one or has a
-// numbered statement.
+// A day of each period that isn't empty, since it has an entry or an installment, carries a late
+// entry or has a numbered statement.
 pub fn Records.busy_days(self) -> List<Date> {
   marks = @costs.filter_map(it => it.late_after)
     + @loads.filter_map(it => it.late_after)
@@ -163,6 +204,7 @@ pub fn Records.busy_days(self) -> List<Date> {
     + @payments.map(it => it.date)
     + marks.filter_map(day => day.plus_days(1))
     + @issues.map(it => it.period_end)
+    + @installments().map(it => it.period.first_day())
 }
 
 pub fn Records.latest_date(self) -> Date? { @dates().max_by(date => date.day_number()) }

@@ -55,13 +55,14 @@ fn is_missing(number: Str) -> Bool { unicode.trim(number).is_empty() }
 
 // The other bills that `cost` may repeat, which the person is shown before it's saved.
 pub fn bills_to_query(costs: [Cost], cost: Cost) -> List<Cost> {
-  // It's new, or an edit has changed more than its work, its stretch and its kind.
+  // It's new, or an edit has changed more than its work, its stretch, its kind and its spread.
   spec is_news = not any saved in costs {
     cost == Cost {
       ..saved,
       work: cost.work,
       stretch: cost.stretch,
       kind: cost.kind,
+      spread_over: cost.spread_over,
       late_after: cost.late_after,
     }
   }
