@@ -8,7 +8,8 @@ import ./late { marked }
 import ./ledger { Ledger }
 import ./period { Period }
 import ./plain { quarter }
-import ./records { Amount, CostId, Direction, HaulerId, LoadId, Payment, PaymentId, Records }
+import ./records { Amount, Cost, CostId, Direction, HaulerId, LoadId, Payment, PaymentId }
+import ./records { Records }
 import ./settlement { settle }
 import ./standing { standing_of }
 import ./world { Bill, Company, Haul, Month, Place, Reroute, World }
@@ -19,8 +20,9 @@ const today = Date { year: 2027, month: 1, day: 1 }
 // The generated roads' haulers are the first payers, and the owner is the next.
 const owner = 3
 
-// The changes in a bill's share and credit, and the payer's usage out of everyone's.
-data Adjustment { bill: CostId, share: Int, credit: Int, usage: (Int, Int) }
+// A bill and its installment's quarter, the changes in its share and credit, and the payer's usage
+// out of everyone's.
+data Adjustment { bill: (CostId, Int), share: Int, credit: Int, usage: (Int, Int) }
 
 data Sheet {
   number: Int? = none,
@@ -35,9 +37,18 @@ data Sheet {
 // A quarter's sheets, and all that has been billed up to them.
 data Folder {
   sheets: List<Sheet> = List.filled(owner + 1, Sheet {}),
-  billed: Map<(CostId, Int), (Int, Int)> = Map(),
+  billed: Map<(CostId, Int, Int), (Int, Int)> = Map(),
   loads: List<LoadId> = [],
   payments: List<PaymentId> = [],
+}
+
+// A hauler's whole bill counts as paid in its first quarter. Other installments are the owner's.
+fn paid_by(payer: HaulerId?, cost: Cost, at: Int) -> Int {
+  if cost.paid_by is none or at > quarter(cost.date) {
+    return if payer is none { plain.installment(cost, at) } else { 0 }
+  }
+
+  if payer == cost.paid_by { cost.amount.units } else { 0 }
 }
 
 fn drafted(records: Records, at: Int, last: Folder) -> Folder {
@@ -45,23 +56,25 @@ fn drafted(records: Records, at: Int, last: Folder) -> Folder {
   for payer in 0..=owner {
     id: HaulerId? = if payer < owner { hauler_id(payer) } else { none }
     var sheet = Sheet { due: last.sheets[payer].due }
-    for cost in records.costs.filter(it => quarter(it.date) <= at) {
-      share = plain.shares(records, cost)[payer]
-      credit = if cost.paid_by == id { cost.amount.units } else { 0 }
-      (old_share, old_credit) = last.billed.get((cost.id, payer)) else (0, 0)
-      folder.billed[(cost.id, payer)] = (share, credit)
-      sheet.due += share - old_share - (credit - old_credit)
-      if quarter(cost.date) == at {
-        sheet.own += share - credit
-        if credit > 0 { sheet.has_loads_or_credits = true }
-      } else if (share, credit) != (old_share, old_credit) {
-        usages = records.haulers.map(it => plain.usage(records, cost, it.id)) + [0]
-        sheet.adjustments.push(Adjustment {
-          bill: cost.id,
-          share: share - old_share,
-          credit: credit - old_credit,
-          usage: (usages[payer], usages.sum()),
-        })
+    for cost in records.costs {
+      first = quarter(cost.date)
+      for own in first..min(first + cost.spread_over, at + 1) {
+        (share, credit) = (plain.shares(records, cost, at: own)[payer], paid_by(id, cost, own))
+        (old_share, old_credit) = last.billed.get((cost.id, own, payer)) else (0, 0)
+        folder.billed[(cost.id, own, payer)] = (share, credit)
+        sheet.due += share - old_share - (credit - old_credit)
+        if own == at {
+          sheet.own += share - credit
+          if credit > 0 { sheet.has_loads_or_credits = true }
+        } else if (share, credit) != (old_share, old_credit) {
+          usages = records.haulers.map(it => plain.usage(records, cost, it.id, at: own)) + [0]
+          sheet.adjustments.push(Adjustment {
+            bill: (cost.id, own),
+            share: share - old_share,
+            credit: credit - old_credit,
+            usage: (usages[payer], usages.sum()),
+          })
+        }
       }
     }
 
@@ -115,7 +128,7 @@ fn expect_same_sheets(book: Book, clerk: Clerk) {
       }
 
       expect parts.map(it => Adjustment {
-        bill: it.cost.id,
+        bill: (it.bill.cost.id, quarter(it.bill.period.first_day())),
         share: it.share.units,
         credit: it.credit.units,
         usage: (it.weight, it.total_weight),

@@ -3,51 +3,46 @@
 import ./book { Book }
 import ./filters { filter_twice }
 import ./period { Period }
-import ./records { Cost }
+import ./records { Cost, Installment }
 import ./settlement { share_cents }
 import ./sharing { Split, counted_loads, counts_toward, split_among }
 
-pub fn own_period(book: Book, cost: Cost) -> Period {
-  Period.around(cost.date, book.records.details.cycle)
-}
-
-// A bill's split by the usual rules, among the loads that a period's statements know of.
-pub fn split_by(book: Book, cost: Cost, number: Int) -> Split {
-  counted = counted_loads(book, own_period(book, cost), cost)
+// An installment's split by the usual rules, among the loads that a period's statements know of.
+pub fn split_by(book: Book, bill: Installment, number: Int) -> Split {
+  counted = counted_loads(book, bill.period, bill.cost)
   known = counted.filter(it => it.billed_in(book.records.details.cycle) <= number)
-  split_among(book.records.haulers.map(it => it.id), cost, known)
+  split_among(book.records.haulers.map(it => it.id), bill.period, bill.cost, known)
 }
 
-// A payer's charge for a bill with all its adjustments up to a period, in cents.
-pub spec fn share_by(book: Book, cost: Cost, number: Int, payer: Size?) -> Int {
-  if number < cost.billed_in(book.records.details.cycle) { return 0 }
-  share_cents(split_by(book, cost, number), payer)
+// A payer's charge for an installment with all its adjustments up to a period, in cents.
+pub spec fn share_by(book: Book, bill: Installment, number: Int, payer: Size?) -> Int {
+  if number < bill.billed_in() { return 0 }
+  share_cents(split_by(book, bill, number), payer)
 }
 
 // The weight that a payer's share then rests on, and everyone's together.
-pub spec fn weights_by(book: Book, cost: Cost, number: Int, payer: Size?) -> (Int, Int) {
-  if number < cost.billed_in(book.records.details.cycle) { return (0, 0) }
-  shares = split_by(book, cost, number).shares
+pub spec fn weights_by(book: Book, bill: Installment, number: Int, payer: Size?) -> (Int, Int) {
+  if number < bill.billed_in() { return (0, 0) }
+  shares = split_by(book, bill, number).shares
   own = if payer is some(at) and at < shares.size { shares[at].weight } else { 0 }
   (own, shares.sum(share => share.weight))
 }
 
-pub spec fn credit_by(book: Book, cost: Cost, number: Int, payer: Size?) -> Int {
-  has_paid = if payer is some(at) {
-    at < book.records.haulers.size and cost.paid_by == book.records.haulers[at].id
-  } else {
-    cost.paid_by is none
-  }
-
-  if has_paid and cost.billed_in(book.records.details.cycle) <= number {
-    cost.amount.units
+// A hauler who paid is credited the whole bill with its first installment. Any other installment is
+// the owner's outlay.
+pub spec fn credit_by(book: Book, bill: Installment, number: Int, payer: Size?) -> Int {
+  if number < bill.billed_in() { return 0 }
+  credited = if bill.period.has(bill.cost.date) { bill.cost.paid_by } else { none }
+  at = payer else return if credited is none { bill.amount().units } else { 0 }
+  if at < book.records.haulers.size and credited == book.records.haulers[at].id {
+    bill.cost.amount.units
   } else {
     0
   }
 }
 
-pub spec fn net_by(book: Book, cost: Cost, number: Int, payer: Size?) -> Int {
-  share_by(book, cost, number, payer) - credit_by(book, cost, number, payer)
+pub spec fn net_by(book: Book, bill: Installment, number: Int, payer: Size?) -> Int {
+  share_by(book, bill, number, payer) - credit_by(book, bill, number, payer)
 }
 
 // What a hauler's payments and refunds add to their balance up to a period, and in just that one.
@@ -73,11 +68,11 @@ pub spec fn payments_in(book: Book, number: Int, position: Size) -> Int {
   })
 }
 
-// A hauler's balance at the end of a period, which has each bill and each payment so far once.
+// A hauler's balance at the end of a period, with each installment and payment so far once.
 pub spec fn owed_by(book: Book, number: Int, position: Size) -> Int {
   require position < book.records.haulers.size
 
-  book.records.costs.sum(cost => net_by(book, cost, number, position))
+  book.records.installments().sum(bill => net_by(book, bill, number, position))
     + payments_by(book, number, position)
 }
 
@@ -85,8 +80,8 @@ pub spec fn owed_by(book: Book, number: Int, position: Size) -> Int {
 pub proof fn known_entries(book: Book, period: Period, cost: Cost) {
   spec known = book.known_in(period)
   spec cycle = period.cycle
-  claim known.records.costs.filter(it => period.has(it.date))
-    == book.records.costs.filter(it => period.has(it.date) and it.billed_in(cycle) <= period.number)
+  claim known.records.costs.filter(it => it.falls_in(period))
+    == book.records.costs.filter(it => it.falls_in(period) and it.billed_in(cycle) <= period.number)
   claim known.records.loads.filter(it => period.has(it.date))
     == book.records.loads.filter(it => period.has(it.date) and it.billed_in(cycle) <= period.number)
   claim known.records.loads.filter(it => counts_toward(known, period, cost, it))
@@ -97,8 +92,8 @@ pub proof fn known_entries(book: Book, period: Period, cost: Cost) {
   filter_twice(
     book.records.costs,
     it => it.late_after is none or it.billed_in(cycle) <= period.number,
-    it => period.has(it.date),
-    it => period.has(it.date) and it.billed_in(cycle) <= period.number,
+    it => it.falls_in(period),
+    it => it.falls_in(period) and it.billed_in(cycle) <= period.number,
   )
   filter_twice(
     book.records.loads,

@@ -1,7 +1,7 @@
 // Proves that a closed period's figures never change until it's reopened.
 import time { Date }
 import ./account { is_as_sent }
-import ./billed { credit_by, known_entries, net_by, owed_by, own_period, share_by, split_by, weights_by }
+import ./billed { credit_by, known_entries, net_by, owed_by, share_by, split_by, weights_by }
 import ./book { Book }
 import ./changes { Change, changed }
 import ./closing { keeps_closed }
@@ -10,7 +10,7 @@ import ./ledger { Ledger, Part, is_adjusted, is_change }
 import ./network { Network }
 import ./numbering { issue_for }
 import ./period { Period }
-import ./records { Cost, HaulerId, Load }
+import ./records { Cost, HaulerId, Installment, Load }
 import ./road { StretchId }
 import ./sharing { counts_toward, split }
 
@@ -202,30 +202,30 @@ pub proof fn a_closed_statement_keeps_its_adjustments(
     is_change(after, part, period.number, payer) == is_change(book, part, period.number, payer)
   }
 
-  claim after.records.costs.filter(it => is_adjusted(after, it, period.number, payer))
-    == book.records.costs.filter(it => is_adjusted(book, it, period.number, payer))
+  claim after.records.installments().filter(it => is_adjusted(after, it, period.number, payer))
+    == book.records.installments().filter(it => is_adjusted(book, it, period.number, payer))
 
   (was, now, cycle, number) = (book.records, after.records, period.cycle, period.number)
 
   // An adjustment is the difference of two figures, and both are kept.
   both_have_same_entries(book, after, period, number - 1)
   both_have_same_entries(book, after, period, number)
-  prove every cost: Cost {
-    is_billed_alike(book, after, cost, number, payer)
-      and is_billed_alike(book, after, cost, number - 1, payer)
+  prove every bill: Installment {
+    is_billed_alike(book, after, bill, number, payer)
+      and is_billed_alike(book, after, bill, number - 1, payer)
   } by {
-    bill_is_kept(book, after, cost, number, payer)
-    bill_is_kept(book, after, cost, number - 1, payer)
+    bill_is_kept(book, after, bill, number, payer)
+    bill_is_kept(book, after, bill, number - 1, payer)
   }
 
   same_within(
-    was.costs,
-    now.costs,
-    it => it.billed_in(cycle) <= number,
+    was.installments(),
+    now.installments(),
+    it => it.cost.billed_in(cycle) <= number,
     it => is_adjusted(book, it, number, payer),
   )
   filter_same(
-    now.costs,
+    now.installments(),
     it => is_adjusted(after, it, number, payer),
     it => is_adjusted(book, it, number, payer),
   )
@@ -276,17 +276,23 @@ proof fn counted_are_kept(book: Book, after: Book, period: Period, cost: Cost, n
   )
 }
 
-spec fn is_billed_alike(book: Book, after: Book, cost: Cost, number: Int, payer: Size?) -> Bool {
-  share_by(after, cost, number, payer) == share_by(book, cost, number, payer)
-    and credit_by(after, cost, number, payer) == credit_by(book, cost, number, payer)
-    and weights_by(after, cost, number, payer) == weights_by(book, cost, number, payer)
+spec fn is_billed_alike(
+  book: Book,
+  after: Book,
+  bill: Installment,
+  number: Int,
+  payer: Size?,
+) -> Bool {
+  share_by(after, bill, number, payer) == share_by(book, bill, number, payer)
+    and credit_by(after, bill, number, payer) == credit_by(book, bill, number, payer)
+    and weights_by(after, bill, number, payer) == weights_by(book, bill, number, payer)
 }
 
-proof fn bill_is_kept(book: Book, after: Book, cost: Cost, number: Int, payer: Size?) {
+proof fn bill_is_kept(book: Book, after: Book, bill: Installment, number: Int, payer: Size?) {
   require have_same_entries(book, after, number) and have_same_haulers(book, after)
-  claim is_billed_alike(book, after, cost, number, payer)
+  claim is_billed_alike(book, after, bill, number, payer)
 
-  (period, cycle) = (own_period(book, cost), book.records.details.cycle)
+  (cost, period, cycle) = (bill.cost, bill.period, book.records.details.cycle)
   counted_are_kept(book, after, period, cost, number)
   filter_twice(
     book.records.loads,
@@ -300,7 +306,7 @@ proof fn bill_is_kept(book: Book, after: Book, cost: Cost, number: Int, payer: S
     it => it.billed_in(cycle) <= number,
     it => counts_toward(after, period, cost, it) and it.billed_in(cycle) <= number,
   )
-  prove split_by(after, cost, number) == split_by(book, cost, number)
+  prove split_by(after, bill, number) == split_by(book, bill, number)
 }
 
 proof fn balance_is_kept(book: Book, after: Book, number: Int, position: Size) {
@@ -311,17 +317,17 @@ proof fn balance_is_kept(book: Book, after: Book, number: Int, position: Size) {
   (was, now, cycle) = (book.records, after.records, book.records.details.cycle)
   hauler = was.haulers[position].id
   prove now.haulers[position].id == hauler
-  prove every cost in now.costs {
-    net_by(after, cost, number, position) == net_by(book, cost, number, position)
+  prove every bill in now.installments() {
+    net_by(after, bill, number, position) == net_by(book, bill, number, position)
   } by {
-    bill_is_kept(book, after, cost, number, position)
+    bill_is_kept(book, after, bill, number, position)
   }
 
   same_sums(
-    was.costs,
-    now.costs,
-    it => it.billed_in(cycle) <= number,
-    cost => net_by(book, cost, number, position),
+    was.installments(),
+    now.installments(),
+    it => it.cost.billed_in(cycle) <= number,
+    bill => net_by(book, bill, number, position),
   )
   same_sums(
     was.payments,
@@ -339,7 +345,7 @@ spec fn is_closed(book: Book, period: Period) -> Bool {
 spec fn has_same_figures(book: Book, after: Book, period: Period, cost: Cost) -> Bool {
   (was, now) = (book.records, after.records)
   now.details.cycle == was.details.cycle
-    and now.costs.filter(it => period.has(it.date)) == was.costs.filter(it => period.has(it.date))
+    and now.costs.filter(it => it.falls_in(period)) == was.costs.filter(it => it.falls_in(period))
     and now.loads.filter(it => period.has(it.date)) == was.loads.filter(it => period.has(it.date))
     and now.loads.filter(it => counts_toward(after, period, cost, it))
       == was.loads.filter(it => counts_toward(book, period, cost, it))
@@ -357,7 +363,7 @@ proof fn figures_are_kept(book: Book, after: Book, period: Period, cost: Cost) {
     was.costs,
     now.costs,
     it => it.billed_in(cycle) <= number,
-    it => period.has(it.date) and it.billed_in(cycle) <= number,
+    it => it.falls_in(period) and it.billed_in(cycle) <= number,
   )
   same_within(
     was.loads,

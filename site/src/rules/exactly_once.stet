@@ -1,14 +1,13 @@
 // Proves that every share, credit and payment enters a hauler's account exactly once.
 import ./account { accounts }
 import ./billed {
-  credit_by, known_entries, net_by, owed_by, own_period, payments_by, payments_in, share_by,
-  split_by,
+  credit_by, known_entries, net_by, owed_by, payments_by, payments_in, share_by, split_by,
 }
 import ./book { Book }
 import ./filters { filter_twice }
 import ./ledger { Ledger, adjustment }
 import ./period { Period }
-import ./records { Cost }
+import ./records { Cost, Installment }
 import ./settlement { settle, share_cents }
 import ./sharing { counted_loads, counts_toward, split }
 import ./statement { statement_for }
@@ -50,34 +49,33 @@ pub proof fn the_latest_balance_is_as_if_on_time(book: Book, number: Int, positi
 
   spec hauler = records.haulers[position].id
   claim owed_by(book, number, position)
-    == records.costs.sum(
-      cost => share_cents(split(book, own_period(book, cost), cost), position)
-        - if cost.paid_by == hauler { cost.amount.units } else { 0 }
-    ) + records.payments.sum(it => if it.hauler == hauler { it.effect().units } else { 0 })
+    == records.installments().sum(it => if it.period.number <= number {
+      share_cents(split(book, it.period, it.cost), position)
+    } else {
+      0
+    })
+      - records.costs.sum(cost => if cost.paid_by == hauler { cost.amount.units } else { 0 })
+      + records.payments.sum(it => if it.hauler == hauler { it.effect().units } else { 0 })
 
-  prove every cost in records.costs {
-    split_by(book, cost, number) == split(book, own_period(book, cost), cost)
+  prove every bill in records.installments() {
+    split_by(book, bill, number) == split(book, bill.period, bill.cost)
   } by {
-    filter_all(
-      counted_loads(book, own_period(book, cost), cost),
-      it => it.billed_in(cycle) <= number,
-    )
+    filter_all(counted_loads(book, bill.period, bill.cost), it => it.billed_in(cycle) <= number)
   }
 }
 
-// From the period that first bills it, a bill's charges and adjustments come to its cost.
-pub proof fn a_bill_adds_up(book: Book, cost: Cost, number: Int) {
-  claim range_list(0, book.records.haulers.size).sum(at => share_by(book, cost, number, at))
-      + share_by(book, cost, number, none)
-    == if cost.billed_in(book.records.details.cycle) <= number { cost.amount.units } else { 0 }
+// From the period that first bills it, an installment's charges and adjustments come to all of it.
+pub proof fn an_installment_adds_up(book: Book, bill: Installment, number: Int) {
+  claim range_list(0, book.records.haulers.size).sum(at => share_by(book, bill, number, at))
+      + share_by(book, bill, number, none)
+    == if bill.billed_in() <= number { bill.amount().units } else { 0 }
 }
 
 // A period's own statements charge its bills as `share_by` says, but for those that came late.
 pub proof fn a_period_splits_its_own_bills(book: Book, period: Period, cost: Cost) {
-  require period.cycle == book.records.details.cycle and period.has(cost.date)
-  claim split(book.known_in(period), period, cost) == split_by(book, cost, period.number)
-
-  prove own_period(book, cost) == period
+  require period.cycle == book.records.details.cycle
+  claim split(book.known_in(period), period, cost)
+    == split_by(book, Installment { cost, period }, period.number)
 
   known_entries(book, period, cost)
   filter_twice(
@@ -89,82 +87,62 @@ pub proof fn a_period_splits_its_own_bills(book: Book, period: Period, cost: Cos
 }
 
 // What a bill adds to the statement for its own period.
-spec fn own_part(book: Book, cost: Cost, number: Int, position: Size) -> Int {
-  if own_period(book, cost).number == number { net_by(book, cost, number, position) } else { 0 }
+spec fn own_part(book: Book, bill: Installment, number: Int, position: Size) -> Int {
+  if bill.period.number == number { net_by(book, bill, number, position) } else { 0 }
 }
 
 proof fn own_bills_add_up(book: Book, period: Period, position: Size) {
   require period.cycle == book.records.details.cycle and position < book.records.haulers.size
   claim statement_for(settle(book.known_in(period), period), position).balance.units
-    == book.records.costs.sum(cost => own_part(book, cost, period.number, position))
+    == book.records.installments().sum(bill => own_part(book, bill, period.number, position))
 
   (known, costs) = (book.known_in(period), book.records.costs)
   hauler = book.records.haulers[position].id
-  own = costs.filter(it => period.has(it.date) and it.billed_in(period.cycle) <= period.number)
+  own = costs.filter(it => it.falls_in(period) and it.billed_in(period.cycle) <= period.number)
   splits = settle(known, period).splits
   filter_twice(
     costs,
     it => it.late_after is none or it.billed_in(period.cycle) <= period.number,
-    it => period.has(it.date),
-    it => period.has(it.date) and it.billed_in(period.cycle) <= period.number,
+    it => it.falls_in(period),
+    it => it.falls_in(period) and it.billed_in(period.cycle) <= period.number,
   )
   prove splits == own.map(cost => split(known, period, cost))
   prove every cost in own {
-    split(known, period, cost) == split_by(book, cost, period.number)
+    split(known, period, cost) == split_by(book, Installment { cost, period }, period.number)
   } by {
     a_period_splits_its_own_bills(book, period, cost)
   }
 
   prove every at, it in splits {
     it.cost == own[at]
-      and it.shares[position].amount.units == share_by(book, own[at], period.number, position)
+      and it.shares[position].amount.units
+        == share_by(book, Installment { cost: own[at], period }, period.number, position)
   }
 
   prove statement_for(settle(known, period), position).charged.units
-    == own.sum(cost => share_by(book, cost, period.number, position))
+    == own.sum(cost => share_by(book, Installment { cost, period }, period.number, position))
   prove statement_for(settle(known, period), position).credited.units
-    == own.sum(cost => credit_by(book, cost, period.number, position))
-  prove own.sum(cost => net_by(book, cost, period.number, position))
-    == own.sum(cost => share_by(book, cost, period.number, position))
-      - own.sum(cost => credit_by(book, cost, period.number, position))
-  prove every cost in costs {
-    own_part(book, cost, period.number, position)
-      == if period.has(cost.date) and cost.billed_in(period.cycle) <= period.number {
-        net_by(book, cost, period.number, position)
-      } else {
-        0
-      }
-  }
-
-  filter_sum(
-    costs,
-    it => period.has(it.date) and it.billed_in(period.cycle) <= period.number,
-    cost => net_by(book, cost, period.number, position),
-  )
-  prove own.sum(cost => net_by(book, cost, period.number, position))
-    == costs.sum(cost => own_part(book, cost, period.number, position))
+    == own.sum(cost => credit_by(book, Installment { cost, period }, period.number, position))
+  prove own.sum(cost => net_by(book, Installment { cost, period }, period.number, position))
+    == own.sum(cost => share_by(book, Installment { cost, period }, period.number, position))
+      - own.sum(cost => credit_by(book, Installment { cost, period }, period.number, position))
 }
 
 proof fn a_period_adds(book: Book, number: Size, position: Size) {
   require position < book.records.haulers.size
 
-  spec costs = book.records.costs
+  spec bills = book.records.installments()
   claim owed_by(book, number, position)
     == owed_by(book, number - 1, position)
-      + costs.sum(cost => own_part(book, cost, number, position))
-      + costs.sum(cost => adjustment(book, cost, number, position))
+      + bills.sum(bill => own_part(book, bill, number, position))
+      + bills.sum(bill => adjustment(book, bill, number, position))
       + payments_in(book, number, position)
 
-  // Nothing is billed before its own period.
-  prove every cost in costs {
-    own_period(book, cost).number <= cost.billed_in(book.records.details.cycle)
-  }
-
-  prove every cost in costs {
-    net_by(book, cost, number, position)
-      == net_by(book, cost, number - 1, position)
-        + own_part(book, cost, number, position)
-        + adjustment(book, cost, number, position)
+  prove every bill in bills {
+    net_by(book, bill, number, position)
+      == net_by(book, bill, number - 1, position)
+        + own_part(book, bill, number, position)
+        + adjustment(book, bill, number, position)
   }
 
   prove payments_by(book, number, position)

@@ -1,35 +1,36 @@
-// What has been billed to each payer by any period, as late entries change the bills' splits. A
-// period is given by its number, and a payer by their place in the book, or none for the owner.
-import ./billed { credit_by, net_by, owed_by, own_period, payments_in, share_by, split_by, weights_by }
+// What has been billed to each payer by any period, as late entries change the bills' splits. Each
+// installment is a bill of its own here. A period is given by its number, and a payer by their
+// place in the book, or none for the owner.
+import ./billed { credit_by, net_by, owed_by, payments_in, share_by, split_by, weights_by }
 import ./book { Book }
-import ./period { Period }
-import ./records { Cost, Load, Money, Payment }
+import ./records { Installment, Load, Money, Payment }
 import ./sharing { Split, counted_loads, split_among }
+import ./statement { is_credited, owners_outlay }
 
 // A payer's share of a bill and their credit for paying it, or a change in those. Their whole share
 // is now for `weight` out of `total_weight`.
-pub data Part { cost: Cost, share: Money, credit: Money, weight: Int, total_weight: Int }
+pub data Part { bill: Installment, share: Money, credit: Money, weight: Int, total_weight: Int }
 
 pub fn Part.net(self) -> Money { @share - @credit }
 
 // A bill's split from one period on, until a late load changes it.
 data Version { since: Int, split: Split }
 
-data History { cost: Cost, versions: List<Version> }
+data History { bill: Installment, versions: List<Version> }
 
 pub type Ledger { pub readonly book: Book, histories: List<History> }
-  claim @histories.map(it => it.cost) == @book.records.costs
+  claim @histories.map(it => it.bill) == @book.records.installments()
   claim every it in @histories { is_whole(@book, it) }
 
 // A history begins when its bill is first billed, and has a version for each later change.
 spec fn is_whole(book: Book, history: History) -> Bool {
-  (cost, cycle) = (history.cost, book.records.details.cycle)
-  (any it in history.versions { it.since == cost.billed_in(cycle) })
+  (bill, cycle) = (history.bill, book.records.details.cycle)
+  (any it in history.versions { it.since == bill.billed_in() })
     and (every it in history.versions {
-      it.since >= cost.billed_in(cycle) and it.split == split_by(book, cost, it.since)
+      it.since >= bill.billed_in() and it.split == split_by(book, bill, it.since)
     })
-    and every load in counted_loads(book, own_period(book, cost), cost) {
-      load.billed_in(cycle) <= cost.billed_in(cycle)
+    and every load in counted_loads(book, bill.period, bill.cost) {
+      load.billed_in(cycle) <= bill.billed_in()
         or any it in history.versions { it.since == load.billed_in(cycle) }
     }
 }
@@ -37,18 +38,18 @@ spec fn is_whole(book: Book, history: History) -> Bool {
 pub fn Ledger.of(book: Book) -> Ledger {
   claim result.book == book
 
-  Ledger { book, histories: book.records.costs.map(cost => history_of(book, cost)) }
+  Ledger { book, histories: book.records.installments().map(bill => history_of(book, bill)) }
 }
 
-fn history_of(book: Book, cost: Cost) -> History {
-  claim result.cost == cost and is_whole(book, result)
+fn history_of(book: Book, bill: Installment) -> History {
+  claim result.bill == bill and is_whole(book, result)
 
   cycle = book.records.details.cycle
   haulers = book.records.haulers.map(it => it.id)
-  counted = counted_loads(book, Period.around(cost.date, cycle), cost)
-  var changes: List<Int> = [cost.billed_in(cycle)]
+  counted = counted_loads(book, bill.period, bill.cost)
+  var changes: List<Int> = [bill.billed_in()]
   for at, load in counted {
-    invariant changes.size > 0 and changes[0] == cost.billed_in(cycle)
+    invariant changes.size > 0 and changes[0] == bill.billed_in()
     invariant every it in changes { it >= changes[0] }
     invariant every it in counted[..at] {
       it.billed_in(cycle) <= changes[0] or changes.has(it.billed_in(cycle))
@@ -60,27 +61,32 @@ fn history_of(book: Book, cost: Cost) -> History {
 
   versions = changes.map(since => Version {
     since,
-    split: split_among(haulers, cost, counted.filter(it => it.billed_in(cycle) <= since)),
+    split: split_among(
+      haulers,
+      bill.period,
+      bill.cost,
+      counted.filter(it => it.billed_in(cycle) <= since),
+    ),
   })
 
-  History { cost, versions }
+  History { bill, versions }
 }
 
 // What the statements up to a period have billed to a payer, adjustments included.
 fn Ledger.part_by(self, history: History, number: Int, payer: Size?) -> Part {
   proved require is_whole(@book, history)
-  claim result.cost == history.cost
-  claim result.share.units == share_by(@book, history.cost, number, payer)
-  claim result.credit.units == credit_by(@book, history.cost, number, payer)
-  claim (result.weight, result.total_weight) == weights_by(@book, history.cost, number, payer)
+  claim result.bill == history.bill
+  claim result.share.units == share_by(@book, history.bill, number, payer)
+  claim result.credit.units == credit_by(@book, history.bill, number, payer)
+  claim (result.weight, result.total_weight) == weights_by(@book, history.bill, number, payer)
 
-  cost = history.cost
+  bill = history.bill
   version = history.versions.filter(it => it.since <= number).max_by(it => it.since)
-    else return Part { cost, share: 0, credit: 0, weight: 0, total_weight: 0 }
+    else return Part { bill, share: 0, credit: 0, weight: 0, total_weight: 0 }
 
   // No load has been billed since that version.
   proof filter_same(
-    counted_loads(@book, own_period(@book, cost), cost),
+    counted_loads(@book, bill.period, bill.cost),
     it => it.billed_in(@book.records.details.cycle) <= version.since,
     it => it.billed_in(@book.records.details.cycle) <= number,
   )
@@ -91,8 +97,17 @@ fn Ledger.part_by(self, history: History, number: Int, payer: Size?) -> Part {
     (version.split.left_to_owner, 0)
   }
 
-  has_paid = cost.paid_by == payer.map(at => @book.records.haulers[at].id)
-  Part { cost, share, credit: if has_paid { cost.amount } else { 0 }, weight, total_weight: version.split.total_weight() }
+  credit: Money = if payer is some(at) {
+    if is_credited(bill.cost, @book.records.haulers[at].id, bill.period) {
+      bill.cost.amount
+    } else {
+      0
+    }
+  } else {
+    owners_outlay(bill.cost, bill.period)
+  }
+
+  Part { bill, share, credit, weight, total_weight: version.split.total_weight() }
 }
 
 // A hauler's balance at the end of a period.
@@ -106,48 +121,48 @@ pub fn Ledger.balance_by(self, number: Int, position: Size) -> Money {
   @histories.sum(it => @part_by(it, number, position).net()) + payments.sum(it => it.effect())
 }
 
-pub spec fn is_adjusted(book: Book, cost: Cost, number: Int, payer: Size?) -> Bool {
-  own_period(book, cost).number < number
-    and (share_by(book, cost, number, payer) != share_by(book, cost, number - 1, payer)
-      or credit_by(book, cost, number, payer) != credit_by(book, cost, number - 1, payer))
+pub spec fn is_adjusted(book: Book, bill: Installment, number: Int, payer: Size?) -> Bool {
+  bill.period.number < number
+    and (share_by(book, bill, number, payer) != share_by(book, bill, number - 1, payer)
+      or credit_by(book, bill, number, payer) != credit_by(book, bill, number - 1, payer))
 }
 
 // Whether a part is what should have been billed by now, less what already has been, and has the
 // weights that are known by now.
 pub spec fn is_change(book: Book, it: Part, number: Int, payer: Size?) -> Bool {
   it.share.units
-      == share_by(book, it.cost, number, payer) - share_by(book, it.cost, number - 1, payer)
+      == share_by(book, it.bill, number, payer) - share_by(book, it.bill, number - 1, payer)
     and it.credit.units
-      == credit_by(book, it.cost, number, payer) - credit_by(book, it.cost, number - 1, payer)
-    and (it.weight, it.total_weight) == weights_by(book, it.cost, number, payer)
+      == credit_by(book, it.bill, number, payer) - credit_by(book, it.bill, number - 1, payer)
+    and (it.weight, it.total_weight) == weights_by(book, it.bill, number, payer)
 }
 
-pub spec fn adjustment(book: Book, cost: Cost, number: Int, payer: Size?) -> Int {
-  if own_period(book, cost).number >= number { return 0 }
-  net_by(book, cost, number, payer) - net_by(book, cost, number - 1, payer)
+pub spec fn adjustment(book: Book, bill: Installment, number: Int, payer: Size?) -> Int {
+  if bill.period.number >= number { return 0 }
+  net_by(book, bill, number, payer) - net_by(book, bill, number - 1, payer)
 }
 
 // The changes that a period makes to a payer's part of earlier periods' bills.
 pub fn Ledger.adjustments(self, number: Int, payer: Size?) -> List<Part> {
   // There's a line for each earlier bill whose share or credit changes, and for no other.
-  claim result.map(it => it.cost)
-    == @book.records.costs.filter(cost => is_adjusted(@book, cost, number, payer))
+  claim result.map(it => it.bill)
+    == @book.records.installments().filter(bill => is_adjusted(@book, bill, number, payer))
   claim every it in result { is_change(@book, it, number, payer) }
   claim result.sum(it => it.share.units - it.credit.units)
-    == @book.records.costs.sum(cost => adjustment(@book, cost, number, payer))
+    == @book.records.installments().sum(bill => adjustment(@book, bill, number, payer))
 
   var parts = List<Part>()
   for at, history in @histories {
-    spec done = @book.records.costs[..at]
+    spec done = @book.records.installments()[..at]
 
-    invariant parts.map(it => it.cost)
-      == done.filter(cost => is_adjusted(@book, cost, number, payer))
+    invariant parts.map(it => it.bill)
+      == done.filter(bill => is_adjusted(@book, bill, number, payer))
     invariant every it in parts { is_change(@book, it, number, payer) }
     invariant parts.sum(it => it.share.units - it.credit.units)
-      == done.sum(cost => adjustment(@book, cost, number, payer))
+      == done.sum(bill => adjustment(@book, bill, number, payer))
 
-    prove history.cost == @book.records.costs[at]
-    if own_period(@book, history.cost).number >= number { continue }
+    prove history.bill == @book.records.installments()[at]
+    if history.bill.period.number >= number { continue }
     part = @change_in(history, number, payer)
     if part.share != 0 or part.credit != 0 { parts.push(part) }
   }
@@ -157,7 +172,7 @@ pub fn Ledger.adjustments(self, number: Int, payer: Size?) -> List<Part> {
 
 fn Ledger.change_in(self, history: History, number: Int, payer: Size?) -> Part {
   proved require is_whole(@book, history)
-  claim result.cost == history.cost and is_change(@book, result, number, payer)
+  claim result.bill == history.bill and is_change(@book, result, number, payer)
 
   (was, now) = (@part_by(history, number - 1, payer), @part_by(history, number, payer))
   Part { ..now, share: now.share - was.share, credit: now.credit - was.credit }

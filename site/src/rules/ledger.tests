@@ -1,6 +1,7 @@
 import ./changes { Change, changed }
 import ./creek { ash, bell, cole, cost, creek, day, load, north, payment, spring, spur, trunk }
 import ./late { marked }
+import ./records { Cost }
 import ./road { Stretch }
 
 const today = day("2027-01-01")
@@ -21,7 +22,7 @@ fn balances(book: Book, steps: Int) -> List<Money> {
 
 fn adjustments(book: Book, steps: Int, payer: Size?) -> List<Text> {
   parts = Ledger.of(book).adjustments(spring().number + steps, payer)
-  parts.map(it => "{it.cost.work} {it.share} {it.credit}")
+  parts.map(it => "{it.bill.cost.work} {it.share} {it.credit}")
 }
 
 test "a balance runs on from period to period, with payments and refunds" {
@@ -62,4 +63,33 @@ test "a late load takes an unused stretch's bill from the owner" {
   ])
   expect adjustments(book, 1, none) == ["Culvert -80.00 0.00", "Signs 0.00 7.00"]
   expect adjustments(book, 1, 1) == ["Grading 5.94 0.00", "Culvert 80.00 0.00", "Signs 7.00 0.00"]
+}
+
+// Only Bell's truck is over this limit in the spring, and none is in the winter.
+const piers = Cost { ..cost(9, "2026-03-01", trunk, "Piers", :bridge(45), 90.01), spread_over: 3 }
+
+test "a late upgrade's closed installments are adjustments, and its payer is credited once" {
+  book = entered(creek(), [closing("2026-04-01"), :put_cost(Cost { ..piers, paid_by: cole })])
+  expect balances(book, 0) == balances(creek(), 0)
+  expect adjustments(book, 1, 1) == ["Piers 30.00 0.00"]
+  expect adjustments(book, 1, 2) == ["Piers 0.00 90.01"]
+  expect adjustments(book, 1, none) == ["Piers 30.01 0.00", "Piers 0.00 30.00"]
+  expect [1, 2].map(steps => balances(book, steps))
+    == [[733.34, 1263.33, -456.68], [733.34, 1263.33, -456.68]]
+}
+
+test "a late load shares just its own period's installment anew" {
+  book = entered(creek(), [
+    :put_cost(piers),
+    closing("2026-07-01"),
+    :put_loads([load(9, "2026-08-01", ash, north, 30, 46)]),
+  ])
+  expect adjustments(book, 2, 0) == ["Piers 30.00 0.00"] and adjustments(book, 2, 1).is_empty()
+  expect adjustments(book, 2, none) == ["Piers -30.00 0.00"]
+}
+
+test "an upgrade can't be changed once its first installment is closed" {
+  book = entered(creek(), [:put_cost(piers), closing("2026-03-01")])
+  change = each(Change.put_cost(Cost { ..piers, spread_over: 4 }), Change.remove_cost(piers.id))
+  expect entered(book, [change]) fails :closed(_)
 }

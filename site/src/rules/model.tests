@@ -5,7 +5,7 @@ import ./period { Cycle, Period }
 import ./plain
 import ./routes { runs_of }
 import ./settlement { Tally, settle }
-import ./statement { paid_by_owner, statements }
+import ./statement { credited_ahead, paid_by_owner, statements }
 import ./trips { trips }
 import ./world { World }
 
@@ -15,7 +15,8 @@ test "every charge is the plain model's, which is within a cent of its exact par
     for cost in book.records.costs {
       charges = statement.charges.filter(charge => charge.cost.id == cost.id)
       usage = plain.usage(book.records, cost, statement.hauler)
-      if usage == 0 or not plain.is_in_spring(cost.date) {
+      cents = plain.installment(cost, plain.spring_quarter)
+      if usage == 0 or cents == 0 {
         expect charges.is_empty()
         continue
       }
@@ -23,7 +24,7 @@ test "every charge is the plain model's, which is within a cent of its exact par
       whole = book.records.haulers.sum(it => plain.usage(book.records, cost, it.id))
       expect charges.map(it => (it.amount.units, it.weight, it.total_weight))
         == [(plain.shares(book.records, cost)[company], usage, whole)]
-      exact = F64(cost.amount.units) * F64(usage) / F64(whole)
+      exact = F64(cents) * F64(usage) / F64(whole)
       expect (F64(charges[0].amount.units) - exact).abs() < 1.0
     }
   }
@@ -74,22 +75,30 @@ test "the cards and the outline have the plain model's figures" (world: World) {
   }
 }
 
-test "over a year's statements, each hauler is credited just what they paid" (
+test "over all the statements, each hauler is credited just what they paid" (
   world: World,
   cycle: Cycle,
 ) {
   book = world.book()
   var credited = List.filled(book.records.haulers.size, 0), owner_paid = 0
-  for step in 0..12 / cycle.months {
-    period = Period.around(Date { year: 2026, month: 1 + step * cycle.months, day: 1 }, cycle)
+  var charged = 0, ahead = 0
+  first = Period.around(Date { year: 2026, month: 1, day: 1 }, cycle)
+
+  // The last installment is at most three periods after the year's last.
+  for step in 0..12 / cycle.months + 3 {
+    period = Period { cycle, number: first.number + step }
     settlement = settle(book, period)
     owner_paid += paid_by_owner(settlement).units
+    ahead += settlement.splits.sum(it => credited_ahead(it.cost, period).units)
+    charged += settlement.whole_tally().cost.units
     for company, statement in statements(settlement) {
       credited[company] += statement.credited.units
     }
   }
 
-  expect owner_paid == world.bills.filter(bill => bill.payer is none).sum(bill => bill.amount.units)
+  expect charged == world.bills.sum(bill => bill.amount.units)
+  expect owner_paid - ahead
+    == world.bills.filter(bill => bill.payer is none).sum(bill => bill.amount.units)
   for company, paid in credited {
     expect paid == world.bills.filter(bill => bill.payer == company).sum(bill => bill.amount.units)
   }

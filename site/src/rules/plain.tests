@@ -41,11 +41,16 @@ pub fn crosses(records: Records, load: Load, stretch: StretchId) -> Bool {
   route(records, load).has(stretch)
 }
 
-// How much one load counts toward a bill.
-pub fn load_usage(records: Records, cost: Cost, load: Load) -> Int {
-  if quarter(load.date) != quarter(cost.date) or not crosses(records, load, cost.stretch) {
-    return 0
-  }
+pub const spring_quarter = 1
+
+// A bill's installment for a quarter, which is nothing before its first or after its last.
+pub fn installment(cost: Cost, at: Int) -> Int {
+  divide(cost.amount.units, List.filled(cost.spread_over, 1)).get(at - quarter(cost.date)) else 0
+}
+
+// How much one load counts toward a quarter's installment of a bill.
+pub fn load_usage(records: Records, cost: Cost, load: Load, at: Int = spring_quarter) -> Int {
+  if quarter(load.date) != at or not crosses(records, load, cost.stretch) { return 0 }
 
   match cost.kind {
     :upkeep => 1
@@ -54,9 +59,9 @@ pub fn load_usage(records: Records, cost: Cost, load: Load) -> Int {
   }
 }
 
-pub fn usage(records: Records, cost: Cost, hauler: HaulerId) -> Int {
+pub fn usage(records: Records, cost: Cost, hauler: HaulerId, at: Int = spring_quarter) -> Int {
   theirs = records.loads.filter(load => load.hauler == hauler)
-  total = theirs.sum(load => load_usage(records, cost, load))
+  total = theirs.sum(load => load_usage(records, cost, load, at: at))
   if cost.kind is :upkeep { min(total, 1) } else { total }
 }
 
@@ -73,14 +78,14 @@ pub fn divide(cents: Int, weights: [Int]) -> List<Int> {
   parts
 }
 
-// What each hauler bears of a bill, and then the owner.
-pub fn shares(records: Records, cost: Cost) -> List<Int> {
-  weights = records.haulers.map(hauler => usage(records, cost, hauler.id))
-  divide(cost.amount.units, weights + [if weights.sum() == 0 { 1 } else { 0 }])
+// What each hauler bears of a quarter's installment, and then the owner.
+pub fn shares(records: Records, cost: Cost, at: Int = spring_quarter) -> List<Int> {
+  weights = records.haulers.map(hauler => usage(records, cost, hauler.id, at: at))
+  divide(installment(cost, at), weights + [if weights.sum() == 0 { 1 } else { 0 }])
 }
 
 // The same for all of the spring's bills, or for those on one stretch.
 pub fn borne(records: Records, on: StretchId? = none) -> List<Int> {
-  costs = records.costs.filter(it => is_in_spring(it.date) and (on is none or on == it.stretch))
+  costs = records.costs.filter(it => on is none or on == it.stretch)
   List.filled_by(records.haulers.size + 1, at => costs.sum(cost => shares(records, cost)[at]))
 }

@@ -80,6 +80,9 @@ pub data Installment { cost: Cost, period: Period }
 
 pub fn Installment.amount(self) -> Money { @cost.amount_in(@period) }
 
+// A late bill's installments wait for the period that carries it, unless they come after that.
+pub fn Installment.billed_in(self) -> Int { max(@period.number, @cost.billed_in(@period.cycle)) }
+
 pub fn Cost.installments(self, cycle: Cycle) -> List<Installment> {
   first = Period.around(@date, cycle).number
   List.filled_by(@spread_over, steps => Installment {

@@ -1,4 +1,5 @@
-// All of a period's bills, split, and what they come to on each stretch.
+// All of a period's bills, split, and what they come to on each stretch. A spread upgrade counts
+// as just that period's installment.
 import ./book { Book, has_stretch }
 import ./network { Network }
 import ./period { Period }
@@ -11,9 +12,9 @@ pub type Settlement {
   pub readonly period: Period,
   pub readonly splits: List<Split>,
 }
-  // Each bill that's dated in the period is split once, and no other is.
+  // Each bill that has an installment in the period is split once, and no other is.
   claim @splits == @book.records.costs
-    .filter(cost => @period.has(cost.date))
+    .filter(cost => cost.falls_in(@period))
     .map(cost => split(@book, @period, cost))
   claim every it in @splits {
     it.shares.size == @book.records.haulers.size and has_stretch(@book.records, it.cost.stretch)
@@ -22,7 +23,7 @@ pub type Settlement {
 pub fn settle(book: Book, period: Period) -> Settlement {
   claim result.book == book and result.period == period
 
-  costs = book.records.costs.filter(cost => period.has(cost.date))
+  costs = book.records.costs.filter(cost => cost.falls_in(period))
   Settlement { book, period, splits: costs.map(cost => split(book, period, cost)) }
 }
 
@@ -55,7 +56,7 @@ pub spec fn Settlement.cents_on(self, stretch: StretchId, payer: Size?) -> Int {
 
 fn tally(splits: [Split], hauler_count: Size) -> Tally {
   require every it in splits { it.shares.size == hauler_count }
-  claim result.cost.units == splits.sum(it => it.cost.amount.units)
+  claim result.cost.units == splits.sum(it => it.amount.units)
   claim result.left_to_owner.units == splits.sum(it => it.left_to_owner.units)
   claim result.charges.size == hauler_count
   claim every at, charge in result.charges {
@@ -72,7 +73,7 @@ fn tally(splits: [Split], hauler_count: Size) -> Tally {
   }
 
   for it in splits {
-    total.cost += it.cost.amount
+    total.cost += it.amount
     total.left_to_owner += it.left_to_owner
     for at, share in it.shares { total.charges[at] += share.amount }
   }
@@ -88,12 +89,11 @@ pub fn Settlement.tally_on(self, stretch: StretchId) -> Tally {
   spec bills = @splits.filter(it => it.cost.stretch == stretch)
 
   // A stretch's charges add up to its cost, to the cent.
-  claim result.cost.units
-    == @book.records.costs.sum(cost => if @period.has(cost.date) and cost.stretch == stretch {
-      cost.amount.units
-    } else {
-      0
-    })
+  claim result.cost.units == @book.records.costs.sum(cost => if cost.stretch == stretch {
+    cost.amount_in(@period).units
+  } else {
+    0
+  })
 
   claim result.charges.sum(charge => charge.units) + result.left_to_owner.units == result.cost.units
 
@@ -123,9 +123,8 @@ pub fn Settlement.tally_on(self, stretch: StretchId) -> Tally {
 }
 
 pub fn Settlement.whole_tally(self) -> Tally {
-  // The charges add up to all of the period's bills.
-  claim result.cost.units
-    == @book.records.costs.sum(cost => if @period.has(cost.date) { cost.amount.units } else { 0 })
+  // The charges add up to all of the period's installments.
+  claim result.cost.units == @book.records.costs.sum(cost => cost.amount_in(@period).units)
   claim result.charges.sum(charge => charge.units) + result.left_to_owner.units == result.cost.units
 
   // Each payer's figure is their own part of those bills, and nobody else's.
@@ -142,7 +141,7 @@ pub fn Settlement.whole_tally(self) -> Tally {
     0
       <= charge.units
       <= @splits.sum(it => if has_part_in(@book, @period, it.cost, @book.records.haulers[at].id) {
-        it.cost.amount.units
+        it.amount.units
       } else {
         0
       })

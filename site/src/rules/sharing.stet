@@ -1,4 +1,4 @@
-// How one bill is split among the haulers.
+// How one period's installment of a bill is split among the haulers.
 import ./book { Book, has_hauler }
 import ./period { Period }
 import ./records { Cost, HaulerId, Kind, Load, Money }
@@ -7,14 +7,16 @@ import ./records { Cost, HaulerId, Kind, Load, Money }
 // part in this bill.
 pub data Share { hauler: HaulerId, weight: Int, amount: Money }
 
-// There's a share for each of the book's haulers, in the book's order.
+// `amount` is the period's installment, which is all of a bill that isn't spread. There's a share
+// for each of the book's haulers, in the book's order.
 pub type Split {
   pub readonly cost: Cost,
+  pub readonly amount: Money,
   pub readonly shares: List<Share>,
   pub readonly left_to_owner: Money,
 }
-  // A bill's parts add up to it, to the cent, and nobody's part is negative.
-  claim @shares.sum(share => share.amount.units) + @left_to_owner.units == @cost.amount.units
+  // An installment's parts add up to it, to the cent, and nobody's part is negative.
+  claim @shares.sum(share => share.amount.units) + @left_to_owner.units == @amount.units
   claim @left_to_owner >= 0 and every share in @shares { share.amount >= 0 }
   claim every share in @shares { share.weight != 0 or share.amount == 0 }
 
@@ -73,7 +75,8 @@ pub fn split(book: Book, period: Period, cost: Cost) -> Split {
   spec loads = book.records.loads
   spec whole = result.shares.sum(share => share.weight)
 
-  claim result.cost == cost and result.shares.size == haulers.size
+  claim result.cost == cost and result.amount == cost.amount_in(period)
+  claim result.shares.size == haulers.size
   claim every at, share in result.shares { share.hauler == haulers[at].id }
 
   // Nobody pays for a road that their loads never crossed in the period, or for a bridge that their
@@ -93,16 +96,16 @@ pub fn split(book: Book, period: Period, cost: Cost) -> Split {
 
   // The owner has all of a bill that no load counts toward, and none of any other.
   claim result.left_to_owner
-    == if loads.any(load => counts_toward(book, period, cost, load)) { 0 } else { cost.amount }
+    == if loads.any(load => counts_toward(book, period, cost, load)) { 0 } else { result.amount }
 
   // Each hauler's part is in proportion to their weight, as nearly as whole cents allow.
   claim every share in result.shares {
     share.weight == weight_of(cost.kind, counted_loads(book, period, cost), share.hauler)
   }
 
-  claim if result.left_to_owner == 0 {
+  claim if result.left_to_owner == 0 and result.amount > 0 {
     every share in result.shares {
-      is_within_a_cent(share.amount, cost.amount, share.weight, whole)
+      is_within_a_cent(share.amount, result.amount, share.weight, whole)
     }
   }
 
@@ -111,32 +114,33 @@ pub fn split(book: Book, period: Period, cost: Cost) -> Split {
   // Every load's hauler is in the book, so a load that counts gives someone a weight.
   prove every load in loads { has_hauler(book.records, load.hauler) }
 
-  split_among(book.records.haulers.map(hauler => hauler.id), cost, counted)
+  split_among(book.records.haulers.map(hauler => hauler.id), period, cost, counted)
 }
 
 // `counted` has the loads that count toward the bill.
-pub fn split_among(haulers: [HaulerId], cost: Cost, counted: [Load]) -> Split {
+pub fn split_among(haulers: [HaulerId], period: Period, cost: Cost, counted: [Load]) -> Split {
   spec whole = result.shares.sum(share => share.weight)
 
-  claim result.cost == cost and result.shares.size == haulers.size
+  claim result.cost == cost and result.amount == cost.amount_in(period)
+  claim result.shares.size == haulers.size
   claim every at, share in result.shares {
     share.hauler == haulers[at] and share.weight == weight_of(cost.kind, counted, haulers[at])
   }
 
   claim result.left_to_owner
-    == if result.shares.any(share => share.weight > 0) { 0 } else { cost.amount }
-  claim if result.left_to_owner == 0 {
+    == if result.shares.any(share => share.weight > 0) { 0 } else { result.amount }
+  claim if result.left_to_owner == 0 and result.amount > 0 {
     every share in result.shares {
-      is_within_a_cent(share.amount, cost.amount, share.weight, whole)
+      is_within_a_cent(share.amount, result.amount, share.weight, whole)
     }
   }
 
   weights = haulers.map(hauler => weight_of(cost.kind, counted, hauler))
   prove weights.size == haulers.size
-  bill: Money = cost.amount
-  (amounts, left_to_owner) = match bill.split_by_weights(weights) {
+  amount = cost.amount_in(period)
+  (amounts, left_to_owner) = match amount.split_by_weights(weights) {
     some(parts) => (parts, Money.units(0))
-    none => (List.filled(weights.size, Money.units(0)), bill)
+    none => (List.filled(weights.size, Money.units(0)), amount)
   }
 
   var shares = List<Share>()
@@ -150,7 +154,7 @@ pub fn split_among(haulers: [HaulerId], cost: Cost, counted: [Load]) -> Split {
     shares.push(Share { hauler, weight: weights[at], amount: amounts[at] })
   }
 
-  Split { cost, shares, left_to_owner }
+  Split { cost, amount, shares, left_to_owner }
 }
 
 pub fn Split.total_weight(self) -> Int { @shares.sum(share => share.weight) }

@@ -41,7 +41,8 @@ pub fn statement_for(settlement: Settlement, position: Size) -> Statement {
 
   claim result.hauler == book.records.haulers[position].id
   claim result.charged.units == settlement.splits.sum(it => it.shares[position].amount.units)
-  claim result.credited.units == settlement.splits.sum(it => credit_cents(it, result.hauler))
+  claim result.credited.units
+    == settlement.splits.sum(it => credit_cents(it, period, result.hauler))
 
   // No line of a statement is for a road that the hauler's loads never crossed in the period.
   claim every charge in result.charges {
@@ -52,7 +53,7 @@ pub fn statement_for(settlement: Settlement, position: Size) -> Statement {
 
   // Each of the period's bills that the hauler has a part in has one line, and no other bill has.
   claim result.charges.map(charge => charge.cost) == costs.filter(
-    cost => period.has(cost.date) and has_part_in(book, period, cost, result.hauler)
+    cost => cost.falls_in(period) and has_part_in(book, period, cost, result.hauler)
   )
 
   // A line gives this hauler's share of that bill, and the weights that it came from.
@@ -61,7 +62,7 @@ pub fn statement_for(settlement: Settlement, position: Size) -> Statement {
   }
 
   // A bill is credited once on the statement of the hauler who paid it, for the period of its date,
-  // and isn't on any other. Nothing else is credited.
+  // and isn't on any other, even if it's spread. Nothing else is credited.
   claim every cost in costs {
     result.credits.count(credit => credit.id == cost.id)
       == if cost.paid_by == result.hauler and period.has(cost.date) { 1 } else { 0 }
@@ -75,28 +76,28 @@ pub fn statement_for(settlement: Settlement, position: Size) -> Statement {
   // The splits are the period's bills, and the hauler has a weight in those that they have a part
   // in.
   prove charges.map(charge => charge.cost) == costs
-      .filter(cost => period.has(cost.date))
+      .filter(cost => cost.falls_in(period))
       .filter(cost => has_part_in(book, period, cost, hauler)) by {
     prove every it in settlement.splits {
       (it.shares[position].weight != 0) == has_part_in(book, period, it.cost, hauler)
     }
 
-    prove settlement.splits.map(it => it.cost) == costs.filter(cost => period.has(cost.date))
+    prove settlement.splits.map(it => it.cost) == costs.filter(cost => cost.falls_in(period))
   }
 
   // Filtering twice is the same as filtering by both.
   prove every n in 0..=costs.size {
     costs[..n]
-        .filter(cost => period.has(cost.date))
+        .filter(cost => cost.falls_in(period))
         .filter(cost => has_part_in(book, period, cost, hauler))
       == costs[..n].filter(
-        cost => period.has(cost.date) and has_part_in(book, period, cost, hauler)
+        cost => cost.falls_in(period) and has_part_in(book, period, cost, hauler)
       )
   }
 
   // Together, those two give the claim about which bills have lines.
   prove charges.map(charge => charge.cost)
-    == costs.filter(cost => period.has(cost.date) and has_part_in(book, period, cost, hauler))
+    == costs.filter(cost => cost.falls_in(period) and has_part_in(book, period, cost, hauler))
 
   credits = credits_for(settlement, hauler)
   charged = charges.sum(charge => charge.amount)
@@ -147,43 +148,58 @@ fn credits_for(settlement: Settlement, hauler: HaulerId) -> List<Cost> {
   settlement.book.records.costs.filter(cost => is_credited(cost, hauler, settlement.period))
 }
 
-fn is_credited(cost: Cost, hauler: HaulerId, period: Period) -> Bool {
+pub fn is_credited(cost: Cost, hauler: HaulerId, period: Period) -> Bool {
   cost.paid_by == hauler and period.has(cost.date)
 }
 
-// What a bill adds to the credits of `payer`, who is the owner if that's none.
-fn credit_cents(it: Split, payer: HaulerId?) -> Int {
-  if it.cost.paid_by == payer { it.cost.amount.units } else { 0 }
+// What a bill adds to a hauler's credits in a period.
+spec fn credit_cents(it: Split, period: Period, hauler: HaulerId) -> Int {
+  if is_credited(it.cost, hauler, period) { it.cost.amount.units } else { 0 }
 }
 
+// The period's installments that none of its statements credits. The owner has paid those, either
+// to the contractor or by an earlier credit.
 pub fn paid_by_owner(settlement: Settlement) -> Money {
   claim result.units
     == settlement.book.records.costs.sum(
-      cost => if settlement.period.has(cost.date) and cost.paid_by is none {
-        cost.amount.units
+      cost => if cost.paid_by is none or not settlement.period.has(cost.date) {
+        cost.amount_in(settlement.period).units
       } else {
         0
       }
     )
 
-  Money.units(settlement.splits.sum(it => credit_cents(it, none)))
+  settlement.splits.sum(it => owners_outlay(it.cost, settlement.period))
+}
+
+pub fn owners_outlay(cost: Cost, period: Period) -> Money {
+  if cost.paid_by is not none and period.has(cost.date) { 0 } else { cost.amount_in(period) }
+}
+
+// What a period credits to the hauler who paid a bill, beyond that period's own installment.
+pub fn credited_ahead(cost: Cost, period: Period) -> Money {
+  if cost.paid_by is none or not period.has(cost.date) { return 0 }
+  cost.amount - cost.amount_in(period)
 }
 
 pub fn statements(settlement: Settlement) -> List<Statement> {
   spec haulers = settlement.book.records.haulers
   spec splits = settlement.splits
+  spec period = settlement.period
 
   claim result.size == haulers.size and every at, it in result { it.hauler == haulers[at].id }
   claim every at, it in result { it == statement_for(settlement, at) }
 
-  // Once every statement is settled, the owner is out of pocket by just what was left to them.
+  // Once every statement is settled, the owner is out of pocket by just what was left to them,
+  // and by what they've credited for later installments.
   claim result.sum(it => it.balance.units) + splits.sum(it => it.left_to_owner.units)
-    == splits.sum(it => credit_cents(it, none))
+    == splits.sum(it => owners_cents(it, period))
 
   var all = List<Statement>()
   for position in 0..settlement.book.records.haulers.size {
     invariant all.size == position and every at, it in all { it.hauler == haulers[at].id }
-    invariant all.sum(it => it.balance.units) == splits.sum(it => net_cents(it, haulers, position))
+    invariant all.sum(it => it.balance.units)
+      == splits.sum(it => net_cents(it, period, haulers, position))
 
     statement = statement_for(settlement, position)
 
@@ -191,38 +207,43 @@ pub fn statements(settlement: Settlement) -> List<Statement> {
     // credit.
     prove every at in 0..haulers.size { haulers.map(it => it.id)[at] == haulers[at].id }
     prove every it in splits {
-      net_cents(it, haulers, position + 1)
-        == net_cents(it, haulers, position)
+      net_cents(it, period, haulers, position + 1)
+        == net_cents(it, period, haulers, position)
           + it.shares[position].amount.units
-          - credit_cents(it, statement.hauler)
+          - credit_cents(it, period, statement.hauler)
     }
 
     // Those moves add up to this hauler's balance.
     prove every n in 0..=splits.size {
-      splits[..n].sum(it => net_cents(it, haulers, position + 1))
-        == splits[..n].sum(it => net_cents(it, haulers, position))
+      splits[..n].sum(it => net_cents(it, period, haulers, position + 1))
+        == splits[..n].sum(it => net_cents(it, period, haulers, position))
           + splits[..n].sum(it => it.shares[position].amount.units)
-          - splits[..n].sum(it => credit_cents(it, statement.hauler))
+          - splits[..n].sum(it => credit_cents(it, period, statement.hauler))
     }
 
-    prove splits.sum(it => net_cents(it, haulers, position + 1))
-      == splits.sum(it => net_cents(it, haulers, position)) + statement.balance.units
+    prove splits.sum(it => net_cents(it, period, haulers, position + 1))
+      == splits.sum(it => net_cents(it, period, haulers, position)) + statement.balance.units
 
     all.push(statement)
   }
 
   prove every it in splits {
-    net_cents(it, haulers, haulers.size) + it.left_to_owner.units == credit_cents(it, none)
+    net_cents(it, period, haulers, haulers.size) + it.left_to_owner.units
+      == owners_cents(it, period)
   }
 
   all
 }
 
+spec fn owners_cents(it: Split, period: Period) -> Int {
+  owners_outlay(it.cost, period).units - credited_ahead(it.cost, period).units
+}
+
 // What a bill adds to the balances of the first `count` haulers.
-spec fn net_cents(it: Split, haulers: [Hauler], count: Int) -> Int {
+spec fn net_cents(it: Split, period: Period, haulers: [Hauler], count: Int) -> Int {
   require 0 <= count <= haulers.size and count <= it.shares.size
 
-  is_credited_yet = any at in 0..count { it.cost.paid_by == haulers[at].id }
+  is_credited_yet = any at in 0..count { is_credited(it.cost, haulers[at].id, period) }
   it.shares[..count].sum(share => share.amount.units)
     - if is_credited_yet { it.cost.amount.units } else { 0 }
 }

@@ -15,7 +15,8 @@ pub type Place = Int where 0 <= it < stretch_count
 pub type Company = Int where 0 <= it < hauler_count
 pub type Month = Int where 3 <= it <= 7
 pub type Mass = Int where 1 <= it <= 6
-pub type Purpose = upkeep | wear | bridge(Mass)
+pub type Periods = Int where 1 <= it <= 4
+pub type Purpose = upkeep | wear | bridge(Mass, Periods)
 
 pub data Bill { month: Month, place: Place, purpose: Purpose, amount: Amount, payer: Company? }
 pub data Haul { month: Month, place: Place, company: Company, mass: Mass, has_trailer: Bool }
@@ -49,7 +50,7 @@ pub fn cost_of(at: Int, bill: Bill) -> Cost {
   kind: Kind = match bill.purpose {
     :upkeep => :upkeep
     :wear => :wear
-    :bridge(limit) => :bridge(gross(limit))
+    :bridge(limit, _) => :bridge(gross(limit))
   }
 
   Cost {
@@ -61,6 +62,12 @@ pub fn cost_of(at: Int, bill: Bill) -> Cost {
     amount: bill.amount,
     paid_by: bill.payer.map(it => hauler_id(it)),
     invoice: "{at}",
+    // A book refuses more installments than there are cents.
+    spread_over: if bill.purpose is :bridge(_, periods) {
+      min(periods, bill.amount.units)
+    } else {
+      1
+    },
   }
 }
 

@@ -1,8 +1,7 @@
 // The parts of a statement that carry a hauler's account on from earlier periods.
 import locale
 import ../rules/account { Account }
-import ../rules/period { Period }
-import ../rules/records { Cost, Load, Money }
+import ../rules/records { Installment, Load, Money }
 import ../store
 import ../words { basis, direction_name, dollars, scale_weight }
 
@@ -53,8 +52,8 @@ pub view Payments(account: Account) {
 }
 
 // Names the bill that an adjustment is for, and its period.
-pub view AdjustedBill(cost: Cost) {
-  period = Period.around(cost.date, store.details.cycle)
+pub view AdjustedBill(bill: Installment) {
+  (cost, period) = (bill.cost, bill.period)
 
   <td>"{cost.work} " <small>"{store.stretch_name(cost.stretch)}, {period.title()}"</small></td>
 }
@@ -75,11 +74,11 @@ pub view Adjustments(account: Account) {
       </tr>
     </thead>
     <tbody>
-      for it in account.adjustments.sorted_by(part => part.cost.date) key it.cost.id {
+      for it in account.adjustments.sorted_by(part => (part.bill.cost.date, part.bill.period.number)) key (it.bill.cost.id, it.bill.period.number) {
         <tr>
-          <AdjustedBill cost={it.cost}/>
-          <td>{basis(it.cost.kind, it.weight, it.total_weight)}</td>
-          <td class="figure">{dollars(it.cost.amount)}</td>
+          <AdjustedBill bill={it.bill}/>
+          <td>{basis(it.bill.cost.kind, it.weight, it.total_weight)}</td>
+          <td class="figure">{dollars(it.bill.amount())}</td>
           <td class="figure">{dollars(it.share)}</td>
           <td class="figure">
             {if it.credit == 0 { "–" } else { dollars(it.credit) }}

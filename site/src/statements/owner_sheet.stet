@@ -125,7 +125,7 @@ fn everyones(accounts: [Account]) -> List<Adjustment> {
 
   owners = store.ledger.adjustments(store.period.number, none)
     .map(part => Adjustment { payer: store.details.owner, part })
-  (haulers + owners).sorted_by(it => (it.part.cost.date, Int(it.part.cost.id)))
+  (haulers + owners).sorted_by(it => (it.part.bill.cost.date, Int(it.part.bill.cost.id), it.part.bill.period.number))
 }
 
 view Adjustments(accounts: [Account]) {
@@ -146,7 +146,7 @@ view Adjustments(accounts: [Account]) {
     <tbody>
       for at, it in @all key at {
         <tr>
-          <AdjustedBill cost={it.part.cost}/>
+          <AdjustedBill bill={it.part.bill}/>
           <td>{it.payer}</td>
           <td class="figure">{dollars(it.part.share)}</td>
           <td class="figure">
