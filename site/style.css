@@ -84,6 +84,7 @@ body { background: var(--paper) }
 .figure { font-variant-numeric: tabular-nums; text-align: end; white-space: nowrap }
 
 .hint { margin: 0.6rem 0 0; color: var(--muted-foreground); font-size: 0.85rem }
+.installment { display: block; color: var(--muted-foreground) }
 .tools { --gap: 0.15rem; flex-wrap: nowrap }
 
 .form-dialog { width: min(31rem, 100%) }

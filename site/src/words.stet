@@ -1,6 +1,7 @@
 // How amounts and weights are written on the page.
 import locale
 import time { Date }
+import ./rules/period { Period }
 import ./rules/records { Direction, Kind, Money, Tonnes }
 
 pub fn dollars(amount: Money) -> Text {
@@ -59,6 +60,11 @@ pub fn shortened(name: Str, most_chars: Int) -> Text {
 }
 
 pub fn short_date(date: Date) -> Text { locale.date(date, :month_and_day) }
+
+// A later installment's bill may be from another year, so its date is given in full.
+pub fn bill_date(date: Date, period: Period) -> Text {
+  if period.has(date) { short_date(date) } else { locale.date(date) }
+}
 
 // Why a bill was left to the owner.
 pub fn why_unshared(kind: Kind) -> Str {

@@ -1,6 +1,6 @@
 import calls
 import time { Date }
-import ../rules/records { Amount, Cost, CostId, HaulerId, Kind, Weight }
+import ../rules/records { Amount, Cost, CostId, HaulerId, Kind, Spread, Weight }
 import ../rules/road { StretchId }
 import ../store
 import ./editor
@@ -28,6 +28,11 @@ fn kind_of(purpose: Purpose, old_limit: Weight?) -> Kind {
   }
 }
 
+fn spread_of(purpose: Purpose, periods: Spread?) -> Spread {
+  if purpose != :bridge { return 1 }
+  periods else fail calls.invalid("Enter the number of periods.", field: "periods")
+}
+
 // `saved` is none for a new cost, which starts out on the stretch `place`.
 pub view CostForm(saved: Cost?, place: StretchId) {
   var id = saved?.id else CostId(store.fresh_id())
@@ -40,6 +45,7 @@ pub view CostForm(saved: Cost?, place: StretchId) {
     stretch: StretchId,
     amount: Amount,
     old_limit: Weight?,
+    periods: Spread?,
     paid_by: HaulerId?,
     invoice: Text,
   ) {
@@ -53,10 +59,14 @@ pub view CostForm(saved: Cost?, place: StretchId) {
       amount,
       paid_by,
       invoice: invoice.trim(),
+      spread_over: spread_of(@purpose, periods),
     }
 
     editor.commit(await confirmed(:put_cost(cost)) else return)
-    store.show_day(date)
+
+    // The page follows a bill to its date, unless it was opened from an installment that it keeps.
+    is_staying = saved?.date == date and not store.period.has(date) and cost.falls_in(store.period)
+    if not is_staying { store.show_day(date) }
   }
 
   <FormDialog title={if saved is none { "Add a cost" } else { "Edit the cost" }}>
@@ -94,6 +104,13 @@ pub view CostForm(saved: Cost?, place: StretchId) {
           "Old limit for a loaded truck (t)"
           <input name="old_limit" inputmode="decimal" value={@saved_limit}/>
         </label>
+        <label>
+          "Periods to spread it over"
+          <input name="periods" inputmode="numeric" value={saved?.spread_over else 1}/>
+        </label>
+        <p class="hint">
+          "Each period has an equal installment, starting with the period of its date."
+        </p>
       }
       <div class="pair">
         <label>

@@ -165,7 +165,7 @@ fn old_copy() -> Text {
     `,"haulers":`,
     json.encode(records.haulers),
     `,"costs":`,
-    json.encode(records.costs),
+    json.encode(records.costs).replace(`,"spread_over":1`, ""),
     `,"loads":`,
     json.encode(records.loads),
     `,"closed_through":"2026-12-31"}`,

@@ -6,12 +6,13 @@ import extra/data_table { DataTable, column }
 import ../forms/editor
 import ../parts/colors { Legend }
 import ../parts/heading { Heading }
+import ../parts/installment_note { InstallmentNote }
 import ../parts/late_badge { LateBadge }
 import ../parts/share_bar { ShareBar }
 import ../rules/records { Cost, CostId, Money }
 import ../rules/sharing { Split }
 import ../store
-import ../words { and_late, dollars, kind_name, short_date }
+import ../words { and_late, bill_date, dollars, kind_name }
 
 pub data CostRow {
   id: CostId,
@@ -36,13 +37,13 @@ fn row_for(cost: Cost) -> CostRow {
     stretch: store.stretch_name(cost.stretch),
     kind: kind_name(cost.kind),
     paid_by: cost.paid_by.map(id => store.hauler_name(id)) else store.details.owner,
-    amount: cost.amount,
-    is_late: cost.late_after is not none,
+    amount: cost.amount_in(store.period),
+    is_late: cost.billed_in(store.details.cycle) > store.period.number,
   }
 }
 
 pub view CostsScreen() {
-  live costs = store.book.records.costs.filter(it => store.period.has(it.date))
+  live costs = store.book.records.costs.filter(it => it.falls_in(store.period))
   live rows = @costs.map(cost => row_for(cost))
   live columns = [
     column("work", "Work", cell_class: "wrap", also_shows: ["invoice"]),
@@ -67,14 +68,16 @@ pub view CostsScreen() {
   <section class="panel">
     <DataTable table={@table} label="Costs" empty="No costs are dated in {store.period.title()}.">
       view cell(row, field) {
+        entry = @costs.first_where(it => it.id == row.id)
         match field {
           "work" => <span>
             {row.work} if not row.invoice.is_empty() {
               <small class="muted">" #{row.invoice}"</small>
             }
             if row.is_late { <LateBadge/> }
+            if entry is some(cost) { <InstallmentNote cost={cost} period={store.period}/> }
           </span>
-          "date" => "{short_date(row.date)}"
+          "date" => "{bill_date(row.date, store.period)}"
           "amount" => "{dollars(row.amount)}"
           "split" => if split_of(row.id) is some(split) {
             <ShareBar
@@ -82,7 +85,7 @@ pub view CostsScreen() {
               left_to_owner={split.left_to_owner}
             />
           }
-          "actions" => if @costs.first_where(it => it.id == row.id) is some(cost) {
+          "actions" => if entry is some(cost) {
             <EditButton cost={cost}/>
           }
           else => "{@table.cell_text(row, field)}"

@@ -3,13 +3,14 @@ import icons { Icon }
 import locale
 import ../forms/editor
 import ../parts/colors { Swatch }
+import ../parts/installment_note { InstallmentNote }
 import ../parts/share_bar { ShareBar }
 import ../rules/network { Move }
 import ../rules/road { Stretch, StretchId }
 import ../rules/settlement { timber_of }
 import ../rules/sharing { Split }
 import ../store
-import ../words { basis, dollars, kind_name, load_count, short_date, tonnes, why_unshared }
+import ../words { basis, bill_date, dollars, kind_name, load_count, tonnes, why_unshared }
 
 pub view StretchPanel(stretch: Stretch) {
   live loads = store.settlement.loads_over(stretch.id)
@@ -89,11 +90,12 @@ view Bill(split: Split) {
     <h3>
       <button class="link" on.click={editor.edit_cost(cost)}>
         {cost.work}
-      </button> <span class="figure">{dollars(cost.amount)}</span>
+      </button> <span class="figure">{dollars(split.amount)}</span>
     </h3>
     <p class="facts">
-      "{kind_name(cost.kind)} · {short_date(cost.date)}"
+      "{kind_name(cost.kind)} · {bill_date(cost.date, store.period)}"
       if cost.paid_by is some(payer) { " · paid by {store.hauler_name(payer)}" }
+      <InstallmentNote cost={cost} period={store.period}/>
     </p>
     <ShareBar
       charges={split.shares.map(share => share.amount)}

@@ -1,5 +1,6 @@
 // The parts of a statement that carry a hauler's account on from earlier periods.
 import locale
+import ../parts/installment_note { InstallmentNote }
 import ../rules/account { Account }
 import ../rules/records { Installment, Load, Money }
 import ../store
@@ -55,7 +56,10 @@ pub view Payments(account: Account) {
 pub view AdjustedBill(bill: Installment) {
   (cost, period) = (bill.cost, bill.period)
 
-  <td>"{cost.work} " <small>"{store.stretch_name(cost.stretch)}, {period.title()}"</small></td>
+  <td>
+    "{cost.work} " <small>"{store.stretch_name(cost.stretch)}, {period.title()}"</small>
+    <InstallmentNote cost={cost} period={period}/>
+  </td>
 }
 
 pub view Adjustments(account: Account) {

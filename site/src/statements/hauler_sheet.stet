@@ -1,10 +1,11 @@
 // One hauler's statement, as it's printed.
 import ../parts/colors { color_class }
+import ../parts/installment_note { InstallmentNote }
 import ../rules/account { Account }
 import ../rules/records { Money }
 import ../rules/statement { Charge, Statement }
 import ../store
-import ../words { basis, dollars, kind_name, short_date }
+import ../words { basis, bill_date, dollars, kind_name, short_date }
 import ./account_tables { Adjustments, LateLoads, Payments, Summary }
 import ./paper { Letterhead }
 import ./routes_table { RoutesTable }
@@ -78,9 +79,12 @@ view Charges(statement: Statement) {
         cost = charge.cost
         <tr>
           <td>{store.stretch_name(cost.stretch)}</td>
-          <td>"{cost.work} " <small>"{kind_name(cost.kind)}, {short_date(cost.date)}"</small></td>
+          <td>
+            "{cost.work} " <small>"{kind_name(cost.kind)}, {bill_date(cost.date, store.period)}"</small>
+            <InstallmentNote cost={cost} period={store.period}/>
+          </td>
           <td>{basis(cost.kind, charge.weight, charge.total_weight)}</td>
-          <td class="figure optional">{dollars(cost.amount)}</td>
+          <td class="figure optional">{dollars(cost.amount_in(store.period))}</td>
           <td class="figure">{dollars(charge.amount)}</td>
         </tr>
       }

@@ -1,6 +1,7 @@
 // Follows one load from its site to the mill, with what it paid on each stretch.
 import locale
 import widgets/dialog
+import ../parts/installment_note { InstallmentNote }
 import ../rules/statement { Statement }
 import ../rules/trips { Trip }
 import ../store
@@ -29,7 +30,8 @@ pub view Journey(statement: Statement, trip: Trip, on.close) {
               if charge.cost.stretch == stretch.id and trip.parts[at] > 0
               key charge.cost.id {
             <p class="part">
-              <span>{charge.cost.work}</span><span class="figure">{dollars(trip.parts[at])}</span>
+              <span>{charge.cost.work}<InstallmentNote cost={charge.cost} period={store.period}/></span>
+              <span class="figure">{dollars(trip.parts[at])}</span>
             </p>
           }
         </li>

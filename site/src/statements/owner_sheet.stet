@@ -1,11 +1,12 @@
 // The owner's summary, which shows that the statements account for every bill.
 import ../parts/colors { Swatch }
+import ../parts/installment_note { InstallmentNote }
 import ../rules/account { Account }
 import ../rules/ledger { Part }
 import ../rules/records { Money }
 import ../rules/statement { paid_by_owner }
 import ../store
-import ../words { dollars, short_date, why_unshared }
+import ../words { bill_date, dollars, why_unshared }
 import ./account_tables { AdjustedBill }
 import ./paper { Letterhead }
 
@@ -66,9 +67,12 @@ pub view OwnerSheet(accounts: [Account]) {
           for cost in @unshared {
             <tr>
               <td>{store.stretch_name(cost.stretch)}</td>
-              <td>"{cost.work} " <small>{short_date(cost.date)}</small></td>
+              <td>
+                "{cost.work} " <small>{bill_date(cost.date, store.period)}</small>
+                <InstallmentNote cost={cost} period={store.period}/>
+              </td>
               <td>{why_unshared(cost.kind)}</td>
-              <td class="figure">{dollars(cost.amount)}</td>
+              <td class="figure">{dollars(cost.amount_in(store.period))}</td>
             </tr>
           }
         </tbody>
