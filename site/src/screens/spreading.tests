@@ -3,7 +3,7 @@ import json
 import test_tabs { BrowserTab, css, open_tab }
 import ../example { example_book }
 import ../helpers { autumn, autumn_balances, autumn_shares, balances_in, close_period, on_sheets }
-import ../helpers { saved, shares_in, show_period, summer, summer_shares }
+import ../helpers { reopen, saved, shares_in, show_period, summer, summer_shares }
 import ../rules/tickets { heading }
 
 with test_tabs
@@ -232,4 +232,75 @@ test "once its first period is closed, the form says so in the later ones" {
   expect tab.has_text(css(".billed"), "can't be changed or deleted, since {autumn} has billed it")
   tab.click("Delete")
   expect tab.has_text(css("dialog"), "{autumn} is closed, so nothing was changed")
+}
+
+test "a hauler who paid is credited all of it once, and the owner's summary still balances" {
+  set_time_limit(120s)
+  tab = spread_over_four()
+  edit_girders(tab, autumn)
+  tab.type("Already paid by", "Cedar Line")
+  tab.click("Save")
+  expect on_sheets(tab, autumn, ".credits tbody tr")[2]
+    == "Kettle Bridge Steel girders Oct 1 All 4 installments 2652 $14,800.00"
+  expect tab.texts(css(".accounts :is(tbody, tfoot) tr"))[2..] == [
+    "Cedar Line $6,541.99 $14,800.00 −$8,258.01",
+    "Dunmore Timber $4,104.42 $1,640.00 $2,464.42",
+    "Kettle Forest Trust $1,260.00 $19,880.75 −$18,620.75",
+    "Less what's for later installments $0.00 −$11,100.00 $11,100.00",
+    "Everyone $31,570.75 $31,570.75 $0.00",
+  ]
+
+  expect on_sheets(tab, winter, ".credits") == ["", "", "", ""]
+  expect tab.texts(css(".accounts :is(tbody, tfoot) tr"))[4..]
+    == ["Kettle Forest Trust $3,700.00 $3,700.00 $0.00", "Everyone $3,700.00 $3,700.00 $0.00"]
+  expect balances_in(tab, winter) == balances_in(tab, autumn)
+}
+
+test "a late upgrade is adjusted for in its closed periods, and charged as usual in the rest" {
+  set_time_limit(120s)
+  tab = open_tab("/?screen=statements")
+  close_period(tab, autumn)
+  tab.click("Costs")
+  tab.click("Add a cost")
+  tab.type("Work done", "New deck")
+  tab.type(css("dialog [name=stretch]"), "Kettle Bridge")
+  tab.type(css("dialog [name=date]"), "2026-09-01")
+  tab.type("Amount ($)", "1080")
+  tab.type("Kind of cost", "Bridge upgrade")
+  tab.type("Old limit for a loaded truck (t)", "46")
+  tab.type(periods_field, "3")
+  tab.type("Already paid by", "Alder & Sons")
+  tab.click("Save")
+  tab.click("Save as late")
+  for (period, late, total) in [
+    (summer, 1, "6 bills, for $9,175.00 in all, not counting 1 entered late"),
+    (autumn, 1, "12 bills, for $42,670.75 in all, not counting 1 entered late"),
+    (winter, 0, "1 bill, for $360.00 in all"),
+  ] {
+    show_period(tab, period)
+    expect tab.is_visible(total) and tab.count(css(".late")) == late
+  }
+
+  expect balances_in(tab, autumn) == autumn_balances and shares_in(tab, autumn) == autumn_shares
+  first = "New deck Kettle Bridge, {summer} 1 of 3, of $1,080.00"
+  second = "New deck Kettle Bridge, {autumn} 2 of 3, of $1,080.00"
+  expect on_sheets(tab, winter, ".adjustments tbody tr") == [
+    "{first} none $360.00 $0.00 $1,080.00",
+    "{first} 15 of 15 loads over 46 t $360.00 $360.00 – | {second} 26 of 36 loads over 46 t $360.00 $260.00 –",
+    "{second} 10 of 36 loads over 46 t $360.00 $100.00 –",
+    "",
+  ]
+  expect tab.texts(css(".sheet.owner .adjustments :is(tbody, tfoot) tr"))[4..] == [
+    "{second} Kettle Forest Trust $0.00 $360.00",
+    "Less what's for later installments −$720.00",
+    "Everyone $720.00 $720.00",
+  ]
+
+  // Reopening makes that period's installment an ordinary charge, and moves no balance in the end.
+  latest = balances_in(tab, winter)
+  reopen(tab, autumn)
+  expect on_sheets(tab, autumn, ".adjustments .installment")
+    == ["1 of 3, of $1,080.00", "1 of 3, of $1,080.00", "", ""]
+  expect tab.texts(css(".charges .installment")) == ["2 of 3, of $1,080.00", "2 of 3, of $1,080.00"]
+  expect balances_in(tab, winter) == latest
 }

@@ -108,7 +108,10 @@ view Credits(statement: Statement) {
       for cost in statement.credits.sorted_by(it => it.date.day_number()) {
         <tr>
           <td>{store.stretch_name(cost.stretch)}</td>
-          <td>"{cost.work} " <small>{short_date(cost.date)}</small></td>
+          <td>
+            "{cost.work} " <small>{short_date(cost.date)}</small>
+            if cost.spread_over > 1 { " " <small>"All {cost.spread_over} installments"</small> }
+          </td>
           <td>{cost.invoice}</td>
           <td class="figure">{dollars(cost.amount)}</td>
         </tr>

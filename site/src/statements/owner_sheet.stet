@@ -4,16 +4,21 @@ import ../parts/installment_note { InstallmentNote }
 import ../rules/account { Account }
 import ../rules/ledger { Part }
 import ../rules/records { Money }
-import ../rules/statement { paid_by_owner }
+import ../rules/statement { credited_ahead, paid_by_owner }
 import ../store
 import ../words { bill_date, dollars, why_unshared }
 import ./account_tables { AdjustedBill }
 import ./paper { Letterhead }
 
+// A hauler who paid for a spread upgrade is credited all of it at once. A row takes off what's
+// beyond the first installment, so that the totals still agree.
+const ahead_label = "Less what's for later installments"
+
 pub view OwnerSheet(accounts: [Account]) {
   live statements = accounts.map(it => it.statement)
   live tally = store.settlement.whole_tally()
   live paid = paid_by_owner(store.settlement)
+  live ahead = store.settlement.splits.sum(it => credited_ahead(it.cost, store.period))
   live to_collect = accounts.sum(it => it.due())
   live unshared = store.settlement.splits.filter(it => it.left_to_owner > 0).map(it => it.cost)
 
@@ -46,13 +51,16 @@ pub view OwnerSheet(accounts: [Account]) {
           <td><span class="swatch owner"></span>{store.details.owner}</td>
           <Figures share={@tally.left_to_owner} paid={@paid}/>
         </tr>
+        if @ahead != 0 {
+          <tr><td>{ahead_label}</td><Figures share={0} paid={-@ahead}/></tr>
+        }
       </tbody>
       <tfoot>
         <tr>
           <th>"Everyone"</th>
           <Figures
             share={@statements.sum(it => it.charged) + @tally.left_to_owner}
-            paid={@statements.sum(it => it.credited) + @paid}
+            paid={@statements.sum(it => it.credited) + @paid - @ahead}
           />
         </tr>
       </tfoot>
@@ -134,6 +142,7 @@ fn everyones(accounts: [Account]) -> List<Adjustment> {
 
 view Adjustments(accounts: [Account]) {
   live all = everyones(accounts)
+  live ahead = @all.filter(it => it.part.credit != 0).sum(it => credited_ahead(it.part.bill.cost, it.part.bill.period))
 
   if @all.is_empty() { return }
 
@@ -158,12 +167,15 @@ view Adjustments(accounts: [Account]) {
           </td>
         </tr>
       }
+      if @ahead != 0 {
+        <tr><td colspan="3">{ahead_label}</td><td class="figure">{dollars(-@ahead)}</td></tr>
+      }
     </tbody>
     <tfoot>
       <tr>
         <th colspan="2">"Everyone"</th>
         <td class="figure">{dollars(@all.sum(it => it.part.share))}</td>
-        <td class="figure">{dollars(@all.sum(it => it.part.credit))}</td>
+        <td class="figure">{dollars(@all.sum(it => it.part.credit) - @ahead)}</td>
       </tr>
     </tfoot>
   </table>
