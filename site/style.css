@@ -166,6 +166,7 @@ body { background: var(--paper) }
 .sheet :is(th, td):first-child { padding-inline-start: 0 }
 .sheet :is(th, td):last-child { padding-inline-end: 0 }
 .sheet td small { display: block; color: var(--muted-foreground) }
+.sheet td .narrow-only { display: none }
 .sheet tfoot { display: table-row-group }
 .sheet tfoot :is(th, td) { color: inherit; font-size: inherit; font-weight: 600 }
 
@@ -226,6 +227,7 @@ body { background: var(--paper) }
 
 @media screen and (max-width: 40rem) {
   .sheet .optional { display: none }
+  .sheet td .narrow-only { display: block }
   .sheet :is(th, td) { padding-inline: 0.25rem; font-size: 0.8rem }
 }
 

@@ -146,6 +146,11 @@ test "a hauler who paid a late bill that they have no part in is told so" {
   tab.click("Save as late")
   expect on_sheets(tab, autumn, ".adjustments tbody tr")[3]
     == "Spot gravel Mill Road, {summer} none $900.00 $0.00 $900.00"
+
+  // A phone has no room for the whole bill's column.
+  tab.resize(390, 800)
+  expect tab.texts(css(".sheet.hauler-3 .adjustments tbody tr"))
+    == ["Spot gravel Mill Road, {summer} none Whole bill $900.00 $0.00 $900.00"]
 }
 
 test "a billed late entry is closed, a later one adjusts it, and reopening takes both back" {

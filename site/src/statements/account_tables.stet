@@ -72,7 +72,7 @@ pub view Adjustments(account: Account) {
       <tr>
         <th>"Bill"</th>
         <th>"Your part"</th>
-        <th class="figure">"Whole bill"</th>
+        <th class="figure optional">"Whole bill"</th>
         <th class="figure">"Adjustment"</th>
         <th class="figure">"Credit"</th>
       </tr>
@@ -81,8 +81,11 @@ pub view Adjustments(account: Account) {
       for it in account.adjustments.sorted_by(part => (part.bill.cost.date, part.bill.period.number)) key (it.bill.cost.id, it.bill.period.number) {
         <tr>
           <AdjustedBill bill={it.bill}/>
-          <td>{basis(it.bill.cost.kind, it.weight, it.total_weight)}</td>
-          <td class="figure">{dollars(it.bill.amount())}</td>
+          <td>
+            "{basis(it.bill.cost.kind, it.weight, it.total_weight)} "
+            <small class="narrow-only">"Whole bill {dollars(it.bill.amount())}"</small>
+          </td>
+          <td class="figure optional">{dollars(it.bill.amount())}</td>
           <td class="figure">{dollars(it.share)}</td>
           <td class="figure">
             {if it.credit == 0 { "–" } else { dollars(it.credit) }}
@@ -92,7 +95,8 @@ pub view Adjustments(account: Account) {
     </tbody>
     <tfoot>
       <tr>
-        <th colspan="4">"Adjustments less credits"</th>
+        <th colspan="3">"Adjustments less credits"</th>
+        <td class="optional"></td>
         <td class="figure">{dollars(account.adjusted())}</td>
       </tr>
     </tfoot>
