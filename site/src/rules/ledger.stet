@@ -3,6 +3,7 @@
 // place in the book, or none for the owner.
 import ./billed { credit_by, net_by, owed_by, payments_in, share_by, split_by, weights_by }
 import ./book { Book }
+import ./period { Period }
 import ./records { Installment, Load, Money, Payment }
 import ./sharing { Split, counted_loads, split_among }
 import ./statement { is_credited, owners_outlay }
@@ -38,15 +39,28 @@ spec fn is_whole(book: Book, history: History) -> Bool {
 pub fn Ledger.of(book: Book) -> Ledger {
   claim result.book == book
 
-  Ledger { book, histories: book.records.installments().map(bill => history_of(book, bill)) }
+  // Most installments of a long spread are in periods that have no loads to look through yet.
+  hauled =
+    Set.of(book.records.loads.map(it => Period.around(it.date, book.records.details.cycle).number))
+  histories = book.records.installments().map(bill => {
+    counted = if hauled.has(bill.period.number) {
+      counted_loads(book, bill.period, bill.cost)
+    } else {
+      List<Load>()
+    }
+
+    history_of(book, bill, counted)
+  })
+
+  Ledger { book, histories }
 }
 
-fn history_of(book: Book, bill: Installment) -> History {
+fn history_of(book: Book, bill: Installment, counted: [Load]) -> History {
+  proved require counted == counted_loads(book, bill.period, bill.cost)
   claim result.bill == bill and is_whole(book, result)
 
   cycle = book.records.details.cycle
   haulers = book.records.haulers.map(it => it.id)
-  counted = counted_loads(book, bill.period, bill.cost)
   var changes: List<Int> = [bill.billed_in()]
   for at, load in counted {
     invariant changes.size > 0 and changes[0] == bill.billed_in()
