@@ -54,7 +54,8 @@ pub spec fn is_account_for(ledger: Ledger, period: Period, position: Size, it: A
     and it.payments.sum(payment => payment.effect().units)
       == payments_in(ledger.book, period.number, position)
     and it.adjustments.sum(part => part.share.units - part.credit.units)
-      == records.installments().sum(bill => adjustment(ledger.book, bill, period.number, position))
+      == records.every_installment()
+        .sum(bill => adjustment(ledger.book, bill, period.number, position))
     and it.late_loads == ledger.late_loads(period.number, position)
 }
 

@@ -72,7 +72,7 @@ pub spec fn payments_in(book: Book, number: Int, position: Size) -> Int {
 pub spec fn owed_by(book: Book, number: Int, position: Size) -> Int {
   require position < book.records.haulers.size
 
-  book.records.installments().sum(bill => net_by(book, bill, number, position))
+  book.records.every_installment().sum(bill => net_by(book, bill, number, position))
     + payments_by(book, number, position)
 }
 

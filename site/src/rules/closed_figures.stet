@@ -13,6 +13,7 @@ import ./period { Period }
 import ./records { Cost, HaulerId, Installment, Load }
 import ./road { StretchId }
 import ./sharing { counts_toward, split }
+import ./spreading { installments_of_billed }
 
 pub proof fn a_period_stays_closed(book: Book, change: Change, date: Date) {
   require book.records.is_closed(date) and change is not :reopen_period(_) | :start_over(_)
@@ -202,8 +203,8 @@ pub proof fn a_closed_statement_keeps_its_adjustments(
     is_change(after, part, period.number, payer) == is_change(book, part, period.number, payer)
   }
 
-  claim after.records.installments().filter(it => is_adjusted(after, it, period.number, payer))
-    == book.records.installments().filter(it => is_adjusted(book, it, period.number, payer))
+  claim after.records.every_installment().filter(it => is_adjusted(after, it, period.number, payer))
+    == book.records.every_installment().filter(it => is_adjusted(book, it, period.number, payer))
 
   (was, now, cycle, number) = (book.records, after.records, period.cycle, period.number)
 
@@ -218,14 +219,16 @@ pub proof fn a_closed_statement_keeps_its_adjustments(
     bill_is_kept(book, after, bill, number - 1, payer)
   }
 
+  installments_of_billed(was.costs, cycle, number)
+  installments_of_billed(now.costs, cycle, number)
   same_within(
-    was.installments(),
-    now.installments(),
+    was.every_installment(),
+    now.every_installment(),
     it => it.cost.billed_in(cycle) <= number,
     it => is_adjusted(book, it, number, payer),
   )
   filter_same(
-    now.installments(),
+    now.every_installment(),
     it => is_adjusted(after, it, number, payer),
     it => is_adjusted(book, it, number, payer),
   )
@@ -317,15 +320,17 @@ proof fn balance_is_kept(book: Book, after: Book, number: Int, position: Size) {
   (was, now, cycle) = (book.records, after.records, book.records.details.cycle)
   hauler = was.haulers[position].id
   prove now.haulers[position].id == hauler
-  prove every bill in now.installments() {
+  prove every bill in now.every_installment() {
     net_by(after, bill, number, position) == net_by(book, bill, number, position)
   } by {
     bill_is_kept(book, after, bill, number, position)
   }
 
+  installments_of_billed(was.costs, cycle, number)
+  installments_of_billed(now.costs, cycle, number)
   same_sums(
-    was.installments(),
-    now.installments(),
+    was.every_installment(),
+    now.every_installment(),
     it => it.cost.billed_in(cycle) <= number,
     bill => net_by(book, bill, number, position),
   )

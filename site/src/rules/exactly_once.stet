@@ -10,6 +10,9 @@ import ./period { Period }
 import ./records { Cost, Installment }
 import ./settlement { settle, share_cents }
 import ./sharing { counted_loads, counts_toward, split }
+import ./spreading {
+  installments_add_up, installments_are_the_books, one_in_a_period, sum_by_bills,
+}
 import ./statement { statement_for }
 
 // A statement's lines take the balance from the last period's to this one's, which is what the next
@@ -49,7 +52,7 @@ pub proof fn the_latest_balance_is_as_if_on_time(book: Book, number: Int, positi
 
   spec hauler = records.haulers[position].id
   claim owed_by(book, number, position)
-    == records.installments().sum(it => if it.period.number <= number {
+    == records.every_installment().sum(it => if it.period.number <= number {
       share_cents(split(book, it.period, it.cost), position)
     } else {
       0
@@ -57,18 +60,76 @@ pub proof fn the_latest_balance_is_as_if_on_time(book: Book, number: Int, positi
       - records.costs.sum(cost => if cost.paid_by == hauler { cost.amount.units } else { 0 })
       + records.payments.sum(it => if it.hauler == hauler { it.effect().units } else { 0 })
 
-  prove every bill in records.installments() {
+  prove every bill in records.every_installment() {
     split_by(book, bill, number) == split(book, bill.period, bill.cost)
   } by {
     filter_all(counted_loads(book, bill.period, bill.cost), it => it.billed_in(cycle) <= number)
   }
+
+  installments_are_the_books(book)
+  bills = records.every_installment()
+  prove bills.sum(bill => share_by(book, bill, number, position))
+      == bills.sum(it => if it.period.number <= number {
+        share_cents(split(book, it.period, it.cost), position)
+      } else {
+        0
+      }) by {
+    prove every it in bills {
+      share_by(book, it, number, position)
+        == if it.period.number <= number {
+          share_cents(split(book, it.period, it.cost), position)
+        } else {
+          0
+        }
+    }
+  }
+
+  prove bills.sum(bill => net_by(book, bill, number, position))
+    == bills.sum(bill => share_by(book, bill, number, position))
+      - bills.sum(bill => credit_by(book, bill, number, position))
+
+  // Of each bill's installments, just the first has its credit.
+  sum_by_bills(records.costs, cycle, bill => credit_by(book, bill, number, position))
+  prove every cost in records.costs {
+    cost.installments(cycle).sum(bill => credit_by(book, bill, number, position))
+      == if cost.paid_by == hauler { cost.amount.units } else { 0 }
+  } by {
+    one_in_a_period(
+      cost,
+      Period.around(cost.date, cycle),
+      bill => credit_by(book, bill, number, position),
+    )
+  }
+
+  prove bills.sum(bill => credit_by(book, bill, number, position))
+    == records.costs.sum(cost => if cost.paid_by == hauler { cost.amount.units } else { 0 })
+}
+
+// What the haulers and the owner have been charged for an installment, with its adjustments.
+spec fn borne_by(book: Book, bill: Installment, number: Int) -> Int {
+  range_list(0, book.records.haulers.size).sum(at => share_by(book, bill, number, at))
+    + share_by(book, bill, number, none)
 }
 
 // From the period that first bills it, an installment's charges and adjustments come to all of it.
 pub proof fn an_installment_adds_up(book: Book, bill: Installment, number: Int) {
-  claim range_list(0, book.records.haulers.size).sum(at => share_by(book, bill, number, at))
-      + share_by(book, bill, number, none)
+  claim borne_by(book, bill, number)
     == if bill.billed_in() <= number { bill.amount().units } else { 0 }
+}
+
+// Once its last installment has been billed, a bill's charges and adjustments come to its cost.
+pub proof fn a_bill_adds_up(book: Book, cost: Cost, number: Int) {
+  spec bills = cost.installments(book.records.details.cycle)
+
+  require book.records.costs.has(cost) and every bill in bills { bill.billed_in() <= number }
+
+  claim bills.sum(bill => borne_by(book, bill, number)) == cost.amount.units
+
+  prove every bill in bills { borne_by(book, bill, number) == bill.amount().units } by {
+    an_installment_adds_up(book, bill, number)
+  }
+
+  installments_add_up(book, cost, book.records.details.cycle)
 }
 
 // A period's own statements charge its bills as `share_by` says, but for those that came late.
@@ -94,7 +155,7 @@ spec fn own_part(book: Book, bill: Installment, number: Int, position: Size) -> 
 proof fn own_bills_add_up(book: Book, period: Period, position: Size) {
   require period.cycle == book.records.details.cycle and position < book.records.haulers.size
   claim statement_for(settle(book.known_in(period), period), position).balance.units
-    == book.records.installments().sum(bill => own_part(book, bill, period.number, position))
+    == book.records.every_installment().sum(bill => own_part(book, bill, period.number, position))
 
   (known, costs) = (book.known_in(period), book.records.costs)
   hauler = book.records.haulers[position].id
@@ -126,12 +187,38 @@ proof fn own_bills_add_up(book: Book, period: Period, position: Size) {
   prove own.sum(cost => net_by(book, Installment { cost, period }, period.number, position))
     == own.sum(cost => share_by(book, Installment { cost, period }, period.number, position))
       - own.sum(cost => credit_by(book, Installment { cost, period }, period.number, position))
+
+  // Those bills have just the installments that are the period's own.
+  sum_by_bills(costs, period.cycle, bill => own_part(book, bill, period.number, position))
+  prove every cost in costs {
+    cost.installments(period.cycle).sum(bill => own_part(book, bill, period.number, position))
+      == if cost.falls_in(period) and cost.billed_in(period.cycle) <= period.number {
+        net_by(book, Installment { cost, period }, period.number, position)
+      } else {
+        0
+      }
+  } by {
+    one_in_a_period(cost, period, bill => net_by(book, bill, period.number, position))
+  }
+
+  filter_sum(
+    costs,
+    it => it.falls_in(period) and it.billed_in(period.cycle) <= period.number,
+    cost => net_by(book, Installment { cost, period }, period.number, position),
+  )
+  prove own.sum(cost => net_by(book, Installment { cost, period }, period.number, position))
+    == costs.sum(
+      cost => cost.installments(period.cycle)
+        .sum(bill => own_part(book, bill, period.number, position))
+    )
+  prove own.sum(cost => net_by(book, Installment { cost, period }, period.number, position))
+    == book.records.every_installment().sum(bill => own_part(book, bill, period.number, position))
 }
 
 proof fn a_period_adds(book: Book, number: Size, position: Size) {
   require position < book.records.haulers.size
 
-  spec bills = book.records.installments()
+  spec bills = book.records.every_installment()
   claim owed_by(book, number, position)
     == owed_by(book, number - 1, position)
       + bills.sum(bill => own_part(book, bill, number, position))

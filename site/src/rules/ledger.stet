@@ -1,9 +1,9 @@
 // What has been billed to each payer by any period, as late entries change the bills' splits. Each
 // installment is a bill of its own here. A period is given by its number, and a payer by their
 // place in the book, or none for the owner.
+import time { Date }
 import ./billed { credit_by, net_by, owed_by, payments_in, share_by, split_by, weights_by }
 import ./book { Book }
-import ./period { Period }
 import ./records { Installment, Load, Money, Payment }
 import ./sharing { Split, counted_loads, split_among }
 import ./statement { is_credited, owners_outlay }
@@ -20,7 +20,7 @@ data Version { since: Int, split: Split }
 data History { bill: Installment, versions: List<Version> }
 
 pub type Ledger { pub readonly book: Book, histories: List<History> }
-  claim @histories.map(it => it.bill) == @book.records.installments()
+  claim @histories.map(it => it.bill) == @book.records.every_installment()
   claim every it in @histories { is_whole(@book, it) }
 
 // A history begins when its bill is first billed, and has a version for each later change.
@@ -39,28 +39,34 @@ spec fn is_whole(book: Book, history: History) -> Bool {
 pub fn Ledger.of(book: Book) -> Ledger {
   claim result.book == book
 
-  // Most installments of a long spread are in periods that have no loads to look through yet.
-  hauled =
-    Set.of(book.records.loads.map(it => Period.around(it.date, book.records.details.cycle).number))
-  histories = book.records.installments().map(bill => {
-    counted = if hauled.has(bill.period.number) {
-      counted_loads(book, bill.period, bill.cost)
-    } else {
-      List<Load>()
-    }
-
-    history_of(book, bill, counted)
-  })
-
-  Ledger { book, histories }
+  last_load = book.records.loads.map(it => it.date).max()
+  Ledger {
+    book,
+    histories: book.records.installments().map(bill => history_of(book, bill, last_load)),
+  }
 }
 
-fn history_of(book: Book, bill: Installment, counted: [Load]) -> History {
-  proved require counted == counted_loads(book, bill.period, bill.cost)
+// Most installments of a long spread are still to come, and have no loads to look through.
+fn counted_for(book: Book, bill: Installment, last_load: Date?) -> List<Load> {
+  proved require is_after_loads(book, last_load)
+  claim result == counted_loads(book, bill.period, bill.cost)
+
+  day = last_load else return []
+  if day < bill.period.first_day() { return [] }
+  counted_loads(book, bill.period, bill.cost)
+}
+
+spec fn is_after_loads(book: Book, last_load: Date?) -> Bool {
+  every load in book.records.loads { last_load is some(day) and load.date <= day }
+}
+
+fn history_of(book: Book, bill: Installment, last_load: Date?) -> History {
+  proved require is_after_loads(book, last_load)
   claim result.bill == bill and is_whole(book, result)
 
   cycle = book.records.details.cycle
   haulers = book.records.haulers.map(it => it.id)
+  counted = counted_for(book, bill, last_load)
   var changes: List<Int> = [bill.billed_in()]
   for at, load in counted {
     invariant changes.size > 0 and changes[0] == bill.billed_in()
@@ -132,7 +138,17 @@ pub fn Ledger.balance_by(self, number: Int, position: Size) -> Money {
   (hauler, cycle) = (@book.records.haulers[position].id, @book.records.details.cycle)
   payments =
     @book.records.payments.filter(it => it.hauler == hauler and it.billed_in(cycle) <= number)
-  @histories.sum(it => @part_by(it, number, position).net()) + payments.sum(it => it.effect())
+
+  var billed: Money = 0
+  for at, history in @histories {
+    invariant billed.units
+      == @book.records.every_installment()[..at].sum(bill => net_by(@book, bill, number, position))
+
+    prove history.bill == @book.records.every_installment()[at]
+    billed += @part_by(history, number, position).net()
+  }
+
+  billed + payments.sum(it => it.effect())
 }
 
 pub spec fn is_adjusted(book: Book, bill: Installment, number: Int, payer: Size?) -> Bool {
@@ -160,14 +176,14 @@ pub spec fn adjustment(book: Book, bill: Installment, number: Int, payer: Size?)
 pub fn Ledger.adjustments(self, number: Int, payer: Size?) -> List<Part> {
   // There's a line for each earlier bill whose share or credit changes, and for no other.
   claim result.map(it => it.bill)
-    == @book.records.installments().filter(bill => is_adjusted(@book, bill, number, payer))
+    == @book.records.every_installment().filter(bill => is_adjusted(@book, bill, number, payer))
   claim every it in result { is_change(@book, it, number, payer) }
   claim result.sum(it => it.share.units - it.credit.units)
-    == @book.records.installments().sum(bill => adjustment(@book, bill, number, payer))
+    == @book.records.every_installment().sum(bill => adjustment(@book, bill, number, payer))
 
   var parts = List<Part>()
   for at, history in @histories {
-    spec done = @book.records.installments()[..at]
+    spec done = @book.records.every_installment()[..at]
 
     invariant parts.map(it => it.bill)
       == done.filter(bill => is_adjusted(@book, bill, number, payer))
@@ -175,7 +191,7 @@ pub fn Ledger.adjustments(self, number: Int, payer: Size?) -> List<Part> {
     invariant parts.sum(it => it.share.units - it.credit.units)
       == done.sum(bill => adjustment(@book, bill, number, payer))
 
-    prove history.bill == @book.records.installments()[at]
+    prove history.bill == @book.records.every_installment()[at]
     if history.bill.period.number >= number { continue }
     part = @change_in(history, number, payer)
     if part.share != 0 or part.credit != 0 { parts.push(part) }

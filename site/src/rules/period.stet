@@ -47,6 +47,9 @@ pub fn Period.shifted(self, steps: Int) -> Period? {
   if 0 <= number < 120_000 / @cycle.months { Period { cycle: @cycle, number } } else { none }
 }
 
+// How many periods the calendar has from this one on.
+pub fn Period.count_left(self) -> Int { 120_000 / @cycle.months - @number }
+
 fn Period.first_month(self) -> Int { @number * @cycle.months }
 
 fn month_at(number: Int) -> time.YearMonth {

@@ -83,11 +83,13 @@ pub fn Installment.amount(self) -> Money { @cost.amount_in(@period) }
 // A late bill's installments wait for the period that carries it, unless they come after that.
 pub fn Installment.billed_in(self) -> Int { max(@period.number, @cost.billed_in(@period.cycle)) }
 
+// A book refuses a bill that would outlast the calendar, and spreading.stet proves that its bills
+// have all their installments.
 pub fn Cost.installments(self, cycle: Cycle) -> List<Installment> {
-  first = Period.around(@date, cycle).number
-  List.filled_by(@spread_over, steps => Installment {
+  first = Period.around(@date, cycle)
+  List.filled_by(min(@spread_over, first.count_left()), steps => Installment {
     cost: self,
-    period: Period { cycle, number: first + steps },
+    period: Period { cycle, number: first.number + steps },
   })
 }
 
@@ -189,7 +191,14 @@ pub fn Load.ticket_key(self) -> Text? {
   if @ticket.is_blank() { none } else { "{@date.year} {unicode.name_key(@ticket)}" }
 }
 
+// The claims use this, since a proof's lists can't run out of room.
+pub spec fn Records.every_installment(self) -> [Installment] {
+  @costs.flat_map(cost => cost.installments(@details.cycle))
+}
+
 pub fn Records.installments(self) -> List<Installment> {
+  claim result == @every_installment()
+
   @costs.flat_map(cost => cost.installments(@details.cycle))
 }
 

@@ -46,7 +46,7 @@ pub fn standing_of(ledger: Ledger, position: Size) -> Standing {
   // It's the closed statements' bills, and all the payments and refunds, whichever period has them.
   spec book = ledger.book
   claim result.owed.units
-    == book.records.installments()
+    == book.records.every_installment()
         .sum(bill => net_by(book, bill, book.records.first_open() - 1, position))
       + book.records.payments.sum(it => if it.hauler == book.records.haulers[position].id {
         it.effect().units

@@ -99,6 +99,10 @@ pub fn statement_for(settlement: Settlement, position: Size) -> Statement {
   prove charges.map(charge => charge.cost)
     == costs.filter(cost => cost.falls_in(period) and has_part_in(book, period, cost, hauler))
 
+  // A bill is credited in the period of its first installment, so it's among the splits.
+  prove settlement.splits.sum(it => credit_cents(it, period, hauler))
+    == costs.sum(cost => if is_credited(cost, hauler, period) { cost.amount.units } else { 0 })
+
   credits = credits_for(settlement, hauler)
   charged = charges.sum(charge => charge.amount)
   credited = Money.units(credits.sum(cost => cost.amount.units))

@@ -78,7 +78,10 @@ pub view Adjustments(account: Account) {
       </tr>
     </thead>
     <tbody>
-      for it in account.adjustments.sorted_by(part => (part.bill.cost.date, part.bill.period.number)) key (it.bill.cost.id, it.bill.period.number) {
+      for it in account.adjustments.sorted_by(
+        part => (part.bill.cost.date, part.bill.period.number)
+      )
+          key (it.bill.cost.id, it.bill.period.number) {
         <tr>
           <AdjustedBill bill={it.bill}/>
           <td>

@@ -80,7 +80,8 @@ view Charges(statement: Statement) {
         <tr>
           <td>{store.stretch_name(cost.stretch)}</td>
           <td>
-            "{cost.work} " <small>"{kind_name(cost.kind)}, {bill_date(cost.date, store.period)}"</small>
+            "{cost.work} "
+            <small>"{kind_name(cost.kind)}, {bill_date(cost.date, store.period)}"</small>
             <InstallmentNote cost={cost} period={store.period}/>
           </td>
           <td>{basis(cost.kind, charge.weight, charge.total_weight)}</td>

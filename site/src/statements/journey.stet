@@ -30,7 +30,9 @@ pub view Journey(statement: Statement, trip: Trip, on.close) {
               if charge.cost.stretch == stretch.id and trip.parts[at] > 0
               key charge.cost.id {
             <p class="part">
-              <span>{charge.cost.work}<InstallmentNote cost={charge.cost} period={store.period}/></span>
+              <span>
+                {charge.cost.work}<InstallmentNote cost={charge.cost} period={store.period}/>
+              </span>
               <span class="figure">{dollars(trip.parts[at])}</span>
             </p>
           }

@@ -137,12 +137,16 @@ fn everyones(accounts: [Account]) -> List<Adjustment> {
 
   owners = store.ledger.adjustments(store.period.number, none)
     .map(part => Adjustment { payer: store.details.owner, part })
-  (haulers + owners).sorted_by(it => (it.part.bill.cost.date, Int(it.part.bill.cost.id), it.part.bill.period.number))
+  (haulers + owners).sorted_by(
+    it => (it.part.bill.cost.date, Int(it.part.bill.cost.id), it.part.bill.period.number)
+  )
 }
 
 view Adjustments(accounts: [Account]) {
   live all = everyones(accounts)
-  live ahead = @all.filter(it => it.part.credit != 0).sum(it => credited_ahead(it.part.bill.cost, it.part.bill.period))
+  live ahead = @all
+    .filter(it => it.part.credit != 0)
+    .sum(it => credited_ahead(it.part.bill.cost, it.part.bill.period))
 
   if @all.is_empty() { return }
 
