@@ -144,7 +144,6 @@ pub fn Ledger.balance_by(self, number: Int, position: Size) -> Money {
     invariant billed.units
       == @book.records.every_installment()[..at].sum(bill => net_by(@book, bill, number, position))
 
-    prove history.bill == @book.records.every_installment()[at]
     billed += @part_by(history, number, position).net()
   }
 

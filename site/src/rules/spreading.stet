@@ -9,7 +9,6 @@ pub proof fn installments_add_up(book: Book, cost: Cost, cycle: Cycle) {
   require book.records.costs.has(cost)
   claim cost.installments(cycle).sum(it => it.amount().units) == cost.amount.units
 
-  installments_are_even(book, cost, cycle)
   first_installments_add_up(cost, cycle, cost.spread_over)
 }
 
@@ -95,20 +94,8 @@ pub proof fn installments_of_billed(costs: [Cost], cycle: Cycle, number: Int) {
   if costs.size > 0 {
     (rest, last) = (costs[..costs.size - 1], costs[costs.size - 1])
     installments_of_billed(rest, cycle, number)
-    prove costs == rest + [last]
-    flat_map_join(rest, [last], cost => cost.installments(cycle))
-    filter_join(
-      rest.flat_map(cost => cost.installments(cycle)),
-      last.installments(cycle),
-      it => it.cost.billed_in(cycle) <= number,
-    )
     if last.billed_in(cycle) <= number {
       filter_all(last.installments(cycle), it => it.cost.billed_in(cycle) <= number)
-      flat_map_join(
-        rest.filter(it => it.billed_in(cycle) <= number),
-        [last],
-        cost => cost.installments(cycle),
-      )
     } else {
       prove last.installments(cycle).filter(it => it.cost.billed_in(cycle) <= number).is_empty()
     }
