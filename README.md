@@ -42,8 +42,8 @@ is. If what's saved can't be read, the page says so and shows the example. The u
 can be downloaded from that notice, and stays in the menu after later changes.
 
 Roads and copies that were saved earlier still open. An earlier version of the page drops a road's
-spreads when it saves, and may drop its payments, statement numbers and Late marks, so reload any tab
-that's still running one.
+spreads when it saves, and may drop its payments, statement numbers and Late marks, so reload any
+tab that's still running one.
 
 ## The rules
 
@@ -187,6 +187,16 @@ calls that return, so they don't rule out a panic. They stop at the figures that
 They're about the road and its entries as they are now, so they only hold of a statement that was
 printed earlier if its period has been closed since.
 
+**Spread upgrades**
+
+- **An upgrade's installments add up to its cost, to the cent,** in any billing cycle. There's one
+  for the period of its date and one for each that follows. They differ by a cent at most, none is
+  larger than an earlier one, and none is under a cent. No other kind of bill has more than one.
+- **A hauler bears part of an installment only if a load of theirs crossed that bridge, over its old
+  limit, in that installment's period.** That holds after any adjustments too.
+- What a period charges for an upgrade is just that period's installment. So below, a bill that's
+  split or charged means that installment, and one that's credited means the whole bill.
+
 **Bills**
 
 - **A stretch's charges add up to its cost, to the cent,** and no charge is negative.
@@ -210,11 +220,12 @@ the period without those is only tested.
 - **Each of the period's bills that a hauler has a part in has just one line,** with that hauler's
   share of it. No other bill has one.
 - **A bill that a hauler paid is credited exactly once:** on that hauler's statement, for the period
-  of its date. A bill here is one entry, so a repair that gets past the check for repeats is two. In
-  any one billing cycle, each date is in just one period, and a period has just the days from its
-  first to its last.
+  of its date, even if it's spread. A bill here is one entry, so a repair that gets past the check
+  for repeats is two. In any one billing cycle, each date is in just one period, and a period has
+  just the days from its first to its last.
 - **The books balance.** Once a period's own charges and credits are settled, the owner is out of
-  pocket by just what was left to them.
+  pocket for its installments by just what was left to them. What it credits a hauler for later
+  installments is counted apart.
 - **A hauler's loads bear every cent of each charge,** and a load's parts add up to its cost. It
   bears nothing of a stretch that it never crossed, or of a bridge upgrade that it didn't need. Each
   part is less than a cent from its exact one.
@@ -226,10 +237,12 @@ the period without those is only tested.
   is what the next one brings forward. A statement that's kept as sent has just its own period's
   lines, and those are in the next balance all the same.
 - **Once every entry has been billed, the balance is what it would be had all been entered on
-  time.**
-- **A bill's charges and adjustments, with the owner's, add up to its cost,** to the cent.
+  time.** It has the installments up to that period, and no later ones.
+- **A bill's charges and adjustments, with the owner's, add up to its cost,** to the cent, once
+  its last installment has been billed. Each installment's add up to that installment.
 - **An adjustment is the bill's share or credit as it's now known, less what has already been
-  billed.** A payer has one for each earlier bill where that isn't zero, and for no other.
+  billed.** A payer has one for each earlier bill where that isn't zero, and for no other. The part that
+  it gives is the hauler's among the loads that its statement knows of.
 - **An entry is marked late just if its date is closed, and the earliest open period carries it.**
   That the forms ask, and apply the mark, is only tested. So are which loads a statement lists as
   late, and which period carries an entry after a reopening.
@@ -300,22 +313,25 @@ button calls it is tested.
 That the records agree with each other is checked on every change, and whenever they're read.
 Nothing that fails that check is used. It's proved that the check passes just the records that agree
 (`agree`, in rules/book.stet), and that it catches an exact copy of a bill. It also refuses a late
-mark on an open period's entry, and a statement number that's repeated or not yet given out.
+mark on an open period's entry, and a statement number that's repeated or not yet given out, and a
+spread that the rules above don't allow.
 
 ## What's only tested
 
 - Which other entries count as the same bill, the same ticket or the same name.
 - The forms, reading scale tickets, saving, Undo, and two tabs that share a road.
+- Which periods the menu lists, and which one the page opens on.
 - The list of routes on a statement, and downloading a road that can't be read.
 - All that's drawn or printed, with its words, its order and the sums that a screen makes itself,
   such as the totals on the owner's summary. Page tests read these back, and compare them with
   answers that were worked out by hand.
 
 rules/plain.tests is a slow, plain model. The statements, each load's parts, the tallies and What if
-are compared with it to the cent, on generated roads that have dated moves. Moves, imports and
-changes to a closed period are tried on those roads too. rules/account_model.tests is a clerk who
-files each closed period's sheets, and knows nothing of late marks. Every statement, number and
-amount owed is compared with theirs, after each step of generated sessions.
+are compared with it to the cent, on generated roads that have dated moves and spread upgrades.
+Moves, imports and changes to a closed period are tried on those roads too.
+rules/account_model.tests is a clerk who files each closed period's sheets, and knows nothing of
+late marks. Every statement, number and amount owed is compared with theirs, after each step of
+generated sessions.
 
 The printout's page breaks, the page's speed and what outlasts a crash were only tried by hand. With
 40 stretches, 300 bills and 8,000 loads in one period, saving an edit took about a tenth of a
@@ -324,6 +340,9 @@ of a second. With 33,000 loads and 1,200 bills over four quarters, opening State
 seconds, recording a payment 0.6 and closing a period 1.2. Killing Chromium lost no saved change.
 But a book from the page's first version that has over about 19,000 loads is too large to move to
 the storage that outlasts a crash, and can still lose its last minute.
+
+On another run at that size, opening Statements took 1.1 seconds with nothing spread, as it did
+before there were spreads. It took 1.2 with 20 upgrades over 60 periods each, and 1.9 with 400.
 
 ## The code
 
