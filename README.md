@@ -182,10 +182,18 @@ The brief left some things open, and this is what was decided.
 
 ## What's proved
 
-These hold for every road and every set of entries. The claims are in site/src/rules, and are about
-calls that return, so they don't rule out a panic. They stop at the figures that a screen is given.
-They're about the road and its entries as they are now, so they only hold of a statement that was
-printed earlier if its period has been closed since.
+These hold for every road and every set of entries. The claims are in site/src/rules. They all have
+these limits.
+
+- They stop at the figures that a screen is given, and don't rule out a panic or cover saving.
+- They're about the entries as they are now. A statement that was printed as a draft may be out of
+  date.
+- **A "change" below doesn't include Undo, Redo, starting a new road, opening a copy or loading the
+  example.** Those replace the whole road, so they can reopen a period, remove entries and let a
+  statement number be used again. Undo and Redo are only tested, and REVIEWS.md has a case where
+  Undo erases another tab's work.
+- Under Bills, Statements and What if, a period has just its own entries, and not its late ones.
+  That each screen is given the period without those is only tested.
 
 **Spread upgrades**
 
@@ -194,8 +202,8 @@ printed earlier if its period has been closed since.
   larger than an earlier one, and none is under a cent. No other kind of bill has more than one.
 - **A hauler bears part of an installment only if a load of theirs crossed that bridge, over its old
   limit, in that installment's period.** That holds after any adjustments too.
-- What a period charges for an upgrade is just that period's installment. So below, a bill that's
-  split or charged means that installment, and one that's credited means the whole bill.
+- **A period charges just its own installment.** So where a rule below splits or charges a bill,
+  it means that installment. A credit is always for the whole bill.
 
 **Bills**
 
@@ -214,18 +222,15 @@ printed earlier if its period has been closed since.
 
 **Statements**
 
-These are about a period's own lines, which leave out its late entries. That each screen is given
-the period without those is only tested.
-
 - **Each of the period's bills that a hauler has a part in has just one line,** with that hauler's
   share of it. No other bill has one.
 - **A bill that a hauler paid is credited exactly once:** on that hauler's statement, for the period
   of its date, even if it's spread. A bill here is one entry, so a repair that gets past the check
   for repeats is two. In any one billing cycle, each date is in just one period, and a period has
   just the days from its first to its last.
-- **The books balance.** Once a period's own charges and credits are settled, the owner is out of
-  pocket for its installments by just what was left to them. What it credits a hauler for later
-  installments is counted apart.
+- **The books balance.** Once the haulers have paid a period's charges and had its credits, the
+  owner has borne just what was left to them. If a hauler paid for a spread upgrade, the owner has
+  also advanced its later installments.
 - **A hauler's loads bear every cent of each charge,** and a load's parts add up to its cost. It
   bears nothing of a stretch that it never crossed, or of a bridge upgrade that it didn't need. Each
   part is less than a cent from its exact one.
@@ -234,15 +239,16 @@ the period without those is only tested.
 
 - **Every share, credit and payment enters a hauler's account exactly once.** An account starts at
   nothing. Each statement's lines take it from the balance brought forward to the balance due, which
-  is what the next one brings forward. A statement that's kept as sent has just its own period's
-  lines, and those are in the next balance all the same.
+  is what the next one brings forward. A statement from before there were accounts brings nothing
+  forward, but still counts toward later balances. Telling which statements those are is only
+  tested.
 - **Once every entry has been billed, the balance is what it would be had all been entered on
   time.** It has the installments up to that period, and no later ones.
 - **A bill's charges and adjustments, with the owner's, add up to its cost,** to the cent, once
   its last installment has been billed. Each installment's add up to that installment.
 - **An adjustment is the bill's share or credit as it's now known, less what has already been
-  billed.** A payer has one for each earlier bill where that isn't zero, and for no other. The part that
-  it gives is the hauler's among the loads that its statement knows of.
+  billed.** A hauler or the owner has one for each earlier bill where that isn't zero, and for no
+  other. Its "Your part" counts the loads that had been billed by that statement's period.
 - **An entry is marked late just if its date is closed, and the earliest open period carries it.**
   That the forms ask, and apply the mark, is only tested. So are which loads a statement lists as
   late, and which period carries an entry after a reopening.
@@ -252,18 +258,18 @@ the period without those is only tested.
   their refunds.**
 - **Payments and credit balances settle the oldest statement first, and no cent is overlooked or
   used twice.** Only what's left of a statement is overdue, and only after its due date. Finding a
-  hauler's closed statements, with their order, amounts and due dates, is only tested.
+  hauler's closed statements, with their order, amounts and due dates, is only tested. So is adding
+  up the payments that settle them.
 
 **Closed periods**
 
 - **A closed statement keeps its figures, its number and its dates,** through any change that leaves
-  its period closed, but for starting a new road or opening a copy. It has the same bills and loads,
-  each bill is split just as it was, and it has the same payments, adjustments, late loads and
-  balances. That adding or deleting a hauler who has no loads moves no odd cent is only tested, and
-  so is each load's part of a charge.
-- **It stays closed until it's reopened.** Reopening one reopens no other that has an entry or a
-  numbered statement, and changes only late marks and the reopened statements' numbers. That Undo
-  and Redo go back through closings in order, and so free their numbers, is only tested.
+  its period closed. It has the same bills, loads, shares, payments, adjustments and balances. That
+  its figures also stay the same when a hauler is added or deleted is only tested, and so is each
+  load's part of a charge.
+- **A period stays closed until it's reopened.** Reopening one reopens no other but empty ones, and
+  changes only late marks and the reopened statements' numbers. Telling which periods are empty is
+  only tested.
 - **Closing is refused if the period hasn't ended,** and closes just the days up to its last. Its
   statements take the next numbers in turn, are issued that day, and are due after the days to pay.
   Which statements get a number, and in what order, is only tested.
@@ -286,8 +292,8 @@ the period without those is only tested.
 - **Adding loads leaves the others as they were,** unless one has a new load's id. An import's ids
   are all new, but reading its rows is only tested. That a record from a form has a new id rests on
   its being random.
-- **No change but starting over undoes what was entered, corrected or deleted since it began.** That
-  each form remembers the book that it began with is only tested, and so are Undo and Redo.
+- **No change undoes what was entered, corrected or deleted since its form was opened,** as in
+  another tab. That each form remembers the road as it was then is only tested.
 - **If nothing has changed meanwhile, deleting a bill, load or payment is only refused if it's
   closed.** Saving a bill or a hauler, or deleting a hauler or a stretch, is then refused only if
   the bill is closed or a repeat, or the records would disagree. That good loads, payments,
@@ -297,8 +303,8 @@ the period without those is only tested.
 **What if**
 
 - **A scenario keeps the period's loads, less those of the haulers who leave,** and adds just the
-  new site's, on its last day. The period's bills stay as they were, unless wear follows the
-  tonnage.
+  new site's, on the period's last day. The period's bills stay as they were, unless wear follows
+  the tonnage.
 - **It starts from the figures on the Road cards,** and its new ones are each payer's own shares of
   the imagined bills, split by the rules above. A hauler who leaves pays nothing, and a payer's
   changes on the stretches add up to their whole change.
