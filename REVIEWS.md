@@ -68,3 +68,52 @@ These follow README.md or aren't ruled out by it, but each could hurt. I saw eac
   and have another tab add January's first load. December 31 becomes January 9, in another period.
 - **The page's previous version drops a spread without a word.** Given a copy with Steel girders
   over 4 periods, it charges all $14,800.00 to Oct–Dec, and saves it so.
+
+## January 9, 2027, second review, of cde2d50
+
+The code is as it was at the first review, so I looked where that didn't. In Chromium I killed the
+browser just after saves, printed to PDF in dark mode and with long names, dragged stretches, and
+tried Back and Escape in forms, searching and selecting rows, What if's fields, ten locales with
+their time zones, more odd imports, and working on after a failed save. About 11,000 random clicks
+and entries in two tabs, from the example and from an empty road, caused no panic. With 150
+stretches, 80 moves, 25 haulers, 1,500 bills and 25,000 loads over 36 months, the slowest step took
+about 4 seconds. I saw no wrong figure, but built no model of my own, and tried no other browser.
+
+### Bug
+
+**Undo on the "Opened" notice takes back an earlier change, if the copy matches the road.**
+
+On the example, on January 9, 2027:
+
+1. Under Statements, close Oct–Dec 2026. Statements 1 to 7 are issued.
+2. Choose Save a copy. Then choose Open a copy, and open that file, as one might to check a backup.
+3. The notice says "Opened Kettle Creek Road." Press its Undo.
+
+*The right answer:* the road is as it was before the copy was opened, with both periods closed. The
+button is offered for the opening, and a closed statement never changes until it's reopened.
+
+*What it did:* it undid step 1, and saved that. Both periods are open, the statements are drafts,
+and their numbers are free again. With a payment of $2,069.24 as step 1, the payment is removed.
+Nothing says what was undone. Redo or the copy brings it back if it's noticed, but a reload ends
+Redo. Loading the example twice does the same: the second notice's Undo takes back the first.
+
+### For the owner to decide
+
+These follow README.md or aren't ruled out by it, but each could hurt. I saw each one.
+
+- **A statement asks again for money that was paid before it was issued.** Close Jul–Sep, record
+  Alder's $2,069.24 on January 5, and close Oct–Dec on January 9. Statement 4, issued that day, says
+  to pay $5,437.81 and doesn't mention the payment. Accounts says that Alder owes $3,368.57.
+- **A move can't be dated until the stretch's loads are in,** so a hauler can pay for a road that
+  they never crossed. Give Burnt Spur the site Block 20, and have it branch from South Fork, meaning
+  from November 16. No date is asked for. Then import Dunmore's load of October 5 from there, 35 t
+  and 50 t loaded. It takes the new route, and Dunmore's draft is $3,887.67. With the import first
+  and the move dated, it's $5,102.42.
+- **After a failed save, a tab stops saving once another tab has saved, even when there's room.**
+  Fill the storage by importing 48,827 of the first review's rows. Import 20 more in tab A, which
+  can't be saved. In tab B, close Jul–Sep and record a payment. Deleting 75 loads in A then saves
+  nothing, though 25 are enough if B has done nothing. A's banner says only to save a copy. That
+  copy lacks B's payment and closing, and nothing says so.
+- **A large road from the page's first version loses saved work in a crash,** as README.md warns.
+  With 25,000 loads, killing Chromium lost two payments that had been saved about 6 and 15 seconds
+  before. The page says nothing, before or after. The other roads that I tried lost nothing.
