@@ -4,7 +4,7 @@ import test_tabs { BrowserTab, css, open_tab, wait }
 import ../example { example_book }
 import ../helpers { autumn, autumn_balances, balances_in, close_period, numbers_in, on_sheets }
 import ../helpers {
-  open_after_summer, open_book, reopen, saved, show_period, summer, summer_balances,
+  open_after_summer, open_book, owing, record, reopen, saved, show_period, summer, summer_balances,
 }
 import ../rules/creek { checked, creek_records }
 import ../rules/records { Records }
@@ -14,16 +14,6 @@ with test_tabs
 const after_payments: List<Text> = ["$3,368.57", "$19,221.99", "$9,625.32", "$2,464.42"]
 const boreals_payment = "Edit the payment of $1,000.00 on Nov 2, 2026"
 
-fn record(tab: BrowserTab, hauler: Str, amount: Str, date: Str? = none, is_refund: Bool = false) {
-  tab.click("Accounts")
-  tab.click("Record a payment")
-  tab.type("Hauler", hauler)
-  if is_refund { tab.type("Direction", "Refund to them") }
-  if date is some(day) { tab.type(css("dialog [name=date]"), day) }
-  tab.type("Amount ($)", amount)
-  tab.click("Save")
-}
-
 fn open_after_payments() -> BrowserTab {
   tab = open_after_summer()
   record(tab, "Alder & Sons", "2069.24", date: "2026-10-25")
@@ -31,11 +21,6 @@ fn open_after_payments() -> BrowserTab {
   record(tab, "Boreal Freight", "1000", date: "2026-11-02")
   record(tab, "Cedar Line", "308.79", date: "2026-11-15", is_refund: true)
   tab
-}
-
-fn owing(tab: BrowserTab) -> List<Text> {
-  tab.click("Accounts")
-  tab.texts(css("[role=tab] .figure"))
 }
 
 fn rows_of(tab: BrowserTab, hauler: Str) -> List<Text> {
