@@ -34,6 +34,9 @@ pub fn Account.due(self) -> Money {
   (@brought_forward else 0) - @paid() + @statement.balance + @adjusted()
 }
 
+// What the statement asks for, at its top and on its tab.
+pub fn Account.to_pay(self) -> Money { @due() }
+
 // Whether a period was closed before statements had numbers, and so brought nothing forward. That
 // needs no record, since a later closing only numbers nothing if there's nothing to bring forward.
 pub fn is_as_sent(records: Records, period: Period) -> Bool {

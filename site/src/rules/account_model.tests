@@ -165,6 +165,15 @@ fn expect_same_standing(book: Book, clerk: Clerk, payer: Size) {
   expect standing.overdue(Date { year: 2027, month: 2, day: 1 }).units == max(0, unpaid)
 }
 
+// Of the periods that have just been closed, the last asks for what Accounts says is owed.
+fn expect_asks_what_is_owed(book: Book) {
+  period = book.records.latest_closed() else panic("one has just been closed")
+  ledger = Ledger.of(book)
+  for payer, it in accounts(ledger, settle(book.known_in(period), period)) {
+    expect it.to_pay() == standing_of(ledger, payer).owed
+  }
+}
+
 type Quarter = Int where 0 <= it <= 2
 
 type Step =
@@ -208,7 +217,9 @@ test "every statement is the clerk's, after each entry, closing and reopening" (
   var book = world.book(), clerk = Clerk {}
   for step in early[..] + [Step.close(1)] + steps[..] {
     change = change_for(step, book.records) else continue
+    was_open = book.records.first_open()
     book = changed(book, marked(book.records, change)) catch _ { continue }
+    if book.records.first_open() > was_open { expect_asks_what_is_owed(book) }
     closed_count = if book.records.closed_through is some(day) {
       max(0, quarter(day) + 1)
     } else {

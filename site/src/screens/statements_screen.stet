@@ -43,7 +43,7 @@ pub view StatementsScreen() {
               if it.statement.hauler == id
               key it.statement.hauler {
             <span><Swatch position={position}/>{store.hauler_name(id)}</span>
-            <span class="figure">{dollars(it.due())}</span>
+            <span class="figure">{dollars(it.to_pay())}</span>
           }
           :owner => <span><span class="swatch owner"></span>"Owner's summary"</span>
           :everyone => <span>"All together"</span>

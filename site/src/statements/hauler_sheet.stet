@@ -16,8 +16,8 @@ pub view HaulerSheet(account: Account, position: Size) {
 
   <article class="sheet {color_class(position)}">
     <Letterhead kind="Statement" title={store.hauler_name(statement.hauler)} issue={account.issue}>
-      <small>{verdict(account.due())}</small>
-      <strong>{dollars(account.due().abs())}</strong>
+      <small>{verdict(account.to_pay())}</small>
+      <strong>{dollars(account.to_pay().abs())}</strong>
     </Letterhead>
     <Summary account={account}/>
     <Payments account={account}/>
