@@ -41,9 +41,9 @@ The browser has room for about 35,000 loads. If a change can't be saved, a banne
 is. If what's saved can't be read, the page says so and shows the example. The unreadable text
 can be downloaded from that notice, and stays in the menu after later changes.
 
-Roads and copies that were saved earlier still open. An earlier version of the page drops a road's
-spreads when it saves, and may drop its payments, statement numbers and Late marks, so reload any
-tab that's still running one.
+Roads and copies that were saved earlier still open. An earlier version of the page drops closed
+statements' lists of later payments when it saves, and may drop a road's spreads, payments,
+statement numbers and Late marks, so reload any tab that's still running one.
 
 ## The rules
 
@@ -136,6 +136,13 @@ The brief left some things open, and this is what was decided.
   edit that changes none of those.
 - A statement has the balance brought forward, the period's payments and refunds, its charges and
   credits, any adjustments, and the balance due. An open period's are marked Draft.
+- Under the balance due, it lists the hauler's payments and refunds that are dated after its period
+  and were recorded before it closed, or for a draft, so far. What's left after them is the figure
+  at its top and on its tab. They still belong to their own period, so the list changes no balance,
+  number or overdue amount, and nothing on the owner's summary.
+- A closed statement's list stays as it was sent, even if the statement has no number, and though
+  its entries can be edited or deleted while their own period is open. When several periods close
+  together only the last has the list, and statements that were already closed gain none.
 - Closing numbers each statement that has a load, a line or a balance, counting from 1, by period
   and then in the haulers' order. It's issued that day, and due after the road's days to pay. Those
   are 30 at first, and can be set from 0 to 120 for later closings.
@@ -174,6 +181,8 @@ The brief left some things open, and this is what was decided.
 - Every share, credit and payment enters a hauler's account exactly once, so their latest balance is
   what it would be had everything been entered on time.
 - A closed statement's figures, number and dates never change until it's reopened.
+- When a period is closed, each of its numbered statements asks for just what Accounts then says
+  that hauler owes, unless a later period closes with it.
 - A bill's charges and adjustments, with the owner's, add up to its cost to the cent, once all its
   installments have been billed.
 - An upgrade's installments add up to its cost, to the cent.
@@ -256,6 +265,9 @@ these limits.
   tested, here and for closing.
 - **What a hauler owes is what the closed periods have billed them, less their payments and plus
   their refunds.**
+- **When a period is closed, each of its numbered statements asks for just what that hauler then
+  owes,** unless a later period closes with it. What a draft, an unnumbered statement or one of
+  those earlier periods lists under its balance due is only tested.
 - **Payments and credit balances settle the oldest statement first, and no cent is overlooked or
   used twice.** Only what's left of a statement is overdue, and only after its due date. Finding a
   hauler's closed statements, with their order, amounts and due dates, is only tested. So is adding
@@ -264,19 +276,19 @@ these limits.
 **Closed periods**
 
 - **A closed statement keeps its figures, its number and its dates,** through any change that leaves
-  its period closed. It has the same bills, loads, shares, payments, adjustments and balances. That
-  its figures also stay the same when a hauler is added or deleted is only tested, and so is each
-  load's part of a charge.
+  its period closed. It has the same bills, loads, shares, payments, adjustments, balances and list
+  of later payments. That its figures also stay the same when a hauler is added or deleted is only
+  tested, and so is each load's part of a charge.
 - **A period stays closed until it's reopened.** Reopening one reopens no other but empty ones, and
-  changes only late marks and the reopened statements' numbers. Telling which periods are empty is
-  only tested.
+  changes only late marks and the reopened statements' numbers and lists of later payments. Telling
+  which periods are empty is only tested.
 - **Closing is refused if the period hasn't ended,** and closes just the days up to its last. Its
   statements take the next numbers in turn, are issued that day, and are due after the days to pay.
   Which statements get a number, and in what order, is only tested.
 - **No change gives out a number that has been used,** even one that has been canceled.
 - **A closed period stops a change just if that would alter the bills, loads or payments that it has
-  billed, those loads' routes, its moves, its numbers or the billing cycle.** Which period the
-  refusal names is only tested.
+  billed, those loads' routes, its moves, its numbers, its lists of later payments or the billing
+  cycle.** Which period the refusal names is only tested.
 
 **Repeats**
 
@@ -319,8 +331,8 @@ button calls it is tested.
 That the records agree with each other is checked on every change, and whenever they're read.
 Nothing that fails that check is used. It's proved that the check passes just the records that agree
 (`agree`, in rules/book.stet), and that it catches an exact copy of a bill. It also refuses a late
-mark on an open period's entry, and a statement number that's repeated or not yet given out, and a
-spread that the rules above don't allow.
+mark on an open period's entry, a statement number that's repeated or not yet given out, a list of
+later payments that's kept for an open period, and a spread that the rules above don't allow.
 
 ## What's only tested
 
@@ -336,8 +348,8 @@ rules/plain.tests is a slow, plain model. The statements, each load's parts, the
 are compared with it to the cent, on generated roads that have dated moves and spread upgrades.
 Moves, imports and changes to a closed period are tried on those roads too.
 rules/account_model.tests is a clerk who files each closed period's sheets, and knows nothing of
-late marks. Every statement, number and amount owed is compared with theirs, after each step of
-generated sessions.
+late marks. Every statement, number, list of later payments and amount owed is compared with theirs,
+after each step of generated sessions.
 
 The printout's page breaks, the page's speed and what outlasts a crash were only tried by hand. With
 40 stretches, 300 bills and 8,000 loads in one period, saving an edit took about a tenth of a

@@ -111,7 +111,13 @@ pub fn numbers_in(tab: BrowserTab, period: Str) -> List<Text> {
 pub const summer_balances: List<Text> = ["$2,069.24", "$2,259.55", "$2,691.21", "$0.00"]
 pub const autumn_balances: List<Text> = ["$5,437.81", "$20,221.99", "$12,316.53", "$2,464.42"]
 
-pub fn record(tab: BrowserTab, hauler: Str, amount: Str, date: Str? = none, is_refund: Bool = false) {
+pub fn record(
+  tab: BrowserTab,
+  hauler: Str,
+  amount: Str,
+  date: Str? = none,
+  is_refund: Bool = false,
+) {
   tab.click("Accounts")
   tab.click("Record a payment")
   tab.type("Hauler", hauler)

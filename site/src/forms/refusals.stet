@@ -38,6 +38,7 @@ fn explain_problem(problem: Problem, change: Change) -> Text {
     :missing_site if change is :put_stretch(_, _) =>
       "Loads have been hauled from this site, so it has to keep a name."
     :missing_hauler | :missing_stretch | :missing_site | :repeated_id | :wrongly_late
-      | :wrongly_numbered => "The book was changed in another tab. Close this, and try again."
+      | :wrongly_numbered | :wrongly_listed =>
+        "The book was changed in another tab. Close this, and try again."
   }
 }

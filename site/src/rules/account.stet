@@ -3,12 +3,13 @@ import ./billed { owed_by, payments_in }
 import ./ledger { Ledger, Part, adjustment }
 import ./numbering { issue_for }
 import ./period { Period }
-import ./records { Issue, Load, Money, Payment, Records }
+import ./records { HaulerId, Issue, Load, Money, Payment, Records }
 import ./settlement { Settlement }
 import ./statement { Statement, statement_for, statements }
 
 // `statement` has the period's own charges and credits. `brought_forward` is none on a statement
-// that's kept as it was sent.
+// that's kept as it was sent. `later_payments` are dated after the period, and are no part of its
+// balance.
 pub data Account {
   statement: Statement,
   issue: Issue?,
@@ -16,6 +17,7 @@ pub data Account {
   payments: List<Payment>,
   adjustments: List<Part>,
   late_loads: List<Load>,
+  later_payments: List<Payment>,
 }
 
 pub fn Account.paid(self) -> Money {
@@ -35,7 +37,22 @@ pub fn Account.due(self) -> Money {
 }
 
 // What the statement asks for, at its top and on its tab.
-pub fn Account.to_pay(self) -> Money { @due() }
+pub fn Account.to_pay(self) -> Money {
+  claim result.units == @due().units + @later_payments.sum(it => it.effect().units)
+
+  @due() + @later_payments.sum(it => it.effect())
+}
+
+// A draft lists those that have been recorded so far, and a closed statement those that it was sent
+// with.
+pub fn listed_later(records: Records, period: Period, hauler: HaulerId) -> List<Payment> {
+  if period.number >= records.first_open() {
+    return records.payments_after(period).filter(it => it.hauler == hauler)
+  }
+
+  sent = records.later_lists.first_where(it => period.has(it.period_end)) else return []
+  sent.payments.filter(it => it.hauler == hauler)
+}
 
 // Whether a period was closed before statements had numbers, and so brought nothing forward. That
 // needs no record, since a later closing only numbers nothing if there's nothing to bring forward.
@@ -60,6 +77,7 @@ pub spec fn is_account_for(ledger: Ledger, period: Period, position: Size, it: A
       == records.every_installment()
         .sum(bill => adjustment(ledger.book, bill, period.number, position))
     and it.late_loads == ledger.late_loads(period.number, position)
+    and it.later_payments == listed_later(records, period, records.haulers[position].id)
 }
 
 // `settlement` is of the ledger's book, as that period knows it.
@@ -92,5 +110,6 @@ fn account_for(ledger: Ledger, period: Period, position: Size, statement: Statem
     payments: ledger.payments(period.number, position),
     adjustments: ledger.adjustments(period.number, position),
     late_loads: ledger.late_loads(period.number, position),
+    later_payments: listed_later(records, period, records.haulers[position].id),
   }
 }

@@ -32,6 +32,7 @@ data Sheet {
   late_loads: List<LoadId> = [],
   has_loads_or_credits: Bool = false,
   due: Int = 0,
+  later: List<Payment> = [],
 }
 
 // A quarter's sheets, and all that has been billed up to them.
@@ -92,6 +93,7 @@ fn drafted(records: Records, at: Int, last: Folder) -> Folder {
       sheet.due += if it.direction is :refund { it.amount.units } else { -it.amount.units }
     }
 
+    sheet.later = records.payments.filter(it => id == it.hauler and quarter(it.date) > at)
     folder.sheets[payer] = sheet
   }
 
@@ -100,9 +102,11 @@ fn drafted(records: Records, at: Int, last: Folder) -> Folder {
 
 data Clerk { filed: List<Folder> = [], last_number: Int = 0 }
 
-fn Clerk.file_next(edit self, records: Records) {
+// Of the quarters that are filed together, only the last keeps its lists of later payments.
+fn Clerk.file_next(edit self, records: Records, is_last: Bool) {
   var folder = drafted(records, @filed.size, @filed.last() else Folder {})
   for edit sheet in folder.sheets[..owner] {
+    if not is_last { sheet.later = [] }
     has_lines = not sheet.adjustments.is_empty() or not sheet.payments.is_empty()
     if sheet.has_loads_or_credits or has_lines or sheet.due != 0 {
       @last_number += 1
@@ -140,6 +144,7 @@ fn expect_same_sheets(book: Book, clerk: Clerk) {
       expect account.statement.balance.units == sheet.own and account.due().units == sheet.due
       expect account.payments.map(it => it.id) == sheet.payments
       expect account.late_loads.map(it => it.id) == sheet.late_loads
+      expect account.later_payments == sheet.later
     }
 
     last = folder
@@ -227,7 +232,9 @@ test "every statement is the clerk's, after each entry, closing and reopening" (
     }
 
     clerk.filed.truncate(closed_count)
-    while clerk.filed.size < closed_count { clerk.file_next(book.records) }
+    while clerk.filed.size < closed_count {
+      clerk.file_next(book.records, clerk.filed.size + 1 == closed_count)
+    }
 
     expect_same_sheets(book, clerk)
     for payer in 0..owner { expect_same_standing(book, clerk, payer) }

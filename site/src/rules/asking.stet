@@ -1,6 +1,10 @@
 // Proves that a statement asks for neither more nor less than is owed on the day that it's closed.
 import time { Date }
-import ./account { accounts }
+import ./account { accounts, is_as_sent, listed_later }
+import ./billed { owed_by, payments_by }
+import ./filters { filter_twice }
+import ./numbering { is_closing, issue_for }
+import ./records { HaulerId }
 import ./book { Book }
 import ./changes { changed }
 import ./exactly_once { a_statement_carries_the_account_on }
@@ -32,5 +36,56 @@ pub proof fn a_closed_statement_asks_for_what_is_owed(
     all[position].to_pay() == standing.owed
   }
 
+  (records, hauler) = (book.records, book.records.haulers[position].id)
+  prove is_closing(day, today, before.records, records)
+  the_last_period_lists_the_rest(before, day, today, book, hauler)
+  prove if issue_for(records, period, hauler) is not none { not is_as_sent(records, period) }
   a_statement_carries_the_account_on(ledger, period, position)
+  payments_add_up(book, period, position)
+}
+
+// The list has just the payments that no closed statement has billed.
+proof fn the_last_period_lists_the_rest(
+  before: Book,
+  day: Date,
+  today: Date,
+  book: Book,
+  hauler: HaulerId,
+) {
+  spec records = book.records
+  spec period = Period.around(day, records.details.cycle)
+
+  require not before.records.is_closed(day) and is_closing(day, today, before.records, records)
+
+  claim records.first_open() == period.number + 1
+  claim listed_later(records, period, hauler) == records.payments.filter(
+    it => it.hauler == hauler and it.billed_in(period.cycle) > period.number
+  )
+
+  prove records.first_open() == period.number + 1
+  prove every it in before.records.later_lists { not period.has(it.period_end) }
+  prove listed_later(records, period, hauler)
+    == records.payments_after(period).filter(it => it.hauler == hauler)
+  prove every it in before.records.payments {
+    period.reaches(it.date) == (it.billed_in(period.cycle) <= period.number)
+  }
+
+  filter_twice(
+    records.payments,
+    it => not period.reaches(it.date),
+    it => it.hauler == hauler,
+    it => it.hauler == hauler and it.billed_in(period.cycle) > period.number,
+  )
+}
+
+proof fn payments_add_up(book: Book, period: Period, position: Size) {
+  require position < book.records.haulers.size and period.cycle == book.records.details.cycle
+
+  spec hauler = book.records.haulers[position].id
+  spec payments = book.records.payments
+  claim payments.sum(it => if it.hauler == hauler { it.effect().units } else { 0 })
+    == payments_by(book, period.number, position)
+      + payments
+        .filter(it => it.hauler == hauler and it.billed_in(period.cycle) > period.number)
+        .sum(it => it.effect().units)
 }

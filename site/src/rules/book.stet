@@ -30,6 +30,7 @@ pub type Problem =
   | future_payment
   | wrongly_late
   | wrongly_numbered
+  | wrongly_listed
 
 pub type Book { pub readonly records: Records }
   claim agree(@records)
@@ -55,6 +56,7 @@ pub spec fn agree(records: Records) -> Bool {
     and (every load in records.loads { load_fits(records, load) })
     and (every payment in records.payments { payment_fits(records, payment) })
     and are_numbered_well(records)
+    and are_lists_closed(records)
     and has_each_bill_once(records.costs)
     and has_each_ticket_once(records.loads)
 }
@@ -107,6 +109,11 @@ fn are_numbered_well(records: Records) -> Bool {
     and first_repeat(records.issues.map(it => (it.hauler, it.period_end))) is none
 }
 
+// Only a closed period has kept a list of later payments.
+fn are_lists_closed(records: Records) -> Bool {
+  records.later_lists.all(it => records.closed_through is some(last) and it.period_end <= last)
+}
+
 spec fn has_each_bill_once(costs: [Cost]) -> Bool {
   every later in 0..costs.size {
     every earlier in 0..later { not is_same_bill(costs[earlier], costs[later]) }
@@ -149,6 +156,7 @@ pub fn Book.of(take records: Records) -> Book {
   prove every payment in records.payments { payment_fits(records, payment) }
 
   if not are_numbered_well(records) { fail Problem.wrongly_numbered }
+  if not are_lists_closed(records) { fail Problem.wrongly_listed }
   check_bills(records.costs)
   check_tickets(records.loads)
   Book { records }

@@ -1,6 +1,6 @@
 // Proves that a closed period's figures never change until it's reopened.
 import time { Date }
-import ./account { is_as_sent }
+import ./account { is_as_sent, listed_later }
 import ./billed { credit_by, known_entries, net_by, owed_by, share_by, split_by, weights_by }
 import ./book { Book }
 import ./changes { Change, changed }
@@ -140,6 +140,29 @@ pub proof fn a_closed_statement_keeps_its_number_and_dates(
     it => Period.around(it.period_end, cycle).number < open,
     it => period.reaches(it.period_end),
   )
+}
+
+// That's so whatever becomes of the entries that it lists.
+pub proof fn a_closed_statement_keeps_its_later_payments(
+  book: Book,
+  after: Book,
+  period: Period,
+  hauler: HaulerId,
+) {
+  require are_both_closed(book, after, period)
+  claim listed_later(after.records, period, hauler) == listed_later(book.records, period, hauler)
+
+  (was, now, cycle) = (book.records, after.records, period.cycle)
+  open = if keeps_closed(was, now) { was.first_open() } else { now.first_open() }
+  same_within(
+    was.later_lists,
+    now.later_lists,
+    it => Period.around(it.period_end, cycle).number < open,
+    it => period.has(it.period_end),
+  )
+  prove period.number < was.first_open() and period.number < now.first_open()
+  prove now.later_lists.first_where(it => period.has(it.period_end))
+    == was.later_lists.first_where(it => period.has(it.period_end))
 }
 
 pub proof fn a_closed_statement_keeps_its_payments_and_late_loads(

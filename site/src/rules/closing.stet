@@ -8,7 +8,7 @@ import ./records { Cost, Load, Payment, Records }
 
 // Whether `after` has all that `before` has closed, just as it was: the billing cycle, the bills,
 // loads and payments that its closed periods have billed, those loads' routes, the moves, and
-// the statements' numbers and dates.
+// the statements' numbers, dates and lists of later payments.
 pub spec fn keeps_closed(before: Records, after: Records) -> Bool {
   (cycle, open) = (before.details.cycle, before.first_open())
   before.closed_through is none
@@ -23,6 +23,8 @@ pub spec fn keeps_closed(before: Records, after: Records) -> Bool {
         == before.road.moves.filter(it => Period.around(it.date, cycle).number < open)
       and after.issues.filter(it => Period.around(it.period_end, cycle).number < open)
         == before.issues.filter(it => Period.around(it.period_end, cycle).number < open)
+      and after.later_lists.filter(it => Period.around(it.period_end, cycle).number < open)
+        == before.later_lists.filter(it => Period.around(it.period_end, cycle).number < open)
       and keeps_routes(before, after.road))
 }
 
@@ -54,6 +56,12 @@ pub fn check_closed(before: Records, after: Records) {
     before,
     before.issues,
     after.issues,
+    it => Period.around(it.period_end, cycle).number,
+  )
+  check_entries(
+    before,
+    before.later_lists,
+    after.later_lists,
     it => Period.around(it.period_end, cycle).number,
   )
   if after.road != before.road { check_routes(before, after.road) }
@@ -138,23 +146,28 @@ pub fn after_reopening(records: Records, day: Date) -> Date? {
   Period.around(try dates.max(), latest.cycle).last_day()
 }
 
-// The records once the period of `day` is reopened, which cancels its statements' numbers.
+// The records once the period of `day` is reopened, which cancels its statements' numbers and
+// their lists of later payments.
 pub fn with_reopened(take records: Records, day: Date) -> Records {
   claim if succeeds {
     after_reopening(records, day) returns last and result.closed_through == last
   }
 
-  // Only late marks and the reopened statements' numbers change with it.
+  // Only late marks and the reopened statements' numbers and lists change with it.
   claim if succeeds {
     result == Records {
       ..records,
       closed_through: result.closed_through,
       issues: result.issues,
+      later_lists: result.later_lists,
       costs: result.costs,
       loads: result.loads,
       payments: result.payments,
     }
       and result.issues == records.issues.filter(
+        it => result.closed_through is some(last) and it.period_end <= last
+      )
+      and result.later_lists == records.later_lists.filter(
         it => result.closed_through is some(last) and it.period_end <= last
       )
       and result.costs.size == records.costs.size
@@ -180,6 +193,9 @@ pub fn with_reopened(take records: Records, day: Date) -> Records {
     ..records,
     closed_through,
     issues: records.issues.filter(it => closed_through is some(last) and it.period_end <= last),
+    later_lists: records.later_lists.filter(
+      it => closed_through is some(last) and it.period_end <= last
+    ),
     costs: records.costs.map(it => cost_left(it, closed_through)),
     loads: records.loads.map(it => load_left(it, closed_through)),
     payments: records.payments.map(it => payment_left(it, closed_through)),
@@ -197,6 +213,12 @@ pub fn with_reopened(take records: Records, day: Date) -> Records {
     )
     filter_twice(
       before.issues,
+      it => closed_through is some(day_closed) and it.period_end <= day_closed,
+      it => Period.around(it.period_end, cycle).number < open,
+      it => Period.around(it.period_end, cycle).number < open,
+    )
+    filter_twice(
+      before.later_lists,
       it => closed_through is some(day_closed) and it.period_end <= day_closed,
       it => Period.around(it.period_end, cycle).number < open,
       it => Period.around(it.period_end, cycle).number < open,

@@ -71,6 +71,7 @@ fn have_same_closings(a: Records, b: Records) -> Bool {
   a.closed_through == b.closed_through
     and a.details.cycle == b.details.cycle
     and a.issues == b.issues
+    and a.later_lists == b.later_lists
 }
 
 fn are_alike<T: Equal + Copy + Owned>(a: [T], b: [T], is_named: fn(T) -> Bool) -> Bool {
@@ -82,6 +83,7 @@ spec fn keeps_news(seen: Records, now: Records, after: Records) -> Bool {
   (now.details == seen.details or after.details == now.details)
     and (now.closed_through == seen.closed_through or after.closed_through == now.closed_through)
     and (now.issues == seen.issues or after.issues == now.issues)
+    and (now.later_lists == seen.later_lists or after.later_lists == now.later_lists)
     and keeps(seen.road.stretches, now.road.stretches, after.road.stretches, it => it.id)
     and keeps(seen.road.moves, now.road.moves, after.road.moves, it => (it.stretch, it.date))
     and keeps(seen.haulers, now.haulers, after.haulers, it => it.id)

@@ -1,18 +1,25 @@
-// Closing a period numbers its statements, and says when they're due.
+// Closing a period numbers its statements, says when they're due, and keeps the later payments that
+// they list.
 import time { Date }
 import ./book { Book }
 import ./closing { after_closing }
 import ./ledger { Ledger }
 import ./period { Period }
-import ./records { HaulerId, Issue, Records }
+import ./records { HaulerId, Issue, LaterList, Records }
 
 // Whether `after` is `before` with a period closed. The new statements take the next numbers in
 // turn, are issued today, and are due after the days to pay.
 pub spec fn is_closing(day: Date, today: Date, before: Records, after: Records) -> Bool {
   count = before.issues.size
   after_closing(before, day, today) returns closed_through
-    and after
-      == Records { ..before, closed_through, issues: after.issues, last_number: after.last_number }
+    and after == Records {
+      ..before,
+      closed_through,
+      issues: after.issues,
+      last_number: after.last_number,
+      later_lists: after.later_lists,
+    }
+    and after.later_lists == before.later_lists + new_lists(before, day)
     and count <= after.issues.size
     and after.issues[..count] == before.issues
     and after.last_number == before.last_number + after.issues.size - count
@@ -30,6 +37,7 @@ pub fn with_closed(book: Book, day: Date, today: Date) -> Records {
 
   var records = book.records
   records.closed_through = after_closing(records, day, today)
+  records.later_lists += new_lists(book.records, day)
   due = today.plus_days(records.details.days_to_pay) else panic("the calendar goes on after today")
   for (period, hauler) in to_number(book, records.first_open()) {
     records.last_number += 1
@@ -43,6 +51,14 @@ pub fn with_closed(book: Book, day: Date, today: Date) -> Records {
   }
 
   records
+}
+
+// Of the periods that close together, only the last has a list. One that's closed gains none.
+fn new_lists(records: Records, day: Date) -> List<LaterList> {
+  period = Period.around(day, records.details.cycle)
+  payments = records.payments_after(period)
+  if records.is_closed(day) or payments.is_empty() { return [] }
+  [LaterList { period_end: period.last_day(), payments }]
 }
 
 // The drafts that have a load, a line or a balance, in the periods that are numbered below `end`.

@@ -56,3 +56,10 @@ test "a saved book isn't read if a number could be given twice" {
     expect json.try_decode<Book>(json.encode(damaged)) is none
   }
 }
+
+test "a saved book isn't read if an open period has kept a list of later payments" {
+  paid = changed(creek(), :put_payment(payment(1, "2026-07-01", ash, 100), today))
+  lists = closed(paid, "2026-04-01").records.later_lists
+  expect lists.size == 1
+  expect Book.of(Records { ..paid.records, later_lists: lists }) fails :wrongly_listed
+}

@@ -140,6 +140,11 @@ pub fn Payment.effect(self) -> Money {
 pub data Issue { number: Int, hauler: HaulerId, period_end: Date, issued: Date, due: Date }
 pub Issue is Json
 
+// Everyone's payments and refunds that were dated after a period, as they were when it was closed.
+// These are copies, since the entries can change until their own period closes.
+pub data LaterList { period_end: Date, payments: List<Payment> }
+pub LaterList is Json
+
 pub type DaysToPay = Int where 0 <= it <= 120, "Enter a number of days from 0 to 120."
 pub const usual_days_to_pay = 30
 
@@ -165,6 +170,7 @@ pub data Records {
   closed_through: Date? = none,
   issues: List<Issue> = [],
   last_number: Int = 0,
+  later_lists: List<LaterList> = [],
 }
 
 pub Records is Json
@@ -229,6 +235,10 @@ pub fn Records.is_closed(self, date: Date) -> Bool {
 
 // The number of the earliest open period.
 pub fn Records.first_open(self) -> Int { (@latest_closed() else return 0).number + 1 }
+
+pub fn Records.payments_after(self, period: Period) -> List<Payment> {
+  @payments.filter(it => not period.reaches(it.date))
+}
 
 // The periods that aren't empty, latest first.
 pub fn Records.periods(self) -> List<Period> {

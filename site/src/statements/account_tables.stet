@@ -2,7 +2,7 @@
 import locale
 import ../parts/installment_note { InstallmentNote }
 import ../rules/account { Account }
-import ../rules/records { Installment, Load, Money }
+import ../rules/records { Installment, Load, Money, Payment }
 import ../store
 import ../words { basis, direction_name, dollars, scale_weight }
 
@@ -32,24 +32,43 @@ pub view Payments(account: Account) {
   if account.payments.is_empty() { return }
 
   <h3>"Payments and refunds"</h3>
-  <table class="payments">
-    <thead>
-      <tr><th>"Date"</th><th>"Entry"</th><th>"Reference"</th><th class="figure">"Amount"</th></tr>
-    </thead>
-    <tbody>
-      for it in account.payments.sorted_by(payment => payment.date) {
-        <tr>
-          <td>{locale.date(it.date)}</td>
-          <td>
-            "{direction_name(it.direction)} "
-            if it.late_after is not none { <small>"Entered late"</small> }
-          </td>
-          <td>{it.reference}</td>
-          <td class="figure">{dollars(it.effect())}</td>
-        </tr>
-      }
-    </tbody>
+  <table class="payments"><PaymentRows payments={account.payments}/></table>
+}
+
+// These take the balance due to the figure at the top of the sheet.
+pub view LaterPayments(account: Account) {
+  if account.later_payments.is_empty() { return }
+
+  <h3>"Payments and refunds since this period"</h3>
+  <p class="hint">"These are dated after this period, and belong to a later statement."</p>
+  <table class="later">
+    <PaymentRows payments={account.later_payments}/>
+    <tfoot>
+      <tr>
+        <th colspan="3">"Balance after these"</th>
+        <td class="figure">{dollars(account.to_pay())}</td>
+      </tr>
+    </tfoot>
   </table>
+}
+
+view PaymentRows(payments: [Payment]) {
+  <thead>
+    <tr><th>"Date"</th><th>"Entry"</th><th>"Reference"</th><th class="figure">"Amount"</th></tr>
+  </thead>
+  <tbody>
+    for at, it in payments.sorted_by(payment => payment.date) key at {
+      <tr>
+        <td>{locale.date(it.date)}</td>
+        <td>
+          "{direction_name(it.direction)} "
+          if it.late_after is not none { <small>"Entered late"</small> }
+        </td>
+        <td>{it.reference}</td>
+        <td class="figure">{dollars(it.effect())}</td>
+      </tr>
+    }
+  </tbody>
 }
 
 // Names the bill that an adjustment is for, and its period.

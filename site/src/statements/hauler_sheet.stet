@@ -6,7 +6,7 @@ import ../rules/records { Money }
 import ../rules/statement { Charge, Statement }
 import ../store
 import ../words { basis, bill_date, dollars, kind_name, short_date }
-import ./account_tables { Adjustments, LateLoads, Payments, Summary }
+import ./account_tables { Adjustments, LateLoads, LaterPayments, Payments, Summary }
 import ./paper { Letterhead }
 import ./routes_table { RoutesTable }
 import ./trips_table { TripsTable }
@@ -19,7 +19,10 @@ pub view HaulerSheet(account: Account, position: Size) {
       <small>{verdict(account.to_pay())}</small>
       <strong>{dollars(account.to_pay().abs())}</strong>
     </Letterhead>
-    <Summary account={account}/>
+    if account.brought_forward is not none {
+      <Summary account={account}/>
+      <LaterPayments account={account}/>
+    }
     <Payments account={account}/>
     <h3>"Your share of the road work"</h3>
     <Charges statement={statement}/>
@@ -34,6 +37,7 @@ pub view HaulerSheet(account: Account, position: Size) {
         </span>
         <strong class="figure">{dollars(statement.balance)}</strong>
       </p>
+      <LaterPayments account={account}/>
     }
     <Adjustments account={account}/>
     <LateLoads loads={account.late_loads}/>
