@@ -1,9 +1,10 @@
 import json
 import test_tabs { BrowserTab, css, open_tab }
 import ../helpers { autumn_shares, move_by_form, open_book, rerouted_shares, shares_in }
-import ../helpers { show_period, summer_shares }
+import ../helpers { autumn, balances_in, on_sheets, show_period, summer_shares }
 import ../rules/creek { checked, creek, creek_records }
 import ../rules/records { Records }
+import ../rules/tickets { heading }
 
 with test_tabs
 
@@ -80,6 +81,32 @@ test "a move is refused if a later one would then leave no way to the mill" {
   expect tab.is_visible("That would cut the stretch off from the mill on Nov 16, 2026.")
   tab.click("Cancel")
   expect shares_in(tab, "Oct–Dec 2026") == rerouted_shares
+}
+
+test "a move can be dated before its loads are in, and an earlier load takes the old route" {
+  is_dated = each(true, false)
+  tab = open_tab("/")
+  tab.click(css(".outline .name", showing: "Burnt Spur"))
+  tab.click("Edit Burnt Spur")
+  tab.type("Cutting site", "Block 20")
+  tab.type("Branches from", "South Fork")
+  expect tab.is_visible("Why is it moving?")
+  tab.click(if is_dated { "It's a new route" } else { "It corrects a mistake" })
+  if is_dated { tab.type("First day of the new route", "2026-11-16") }
+  tab.click("Save")
+
+  tab.click("Loads")
+  tab.click("Import")
+  tab.type(css("textarea"), "{heading}\n2026-10-05,Dunmore Timber,Block 20,35,50,9001")
+  tab.click("Add 1 load")
+  if is_dated {
+    expect shares_in(tab, autumn) == ["$5,370.87", "$21,073.80", "$9,483.66", "$6,742.42", "$0.00"]
+    expect balances_in(tab, autumn)[3] == "$5,102.42"
+    expect on_sheets(tab, autumn, ".routes tbody tr")[3]
+      .starts_with("Block 20 Burnt Spur → North Fork → Kettle Bridge → Mill Road 1 |")
+  } else {
+    expect shares_in(tab, autumn) == ["$5,755.27", "$21,827.78", "$9,560.03", "$5,527.67", "$0.00"]
+  }
 }
 
 test "a move that reroutes no load isn't asked about" {
