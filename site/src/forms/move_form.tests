@@ -1,8 +1,9 @@
 import json
 import test_tabs { BrowserTab, css, open_tab }
 import ../helpers { autumn_shares, move_by_form, open_book, rerouted_shares, shares_in }
-import ../helpers { autumn, balances_in, on_sheets, show_period, summer_shares }
-import ../rules/creek { checked, creek, creek_records }
+import ../helpers { autumn, balances_in, on_sheets, saved, show_period, summer_shares }
+import ../rules/creek { checked, creek, creek_records, day, north, south, spur }
+import ../rules/network { Move, Network }
 import ../rules/records { Records }
 import ../rules/tickets { heading }
 
@@ -107,6 +108,53 @@ test "a move can be dated before its loads are in, and an earlier load takes the
   } else {
     expect shares_in(tab, autumn) == ["$5,755.27", "$21,827.78", "$9,560.03", "$5,527.67", "$0.00"]
   }
+}
+
+// What a road has besides its stretches and haulers. None of it has to do with Old Spur.
+type Contents = nothing | a_bill | a_load | a_move
+
+fn creek_with(contents: Contents) -> Records {
+  all = creek_records()
+  bare = Records { ..all, costs: [], loads: [] }
+  match contents {
+    :nothing => bare
+    :a_bill => Records { ..bare, costs: all.costs[..1] }
+    :a_load => Records { ..bare, loads: all.loads[..1] }
+    :a_move => {
+      moves = [Move { stretch: north, date: day("2026-05-01"), parent: none }]
+      road = Network.of(all.road.stretches, moves) else panic("that's a road")
+      Records { ..bare, road }
+    }
+  }
+}
+
+test "no stretch is moved unasked, but by a drag on a road that has nothing on it" {
+  set_time_limit(120s)
+  (contents, is_dragged) = (Contents.all[each(0..Contents.all.size)], each(true, false))
+  tab = open_book(checked(creek_with(contents)))
+  before = saved(tab)
+  if is_dragged {
+    drag(tab, "Old Spur", "South")
+  } else {
+    tab.click(css(".outline .name", showing: "Old Spur"))
+    tab.click("Edit Old Spur")
+    tab.type("Branches from", "South")
+    tab.click("Save")
+  }
+
+  is_asked = not is_dragged or contents != :nothing
+  expect tab.is_visible("Why is it moving?") == is_asked
+  if is_asked {
+    expect saved(tab) == before
+    tab.click("It's a new route")
+    tab.type("First day of the new route", "2026-06-01")
+    tab.click(if is_dragged { "Move" } else { "Save" })
+  }
+
+  // A load that's entered later takes the route of its own date.
+  road = json.decode<Records>(saved(tab)).road
+  expect ["2026-05-31", "2026-06-01"].map(it => road.on(day(it)).way_from(spur).has(south))
+    == [not is_asked, true]
 }
 
 test "a move that reroutes no load isn't asked about" {
