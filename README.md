@@ -72,9 +72,10 @@ The brief left some things open, and this is what was decided.
   along, and the warning says so. A period isn't empty if it has or carries a bill, a load or a
   payment, or has numbered statements. Undo covers closing and reopening.
 - An open period is worked out again at each change, so close it when you send its statements.
-- A move is either a correction or a new route from a date, and you're asked which if any load has
-  crossed the stretch or it has moved before. Each load takes the route of its own date, so one
-  that's dated on the day of a move takes the new one. A second move on a date replaces the first.
+- A move is either a correction or a new route from a date. The stretch's form always asks which. So
+  does a drag to another parent, unless the road has no bills, loads or moves at all. Each load
+  takes the route of its own date, whenever it's entered, so one that's dated on the day of a move
+  takes the new one. A second move on a date replaces the first.
 - A correction changes the route that's showing: the stretch's first, or else the move that's in
   force on the period's last day. It reroutes all the loads that took that route, and keeps the
   stretch's other moves.

@@ -9,10 +9,6 @@ import ./form_parts { FormDialog }
 
 pub type Reason = correction | new_route
 
-pub fn must_ask(id: StretchId) -> Bool {
-  store.book.records.road.has_history(id, store.book.records.loads)
-}
-
 // The date of the move that gave a stretch the route that's showing, which is what a correction
 // changes. It's none if that's the stretch's first route.
 pub fn shown_since(id: StretchId) -> Date? {

@@ -157,14 +157,25 @@ test "no stretch is moved unasked, but by a drag on a road that has nothing on i
     == [not is_asked, true]
 }
 
-test "a move that reroutes no load isn't asked about" {
+test "a drag to another parent is asked about, but not one among the same branches" {
   tab = open_tab("/")
   drag(tab, "Burnt Spur", "South Fork")
+  expect tab.is_visible("Why is it moving?")
+  tab.click("Cancel")
+
+  tab.hover(css(".outline .name", showing: "Burnt Spur"))
+  tab.pointer_down()
+  for y in [8.0, 1.0] {
+    tab.point_at(css(".outline [role=treeitem]", showing: "Raven Ridge"), 120.0, y)
+  }
+
+  tab.pointer_up()
   expect tab.is_visible("Moved Burnt Spur.") and tab.texts(css(".payers strong")) == autumn_shares
+  expect tab.texts(css(".outline .name"))[3..5] == ["Burnt Spur", "Raven Ridge to Block 14"]
 }
 
 test "a move is asked about if a tab that this one hasn't heard from has added loads" {
-  tab = open_book(checked(Records { ..creek_records(), loads: [] }))
+  tab = open_book(checked(creek_with(:nothing)))
   tab.store(:unsent, "road-book", json.encode(creek()), is_heard: false)
   if each(true, false) {
     drag(tab, "South", "Old Spur")

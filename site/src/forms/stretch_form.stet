@@ -3,17 +3,18 @@ import ../rules/road { Stretch, StretchId }
 import ../store
 import ./editor
 import ./form_parts { Buttons, FormDialog, Name }
-import ./move_form { MoveQuestion, Reason, must_ask, shown_since, since_for }
+import ./move_form { MoveQuestion, Reason, shown_since, since_for }
 
 pub view StretchForm(stretch: Stretch) {
   live is_new = store.road.find(stretch.id) is none
   live own_branches = store.road.beyond(stretch.id)
   var parent = stretch.parent
   var shown = shown_since(stretch.id)
-  live is_asking = @parent != stretch.parent and must_ask(stretch.id)
+
+  // Even a stretch that no load has crossed is asked about, since tickets can come weeks later.
+  live is_asking = @parent != stretch.parent and not @is_new
 
   fn save(name: Name, site: Text, reason: Reason?, from: Date?) {
-    store.catch_up()
     since = if @is_asking { since_for(reason, from, @shown) } else { @shown }
     site_name = if site.is_blank() { none } else { some(site.trim()) }
     entered = Stretch { id: stretch.id, name: name.trim(), parent: @parent, site: site_name }

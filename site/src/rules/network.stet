@@ -207,17 +207,6 @@ fn Network.move_days(self, first: Date, last: Date) -> List<Date> {
 pub const first_day_ever = Date { year: 0, month: 1, day: 1 }
 pub const last_day_ever = Date { year: 9999, month: 12, day: 31 }
 
-// Whether moving a stretch would rewrite any history: a load that crossed it, or an earlier move.
-pub fn Network.has_history(self, stretch: StretchId, loads: [Load]) -> Bool {
-  claim result
-    == (@moves.any(move => move.stretch == stretch)
-      or any load in loads { @is_crossed(stretch, load) })
-
-  starts = @by_day(first_day_ever, last_day_ever, road => road.beyond(stretch))
-  @moves.any(move => move.stretch == stretch)
-    or loads.any(load => starts.on(load.date).has(load.start))
-}
-
 // Whether a load crosses a stretch, by its route on its own date.
 pub spec fn Network.is_crossed(self, stretch: StretchId, load: Load) -> Bool {
   opaque

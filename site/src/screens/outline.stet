@@ -4,7 +4,7 @@ import extra/tree_view
 import extra/tree_view/movable
 import extra/viewers/trees
 import ../forms/editor
-import ../forms/move_form { must_ask, shown_since }
+import ../forms/move_form { shown_since }
 import ../parts/share_bar { ShareBar }
 import ../rules/changes { Change }
 import ../rules/road { Stretch, StretchId }
@@ -24,13 +24,19 @@ fn stretch_id(item_id: Str) -> StretchId {
   StretchId(item_id.to_int() else panic("an item's id is its stretch's"))
 }
 
+// A road with no bills, loads or moves is still being laid out, so a drag needs no question.
+fn is_in_use() -> Bool {
+  records = store.book.records
+  not (records.costs.is_empty() and records.loads.is_empty() and records.road.moves.is_empty())
+}
+
 fn move_stretch(move: movable.Move) {
   id = stretch_id(move.id)
   (parent, before) = (move.parent.map(it => stretch_id(it)), move.before.map(it => stretch_id(it)))
   change = Change.move_stretch(id, parent, before, shown_since(id))
   (seen, has_new_parent) = (copy store.book, store.road.find(id)?.parent != parent)
   store.catch_up()
-  if has_new_parent and must_ask(id) { return editor.open(:move(id, parent, before)) }
+  if has_new_parent and is_in_use() { return editor.open(:move(id, parent, before)) }
   editor.make_at_once(change, seen, "Moved {store.stretch_name(id)}.")
 }
 
