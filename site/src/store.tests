@@ -1,6 +1,6 @@
 import json
 import test_tabs { BrowserTab, css, open_blank_tab, open_tab, wait }
-import ./helpers { open_creek }
+import ./helpers { close_period, numbers_in, open_creek, owing, record, saved, summer }
 import ./rules/creek { creek_records }
 import ./rules/records { Hauler, Records }
 
@@ -13,8 +13,7 @@ fn add_hauler(tab: BrowserTab, name: Str) {
 }
 
 fn saved_haulers(tab: BrowserTab) -> List<Text> {
-  saved = json.decode<Records>(tab.stored(:unsent, "road-book") else "")
-  saved.haulers.map(it => it.name)
+  json.decode<Records>(saved(tab)).haulers.map(it => it.name)
 }
 
 // Another tab adds Elm, and this one isn't told, as when the browser has frozen it.
@@ -79,6 +78,47 @@ test "a change that can't be saved is reported, can be undone, and is saved with
   tab.set_storage_full(false)
   add_hauler(tab, "Fir")
   expect saved_haulers(tab) == ["Ash", "Bell", "Cole", "Dale", "Fir"]
+}
+
+// Opens the example, and adds Elm while there's no room to save.
+fn open_with_elm_unsaved() -> BrowserTab {
+  tab = open_tab("/")
+  tab.set_storage_full(true)
+  add_hauler(tab, "Elm")
+  tab.set_storage_full(false)
+  tab
+}
+
+test "after a failed save, Undo can't erase another tab's closing and payment" {
+  set_time_limit(120s)
+  first = open_with_elm_unsaved()
+  second = open_tab("/")
+  close_period(second, summer)
+  record(second, "Alder & Sons", "2069.24", date: "2026-10-25")
+  seconds_work = saved(second)
+  for button in ["Undo the last change", "Redo"] {
+    if first.is_enabled(button) { first.click(button) }
+    expect saved(first) == seconds_work and first.is_disabled(button)
+  }
+
+  expect first.texts(css("main .alert")) == [
+    "Your latest changes couldn't be saved, and another tab has changed the road since. A copy from this tab lacks that tab's changes. Reloading shows them, and drops your unsaved ones.",
+  ]
+  for tab in [first, second] {
+    tab.reload()
+    expect numbers_in(tab, summer) == ["1", "2", "3", ""] and owing(tab)[0] == "$0.00"
+    expect tab.count(css("main .alert")) == 0
+  }
+}
+
+test "after a failed save, Undo still works if another tab has only looked" {
+  first = open_with_elm_unsaved()
+  second = open_tab("/")
+  second.click("Statements")
+  expect first.has_text(css("main .alert"), "To keep them, save a copy")
+  expect first.is_visible("Edit Elm")
+  first.click("Undo the last change")
+  expect not first.is_visible("Edit Elm") and first.count(css("main .alert")) == 0
 }
 
 test "a form that was left open can't take away a credit that another tab has given" {
@@ -224,8 +264,7 @@ test "the page warns for as long as what it shows isn't what's saved" (steps: [S
   tab = open_creek(address: "/?screen=statements")
   for at, step in steps {
     take_step(tab, step, "{at}")
-    saved = json.decode<Records>(tab.stored(:unsent, "road-book") else "")
-    is_saved = tab.title() == "Statements · {saved.details.title}"
+    is_saved = tab.title() == "Statements · {json.decode<Records>(saved(tab)).details.title}"
     expect is_saved or tab.has_text(css("body"), "couldn't be saved")
   }
 
