@@ -16,17 +16,17 @@ fn saved_haulers(tab: BrowserTab) -> List<Text> {
   json.decode<Records>(saved(tab)).haulers.map(it => it.name)
 }
 
-// Another tab adds Elm, and this one isn't told, as when the browser has frozen it.
-fn add_elm_unheard(tab: BrowserTab) {
+// Another tab adds Elm. This one may not be told, as when the browser has frozen it.
+fn add_elm_elsewhere(tab: BrowserTab, is_heard: Bool = false) {
   var records = json.decode<Records>(tab.stored(:unsent, "road-book") else "")
   records.haulers.push(Hauler { id: HaulerId(9), name: "Elm" })
-  tab.store(:unsent, "road-book", json.encode(records), is_heard: false)
+  tab.store(:unsent, "road-book", json.encode(records), is_heard: is_heard)
 }
 
 test "Undo can't erase another tab's change that this one hasn't heard of" {
   tab = open_creek()
   add_hauler(tab, "Dale")
-  add_elm_unheard(tab)
+  add_elm_elsewhere(tab)
   tab.click("Undo the last change")
   expect saved_haulers(tab) == ["Ash", "Bell", "Cole", "Dale", "Elm"]
   expect tab.is_disabled("Undo the last change") and tab.is_disabled("Redo")
@@ -36,7 +36,7 @@ test "Redo can't erase another tab's change that this one hasn't heard of" {
   tab = open_creek()
   add_hauler(tab, "Dale")
   tab.click("Undo the last change")
-  add_elm_unheard(tab)
+  add_elm_elsewhere(tab)
   tab.click("Redo")
   expect saved_haulers(tab) == ["Ash", "Bell", "Cole", "Elm"]
 }
@@ -44,7 +44,7 @@ test "Redo can't erase another tab's change that this one hasn't heard of" {
 test "an edit keeps a change that this tab hasn't heard of, and Undo stops there" {
   tab = open_creek()
   add_hauler(tab, "Dale")
-  add_elm_unheard(tab)
+  add_elm_elsewhere(tab)
   add_hauler(tab, "Fir")
   expect saved_haulers(tab) == ["Ash", "Bell", "Cole", "Dale", "Elm", "Fir"]
   tab.click("Undo the last change")
@@ -271,6 +271,28 @@ test "the page warns for as long as what it shows isn't what's saved" (steps: [S
   take_step(tab, :free_storage, "")
   take_step(tab, :rename, "Last")
   expect not tab.has_text(css("body"), "couldn't be saved")
+}
+
+test "whatever was or wasn't saved, Undo and Redo never erase what another tab has saved" (
+  earlier: [Step; 2],
+  is_heard: Bool,
+  later: [Step; 3],
+) {
+  set_time_limit(120s)
+  tab = open_creek(address: "/?screen=statements")
+  for at, step in [Step.rename, :fill_storage, :rename][..] + earlier[..] + [Step.free_storage] {
+    take_step(tab, step, "Earlier {at}")
+  }
+
+  add_elm_elsewhere(tab, is_heard: is_heard)
+  for at, step in later[..] + [Step.free_storage, :undo, :redo] {
+    take_step(tab, step, "Later {at}")
+    expect saved_haulers(tab).has("Elm")
+  }
+
+  // Unless the page shows the other tab's work, it says that it doesn't.
+  take_step(tab, :rename, "Last")
+  expect tab.is_visible("Elm") != tab.has_text(css("main"), "another tab has changed the road")
 }
 
 test "each form offers the device's date at the moment that it opens" {
