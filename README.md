@@ -38,8 +38,12 @@ Save one now and then, since clearing the browser's data erases the road. Undo g
 until you reload or another tab changes the road. What's in a form is kept only once it's saved.
 
 The browser has room for about 35,000 loads. If a change can't be saved, a banner says so until one
-is. If what's saved can't be read, the page says so and shows the example. The unreadable text
-can be downloaded from that notice, and stays in the menu after later changes.
+is. If another tab changes the road meanwhile, this one can't save or undo anything until it's
+reloaded, which shows that tab's changes and drops the unsaved ones. A copy from this tab lacks that
+tab's changes, and the banner says so.
+
+If what's saved can't be read, the page says so and shows the example. The unreadable text can be
+downloaded from that notice, and stays in the menu after later changes.
 
 Roads and copies that were saved earlier still open. An earlier version of the page drops closed
 statements' lists of later payments when it saves, and may drop a road's spreads, payments,
@@ -189,6 +193,7 @@ The brief left some things open, and this is what was decided.
 - An upgrade's installments add up to its cost, to the cent.
 - A hauler bears part of an installment only if a load of theirs crossed that bridge, over its old
   limit, in that installment's period.
+- Undo and Redo never erase what another tab has saved.
 
 ## What's proved
 
@@ -200,8 +205,7 @@ these limits.
   date.
 - **A "change" below doesn't include Undo, Redo, starting a new road, opening a copy or loading the
   example.** Those replace the whole road, so they can reopen a period, remove entries and let a
-  statement number be used again. Undo and Redo are only tested, and REVIEWS.md has a case where
-  Undo erases another tab's work.
+  statement number be used again. Undo and Redo are only tested.
 - Under Bills, Statements and What if, a period has just its own entries, and not its late ones.
   That each screen is given the period without those is only tested.
 

@@ -40,7 +40,12 @@ fn move_to_lasting_area() -> StorageArea {
 // The text of each saved road that couldn't be read, oldest first.
 pub var unreadable_texts = List<Text>()
 
-live other_tabs = storage.watch(book_key, on.outside_change: find_unreadable_texts())
+live other_tabs = storage.watch(book_key, on.outside_change: hear_other_tab())
+
+fn hear_other_tab() {
+  find_unreadable_texts()
+  check_if_overtaken()
+}
 
 task follow_unreadable_texts {
   restart on @slot.is_unreadable, @slot.value
@@ -62,6 +67,28 @@ fn find_unreadable_texts() {
   }
 
   @unreadable_texts = texts
+}
+
+data Stored { text: Text? }
+
+// What was in storage when this tab's saves began to fail, or none while they succeed.
+var last_stored: Stored? = none
+
+// Whether another tab has saved while this one has changes that it couldn't save.
+pub var is_overtaken = false
+
+// The slot keeps an unsaved book in place of another tab's, and reports no outside change. So this
+// looks at the storage itself, and has to be called after each save.
+fn check_if_overtaken() {
+  if not @is_unsaved {
+    (@last_stored, @is_overtaken) = (none, false)
+    return
+  }
+
+  stored = Stored { text: Storage.get(@area, book_key) }
+  if @last_stored is none { @last_stored = stored }
+  @is_overtaken = @last_stored != stored
+  if @is_overtaken { forget_history() }
 }
 
 pub live is_unreadable = @slot.is_unreadable
@@ -132,6 +159,7 @@ pub fn make(change: Change, seen: Book) {
   before = @slot.change(it => replace(edit it, changed_since(seen, it, change)))
   offer_undo.stop()
   if before != @book { @history.record(before) }
+  check_if_overtaken()
 }
 
 pub fn start_over(other: Book, news: Str) {
@@ -142,7 +170,10 @@ pub fn start_over(other: Book, news: Str) {
 
 // A tab that the browser had frozen may not have heard of another's change. So this reads what's
 // saved, and ends the history if that has changed.
-pub fn catch_up() { @slot.read_again() }
+pub fn catch_up() {
+  @slot.read_again()
+  check_if_overtaken()
+}
 
 pub fn undo_change() {
   catch_up()
@@ -159,6 +190,7 @@ pub fn redo_change() {
 fn restore(restored: Book) {
   offer_undo.stop()
   @slot.set(restored)
+  check_if_overtaken()
 }
 
 fn forget_history() {

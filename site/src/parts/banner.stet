@@ -5,7 +5,11 @@ import ./book_menu { download_unreadable }
 
 pub view Banner() {
   // The notice of a failed save comes only once, and can be dismissed.
-  if store.is_unsaved {
+  if store.is_overtaken {
+    <p class="alert danger no-print" role="alert">
+      "Your latest changes couldn't be saved, and another tab has changed the road since. A copy from this tab lacks that tab's changes. Reloading shows them, and drops your unsaved ones."
+    </p>
+  } else if store.is_unsaved {
     <p class="alert danger no-print">
       "Your latest changes couldn't be saved in this browser, and will be lost when you leave. To keep them, save a copy from the menu."
     </p>
