@@ -1,5 +1,5 @@
-import test_tabs { BrowserTab, css }
-import ../helpers { open_book, open_creek }
+import test_tabs { BrowserTab, css, open_tab }
+import ../helpers { autumn, close_period, numbers_in, open_book, open_creek, record, saved, summer }
 import ../rules/creek { checked, creek, creek_records }
 
 with test_tabs
@@ -34,12 +34,12 @@ test "a new road starts empty, and Undo brings the old one back" {
 test "a saved copy opens again, but a damaged one changes nothing" {
   tab = open_creek()
   choose(tab, "Save a copy")
-  [saved] = tab.downloads() else panic("one file is saved")
+  [file] = tab.downloads() else panic("one file is saved")
   choose(tab, "Load the example")
   tab.click("Replace it")
 
-  tab.add_file("bad.json", "application/json", saved.body[..saved.body.size - 9])
-  tab.add_file("good.json", "application/json", saved.body)
+  tab.add_file("bad.json", "application/json", file.body[..file.body.size - 9])
+  tab.add_file("good.json", "application/json", file.body)
   choose(tab, "Open a copy")
   tab.drop_files(css(".drop-zone"), ["bad.json"])
   expect tab.has_text(css("dialog .alert"), "Nothing was changed.")
@@ -69,4 +69,38 @@ test "when two copies are dropped at once, neither replaces the road" {
   tab.drop_files(css(".drop-zone"), ["Pine", "Fir"])
   expect tab.title() == "Costs · Creek Road"
   expect tab.texts(css("dialog .alert")) == ["Drop one file at a time."]
+}
+
+fn open_copy(tab: BrowserTab) {
+  choose(tab, "Open a copy")
+  tab.drop_files(css(".drop-zone"), ["copy.json"])
+}
+
+test "opening a copy that matches the road offers no Undo, and one that differs does" {
+  set_time_limit(120s)
+  tab = open_tab("/?screen=statements")
+  close_period(tab, autumn)
+  choose(tab, "Save a copy")
+  tab.add_file("copy.json", "application/json", tab.downloads()[0].body)
+  open_copy(tab)
+  expect tab.is_visible("Opened Kettle Creek Road.") and not tab.is_visible("Undo")
+  expect numbers_in(tab, summer) + numbers_in(tab, autumn)
+    == ["1", "2", "3", "", "4", "5", "6", "7"]
+
+  closed = saved(tab)
+  record(tab, "Alder & Sons", "2069.24")
+  paid = saved(tab)
+  open_copy(tab)
+  expect saved(tab) == closed
+  tab.click("Undo")
+  expect saved(tab) == paid and paid != closed
+}
+
+test "loading the example a second time offers no Undo" {
+  tab = open_creek(address: "/?screen=statements")
+  for is_first in [true, false] {
+    choose(tab, "Load the example")
+    tab.click("Replace it")
+    expect tab.is_visible("Loaded the example.") and tab.is_visible("Undo") == is_first
+  }
 }
