@@ -53,6 +53,10 @@ pub fn shares_in(tab: BrowserTab, period: Str) -> List<Text> {
   tab.texts(css(".payers strong"))
 }
 
+pub fn drag(tab: BrowserTab, stretch: Str, parent: Str) {
+  tab.drag(css(".outline .name", showing: stretch), css(".outline .name", showing: parent))
+}
+
 // Gives a stretch another parent in its form. It's a correction unless it has a date.
 pub fn move_by_form(tab: BrowserTab, stretch: Str, parent: Str, from: Str? = none) {
   tab.click(css(".outline .name", showing: stretch))

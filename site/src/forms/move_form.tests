@@ -1,7 +1,7 @@
 import json
 import test_tabs { BrowserTab, css, open_tab }
 import ../helpers { autumn_shares, move_by_form, open_book, rerouted_shares, shares_in }
-import ../helpers { autumn, balances_in, on_sheets, saved, show_period, summer_shares }
+import ../helpers { autumn, balances_in, drag, on_sheets, saved, show_period, summer_shares }
 import ../rules/creek { checked, creek, creek_records, day, north, south, spur }
 import ../rules/network { Move, Network }
 import ../rules/records { Records }
@@ -15,10 +15,6 @@ test "a new route leaves the loads before its date on the old one, also after a 
   tab.reload()
   expect shares_in(tab, "Jul–Sep 2026") == summer_shares
   expect shares_in(tab, "Oct–Dec 2026") == rerouted_shares
-}
-
-fn drag(tab: BrowserTab, stretch: Str, parent: Str) {
-  tab.drag(css(".outline .name", showing: stretch), css(".outline .name", showing: parent))
 }
 
 // The stretch that's above Lakeshore on the map, and the one that its form says it branches from.

@@ -1,0 +1,91 @@
+// The notices that offer to undo a change.
+import json
+import test_tabs { BrowserTab, css }
+import ./helpers { drag, move_by_form, open_creek, reopen, saved }
+import ./rules/creek { creek }
+import ./rules/tickets { heading }
+
+with test_tabs
+
+// Those that are repeatable change nothing when they're done a second time.
+table Deed      | notice: Str                              | is_repeatable: Bool {
+  start_anew    | "Started Pine."                          | true
+  load_example  | "Loaded the example."                    | true
+  open_copy     | "Opened Creek Road."                     | true
+  reorder       | "Moved North."                           | true
+  reroute       | "Moved South."                           | false
+  delete_move   | "Deleted the move of May 1, 2026."       | false
+  delete_bill   | "Deleted Gravel."                        | false
+  delete_loads  | "Deleted 4 loads."                       | false
+  import_rows   | "Added 1 load."                          | false
+  close_period  | "Closed Apr–Jun 2026 and all before it." | false
+  reopen_period | "Reopened Apr–Jun 2026."                 | false
+}
+
+fn perform(tab: BrowserTab, deed: Deed) {
+  if deed is :start_anew | :load_example | :open_copy { tab.click("Road menu") }
+  if deed is :delete_loads | :import_rows { tab.click("Loads") }
+  match deed {
+    :start_anew => {
+      tab.click("Start a new road")
+      for field in ["Name of the road", "Mill", "Owner"] { tab.type(field, "Pine") }
+      tab.click("Save")
+    }
+    :load_example => {
+      tab.click("Load the example")
+      tab.click("Replace it")
+    }
+    :open_copy => {
+      tab.add_file("copy.json", "application/json", json.encode(creek()).bytes)
+      tab.click("Open a copy")
+      tab.drop_files(css(".drop-zone"), ["copy.json"])
+    }
+    :reorder => drag(tab, "North", "Main")
+    :reroute => {
+      drag(tab, "South", "Old Spur")
+      tab.click("It corrects a mistake")
+      tab.click("Move")
+    }
+    :delete_move => tab.click("Delete the move of May 1, 2026")
+    :delete_bill => {
+      tab.click("Costs")
+      tab.click("Edit Gravel")
+      tab.click("Delete")
+    }
+    :delete_loads => {
+      tab.click(css("thead [type=checkbox]"))
+      tab.click("Delete 4 loads")
+    }
+    :import_rows => {
+      tab.click("Import")
+      tab.type(css("textarea"), "{heading}\n2026-05-05,Bell,Cedar Block,12,30,T9")
+      tab.click("Add 1 load")
+    }
+    :close_period => {
+      tab.click("Statements")
+      tab.click("Close the period")
+    }
+    :reopen_period => reopen(tab, "Apr–Jun 2026")
+  }
+}
+
+test "a notice offers Undo just if the road changed, and that takes back just what it reports" {
+  set_time_limit(120s)
+  deed = Deed.all[each(0..Deed.all.size)]
+  tab = open_creek()
+
+  // This is there to be undone by mistake.
+  move_by_form(tab, "Old Spur", "Creek Mill", from: "2026-05-01")
+  if deed == :reopen_period { perform(tab, :close_period) }
+  if deed.is_repeatable and each(false, true) { perform(tab, deed) }
+
+  before = saved(tab)
+  perform(tab, deed)
+  expect tab.is_visible("Undo") == (saved(tab) != before)
+  if saved(tab) != before {
+    expect tab.is_visible(deed.notice)
+    tab.click("Undo")
+  }
+
+  expect saved(tab) == before
+}
