@@ -35,7 +35,8 @@ It opens with an example. "Start your own" gives you an empty road.
 
 The menu at the top right sets the billing cycle and the days to pay, and saves or opens a copy.
 Save one now and then, since clearing the browser's data erases the road. Undo goes back 50 changes,
-until you reload or another tab changes the road. What's in a form is kept only once it's saved.
+until you reload or another tab changes the road. A notice's Undo takes back just what that notice
+reports, and there's none if nothing changed. What's in a form is kept only once it's saved.
 
 The browser has room for about 35,000 loads. If a change can't be saved, a banner says so until one
 is. If another tab changes the road meanwhile, this one can't save or undo anything until it's

@@ -77,7 +77,12 @@ test "a notice offers Undo just if the road changed, and that takes back just wh
   // This is there to be undone by mistake.
   move_by_form(tab, "Old Spur", "Creek Mill", from: "2026-05-01")
   if deed == :reopen_period { perform(tab, :close_period) }
-  if deed.is_repeatable and each(false, true) { perform(tab, deed) }
+  if deed.is_repeatable and each(false, true) {
+    perform(tab, deed)
+
+    // The outline ignores a drop in the same place, which would leave this notice standing.
+    if deed == :reorder { tab.click("Dismiss") }
+  }
 
   before = saved(tab)
   perform(tab, deed)
@@ -88,4 +93,16 @@ test "a notice offers Undo just if the road changed, and that takes back just wh
   }
 
   expect saved(tab) == before
+}
+
+test "a notice offers no Undo once another tab has saved over this one's unsaved changes" {
+  tab = open_creek(address: "/?screen=costs")
+  tab.set_storage_full(true)
+  perform(tab, :delete_bill)
+  expect tab.is_visible("Undo")
+  tab.set_storage_full(false)
+  tab.store(:unsent, "road-book", saved(tab).replace("Ash", "Aspen"))
+  expect not tab.is_visible("Undo")
+  perform(tab, :delete_loads)
+  expect tab.is_visible("Deleted 4 loads.") and not tab.is_visible("Undo")
 }

@@ -152,20 +152,24 @@ pub live shown_account: Size = @haulers.find_where(it => @chosen_account == it.i
 pub fn show_account(id: HaulerId) { @chosen_account = id }
 
 // Makes a change and saves it, or fails with a `Refusal` and leaves the book alone. `seen` is
-// the book that the person was looking at when they began the change.
-pub fn make(change: Change, seen: Book) {
+// the book that the person was looking at when they began the change. Any `news` is shown in a
+// notice, which offers Undo only if this call added a step to take back.
+pub fn make(change: Change, seen: Book, news: Str? = none) {
   // Deleting the latest entry shouldn't move the page to another period.
   if @chosen_day is none { @chosen_day = @book.records.latest_date() }
   before = @slot.change(it => replace(edit it, changed_since(seen, it, change)))
   offer_undo.stop()
-  if before != @book { @history.record(before) }
+  has_changed = before != @book
+  if has_changed { @history.record(before) }
   check_if_overtaken()
+
+  text = news else return
+  if has_changed and @can_undo { offer_undo(text) } else { toasts.show(text) }
 }
 
 pub fn start_over(other: Book, news: Str) {
-  make(:start_over(other), copy @book) catch _ { panic("a whole book is never refused") }
+  make(:start_over(other), copy @book, news: news) catch _ { panic("a whole book is never refused") }
   @chosen_day = none
-  offer_undo(news)
 }
 
 // A tab that the browser had frozen may not have heard of another's change. So this reads what's
@@ -200,7 +204,7 @@ fn forget_history() {
 
 // Reports the change that was just made. Any later change stops this, so its button can't undo
 // something else.
-pub action offer_undo(news: Text) {
+action offer_undo(news: Text) {
   restart if running
 
   if await toasts.show_with_button(news, "Undo") { undo_change() }

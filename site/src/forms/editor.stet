@@ -70,18 +70,16 @@ pub fn edit_load(id: LoadId) {
 }
 
 // Makes a form's change and closes it. If the book refuses, the form stays open and says why.
-pub fn commit(change: Change) {
-  store.make(change, @seen) catch refusal { fail calls.invalid(explain(refusal, change)) }
+pub fn commit(change: Change, news: Str? = none) {
+  store.make(change, @seen, news: news) catch refusal { fail calls.invalid(explain(refusal, change)) }
   close()
 }
 
-// Makes a change that has no form, and either offers to undo it or says why it was refused.
+// Makes a change that has no form, and either reports it or says why it was refused.
 pub fn make_at_once(change: Change, before: Book, news: Str) {
-  store.make(change, before) catch refusal {
-    return toasts.show(explain(refusal, change), kind: :error)
+  store.make(change, before, news: news) catch refusal {
+    toasts.show(explain(refusal, change), kind: :error)
   }
-
-  store.offer_undo(news)
 }
 
 // Fails as `commit` would, but changes nothing.

@@ -40,13 +40,7 @@ pub view Buttons(is_new: Bool, removal: Change, name: Str, children: view()) {
   var problem: Text? = none
 
   fn delete(change: Change) {
-    news = "Deleted {name}."
-    editor.commit(change) catch refusal {
-      @problem = refusal.message
-      return
-    }
-
-    store.offer_undo(news)
+    editor.commit(change, news: "Deleted {name}.") catch refusal { @problem = refusal.message }
   }
 
   if @problem is some(message) { <p class="alert danger" role="alert">{message}</p> }

@@ -49,9 +49,8 @@ pub view ImportForm() {
     }
 
     latest = loads.max_by(load => load.date.day_number()) else return
-    editor.commit(change)
+    editor.commit(change, news: "Added {load_count(loads.size)}.")
     store.show_day(latest.date)
-    store.offer_undo("Added {load_count(loads.size)}.")
   }
 
   <FormDialog title="Import scale tickets">

@@ -58,9 +58,8 @@ pub view MoveForm(id: StretchId, parent: StretchId?, before: StretchId?) {
 
   fn save(reason: Reason?, from: Date?) {
     news = "Moved {store.stretch_name(id)}."
-    editor.commit(:move_stretch(id, parent, before, since_for(reason, from, @shown)))
+    editor.commit(:move_stretch(id, parent, before, since_for(reason, from, @shown)), news: news)
     if from is some(date) { store.show_day(date) }
-    store.offer_undo(news)
   }
 
   <FormDialog title="Move {store.stretch_name(id)}">

@@ -63,12 +63,11 @@ pub view LoadsScreen() {
   fn delete_selected() {
     ids = @table.selected_rows().map(row => row.id)
     change = Change.remove_loads(ids)
-    store.make(change, store.book) catch refusal {
+    store.make(change, store.book, news: "Deleted {load_count(ids.size)}.") catch refusal {
       return toasts.show(explain(refusal, change), kind: :error)
     }
 
     @table.clear_selection()
-    store.offer_undo("Deleted {load_count(ids.size)}.")
   }
 
   <Heading
