@@ -1,4 +1,4 @@
-import test_tabs { BrowserTab, css }
+import test_tabs { BrowserTab, css, open_tab }
 import ../helpers { open_book, open_creek }
 import ../rules/creek { checked, creek_records }
 import ../rules/records { Records }
@@ -106,6 +106,26 @@ test "nothing is imported while a row has a mistake" {
     "1 load without a ticket can't be checked for repeats.",
   ]
   expect tab.is_disabled("Add 1 load")
+}
+
+test "ditto marks in a column that isn't used can't make an import drop a load" {
+  rows = """
+    date,hauler,site,timber,gross,ticket,species
+    2026-11-01,Alder & Sons,Heron Flats,26,41,9001,Spruce
+    2026-11-02,Alder & Sons,Heron Flats,26,41,9002,"
+    2026-11-03,Alder & Sons,Heron Flats,26,41,9003,"
+    """.replace(",", each(",", "\t"))
+
+  tab = open_tab("/?screen=loads")
+  tab.click("Import")
+  tab.type(css("textarea"), rows)
+  expect tab.texts(css(".findings li")) == [
+    `Line 3: A quotation mark (") on this line isn't closed, and a row can't run over more than one line.`,
+  ]
+  expect tab.is_disabled("Add 1 load")
+
+  tab.type(css("textarea"), rows.replace(`"`, `"Spruce, pine"`))
+  expect tab.count(css(".findings li")) == 0 and tab.is_enabled("Add 3 loads")
 }
 
 test "saving a load unchanged keeps all of it" {
