@@ -136,3 +136,45 @@ test "an import replaces no load, even if its first id is taken" {
   loads = changed(creek(), :put_loads(reading.loads)).records.loads
   expect loads.map(it => it.ticket) == ["T1", "T2", "T3", "T4", "T5", "T9"]
 }
+
+// What's in a column that the import doesn't use.
+table Note | cell: Str        | is_stray: Bool {
+  plain    | "Spruce"         | false
+  quoted   | `"Spruce, pine"` | false
+  escaped  | `"12"" logs"`    | false
+  ditto    | `"`              | true
+  unclosed | `"Spruce`        | true
+  unopened | `logs of 12"`    | true
+}
+
+data NotedRow { note: Note, has_blank_line_after: Bool }
+
+test "every line below the heading is a load, or the first stray quotation mark is reported" (
+  heading_note: Note,
+  rows: List<NotedRow>,
+  is_note_first: Bool,
+) {
+  (separator, ending) = (each(",", "\t", ";"), each("\n", "\r\n", "\r\r\n"))
+  var text = "", first_stray: Size? = none
+  for at, row in [NotedRow { note: heading_note, has_blank_line_after: false }] + rows {
+    if row.note.is_stray and first_stray is none { first_stray = text.lines().size + 1 }
+    cells = if at == 0 { heading } else { "2026-05-05,Bell,Cedar Block,12,30,N{at}" }
+    used = cells.replace(",", separator)
+    text += if is_note_first {
+      "{row.note.cell}{separator}{used}{ending}"
+    } else {
+      "{used}{separator}{row.note.cell}{ending}"
+    }
+
+    if row.has_blank_line_after { text += ending }
+  }
+
+  reading = read_tickets(creek(), text, 100)
+  if first_stray is some(line) {
+    expect reading.mistakes.first()?.line == line
+    expect reading.mistakes[0].message.contains("quot")
+  } else {
+    expect reading.mistakes.is_empty()
+    expect reading.loads.map(it => it.ticket) == List.filled_by(rows.size, at => "N{at + 1}")
+  }
+}
