@@ -109,6 +109,10 @@ The brief left some things open, and this is what was decided.
   in another tab. Starting a new road, or opening a copy, replaces whatever is there, closed or not.
 - An import takes one file at a time. A weight such as 77,160 is refused, since it may be in pounds,
   unless the cells are divided by semicolons.
+- Each row of an import has to be on one line, and so does its heading. One that runs over more, as
+  it does from a ditto mark or a line break in a quoted cell, is a mistake on the line where it
+  begins. Nothing is added while there's a mistake, and one that leaves a row's cells unclear hides
+  any below it until it's mended.
 - A hauler or a stretch can't be deleted while other records, such as payments, depend on it.
 - When wear follows the tonnage in What if, half a cent rounds up, and no bill grows past
   $100,000,000. A stretch that carried no timber keeps its bills as they are.
@@ -195,6 +199,7 @@ The brief left some things open, and this is what was decided.
 - A hauler bears part of an installment only if a load of theirs crossed that bridge, over its old
   limit, in that installment's period.
 - Undo and Redo never erase what another tab has saved.
+- Every line of an import below its heading is blank, added, or reported.
 
 ## What's proved
 

@@ -51,7 +51,15 @@ fn give_ids(edit loads: List<Load>, taken: Set<LoadId>, first_id: Int) {
 }
 
 fn add_rows(edit reading: Reading, book: Book, text: Str) {
-  separator = csv.guess_separator(text)
+  lines = text.lines()
+
+  // A stray quotation mark would throw off the guess, and the heading would get the blame.
+  paired = lines.filter(line => line.bytes.count(it => it == '"') % 2 == 0)
+  separator = csv.guess_separator(paired.join("\n"))
+
+  top = lines.find_where(line => not line.is_blank()) else 0
+  if runs_on(lines.get(top) else "", separator) { return reading.mistakes.push(run_on(top + 1)) }
+
   var rows = csv.named_reader(text, separator)
   rows.rename_columns(name => name.trim().lower_ascii())
   for name in heading.split(',') {
@@ -63,11 +71,37 @@ fn add_rows(edit reading: Reading, book: Book, text: Str) {
   var by_ticket = Map<Text, Load>()
   for load in book.records.loads { by_ticket[plain_ticket(load) else continue] = load }
 
-  while rows.next() {
+  loop {
+    has_row = rows.next() catch error {
+      if not runs_on(lines[rows.line - 1], separator) { fail error }
+      return reading.mistakes.push(run_on(rows.line))
+    }
+
+    if not has_row { return }
+    if runs_on(lines[rows.line - 1], separator) {
+      reading.mistakes.push(run_on(rows.line))
+      continue
+    }
+
     if rows.row.all(it => it.is_blank()) { continue }
     _ = add_load(edit reading, edit by_ticket, read_load(book, rows, separator)) catch bad {
       reading.mistakes.push(Mistake { line: rows.line, message: bad.message })
     }
+  }
+}
+
+// Whether a line ends inside quotes. CSV allows that, but the lines that follow would then be lost
+// in one cell, as they are between two ditto marks. A CR alone ends a line too.
+fn runs_on(line: Str, separator: csv.Separator) -> Bool {
+  if not line.has('"') { return false }
+  _ = csv.rows(line.cut('\r').0, separator) catch error { return error.kind == :unclosed_quote }
+  false
+}
+
+fn run_on(line: Size) -> Mistake {
+  Mistake {
+    line,
+    message: `A quotation mark (") on this line isn't closed, and a row can't run over more than one line.`,
   }
 }
 

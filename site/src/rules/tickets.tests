@@ -178,3 +178,26 @@ test "every line below the heading is a load, or the first stray quotation mark 
     expect reading.loads.map(it => it.ticket) == List.filled_by(rows.size, at => "N{at + 1}")
   }
 }
+
+test "a row that runs over several lines is one mistake, and the rows below it are still checked" {
+  rows = """
+    2026-05-05,Bell,Cedar Block,12,30,"T8
+    and more"
+    2026-05-05,Dell,Cedar Block,12,30,
+    """
+
+  expect mistakes(rows) == ["2: {run_on(2).message}", "4: No hauler is named “Dell”."]
+}
+
+test "no row is lost in a cell of the heading, or behind a CR" {
+  row = "2026-05-05,Bell,Cedar Block,12,30,"
+  expect read_tickets(creek(), "\n{heading},\"\n{row},\"\n{row},", 100).mistakes == [run_on(2)]
+  expect mistakes("{row}\"\r{row}\"") == ["2: {run_on(2).message}"]
+}
+
+test "a stray quotation mark doesn't hide that the cells are divided by tabs" {
+  row = "2026-05-05\tBell\tCedar Block\t12\t30\t"
+  top = "{heading.replace(",", "\t")}\t\"Kind, if known\""
+  text = "{top}\n{row}\t\"Spruce\n{row}\t\"Fir, pine\"\n{row}\t\"Fir, pine\""
+  expect read_tickets(creek(), text, 100).mistakes == [run_on(2)]
+}
