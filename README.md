@@ -10,13 +10,6 @@ tried mostly in Chromium.
     stet prove          # proves the claims
     stet release        # writes the site to site/dist
 
-## A question for the owner
-
-**When is a hauler credited for a spread upgrade that they paid for?** Today they're credited all of
-it at once, in the period of its date, as for any other bill. The owner then recovers it from the
-later installments. The alternative is to credit one installment in each period, which would leave
-the hauler out of pocket until the last.
-
 ## Using it
 
 It opens with an example. "Start your own" gives you an empty road.
@@ -348,7 +341,11 @@ later payments that's kept for an open period, and a spread that the rules above
 ## What's only tested
 
 - Which other entries count as the same bill, the same ticket or the same name.
-- The forms, reading scale tickets, saving, Undo, and two tabs that share a road.
+- The forms, and when a move is asked about.
+- Reading scale tickets, and that no line is lost. That's tried on generated lists with stray
+  quotation marks.
+- Saving, Undo, each notice's Undo, and two tabs that share a road. That Undo and Redo keep another
+  tab's work is tried in generated sessions with failed saves.
 - Which periods the menu lists, and which one the page opens on.
 - The list of routes on a statement, and downloading a road that can't be read.
 - All that's drawn or printed, with its words, its order and the sums that a screen makes itself,
