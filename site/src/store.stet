@@ -168,7 +168,10 @@ pub fn make(change: Change, seen: Book, news: Str? = none) {
 }
 
 pub fn start_over(other: Book, news: Str) {
-  make(:start_over(other), copy @book, news: news) catch _ { panic("a whole book is never refused") }
+  make(:start_over(other), copy @book, news: news) catch _ {
+    panic("a whole book is never refused")
+  }
+
   @chosen_day = none
 }
 

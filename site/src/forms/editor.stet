@@ -71,7 +71,10 @@ pub fn edit_load(id: LoadId) {
 
 // Makes a form's change and closes it. If the book refuses, the form stays open and says why.
 pub fn commit(change: Change, news: Str? = none) {
-  store.make(change, @seen, news: news) catch refusal { fail calls.invalid(explain(refusal, change)) }
+  store.make(change, @seen, news: news) catch refusal {
+    fail calls.invalid(explain(refusal, change))
+  }
+
   close()
 }
 

@@ -2,14 +2,14 @@
 import time { Date }
 import ./account { accounts, is_as_sent, listed_later }
 import ./billed { owed_by, payments_by }
-import ./filters { filter_twice }
-import ./numbering { is_closing, issue_for }
-import ./records { HaulerId }
 import ./book { Book }
 import ./changes { changed }
 import ./exactly_once { a_statement_carries_the_account_on }
+import ./filters { filter_twice }
 import ./ledger { Ledger }
+import ./numbering { is_closing, issue_for }
 import ./period { Period }
+import ./records { HaulerId }
 import ./settlement { settle }
 import ./standing { standing_of }
 import ./statement { statement_for }
@@ -78,6 +78,7 @@ proof fn the_last_period_lists_the_rest(
   )
 }
 
+// A hauler's payments are those that have been billed by a period, and the rest.
 proof fn payments_add_up(book: Book, period: Period, position: Size) {
   require position < book.records.haulers.size and period.cycle == book.records.details.cycle
 
