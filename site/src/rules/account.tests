@@ -1,7 +1,7 @@
 import ./book { Book }
-import ./changes { changed }
 import ./creek { checked, creek_records, day }
 import ./settlement { settle }
+import ./steps { closed, reopened }
 
 // Ash's balance brought forward, balance due and statement number.
 fn ashs(book: Book, date: Str) -> (Money?, Money, Int?) {
@@ -11,14 +11,14 @@ fn ashs(book: Book, date: Str) -> (Money?, Money, Int?) {
 }
 
 test "a period that was closed before statements had numbers is as sent, until it's reopened" {
-  (spring, summer, today) = ("2026-06-30", "2026-09-30", day("2027-01-01"))
+  (spring, summer) = ("2026-06-30", "2026-09-30")
   old_book = checked(Records { ..creek_records(), closed_through: day(spring) })
-  later = changed(old_book, :close_period(day(summer), today))
+  later = closed(old_book, summer)
   expect ashs(old_book, spring) == (none, 1033.34, none)
     and ashs(later, spring) == ashs(old_book, spring)
   expect ashs(later, summer) == (733.34, 733.34, 1)
 
-  reopened = changed(old_book, :reopen_period(day(spring)))
-  expect ashs(reopened, spring) == (-300, 733.34, none)
-  expect ashs(changed(reopened, :close_period(day(spring), today)), spring) == (-300, 733.34, 1)
+  open_again = reopened(old_book, spring)
+  expect ashs(open_again, spring) == (-300, 733.34, none)
+  expect ashs(closed(open_again, spring), spring) == (-300, 733.34, 1)
 }

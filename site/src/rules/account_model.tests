@@ -12,10 +12,9 @@ import ./records { Amount, Cost, CostId, Direction, HaulerId, LoadId, Payment, P
 import ./records { Records }
 import ./settlement { settle }
 import ./standing { standing_of }
+import ./steps { today }
 import ./world { Bill, Company, Haul, Month, Place, Reroute, World }
 import ./world { cost_of, hauler_id, load_of, move_of }
-
-const today = Date { year: 2027, month: 1, day: 1 }
 
 // The generated roads' haulers are the first payers, and the owner is the next.
 const owner = 3

@@ -9,18 +9,13 @@ import ./period { Cycle }
 import ./plain
 import ./records { Cost, CostId, Details, Hauler, HaulerId, Load, LoadId }
 import ./settlement { settle }
+import ./steps { closed, reopened, today }
 import ./trips { trips }
 import ./world { Bill, Company, Haul, Place, Reroute, World, cost_of, hauler_id, load_of, move_of }
 
-const today = day("2027-01-01")
-
-fn closed(book: Book, date: Str) -> Book { changed(book, :close_period(day(date), today)) }
-
-fn reopened(book: Book, date: Str) -> Book { changed(book, :reopen_period(day(date))) }
-
 test "a period can be closed from the day after its last, and that never reopens a later one" {
-  expect changed(creek(), :close_period(day("2026-04-01"), day("2026-06-30"))) fails :not_ended(_)
-  book = changed(creek(), :close_period(day("2026-04-01"), day("2026-07-01")))
+  expect closed(creek(), "2026-04-01", on: day("2026-06-30")) fails :not_ended(_)
+  book = closed(creek(), "2026-04-01", on: day("2026-07-01"))
   expect ["0000-01-01", "2026-06-30", "2026-07-01"].map(it => book.records.is_closed(day(it)))
     == [true, true, false]
   expect closed(book, "2026-01-01") == book
@@ -159,7 +154,7 @@ test "no change alters a closed period's figures" (
   for date in ["2026-01-01", "2026-04-01"] { expect figures(book, date) == figures(sent, date) }
 }
 
-// All that the ticket says can't change once the spring is closed.
+// All that can't change once the spring is closed.
 fn closed_part(records: Records) -> (Cycle, List<Cost>, List<Load>, List<List<Int>>, Set<Text>) {
   july = day("2026-07-01")
   loads = records.loads.filter(it => it.date < july)

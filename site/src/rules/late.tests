@@ -8,23 +8,19 @@ import ./records { CostId }
 import ./road { Stretch }
 import ./repeats { rows_to_query }
 import ./settlement { settle }
+import ./steps { closed, entered, reopened, today }
 import ./tickets { heading, read_tickets }
 
-const today = day("2027-01-01")
 const gravel = cost(9, "2026-05-01", trunk, "Spot gravel", :wear, 90)
 const haul = load(9, "2026-05-01", ash, north, 30, 45)
 
-fn closed(book: Book, date: Str) -> Book { changed(book, :close_period(day(date), today)) }
-
-fn reopened(book: Book, date: Str) -> Book { changed(book, :reopen_period(day(date))) }
-
-fn entered(book: Book, change: Change) -> Book { changed(book, marked(book.records, change)) }
-
 // The spring is closed, and then a bill, a load and a payment are entered in it.
 fn late_creek() -> Book {
-  var book = closed(creek(), "2026-04-01")
-  book = entered(entered(book, :put_cost(gravel)), :put_loads([haul]))
-  entered(book, :put_payment(payment(9, "2026-05-01", ash, 10), today))
+  entered(closed(creek(), "2026-04-01"), [
+    :put_cost(gravel),
+    :put_loads([haul]),
+    :put_payment(payment(9, "2026-05-01", ash, 10), today),
+  ])
 }
 
 // The period that carries each late entry.
@@ -69,9 +65,9 @@ test "a late entry can be edited or deleted until the period that carries it clo
     Change.put_payment(payment(9, "2026-05-01", ash, 11), today),
     Change.remove_payment(payment(9, "2026-05-01", ash, 10).id),
   )
-  expect entered(late_creek(), change) != late_creek()
+  expect entered(late_creek(), [change]) != late_creek()
   summer = Period.around(day("2026-07-01"), :quarterly)
-  expect entered(closed(late_creek(), "2026-07-01"), change) fails :closed(period)
+  expect entered(closed(late_creek(), "2026-07-01"), [change]) fails :closed(period)
     and period == summer
 }
 
@@ -79,7 +75,7 @@ test "a late load's route can be corrected until the period that carries it clos
   old_spur = creek_records().road.stretches[3]
   var book = closed(creek(), "2026-04-01")
   book = changed(book, :put_stretch(Stretch { ..old_spur, site: "Elm Block" }, none))
-  book = entered(book, :put_loads([Load { ..haul, start: spur }]))
+  book = entered(book, [:put_loads([Load { ..haul, start: spur }])])
   correction = Change.move_stretch(spur, north, none, none)
   expect changed(book, correction) succeeds
   expect changed(closed(book, "2026-07-01"), correction) fails :reroutes_closed(_)
@@ -87,13 +83,15 @@ test "a late load's route can be corrected until the period that carries it clos
 
 test "marking a closed entry as late doesn't let it be changed" {
   grading = Cost { ..creek_records().costs[1], amount: 1001 }
-  expect entered(late_creek(), :put_cost(grading)) fails :closed(_)
+  expect entered(late_creek(), [:put_cost(grading)]) fails :closed(_)
 }
 
 test "reopening passes unbilled late entries back, and makes its own ordinary" {
-  var book = entered(closed(creek(), "2026-07-01"), :put_cost(gravel))
-  book = entered(book, :put_loads([haul, load(10, "2026-09-30", ash, north, 30, 45)]))
-  book = entered(book, :put_payment(payment(9, "2026-05-01", ash, 10), today))
+  var book = entered(closed(creek(), "2026-07-01"), [
+    :put_cost(gravel),
+    :put_loads([haul, load(10, "2026-09-30", ash, north, 30, 45)]),
+    :put_payment(payment(9, "2026-05-01", ash, 10), today),
+  ])
   expect carriers(book) == thrice("Oct–Dec 2026") + ["Oct–Dec 2026"]
   book = reopened(book, "2026-07-01")
   expect carriers(book) == thrice("Jul–Sep 2026")
@@ -126,7 +124,7 @@ test "an entry is asked about when it arrives in a closed period, and not while 
 test "late entries are checked for repeats as usual" {
   book = late_creek()
   again = Cost { ..gravel, id: CostId(10) }
-  expect entered(book, :put_cost(again)) fails :repeated_bill(_)
+  expect entered(book, [:put_cost(again)]) fails :repeated_bill(_)
   reading = read_tickets(book, "{heading}\n2026-05-01,Ash,Birch Block,30,45,T9", 100)
   expect reading.known == 1 and reading.loads.is_empty() and reading.mistakes.is_empty()
   ticketless = Load { ..haul, ticket: "", late_after: day("2026-06-30") }

@@ -1,19 +1,8 @@
-import ./changes { Change, changed }
+import ./changes { Change }
 import ./creek { ash, bell, cole, cost, creek, day, load, north, payment, spring, spur, trunk }
-import ./late { marked }
 import ./records { Cost }
 import ./road { Stretch }
-
-const today = day("2027-01-01")
-
-fn entered(book: Book, changes: [Change]) -> Book {
-  var after = book
-  for change in changes { after = changed(after, marked(after.records, change)) }
-
-  after
-}
-
-fn closing(date: Str) -> Change { :close_period(day(date), today) }
+import ./steps { closing, entered, today }
 
 // Ash's, Bell's and Cole's, so many periods after the spring.
 fn balances(book: Book, steps: Int) -> List<Money> {

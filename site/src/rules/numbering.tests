@@ -3,12 +3,7 @@ import ./changes { Change, changed }
 import ./creek { ash, bell, cole, creek, day, payment }
 import ./meanwhile { changed_since }
 import ./records { Details }
-
-const today = day("2027-01-01")
-
-fn closed(book: Book, date: Str) -> Book { changed(book, :close_period(day(date), today)) }
-
-fn reopened(book: Book, date: Str) -> Book { changed(book, :reopen_period(day(date))) }
+import ./steps { closed, reopened, today }
 
 // Each statement's number, its hauler's id and its period's last month.
 fn numbers(book: Book) -> List<(Int, HaulerId, Int)> {

@@ -1,10 +1,10 @@
 import test_tabs { BrowserTab, css, open_tab }
 import ../helpers { move_by_form, open_book, open_creek }
 import ../rules/book { Book }
-import ../rules/changes { Change, changed }
+import ../rules/changes { Change }
 import ../rules/creek { ash, busy_creek, checked, creek, creek_records, day, load, north, payment }
-import ../rules/late { marked }
 import ../rules/records { Cost, Payment }
+import ../rules/steps { closed, entered }
 
 with test_tabs
 
@@ -217,19 +217,14 @@ test "a statement has each route, with dates where a site had two, and follows e
 // The winter is closed, and then a load and a payment of Ash's are entered in it.
 fn late_creek() -> Book {
   today = day("2026-07-01")
-  var book = changed(creek(), :close_period(day("2026-03-31"), today))
-  for change in [
+  entered(closed(creek(), "2026-03-31", on: today), [
     Change.put_payment(Payment { ..payment(1, "2026-04-20", ash, 50), direction: :refund }, today),
     Change.put_payment(
       Payment { ..payment(2, "2026-03-20", ash, 20), reference: "Check 7" },
       today,
     ),
     Change.put_loads([load(9, "2026-03-02", ash, north, 30, 45)]),
-  ] {
-    book = changed(book, marked(book.records, change))
-  }
-
-  book
+  ])
 }
 
 test "a draft carries the account on, with payments, refunds, adjustments and late loads" {
