@@ -3,6 +3,7 @@ import json
 import test_tabs { BrowserTab, css, open_blank_tab, open_tab }
 import ./rules/book { Book }
 import ./rules/creek { creek }
+import ./rules/tickets { heading }
 
 // Opens the page with `book` saved in the browser. A blank tab can't write to `:unsent`, so this
 // leaves the page to move it there.
@@ -42,6 +43,64 @@ pub const rerouted_shares: List<Text> = [
   "$5,666.66", "$23,686.75", "$8,155.56", "$3,901.78", "$1,260.00",
 ]
 
+pub fn add_hauler(tab: BrowserTab, name: Str) {
+  tab.click("Add a hauler")
+  tab.type("Company", name)
+  tab.click("Save")
+}
+
+pub fn from_menu(tab: BrowserTab, item: Str) {
+  tab.click("Road menu")
+  tab.click(item)
+}
+
+pub fn change_detail(tab: BrowserTab, field: Str, text: Str) {
+  from_menu(tab, "Road details")
+  tab.type(field, text)
+  tab.click("Save")
+}
+
+pub fn rename_road(tab: BrowserTab, name: Str) { change_detail(tab, "Name of the road", name) }
+
+pub fn change_cycle(tab: BrowserTab, label: Str) { change_detail(tab, "Statements go out", label) }
+
+// Its mill and its owner have the same name.
+pub fn start_road(tab: BrowserTab, name: Str) {
+  from_menu(tab, "Start a new road")
+  for field in ["Name of the road", "Mill", "Owner"] { tab.type(field, name) }
+  tab.click("Save")
+}
+
+pub fn load_example(tab: BrowserTab) {
+  from_menu(tab, "Load the example")
+  tab.click("Replace it")
+}
+
+// Returns the text of the file that's downloaded.
+pub fn save_copy(tab: BrowserTab) -> Text {
+  earlier = tab.downloads().size
+  from_menu(tab, "Save a copy")
+  [file] = tab.downloads()[earlier..] else panic("one file is saved")
+  file.body.utf8() else panic("a copy is text")
+}
+
+pub fn open_copy(tab: BrowserTab, text: Str) {
+  tab.add_file("copy.json", "application/json", text.bytes)
+  from_menu(tab, "Open a copy")
+  tab.drop_files(css(".drop-zone"), ["copy.json"])
+}
+
+pub fn start_import(tab: BrowserTab) {
+  tab.click("Loads")
+  tab.click("Import")
+}
+
+// Starts an import of `rows`, with a line above them that names their columns.
+pub fn paste_rows(tab: BrowserTab, rows: Str, columns: Str = heading) {
+  start_import(tab)
+  tab.type(css("textarea"), "{columns}\n{rows}")
+}
+
 pub fn show_period(tab: BrowserTab, title: Str) {
   tab.click(css(".period [aria-haspopup]"))
   tab.click(css("[role=menuitemradio]", text: title))
@@ -69,6 +128,7 @@ pub fn move_by_form(tab: BrowserTab, stretch: Str, parent: Str, from: Str? = non
 
 pub const summer = "Jul–Sep 2026"
 pub const autumn = "Oct–Dec 2026"
+pub const winter = "Jan–Mar 2027"
 
 pub fn close_period(tab: BrowserTab, period: Str) {
   tab.click("Statements")

@@ -1,9 +1,9 @@
 // The notices that offer to undo a change.
 import json
 import test_tabs { BrowserTab, css }
-import ./helpers { drag, move_by_form, open_creek, reopen, saved }
+import ./helpers { drag, load_example, move_by_form, open_copy, open_creek }
+import ./helpers { paste_rows, reopen, saved, start_road }
 import ./rules/creek { creek }
-import ./rules/tickets { heading }
 
 with test_tabs
 
@@ -23,23 +23,10 @@ table Deed      | notice: Str                              | is_repeatable: Bool
 }
 
 fn perform(tab: BrowserTab, deed: Deed) {
-  if deed is :start_anew | :load_example | :open_copy { tab.click("Road menu") }
-  if deed is :delete_loads | :import_rows { tab.click("Loads") }
   match deed {
-    :start_anew => {
-      tab.click("Start a new road")
-      for field in ["Name of the road", "Mill", "Owner"] { tab.type(field, "Pine") }
-      tab.click("Save")
-    }
-    :load_example => {
-      tab.click("Load the example")
-      tab.click("Replace it")
-    }
-    :open_copy => {
-      tab.add_file("copy.json", "application/json", json.encode(creek()).bytes)
-      tab.click("Open a copy")
-      tab.drop_files(css(".drop-zone"), ["copy.json"])
-    }
+    :start_anew => start_road(tab, "Pine")
+    :load_example => load_example(tab)
+    :open_copy => open_copy(tab, json.encode(creek()))
     :reorder => drag(tab, "North", "Main")
     :reroute => {
       drag(tab, "South", "Old Spur")
@@ -53,12 +40,12 @@ fn perform(tab: BrowserTab, deed: Deed) {
       tab.click("Delete")
     }
     :delete_loads => {
+      tab.click("Loads")
       tab.click(css("thead [type=checkbox]"))
       tab.click("Delete 4 loads")
     }
     :import_rows => {
-      tab.click("Import")
-      tab.type(css("textarea"), "{heading}\n2026-05-05,Bell,Cedar Block,12,30,T9")
+      paste_rows(tab, "2026-05-05,Bell,Cedar Block,12,30,T9")
       tab.click("Add 1 load")
     }
     :close_period => {

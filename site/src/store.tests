@@ -1,16 +1,11 @@
 import json
 import test_tabs { BrowserTab, css, open_blank_tab, open_tab, wait }
-import ./helpers { close_period, numbers_in, open_creek, owing, record, saved, summer }
+import ./helpers { add_hauler, close_period, numbers_in, open_creek, owing, record, rename_road }
+import ./helpers { saved, summer }
 import ./rules/creek { creek_records }
 import ./rules/records { Hauler, Records }
 
 with test_tabs
-
-fn add_hauler(tab: BrowserTab, name: Str) {
-  tab.click("Add a hauler")
-  tab.type("Company", name)
-  tab.click("Save")
-}
 
 fn saved_haulers(tab: BrowserTab) -> List<Text> {
   json.decode<Records>(saved(tab)).haulers.map(it => it.name)
@@ -55,13 +50,7 @@ test "an edit keeps a change that this tab hasn't heard of, and Undo stops there
 test "Undo goes back 50 changes" {
   set_time_limit(120s)
   tab = open_creek(address: "/?screen=statements")
-  for number in 1..=51 {
-    tab.click("Road menu")
-    tab.click("Road details")
-    tab.type("Name of the road", "{number}")
-    tab.click("Save")
-  }
-
+  for number in 1..=51 { rename_road(tab, "{number}") }
   for _ in 0..50 { tab.click("Undo the last change") }
   expect tab.title() == "Statements · 1" and tab.is_disabled("Undo the last change")
 }
@@ -244,12 +233,7 @@ type Step = rename | undo | redo | fill_storage | free_storage
 
 fn take_step(tab: BrowserTab, step: Step, new_title: Str) {
   match step {
-    :rename => {
-      tab.click("Road menu")
-      tab.click("Road details")
-      tab.type("Name of the road", new_title)
-      tab.click("Save")
-    }
+    :rename => rename_road(tab, new_title)
     :undo => if tab.is_enabled("Undo the last change") { tab.click("Undo the last change") }
     :redo => if tab.is_enabled("Redo") { tab.click("Redo") }
     :fill_storage => tab.set_storage_full(true)

@@ -1,13 +1,11 @@
 import test_tabs { css }
-import ../helpers { open_creek }
+import ../helpers { add_hauler, open_creek }
 
 with test_tabs
 
 test "a hauler can be added, renamed and deleted, and pays nothing without loads" {
   tab = open_creek()
-  tab.click("Add a hauler")
-  tab.type("Company", "Dale")
-  tab.click("Save")
+  add_hauler(tab, "Dale")
   expect tab.texts(css(".payers li"))[3] == "Dale $0.00 share 0 loads · 0 t"
 
   tab.click("Edit Dale")

@@ -1,9 +1,8 @@
 // A bill or a load that may already be entered is queried, on the example.
 import json
 import test_tabs { BrowserTab, css, open_tab }
-import ../helpers { open_creek }
+import ../helpers { open_creek, paste_rows }
 import ../rules/creek { creek }
-import ../rules/tickets { heading }
 
 with test_tabs
 
@@ -72,7 +71,6 @@ test "a repeat that another tab enters is asked about, even while the question i
 }
 
 const dunmores_rows = """
-  {heading}
   2026-12-18,Dunmore Timber,Fern Gully,17,28,5001
   2026-12-18,Dunmore Timber,Fern Gully,17.5,28,5002
   """
@@ -87,8 +85,7 @@ test "an import lists a row that repeats a ticketless load, and leaves it out un
   tab.type("Loaded truck (t)", "28")
   tab.click("Save")
 
-  tab.click("Import")
-  tab.type(css("textarea"), dunmores_rows)
+  paste_rows(tab, dunmores_rows)
   row = "Ticket 5001: Dec 18, 2026, Dunmore Timber, Fern Gully, 17 t of timber, 28 t loaded"
   expect tab.texts(css(".repeats label")) == [row]
   if each(false, true) {
@@ -103,8 +100,7 @@ test "an import lists a row that repeats a ticketless load, and leaves it out un
 
 test "an import doesn't add a row that a tab which it hasn't heard from has entered" {
   tab = open_creek(address: "/?screen=loads")
-  tab.click("Import")
-  tab.type(css("textarea"), "{heading}\n2026-04-15,Bell,Cedar Block,40,58,\n")
+  paste_rows(tab, "2026-04-15,Bell,Cedar Block,40,58,\n")
   saved = json.encode(creek()).replace("T2", "")
   tab.store(:unsent, "road-book", saved, is_heard: false)
   tab.click("Add 1 load")

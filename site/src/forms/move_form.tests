@@ -1,11 +1,10 @@
 import json
 import test_tabs { BrowserTab, css, open_tab }
-import ../helpers { autumn_shares, move_by_form, open_book, rerouted_shares, shares_in }
-import ../helpers { autumn, balances_in, drag, on_sheets, saved, show_period, summer_shares }
+import ../helpers { autumn, autumn_shares, balances_in, drag, move_by_form, on_sheets, open_book }
+import ../helpers { paste_rows, rerouted_shares, saved, shares_in, show_period, summer_shares }
 import ../rules/creek { checked, creek, creek_records, day, north, south, spur }
 import ../rules/network { Move, Network }
 import ../rules/records { Records }
-import ../rules/tickets { heading }
 
 with test_tabs
 
@@ -92,9 +91,7 @@ test "a move can be dated before its loads are in, and an earlier load takes the
   if is_dated { tab.type("First day of the new route", "2026-11-16") }
   tab.click("Save")
 
-  tab.click("Loads")
-  tab.click("Import")
-  tab.type(css("textarea"), "{heading}\n2026-10-05,Dunmore Timber,Block 20,35,50,9001")
+  paste_rows(tab, "2026-10-05,Dunmore Timber,Block 20,35,50,9001")
   tab.click("Add 1 load")
   if is_dated {
     expect shares_in(tab, autumn) == ["$5,370.87", "$21,073.80", "$9,483.66", "$6,742.42", "$0.00"]

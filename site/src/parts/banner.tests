@@ -1,14 +1,9 @@
 import test_tabs { BrowserTab, css, open_blank_tab, open_tab, wait }
+import ../helpers { add_hauler, from_menu, rename_road }
 
 with test_tabs
 
 const damaged = `{"details":`
-
-fn add_hauler(tab: BrowserTab, name: Str) {
-  tab.click("Add a hauler")
-  tab.type("Company", name)
-  tab.click("Save")
-}
 
 fn downloaded(tab: BrowserTab) -> List<Text> { tab.downloads().map(it => it.body.utf8_lossy()) }
 
@@ -22,8 +17,7 @@ test "a road that can't be read can be downloaded, also after a change and a rel
 
   add_hauler(tab, "Elm")
   tab.reload()
-  tab.click("Road menu")
-  tab.click("Download the unreadable road")
+  from_menu(tab, "Download the unreadable road")
   expect downloaded(tab) == [damaged, damaged]
 }
 
@@ -61,10 +55,7 @@ test "every road that couldn't be read stays on offer, whatever happens next" {
     if step == :reload { tab.reload() }
     if step == :fill_storage { tab.set_storage_full(true) }
     if step is :rename | :damage_unheard {
-      tab.click("Road menu")
-      tab.click("Road details")
-      tab.type("Name of the road", "{at}")
-      tab.click("Save")
+      rename_road(tab, "{at}")
       if tab.count("Cancel") > 0 { tab.click("Cancel") }
     }
 

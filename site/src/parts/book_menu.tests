@@ -1,26 +1,22 @@
 import test_tabs { BrowserTab, css, open_tab }
-import ../helpers { autumn, close_period, numbers_in, open_book, open_creek, record, saved, summer }
+import ../helpers { autumn, change_cycle, close_period, from_menu, load_example, numbers_in }
+import ../helpers {
+  open_book, open_copy, open_creek, record, rename_road, save_copy, saved, summer,
+}
 import ../rules/creek { checked, creek, creek_records }
 
 with test_tabs
 
-fn choose(tab: BrowserTab, item: Str) {
-  tab.click("Road menu")
-  tab.click(item)
-}
-
 test "billing by the year takes in both quarters" {
   tab = open_creek()
-  choose(tab, "Road details")
-  tab.type("Statements go out", "Every year")
-  tab.click("Save")
+  change_cycle(tab, "Every year")
   expect tab.texts(css(".period output")) == ["2026"]
   expect tab.is_visible("$2,580.00 of road work, and 5 loads to Creek Mill")
 }
 
 test "a new road starts empty, and Undo brings the old one back" {
   tab = open_creek()
-  choose(tab, "Start a new road")
+  from_menu(tab, "Start a new road")
   tab.type("Name of the road", "Pine Road")
   tab.type("Mill", "Pine Mill")
   tab.type("Owner", "The Crown")
@@ -33,17 +29,13 @@ test "a new road starts empty, and Undo brings the old one back" {
 
 test "a saved copy opens again, but a damaged one changes nothing" {
   tab = open_creek()
-  choose(tab, "Save a copy")
-  [file] = tab.downloads() else panic("one file is saved")
-  choose(tab, "Load the example")
-  tab.click("Replace it")
+  text = save_copy(tab)
+  load_example(tab)
 
-  tab.add_file("bad.json", "application/json", file.body[..file.body.size - 9])
-  tab.add_file("good.json", "application/json", file.body)
-  choose(tab, "Open a copy")
-  tab.drop_files(css(".drop-zone"), ["bad.json"])
+  open_copy(tab, text.first_bytes(text.size - 9))
   expect tab.has_text(css("dialog .alert"), "Nothing was changed.")
   expect tab.texts(css("h1")) == ["Kettle Creek Road"]
+  tab.add_file("good.json", "application/json", text.bytes)
   tab.drop_files(css(".drop-zone"), ["good.json"])
   expect tab.stored(:unsent, "road-book") == json.encode(creek())
 }
@@ -52,9 +44,7 @@ test "renaming the road keeps its billing cycle and its other details" {
   var records = creek_records()
   records.details.cycle = :monthly
   tab = open_book(checked(records))
-  choose(tab, "Road details")
-  tab.type("Name of the road", "Pine Road")
-  tab.click("Save")
+  rename_road(tab, "Pine Road")
   records.details.title = "Pine Road"
   expect tab.stored(:unsent, "road-book") == json.encode(records)
 }
@@ -65,24 +55,18 @@ test "when two copies are dropped at once, neither replaces the road" {
     tab.add_file(name, "application/json", json.encode(creek()).replace("Creek", name).bytes)
   }
 
-  choose(tab, "Open a copy")
+  from_menu(tab, "Open a copy")
   tab.drop_files(css(".drop-zone"), ["Pine", "Fir"])
   expect tab.title() == "Costs · Creek Road"
   expect tab.texts(css("dialog .alert")) == ["Drop one file at a time."]
-}
-
-fn open_copy(tab: BrowserTab) {
-  choose(tab, "Open a copy")
-  tab.drop_files(css(".drop-zone"), ["copy.json"])
 }
 
 test "opening a copy that matches the road offers no Undo, and one that differs does" {
   set_time_limit(120s)
   tab = open_tab("/?screen=statements")
   close_period(tab, autumn)
-  choose(tab, "Save a copy")
-  tab.add_file("copy.json", "application/json", tab.downloads()[0].body)
-  open_copy(tab)
+  text = save_copy(tab)
+  open_copy(tab, text)
   expect tab.is_visible("Opened Kettle Creek Road.") and not tab.is_visible("Undo")
   expect numbers_in(tab, summer) + numbers_in(tab, autumn)
     == ["1", "2", "3", "", "4", "5", "6", "7"]
@@ -90,7 +74,7 @@ test "opening a copy that matches the road offers no Undo, and one that differs 
   closed = saved(tab)
   record(tab, "Alder & Sons", "2069.24")
   paid = saved(tab)
-  open_copy(tab)
+  open_copy(tab, text)
   expect saved(tab) == closed
   tab.click("Undo")
   expect saved(tab) == paid and paid != closed
@@ -99,8 +83,7 @@ test "opening a copy that matches the road offers no Undo, and one that differs 
 test "loading the example a second time offers no Undo" {
   tab = open_creek(address: "/?screen=statements")
   for is_first in [true, false] {
-    choose(tab, "Load the example")
-    tab.click("Replace it")
+    load_example(tab)
     expect tab.is_visible("Loaded the example.") and tab.is_visible("Undo") == is_first
   }
 }

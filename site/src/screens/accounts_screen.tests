@@ -1,11 +1,10 @@
-// Payments and accounts, on the example. These have the ticket's cases 1, 2, 7 and 8.
+// Payments and accounts, on the example.
 import json
 import test_tabs { BrowserTab, css, open_tab, wait }
 import ../example { example_book }
-import ../helpers { autumn, autumn_balances, balances_in, close_period, numbers_in, on_sheets }
-import ../helpers {
-  open_after_summer, open_book, owing, record, reopen, saved, show_period, summer, summer_balances,
-}
+import ../helpers { autumn, autumn_balances, balances_in, change_detail, close_period, numbers_in }
+import ../helpers { on_sheets, open_after_summer, open_book, open_copy, owing, record, reopen }
+import ../helpers { save_copy, saved, show_period, summer, summer_balances, winter }
 import ../rules/creek { checked, creek_records }
 import ../rules/records { Records }
 
@@ -80,10 +79,7 @@ test "payments and refunds come off the drafts and the accounts" {
 test "each statement is overdue after its own due date, and a payment settles the oldest" {
   set_time_limit(120s)
   tab = open_after_payments()
-  tab.click("Road menu")
-  tab.click("Road details")
-  tab.type("Days to pay", "121")
-  tab.click("Save")
+  change_detail(tab, "Days to pay", "121")
   expect tab.has_text(css("dialog"), "Enter a number of days from 0 to 120.")
   tab.type("Days to pay", "14")
   tab.click("Save")
@@ -135,8 +131,8 @@ test "a closed payment is refused, and a late one is listed with the next period
   tab.click("Save as late")
   expect tab.texts(css("tr:has(.late)")) == ["Payment Late Dec 28, 2026 −$500.00"]
   expect owing(tab)[3] == "$1,964.42" and balances_in(tab, autumn) == after_payments
-  expect balances_in(tab, "Jan–Mar 2027")[3] == "$1,964.42"
-  expect on_sheets(tab, "Jan–Mar 2027", ".payments tbody tr")
+  expect balances_in(tab, winter)[3] == "$1,964.42"
+  expect on_sheets(tab, winter, ".payments tbody tr")
     == ["", "", "", "Dec 28, 2026 Payment Entered late −$500.00"]
 }
 
@@ -166,10 +162,7 @@ fn alders_sheets(tab: BrowserTab) -> List<Text> {
 test "periods that were closed before there were accounts keep their statements as sent" {
   set_time_limit(120s)
   tab = open_tab("/?screen=statements")
-  tab.add_file("copy.json", "application/json", old_copy().bytes)
-  tab.click("Road menu")
-  tab.click("Open a copy")
-  tab.drop_files(css(".drop-zone"), ["copy.json"])
+  open_copy(tab, old_copy())
   expect [summer, autumn].map(it => balances_in(tab, it)[0]) == ["$2,069.24", "$3,368.57"]
   expect numbers_in(tab, autumn) == ["", "", "", ""]
     and tab.count(css(".dates, .summary, .balances")) == 0
@@ -187,7 +180,7 @@ test "periods that were closed before there were accounts keep their statements 
       "Payment Late Dec 30, 2026 −$5,437.81",
       "Statement Jul–Sep 2026 Sep 30, 2026 $2,069.24 $2,069.24 $0.00",
     ]
-  expect alders_sheets(tab) == sent and balances_in(tab, "Jan–Mar 2027")[0] == "$0.00"
+  expect alders_sheets(tab) == sent and balances_in(tab, winter)[0] == "$0.00"
 }
 
 test "a payment can be edited, deleted and brought back, and another tab and a copy follow" {
@@ -204,13 +197,8 @@ test "a payment can be edited, deleted and brought back, and another tab and a c
   expect owing(other) == summer_balances
   tab.click("Undo the last change")
 
-  tab.click("Road menu")
-  tab.click("Save a copy")
   fresh = open_tab("/?screen=accounts", browser: "other")
-  fresh.add_file("copy.json", "application/json", tab.downloads()[0].body)
-  fresh.click("Road menu")
-  fresh.click("Open a copy")
-  fresh.drop_files(css(".drop-zone"), ["copy.json"])
+  open_copy(fresh, save_copy(tab))
   expect rows_of(fresh, "Boreal") == rows_of(tab, "Boreal") and owing(fresh)[1] == "$1,259.55"
 }
 

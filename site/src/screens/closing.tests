@@ -1,8 +1,8 @@
 // Closing and reopening periods, on the example. A test's clock starts on 2027-03-01.
 import test_tabs { BrowserTab, css, open_tab, wait }
-import ../helpers { autumn_shares, move_by_form, rerouted_shares, shares_in, show_period }
-import ../helpers { autumn, close_period, reopen, saved, summer, summer_shares }
-import ../rules/tickets { heading }
+import ../helpers { autumn, autumn_shares, change_cycle, close_period, load_example, move_by_form }
+import ../helpers { open_copy, paste_rows, reopen, rerouted_shares, save_copy, saved, shares_in }
+import ../helpers { show_period, summer, summer_shares }
 
 with test_tabs
 
@@ -36,13 +36,6 @@ fn is_shown_closed(tab: BrowserTab, period: Str) -> Bool {
   tab.texts(css(".heading .closed")) == ["Closed"]
 }
 
-fn make_yearly(tab: BrowserTab) {
-  tab.click("Road menu")
-  tab.click("Road details")
-  tab.type("Statements go out", "Every year")
-  tab.click("Save")
-}
-
 // Some of these are asked about, and saved only as late.
 table Try          | period: Str    | is_asked: Bool {
   redate_in        | summer         | true
@@ -56,7 +49,7 @@ table Try          | period: Str    | is_asked: Bool {
 }
 
 fn attempt(tab: BrowserTab, it: Try) {
-  if it is :delete_load | :delete_all_loads | :import_rows { tab.click("Loads") }
+  if it is :delete_load | :delete_all_loads { tab.click("Loads") }
   if it is :correct_route | :date_route { tab.click("Road") }
   show_period(tab, summer)
   match it {
@@ -78,12 +71,11 @@ fn attempt(tab: BrowserTab, it: Try) {
       tab.click("Save")
     }
     :import_rows => {
-      tab.click("Import")
       row = "Cedar Line,Block 9,30,47"
-      tab.type(css("textarea"), "{heading}\n2026-10-01,{row},5001\n2026-09-30,{row},5002")
+      paste_rows(tab, "2026-10-01,{row},5001\n2026-09-30,{row},5002")
       tab.click("Add 2 loads")
     }
-    :change_cycle => make_yearly(tab)
+    :change_cycle => change_cycle(tab, "Every year")
     :correct_route => move_by_form(tab, "Lakeshore", "South Fork")
     :date_route => move_by_form(tab, "Lakeshore", "South Fork", from: "2026-09-30")
   }
@@ -180,7 +172,7 @@ test "the empty periods before the first entry reopen together, and the cycle ca
   tab.click("Reopen the period")
   expect tab.has_text(css("dialog"), "the empty periods just before it reopen too")
   tab.click("Reopen")
-  make_yearly(tab)
+  change_cycle(tab, "Every year")
   expect tab.texts(css(".period output")) == ["2026"]
 }
 
@@ -222,18 +214,12 @@ test "a copy keeps its closings and moves, and opening one replaces a closed roa
   tab = open_tab("/")
   move_by_form(tab, "Lakeshore", "South Fork", from: "2026-11-16")
   close_period(tab, summer)
-  tab.click("Road menu")
-  tab.click("Save a copy")
-  tab.add_file("copy.json", "application/json", tab.downloads()[0].body)
-  tab.click("Road menu")
-  tab.click("Load the example")
-  tab.click("Replace it")
+  text = save_copy(tab)
+  load_example(tab)
   expect not is_shown_closed(tab, summer)
 
   close_period(tab, autumn)
-  tab.click("Road menu")
-  tab.click("Open a copy")
-  tab.drop_files(css(".drop-zone"), ["copy.json"])
+  open_copy(tab, text)
   expect is_shown_closed(tab, summer) and not is_shown_closed(tab, autumn)
   expect shares_in(tab, autumn) == rerouted_shares
 }

@@ -1,13 +1,11 @@
-// Late bills and loads, on the example. These have the ticket's cases 3 to 6.
+// Late bills and loads, on the example.
 import test_tabs { BrowserTab, css, open_tab }
 import ../helpers { autumn, autumn_balances, autumn_shares, balances_in, close_period, numbers_in }
-import ../helpers { on_sheets, open_after_summer, reopen, saved, shares_in, show_period, summer }
-import ../helpers { summer_balances, summer_shares }
-import ../rules/tickets { heading }
+import ../helpers { on_sheets, open_after_summer, paste_rows, reopen, saved, shares_in }
+import ../helpers { show_period, summer, summer_balances, summer_shares, winter }
 
 with test_tabs
 
-const winter = "Jan–Mar 2027"
 const ticket_5001 = "2026-09-28,Dunmore Timber,Fern Gully,17,28,5001"
 const with_gravel: List<Text> = ["$4,819.80", "$20,558.88", "$12,597.65", "$2,464.42"]
 const with_both: List<Text> = ["$4,652.82", "$20,389.42", "$11,880.73", "$4,892.78"]
@@ -26,12 +24,6 @@ fn enter_gravel(tab: BrowserTab, payer: Str = "Alder & Sons") {
 fn add_gravel(tab: BrowserTab) {
   enter_gravel(tab)
   tab.click("Save as late")
-}
-
-fn paste_rows(tab: BrowserTab, rows: Str) {
-  tab.click("Loads")
-  tab.click("Import")
-  tab.type(css("textarea"), "{heading}\n{rows}")
 }
 
 fn import_ticket(tab: BrowserTab) {

@@ -1,7 +1,8 @@
 // What's paid or refunded after a statement's period but before it's closed, on the example.
 import test_tabs { BrowserTab, css, open_tab }
-import ../helpers { autumn, balances_in, close_period, on_sheets, open_after_summer, owing, record }
-import ../helpers { numbers_in, reopen, show_period, summer, summer_balances }
+import ../helpers { autumn, balances_in, close_period, numbers_in, on_sheets, open_after_summer }
+import ../helpers { open_copy, owing, record, reopen, save_copy, show_period, summer }
+import ../helpers { summer_balances, winter }
 
 with test_tabs
 
@@ -36,7 +37,6 @@ test "a statement doesn't ask again for what was paid before it was closed" {
     .starts_with("Balance brought forward $2,069.24 | Payments and refunds $0.00")
 
   // The payment still belongs to its own period.
-  winter = "Jan–Mar 2027"
   expect asked(tab, winter, alder)
     == ["$3,368.57", "To pay to Kettle Forest Trust $3,368.57", "Balance due $3,368.57"]
   expect on_sheets(tab, winter, ":is(.summary tbody tr:first-child, .payments tbody tr)")[alder]
@@ -62,13 +62,8 @@ test "a closed statement's list stays as it was sent, until its period is reopen
   tab.reload()
   expect alders_sheet(tab) == sent
 
-  tab.click("Road menu")
-  tab.click("Save a copy")
   fresh = open_tab("/?screen=statements", browser: "other")
-  fresh.add_file("copy.json", "application/json", tab.downloads()[0].body)
-  fresh.click("Road menu")
-  fresh.click("Open a copy")
-  fresh.drop_files(css(".drop-zone"), ["copy.json"])
+  open_copy(fresh, save_copy(tab))
   expect alders_sheet(fresh) == sent
 
   reopen(tab, autumn)

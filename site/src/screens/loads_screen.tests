@@ -1,5 +1,5 @@
 import test_tabs { BrowserTab, css, open_tab }
-import ../helpers { open_book, open_creek }
+import ../helpers { open_book, open_creek, paste_rows, start_import }
 import ../rules/creek { checked, creek_records }
 import ../rules/records { Records }
 
@@ -83,12 +83,12 @@ test "importing a file twice adds its loads once" {
   tab = open_loads()
   rows = "date,hauler,site,timber,gross,ticket\n2026-05-05,Bell,Cedar Block,12.5,30,A\n2026-05-06,Ash,Birch Block,7,20,B"
   tab.add_file("may.csv", "text/csv", rows.bytes)
-  tab.click("Import")
+  start_import(tab)
   tab.drop_files(css(".drop-zone"), ["may.csv"])
   tab.click("Add 2 loads")
   expect tab.is_visible("6 loads, with 119.5 t of timber")
 
-  tab.click("Import")
+  start_import(tab)
   tab.drop_files(css(".drop-zone"), ["may.csv"])
   expect tab.texts(css(".findings li")) == ["Leaving out 2 tickets already entered."]
   expect tab.is_disabled("Add 0 loads")
@@ -96,11 +96,8 @@ test "importing a file twice adds its loads once" {
 
 test "nothing is imported while a row has a mistake" {
   tab = open_loads()
-  tab.click("Import")
-  tab.type(
-    css("textarea"),
-    "date,hauler,site,timber,gross\n2026-05-05,Bell,Cedar Block,12,30\n2026-05-05,Bel,Cedar Block,12,30",
-  )
+  rows = "2026-05-05,Bell,Cedar Block,12,30\n2026-05-05,Bel,Cedar Block,12,30"
+  paste_rows(tab, rows, columns: "date,hauler,site,timber,gross")
   expect tab.texts(css(".findings li")) == [
     "Line 3: No hauler is named “Bel”.",
     "1 load without a ticket can't be checked for repeats.",
@@ -117,7 +114,7 @@ test "ditto marks in a column that isn't used can't make an import drop a load" 
     """.replace(",", each(",", "\t"))
 
   tab = open_tab("/?screen=loads")
-  tab.click("Import")
+  start_import(tab)
   tab.type(css("textarea"), rows)
   expect tab.texts(css(".findings li")) == [
     `Line 3: A quotation mark (") on this line isn't closed, and a row can't run over more than one line.`,
@@ -137,11 +134,7 @@ test "saving a load unchanged keeps all of it" {
 
 test "a ticket that's just a no-break space is warned of as missing" {
   tab = open_loads()
-  tab.click("Import")
-  tab.type(
-    css("textarea"),
-    "date,hauler,site,timber,gross,ticket\n2026-05-05,Bell,Cedar Block,12,30,\u{a0}",
-  )
+  paste_rows(tab, "2026-05-05,Bell,Cedar Block,12,30,\u{a0}")
   expect tab.texts(css(".findings li")) == ["1 load without a ticket can't be checked for repeats."]
 }
 
@@ -154,7 +147,7 @@ fn open_import() -> BrowserTab {
   tab = open_loads()
   for name in ["A", "B"] { tab.add_file(name, "text/csv", one_ticket(name).bytes) }
   tab.add_file("sheet.xlsx", "application/zip", [80, 75, 255, 254])
-  tab.click("Import")
+  start_import(tab)
   tab
 }
 

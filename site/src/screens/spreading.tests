@@ -1,14 +1,13 @@
-// Steel girders, spread over several periods on the example. These have the ticket's cases 1 to 6.
+// Steel girders, spread over several periods on the example.
 import json
 import test_tabs { BrowserTab, css, open_tab }
 import ../example { example_book }
-import ../helpers { autumn, autumn_balances, autumn_shares, balances_in, close_period, on_sheets }
-import ../helpers { reopen, saved, shares_in, show_period, summer, summer_shares }
-import ../rules/tickets { heading }
+import ../helpers { autumn, autumn_balances, autumn_shares, balances_in, change_cycle }
+import ../helpers { close_period, on_sheets, open_copy, paste_rows, reopen, saved, shares_in }
+import ../helpers { show_period, summer, summer_shares, winter }
 
 with test_tabs
 
-const winter = "Jan–Mar 2027"
 const spring = "Apr–Jun 2027"
 const periods_field = "Periods to spread it over"
 const spread_shares: List<Text> = ["$5,818.57", "$13,845.77", "$6,541.99", "$4,104.42", "$1,260.00"]
@@ -96,12 +95,9 @@ test "Costs, the statements and a load's journey say which installment they have
 test "a later installment is shared by its own period's heavy loads over the bridge" {
   set_time_limit(120s)
   tab = spread_over_four()
-  tab.click("Loads")
-  tab.click("Import")
-  tab.type(
-    css("textarea"),
+  paste_rows(
+    tab,
     [
-      heading,
       "2027-01-12,Alder & Sons,Heron Flats,32,47,1",
       "2027-01-13,Boreal Freight,Block 14,41,61,2",
       "2027-01-14,Boreal Freight,Block 14,41,61,3",
@@ -141,10 +137,7 @@ test "What if has just the installment, and another billing cycle keeps the numb
   expect tab.texts(css(".shifts .amounts")).map(it => it.cut_last(' ').1 else it)
     == ["$10,398.46", "$0.00", "$11,206.20", "$4,806.09", "$5,160.00"]
 
-  tab.click("Road menu")
-  tab.click("Road details")
-  tab.type("Statements go out", "Every month")
-  tab.click("Save")
+  change_cycle(tab, "Every month")
   months: List<Text> = ["October 2026", "November 2026", "December 2026", "January 2027"]
   expect listed_periods(tab)[..4] == months.reversed()
   bills = months.map(it => girders_in(tab, it))
@@ -182,10 +175,7 @@ test "a copy from before there were spreads opens with the figures that it had" 
   tab = spread_over_four()
   old_copy = json.encode(example_book()).replace(`,"spread_over":1`, "")
   expect not old_copy.contains("spread")
-  tab.add_file("copy.json", "application/json", old_copy.bytes)
-  tab.click("Road menu")
-  tab.click("Open a copy")
-  tab.drop_files(css(".drop-zone"), ["copy.json"])
+  open_copy(tab, old_copy)
   expect shares_in(tab, autumn) == autumn_shares and shares_in(tab, summer) == summer_shares
   expect balances_in(tab, autumn) == autumn_balances and listed_periods(tab) == [autumn, summer]
 }

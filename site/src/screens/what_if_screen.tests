@@ -1,6 +1,6 @@
 import json
 import test_tabs { BrowserTab, css, open_tab, wait }
-import ../helpers { move_by_form, open_creek, percent_as_wide }
+import ../helpers { move_by_form, open_creek, percent_as_wide, start_road }
 import ../rules/creek { creek }
 
 with test_tabs
@@ -65,10 +65,7 @@ test "if the new site's hauler leaves, a newcomer takes it" {
 test "a scenario carries on when the road under it is replaced" {
   tab = open_what_if()
   open_site(tab)
-  tab.click("Road menu")
-  tab.click("Start a new road")
-  for field in ["Name of the road", "Mill", "Owner"] { tab.type(field, "Pine") }
-  tab.click("Save")
+  start_road(tab, "Pine")
   expect tab.is_visible("There's no road to try yet. Add its stretches under Road.")
   tab.click("Undo")
   expect tab.texts(css(".shifts .change"))[3] == "+$978.33"
