@@ -1,7 +1,7 @@
 import json
 import test_tabs { BrowserTab, css, open_blank_tab, open_tab, wait }
-import ./helpers { add_hauler, close_period, numbers_in, open_creek, owing, record, rename_road }
-import ./helpers { saved, summer }
+import ./helpers { add_hauler, close_period, load_example, numbers_in, open_copy, open_creek }
+import ./helpers { owing, record, rename_road, saved, summer }
 import ./rules/creek { creek_records }
 import ./rules/records { Hauler, Records }
 
@@ -98,6 +98,28 @@ test "after a failed save, Undo can't erase another tab's closing and payment" {
     expect numbers_in(tab, summer) == ["1", "2", "3", ""] and owing(tab)[0] == "$0.00"
     expect tab.count(css("main .alert")) == 0
   }
+}
+
+test "after a failed save, replacing the whole road can't erase another tab's closing" {
+  set_time_limit(120s)
+  first = open_with_elm_unsaved()
+  second = open_tab("/")
+  close_period(second, summer)
+  seconds_work = saved(second)
+  for notice in ["Opened Creek Road.", "Loaded the example."] {
+    if notice.starts_with("Opened") {
+      open_copy(first, json.encode(creek_records()))
+    } else {
+      load_example(first)
+    }
+
+    expect first.is_visible(notice) and not first.is_visible("Undo")
+    expect saved(first) == seconds_work
+    expect first.has_text(css("main .alert"), "another tab has changed the road")
+  }
+
+  first.reload()
+  expect numbers_in(first, summer) == ["1", "2", "3", ""]
 }
 
 test "after a failed save, Undo still works if another tab has only looked" {

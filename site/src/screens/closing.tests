@@ -1,8 +1,9 @@
 // Closing and reopening periods, on the example. A test's clock starts on 2027-03-01.
 import test_tabs { BrowserTab, css, open_tab, wait }
-import ../helpers { autumn, autumn_shares, change_cycle, close_period, load_example, move_by_form }
-import ../helpers { open_copy, paste_rows, reopen, rerouted_shares, save_copy, saved, shares_in }
-import ../helpers { show_period, summer, summer_shares }
+import ../helpers { autumn, autumn_shares, balances_in, change_cycle, close_period, load_example }
+import ../helpers { move_by_form, numbers_in, open_after_summer, open_copy, paste_rows, reopen }
+import ../helpers { rerouted_shares, save_copy, saved, shares_in, show_period, summer }
+import ../helpers { summer_shares }
 
 with test_tabs
 
@@ -174,6 +175,20 @@ test "the empty periods before the first entry reopen together, and the cycle ca
   tab.click("Reopen")
   change_cycle(tab, "Every year")
   expect tab.texts(css(".period output")) == ["2026"]
+}
+
+test "numbers that were canceled aren't used again in another billing cycle" {
+  set_time_limit(120s)
+  tab = open_after_summer()
+  expect numbers_in(tab, summer) == ["1", "2", "3", ""]
+  reopen(tab, summer)
+  tab.click("Earlier period")
+  tab.click("Reopen the period")
+  tab.click("Reopen")
+  change_cycle(tab, "Every year")
+  close_period(tab, "2026")
+  expect numbers_in(tab, "2026") == ["4", "5", "6", "7"]
+  expect balances_in(tab, "2026") == ["$5,755.84", "$20,991.59", "$10,884.92", "$4,183.40"]
 }
 
 test "the period that has today in it can't be closed until it ends, even if the tab stays open" {

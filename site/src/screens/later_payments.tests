@@ -1,8 +1,8 @@
 // What's paid or refunded after a statement's period but before it's closed, on the example.
 import test_tabs { BrowserTab, css, open_tab }
-import ../helpers { autumn, balances_in, close_period, numbers_in, on_sheets, open_after_summer }
-import ../helpers { open_copy, owing, record, reopen, save_copy, show_period, summer }
-import ../helpers { summer_balances, winter }
+import ../helpers { add_hauler, autumn, balances_in, change_cycle, close_period, numbers_in }
+import ../helpers { on_sheets, open_after_summer, open_copy, owing, record, reopen, save_copy }
+import ../helpers { show_period, summer, summer_balances, winter }
 
 with test_tabs
 
@@ -124,4 +124,71 @@ test "a later payment gives a statement no number, but stays listed on it once i
     "Kettle Forest Trust owes you $500.00",
     "Oct 2, 2026 Payment −$500.00",
   ]
+}
+
+test "each closed statement has its own list, and reopening a later period leaves it alone" {
+  set_time_limit(120s)
+  tab = open_tab("/?screen=accounts")
+  record(tab, "Alder & Sons", "1000", date: "2026-10-25")
+  record(tab, "Alder & Sons", "500", date: "2027-01-05")
+  close_period(tab, summer)
+  record(tab, "Alder & Sons", "569.24", date: "2027-01-20")
+  close_period(tab, autumn)
+  expect [summer, autumn].map(it => numbers_in(tab, it)[alder]) == ["1", "4"]
+  expect asked(tab, summer, alder) == [
+    "$569.24",
+    "To pay to Kettle Forest Trust $569.24",
+    "Balance due $2,069.24",
+    "Oct 25, 2026 Payment −$1,000.00",
+    "Jan 5, 2027 Payment −$500.00",
+    "Balance after these $569.24",
+  ]
+  expect asked(tab, autumn, alder) == [
+    "$3,368.57",
+    "To pay to Kettle Forest Trust $3,368.57",
+    "Balance due $4,437.81",
+    "Jan 5, 2027 Payment −$500.00",
+    "Jan 20, 2027 Payment −$569.24",
+    "Balance after these $3,368.57",
+  ]
+
+  statement_1 = on_sheets(tab, summer, "> *")[alder]
+  reopen(tab, autumn)
+  expect on_sheets(tab, summer, "> *")[alder] == statement_1
+}
+
+test "when two months close together, just the second lists a payment from the third" {
+  set_time_limit(120s)
+  (july, august) = ("July 2026", "August 2026")
+  tab = open_tab("/?screen=accounts")
+  change_cycle(tab, "Every month")
+  record(tab, "Alder & Sons", "1000", date: "2026-09-01")
+  close_period(tab, august)
+  expect numbers_in(tab, july) == ["1", "2", "", ""]
+  expect balances_in(tab, july) == ["$925.00", "$925.00", "$0.00", "$0.00"]
+  expect on_sheets(tab, july, ".later") == ["", "", "", ""]
+  expect numbers_in(tab, august) == ["3", "4", "5", ""]
+  expect balances_in(tab, august) == ["$1,275.17", "$2,429.46", "$1,215.37", "$0.00"]
+  expect asked(tab, august, alder)[2..]
+    == ["Balance due $2,275.17", "Sep 1, 2026 Payment −$1,000.00", "Balance after these $1,275.17"]
+}
+
+test "a hauler who's only on a closed list can be deleted, and the other sheets don't change" {
+  set_time_limit(120s)
+  tab = open_tab("/")
+  add_hauler(tab, "Elm")
+  record(tab, "Elm", "500", date: "2026-10-02")
+  close_period(tab, summer)
+  expect balances_in(tab, summer) == summer_balances + ["−$500.00"]
+  sent = on_sheets(tab, summer, "> *")
+
+  tab.click("Accounts")
+  tab.click("Edit the payment of $500.00 on Oct 2, 2026")
+  tab.click("Delete")
+  tab.click("Road")
+  tab.click("Edit Elm")
+  tab.click("Delete")
+  tab.reload()
+  expect tab.count(css("main :is(.alert, .banner)")) == 0
+  expect balances_in(tab, summer) == summer_balances and on_sheets(tab, summer, "> *") == sent
 }

@@ -125,6 +125,26 @@ test "ditto marks in a column that isn't used can't make an import drop a load" 
   expect tab.count(css(".findings li")) == 0 and tab.is_enabled("Add 3 loads")
 }
 
+test "a row that can't be split into cells hides the mistakes below it, but not those above" {
+  rows = """
+    2026-11-01,Elm,Heron Flats,26,41,9001,Spruce
+    2026-11-02,Alder & Sons,Heron Flats,26,41,9002,logs of 12"
+    2026-11-03,Alder & Sons,Nowhere,26,41,9003,Fir
+    """
+
+  columns = "date,hauler,site,timber,gross,ticket,species"
+  no_elm = "Line 2: No hauler is named “Elm”."
+  tab = open_tab("/?screen=loads")
+  paste_rows(tab, rows, columns: columns)
+  expect tab.texts(css(".findings li"))
+    == [no_elm, "Line 3: This can't be read: an unquoted cell contains a quote."]
+  expect tab.is_disabled("Add 0 loads")
+
+  tab.type(css("textarea"), "{columns}\n{rows.replace(`logs of 12"`, "Fir")}")
+  expect tab.texts(css(".findings li")) == [no_elm, "Line 4: No cutting site is named “Nowhere”."]
+  expect tab.is_disabled("Add 1 load")
+}
+
 test "saving a load unchanged keeps all of it" {
   tab = open_loads()
   tab.click("Edit load T2")
