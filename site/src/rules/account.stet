@@ -50,7 +50,8 @@ pub fn listed_later(records: Records, period: Period, hauler: HaulerId) -> List<
     return records.payments_after(period).filter(it => it.hauler == hauler)
   }
 
-  sent = records.later_lists.first_where(it => period.has(it.period_end)) else return []
+  sent = records.later_lists.first_where(it => it.billed_in(period.cycle) == period.number)
+    else return []
   sent.payments.filter(it => it.hauler == hauler)
 }
 
@@ -58,7 +59,7 @@ pub fn listed_later(records: Records, period: Period, hauler: HaulerId) -> List<
 // needs no record, since a later closing only numbers nothing if there's nothing to bring forward.
 pub fn is_as_sent(records: Records, period: Period) -> Bool {
   period.number < records.first_open()
-    and not records.issues.any(it => period.reaches(it.period_end))
+    and not records.issues.any(it => it.billed_in(period.cycle) <= period.number)
 }
 
 pub spec fn is_account_for(ledger: Ledger, period: Period, position: Size, it: Account) -> Bool {

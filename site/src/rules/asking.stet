@@ -63,7 +63,7 @@ proof fn the_last_period_lists_the_rest(
   )
 
   prove records.first_open() == period.number + 1
-  prove every it in before.records.later_lists { not period.has(it.period_end) }
+  prove every it in before.records.later_lists { it.billed_in(period.cycle) != period.number }
   prove listed_later(records, period, hauler)
     == records.payments_after(period).filter(it => it.hauler == hauler)
   prove every it in before.records.payments {

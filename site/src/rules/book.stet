@@ -1,6 +1,5 @@
 // A road's records, once they're known to agree with each other. Every edit, every file that's
 // opened and whatever the browser has saved comes in through `Book.of`.
-import json { Json }
 import time { Date }
 import unicode
 import ./network { Move, last_day_ever }
@@ -94,24 +93,26 @@ spec fn payment_fits(records: Records, payment: Payment) -> Bool {
 // A late entry's own period is closed, and so are all before the one that carries it.
 fn mark_fits(records: Records, date: Date, late_after: Date?) -> Bool {
   closed_day = late_after else return true
-  records.closed_through is some(last) and date <= closed_day <= last
+  date <= closed_day and has_closed(records, closed_day)
+}
+
+// This goes by the day, and not by `billed_in`. The two only differ if a saved book is closed
+// through the middle of a period, and which books can be read must never change.
+fn has_closed(records: Records, day: Date) -> Bool {
+  records.closed_through is some(last) and day <= last
 }
 
 // Only closed statements have numbers. None has two, or shares one, or has one that's still to
 // come.
 fn are_numbered_well(records: Records) -> Bool {
-  records.issues.all(
-    it => it.number <= records.last_number
-      and records.closed_through is some(last)
-      and it.period_end <= last
-  )
+  records.issues.all(it => it.number <= records.last_number and has_closed(records, it.period_end))
     and first_repeat(records.issues.map(it => it.number)) is none
     and first_repeat(records.issues.map(it => (it.hauler, it.period_end))) is none
 }
 
 // Only a closed period has kept a list of later payments.
 fn are_lists_closed(records: Records) -> Bool {
-  records.later_lists.all(it => records.closed_through is some(last) and it.period_end <= last)
+  records.later_lists.all(it => has_closed(records, it.period_end))
 }
 
 spec fn has_each_bill_once(costs: [Cost]) -> Bool {

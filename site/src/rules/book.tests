@@ -1,3 +1,4 @@
+import json
 import ./creek { ash, bell, cost, creek, creek_records, day, load, north, spur, trunk }
 import ./network { Network }
 import ./records { CostId, Hauler }

@@ -4,13 +4,13 @@ import ./account { is_as_sent, listed_later }
 import ./billed { credit_by, known_entries, net_by, owed_by, share_by, split_by, weights_by }
 import ./book { Book }
 import ./changes { Change, changed }
-import ./closing { keeps_closed }
+import ./closing { keeps_all, keeps_closed }
 import ./filters { filter_twice, same_sums, same_within }
 import ./ledger { Ledger, Part, is_adjusted, is_change }
 import ./network { Network }
 import ./numbering { issue_for }
-import ./period { Period }
-import ./records { Cost, HaulerId, Installment, Load }
+import ./period { Billed, Cycle, Period }
+import ./records { Cost, HaulerId, Installment, Load, Records }
 import ./road { StretchId }
 import ./sharing { counts_toward, split }
 import ./spreading { installments_of_billed }
@@ -47,16 +47,20 @@ pub proof fn a_change_keeps_what_stays_closed(book: Book, change: Change, period
   }
 }
 
-// Whether two books have the same entries up to a period's statements, with the same routes.
+spec fn are_same_by<T: Billed>(was: [T], now: [T], cycle: Cycle, number: Int) -> Bool {
+  now.filter(it => it.billed_in(cycle) <= number) == was.filter(it => it.billed_in(cycle) <= number)
+}
+
+// Whether two books have the same entries up to a period's statements, with the same routes, and
+// the same numbers and lists for those statements.
 spec fn have_same_entries(book: Book, after: Book, number: Int) -> Bool {
   (was, now, cycle) = (book.records, after.records, book.records.details.cycle)
   now.details.cycle == cycle
-    and now.costs.filter(it => it.billed_in(cycle) <= number)
-      == was.costs.filter(it => it.billed_in(cycle) <= number)
-    and now.loads.filter(it => it.billed_in(cycle) <= number)
-      == was.loads.filter(it => it.billed_in(cycle) <= number)
-    and now.payments.filter(it => it.billed_in(cycle) <= number)
-      == was.payments.filter(it => it.billed_in(cycle) <= number)
+    and are_same_by(was.costs, now.costs, cycle, number)
+    and are_same_by(was.loads, now.loads, cycle, number)
+    and are_same_by(was.payments, now.payments, cycle, number)
+    and are_same_by(was.issues, now.issues, cycle, number)
+    and are_same_by(was.later_lists, now.later_lists, cycle, number)
     and every load in was.loads {
       if load.billed_in(cycle) <= number {
         now.road.on(load.date).way_from(load.start) == was.road.on(load.date).way_from(load.start)
@@ -70,26 +74,34 @@ proof fn entries_are_kept(book: Book, after: Book, number: Int) {
     and keeps_closed(book.records, after.records)
   claim have_same_entries(book, after, number) and have_same_entries(after, book, number)
 
-  (was, now, cycle, open) =
-    (book.records, after.records, book.records.details.cycle, book.records.first_open())
-  same_within(
-    was.costs,
-    now.costs,
-    it => it.billed_in(cycle) < open,
-    it => it.billed_in(cycle) <= number,
-  )
-  same_within(
-    was.loads,
-    now.loads,
-    it => it.billed_in(cycle) < open,
-    it => it.billed_in(cycle) <= number,
-  )
-  same_within(
-    was.payments,
-    now.payments,
-    it => it.billed_in(cycle) < open,
-    it => it.billed_in(cycle) <= number,
-  )
+  (was, now) = (book.records, after.records)
+  list_is_kept(was, was.costs, now.costs, number)
+  list_is_kept(was, was.loads, now.loads, number)
+  list_is_kept(was, was.payments, now.payments, number)
+  list_is_kept(was, was.issues, now.issues, number)
+  list_is_kept(was, was.later_lists, now.later_lists, number)
+}
+
+proof fn list_is_kept<T: Billed>(records: Records, was: [T], now: [T], number: Int) {
+  require number < records.first_open() and keeps_all(records, was, now)
+  claim are_same_by(was, now, records.details.cycle, number)
+
+  (cycle, open) = (records.details.cycle, records.first_open())
+  same_within(was, now, it => it.billed_in(cycle) < open, it => it.billed_in(cycle) <= number)
+}
+
+// Lists that are the same up to a period have the same first item of any sort in that period.
+proof fn first_is_kept<T: Billed>(was: [T], now: [T], period: Period, is_wanted: fn(T) -> Bool) {
+  require are_same_by(was, now, period.cycle, period.number)
+  require every it: T {
+    if is_wanted(it) { it.billed_in(period.cycle) == period.number }
+  }
+
+  claim now.first_where(is_wanted) == was.first_where(is_wanted)
+
+  same_within(was, now, it => it.billed_in(period.cycle) <= period.number, is_wanted)
+  prove was.first_where(is_wanted) == was.filter(is_wanted).first()
+  prove now.first_where(is_wanted) == now.filter(is_wanted).first()
 }
 
 spec fn have_same_haulers(book: Book, after: Book) -> Bool {
@@ -126,19 +138,12 @@ pub proof fn a_closed_statement_keeps_its_number_and_dates(
   claim issue_for(after.records, period, hauler) == issue_for(book.records, period, hauler)
   claim is_as_sent(after.records, period) == is_as_sent(book.records, period)
 
-  (was, now, cycle) = (book.records, after.records, period.cycle)
-  open = if keeps_closed(was, now) { was.first_open() } else { now.first_open() }
-  same_within(
-    was.issues,
-    now.issues,
-    it => Period.around(it.period_end, cycle).number < open,
-    it => it.hauler == hauler and period.has(it.period_end),
-  )
-  same_within(
-    was.issues,
-    now.issues,
-    it => Period.around(it.period_end, cycle).number < open,
-    it => period.reaches(it.period_end),
+  both_have_same_entries(book, after, period, period.number)
+  first_is_kept(
+    book.records.issues,
+    after.records.issues,
+    period,
+    it => it.hauler == hauler and it.billed_in(period.cycle) == period.number,
   )
 }
 
@@ -152,17 +157,13 @@ pub proof fn a_closed_statement_keeps_its_later_payments(
   require are_both_closed(book, after, period)
   claim listed_later(after.records, period, hauler) == listed_later(book.records, period, hauler)
 
-  (was, now, cycle) = (book.records, after.records, period.cycle)
-  open = if keeps_closed(was, now) { was.first_open() } else { now.first_open() }
-  same_within(
-    was.later_lists,
-    now.later_lists,
-    it => Period.around(it.period_end, cycle).number < open,
-    it => period.has(it.period_end),
+  both_have_same_entries(book, after, period, period.number)
+  first_is_kept(
+    book.records.later_lists,
+    after.records.later_lists,
+    period,
+    it => it.billed_in(period.cycle) == period.number,
   )
-  prove period.number < was.first_open() and period.number < now.first_open()
-  prove now.later_lists.first_where(it => period.has(it.period_end))
-    == was.later_lists.first_where(it => period.has(it.period_end))
 }
 
 pub proof fn a_closed_statement_keeps_its_payments_and_late_loads(

@@ -1,31 +1,30 @@
 // Closing a period, which keeps its figures as they were sent, and reopening it.
 import time { Date }
 import ./book { Problem, agree }
-import ./filters { filter_twice, map_keeps }
+import ./filters { map_keeps }
 import ./network { Network, first_day_ever, last_day_ever }
-import ./period { Period }
+import ./period { Billed, Period }
 import ./records { Cost, Load, Payment, Records }
 
 // Whether `after` has all that `before` has closed, just as it was: the billing cycle, the bills,
 // loads and payments that its closed periods have billed, those loads' routes, the moves, and
 // the statements' numbers, dates and lists of later payments.
 pub spec fn keeps_closed(before: Records, after: Records) -> Bool {
-  (cycle, open) = (before.details.cycle, before.first_open())
   before.closed_through is none
-    or (after.details.cycle == cycle
-      and after.costs.filter(it => it.billed_in(cycle) < open)
-        == before.costs.filter(it => it.billed_in(cycle) < open)
-      and after.loads.filter(it => it.billed_in(cycle) < open)
-        == before.loads.filter(it => it.billed_in(cycle) < open)
-      and after.payments.filter(it => it.billed_in(cycle) < open)
-        == before.payments.filter(it => it.billed_in(cycle) < open)
-      and after.road.moves.filter(it => Period.around(it.date, cycle).number < open)
-        == before.road.moves.filter(it => Period.around(it.date, cycle).number < open)
-      and after.issues.filter(it => Period.around(it.period_end, cycle).number < open)
-        == before.issues.filter(it => Period.around(it.period_end, cycle).number < open)
-      and after.later_lists.filter(it => Period.around(it.period_end, cycle).number < open)
-        == before.later_lists.filter(it => Period.around(it.period_end, cycle).number < open)
+    or (after.details.cycle == before.details.cycle
+      and keeps_all(before, before.costs, after.costs)
+      and keeps_all(before, before.loads, after.loads)
+      and keeps_all(before, before.payments, after.payments)
+      and keeps_all(before, before.road.moves, after.road.moves)
+      and keeps_all(before, before.issues, after.issues)
+      and keeps_all(before, before.later_lists, after.later_lists)
       and keeps_routes(before, after.road))
+}
+
+// Whether two lists have the same items in the periods that `records` has closed.
+pub spec fn keeps_all<T: Billed>(records: Records, was: [T], now: [T]) -> Bool {
+  (cycle, open) = (records.details.cycle, records.first_open())
+  now.filter(it => it.billed_in(cycle) < open) == was.filter(it => it.billed_in(cycle) < open)
 }
 
 spec fn keeps_routes(before: Records, road: Network) -> Bool {
@@ -41,49 +40,26 @@ pub fn check_closed(before: Records, after: Records) {
   claim succeeds == keeps_closed(before, after)
 
   latest = before.latest_closed() else return
-  cycle = before.details.cycle
-  if after.details.cycle != cycle { fail Problem.cycle_is_closed(latest) }
-  check_entries(before, before.costs, after.costs, it => it.billed_in(cycle))
-  check_entries(before, before.loads, after.loads, it => it.billed_in(cycle))
-  check_entries(before, before.payments, after.payments, it => it.billed_in(cycle))
-  check_entries(
-    before,
-    before.road.moves,
-    after.road.moves,
-    it => Period.around(it.date, cycle).number,
-  )
-  check_entries(
-    before,
-    before.issues,
-    after.issues,
-    it => Period.around(it.period_end, cycle).number,
-  )
-  check_entries(
-    before,
-    before.later_lists,
-    after.later_lists,
-    it => Period.around(it.period_end, cycle).number,
-  )
+  if after.details.cycle != before.details.cycle { fail Problem.cycle_is_closed(latest) }
+  check_kept(before, before.costs, after.costs)
+  check_kept(before, before.loads, after.loads)
+  check_kept(before, before.payments, after.payments)
+  check_kept(before, before.road.moves, after.road.moves)
+  check_kept(before, before.issues, after.issues)
+  check_kept(before, before.later_lists, after.later_lists)
   if after.road != before.road { check_routes(before, after.road) }
 }
 
-fn check_entries<T: Equal + Copy + Owned>(
-  records: Records,
-  before: [T],
-  after: [T],
-  number_of: fn(T) -> Int,
-) {
-  open = records.first_open()
-  was = before.filter(it => number_of(it) < open)
-  now = after.filter(it => number_of(it) < open)
+fn check_kept<T: Billed>(records: Records, before: [T], after: [T]) {
+  (was, now) = (records.closed_among(before), records.closed_among(after))
   if was == now { return }
 
-  // The first entry that differs was added, or else was edited or deleted.
+  // The first item that differs was added, or else was edited or deleted.
   var at = 0
   while was.get(at) == now.get(at) { at += 1 }
 
-  entry = if now.size > was.size { now[at] } else { was[at] }
-  fail Problem.closed(Period { cycle: records.details.cycle, number: number_of(entry) })
+  (item, cycle) = (if now.size > was.size { now[at] } else { was[at] }, records.details.cycle)
+  fail Problem.closed(Period { cycle, number: item.billed_in(cycle) })
 }
 
 fn check_routes(before: Records, road: Network) {
@@ -153,79 +129,68 @@ pub fn with_reopened(take records: Records, day: Date) -> Records {
     after_reopening(records, day) returns last and result.closed_through == last
   }
 
-  // Only late marks and the reopened statements' numbers and lists change with it.
-  claim if succeeds {
-    result == Records {
-      ..records,
-      closed_through: result.closed_through,
-      issues: result.issues,
-      later_lists: result.later_lists,
-      costs: result.costs,
-      loads: result.loads,
-      payments: result.payments,
-    }
-      and result.issues == records.issues.filter(
-        it => result.closed_through is some(last) and it.period_end <= last
-      )
-      and result.later_lists == records.later_lists.filter(
-        it => result.closed_through is some(last) and it.period_end <= last
-      )
-      and result.costs.size == records.costs.size
-      and result.loads.size == records.loads.size
-      and result.payments.size == records.payments.size
-      and (every at, it in result.costs {
-        it == Cost { ..records.costs[at], late_after: it.late_after }
-      })
-      and (every at, it in result.loads {
-        it == Load { ..records.loads[at], late_after: it.late_after }
-      })
-      and every at, it in result.payments {
-        it == Payment { ..records.payments[at], late_after: it.late_after }
-      }
-  }
+  claim if succeeds { is_reopening(records, result) }
 
   // The periods that stay closed keep all that they have.
   claim if succeeds and agree(records) { keeps_closed(result, records) }
 
   closed_through = after_reopening(records, day)
-  spec before = records
-  after = Records {
-    ..records,
-    closed_through,
-    issues: records.issues.filter(it => closed_through is some(last) and it.period_end <= last),
-    later_lists: records.later_lists.filter(
-      it => closed_through is some(last) and it.period_end <= last
-    ),
-    costs: records.costs.map(it => cost_left(it, closed_through)),
-    loads: records.loads.map(it => load_left(it, closed_through)),
-    payments: records.payments.map(it => payment_left(it, closed_through)),
-  }
+  proof if agree(records) and closed_through is some(last) { reopening_keeps_closed(records, last) }
+  closed_only_through(records, closed_through)
+}
 
-  proof if agree(before) and closed_through is some(last) {
-    (cycle, open) = (before.details.cycle, after.first_open())
-    prove every date: Date { (date <= last) == (Period.around(date, cycle).number < open) }
-    map_keeps(before.costs, it => cost_left(it, closed_through), it => it.billed_in(cycle) < open)
-    map_keeps(before.loads, it => load_left(it, closed_through), it => it.billed_in(cycle) < open)
-    map_keeps(
-      before.payments,
-      it => payment_left(it, closed_through),
-      it => it.billed_in(cycle) < open,
-    )
-    filter_twice(
-      before.issues,
-      it => closed_through is some(day_closed) and it.period_end <= day_closed,
-      it => Period.around(it.period_end, cycle).number < open,
-      it => Period.around(it.period_end, cycle).number < open,
-    )
-    filter_twice(
-      before.later_lists,
-      it => closed_through is some(day_closed) and it.period_end <= day_closed,
-      it => Period.around(it.period_end, cycle).number < open,
-      it => Period.around(it.period_end, cycle).number < open,
-    )
+// Whether only late marks and the reopened statements' numbers and lists have changed, besides
+// which periods are closed.
+spec fn is_reopening(before: Records, after: Records) -> Bool {
+  (cycle, open) = (before.details.cycle, after.first_open())
+  after == Records {
+    ..before,
+    closed_through: after.closed_through,
+    issues: after.issues,
+    later_lists: after.later_lists,
+    costs: after.costs,
+    loads: after.loads,
+    payments: after.payments,
   }
+    and after.issues == before.issues.filter(it => it.billed_in(cycle) < open)
+    and after.later_lists == before.later_lists.filter(it => it.billed_in(cycle) < open)
+    and after.costs.size == before.costs.size
+    and after.loads.size == before.loads.size
+    and after.payments.size == before.payments.size
+    and (every at, it in after.costs {
+      it == Cost { ..before.costs[at], late_after: it.late_after }
+    })
+    and (every at, it in after.loads {
+      it == Load { ..before.loads[at], late_after: it.late_after }
+    })
+    and every at, it in after.payments {
+      it == Payment { ..before.payments[at], late_after: it.late_after }
+    }
+}
 
-  after
+fn closed_only_through(take records: Records, closed_through: Date?) -> Records {
+  records.closed_through = closed_through
+  records.issues = records.closed_among(records.issues)
+  records.later_lists = records.closed_among(records.later_lists)
+  records.costs = records.costs.map(it => cost_left(it, closed_through))
+  records.loads = records.loads.map(it => load_left(it, closed_through))
+  records.payments = records.payments.map(it => payment_left(it, closed_through))
+  records
+}
+
+proof fn reopening_keeps_closed(before: Records, last: Date) {
+  require agree(before) and last == Period.around(last, before.details.cycle).last_day()
+
+  spec after = closed_only_through(before, last)
+  claim keeps_closed(after, before)
+
+  (cycle, open) = (before.details.cycle, after.first_open())
+  prove every date: Date { (date <= last) == (cycle.number_of(date) < open) }
+  map_keeps(before.costs, it => cost_left(it, last), it => it.billed_in(cycle) < open)
+  map_keeps(before.loads, it => load_left(it, last), it => it.billed_in(cycle) < open)
+  map_keeps(before.payments, it => payment_left(it, last), it => it.billed_in(cycle) < open)
+  filter_all(after.issues, it => it.billed_in(cycle) < open)
+  filter_all(after.later_lists, it => it.billed_in(cycle) < open)
 }
 
 fn cost_left(it: Cost, closed_through: Date?) -> Cost {

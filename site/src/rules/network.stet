@@ -3,13 +3,17 @@
 // day's Road.
 import json { Json }
 import time { Date }
-import ./period { Period }
+import ./period { Billed, Cycle, Period }
 import ./records { Load }
 import ./road { Road, Stretch, StretchId }
 
 // From `date` on, the stretch branches from `parent`, or from the mill if that's none.
 pub data Move { stretch: StretchId, date: Date, parent: StretchId? = none }
 pub Move is Json
+
+pub Move is Billed {
+  fn billed_in(self, cycle: Cycle) -> Int { cycle.number_of(@date) }
+}
 
 pub fn Move.is_of(self, stretch: StretchId, date: Date) -> Bool {
   @stretch == stretch and @date == date

@@ -87,5 +87,7 @@ fn to_number(book: Book, end: Int) -> List<(Period, HaulerId)> {
 }
 
 pub fn issue_for(records: Records, period: Period, hauler: HaulerId) -> Issue? {
-  records.issues.first_where(it => it.hauler == hauler and period.has(it.period_end))
+  records.issues.first_where(
+    it => it.hauler == hauler and it.billed_in(period.cycle) == period.number
+  )
 }

@@ -46,6 +46,7 @@ test "a saved book isn't read if a number could be given twice" {
   for damaged in [
     Records { ..records, last_number: 4 },
     Records { ..records, closed_through: day("2026-03-31") },
+    Records { ..records, closed_through: day("2026-06-29") },
     Records { ..records, issues: records.issues.map(it => Issue { ..it, number: 1 }) },
   ] {
     expect json.try_decode<Book>(json.encode(damaged)) is none

@@ -22,6 +22,13 @@ pub fn Period.around(date: Date, cycle: Cycle) -> Period {
   Period { cycle, number: month_number(date) / cycle.months }
 }
 
+// The number of the period that has a date in it.
+pub fn Cycle.number_of(self, date: Date) -> Int {
+  claim result == Period.around(date, self).number
+
+  month_number(date) / @months
+}
+
 pub fn Period.has(self, date: Date) -> Bool {
   claim result == (@first_month() <= month_number(date) < @first_month() + @cycle.months)
 
@@ -30,6 +37,10 @@ pub fn Period.has(self, date: Date) -> Bool {
 
 // Whether a date is in this period or an earlier one.
 pub fn Period.reaches(self, date: Date) -> Bool { month_number(date) / @cycle.months <= @number }
+
+// A record that belongs to one period, and can't change while that's closed. `billed_in` returns
+// that period's number.
+pub trait Billed: Equal + Copy + Owned { billed_in(self, cycle: Cycle) -> Int }
 
 // Periods leave no gaps and never overlap, so nothing that has a date is billed twice or missed.
 pub proof fn a_date_is_in_one_period(date: Date, period: Period) {

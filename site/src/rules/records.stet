@@ -3,7 +3,7 @@ import json { Json }
 import time { Date }
 import unicode
 import ./network { Network }
-import ./period { Cycle, Period }
+import ./period { Billed, Cycle, Period }
 import ./road { StretchId }
 
 pub type Money = Decimal(2)
@@ -32,8 +32,8 @@ pub Kind is Json
 // `late_after` is then the last day that was closed, and the period after that day carries it. This
 // returns the number of the period whose statements have the entry.
 pub fn billing_number(date: Date, late_after: Date?, cycle: Cycle) -> Int {
-  closed_day = late_after else return Period.around(date, cycle).number
-  Period.around(closed_day, cycle).number + 1
+  closed_day = late_after else return cycle.number_of(date)
+  cycle.number_of(closed_day) + 1
 }
 
 // `paid_by` is the hauler who settled the bill, or none if the owner did. The bill has an
@@ -53,7 +53,9 @@ pub data Cost {
 
 pub Cost is Json
 
-pub fn Cost.billed_in(self, cycle: Cycle) -> Int { billing_number(@date, @late_after, cycle) }
+pub Cost is Billed {
+  fn billed_in(self, cycle: Cycle) -> Int { billing_number(@date, @late_after, cycle) }
+}
 
 // Which of the bill's installments a period would have, counting from 1.
 pub fn Cost.place_of(self, period: Period) -> Int {
@@ -108,7 +110,9 @@ pub data Load {
 
 pub Load is Json
 
-pub fn Load.billed_in(self, cycle: Cycle) -> Int { billing_number(@date, @late_after, cycle) }
+pub Load is Billed {
+  fn billed_in(self, cycle: Cycle) -> Int { billing_number(@date, @late_after, cycle) }
+}
 
 pub type Direction = payment | refund
 pub Direction is Json
@@ -126,7 +130,9 @@ pub data Payment {
 
 pub Payment is Json
 
-pub fn Payment.billed_in(self, cycle: Cycle) -> Int { billing_number(@date, @late_after, cycle) }
+pub Payment is Billed {
+  fn billed_in(self, cycle: Cycle) -> Int { billing_number(@date, @late_after, cycle) }
+}
 
 // What it adds to the hauler's balance.
 pub fn Payment.effect(self) -> Money {
@@ -140,10 +146,18 @@ pub fn Payment.effect(self) -> Money {
 pub data Issue { number: Int, hauler: HaulerId, period_end: Date, issued: Date, due: Date }
 pub Issue is Json
 
+pub Issue is Billed {
+  fn billed_in(self, cycle: Cycle) -> Int { cycle.number_of(@period_end) }
+}
+
 // Everyone's payments and refunds that were dated after a period, as they were when it was closed.
 // These are copies, since the entries can change until their own period closes.
 pub data LaterList { period_end: Date, payments: List<Payment> }
 pub LaterList is Json
+
+pub LaterList is Billed {
+  fn billed_in(self, cycle: Cycle) -> Int { cycle.number_of(@period_end) }
+}
 
 pub type DaysToPay = Int where 0 <= it <= 120, "Enter a number of days from 0 to 120."
 pub const usual_days_to_pay = 30
@@ -235,6 +249,12 @@ pub fn Records.is_closed(self, date: Date) -> Bool {
 
 // The number of the earliest open period.
 pub fn Records.first_open(self) -> Int { (@latest_closed() else return 0).number + 1 }
+
+// Those of `items` that belong to a closed period.
+pub fn Records.closed_among<T: Billed>(self, items: [T]) -> List<T> {
+  (cycle, open) = (@details.cycle, @first_open())
+  items.filter(it => it.billed_in(cycle) < open)
+}
 
 pub fn Records.payments_after(self, period: Period) -> List<Payment> {
   @payments.filter(it => not period.reaches(it.date))

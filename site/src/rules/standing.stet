@@ -77,9 +77,7 @@ fn sent_periods(records: Records, hauler: HaulerId) -> List<Period> {
   numbers = Set.of(
     records.loads.filter(it => it.hauler == hauler).map(it => it.billed_in(cycle))
       + records.costs.filter(it => it.paid_by == hauler).map(it => it.billed_in(cycle))
-      + records.issues
-        .filter(it => it.hauler == hauler)
-        .map(it => Period.around(it.period_end, cycle).number)
+      + records.issues.filter(it => it.hauler == hauler).map(it => it.billed_in(cycle))
   )
 
   var periods = List<Period>()

@@ -36,7 +36,7 @@ action reopen() {
 
   var detail =
     "Its figures can then change, so statements that you've already sent must be replaced."
-  if seen.records.issues.any(it => period.has(it.period_end)) {
+  if seen.records.issues.any(it => it.billed_in(period.cycle) == period.number) {
     detail += " Their numbers are canceled, and won't be used again."
   }
 
