@@ -76,7 +76,7 @@ pub spec fn is_account_for(ledger: Ledger, period: Period, position: Size, it: A
       == payments_in(ledger.book, period.number, position)
     and it.adjustments.sum(part => part.share.units - part.credit.units)
       == records.every_installment()
-        .sum(bill => adjustment(ledger.book, bill, period.number, position))
+        .sum(installment => adjustment(ledger.book, installment, period.number, position))
     and it.late_loads == ledger.late_loads(period.number, position)
     and it.later_payments == listed_later(records, period, records.haulers[position].id)
 }

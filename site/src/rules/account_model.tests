@@ -21,7 +21,7 @@ const owner = 3
 
 // A bill and its installment's quarter, the changes in its share and credit, and the payer's usage
 // out of everyone's.
-data Adjustment { bill: (CostId, Int), share: Int, credit: Int, usage: (Int, Int) }
+data Adjustment { installment: (CostId, Int), share: Int, credit: Int, usage: (Int, Int) }
 
 data Sheet {
   number: Int? = none,
@@ -69,7 +69,7 @@ fn drafted(records: Records, at: Int, last: Folder) -> Folder {
         } else if (share, credit) != (old_share, old_credit) {
           usages = records.haulers.map(it => plain.usage(records, cost, it.id, at: own)) + [0]
           sheet.adjustments.push(Adjustment {
-            bill: (cost.id, own),
+            installment: (cost.id, own),
             share: share - old_share,
             credit: credit - old_credit,
             usage: (usages[payer], usages.sum()),
@@ -131,7 +131,7 @@ fn expect_same_sheets(book: Book, clerk: Clerk) {
       }
 
       expect parts.map(it => Adjustment {
-        bill: (it.bill.cost.id, quarter(it.bill.period.first_day())),
+        installment: (it.installment.cost.id, quarter(it.installment.period.first_day())),
         share: it.share.units,
         credit: it.credit.units,
         usage: (it.weight, it.total_weight),

@@ -8,41 +8,51 @@ import ./settlement { share_cents }
 import ./sharing { Split, counted_loads, counts_toward, split_among }
 
 // An installment's split by the usual rules, among the loads that a period's statements know of.
-pub fn split_by(book: Book, bill: Installment, number: Int) -> Split {
-  counted = counted_loads(book, bill.period, bill.cost)
+pub fn split_by(book: Book, installment: Installment, number: Int) -> Split {
+  counted = counted_loads(book, installment.period, installment.cost)
   known = counted.filter(it => it.billed_in(book.records.details.cycle) <= number)
-  split_among(book.records.haulers.map(it => it.id), bill.period, bill.cost, known)
+  split_among(book.records.haulers.map(it => it.id), installment.period, installment.cost, known)
 }
 
 // A payer's charge for an installment with all its adjustments up to a period, in cents.
-pub spec fn share_by(book: Book, bill: Installment, number: Int, payer: Size?) -> Int {
-  if number < bill.billed_in() { return 0 }
-  share_cents(split_by(book, bill, number), payer)
+pub spec fn share_by(book: Book, installment: Installment, number: Int, payer: Size?) -> Int {
+  if number < installment.billed_in() { return 0 }
+  share_cents(split_by(book, installment, number), payer)
 }
 
 // The weight that a payer's share then rests on, and everyone's together.
-pub spec fn weights_by(book: Book, bill: Installment, number: Int, payer: Size?) -> (Int, Int) {
-  if number < bill.billed_in() { return (0, 0) }
-  shares = split_by(book, bill, number).shares
+pub spec fn weights_by(
+  book: Book,
+  installment: Installment,
+  number: Int,
+  payer: Size?,
+) -> (Int, Int) {
+  if number < installment.billed_in() { return (0, 0) }
+  shares = split_by(book, installment, number).shares
   own = if payer is some(at) and at < shares.size { shares[at].weight } else { 0 }
   (own, shares.sum(share => share.weight))
 }
 
 // A hauler who paid is credited the whole bill with its first installment. Any other installment is
 // the owner's outlay.
-pub spec fn credit_by(book: Book, bill: Installment, number: Int, payer: Size?) -> Int {
-  if number < bill.billed_in() { return 0 }
-  credited = if bill.period.has(bill.cost.date) { bill.cost.paid_by } else { none }
-  at = payer else return if credited is none { bill.amount().units } else { 0 }
+pub spec fn credit_by(book: Book, installment: Installment, number: Int, payer: Size?) -> Int {
+  if number < installment.billed_in() { return 0 }
+  credited = if installment.period.has(installment.cost.date) {
+    installment.cost.paid_by
+  } else {
+    none
+  }
+
+  at = payer else return if credited is none { installment.amount().units } else { 0 }
   if at < book.records.haulers.size and credited == book.records.haulers[at].id {
-    bill.cost.amount.units
+    installment.cost.amount.units
   } else {
     0
   }
 }
 
-pub spec fn net_by(book: Book, bill: Installment, number: Int, payer: Size?) -> Int {
-  share_by(book, bill, number, payer) - credit_by(book, bill, number, payer)
+pub spec fn net_by(book: Book, installment: Installment, number: Int, payer: Size?) -> Int {
+  share_by(book, installment, number, payer) - credit_by(book, installment, number, payer)
 }
 
 // What a hauler's payments and refunds add to their balance up to a period, and in just that one.
@@ -72,7 +82,7 @@ pub spec fn payments_in(book: Book, number: Int, position: Size) -> Int {
 pub spec fn owed_by(book: Book, number: Int, position: Size) -> Int {
   require position < book.records.haulers.size
 
-  book.records.every_installment().sum(bill => net_by(book, bill, number, position))
+  book.records.every_installment().sum(it => net_by(book, it, number, position))
     + payments_by(book, number, position)
 }
 

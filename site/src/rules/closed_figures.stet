@@ -215,7 +215,7 @@ pub proof fn a_closed_statement_keeps_its_balances(
   balance_is_kept(book, after, period.number, position)
 }
 
-// The same bills are adjusted for each payer, by the same amounts and with the same weights.
+// The same installments are adjusted for each payer, by the same amounts and with the same weights.
 pub proof fn a_closed_statement_keeps_its_adjustments(
   book: Book,
   after: Book,
@@ -235,12 +235,12 @@ pub proof fn a_closed_statement_keeps_its_adjustments(
   // An adjustment is the difference of two figures, and both are kept.
   both_have_same_entries(book, after, period, number - 1)
   both_have_same_entries(book, after, period, number)
-  prove every bill: Installment {
-    is_billed_alike(book, after, bill, number, payer)
-      and is_billed_alike(book, after, bill, number - 1, payer)
+  prove every installment: Installment {
+    is_billed_alike(book, after, installment, number, payer)
+      and is_billed_alike(book, after, installment, number - 1, payer)
   } by {
-    bill_is_kept(book, after, bill, number, payer)
-    bill_is_kept(book, after, bill, number - 1, payer)
+    installment_is_kept(book, after, installment, number, payer)
+    installment_is_kept(book, after, installment, number - 1, payer)
   }
 
   installments_of_billed(was.costs, cycle, number)
@@ -306,20 +306,27 @@ proof fn counted_are_kept(book: Book, after: Book, period: Period, cost: Cost, n
 spec fn is_billed_alike(
   book: Book,
   after: Book,
-  bill: Installment,
+  installment: Installment,
   number: Int,
   payer: Size?,
 ) -> Bool {
-  share_by(after, bill, number, payer) == share_by(book, bill, number, payer)
-    and credit_by(after, bill, number, payer) == credit_by(book, bill, number, payer)
-    and weights_by(after, bill, number, payer) == weights_by(book, bill, number, payer)
+  share_by(after, installment, number, payer) == share_by(book, installment, number, payer)
+    and credit_by(after, installment, number, payer) == credit_by(book, installment, number, payer)
+    and weights_by(after, installment, number, payer)
+      == weights_by(book, installment, number, payer)
 }
 
-proof fn bill_is_kept(book: Book, after: Book, bill: Installment, number: Int, payer: Size?) {
+proof fn installment_is_kept(
+  book: Book,
+  after: Book,
+  installment: Installment,
+  number: Int,
+  payer: Size?,
+) {
   require have_same_entries(book, after, number) and have_same_haulers(book, after)
-  claim is_billed_alike(book, after, bill, number, payer)
+  claim is_billed_alike(book, after, installment, number, payer)
 
-  (cost, period, cycle) = (bill.cost, bill.period, book.records.details.cycle)
+  (cost, period, cycle) = (installment.cost, installment.period, book.records.details.cycle)
   counted_are_kept(book, after, period, cost, number)
   filter_twice(
     book.records.loads,
@@ -333,7 +340,7 @@ proof fn bill_is_kept(book: Book, after: Book, bill: Installment, number: Int, p
     it => it.billed_in(cycle) <= number,
     it => counts_toward(after, period, cost, it) and it.billed_in(cycle) <= number,
   )
-  prove split_by(after, bill, number) == split_by(book, bill, number)
+  prove split_by(after, installment, number) == split_by(book, installment, number)
 }
 
 proof fn balance_is_kept(book: Book, after: Book, number: Int, position: Size) {
@@ -344,10 +351,10 @@ proof fn balance_is_kept(book: Book, after: Book, number: Int, position: Size) {
   (was, now, cycle) = (book.records, after.records, book.records.details.cycle)
   hauler = was.haulers[position].id
   prove now.haulers[position].id == hauler
-  prove every bill in now.every_installment() {
-    net_by(after, bill, number, position) == net_by(book, bill, number, position)
+  prove every installment in now.every_installment() {
+    net_by(after, installment, number, position) == net_by(book, installment, number, position)
   } by {
-    bill_is_kept(book, after, bill, number, position)
+    installment_is_kept(book, after, installment, number, position)
   }
 
   installments_of_billed(was.costs, cycle, number)
@@ -356,7 +363,7 @@ proof fn balance_is_kept(book: Book, after: Book, number: Int, position: Size) {
     was.every_installment(),
     now.every_installment(),
     it => it.cost.billed_in(cycle) <= number,
-    bill => net_by(book, bill, number, position),
+    it => net_by(book, it, number, position),
   )
   same_sums(
     was.payments,

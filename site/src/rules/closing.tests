@@ -111,9 +111,11 @@ fn figures(book: Book, date: Str) -> List<Text> {
 
     for part in account.adjustments {
       lines.push(
-        "{it.hauler} is adjusted by {part.share} and {part.credit} for {part.bill.cost.id}"
+        "{it.hauler} is adjusted by {part.share} and {part.credit} for {part.installment.cost.id}"
       )
-      lines.push("{it.hauler} has {part.weight} of {part.total_weight} in {part.bill.cost.id}")
+      lines.push(
+        "{it.hauler} has {part.weight} of {part.total_weight} in {part.installment.cost.id}"
+      )
     }
 
     for charge in it.charges {

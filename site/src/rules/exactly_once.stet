@@ -60,21 +60,24 @@ pub proof fn the_latest_balance_is_as_if_on_time(book: Book, number: Int, positi
       - records.costs.sum(cost => if cost.paid_by == hauler { cost.amount.units } else { 0 })
       + records.payments.sum(it => if it.hauler == hauler { it.effect().units } else { 0 })
 
-  prove every bill in records.every_installment() {
-    split_by(book, bill, number) == split(book, bill.period, bill.cost)
+  prove every installment in records.every_installment() {
+    split_by(book, installment, number) == split(book, installment.period, installment.cost)
   } by {
-    filter_all(counted_loads(book, bill.period, bill.cost), it => it.billed_in(cycle) <= number)
+    filter_all(
+      counted_loads(book, installment.period, installment.cost),
+      it => it.billed_in(cycle) <= number,
+    )
   }
 
   installments_are_the_books(book)
-  bills = records.every_installment()
-  prove bills.sum(bill => share_by(book, bill, number, position))
-      == bills.sum(it => if it.period.number <= number {
+  installments = records.every_installment()
+  prove installments.sum(it => share_by(book, it, number, position))
+      == installments.sum(it => if it.period.number <= number {
         share_cents(split(book, it.period, it.cost), position)
       } else {
         0
       }) by {
-    prove every it in bills {
+    prove every it in installments {
       share_by(book, it, number, position)
         == if it.period.number <= number {
           share_cents(split(book, it.period, it.cost), position)
@@ -84,49 +87,52 @@ pub proof fn the_latest_balance_is_as_if_on_time(book: Book, number: Int, positi
     }
   }
 
-  prove bills.sum(bill => net_by(book, bill, number, position))
-    == bills.sum(bill => share_by(book, bill, number, position))
-      - bills.sum(bill => credit_by(book, bill, number, position))
+  prove installments.sum(it => net_by(book, it, number, position))
+    == installments.sum(it => share_by(book, it, number, position))
+      - installments.sum(it => credit_by(book, it, number, position))
 
   // Of each bill's installments, just the first has its credit.
-  sum_by_bills(records.costs, cycle, bill => credit_by(book, bill, number, position))
+  sum_by_bills(records.costs, cycle, it => credit_by(book, it, number, position))
   prove every cost in records.costs {
-    cost.installments(cycle).sum(bill => credit_by(book, bill, number, position))
+    cost.installments(cycle).sum(it => credit_by(book, it, number, position))
       == if cost.paid_by == hauler { cost.amount.units } else { 0 }
   } by {
     one_in_a_period(
       cost,
       Period.around(cost.date, cycle),
-      bill => credit_by(book, bill, number, position),
+      it => credit_by(book, it, number, position),
     )
   }
 
-  prove bills.sum(bill => credit_by(book, bill, number, position))
+  prove installments.sum(it => credit_by(book, it, number, position))
     == records.costs.sum(cost => if cost.paid_by == hauler { cost.amount.units } else { 0 })
 }
 
 // What the haulers and the owner have been charged for an installment, with its adjustments.
-spec fn borne_by(book: Book, bill: Installment, number: Int) -> Int {
-  range_list(0, book.records.haulers.size).sum(at => share_by(book, bill, number, at))
-    + share_by(book, bill, number, none)
+spec fn borne_by(book: Book, installment: Installment, number: Int) -> Int {
+  range_list(0, book.records.haulers.size).sum(at => share_by(book, installment, number, at))
+    + share_by(book, installment, number, none)
 }
 
 // From the period that first bills it, an installment's charges and adjustments come to all of it.
-pub proof fn an_installment_adds_up(book: Book, bill: Installment, number: Int) {
-  claim borne_by(book, bill, number)
-    == if bill.billed_in() <= number { bill.amount().units } else { 0 }
+pub proof fn an_installment_adds_up(book: Book, installment: Installment, number: Int) {
+  claim borne_by(book, installment, number)
+    == if installment.billed_in() <= number { installment.amount().units } else { 0 }
 }
 
 // Once its last installment has been billed, a bill's charges and adjustments come to its cost.
 pub proof fn a_bill_adds_up(book: Book, cost: Cost, number: Int) {
-  spec bills = cost.installments(book.records.details.cycle)
+  spec installments = cost.installments(book.records.details.cycle)
 
-  require book.records.costs.has(cost) and every bill in bills { bill.billed_in() <= number }
+  require book.records.costs.has(cost)
+    and every installment in installments { installment.billed_in() <= number }
 
-  claim bills.sum(bill => borne_by(book, bill, number)) == cost.amount.units
+  claim installments.sum(it => borne_by(book, it, number)) == cost.amount.units
 
-  prove every bill in bills { borne_by(book, bill, number) == bill.amount().units } by {
-    an_installment_adds_up(book, bill, number)
+  prove every installment in installments {
+    borne_by(book, installment, number) == installment.amount().units
+  } by {
+    an_installment_adds_up(book, installment, number)
   }
 
   installments_add_up(book, cost, book.records.details.cycle)
@@ -147,15 +153,15 @@ pub proof fn a_period_splits_its_own_bills(book: Book, period: Period, cost: Cos
   )
 }
 
-// What a bill adds to the statement for its own period.
-spec fn own_part(book: Book, bill: Installment, number: Int, position: Size) -> Int {
-  if bill.period.number == number { net_by(book, bill, number, position) } else { 0 }
+// What an installment adds to the statement for its own period.
+spec fn own_part(book: Book, installment: Installment, number: Int, position: Size) -> Int {
+  if installment.period.number == number { net_by(book, installment, number, position) } else { 0 }
 }
 
 proof fn own_bills_add_up(book: Book, period: Period, position: Size) {
   require period.cycle == book.records.details.cycle and position < book.records.haulers.size
   claim statement_for(settle(book.known_in(period), period), position).balance.units
-    == book.records.every_installment().sum(bill => own_part(book, bill, period.number, position))
+    == book.records.every_installment().sum(it => own_part(book, it, period.number, position))
 
   (known, costs) = (book.known_in(period), book.records.costs)
   hauler = book.records.haulers[position].id
@@ -189,16 +195,16 @@ proof fn own_bills_add_up(book: Book, period: Period, position: Size) {
       - own.sum(cost => credit_by(book, Installment { cost, period }, period.number, position))
 
   // Those bills have just the installments that are the period's own.
-  sum_by_bills(costs, period.cycle, bill => own_part(book, bill, period.number, position))
+  sum_by_bills(costs, period.cycle, it => own_part(book, it, period.number, position))
   prove every cost in costs {
-    cost.installments(period.cycle).sum(bill => own_part(book, bill, period.number, position))
+    cost.installments(period.cycle).sum(it => own_part(book, it, period.number, position))
       == if cost.falls_in(period) and cost.billed_in(period.cycle) <= period.number {
         net_by(book, Installment { cost, period }, period.number, position)
       } else {
         0
       }
   } by {
-    one_in_a_period(cost, period, bill => net_by(book, bill, period.number, position))
+    one_in_a_period(cost, period, it => net_by(book, it, period.number, position))
   }
 
   filter_sum(
@@ -208,28 +214,27 @@ proof fn own_bills_add_up(book: Book, period: Period, position: Size) {
   )
   prove own.sum(cost => net_by(book, Installment { cost, period }, period.number, position))
     == costs.sum(
-      cost => cost.installments(period.cycle)
-        .sum(bill => own_part(book, bill, period.number, position))
+      cost => cost.installments(period.cycle).sum(it => own_part(book, it, period.number, position))
     )
   prove own.sum(cost => net_by(book, Installment { cost, period }, period.number, position))
-    == book.records.every_installment().sum(bill => own_part(book, bill, period.number, position))
+    == book.records.every_installment().sum(it => own_part(book, it, period.number, position))
 }
 
 proof fn a_period_adds(book: Book, number: Size, position: Size) {
   require position < book.records.haulers.size
 
-  spec bills = book.records.every_installment()
+  spec installments = book.records.every_installment()
   claim owed_by(book, number, position)
     == owed_by(book, number - 1, position)
-      + bills.sum(bill => own_part(book, bill, number, position))
-      + bills.sum(bill => adjustment(book, bill, number, position))
+      + installments.sum(it => own_part(book, it, number, position))
+      + installments.sum(it => adjustment(book, it, number, position))
       + payments_in(book, number, position)
 
-  prove every bill in bills {
-    net_by(book, bill, number, position)
-      == net_by(book, bill, number - 1, position)
-        + own_part(book, bill, number, position)
-        + adjustment(book, bill, number, position)
+  prove every installment in installments {
+    net_by(book, installment, number, position)
+      == net_by(book, installment, number - 1, position)
+        + own_part(book, installment, number, position)
+        + adjustment(book, installment, number, position)
   }
 
   prove payments_by(book, number, position)

@@ -1,6 +1,6 @@
-// What has been billed to each payer by any period, as late entries change the bills' splits. Each
-// installment is a bill of its own here. A period is given by its number, and a payer by their
-// place in the book, or none for the owner.
+// What has been billed to each payer by any period, as late entries change how installments are
+// split. A period is given by its number, and a payer by their place in the book, or none for the
+// owner.
 import time { Date }
 import ./billed { credit_by, net_by, owed_by, payments_in, share_by, split_by, weights_by }
 import ./book { Book }
@@ -8,30 +8,36 @@ import ./records { Installment, Load, Money, Payment }
 import ./sharing { Split, counted_loads, split_among }
 import ./statement { is_credited, owners_outlay }
 
-// A payer's share of a bill and their credit for paying it, or a change in those. Their whole share
-// is now for `weight` out of `total_weight`.
-pub data Part { bill: Installment, share: Money, credit: Money, weight: Int, total_weight: Int }
+// A payer's share of an installment and their credit for paying it, or a change in those. Their
+// whole share is now for `weight` out of `total_weight`.
+pub data Part {
+  installment: Installment,
+  share: Money,
+  credit: Money,
+  weight: Int,
+  total_weight: Int,
+}
 
 pub fn Part.net(self) -> Money { @share - @credit }
 
-// A bill's split from one period on, until a late load changes it.
+// An installment's split from one period on, until a late load changes it.
 data Version { since: Int, split: Split }
 
-data History { bill: Installment, versions: List<Version> }
+data History { installment: Installment, versions: List<Version> }
 
 pub type Ledger { pub readonly book: Book, histories: List<History> }
-  claim @histories.map(it => it.bill) == @book.records.every_installment()
+  claim @histories.map(it => it.installment) == @book.records.every_installment()
   claim every it in @histories { is_whole(@book, it) }
 
-// A history begins when its bill is first billed, and has a version for each later change.
+// A history begins when its installment is first billed, and has a version for each later change.
 spec fn is_whole(book: Book, history: History) -> Bool {
-  (bill, cycle) = (history.bill, book.records.details.cycle)
-  (any it in history.versions { it.since == bill.billed_in() })
+  (installment, cycle) = (history.installment, book.records.details.cycle)
+  (any it in history.versions { it.since == installment.billed_in() })
     and (every it in history.versions {
-      it.since >= bill.billed_in() and it.split == split_by(book, bill, it.since)
+      it.since >= installment.billed_in() and it.split == split_by(book, installment, it.since)
     })
-    and every load in counted_loads(book, bill.period, bill.cost) {
-      load.billed_in(cycle) <= bill.billed_in()
+    and every load in counted_loads(book, installment.period, installment.cost) {
+      load.billed_in(cycle) <= installment.billed_in()
         or any it in history.versions { it.since == load.billed_in(cycle) }
     }
 }
@@ -40,36 +46,33 @@ pub fn Ledger.of(book: Book) -> Ledger {
   claim result.book == book
 
   last_load = book.records.loads.map(it => it.date).max()
-  Ledger {
-    book,
-    histories: book.records.installments().map(bill => history_of(book, bill, last_load)),
-  }
+  Ledger { book, histories: book.records.installments().map(it => history_of(book, it, last_load)) }
 }
 
 // Most installments of a long spread are still to come, and have no loads to look through.
-fn counted_for(book: Book, bill: Installment, last_load: Date?) -> List<Load> {
+fn counted_for(book: Book, installment: Installment, last_load: Date?) -> List<Load> {
   proved require is_after_loads(book, last_load)
-  claim result == counted_loads(book, bill.period, bill.cost)
+  claim result == counted_loads(book, installment.period, installment.cost)
 
   day = last_load else return []
-  if day < bill.period.first_day() { return [] }
-  counted_loads(book, bill.period, bill.cost)
+  if day < installment.period.first_day() { return [] }
+  counted_loads(book, installment.period, installment.cost)
 }
 
 spec fn is_after_loads(book: Book, last_load: Date?) -> Bool {
   every load in book.records.loads { last_load is some(day) and load.date <= day }
 }
 
-fn history_of(book: Book, bill: Installment, last_load: Date?) -> History {
+fn history_of(book: Book, installment: Installment, last_load: Date?) -> History {
   proved require is_after_loads(book, last_load)
-  claim result.bill == bill and is_whole(book, result)
+  claim result.installment == installment and is_whole(book, result)
 
   cycle = book.records.details.cycle
   haulers = book.records.haulers.map(it => it.id)
-  counted = counted_for(book, bill, last_load)
-  var changes: List<Int> = [bill.billed_in()]
+  counted = counted_for(book, installment, last_load)
+  var changes: List<Int> = [installment.billed_in()]
   for at, load in counted {
-    invariant changes.size > 0 and changes[0] == bill.billed_in()
+    invariant changes.size > 0 and changes[0] == installment.billed_in()
     invariant every it in changes { it >= changes[0] }
     invariant every it in counted[..at] {
       it.billed_in(cycle) <= changes[0] or changes.has(it.billed_in(cycle))
@@ -83,30 +86,31 @@ fn history_of(book: Book, bill: Installment, last_load: Date?) -> History {
     since,
     split: split_among(
       haulers,
-      bill.period,
-      bill.cost,
+      installment.period,
+      installment.cost,
       counted.filter(it => it.billed_in(cycle) <= since),
     ),
   })
 
-  History { bill, versions }
+  History { installment, versions }
 }
 
 // What the statements up to a period have billed to a payer, adjustments included.
 fn Ledger.part_by(self, history: History, number: Int, payer: Size?) -> Part {
   proved require is_whole(@book, history)
-  claim result.bill == history.bill
-  claim result.share.units == share_by(@book, history.bill, number, payer)
-  claim result.credit.units == credit_by(@book, history.bill, number, payer)
-  claim (result.weight, result.total_weight) == weights_by(@book, history.bill, number, payer)
+  claim result.installment == history.installment
+  claim result.share.units == share_by(@book, history.installment, number, payer)
+  claim result.credit.units == credit_by(@book, history.installment, number, payer)
+  claim (result.weight, result.total_weight)
+    == weights_by(@book, history.installment, number, payer)
 
-  bill = history.bill
+  installment = history.installment
   version = history.versions.filter(it => it.since <= number).max_by(it => it.since)
-    else return Part { bill, share: 0, credit: 0, weight: 0, total_weight: 0 }
+    else return Part { installment, share: 0, credit: 0, weight: 0, total_weight: 0 }
 
   // No load has been billed since that version.
   proof filter_same(
-    counted_loads(@book, bill.period, bill.cost),
+    counted_loads(@book, installment.period, installment.cost),
     it => it.billed_in(@book.records.details.cycle) <= version.since,
     it => it.billed_in(@book.records.details.cycle) <= number,
   )
@@ -118,16 +122,16 @@ fn Ledger.part_by(self, history: History, number: Int, payer: Size?) -> Part {
   }
 
   credit: Money = if payer is some(at) {
-    if is_credited(bill.cost, @book.records.haulers[at].id, bill.period) {
-      bill.cost.amount
+    if is_credited(installment.cost, @book.records.haulers[at].id, installment.period) {
+      installment.cost.amount
     } else {
       0
     }
   } else {
-    owners_outlay(bill.cost, bill.period)
+    owners_outlay(installment.cost, installment.period)
   }
 
-  Part { bill, share, credit, weight, total_weight: version.split.total_weight() }
+  Part { installment, share, credit, weight, total_weight: version.split.total_weight() }
 }
 
 // A hauler's balance at the end of a period.
@@ -142,7 +146,7 @@ pub fn Ledger.balance_by(self, number: Int, position: Size) -> Money {
   var billed: Money = 0
   for at, history in @histories {
     invariant billed.units
-      == @book.records.every_installment()[..at].sum(bill => net_by(@book, bill, number, position))
+      == @book.records.every_installment()[..at].sum(it => net_by(@book, it, number, position))
 
     billed += @part_by(history, number, position).net()
   }
@@ -150,48 +154,52 @@ pub fn Ledger.balance_by(self, number: Int, position: Size) -> Money {
   billed + payments.sum(it => it.effect())
 }
 
-pub spec fn is_adjusted(book: Book, bill: Installment, number: Int, payer: Size?) -> Bool {
-  bill.period.number < number
-    and (share_by(book, bill, number, payer) != share_by(book, bill, number - 1, payer)
-      or credit_by(book, bill, number, payer) != credit_by(book, bill, number - 1, payer))
+pub spec fn is_adjusted(book: Book, installment: Installment, number: Int, payer: Size?) -> Bool {
+  installment.period.number < number
+    and (share_by(book, installment, number, payer)
+        != share_by(book, installment, number - 1, payer)
+      or credit_by(book, installment, number, payer)
+        != credit_by(book, installment, number - 1, payer))
 }
 
 // Whether a part is what should have been billed by now, less what already has been, and has the
 // weights that are known by now.
 pub spec fn is_change(book: Book, it: Part, number: Int, payer: Size?) -> Bool {
   it.share.units
-      == share_by(book, it.bill, number, payer) - share_by(book, it.bill, number - 1, payer)
+      == share_by(book, it.installment, number, payer)
+        - share_by(book, it.installment, number - 1, payer)
     and it.credit.units
-      == credit_by(book, it.bill, number, payer) - credit_by(book, it.bill, number - 1, payer)
-    and (it.weight, it.total_weight) == weights_by(book, it.bill, number, payer)
+      == credit_by(book, it.installment, number, payer)
+        - credit_by(book, it.installment, number - 1, payer)
+    and (it.weight, it.total_weight) == weights_by(book, it.installment, number, payer)
 }
 
-pub spec fn adjustment(book: Book, bill: Installment, number: Int, payer: Size?) -> Int {
-  if bill.period.number >= number { return 0 }
-  net_by(book, bill, number, payer) - net_by(book, bill, number - 1, payer)
+pub spec fn adjustment(book: Book, installment: Installment, number: Int, payer: Size?) -> Int {
+  if installment.period.number >= number { return 0 }
+  net_by(book, installment, number, payer) - net_by(book, installment, number - 1, payer)
 }
 
-// The changes that a period makes to a payer's part of earlier periods' bills.
+// The changes that a period makes to a payer's part of earlier periods' installments.
 pub fn Ledger.adjustments(self, number: Int, payer: Size?) -> List<Part> {
-  // There's a line for each earlier bill whose share or credit changes, and for no other.
-  claim result.map(it => it.bill)
-    == @book.records.every_installment().filter(bill => is_adjusted(@book, bill, number, payer))
+  // There's a line for each earlier installment whose share or credit changes, and for no other.
+  claim result.map(it => it.installment)
+    == @book.records.every_installment().filter(it => is_adjusted(@book, it, number, payer))
   claim every it in result { is_change(@book, it, number, payer) }
   claim result.sum(it => it.share.units - it.credit.units)
-    == @book.records.every_installment().sum(bill => adjustment(@book, bill, number, payer))
+    == @book.records.every_installment().sum(it => adjustment(@book, it, number, payer))
 
   var parts = List<Part>()
   for at, history in @histories {
     spec done = @book.records.every_installment()[..at]
 
-    invariant parts.map(it => it.bill)
-      == done.filter(bill => is_adjusted(@book, bill, number, payer))
+    invariant parts.map(it => it.installment)
+      == done.filter(it => is_adjusted(@book, it, number, payer))
     invariant every it in parts { is_change(@book, it, number, payer) }
     invariant parts.sum(it => it.share.units - it.credit.units)
-      == done.sum(bill => adjustment(@book, bill, number, payer))
+      == done.sum(it => adjustment(@book, it, number, payer))
 
-    prove history.bill == @book.records.every_installment()[at]
-    if history.bill.period.number >= number { continue }
+    prove history.installment == @book.records.every_installment()[at]
+    if history.installment.period.number >= number { continue }
     part = @change_in(history, number, payer)
     if part.share != 0 or part.credit != 0 { parts.push(part) }
   }
@@ -201,7 +209,7 @@ pub fn Ledger.adjustments(self, number: Int, payer: Size?) -> List<Part> {
 
 fn Ledger.change_in(self, history: History, number: Int, payer: Size?) -> Part {
   proved require is_whole(@book, history)
-  claim result.bill == history.bill and is_change(@book, result, number, payer)
+  claim result.installment == history.installment and is_change(@book, result, number, payer)
 
   (was, now) = (@part_by(history, number - 1, payer), @part_by(history, number, payer))
   Part { ..now, share: now.share - was.share, credit: now.credit - was.credit }

@@ -11,7 +11,7 @@ fn balances(book: Book, steps: Int) -> List<Money> {
 
 fn adjustments(book: Book, steps: Int, payer: Size?) -> List<Text> {
   parts = Ledger.of(book).adjustments(spring().number + steps, payer)
-  parts.map(it => "{it.bill.cost.work} {it.share} {it.credit}")
+  parts.map(it => "{it.installment.cost.work} {it.share} {it.credit}")
 }
 
 test "a balance runs on from period to period, with payments and refunds" {

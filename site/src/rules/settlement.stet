@@ -86,7 +86,7 @@ pub fn Settlement.splits_on(self, stretch: StretchId) -> List<Split> {
 }
 
 pub fn Settlement.tally_on(self, stretch: StretchId) -> Tally {
-  spec bills = @splits.filter(it => it.cost.stretch == stretch)
+  spec own = @splits.filter(it => it.cost.stretch == stretch)
 
   // A stretch's charges add up to its cost, to the cent.
   claim result.cost.units == @book.records.costs.sum(cost => if cost.stretch == stretch {
@@ -100,10 +100,10 @@ pub fn Settlement.tally_on(self, stretch: StretchId) -> Tally {
   // Each payer's figure is their own part of the stretch's bills, and nobody else's.
   claim result.charges.size == @book.records.haulers.size
   claim every at, charge in result.charges {
-    charge.units == bills.sum(it => it.shares[at].amount.units)
+    charge.units == own.sum(it => it.shares[at].amount.units)
   }
 
-  claim result.left_to_owner.units == bills.sum(it => it.left_to_owner.units)
+  claim result.left_to_owner.units == own.sum(it => it.left_to_owner.units)
   claim every payer: Size? { result.part_of(payer).units == @cents_on(stretch, payer) }
   claim result.left_to_owner >= 0 and every charge in result.charges { charge >= 0 }
 

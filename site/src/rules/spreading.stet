@@ -43,23 +43,23 @@ pub proof fn installments_are_even(book: Book, cost: Cost, cycle: Cycle) {
 // of theirs that crossed the bridge, over its old limit, in that installment's period.
 pub proof fn only_heavy_loads_bear_an_installment(
   book: Book,
-  bill: Installment,
+  installment: Installment,
   old_limit: Weight,
   number: Int,
   position: Size,
 ) {
-  require bill.cost.kind == :bridge(old_limit) and position < book.records.haulers.size
-  claim share_by(book, bill, number, position) == 0 or any load in book.records.loads {
+  require installment.cost.kind == :bridge(old_limit) and position < book.records.haulers.size
+  claim share_by(book, installment, number, position) == 0 or any load in book.records.loads {
     load.hauler == book.records.haulers[position].id
-      and book.records.road.is_crossed(bill.cost.stretch, load)
+      and book.records.road.is_crossed(installment.cost.stretch, load)
       and load.gross > old_limit
-      and bill.period.has(load.date)
+      and installment.period.has(load.date)
   }
 
   // A share needs a weight, and a weight needs a load that counts.
-  if share_by(book, bill, number, position) != 0 {
-    prove split_by(book, bill, number).shares[position].weight > 0
-    prove any load in counted_loads(book, bill.period, bill.cost) {
+  if share_by(book, installment, number, position) != 0 {
+    prove split_by(book, installment, number).shares[position].weight > 0
+    prove any load in counted_loads(book, installment.period, installment.cost) {
       load.hauler == book.records.haulers[position].id
     }
   }
@@ -76,10 +76,10 @@ pub proof fn one_in_a_period(cost: Cost, period: Period, term: fn(Installment) -
   claim cost.installments(period.cycle).sum(it => if it.period == period { term(it) } else { 0 })
     == if cost.falls_in(period) { term(Installment { cost, period }) } else { 0 }
 
-  bills = cost.installments(period.cycle)
-  prove every at, it in bills { (it.period == period) == (at + 1 == cost.place_of(period)) }
-  prove every n in 0..=bills.size {
-    bills[..n].sum(it => if it.period == period { term(it) } else { 0 })
+  installments = cost.installments(period.cycle)
+  prove every at, it in installments { (it.period == period) == (at + 1 == cost.place_of(period)) }
+  prove every n in 0..=installments.size {
+    installments[..n].sum(it => if it.period == period { term(it) } else { 0 })
       == if 1 <= cost.place_of(period) <= n { term(Installment { cost, period }) } else { 0 }
   }
 }

@@ -47,7 +47,7 @@ pub fn standing_of(ledger: Ledger, position: Size) -> Standing {
   spec book = ledger.book
   claim result.owed.units
     == book.records.every_installment()
-        .sum(bill => net_by(book, bill, book.records.first_open() - 1, position))
+        .sum(it => net_by(book, it, book.records.first_open() - 1, position))
       + book.records.payments.sum(it => if it.hauler == book.records.haulers[position].id {
         it.effect().units
       } else {

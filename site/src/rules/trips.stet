@@ -99,7 +99,7 @@ pub fn trips(settlement: Settlement, statement: Statement) -> List<Trip> {
     }
 
     spec before = all
-    add_parts(edit all, spread(settlement, charge, loads))
+    add_parts(edit all, divide_among_loads(settlement, charge, loads))
 
     // Adding a part leaves the earlier ones as they were.
     prove every done in 0..at {
@@ -129,7 +129,7 @@ fn add_parts(edit all: List<Trip>, parts: [Money]) {
 }
 
 // Divides a charge among the loads that brought it on: wear by their timber, and the rest evenly.
-fn spread(settlement: Settlement, charge: Charge, loads: [Load]) -> List<Money> {
+fn divide_among_loads(settlement: Settlement, charge: Charge, loads: [Load]) -> List<Money> {
   proved require charge.amount >= 0
   claim result.size == loads.size and result.sum(part => part.units) == charge.amount.units
   claim every at, part in result { is_fair_part(settlement, charge, loads, loads[at], part) }

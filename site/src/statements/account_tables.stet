@@ -72,8 +72,8 @@ view PaymentRows(payments: [Payment]) {
 }
 
 // Names the bill that an adjustment is for, and its period.
-pub view AdjustedBill(bill: Installment) {
-  (cost, period) = (bill.cost, bill.period)
+pub view AdjustedBill(installment: Installment) {
+  (cost, period) = (installment.cost, installment.period)
 
   <td>
     "{cost.work} " <small>"{store.stretch_name(cost.stretch)}, {period.title()}"</small>
@@ -98,16 +98,16 @@ pub view Adjustments(account: Account) {
     </thead>
     <tbody>
       for it in account.adjustments.sorted_by(
-        part => (part.bill.cost.date, part.bill.period.number)
+        part => (part.installment.cost.date, part.installment.period.number)
       )
-          key (it.bill.cost.id, it.bill.period.number) {
+          key (it.installment.cost.id, it.installment.period.number) {
         <tr>
-          <AdjustedBill bill={it.bill}/>
+          <AdjustedBill installment={it.installment}/>
           <td>
-            "{basis(it.bill.cost.kind, it.weight, it.total_weight)} "
-            <small class="narrow-only">"Whole bill {dollars(it.bill.amount())}"</small>
+            "{basis(it.installment.cost.kind, it.weight, it.total_weight)} "
+            <small class="narrow-only">"Whole bill {dollars(it.installment.amount())}"</small>
           </td>
-          <td class="figure optional">{dollars(it.bill.amount())}</td>
+          <td class="figure optional">{dollars(it.installment.amount())}</td>
           <td class="figure">{dollars(it.share)}</td>
           <td class="figure">
             {if it.credit == 0 { "–" } else { dollars(it.credit) }}

@@ -138,7 +138,11 @@ fn everyones(accounts: [Account]) -> List<Adjustment> {
   owners = store.ledger.adjustments(store.period.number, none)
     .map(part => Adjustment { payer: store.details.owner, part })
   (haulers + owners).sorted_by(
-    it => (it.part.bill.cost.date, Int(it.part.bill.cost.id), it.part.bill.period.number)
+    it => (
+      it.part.installment.cost.date,
+      Int(it.part.installment.cost.id),
+      it.part.installment.period.number,
+    )
   )
 }
 
@@ -146,7 +150,7 @@ view Adjustments(accounts: [Account]) {
   live all = everyones(accounts)
   live ahead = @all
     .filter(it => it.part.credit != 0)
-    .sum(it => credited_ahead(it.part.bill.cost, it.part.bill.period))
+    .sum(it => credited_ahead(it.part.installment.cost, it.part.installment.period))
 
   if @all.is_empty() { return }
 
@@ -163,7 +167,7 @@ view Adjustments(accounts: [Account]) {
     <tbody>
       for at, it in @all key at {
         <tr>
-          <AdjustedBill bill={it.part.bill}/>
+          <AdjustedBill installment={it.part.installment}/>
           <td>{it.payer}</td>
           <td class="figure">{dollars(it.part.share)}</td>
           <td class="figure">
