@@ -1,13 +1,14 @@
-import ../rules/period { Period }
-import ../rules/records { Cost }
+import ../rules/records { Installment }
 import ../words { dollars }
 
-// Says which installment of a spread upgrade a period has, and of what.
-pub view InstallmentNote(cost: Cost, period: Period) {
+// Says which installment of a spread upgrade this is, and of what.
+pub view InstallmentNote(installment: Installment) {
+  cost = installment.cost
+
   if cost.spread_over == 1 { return }
 
   " "
   <small class="installment">
-    "{cost.place_of(period)} of {cost.spread_over}, of {dollars(cost.amount)}"
+    "{installment.place()} of {cost.spread_over}, of {dollars(cost.amount)}"
   </small>
 }

@@ -2,16 +2,15 @@
 // A period is given by its number, and a payer by their place in the book, or none for the owner.
 import ./book { Book }
 import ./filters { filter_twice }
-import ./period { Period }
-import ./records { Cost, Installment }
+import ./records { Installment }
 import ./settlement { share_cents }
 import ./sharing { Split, counted_loads, counts_toward, split_among }
 
 // An installment's split by the usual rules, among the loads that a period's statements know of.
 pub fn split_by(book: Book, installment: Installment, number: Int) -> Split {
-  counted = counted_loads(book, installment.period, installment.cost)
+  counted = counted_loads(book, installment)
   known = counted.filter(it => it.billed_in(book.records.details.cycle) <= number)
-  split_among(book.records.haulers.map(it => it.id), installment.period, installment.cost, known)
+  split_among(book.records.haulers.map(it => it.id), installment, known)
 }
 
 // A payer's charge for an installment with all its adjustments up to a period, in cents.
@@ -87,16 +86,17 @@ pub spec fn owed_by(book: Book, number: Int, position: Size) -> Int {
 }
 
 // Of a period's own entries, its statements know just those that they bill.
-pub proof fn known_entries(book: Book, period: Period, cost: Cost) {
+pub proof fn known_entries(book: Book, installment: Installment) {
+  spec period = installment.period
   spec known = book.known_in(period)
   spec cycle = period.cycle
   claim known.records.costs.filter(it => it.falls_in(period))
     == book.records.costs.filter(it => it.falls_in(period) and it.billed_in(cycle) <= period.number)
   claim known.records.loads.filter(it => period.has(it.date))
     == book.records.loads.filter(it => period.has(it.date) and it.billed_in(cycle) <= period.number)
-  claim known.records.loads.filter(it => counts_toward(known, period, cost, it))
+  claim known.records.loads.filter(it => counts_toward(known, installment, it))
     == book.records.loads.filter(
-      it => counts_toward(book, period, cost, it) and it.billed_in(cycle) <= period.number
+      it => counts_toward(book, installment, it) and it.billed_in(cycle) <= period.number
     )
 
   filter_twice(
@@ -114,7 +114,7 @@ pub proof fn known_entries(book: Book, period: Period, cost: Cost) {
   filter_twice(
     book.records.loads,
     it => it.late_after is none or it.billed_in(cycle) <= period.number,
-    it => counts_toward(known, period, cost, it),
-    it => counts_toward(book, period, cost, it) and it.billed_in(cycle) <= period.number,
+    it => counts_toward(known, installment, it),
+    it => counts_toward(book, installment, it) and it.billed_in(cycle) <= period.number,
   )
 }

@@ -10,7 +10,7 @@ import ./ledger { Ledger, Part, is_adjusted, is_change }
 import ./network { Network }
 import ./numbering { issue_for }
 import ./period { Billed, Cycle, Period }
-import ./records { Cost, HaulerId, Installment, Load, Records }
+import ./records { HaulerId, Installment, Load, Records }
 import ./road { StretchId }
 import ./sharing { counts_toward, split }
 import ./spreading { installments_of_billed }
@@ -110,22 +110,20 @@ spec fn have_same_haulers(book: Book, after: Book) -> Bool {
 
 // The period's own bills and loads are the same, and the same loads count toward each bill. With
 // the same haulers, whatever their names, each bill is split just as it was.
-pub proof fn a_closed_period_keeps_its_figures(
-  book: Book,
-  after: Book,
-  period: Period,
-  cost: Cost,
-) {
+pub proof fn a_closed_period_keeps_its_figures(book: Book, after: Book, installment: Installment) {
+  spec period = installment.period
+
   require are_both_closed(book, after, period)
-  claim has_same_figures(book.known_in(period), after.known_in(period), period, cost)
+
+  claim has_same_figures(book.known_in(period), after.known_in(period), installment)
   claim if have_same_haulers(book, after)
-      and split(book.known_in(period), period, cost) returns was
-      and split(after.known_in(period), period, cost) returns now {
+      and split(book.known_in(period), installment) returns was
+      and split(after.known_in(period), installment) returns now {
     now == was
   }
 
   both_have_same_entries(book, after, period, period.number)
-  figures_are_kept(book, after, period, cost)
+  figures_are_kept(book, after, installment)
 }
 
 pub proof fn a_closed_statement_keeps_its_number_and_dates(
@@ -269,15 +267,15 @@ proof fn both_have_same_entries(book: Book, after: Book, period: Period, number:
   }
 }
 
-proof fn counted_are_kept(book: Book, after: Book, period: Period, cost: Cost, number: Int) {
+proof fn counted_are_kept(book: Book, after: Book, installment: Installment, number: Int) {
   require have_same_entries(book, after, number)
 
   spec cycle = book.records.details.cycle
   claim after.records.loads.filter(
-    it => counts_toward(after, period, cost, it) and it.billed_in(cycle) <= number
+    it => counts_toward(after, installment, it) and it.billed_in(cycle) <= number
   )
     == book.records.loads.filter(
-      it => counts_toward(book, period, cost, it) and it.billed_in(cycle) <= number
+      it => counts_toward(book, installment, it) and it.billed_in(cycle) <= number
     )
 
   (was, now) = (book.records, after.records)
@@ -285,21 +283,23 @@ proof fn counted_are_kept(book: Book, after: Book, period: Period, cost: Cost, n
     was.loads,
     now.loads,
     it => it.billed_in(cycle) <= number,
-    it => counts_toward(after, period, cost, it) and it.billed_in(cycle) <= number,
+    it => counts_toward(after, installment, it) and it.billed_in(cycle) <= number,
   )
   prove every load in was.loads {
     if load.billed_in(cycle) <= number {
-      counts_toward(after, period, cost, load) == counts_toward(book, period, cost, load)
+      counts_toward(after, installment, load) == counts_toward(book, installment, load)
     }
   } by {
-    if load.billed_in(cycle) <= number { same_crossings(was.road, now.road, cost.stretch, load) }
+    if load.billed_in(cycle) <= number {
+      same_crossings(was.road, now.road, installment.cost.stretch, load)
+    }
   }
 
   // So either book's test picks the same loads.
   filter_same(
     was.loads,
-    it => counts_toward(after, period, cost, it) and it.billed_in(cycle) <= number,
-    it => counts_toward(book, period, cost, it) and it.billed_in(cycle) <= number,
+    it => counts_toward(after, installment, it) and it.billed_in(cycle) <= number,
+    it => counts_toward(book, installment, it) and it.billed_in(cycle) <= number,
   )
 }
 
@@ -326,19 +326,19 @@ proof fn installment_is_kept(
   require have_same_entries(book, after, number) and have_same_haulers(book, after)
   claim is_billed_alike(book, after, installment, number, payer)
 
-  (cost, period, cycle) = (installment.cost, installment.period, book.records.details.cycle)
-  counted_are_kept(book, after, period, cost, number)
+  cycle = book.records.details.cycle
+  counted_are_kept(book, after, installment, number)
   filter_twice(
     book.records.loads,
-    it => counts_toward(book, period, cost, it),
+    it => counts_toward(book, installment, it),
     it => it.billed_in(cycle) <= number,
-    it => counts_toward(book, period, cost, it) and it.billed_in(cycle) <= number,
+    it => counts_toward(book, installment, it) and it.billed_in(cycle) <= number,
   )
   filter_twice(
     after.records.loads,
-    it => counts_toward(after, period, cost, it),
+    it => counts_toward(after, installment, it),
     it => it.billed_in(cycle) <= number,
-    it => counts_toward(after, period, cost, it) and it.billed_in(cycle) <= number,
+    it => counts_toward(after, installment, it) and it.billed_in(cycle) <= number,
   )
   prove split_by(after, installment, number) == split_by(book, installment, number)
 }
@@ -378,23 +378,26 @@ spec fn is_closed(book: Book, period: Period) -> Bool {
 }
 
 // The period has the same bills and loads, and the same loads count toward any bill.
-spec fn has_same_figures(book: Book, after: Book, period: Period, cost: Cost) -> Bool {
-  (was, now) = (book.records, after.records)
+spec fn has_same_figures(book: Book, after: Book, installment: Installment) -> Bool {
+  (was, now, period) = (book.records, after.records, installment.period)
   now.details.cycle == was.details.cycle
     and now.costs.filter(it => it.falls_in(period)) == was.costs.filter(it => it.falls_in(period))
     and now.loads.filter(it => period.has(it.date)) == was.loads.filter(it => period.has(it.date))
-    and now.loads.filter(it => counts_toward(after, period, cost, it))
-      == was.loads.filter(it => counts_toward(book, period, cost, it))
+    and now.loads.filter(it => counts_toward(after, installment, it))
+      == was.loads.filter(it => counts_toward(book, installment, it))
 }
 
-proof fn figures_are_kept(book: Book, after: Book, period: Period, cost: Cost) {
+proof fn figures_are_kept(book: Book, after: Book, installment: Installment) {
+  spec period = installment.period
+
   require period.cycle == book.records.details.cycle
     and have_same_entries(book, after, period.number)
-  claim has_same_figures(book.known_in(period), after.known_in(period), period, cost)
+
+  claim has_same_figures(book.known_in(period), after.known_in(period), installment)
 
   (was, now, cycle, number) = (book.records, after.records, period.cycle, period.number)
-  known_entries(book, period, cost)
-  known_entries(after, period, cost)
+  known_entries(book, installment)
+  known_entries(after, installment)
   same_within(
     was.costs,
     now.costs,
@@ -407,7 +410,7 @@ proof fn figures_are_kept(book: Book, after: Book, period: Period, cost: Cost) {
     it => it.billed_in(cycle) <= number,
     it => period.has(it.date) and it.billed_in(cycle) <= number,
   )
-  counted_are_kept(book, after, period, cost, number)
+  counted_are_kept(book, after, installment, number)
 }
 
 proof fn same_crossings(was: Network, now: Network, stretch: StretchId, load: Load) {

@@ -119,7 +119,7 @@ fn figures(book: Book, date: Str) -> List<Text> {
     }
 
     for charge in it.charges {
-      lines.push("{it.hauler} owes {charge.amount} of {charge.cost.id}")
+      lines.push("{it.hauler} owes {charge.amount} of {charge.installment.cost.id}")
     }
 
     for credit in it.credits {

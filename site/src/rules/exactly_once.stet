@@ -53,7 +53,7 @@ pub proof fn the_latest_balance_is_as_if_on_time(book: Book, number: Int, positi
   spec hauler = records.haulers[position].id
   claim owed_by(book, number, position)
     == records.every_installment().sum(it => if it.period.number <= number {
-      share_cents(split(book, it.period, it.cost), position)
+      share_cents(split(book, it), position)
     } else {
       0
     })
@@ -61,29 +61,22 @@ pub proof fn the_latest_balance_is_as_if_on_time(book: Book, number: Int, positi
       + records.payments.sum(it => if it.hauler == hauler { it.effect().units } else { 0 })
 
   prove every installment in records.every_installment() {
-    split_by(book, installment, number) == split(book, installment.period, installment.cost)
+    split_by(book, installment, number) == split(book, installment)
   } by {
-    filter_all(
-      counted_loads(book, installment.period, installment.cost),
-      it => it.billed_in(cycle) <= number,
-    )
+    filter_all(counted_loads(book, installment), it => it.billed_in(cycle) <= number)
   }
 
   installments_are_the_books(book)
   installments = records.every_installment()
   prove installments.sum(it => share_by(book, it, number, position))
       == installments.sum(it => if it.period.number <= number {
-        share_cents(split(book, it.period, it.cost), position)
+        share_cents(split(book, it), position)
       } else {
         0
       }) by {
     prove every it in installments {
       share_by(book, it, number, position)
-        == if it.period.number <= number {
-          share_cents(split(book, it.period, it.cost), position)
-        } else {
-          0
-        }
+        == if it.period.number <= number { share_cents(split(book, it), position) } else { 0 }
     }
   }
 
@@ -139,17 +132,19 @@ pub proof fn a_bill_adds_up(book: Book, cost: Cost, number: Int) {
 }
 
 // A period's own statements charge its bills as `share_by` says, but for those that came late.
-pub proof fn a_period_splits_its_own_bills(book: Book, period: Period, cost: Cost) {
-  require period.cycle == book.records.details.cycle
-  claim split(book.known_in(period), period, cost)
-    == split_by(book, Installment { cost, period }, period.number)
+pub proof fn a_period_splits_its_own_bills(book: Book, installment: Installment) {
+  spec period = installment.period
 
-  known_entries(book, period, cost)
+  require period.cycle == book.records.details.cycle
+
+  claim split(book.known_in(period), installment) == split_by(book, installment, period.number)
+
+  known_entries(book, installment)
   filter_twice(
     book.records.loads,
-    it => counts_toward(book, period, cost, it),
+    it => counts_toward(book, installment, it),
     it => it.billed_in(period.cycle) <= period.number,
-    it => counts_toward(book, period, cost, it) and it.billed_in(period.cycle) <= period.number,
+    it => counts_toward(book, installment, it) and it.billed_in(period.cycle) <= period.number,
   )
 }
 
@@ -173,15 +168,16 @@ proof fn own_bills_add_up(book: Book, period: Period, position: Size) {
     it => it.falls_in(period),
     it => it.falls_in(period) and it.billed_in(period.cycle) <= period.number,
   )
-  prove splits == own.map(cost => split(known, period, cost))
+  prove splits == own.map(cost => split(known, Installment { cost, period }))
   prove every cost in own {
-    split(known, period, cost) == split_by(book, Installment { cost, period }, period.number)
+    split(known, Installment { cost, period })
+      == split_by(book, Installment { cost, period }, period.number)
   } by {
-    a_period_splits_its_own_bills(book, period, cost)
+    a_period_splits_its_own_bills(book, Installment { cost, period })
   }
 
   prove every at, it in splits {
-    it.cost == own[at]
+    it.installment == Installment { cost: own[at], period }
       and it.shares[position].amount.units
         == share_by(book, Installment { cost: own[at], period }, period.number, position)
   }

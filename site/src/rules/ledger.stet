@@ -6,7 +6,6 @@ import ./billed { credit_by, net_by, owed_by, payments_in, share_by, split_by, w
 import ./book { Book }
 import ./records { Installment, Load, Money, Payment }
 import ./sharing { Split, counted_loads, split_among }
-import ./statement { is_credited, owners_outlay }
 
 // A payer's share of an installment and their credit for paying it, or a change in those. Their
 // whole share is now for `weight` out of `total_weight`.
@@ -36,7 +35,7 @@ spec fn is_whole(book: Book, history: History) -> Bool {
     and (every it in history.versions {
       it.since >= installment.billed_in() and it.split == split_by(book, installment, it.since)
     })
-    and every load in counted_loads(book, installment.period, installment.cost) {
+    and every load in counted_loads(book, installment) {
       load.billed_in(cycle) <= installment.billed_in()
         or any it in history.versions { it.since == load.billed_in(cycle) }
     }
@@ -52,11 +51,11 @@ pub fn Ledger.of(book: Book) -> Ledger {
 // Most installments of a long spread are still to come, and have no loads to look through.
 fn counted_for(book: Book, installment: Installment, last_load: Date?) -> List<Load> {
   proved require is_after_loads(book, last_load)
-  claim result == counted_loads(book, installment.period, installment.cost)
+  claim result == counted_loads(book, installment)
 
   day = last_load else return []
   if day < installment.period.first_day() { return [] }
-  counted_loads(book, installment.period, installment.cost)
+  counted_loads(book, installment)
 }
 
 spec fn is_after_loads(book: Book, last_load: Date?) -> Bool {
@@ -84,12 +83,7 @@ fn history_of(book: Book, installment: Installment, last_load: Date?) -> History
 
   versions = changes.map(since => Version {
     since,
-    split: split_among(
-      haulers,
-      installment.period,
-      installment.cost,
-      counted.filter(it => it.billed_in(cycle) <= since),
-    ),
+    split: split_among(haulers, installment, counted.filter(it => it.billed_in(cycle) <= since)),
   })
 
   History { installment, versions }
@@ -110,7 +104,7 @@ fn Ledger.part_by(self, history: History, number: Int, payer: Size?) -> Part {
 
   // No load has been billed since that version.
   proof filter_same(
-    counted_loads(@book, installment.period, installment.cost),
+    counted_loads(@book, installment),
     it => it.billed_in(@book.records.details.cycle) <= version.since,
     it => it.billed_in(@book.records.details.cycle) <= number,
   )
@@ -122,13 +116,13 @@ fn Ledger.part_by(self, history: History, number: Int, payer: Size?) -> Part {
   }
 
   credit: Money = if payer is some(at) {
-    if is_credited(installment.cost, @book.records.haulers[at].id, installment.period) {
+    if installment.credited_to() == @book.records.haulers[at].id {
       installment.cost.amount
     } else {
       0
     }
   } else {
-    owners_outlay(installment.cost, installment.period)
+    installment.owners_outlay()
   }
 
   Part { installment, share, credit, weight, total_weight: version.split.total_weight() }

@@ -5,7 +5,7 @@ import ./period { Cycle, Period }
 import ./plain
 import ./routes { runs_of }
 import ./settlement { Tally, settle }
-import ./statement { credited_ahead, paid_by_owner, statements }
+import ./statement { paid_by_owner, statements }
 import ./trips { trips }
 import ./world { World }
 
@@ -13,7 +13,7 @@ test "every charge is the plain model's, which is within a cent of its exact par
   book = world.book()
   for company, statement in statements(settle(book, spring())) {
     for cost in book.records.costs {
-      charges = statement.charges.filter(charge => charge.cost.id == cost.id)
+      charges = statement.charges.filter(charge => charge.installment.cost.id == cost.id)
       usage = plain.usage(book.records, cost, statement.hauler)
       cents = plain.installment(cost, plain.spring_quarter)
       if usage == 0 or cents == 0 {
@@ -41,7 +41,7 @@ test "every load bears what the plain model gives it" (world: World) {
     expect all.map(trip => trip.load) == loads
     expect all.all(trip => trip.parts.sum(part => part) == trip.total)
     for at, charge in statement.charges {
-      weights = loads.map(load => plain.load_usage(book.records, charge.cost, load))
+      weights = loads.map(load => plain.load_usage(book.records, charge.installment.cost, load))
       expect all.map(trip => trip.parts[at].units) == plain.divide(charge.amount.units, weights)
     }
   }
@@ -89,7 +89,7 @@ test "over all the statements, each hauler is credited just what they paid" (
     period = Period { cycle, number: first.number + step }
     settlement = settle(book, period)
     owner_paid += paid_by_owner(settlement).units
-    ahead += settlement.splits.sum(it => credited_ahead(it.cost, period).units)
+    ahead += settlement.splits.sum(it => it.installment.credited_ahead().units)
     charged += settlement.whole_tally().cost.units
     for company, statement in statements(settlement) {
       credited[company] += statement.credited.units

@@ -82,6 +82,25 @@ pub data Installment { cost: Cost, period: Period }
 
 pub fn Installment.amount(self) -> Money { @cost.amount_in(@period) }
 
+// Which of its bill's installments it is, counting from 1.
+pub fn Installment.place(self) -> Int { @cost.place_of(@period) }
+
+// A hauler who paid for a bill is credited all of it with its first installment, and with no other.
+pub fn Installment.credited_to(self) -> HaulerId? {
+  if @period.has(@cost.date) { @cost.paid_by } else { none }
+}
+
+// The owner has paid an installment that credits nobody, either to the contractor or by an earlier
+// credit.
+pub fn Installment.owners_outlay(self) -> Money {
+  if @credited_to() is none { @amount() } else { 0 }
+}
+
+// The part of its credit that's for the bill's later installments.
+pub fn Installment.credited_ahead(self) -> Money {
+  if @credited_to() is none { 0 } else { @cost.amount - @amount() }
+}
+
 // A late bill's installments wait for the period that carries it, unless they come after that.
 pub fn Installment.billed_in(self) -> Int { max(@period.number, @cost.billed_in(@period.cycle)) }
 

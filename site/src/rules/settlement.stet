@@ -3,7 +3,7 @@
 import ./book { Book, has_stretch }
 import ./network { Network }
 import ./period { Period }
-import ./records { HaulerId, Load, Money, Tonnes }
+import ./records { HaulerId, Installment, Load, Money, Tonnes }
 import ./road { Road, StretchId }
 import ./sharing { Split, has_part_in, split }
 
@@ -13,18 +13,21 @@ pub type Settlement {
   pub readonly splits: List<Split>,
 }
   // Each bill that has an installment in the period is split once, and no other is.
-  claim @splits == @book.records.costs
-    .filter(cost => cost.falls_in(@period))
-    .map(cost => split(@book, @period, cost))
+  claim @splits
+    == @book.records.costs
+      .filter(cost => cost.falls_in(@period))
+      .map(cost => split(@book, Installment { cost, period: @period }))
   claim every it in @splits {
-    it.shares.size == @book.records.haulers.size and has_stretch(@book.records, it.cost.stretch)
+    it.installment.period == @period
+      and it.shares.size == @book.records.haulers.size
+      and has_stretch(@book.records, it.installment.cost.stretch)
   }
 
 pub fn settle(book: Book, period: Period) -> Settlement {
   claim result.book == book and result.period == period
 
   costs = book.records.costs.filter(cost => cost.falls_in(period))
-  Settlement { book, period, splits: costs.map(cost => split(book, period, cost)) }
+  Settlement { book, period, splits: costs.map(cost => split(book, Installment { cost, period })) }
 }
 
 // The road as it is on the period's last day, which is how it's drawn.
@@ -51,7 +54,7 @@ pub spec fn cents_borne(splits: [Split], payer: Size?) -> Int {
 }
 
 pub spec fn Settlement.cents_on(self, stretch: StretchId, payer: Size?) -> Int {
-  cents_borne(@splits.filter(it => it.cost.stretch == stretch), payer)
+  cents_borne(@splits.filter(it => it.installment.cost.stretch == stretch), payer)
 }
 
 fn tally(splits: [Split], hauler_count: Size) -> Tally {
@@ -82,11 +85,11 @@ fn tally(splits: [Split], hauler_count: Size) -> Tally {
 }
 
 pub fn Settlement.splits_on(self, stretch: StretchId) -> List<Split> {
-  @splits.filter(it => it.cost.stretch == stretch)
+  @splits.filter(it => it.installment.cost.stretch == stretch)
 }
 
 pub fn Settlement.tally_on(self, stretch: StretchId) -> Tally {
-  spec own = @splits.filter(it => it.cost.stretch == stretch)
+  spec own = @splits.filter(it => it.installment.cost.stretch == stretch)
 
   // A stretch's charges add up to its cost, to the cent.
   claim result.cost.units == @book.records.costs.sum(cost => if cost.stretch == stretch {
@@ -140,7 +143,7 @@ pub fn Settlement.whole_tally(self) -> Tally {
   claim every at, charge in result.charges {
     0
       <= charge.units
-      <= @splits.sum(it => if has_part_in(@book, @period, it.cost, @book.records.haulers[at].id) {
+      <= @splits.sum(it => if has_part_in(@book, it.installment, @book.records.haulers[at].id) {
         it.amount.units
       } else {
         0
@@ -179,7 +182,7 @@ pub proof fn stretches_add_up(settlement: Settlement, road: Network, payer: Size
 spec fn cents_so_far(it: Split, road: Network, count: Int, payer: Size?) -> Int {
   require 0 <= count <= road.stretches.size
 
-  is_reached = any at in 0..count { road.stretches[at].id == it.cost.stretch }
+  is_reached = any at in 0..count { road.stretches[at].id == it.installment.cost.stretch }
   if is_reached { share_cents(it, payer) } else { 0 }
 }
 
@@ -195,7 +198,7 @@ proof fn first_stretches_add_up(settlement: Settlement, road: Network, payer: Si
     prove every it in splits {
       cents_so_far(it, road, count, payer)
         == cents_so_far(it, road, count - 1, payer)
-          + if it.cost.stretch == last { share_cents(it, payer) } else { 0 }
+          + if it.installment.cost.stretch == last { share_cents(it, payer) } else { 0 }
     }
   }
 }

@@ -1,16 +1,15 @@
 // How one period's installment of a bill is split among the haulers.
 import ./book { Book, has_hauler }
-import ./period { Period }
-import ./records { Cost, HaulerId, Kind, Load, Money }
+import ./records { HaulerId, Installment, Kind, Load, Money }
 
 // `weight` is what the hauler's part is in proportion to (see `weight_of`). It's 0 if they have no
 // part in this bill.
 pub data Share { hauler: HaulerId, weight: Int, amount: Money }
 
-// `amount` is the period's installment, which is all of a bill that isn't spread. There's a share
-// for each of the book's haulers, in the book's order.
+// `amount` is the installment's, which is all of a bill that isn't spread. There's a share for each
+// of the book's haulers, in the book's order.
 pub type Split {
-  pub readonly cost: Cost,
+  pub readonly installment: Installment,
   pub readonly amount: Money,
   pub readonly shares: List<Share>,
   pub readonly left_to_owner: Money,
@@ -20,24 +19,24 @@ pub type Split {
   claim @left_to_owner >= 0 and every share in @shares { share.amount >= 0 }
   claim every share in @shares { share.weight != 0 or share.amount == 0 }
 
-// Whether a load gives its hauler a part in a bill.
-pub spec fn counts_toward(book: Book, period: Period, cost: Cost, load: Load) -> Bool {
-  period.has(load.date)
-    and book.records.road.is_crossed(cost.stretch, load)
-    and (if cost.kind is :bridge(old_limit) { load.gross > old_limit })
+// Whether a load gives its hauler a part in an installment.
+pub spec fn counts_toward(book: Book, installment: Installment, load: Load) -> Bool {
+  installment.period.has(load.date)
+    and book.records.road.is_crossed(installment.cost.stretch, load)
+    and (if installment.cost.kind is :bridge(old_limit) { load.gross > old_limit })
 }
 
-pub spec fn has_part_in(book: Book, period: Period, cost: Cost, hauler: HaulerId) -> Bool {
+pub spec fn has_part_in(book: Book, installment: Installment, hauler: HaulerId) -> Bool {
   any load in book.records.loads {
-    load.hauler == hauler and counts_toward(book, period, cost, load)
+    load.hauler == hauler and counts_toward(book, installment, load)
   }
 }
 
-pub fn counted_loads(book: Book, period: Period, cost: Cost) -> List<Load> {
-  claim result == book.records.loads.filter(load => counts_toward(book, period, cost, load))
+pub fn counted_loads(book: Book, installment: Installment) -> List<Load> {
+  claim result == book.records.loads.filter(load => counts_toward(book, installment, load))
 
-  catchment = book.records.road.catchment(cost.stretch, period)
-  book.records.loads.filter(load => catchment.has(load) and needs(load, cost.kind))
+  catchment = book.records.road.catchment(installment.cost.stretch, installment.period)
+  book.records.loads.filter(load => catchment.has(load) and needs(load, installment.cost.kind))
 }
 
 pub fn needs(load: Load, kind: Kind) -> Bool {
@@ -70,12 +69,12 @@ pub spec fn is_within_a_cent(part: Money, amount: Money, weight: Int, whole: Int
   -whole < part.units * whole - amount.units * weight < whole
 }
 
-pub fn split(book: Book, period: Period, cost: Cost) -> Split {
+pub fn split(book: Book, installment: Installment) -> Split {
   spec haulers = book.records.haulers
   spec loads = book.records.loads
   spec whole = result.shares.sum(share => share.weight)
 
-  claim result.cost == cost and result.amount == cost.amount_in(period)
+  claim result.installment == installment and result.amount == installment.amount()
   claim result.shares.size == haulers.size
   claim every at, share in result.shares { share.hauler == haulers[at].id }
 
@@ -84,23 +83,23 @@ pub fn split(book: Book, period: Period, cost: Cost) -> Split {
   claim every share in result.shares {
     if share.amount != 0 or share.weight != 0 {
       any load in loads {
-        load.hauler == share.hauler and counts_toward(book, period, cost, load)
+        load.hauler == share.hauler and counts_toward(book, installment, load)
       }
     }
   }
 
   // Everyone whose loads do count has a weight in it.
   claim every share in result.shares {
-    (share.weight > 0) == has_part_in(book, period, cost, share.hauler)
+    (share.weight > 0) == has_part_in(book, installment, share.hauler)
   }
 
   // The owner has all of a bill that no load counts toward, and none of any other.
   claim result.left_to_owner
-    == if loads.any(load => counts_toward(book, period, cost, load)) { 0 } else { result.amount }
+    == if loads.any(load => counts_toward(book, installment, load)) { 0 } else { result.amount }
 
   // Each hauler's part is in proportion to their weight, as nearly as whole cents allow.
   claim every share in result.shares {
-    share.weight == weight_of(cost.kind, counted_loads(book, period, cost), share.hauler)
+    share.weight == weight_of(installment.cost.kind, counted_loads(book, installment), share.hauler)
   }
 
   claim if result.left_to_owner == 0 and result.amount > 0 {
@@ -109,22 +108,23 @@ pub fn split(book: Book, period: Period, cost: Cost) -> Split {
     }
   }
 
-  counted = counted_loads(book, period, cost)
+  counted = counted_loads(book, installment)
 
   // Every load's hauler is in the book, so a load that counts gives someone a weight.
   prove every load in loads { has_hauler(book.records, load.hauler) }
 
-  split_among(book.records.haulers.map(hauler => hauler.id), period, cost, counted)
+  split_among(book.records.haulers.map(hauler => hauler.id), installment, counted)
 }
 
-// `counted` has the loads that count toward the bill.
-pub fn split_among(haulers: [HaulerId], period: Period, cost: Cost, counted: [Load]) -> Split {
+// `counted` has the loads that count toward the installment.
+pub fn split_among(haulers: [HaulerId], installment: Installment, counted: [Load]) -> Split {
   spec whole = result.shares.sum(share => share.weight)
 
-  claim result.cost == cost and result.amount == cost.amount_in(period)
+  claim result.installment == installment and result.amount == installment.amount()
   claim result.shares.size == haulers.size
   claim every at, share in result.shares {
-    share.hauler == haulers[at] and share.weight == weight_of(cost.kind, counted, haulers[at])
+    share.hauler == haulers[at]
+      and share.weight == weight_of(installment.cost.kind, counted, haulers[at])
   }
 
   claim result.left_to_owner
@@ -135,9 +135,9 @@ pub fn split_among(haulers: [HaulerId], period: Period, cost: Cost, counted: [Lo
     }
   }
 
-  weights = haulers.map(hauler => weight_of(cost.kind, counted, hauler))
+  weights = haulers.map(hauler => weight_of(installment.cost.kind, counted, hauler))
   prove weights.size == haulers.size
-  amount = cost.amount_in(period)
+  amount = installment.amount()
   (amounts, left_to_owner) = match amount.split_by_weights(weights) {
     some(parts) => (parts, Money.units(0))
     none => (List.filled(weights.size, Money.units(0)), amount)
@@ -154,7 +154,7 @@ pub fn split_among(haulers: [HaulerId], period: Period, cost: Cost, counted: [Lo
     shares.push(Share { hauler, weight: weights[at], amount: amounts[at] })
   }
 
-  Split { cost, amount, shares, left_to_owner }
+  Split { installment, amount, shares, left_to_owner }
 }
 
 pub fn Split.total_weight(self) -> Int { @shares.sum(share => share.weight) }

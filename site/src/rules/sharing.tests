@@ -4,7 +4,8 @@ import ./road { StretchId }
 
 // Returns what Ash, Bell, Cole and the owner pay.
 fn parts(stretch: StretchId, kind: Kind, amount: Amount) -> List<Money> {
-  it = split(creek(), spring(), cost(9, "2026-05-01", stretch, "Work", kind, amount))
+  bill = cost(9, "2026-05-01", stretch, "Work", kind, amount)
+  it = split(creek(), Installment { cost: bill, period: spring() })
   it.shares.map(share => share.amount) + [it.left_to_owner]
 }
 

@@ -59,7 +59,7 @@ pub proof fn only_heavy_loads_bear_an_installment(
   // A share needs a weight, and a weight needs a load that counts.
   if share_by(book, installment, number, position) != 0 {
     prove split_by(book, installment, number).shares[position].weight > 0
-    prove any load in counted_loads(book, installment.period, installment.cost) {
+    prove any load in counted_loads(book, installment) {
       load.hauler == book.records.haulers[position].id
     }
   }

@@ -1,11 +1,10 @@
 // What each hauler owes for a period, or is owed.
-import ./period { Period }
-import ./records { Cost, Hauler, HaulerId, Money }
+import ./records { Cost, Hauler, HaulerId, Installment, Money }
 import ./settlement { Settlement }
 import ./sharing { Split, counts_toward, has_part_in }
 
-// A hauler's part of one bill, which is `weight` out of `total_weight`.
-pub data Charge { cost: Cost, weight: Int, total_weight: Int, amount: Money }
+// A hauler's part of one installment, which is `weight` out of `total_weight`.
+pub data Charge { installment: Installment, weight: Int, total_weight: Int, amount: Money }
 
 // `credits` has the bills that the hauler paid for themselves. The balance is negative if the road
 // owes them money.
@@ -25,7 +24,7 @@ pub type Statement {
 // Whether a line of a statement gives the share that's at `position` in a split.
 pub spec fn is_line_for(charge: Charge, it: Split, position: Size) -> Bool {
   position < it.shares.size
-    and charge.cost == it.cost
+    and charge.installment == it.installment
     and charge.amount == it.shares[position].amount
     and charge.weight == it.shares[position].weight
     and charge.total_weight == it.shares.sum(share => share.weight)
@@ -41,19 +40,18 @@ pub fn statement_for(settlement: Settlement, position: Size) -> Statement {
 
   claim result.hauler == book.records.haulers[position].id
   claim result.charged.units == settlement.splits.sum(it => it.shares[position].amount.units)
-  claim result.credited.units
-    == settlement.splits.sum(it => credit_cents(it, period, result.hauler))
+  claim result.credited.units == settlement.splits.sum(it => credit_cents(it, result.hauler))
 
   // No line of a statement is for a road that the hauler's loads never crossed in the period.
   claim every charge in result.charges {
-    any load in book.records.loads {
-      load.hauler == result.hauler and counts_toward(book, period, charge.cost, load)
+    charge.installment.period == period and any load in book.records.loads {
+      load.hauler == result.hauler and counts_toward(book, charge.installment, load)
     }
   }
 
   // Each of the period's bills that the hauler has a part in has one line, and no other bill has.
-  claim result.charges.map(charge => charge.cost) == costs.filter(
-    cost => cost.falls_in(period) and has_part_in(book, period, cost, result.hauler)
+  claim result.charges.map(charge => charge.installment.cost) == costs.filter(
+    cost => cost.falls_in(period) and has_part_in(book, Installment { cost, period }, result.hauler)
   )
 
   // A line gives this hauler's share of that bill, and the weights that it came from.
@@ -75,33 +73,40 @@ pub fn statement_for(settlement: Settlement, position: Size) -> Statement {
 
   // The splits are the period's bills, and the hauler has a weight in those that they have a part
   // in.
-  prove charges.map(charge => charge.cost) == costs
-      .filter(cost => cost.falls_in(period))
-      .filter(cost => has_part_in(book, period, cost, hauler)) by {
+  prove charges.map(charge => charge.installment.cost)
+      == costs
+        .filter(cost => cost.falls_in(period))
+        .filter(cost => has_part_in(book, Installment { cost, period }, hauler)) by {
     prove every it in settlement.splits {
-      (it.shares[position].weight != 0) == has_part_in(book, period, it.cost, hauler)
+      (it.shares[position].weight != 0) == has_part_in(book, it.installment, hauler)
     }
 
-    prove settlement.splits.map(it => it.cost) == costs.filter(cost => cost.falls_in(period))
+    prove settlement.splits.map(it => it.installment.cost)
+      == costs.filter(cost => cost.falls_in(period))
   }
 
   // Filtering twice is the same as filtering by both.
   prove every n in 0..=costs.size {
     costs[..n]
         .filter(cost => cost.falls_in(period))
-        .filter(cost => has_part_in(book, period, cost, hauler))
+        .filter(cost => has_part_in(book, Installment { cost, period }, hauler))
       == costs[..n].filter(
-        cost => cost.falls_in(period) and has_part_in(book, period, cost, hauler)
+        cost => cost.falls_in(period) and has_part_in(book, Installment { cost, period }, hauler)
       )
   }
 
   // Together, those two give the claim about which bills have lines.
-  prove charges.map(charge => charge.cost)
-    == costs.filter(cost => cost.falls_in(period) and has_part_in(book, period, cost, hauler))
+  prove charges.map(charge => charge.installment.cost) == costs.filter(
+    cost => cost.falls_in(period) and has_part_in(book, Installment { cost, period }, hauler)
+  )
 
   // A bill is credited in the period of its first installment, so it's among the splits.
-  prove settlement.splits.sum(it => credit_cents(it, period, hauler))
-    == costs.sum(cost => if is_credited(cost, hauler, period) { cost.amount.units } else { 0 })
+  prove settlement.splits.sum(it => credit_cents(it, hauler))
+    == costs.sum(cost => if cost.paid_by == hauler and period.has(cost.date) {
+      cost.amount.units
+    } else {
+      0
+    })
 
   credits = credits_for(settlement, hauler)
   charged = charges.sum(charge => charge.amount)
@@ -123,15 +128,15 @@ fn charges_at(splits: [Split], position: Size) -> List<Charge> {
     charge.weight != 0 and any it in splits { is_line_for(charge, it, position) }
   }
 
-  claim result.map(charge => charge.cost)
-    == splits.filter(it => it.shares[position].weight != 0).map(it => it.cost)
+  claim result.map(charge => charge.installment.cost)
+    == splits.filter(it => it.shares[position].weight != 0).map(it => it.installment.cost)
 
   var charges = List<Charge>()
   for it in splits {
     share = it.shares[position]
     if share.weight == 0 { continue }
     charges.push(Charge {
-      cost: it.cost,
+      installment: it.installment,
       weight: share.weight,
       total_weight: it.total_weight(),
       amount: share.amount,
@@ -143,26 +148,22 @@ fn charges_at(splits: [Split], position: Size) -> List<Charge> {
 
 fn credits_for(settlement: Settlement, hauler: HaulerId) -> List<Cost> {
   spec costs = settlement.book.records.costs
-  claim result == costs.filter(cost => is_credited(cost, hauler, settlement.period))
+  claim result == costs.filter(cost => cost.paid_by == hauler and settlement.period.has(cost.date))
   claim every cost in costs {
     result.count(credit => credit.id == cost.id)
-      == if is_credited(cost, hauler, settlement.period) { 1 } else { 0 }
+      == if cost.paid_by == hauler and settlement.period.has(cost.date) { 1 } else { 0 }
   }
 
-  settlement.book.records.costs.filter(cost => is_credited(cost, hauler, settlement.period))
+  period = settlement.period
+  settlement.book.records.costs.filter(cost => Installment { cost, period }.credited_to() == hauler)
 }
 
-pub fn is_credited(cost: Cost, hauler: HaulerId, period: Period) -> Bool {
-  cost.paid_by == hauler and period.has(cost.date)
+// What an installment adds to a hauler's credits.
+spec fn credit_cents(it: Split, hauler: HaulerId) -> Int {
+  if it.installment.credited_to() == hauler { it.installment.cost.amount.units } else { 0 }
 }
 
-// What a bill adds to a hauler's credits in a period.
-spec fn credit_cents(it: Split, period: Period, hauler: HaulerId) -> Int {
-  if is_credited(it.cost, hauler, period) { it.cost.amount.units } else { 0 }
-}
-
-// The period's installments that none of its statements credits. The owner has paid those, either
-// to the contractor or by an earlier credit.
+// The period's installments that none of its statements credits.
 pub fn paid_by_owner(settlement: Settlement) -> Money {
   claim result.units
     == settlement.book.records.costs.sum(
@@ -173,23 +174,12 @@ pub fn paid_by_owner(settlement: Settlement) -> Money {
       }
     )
 
-  settlement.splits.sum(it => owners_outlay(it.cost, settlement.period))
-}
-
-pub fn owners_outlay(cost: Cost, period: Period) -> Money {
-  if cost.paid_by is not none and period.has(cost.date) { 0 } else { cost.amount_in(period) }
-}
-
-// What a period credits to the hauler who paid a bill, beyond that period's own installment.
-pub fn credited_ahead(cost: Cost, period: Period) -> Money {
-  if cost.paid_by is none or not period.has(cost.date) { return 0 }
-  cost.amount - cost.amount_in(period)
+  settlement.splits.sum(it => it.installment.owners_outlay())
 }
 
 pub fn statements(settlement: Settlement) -> List<Statement> {
   spec haulers = settlement.book.records.haulers
   spec splits = settlement.splits
-  spec period = settlement.period
 
   claim result.size == haulers.size and every at, it in result { it.hauler == haulers[at].id }
   claim every at, it in result { it == statement_for(settlement, at) }
@@ -197,13 +187,12 @@ pub fn statements(settlement: Settlement) -> List<Statement> {
   // Once every statement is settled, the owner is out of pocket by just what was left to them,
   // and by what they've credited for later installments.
   claim result.sum(it => it.balance.units) + splits.sum(it => it.left_to_owner.units)
-    == splits.sum(it => owners_cents(it, period))
+    == splits.sum(it => owners_cents(it))
 
   var all = List<Statement>()
   for position in 0..settlement.book.records.haulers.size {
     invariant all.size == position and every at, it in all { it.hauler == haulers[at].id }
-    invariant all.sum(it => it.balance.units)
-      == splits.sum(it => net_cents(it, period, haulers, position))
+    invariant all.sum(it => it.balance.units) == splits.sum(it => net_cents(it, haulers, position))
 
     statement = statement_for(settlement, position)
 
@@ -211,43 +200,42 @@ pub fn statements(settlement: Settlement) -> List<Statement> {
     // credit.
     prove every at in 0..haulers.size { haulers.map(it => it.id)[at] == haulers[at].id }
     prove every it in splits {
-      net_cents(it, period, haulers, position + 1)
-        == net_cents(it, period, haulers, position)
+      net_cents(it, haulers, position + 1)
+        == net_cents(it, haulers, position)
           + it.shares[position].amount.units
-          - credit_cents(it, period, statement.hauler)
+          - credit_cents(it, statement.hauler)
     }
 
     // Those moves add up to this hauler's balance.
     prove every n in 0..=splits.size {
-      splits[..n].sum(it => net_cents(it, period, haulers, position + 1))
-        == splits[..n].sum(it => net_cents(it, period, haulers, position))
+      splits[..n].sum(it => net_cents(it, haulers, position + 1))
+        == splits[..n].sum(it => net_cents(it, haulers, position))
           + splits[..n].sum(it => it.shares[position].amount.units)
-          - splits[..n].sum(it => credit_cents(it, period, statement.hauler))
+          - splits[..n].sum(it => credit_cents(it, statement.hauler))
     }
 
-    prove splits.sum(it => net_cents(it, period, haulers, position + 1))
-      == splits.sum(it => net_cents(it, period, haulers, position)) + statement.balance.units
+    prove splits.sum(it => net_cents(it, haulers, position + 1))
+      == splits.sum(it => net_cents(it, haulers, position)) + statement.balance.units
 
     all.push(statement)
   }
 
   prove every it in splits {
-    net_cents(it, period, haulers, haulers.size) + it.left_to_owner.units
-      == owners_cents(it, period)
+    net_cents(it, haulers, haulers.size) + it.left_to_owner.units == owners_cents(it)
   }
 
   all
 }
 
-spec fn owners_cents(it: Split, period: Period) -> Int {
-  owners_outlay(it.cost, period).units - credited_ahead(it.cost, period).units
+spec fn owners_cents(it: Split) -> Int {
+  it.installment.owners_outlay().units - it.installment.credited_ahead().units
 }
 
 // What a bill adds to the balances of the first `count` haulers.
-spec fn net_cents(it: Split, period: Period, haulers: [Hauler], count: Int) -> Int {
+spec fn net_cents(it: Split, haulers: [Hauler], count: Int) -> Int {
   require 0 <= count <= haulers.size and count <= it.shares.size
 
-  is_credited_yet = any at in 0..count { is_credited(it.cost, haulers[at].id, period) }
+  is_credited_yet = any at in 0..count { it.installment.credited_to() == haulers[at].id }
   it.shares[..count].sum(share => share.amount.units)
-    - if is_credited_yet { it.cost.amount.units } else { 0 }
+    - if is_credited_yet { it.installment.cost.amount.units } else { 0 }
 }

@@ -1,11 +1,13 @@
 import ./creek { creek, day, spring }
 import ./settlement { settle }
+import ./period { Period }
 
 test "a statement has the hauler's part of each bill that they share" {
   [ash, bell, _] = statements(settle(creek(), spring())) else panic("there are three haulers")
-  expect ash.charges.map(it => "{it.cost.work} {it.weight}/{it.total_weight} {it.amount}")
-    == ["Mowing 1/3 33.34", "Grading 5000/10000 500.00", "Gravel 5000/6000 500.00"]
-  expect bell.charges.map(it => it.cost.work) == ["Mowing", "Grading", "New deck"]
+  expect ash.charges.map(
+    it => "{it.installment.cost.work} {it.weight}/{it.total_weight} {it.amount}"
+  ) == ["Mowing 1/3 33.34", "Grading 5000/10000 500.00", "Gravel 5000/6000 500.00"]
+  expect bell.charges.map(it => it.installment.cost.work) == ["Mowing", "Grading", "New deck"]
   expect ash.credits.is_empty() and ash.balance == 1033.34
 }
 

@@ -1,5 +1,6 @@
 // Follows a hauler's charges down to each of their loads.
-import ./records { Cost, Load, Money }
+import ./book { Book }
+import ./records { Cost, Installment, Load, Money }
 import ./settlement { Settlement }
 import ./sharing { counts_toward, is_within_a_cent, needs }
 import ./statement { Charge, Statement }
@@ -11,11 +12,15 @@ pub data Trip { load: Load, parts: List<Money> = [], total: Money = 0 }
 pub fn Trip.total_for(self, statement: Statement, is_wanted: fn(Cost) -> Bool) -> Money {
   claim result.units
     == range_list(0, statement.charges.size)
-      .sum(at => if is_wanted(statement.charges[at].cost) { @parts[at].units } else { 0 })
+      .sum(at => if is_wanted(statement.charges[at].installment.cost) {
+        @parts[at].units
+      } else {
+        0
+      })
 
   var sum: Money = 0
   for at, charge in statement.charges {
-    if is_wanted(charge.cost) { sum += @parts[at] }
+    if is_wanted(charge.installment.cost) { sum += @parts[at] }
   }
 
   sum
@@ -23,24 +28,24 @@ pub fn Trip.total_for(self, statement: Statement, is_wanted: fn(Cost) -> Bool) -
 
 // What a load's part of a charge is in proportion to: its timber for wear, and otherwise the same
 // for every load that counts.
-pub spec fn load_weight(settlement: Settlement, cost: Cost, load: Load) -> Int {
-  if not counts_toward(settlement.book, settlement.period, cost, load) { return 0 }
-  if cost.kind is :wear { load.timber.units } else { 1 }
+pub spec fn load_weight(book: Book, installment: Installment, load: Load) -> Int {
+  if not counts_toward(book, installment, load) { return 0 }
+  if installment.cost.kind is :wear { load.timber.units } else { 1 }
 }
 
 // Whether `part` is what one of a hauler's `loads` should bear of a charge: nothing unless it
 // counts toward that bill, and otherwise its exact part to within a cent.
 pub spec fn is_fair_part(
-  settlement: Settlement,
+  book: Book,
   charge: Charge,
   loads: [Load],
   load: Load,
   part: Money,
 ) -> Bool {
-  whole = loads.sum(other => load_weight(settlement, charge.cost, other))
+  whole = loads.sum(other => load_weight(book, charge.installment, other))
   part >= 0
-    and (part == 0 or counts_toward(settlement.book, settlement.period, charge.cost, load))
-    and is_within_a_cent(part, charge.amount, load_weight(settlement, charge.cost, load), whole)
+    and (part == 0 or counts_toward(book, charge.installment, load))
+    and is_within_a_cent(part, charge.amount, load_weight(book, charge.installment, load), whole)
 }
 
 // Returns a trip for each of the hauler's loads in the period, in the book's order.
@@ -67,13 +72,14 @@ pub fn trips(settlement: Settlement, statement: Statement) -> List<Trip> {
   // A load bears nothing of a stretch that it never crossed.
   claim every trip in result {
     every at, charge in statement.charges {
-      trip.parts[at] == 0 or settlement.book.records.road.is_crossed(charge.cost.stretch, trip.load)
+      trip.parts[at] == 0
+        or settlement.book.records.road.is_crossed(charge.installment.cost.stretch, trip.load)
     }
   }
 
   claim every trip in result {
     every at, charge in statement.charges {
-      is_fair_part(settlement, charge, theirs, trip.load, trip.parts[at])
+      is_fair_part(settlement.book, charge, theirs, trip.load, trip.parts[at])
     }
   }
 
@@ -94,12 +100,12 @@ pub fn trips(settlement: Settlement, statement: Statement) -> List<Trip> {
 
     invariant every trip in all {
       every done in 0..at {
-        is_fair_part(settlement, statement.charges[done], loads, trip.load, trip.parts[done])
+        is_fair_part(settlement.book, statement.charges[done], loads, trip.load, trip.parts[done])
       }
     }
 
     spec before = all
-    add_parts(edit all, divide_among_loads(settlement, charge, loads))
+    add_parts(edit all, divide_among_loads(settlement.book, charge, loads))
 
     // Adding a part leaves the earlier ones as they were.
     prove every done in 0..at {
@@ -129,19 +135,19 @@ fn add_parts(edit all: List<Trip>, parts: [Money]) {
 }
 
 // Divides a charge among the loads that brought it on: wear by their timber, and the rest evenly.
-fn divide_among_loads(settlement: Settlement, charge: Charge, loads: [Load]) -> List<Money> {
+fn divide_among_loads(book: Book, charge: Charge, loads: [Load]) -> List<Money> {
   proved require charge.amount >= 0
   claim result.size == loads.size and result.sum(part => part.units) == charge.amount.units
-  claim every at, part in result { is_fair_part(settlement, charge, loads, loads[at], part) }
+  claim every at, part in result { is_fair_part(book, charge, loads, loads[at], part) }
 
-  cost = charge.cost
-  catchment = settlement.book.records.road.catchment(cost.stretch, settlement.period)
+  cost = charge.installment.cost
+  catchment = book.records.road.catchment(cost.stretch, charge.installment.period)
   weights = loads.map(load => {
     is_counted = catchment.has(load) and needs(load, cost.kind)
     if not is_counted { 0 } else if cost.kind is :wear { load.timber.units } else { 1 }
   })
 
-  prove every at, load in loads { weights[at] == load_weight(settlement, cost, load) }
-  prove weights.sum() == loads.sum(load => load_weight(settlement, cost, load))
+  prove every at, load in loads { weights[at] == load_weight(book, charge.installment, load) }
+  prove weights.sum() == loads.sum(load => load_weight(book, charge.installment, load))
   charge.amount.split_by_weights(weights) else panic("a hauler is only charged for their loads")
 }

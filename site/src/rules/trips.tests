@@ -26,6 +26,6 @@ test "a load bears nothing of a stretch that only its hauler's other loads cross
   records.loads.push(load(6, "2026-05-03", ash, south, 50, 66))
   settlement = settle(checked(records), spring())
   statement = statement_for(settlement, 0)
-  expect statement.charges[3].cost.work == "Gravel"
+  expect statement.charges[3].installment.cost.work == "Gravel"
   expect trips(settlement, statement).map(trip => trip.parts[3]) == [300, 200, 0]
 }

@@ -58,7 +58,7 @@ pub fn imagine(real: Settlement, scenario: Scenario) -> Settlement {
   // Unless wear follows the traffic, the bills are the period's own, and then any for the new spur.
   claim if not scenario.wear_follows_traffic {
     real.splits.size <= now.costs.size
-      and (every at, it in real.splits { is_same_cost(now.costs[at], it.cost) })
+      and (every at, it in real.splits { is_same_cost(now.costs[at], it.installment.cost) })
       and every at in real.splits.size..now.costs.size {
         not has_stretch(was, now.costs[at].stretch)
       }
@@ -66,7 +66,7 @@ pub fn imagine(real: Settlement, scenario: Scenario) -> Settlement {
 
   var records = Records {
     ..real.book.records,
-    costs: real.splits.map(it => it.cost),
+    costs: real.splits.map(it => it.installment.cost),
     loads: real.loads(),
   }
 

@@ -52,7 +52,7 @@ fn with_a_tenth_of_the_timber(amount: Amount) -> List<Money> {
   }
 
   scenario = Scenario { gone: [ash, bell], wear_follows_traffic: true }
-  imagine(settle(checked(records), spring()), scenario).splits.map(it => it.cost.amount)
+  imagine(settle(checked(records), spring()), scenario).splits.map(it => it.installment.cost.amount)
 }
 
 test "a wear bill shrinks to the nearest cent, and is dropped if that's nothing" {

@@ -9,7 +9,7 @@ import ../parts/heading { Heading }
 import ../parts/installment_note { InstallmentNote }
 import ../parts/late_badge { LateBadge }
 import ../parts/share_bar { ShareBar }
-import ../rules/records { Cost, CostId, Money }
+import ../rules/records { Cost, CostId, Installment, Money }
 import ../rules/sharing { Split }
 import ../store
 import ../words { and_late, bill_date, dollars, kind_name }
@@ -28,7 +28,8 @@ pub data CostRow {
 
 pub CostRow is fields.Fields
 
-fn row_for(cost: Cost) -> CostRow {
+fn row_for(installment: Installment) -> CostRow {
+  cost = installment.cost
   CostRow {
     id: cost.id,
     work: cost.work,
@@ -37,14 +38,16 @@ fn row_for(cost: Cost) -> CostRow {
     stretch: store.stretch_name(cost.stretch),
     kind: kind_name(cost.kind),
     paid_by: cost.paid_by.map(id => store.hauler_name(id)) else store.details.owner,
-    amount: cost.amount_in(store.period),
-    is_late: cost.billed_in(store.details.cycle) > store.period.number,
+    amount: installment.amount(),
+    is_late: installment.billed_in() > installment.period.number,
   }
 }
 
 pub view CostsScreen() {
-  live costs = store.book.records.costs.filter(it => it.falls_in(store.period))
-  live rows = @costs.map(cost => row_for(cost))
+  live installments = store.book.records.costs
+    .filter(it => it.falls_in(store.period))
+    .map(cost => Installment { cost, period: store.period })
+  live rows = @installments.map(it => row_for(it))
   live columns = [
     column("work", "Work", cell_class: "wrap", also_shows: ["invoice"]),
     column("date", "Date"),
@@ -68,14 +71,14 @@ pub view CostsScreen() {
   <section class="panel">
     <DataTable table={@table} label="Costs" empty="No costs are dated in {store.period.title()}.">
       view cell(row, field) {
-        entry = @costs.first_where(it => it.id == row.id)
+        entry = @installments.first_where(it => it.cost.id == row.id)
         match field {
           "work" => <span>
             {row.work} if not row.invoice.is_empty() {
               <small class="muted">" #{row.invoice}"</small>
             }
             if row.is_late { <LateBadge/> }
-            if entry is some(cost) { <InstallmentNote cost={cost} period={store.period}/> }
+            if entry is some(it) { <InstallmentNote installment={it}/> }
           </span>
           "date" => "{bill_date(row.date, store.period)}"
           "amount" => "{dollars(row.amount)}"
@@ -85,8 +88,8 @@ pub view CostsScreen() {
               left_to_owner={split.left_to_owner}
             />
           }
-          "actions" => if entry is some(cost) {
-            <EditButton cost={cost}/>
+          "actions" => if entry is some(it) {
+            <EditButton cost={it.cost}/>
           }
           else => "{@table.cell_text(row, field)}"
         }
@@ -96,7 +99,9 @@ pub view CostsScreen() {
   </section>
 }
 
-fn split_of(id: CostId) -> Split? { store.settlement.splits.first_where(it => it.cost.id == id) }
+fn split_of(id: CostId) -> Split? {
+  store.settlement.splits.first_where(it => it.installment.cost.id == id)
+}
 
 view EditButton(cost: Cost) {
   <button class="ghost icon small" aria-label="Edit {cost.work}" on.click={editor.edit_cost(cost)}>

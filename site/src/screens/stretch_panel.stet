@@ -14,7 +14,8 @@ import ../words { basis, bill_date, dollars, kind_name, load_count, tonnes, why_
 
 pub view StretchPanel(stretch: Stretch) {
   live loads = store.settlement.loads_over(stretch.id)
-  live splits = store.settlement.splits_on(stretch.id).sorted_by(it => it.cost.date.day_number())
+  live splits =
+    store.settlement.splits_on(stretch.id).sorted_by(it => it.installment.cost.date.day_number())
   live traffic = if @loads.is_empty() {
     "No loads crossed it in {store.period.title()}."
   } else {
@@ -33,7 +34,7 @@ pub view StretchPanel(stretch: Stretch) {
       </button>
     </header>
     <p class="traffic">{@traffic}</p>
-    for it in @splits key it.cost.id { <Bill split={it}/> }
+    for it in @splits key it.installment.cost.id { <Bill split={it}/> }
     if @splits.is_empty() {
       <p class="nothing">"It had no costs in this period."</p>
     } else {
@@ -84,7 +85,7 @@ view Moves(id: StretchId) {
 }
 
 view Bill(split: Split) {
-  cost = split.cost
+  cost = split.installment.cost
 
   <article class="bill">
     <h3>
@@ -95,7 +96,7 @@ view Bill(split: Split) {
     <p class="facts">
       "{kind_name(cost.kind)} · {bill_date(cost.date, store.period)}"
       if cost.paid_by is some(payer) { " · paid by {store.hauler_name(payer)}" }
-      <InstallmentNote cost={cost} period={store.period}/>
+      <InstallmentNote installment={split.installment}/>
     </p>
     <ShareBar
       charges={split.shares.map(share => share.amount)}

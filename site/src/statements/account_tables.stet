@@ -77,7 +77,7 @@ pub view AdjustedBill(installment: Installment) {
 
   <td>
     "{cost.work} " <small>"{store.stretch_name(cost.stretch)}, {period.title()}"</small>
-    <InstallmentNote cost={cost} period={period}/>
+    <InstallmentNote installment={installment}/>
   </td>
 }
 

@@ -56,8 +56,8 @@ fn verdict(due: Money) -> Text {
 fn in_road_order(charges: [Charge]) -> List<Charge> {
   charges.sorted_by(
     it => (
-      store.road.stretches.find_where(stretch => stretch.id == it.cost.stretch) else 0,
-      it.cost.date.day_number(),
+      store.road.stretches.find_where(stretch => stretch.id == it.installment.cost.stretch) else 0,
+      it.installment.cost.date.day_number(),
     )
   )
 }
@@ -79,17 +79,17 @@ view Charges(statement: Statement) {
       </tr>
     </thead>
     <tbody>
-      for charge in in_road_order(statement.charges) key charge.cost.id {
-        cost = charge.cost
+      for charge in in_road_order(statement.charges) key charge.installment.cost.id {
+        cost = charge.installment.cost
         <tr>
           <td>{store.stretch_name(cost.stretch)}</td>
           <td>
             "{cost.work} "
             <small>"{kind_name(cost.kind)}, {bill_date(cost.date, store.period)}"</small>
-            <InstallmentNote cost={cost} period={store.period}/>
+            <InstallmentNote installment={charge.installment}/>
           </td>
           <td>{basis(cost.kind, charge.weight, charge.total_weight)}</td>
-          <td class="figure optional">{dollars(cost.amount_in(store.period))}</td>
+          <td class="figure optional">{dollars(charge.installment.amount())}</td>
           <td class="figure">{dollars(charge.amount)}</td>
         </tr>
       }

@@ -27,11 +27,11 @@ pub view Journey(statement: Statement, trip: Trip, on.close) {
             </span>
           </p>
           for at, charge in statement.charges
-              if charge.cost.stretch == stretch.id and trip.parts[at] > 0
-              key charge.cost.id {
+              if charge.installment.cost.stretch == stretch.id and trip.parts[at] > 0
+              key charge.installment.cost.id {
             <p class="part">
               <span>
-                {charge.cost.work}<InstallmentNote cost={charge.cost} period={store.period}/>
+                {charge.installment.cost.work}<InstallmentNote installment={charge.installment}/>
               </span>
               <span class="figure">{dollars(trip.parts[at])}</span>
             </p>

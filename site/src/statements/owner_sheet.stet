@@ -4,7 +4,7 @@ import ../parts/installment_note { InstallmentNote }
 import ../rules/account { Account }
 import ../rules/ledger { Part }
 import ../rules/records { Money }
-import ../rules/statement { credited_ahead, paid_by_owner }
+import ../rules/statement { paid_by_owner }
 import ../store
 import ../words { bill_date, dollars, why_unshared }
 import ./account_tables { AdjustedBill }
@@ -18,9 +18,10 @@ pub view OwnerSheet(accounts: [Account]) {
   live statements = accounts.map(it => it.statement)
   live tally = store.settlement.whole_tally()
   live paid = paid_by_owner(store.settlement)
-  live ahead = store.settlement.splits.sum(it => credited_ahead(it.cost, store.period))
+  live ahead = store.settlement.splits.sum(it => it.installment.credited_ahead())
   live to_collect = accounts.sum(it => it.due())
-  live unshared = store.settlement.splits.filter(it => it.left_to_owner > 0).map(it => it.cost)
+  live unshared =
+    store.settlement.splits.filter(it => it.left_to_owner > 0).map(it => it.installment)
 
   <article class="sheet owner">
     <Letterhead kind="Owner's summary" title={store.details.owner}>
@@ -72,15 +73,16 @@ pub view OwnerSheet(accounts: [Account]) {
           <tr><th>"Stretch"</th><th>"Work"</th><th>"Why"</th><th class="figure">"Cost"</th></tr>
         </thead>
         <tbody>
-          for cost in @unshared {
+          for it in @unshared key it.cost.id {
+            cost = it.cost
             <tr>
               <td>{store.stretch_name(cost.stretch)}</td>
               <td>
                 "{cost.work} " <small>{bill_date(cost.date, store.period)}</small>
-                <InstallmentNote cost={cost} period={store.period}/>
+                <InstallmentNote installment={it}/>
               </td>
               <td>{why_unshared(cost.kind)}</td>
-              <td class="figure">{dollars(cost.amount_in(store.period))}</td>
+              <td class="figure">{dollars(it.amount())}</td>
             </tr>
           }
         </tbody>
@@ -148,9 +150,8 @@ fn everyones(accounts: [Account]) -> List<Adjustment> {
 
 view Adjustments(accounts: [Account]) {
   live all = everyones(accounts)
-  live ahead = @all
-    .filter(it => it.part.credit != 0)
-    .sum(it => credited_ahead(it.part.installment.cost, it.part.installment.period))
+  live ahead =
+    @all.filter(it => it.part.credit != 0).sum(it => it.part.installment.credited_ahead())
 
   if @all.is_empty() { return }
 
