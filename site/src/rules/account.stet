@@ -7,17 +7,24 @@ import ./records { HaulerId, Issue, Load, Money, Payment, Records }
 import ./settlement { Settlement }
 import ./statement { Statement, statement_for, statements }
 
-// `statement` has the period's own charges and credits. `brought_forward` is none on a statement
-// that's kept as it was sent. `later_payments` are dated after the period, and are no part of its
-// balance.
+// A running statement starts from the balance that's brought forward. A standalone one has just its
+// own period's figures, as all did before there were accounts.
+pub type Scope = running(brought_forward: Money) | standalone
+
+// `statement` has the period's own charges and credits. `later_payments` are dated after the
+// period, and are no part of its balance.
 pub data Account {
   statement: Statement,
   issue: Issue?,
-  brought_forward: Money?,
+  scope: Scope,
   payments: List<Payment>,
   adjustments: List<Part>,
   late_loads: List<Load>,
   later_payments: List<Payment>,
+}
+
+pub fn Account.brought_forward(self) -> Money {
+  if @scope is :running(balance) { balance } else { 0 }
 }
 
 pub fn Account.paid(self) -> Money {
@@ -33,7 +40,7 @@ pub fn Account.adjusted(self) -> Money {
 }
 
 pub fn Account.due(self) -> Money {
-  (@brought_forward else 0) - @paid() + @statement.balance + @adjusted()
+  @brought_forward() - @paid() + @statement.balance + @adjusted()
 }
 
 // What the statement asks for, at its top and on its tab.
@@ -55,9 +62,11 @@ pub fn listed_later(records: Records, period: Period, hauler: HaulerId) -> List<
   sent.payments.filter(it => it.hauler == hauler)
 }
 
-// Whether a period was closed before statements had numbers, and so brought nothing forward. That
-// needs no record, since a later closing only numbers nothing if there's nothing to bring forward.
-pub fn is_as_sent(records: Records, period: Period) -> Bool {
+// Whether a period is closed, and neither it nor an earlier one has a numbered statement. That's
+// how a period that was closed before there were accounts is known, since nothing else records it.
+// It's also true of an empty period that's closed today, before any number is given. That makes no
+// figure wrong, since a statement with anything to bring forward would have been numbered.
+pub fn is_standalone(records: Records, period: Period) -> Bool {
   period.number < records.first_open()
     and not records.issues.any(it => it.billed_in(period.cycle) <= period.number)
 }
@@ -66,8 +75,8 @@ pub spec fn is_account_for(ledger: Ledger, period: Period, position: Size, it: A
   records = ledger.book.records
   position < records.haulers.size
     and it.issue == issue_for(records, period, records.haulers[position].id)
-    and (it.brought_forward is none) == is_as_sent(records, period)
-    and (if it.brought_forward is some(balance) {
+    and (it.scope is :standalone) == is_standalone(records, period)
+    and (if it.scope is :running(balance) {
       balance.units == owed_by(ledger.book, period.number - 1, position)
     })
     and it.payments == ledger.payments(period.number, position)
@@ -103,10 +112,10 @@ fn account_for(ledger: Ledger, period: Period, position: Size, statement: Statem
   Account {
     statement,
     issue: issue_for(records, period, records.haulers[position].id),
-    brought_forward: if is_as_sent(records, period) {
-      none
+    scope: if is_standalone(records, period) {
+      :standalone
     } else {
-      ledger.balance_by(period.number - 1, position)
+      :running(ledger.balance_by(period.number - 1, position))
     },
     payments: ledger.payments(period.number, position),
     adjustments: ledger.adjustments(period.number, position),

@@ -139,7 +139,7 @@ fn expect_same_sheets(book: Book, clerk: Clerk) {
 
       account = all.get(payer) else continue
       expect account.issue?.number == sheet.number
-      expect (account.brought_forward?.units else 0) == last.sheets[payer].due
+      expect account.brought_forward().units == last.sheets[payer].due
       expect account.statement.balance.units == sheet.own and account.due().units == sheet.due
       expect account.payments.map(it => it.id) == sheet.payments
       expect account.late_loads.map(it => it.id) == sheet.late_loads

@@ -1,6 +1,6 @@
 // Proves that a statement asks for neither more nor less than is owed on the day that it's closed.
 import time { Date }
-import ./account { accounts, is_as_sent, listed_later }
+import ./account { accounts, is_standalone, listed_later }
 import ./billed { owed_by, payments_by }
 import ./book { Book }
 import ./changes { changed }
@@ -39,7 +39,7 @@ pub proof fn a_closed_statement_asks_for_what_is_owed(
   (records, hauler) = (book.records, book.records.haulers[position].id)
   prove is_closing(day, today, before.records, records)
   the_last_period_lists_the_rest(before, day, today, book, hauler)
-  prove if issue_for(records, period, hauler) is not none { not is_as_sent(records, period) }
+  prove if issue_for(records, period, hauler) is not none { not is_standalone(records, period) }
   a_statement_carries_the_account_on(ledger, period, position)
   payments_add_up(book, period, position)
 }

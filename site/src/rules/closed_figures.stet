@@ -1,6 +1,6 @@
 // Proves that a closed period's figures never change until it's reopened.
 import time { Date }
-import ./account { is_as_sent, listed_later }
+import ./account { is_standalone, listed_later }
 import ./billed { credit_by, known_entries, net_by, owed_by, share_by, split_by, weights_by }
 import ./book { Book }
 import ./changes { Change, changed }
@@ -134,7 +134,7 @@ pub proof fn a_closed_statement_keeps_its_number_and_dates(
 ) {
   require are_both_closed(book, after, period)
   claim issue_for(after.records, period, hauler) == issue_for(book.records, period, hauler)
-  claim is_as_sent(after.records, period) == is_as_sent(book.records, period)
+  claim is_standalone(after.records, period) == is_standalone(book.records, period)
 
   both_have_same_entries(book, after, period, period.number)
   first_is_kept(

@@ -106,7 +106,7 @@ fn figures(book: Book, date: Str) -> List<Text> {
   for account in accounts(Ledger.of(book), settlement) {
     it = account.statement
     if account.issue is some(issue) {
-      lines.push("{json.encode(issue)} has {account.brought_forward else 0} and {account.due()}")
+      lines.push("{json.encode(issue)} has {account.brought_forward()} and {account.due()}")
     }
 
     for part in account.adjustments {

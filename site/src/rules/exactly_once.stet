@@ -25,7 +25,7 @@ pub proof fn a_statement_carries_the_account_on(ledger: Ledger, period: Period, 
   claim if settle(book.known_in(period), period) returns settlement
       and statement_for(settlement, position) returns _
       and accounts(ledger, settlement) returns all
-      and all[position].brought_forward is some(brought_forward) {
+      and all[position].scope is :running(brought_forward) {
     brought_forward.units == owed_by(book, period.number - 1, position)
       and all[position].due().units == owed_by(book, period.number, position)
   }

@@ -1,16 +1,16 @@
 // What a hauler owes today on their closed statements, and how much of that is overdue.
 import time { Date }
-import ./account { is_as_sent }
+import ./account { is_standalone }
 import ./billed { net_by }
 import ./ledger { Ledger }
 import ./numbering { issue_for }
 import ./period { Period }
 import ./records { Direction, HaulerId, Issue, Money, Payment, Records }
 
-// A closed statement. `billed` is its charges and adjustments less its credits, and `balance` is
-// the balance due that's printed on it. `falls_due` is its due date, or for one that has none, that
-// of the statement which brought it forward.
-pub data Sent {
+// `billed` is its charges and adjustments less its credits, and `balance` is the balance due that's
+// printed on it. `falls_due` is its due date, or for one that has none, that of the statement which
+// brought it forward.
+pub data ClosedStatement {
   period: Period,
   issue: Issue?,
   billed: Money,
@@ -21,14 +21,19 @@ pub data Sent {
 }
 
 // What it added to the account. That's negative for a credit balance.
-fn Sent.added(self) -> Money { @billed + @refunded }
+fn ClosedStatement.added(self) -> Money { @billed + @refunded }
 
-pub fn Sent.is_overdue(self, today: Date) -> Bool {
+pub fn ClosedStatement.is_overdue(self, today: Date) -> Bool {
   @unpaid > 0 and @falls_due is some(day) and day < today
 }
 
 // `statements` are oldest first.
-pub data Standing { hauler: HaulerId, statements: List<Sent>, payments: List<Payment>, owed: Money }
+pub data Standing {
+  hauler: HaulerId,
+  statements: List<ClosedStatement>,
+  payments: List<Payment>,
+  owed: Money,
+}
 
 pub fn Standing.overdue(self, today: Date) -> Money {
   claim result.units == @statements.sum(it => if it.falls_due is some(day) and today > day {
@@ -58,10 +63,11 @@ pub fn standing_of(ledger: Ledger, position: Size) -> Standing {
   (hauler, open) = (records.haulers[position].id, records.first_open())
   payments = records.payments.filter(it => it.hauler == hauler)
   since = payments.filter(it => it.billed_in(records.details.cycle) >= open)
-  sent = sent_periods(records, hauler).map(period => sent_for(ledger, period, position))
+  statements =
+    closed_periods(records, hauler).map(period => closed_statement(ledger, period, position))
   Standing {
     hauler,
-    statements: settled(sent, total(payments, :payment)),
+    statements: settled(statements, total(payments, :payment)),
     payments,
     owed: ledger.balance_by(open - 1, position) + since.sum(it => it.effect()),
   }
@@ -72,7 +78,7 @@ fn total(payments: [Payment], direction: Direction) -> Money {
 }
 
 // The closed periods in which a hauler's statement has anything on it, oldest first.
-fn sent_periods(records: Records, hauler: HaulerId) -> List<Period> {
+fn closed_periods(records: Records, hauler: HaulerId) -> List<Period> {
   cycle = records.details.cycle
   numbers = Set.of(
     records.loads.filter(it => it.hauler == hauler).map(it => it.billed_in(cycle))
@@ -88,7 +94,7 @@ fn sent_periods(records: Records, hauler: HaulerId) -> List<Period> {
   periods.sorted_by(it => it.number)
 }
 
-fn sent_for(ledger: Ledger, period: Period, position: Size) -> Sent {
+fn closed_statement(ledger: Ledger, period: Period, position: Size) -> ClosedStatement {
   records = ledger.book.records
   hauler = records.haulers[position].id
   issue = issue_for(records, period, hauler)
@@ -96,55 +102,56 @@ fn sent_for(ledger: Ledger, period: Period, position: Size) -> Sent {
   balance = ledger.balance_by(period.number, position)
   billed =
     balance - ledger.balance_by(period.number - 1, position) - payments.sum(it => it.effect())
-  Sent {
+  ClosedStatement {
     period,
     issue,
     billed,
     refunded: total(payments, :refund),
-    balance: if is_as_sent(records, period) { billed } else { balance },
+    balance: if is_standalone(records, period) { billed } else { balance },
     falls_due: (issue else records.issues.first_where(it => it.hauler == hauler))?.due,
   }
 }
 
-spec fn asked_cents(it: Sent) -> Int { max(0, it.billed.units + it.refunded.units) }
+spec fn asked_cents(it: ClosedStatement) -> Int { max(0, it.billed.units + it.refunded.units) }
 
 // Has the payments and the credit balances settle the oldest statement first.
-fn settled(sent: [Sent], paid: Money) -> List<Sent> {
+fn settled(statements: [ClosedStatement], paid: Money) -> List<ClosedStatement> {
   proved require paid >= 0
-  claim result.size == sent.size and every at, it in result {
-    it == Sent { ..sent[at], unpaid: it.unpaid } and 0 <= it.unpaid.units <= asked_cents(sent[at])
+  claim result.size == statements.size and every at, it in result {
+    it == ClosedStatement { ..statements[at], unpaid: it.unpaid }
+      and 0 <= it.unpaid.units <= asked_cents(statements[at])
   }
 
   // Nothing goes to a statement while an older one is unpaid.
   claim every later, it in result {
     every earlier in 0..later {
-      result[earlier].unpaid == 0 or it.unpaid.units == asked_cents(sent[later])
+      result[earlier].unpaid == 0 or it.unpaid.units == asked_cents(statements[later])
     }
   }
 
   // No cent that was paid or credited is overlooked, or is used twice.
   claim result.sum(it => it.unpaid.units)
-    == max(0, sent.sum(it => it.billed.units + it.refunded.units) - paid.units)
+    == max(0, statements.sum(it => it.billed.units + it.refunded.units) - paid.units)
 
-  var spare = paid + sent.sum(it => max(0, -it.added()))
-  var after = List<Sent>()
+  var spare = paid + statements.sum(it => max(0, -it.added()))
+  var after = List<ClosedStatement>()
   spec pool = spare.units
-  prove pool == paid.units + sent.sum(it => max(0, -(it.billed.units + it.refunded.units)))
-  prove every n in 0..=sent.size {
-    sent[..n].sum(it => asked_cents(it))
-        - sent[..n].sum(it => max(0, -(it.billed.units + it.refunded.units)))
-      == sent[..n].sum(it => it.billed.units + it.refunded.units)
+  prove pool == paid.units + statements.sum(it => max(0, -(it.billed.units + it.refunded.units)))
+  prove every n in 0..=statements.size {
+    statements[..n].sum(it => asked_cents(it))
+        - statements[..n].sum(it => max(0, -(it.billed.units + it.refunded.units)))
+      == statements[..n].sum(it => it.billed.units + it.refunded.units)
   }
 
-  for at, it in sent {
-    invariant spare.units == max(0, pool - sent[..at].sum(done => asked_cents(done)))
+  for at, it in statements {
+    invariant spare.units == max(0, pool - statements[..at].sum(done => asked_cents(done)))
     invariant after.sum(done => done.unpaid.units)
-      == max(0, sent[..at].sum(done => asked_cents(done)) - pool)
+      == max(0, statements[..at].sum(done => asked_cents(done)) - pool)
 
     asked = max(0, it.added())
     used = min(asked, spare)
     spare -= used
-    after.push(Sent { ..it, unpaid: asked - used })
+    after.push(ClosedStatement { ..it, unpaid: asked - used })
   }
 
   after

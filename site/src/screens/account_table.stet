@@ -7,7 +7,7 @@ import extra/data_table { column }
 import ../forms/editor
 import ../parts/late_badge { LateBadge }
 import ../rules/records { Money, Payment, PaymentId }
-import ../rules/standing { Sent, Standing }
+import ../rules/standing { ClosedStatement, Standing }
 import ../store
 import ../words { direction_name, dollars }
 
@@ -28,7 +28,7 @@ pub data AccountRow {
 pub AccountRow is fields.Fields
 
 // A statement that has no number has no date of issue either, and goes by its period's last day.
-fn statement_row(it: Sent) -> AccountRow {
+fn statement_row(it: ClosedStatement) -> AccountRow {
   AccountRow {
     id: "statement {it.period.number}",
     date: it.issue?.issued else it.period.last_day(),

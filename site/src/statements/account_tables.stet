@@ -7,12 +7,10 @@ import ../store
 import ../words { basis, direction_name, dollars, scale_weight }
 
 pub view Summary(account: Account) {
-  brought_forward = account.brought_forward else return
-
   <h3>"Your account"</h3>
   <table class="summary">
     <tbody>
-      <Line label="Balance brought forward" amount={brought_forward}/>
+      <Line label="Balance brought forward" amount={account.brought_forward()}/>
       <Line label="Payments and refunds" amount={-account.paid()}/>
       <Line label="Charges" amount={account.statement.charged}/>
       <Line label="Credits" amount={-account.statement.credited}/>
@@ -35,8 +33,13 @@ pub view Payments(account: Account) {
   <table class="payments"><PaymentRows payments={account.payments}/></table>
 }
 
-// These take the balance due to the figure at the top of the sheet.
-pub view LaterPayments(account: Account) {
+// `children` show the balance due. The later payments take that to the figure at the sheet's top.
+pub view BalanceDue(account: Account, children: view()) {
+  children()
+  <LaterPayments account={account}/>
+}
+
+view LaterPayments(account: Account) {
   if account.later_payments.is_empty() { return }
 
   <h3>"Payments and refunds since this period"</h3>

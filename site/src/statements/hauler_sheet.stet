@@ -6,7 +6,7 @@ import ../rules/records { Money }
 import ../rules/statement { Charge, Statement }
 import ../store
 import ../words { basis, bill_date, dollars, kind_name, short_date }
-import ./account_tables { Adjustments, LateLoads, LaterPayments, Payments, Summary }
+import ./account_tables { Adjustments, BalanceDue, LateLoads, Payments, Summary }
 import ./paper { Letterhead }
 import ./routes_table { RoutesTable }
 import ./trips_table { TripsTable }
@@ -19,31 +19,39 @@ pub view HaulerSheet(account: Account, position: Size) {
       <small>{verdict(account.to_pay())}</small>
       <strong>{dollars(account.to_pay().abs())}</strong>
     </Letterhead>
-    if account.brought_forward is not none {
-      <Summary account={account}/>
-      <LaterPayments account={account}/>
-    }
-    <Payments account={account}/>
-    <h3>"Your share of the road work"</h3>
-    <Charges statement={statement}/>
-    if not statement.credits.is_empty() {
-      <h3>"Repairs that you paid for"</h3>
-      <Credits statement={statement}/>
-    }
-    if account.brought_forward is none {
-      <p class="balance">
-        <span>
-          "{dollars(statement.charged)} charged, less {dollars(statement.credited)} credited"
-        </span>
-        <strong class="figure">{dollars(statement.balance)}</strong>
-      </p>
-      <LaterPayments account={account}/>
+    match account.scope {
+      :running(_) => {
+        <BalanceDue account={account}><Summary account={account}/></BalanceDue>
+        <Entries account={account}/>
+      }
+      :standalone => {
+        <Entries account={account}/>
+        <BalanceDue account={account}><ChargesLessCredits statement={statement}/></BalanceDue>
+      }
     }
     <Adjustments account={account}/>
     <LateLoads loads={account.late_loads}/>
     <RoutesTable hauler={statement.hauler}/>
     <TripsTable statement={statement}/>
   </article>
+}
+
+// The period's own payments, charges and credits.
+view Entries(account: Account) {
+  <Payments account={account}/>
+  <h3>"Your share of the road work"</h3>
+  <Charges statement={account.statement}/>
+  if not account.statement.credits.is_empty() {
+    <h3>"Repairs that you paid for"</h3>
+    <Credits statement={account.statement}/>
+  }
+}
+
+view ChargesLessCredits(statement: Statement) {
+  <p class="balance">
+    <span>"{dollars(statement.charged)} charged, less {dollars(statement.credited)} credited"</span>
+    <strong class="figure">{dollars(statement.balance)}</strong>
+  </p>
 }
 
 fn verdict(due: Money) -> Text {

@@ -30,7 +30,7 @@ pub view OwnerSheet(accounts: [Account]) {
       </small>
       <strong>{dollars(@to_collect.abs())}</strong>
     </Letterhead>
-    if accounts.any(it => it.brought_forward is not none) { <Balances accounts={accounts}/> }
+    if accounts.any(it => it.scope is :running(_)) { <Balances accounts={accounts}/> }
     <h3>"Who bears the cost, and who has paid it"</h3>
     <table class="accounts">
       <thead>
@@ -112,12 +112,7 @@ view Balances(accounts: [Account]) {
             <Swatch position={position}/>"{store.hauler_name(it.statement.hauler)} "
             if it.issue is some(issue) { <small>"Statement {issue.number}"</small> }
           </td>
-          for at, amount in [
-            it.brought_forward else 0,
-            -it.paid(),
-            it.statement.balance,
-            it.adjusted(),
-          ]
+          for at, amount in [it.brought_forward(), -it.paid(), it.statement.balance, it.adjusted()]
               key at {
             <td class="figure optional">{dollars(amount)}</td>
           }
