@@ -5,10 +5,9 @@ import unicode
 import ./book { Book }
 import ./records { Load, LoadId, Tonnes, Weight }
 import ./repeats { plain_ticket }
+import ./rows { Mistake, Rows }
 
 pub const heading = "date,hauler,site,timber,gross,ticket"
-
-pub data Mistake { line: Size, message: Text }
 
 // `known` counts the rows that were left out because their ticket is already entered.
 pub data Reading { loads: List<Load> = [], known: Size = 0, mistakes: List<Mistake> = [] }
@@ -22,13 +21,7 @@ pub fn read_tickets(book: Book, text: Str, first_id: Int) -> Reading {
   }
 
   var reading = Reading {}
-  _ = add_rows(edit reading, book, text) catch error {
-    reading.mistakes.push(Mistake {
-      line: error.line,
-      message: "This can't be read: {error.kind.message()}.",
-    })
-  }
-
+  _ = add_rows(edit reading, book, text) catch mistake { reading.mistakes.push(mistake) }
   give_ids(edit reading.loads, Set.of(book.records.loads.map(it => it.id)), first_id)
   reading
 }
@@ -50,59 +43,37 @@ fn give_ids(edit loads: List<Load>, taken: Set<LoadId>, first_id: Int) {
   }
 }
 
+// A mistake in a row is listed, and the rest are still read. One in the heading fails.
 fn add_rows(edit reading: Reading, book: Book, text: Str) {
-  lines = text.lines()
-
-  // A stray quotation mark would throw off the guess, and the heading would get the blame.
-  paired = lines.filter(line => line.bytes.count(it => it == '"') % 2 == 0)
-  separator = csv.guess_separator(paired.join("\n"))
-
-  top = lines.find_where(line => not line.is_blank()) else 0
-  if runs_on(lines.get(top) else "", separator) { return reading.mistakes.push(run_on(top + 1)) }
-
-  var rows = csv.named_reader(text, separator)
-  rows.rename_columns(name => name.trim().lower_ascii())
-  for name in heading.split(',') {
-    if name != "ticket" and not rows.names.any(it => it == name) {
-      return reading.mistakes.push(Mistake { line: 1, message: "No column is headed “{name}”." })
+  var rows = Rows.of(text)
+  check_heading(rows)
+  var by_ticket = entered_tickets(book)
+  loop {
+    _ = {
+      if not rows.next() { return }
+      add_load(edit reading, edit by_ticket, read_load(book, rows))
+    } catch problem {
+      reading.mistakes.push(match problem {
+        Mistake(it) => it
+        BadRow(it) => Mistake { line: rows.line(), message: it.message }
+      })
     }
   }
+}
 
+fn check_heading(rows: Rows) {
+  for name in heading.split(',') {
+    if name != "ticket" and not rows.has_column(name) {
+      fail Mistake { line: 1, message: "No column is headed “{name}”." }
+    }
+  }
+}
+
+fn entered_tickets(book: Book) -> Map<Text, Load> {
   var by_ticket = Map<Text, Load>()
   for load in book.records.loads { by_ticket[plain_ticket(load) else continue] = load }
 
-  loop {
-    has_row = rows.next() catch error {
-      if not runs_on(lines[rows.line - 1], separator) { fail error }
-      return reading.mistakes.push(run_on(rows.line))
-    }
-
-    if not has_row { return }
-    if runs_on(lines[rows.line - 1], separator) {
-      reading.mistakes.push(run_on(rows.line))
-      continue
-    }
-
-    if rows.row.all(it => it.is_blank()) { continue }
-    _ = add_load(edit reading, edit by_ticket, read_load(book, rows, separator)) catch bad {
-      reading.mistakes.push(Mistake { line: rows.line, message: bad.message })
-    }
-  }
-}
-
-// Whether a line ends inside quotes. CSV allows that, but the lines that follow would then be lost
-// in one cell, as they are between two ditto marks. A CR alone ends a line too.
-fn runs_on(line: Str, separator: csv.Separator) -> Bool {
-  if not line.has('"') { return false }
-  _ = csv.rows(line.cut('\r').0, separator) catch error { return error.kind == :unclosed_quote }
-  false
-}
-
-fn run_on(line: Size) -> Mistake {
-  Mistake {
-    line,
-    message: `A quotation mark (") on this line isn't closed, and a row can't run over more than one line.`,
-  }
+  by_ticket
 }
 
 data BadRow { message: Text }
@@ -122,16 +93,16 @@ fn add_load(edit reading: Reading, edit by_ticket: Map<Text, Load>, load: Load) 
 }
 
 // The load has no id of its own yet.
-fn read_load(book: Book, row: csv.Reader, separator: csv.Separator) -> Load {
-  (day, company, place) = (cell(row, "date"), cell(row, "hauler"), cell(row, "site"))
+fn read_load(book: Book, row: Rows) -> Load {
+  (day, company, place) = (row.cell("date"), row.cell("hauler"), row.cell("site"))
   date = Date.parse(day) else fail BadRow { message: "“{day}” isn't a date like 2026-10-31." }
   hauler = book.records.haulers.first_where(it => is_same_name(it.name, company))
     else fail BadRow { message: "No hauler is named “{company}”." }
   start = book.records.road.stretches.first_where(
     it => it.site is some(site) and is_same_name(site, place)
   ) else fail BadRow { message: "No cutting site is named “{place}”." }
-  timber = read_weight(cell(row, "timber"), separator)
-  gross = read_weight(cell(row, "gross"), separator)
+  timber = read_weight(row.cell("timber"), row.separator)
+  gross = read_weight(row.cell("gross"), row.separator)
   if gross <= timber {
     fail BadRow { message: "The gross weight has to be more than the timber's." }
   }
@@ -143,11 +114,9 @@ fn read_load(book: Book, row: csv.Reader, separator: csv.Separator) -> Load {
     start: start.id,
     timber,
     gross,
-    ticket: cell(row, "ticket"),
+    ticket: row.cell("ticket"),
   }
 }
-
-fn cell(row: csv.Reader, name: Str) -> Text { unicode.trim(row.get(name) else "") }
 
 fn is_same_name(a: Str, b: Str) -> Bool { unicode.name_key(a) == unicode.name_key(b) }
 

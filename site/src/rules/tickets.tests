@@ -1,6 +1,7 @@
 import ./changes { changed }
 import ./creek { bell, creek, load, south }
 import ./records { Records }
+import ./rows { unclosed_quote }
 import ./world { Haul, World, load_of }
 
 fn mistakes(rows: Str) -> List<Text> {
@@ -186,18 +187,19 @@ test "a row that runs over several lines is one mistake, and the rows below it a
     2026-05-05,Dell,Cedar Block,12,30,
     """
 
-  expect mistakes(rows) == ["2: {run_on(2).message}", "4: No hauler is named “Dell”."]
+  expect mistakes(rows) == ["2: {unclosed_quote(2).message}", "4: No hauler is named “Dell”."]
 }
 
 test "no row is lost in a cell of the heading, or behind a CR" {
   row = "2026-05-05,Bell,Cedar Block,12,30,"
-  expect read_tickets(creek(), "\n{heading},\"\n{row},\"\n{row},", 100).mistakes == [run_on(2)]
-  expect mistakes("{row}\"\r{row}\"") == ["2: {run_on(2).message}"]
+  expect read_tickets(creek(), "\n{heading},\"\n{row},\"\n{row},", 100).mistakes
+    == [unclosed_quote(2)]
+  expect mistakes("{row}\"\r{row}\"") == ["2: {unclosed_quote(2).message}"]
 }
 
 test "a stray quotation mark doesn't hide that the cells are divided by tabs" {
   row = "2026-05-05\tBell\tCedar Block\t12\t30\t"
   top = "{heading.replace(",", "\t")}\t\"Kind, if known\""
   text = "{top}\n{row}\t\"Spruce\n{row}\t\"Fir, pine\"\n{row}\t\"Fir, pine\""
-  expect read_tickets(creek(), text, 100).mistakes == [run_on(2)]
+  expect read_tickets(creek(), text, 100).mistakes == [unclosed_quote(2)]
 }
