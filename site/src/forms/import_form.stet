@@ -104,7 +104,7 @@ fn sample() -> Text {
 }
 
 view Findings(reading: Reading) {
-  unticketed = reading.loads.count(load => load.ticket_key() is none)
+  unticketed = reading.loads.count(load => load.ticket.is_blank())
   unshown = reading.mistakes.size - most_mistakes_shown
 
   <ul class="findings" aria-live="polite">

@@ -4,7 +4,8 @@ import time { Date }
 import unicode
 import ./network { Move, last_day_ever }
 import ./period { Period }
-import ./records { Cost, HaulerId, Load, Payment, Records, is_same_bill }
+import ./records { Cost, HaulerId, Load, Payment, Records }
+import ./repeats { is_same_bill_in_book, ticket_key_in_book }
 import ./road { StretchId }
 
 pub type Problem =
@@ -117,14 +118,15 @@ fn are_lists_closed(records: Records) -> Bool {
 
 spec fn has_each_bill_once(costs: [Cost]) -> Bool {
   every later in 0..costs.size {
-    every earlier in 0..later { not is_same_bill(costs[earlier], costs[later]) }
+    every earlier in 0..later { not is_same_bill_in_book(costs[earlier], costs[later]) }
   }
 }
 
 spec fn has_each_ticket_once(loads: [Load]) -> Bool {
   every later in 0..loads.size {
     every earlier in 0..later {
-      loads[later].ticket_key() is none or loads[earlier].ticket_key() != loads[later].ticket_key()
+      ticket_key_in_book(loads[later]) is none
+        or ticket_key_in_book(loads[earlier]) != ticket_key_in_book(loads[later])
     }
   }
 }
@@ -257,7 +259,7 @@ fn check_bills(costs: [Cost]) {
   claim succeeds == has_each_bill_once(costs)
 
   for at, cost in costs {
-    if costs[..at].first_where(other => is_same_bill(other, cost)) is some(earlier) {
+    if costs[..at].first_where(other => is_same_bill_in_book(other, cost)) is some(earlier) {
       fail Problem.repeated_bill(earlier)
     }
   }
@@ -269,14 +271,14 @@ fn check_tickets(loads: [Load]) {
   var seen = Set<Text>()
   for at, load in loads {
     invariant every known in seen {
-      any earlier in 0..at { loads[earlier].ticket_key() == known }
+      any earlier in 0..at { ticket_key_in_book(loads[earlier]) == known }
     }
 
     invariant every earlier in 0..at {
-      if loads[earlier].ticket_key() is some(known) { seen.has(known) }
+      if ticket_key_in_book(loads[earlier]) is some(known) { seen.has(known) }
     }
 
-    key = load.ticket_key() else continue
+    key = ticket_key_in_book(load) else continue
     if seen.has(key) { fail Problem.repeated_ticket(load.ticket) }
     seen.add(key)
   }

@@ -6,7 +6,7 @@ import ./network { Move, Network, first_cut_off, in_outline_order }
 import ./numbering { is_closing, with_closed }
 import ./records { Cost, CostId, Details, Hauler, HaulerId, Load, LoadId, Records }
 import ./records { Payment, PaymentId }
-import ./repeats { check_new_bill, check_new_loads, repeats_bill }
+import ./repeats { check_new_bill, check_new_loads, repeats_bill_on_entry }
 import ./road { Stretch, StretchId }
 
 // A `put` replaces the record that has the same id, or else adds a new one. So a change that's made
@@ -139,8 +139,8 @@ fn edited(book: Book, change: Change) -> Book {
   claim if change is :remove_payment(_) { succeeds }
   claim if change is :put_payment(payment, today) and today < payment.date { fails }
 
-  spec is_repeat =
-    change is :put_cost(cost) and book.records.costs.any(other => repeats_bill(cost, other))
+  spec is_repeat = change is :put_cost(cost)
+    and book.records.costs.any(other => repeats_bill_on_entry(cost, other))
   claim if is_repeat { fails }
 
   // Otherwise these are only refused if the records would then disagree.

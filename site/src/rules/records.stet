@@ -1,7 +1,6 @@
 // What the road manager writes down. book.stet checks that these records agree with each other.
 import json { Json }
 import time { Date }
-import unicode
 import ./network { Network }
 import ./period { Billed, Cycle, Period }
 import ./road { StretchId }
@@ -207,28 +206,6 @@ pub data Records {
 }
 
 pub Records is Json
-
-// Whether two entries look like one bill: the same amount on the same stretch, with the same
-// invoice number, or on the same day if either has no number.
-pub fn is_same_bill(a: Cost, b: Cost) -> Bool {
-  // A second copy of an entry is never missed, whoever is said to have paid and for what work.
-  claim if a.stretch == b.stretch
-      and a.amount == b.amount
-      and a.date == b.date
-      and a.invoice == b.invoice {
-    result
-  }
-
-  if a.stretch != b.stretch or a.amount != b.amount { return false }
-  if a.invoice.is_blank() or b.invoice.is_blank() { return a.date == b.date }
-  unicode.name_key(a.invoice) == unicode.name_key(b.invoice)
-}
-
-// What tells one scale ticket from another. It has the year, since a mill may start its numbers
-// again each January.
-pub fn Load.ticket_key(self) -> Text? {
-  if @ticket.is_blank() { none } else { "{@date.year} {unicode.name_key(@ticket)}" }
-}
 
 // The claims use this, since a proof's lists can't run out of room.
 pub spec fn Records.every_installment(self) -> [Installment] {

@@ -1,9 +1,33 @@
-// Checks a new or edited entry against those that are already in the book. A book makes the same
-// checks, but by each number's spelling. They can't be made stricter there, since a saved book that
-// failed them could no longer be read.
+// Finds entries that repeat others. Bills and tickets are each compared in two ways.
+//
+// The `in_book` way goes by a number's spelling, and every book has to pass it. It can't be made
+// stricter, since a saved book that failed it could no longer be read. The `on_entry` way also sees
+// through other spellings, and is only for what's being added or edited.
 import unicode
 import ./book { Problem }
-import ./records { Cost, Load, LoadId, Payment, is_same_bill }
+import ./records { Cost, Load, LoadId, Payment }
+
+// Whether two entries look like one bill: the same amount on the same stretch, with the same
+// invoice number, or on the same day if either has no number.
+pub fn is_same_bill_in_book(a: Cost, b: Cost) -> Bool {
+  // A second copy of an entry is never missed, whoever is said to have paid and for what work.
+  claim if a.stretch == b.stretch
+      and a.amount == b.amount
+      and a.date == b.date
+      and a.invoice == b.invoice {
+    result
+  }
+
+  if a.stretch != b.stretch or a.amount != b.amount { return false }
+  if a.invoice.is_blank() or b.invoice.is_blank() { return a.date == b.date }
+  unicode.name_key(a.invoice) == unicode.name_key(b.invoice)
+}
+
+// What tells one scale ticket from another. It has the year, since a mill may start its numbers
+// again each January.
+pub fn ticket_key_in_book(load: Load) -> Text? {
+  if load.ticket.is_blank() { none } else { "{load.date.year} {unicode.name_key(load.ticket)}" }
+}
 
 // What's left of an invoice's or a ticket's number without its case, spaces, punctuation and
 // leading zeros. Each run of digits begins with a #, which keeps 1-23 apart from 12-3.
@@ -22,28 +46,28 @@ fn plain_number(written: Str) -> Text {
 
 fn plain_bill(cost: Cost) -> Cost { Cost { ..cost, invoice: plain_number(cost.invoice) } }
 
-pub fn repeats_bill(cost: Cost, other: Cost) -> Bool {
-  other.id != cost.id and is_same_bill(plain_bill(other), plain_bill(cost))
+pub fn repeats_bill_on_entry(cost: Cost, other: Cost) -> Bool {
+  other.id != cost.id and is_same_bill_in_book(plain_bill(other), plain_bill(cost))
 }
 
 pub fn check_new_bill(costs: [Cost], cost: Cost) {
-  if costs.first_where(other => repeats_bill(cost, other)) is some(entered) {
+  if costs.first_where(other => repeats_bill_on_entry(cost, other)) is some(entered) {
     fail Problem.repeated_bill(entered)
   }
 }
 
 // Two loads have the same ticket if this is the same for both. It's none for a load without one.
-pub fn plain_ticket(load: Load) -> Text? {
-  Load { ..load, ticket: plain_number(load.ticket) }.ticket_key()
+pub fn ticket_key_on_entry(load: Load) -> Text? {
+  ticket_key_in_book(Load { ..load, ticket: plain_number(load.ticket) })
 }
 
 // `all` already has the loads that were `added`.
 pub fn check_new_loads(all: [Load], added: [Load]) {
   var uses = Map<Text, Int>()
-  for ticket in all.filter_map(plain_ticket) { uses.get_or_insert(ticket, 0) += 1 }
+  for ticket in all.filter_map(ticket_key_on_entry) { uses.get_or_insert(ticket, 0) += 1 }
 
   for load in added {
-    ticket = plain_ticket(load) else continue
+    ticket = ticket_key_on_entry(load) else continue
     if (uses.get(ticket) else 0) > 1 { fail Problem.repeated_ticket(load.ticket) }
   }
 }

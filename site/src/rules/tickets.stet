@@ -4,7 +4,7 @@ import time { Date }
 import unicode
 import ./book { Book }
 import ./records { Load, LoadId, Tonnes, Weight }
-import ./repeats { plain_ticket }
+import ./repeats { ticket_key_on_entry }
 import ./rows { Mistake, Rows }
 
 pub const heading = "date,hauler,site,timber,gross,ticket"
@@ -71,7 +71,7 @@ fn check_heading(rows: Rows) {
 
 fn entered_tickets(book: Book) -> Map<Text, Load> {
   var by_ticket = Map<Text, Load>()
-  for load in book.records.loads { by_ticket[plain_ticket(load) else continue] = load }
+  for load in book.records.loads { by_ticket[ticket_key_on_entry(load) else continue] = load }
 
   by_ticket
 }
@@ -79,7 +79,7 @@ fn entered_tickets(book: Book) -> Map<Text, Load> {
 data BadRow { message: Text }
 
 fn add_load(edit reading: Reading, edit by_ticket: Map<Text, Load>, load: Load) {
-  key = plain_ticket(load) else return reading.loads.push(load)
+  key = ticket_key_on_entry(load) else return reading.loads.push(load)
   if by_ticket.get(key) is some(entered) {
     if (Load { ..entered, id: load.id, ticket: load.ticket, late_after: none }) != load {
       fail BadRow { message: "Ticket {load.ticket} is already entered, with other details." }
