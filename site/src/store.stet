@@ -1,9 +1,7 @@
-// The book, which is saved in the browser, and the period, stretch and account that are showing.
+// The book, which is saved in the browser.
 import json
-import locale
 import page { StorageArea }
 import storage
-import time { Date }
 import extra/undo
 import widgets/toasts
 import ./example { example_book }
@@ -11,10 +9,7 @@ import ./rules/book { Book }
 import ./rules/changes { Change }
 import ./rules/ledger { Ledger }
 import ./rules/meanwhile { changed_since }
-import ./rules/period { Period }
-import ./rules/records { HaulerId }
-import ./rules/road { StretchId }
-import ./rules/settlement { settle }
+import ./state/showing
 
 const undo_steps = 50
 const book_key = "road-book"
@@ -102,61 +97,14 @@ pub live haulers = @book.records.haulers
 pub live can_undo = @history.can_undo()
 pub live can_redo = @history.can_redo()
 
-pub var today = local_date()
-
-pub fn local_date() -> Date { locale.local_date(Clock.now()) else time.date(Clock.now()) }
-
-// A tab may stay open for days.
-pub fn update_today() { @today = local_date() }
-
-// A day in the period that's showing. Until one is chosen, that's the period of the latest entry.
-var chosen_day: Date? = none
-
-pub live period =
-  Period.around(@chosen_day else @book.records.latest_date() else @today, @details.cycle)
-
-// The road as it is on the last day of the period that's showing.
-pub live road = @book.records.road.on(@period.last_day())
-pub live sites = @road.stretches.filter(it => it.site is not none)
-
-pub live is_closed = @book.records.is_closed(@period.last_day())
-
-// The period's own figures, which its late entries are no part of.
-pub live settlement = settle(@book.known_in(@period), @period)
-
 pub live ledger = Ledger.of(@book)
-
-// The date that a new entry starts with: today, or the nearest day in the period that's showing.
-pub live usual_date = if @period.has(@today) {
-  @today
-} else if @today < @period.first_day() {
-  @period.first_day()
-} else {
-  @period.last_day()
-}
-
-pub fn show_day(day: Date) { @chosen_day = day }
-
-var chosen_stretch: StretchId? = none
-
-pub live selected =
-  @road.stretches.first_where(it => @chosen_stretch == it.id) else @road.stretches.first()
-
-pub fn select(id: StretchId) { @chosen_stretch = id }
-
-var chosen_account: HaulerId? = none
-
-// The place in the book of the hauler whose account is showing.
-pub live shown_account: Size = @haulers.find_where(it => @chosen_account == it.id) else 0
-
-pub fn show_account(id: HaulerId) { @chosen_account = id }
 
 // Makes a change and saves it, or fails with a `Refusal` and leaves the book alone. `seen` is
 // the book that the person was looking at when they began the change. Any `news` is shown in a
 // notice, which offers Undo only if this call added a step to take back.
 pub fn make(change: Change, seen: Book, news: Str? = none) {
   // Deleting the latest entry shouldn't move the page to another period.
-  if @chosen_day is none { @chosen_day = @book.records.latest_date() }
+  showing.hold_period()
   before = @slot.change(it => replace(edit it, changed_since(seen, it, change)))
   offer_undo.stop()
   has_changed = before != @book
@@ -172,7 +120,7 @@ pub fn start_over(other: Book, news: Str) {
     panic("a whole book is never refused")
   }
 
-  @chosen_day = none
+  showing.follow_latest_entry()
 }
 
 // A tab that the browser had frozen may not have heard of another's change. So this reads what's
@@ -215,15 +163,3 @@ action offer_undo(news: Text) {
 
 // Ids are random so that two tabs can't give the same one to different records.
 pub fn fresh_id() -> Int { Random.below(1 << 40) }
-
-// A view may ask for a name just as its record goes, so these don't insist on finding one.
-pub fn hauler_name(id: HaulerId) -> Text { @haulers.first_where(it => it.id == id)?.name else "" }
-
-pub fn stretch_name(id: StretchId) -> Text { @road.find(id)?.name else "" }
-
-pub fn site_name(id: StretchId) -> Text { @road.find(id)?.site else "" }
-
-// What a stretch branches from.
-pub fn junction_name(parent: StretchId?) -> Text {
-  parent.map(id => stretch_name(id)) else @details.mill
-}

@@ -3,7 +3,7 @@ import test_tabs { BrowserTab, css, open_blank_tab, open_tab, wait }
 import ./helpers { add_hauler, close_period, load_example, numbers_in, open_copy, open_creek }
 import ./helpers { owing, record, rename_road, saved, summer }
 import ./rules/creek { creek_records }
-import ./rules/records { Hauler, Records }
+import ./rules/records { Hauler, HaulerId, Records }
 
 with test_tabs
 

@@ -2,6 +2,7 @@ import calls
 import time { Date }
 import ../rules/records { Amount, Cost, CostId, HaulerId, Kind, Spread, Weight }
 import ../rules/road { StretchId }
+import ../state/showing
 import ../store
 import ./editor
 import ./form_parts { BilledNotice, Buttons, FormDialog, Name }
@@ -65,8 +66,9 @@ pub view CostForm(saved: Cost?, place: StretchId) {
     editor.commit(await confirmed(:put_cost(cost)) else return)
 
     // The page follows a bill to its date, unless it was opened from an installment that it keeps.
-    is_staying = saved?.date == date and not store.period.has(date) and cost.falls_in(store.period)
-    if not is_staying { store.show_day(date) }
+    is_staying =
+      saved?.date == date and not showing.period.has(date) and cost.falls_in(showing.period)
+    if not is_staying { showing.show_day(date) }
   }
 
   <FormDialog title={if saved is none { "Add a cost" } else { "Edit the cost" }}>
@@ -82,13 +84,13 @@ pub view CostForm(saved: Cost?, place: StretchId) {
         <label>
           "Stretch"
           <select name="stretch" value={place}>
-            for stretch in store.road.stretches {
+            for stretch in showing.road.stretches {
               <option value="{stretch.id}">{stretch.name}</option>
             }
           </select>
         </label>
         <label>
-          "Date" <input name="date" type="date" value={saved?.date else store.usual_date}/>
+          "Date" <input name="date" type="date" value={saved?.date else showing.usual_date}/>
         </label>
         <label>"Amount ($)" <input name="amount" inputmode="decimal" value={saved?.amount}/></label>
         <label>

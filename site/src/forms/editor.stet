@@ -6,6 +6,8 @@ import ../rules/changes { Change }
 import ../rules/meanwhile { changed_since }
 import ../rules/records { Cost, Details, Hauler, HaulerId, Load, LoadId, Payment }
 import ../rules/road { Stretch, StretchId }
+import ../state/calendar
+import ../state/showing
 import ../store
 import ./cost_form { CostForm }
 import ./details_form { DetailsForm }
@@ -35,7 +37,7 @@ var subject: Subject? = none
 var seen = store.book
 
 pub fn open(it: Subject) {
-  store.update_today()
+  calendar.update_today()
   (@subject, @seen) = (it, store.book)
 }
 
@@ -50,7 +52,7 @@ pub fn add_hauler() {
 }
 
 pub fn add_cost(place: StretchId? = none) {
-  first = store.road.stretches.first()
+  first = showing.road.stretches.first()
     else return toasts.show("A cost belongs to a stretch, so first add one under Road.")
   open(:cost(none, place else first.id))
 }
@@ -58,7 +60,7 @@ pub fn add_cost(place: StretchId? = none) {
 pub fn edit_cost(cost: Cost) { open(:cost(cost, cost.stretch)) }
 
 pub fn add_load(after: Load? = none) {
-  if store.haulers.is_empty() or store.sites.is_empty() {
+  if store.haulers.is_empty() or showing.sites.is_empty() {
     return toasts.show("A load needs a hauler and a cutting site, so first add those under Road.")
   }
 

@@ -5,6 +5,8 @@ import uploads
 import ../rules/records { Load }
 import ../rules/repeats { rows_to_query }
 import ../rules/tickets { Reading, heading, read_tickets }
+import ../state/names { hauler_name, site_name }
+import ../state/showing
 import ../store
 import ../words { load_count, tonnes }
 import ./editor
@@ -50,7 +52,7 @@ pub view ImportForm() {
 
     latest = loads.max_by(load => load.date.day_number()) else return
     editor.commit(change, news: "Added {load_count(loads.size)}.")
-    store.show_day(latest.date)
+    showing.show_day(latest.date)
   }
 
   <FormDialog title="Import scale tickets">
@@ -100,7 +102,7 @@ fn without(rows: [Load], others: [Load]) -> List<Load> {
 
 fn sample() -> Text {
   hauler = store.haulers.first()?.name else "Hauler"
-  "{heading}\n{store.usual_date},{hauler},{store.sites.first()?.site else "Site"},28.4,44.1,5001"
+  "{heading}\n{showing.usual_date},{hauler},{showing.sites.first()?.site else "Site"},28.4,44.1,5001"
 }
 
 view Findings(reading: Reading) {
@@ -146,5 +148,5 @@ view Repeats(rows: [Load], edit ticked: Set<Load>) {
 
 fn describe(row: Load) -> Text {
   name = if row.ticket.is_empty() { "No ticket" } else { "Ticket {row.ticket}" }
-  "{name}: {locale.date(row.date)}, {store.hauler_name(row.hauler)}, {store.site_name(row.start)}, {tonnes(row.timber)} of timber, {tonnes(row.gross)} loaded"
+  "{name}: {locale.date(row.date)}, {hauler_name(row.hauler)}, {site_name(row.start)}, {tonnes(row.timber)} of timber, {tonnes(row.gross)} loaded"
 }

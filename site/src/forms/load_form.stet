@@ -2,6 +2,8 @@ import time { Date }
 import widgets/toasts
 import ../rules/records { HaulerId, Load, LoadId, Weight }
 import ../rules/road { StretchId }
+import ../state/names { hauler_name }
+import ../state/showing
 import ../store
 import ../words { tonnes }
 import ./editor
@@ -24,9 +26,9 @@ pub view LoadForm(id: LoadId, model: Load?) {
   ) {
     load = Load { id, date, hauler, start, timber, gross, ticket: ticket.trim() }
     editor.commit(await confirmed(:put_loads([load])) else return)
-    store.show_day(date)
+    showing.show_day(date)
     if again {
-      toasts.show("Added {tonnes(timber)} for {store.hauler_name(hauler)}.", kind: :success)
+      toasts.show("Added {tonnes(timber)} for {hauler_name(hauler)}.", kind: :success)
       editor.add_load(after: load)
     }
   }
@@ -48,12 +50,12 @@ pub view LoadForm(id: LoadId, model: Load?) {
         </label>
         <label>
           "From"
-          <select name="start" value={model?.start else store.sites.first()?.id}>
-            for site in store.sites { <option value="{site.id}">{site.site else ""}</option> }
+          <select name="start" value={model?.start else showing.sites.first()?.id}>
+            for site in showing.sites { <option value="{site.id}">{site.site else ""}</option> }
           </select>
         </label>
         <label>
-          "Date" <input name="date" type="date" value={model?.date else store.usual_date}/>
+          "Date" <input name="date" type="date" value={model?.date else showing.usual_date}/>
         </label>
         <label>
           "Ticket (optional)" <input name="ticket" value={@saved?.ticket else ""} autofocus/>

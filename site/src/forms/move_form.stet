@@ -3,6 +3,8 @@ import calls
 import locale
 import time { Date }
 import ../rules/road { StretchId }
+import ../state/names { junction_name, stretch_name }
+import ../state/showing
 import ../store
 import ./editor
 import ./form_parts { FormDialog }
@@ -12,7 +14,7 @@ pub type Reason = correction | new_route
 // The date of the move that gave a stretch the route that's showing, which is what a correction
 // changes. It's none if that's the stretch's first route.
 pub fn shown_since(id: StretchId) -> Date? {
-  store.book.records.road.move_in_force(id, store.period.last_day())?.date
+  store.book.records.road.move_in_force(id, showing.period.last_day())?.date
 }
 
 // The `since` of the change that an answer calls for.
@@ -57,14 +59,14 @@ pub view MoveForm(id: StretchId, parent: StretchId?, before: StretchId?) {
   var shown = shown_since(id)
 
   fn save(reason: Reason?, from: Date?) {
-    news = "Moved {store.stretch_name(id)}."
+    news = "Moved {stretch_name(id)}."
     editor.commit(:move_stretch(id, parent, before, since_for(reason, from, @shown)), news: news)
-    if from is some(date) { store.show_day(date) }
+    if from is some(date) { showing.show_day(date) }
   }
 
-  <FormDialog title="Move {store.stretch_name(id)}">
+  <FormDialog title="Move {stretch_name(id)}">
     <form on.submit={save(form)}>
-      <p>"It will branch from {store.junction_name(parent)}."</p>
+      <p>"It will branch from {junction_name(parent)}."</p>
       <MoveQuestion shown={@shown}/>
       <footer>
         <button type="button" on.click={editor.close()}>"Cancel"</button>

@@ -1,5 +1,7 @@
 import time { Date }
 import ../rules/records { Amount, Direction, HaulerId, Payment, PaymentId }
+import ../state/calendar
+import ../state/showing
 import ../store
 import ./editor
 import ./form_parts { BilledNotice, Buttons, FormDialog }
@@ -10,12 +12,12 @@ pub view PaymentForm(saved: Payment?, payer: HaulerId) {
   var id = saved?.id else PaymentId(store.fresh_id())
 
   // This stays put at midnight, which would otherwise wipe out a date that's been typed.
-  var first_date = saved?.date else store.today
+  var first_date = saved?.date else calendar.today
 
   fn save(hauler: HaulerId, direction: Direction, date: Date, amount: Amount, reference: Text) {
     payment = Payment { id: @id, date, hauler, direction, amount, reference: reference.trim() }
-    editor.commit(await confirmed(:put_payment(payment, store.local_date())) else return)
-    store.show_account(hauler)
+    editor.commit(await confirmed(:put_payment(payment, calendar.local_date())) else return)
+    showing.show_account(hauler)
   }
 
   <FormDialog

@@ -6,6 +6,7 @@ import ../rules/late { late_arrivals, marked }
 import ../rules/period { Period }
 import ../rules/records { Cost, Payment }
 import ../rules/repeats { bills_to_query, payments_to_query }
+import ../state/names { hauler_name, stretch_name }
 import ../store
 import ../words { dollars, load_count }
 import ./editor
@@ -61,13 +62,13 @@ fn describe_payment(other: Payment) -> Text {
     "reference {other.reference}"
   }
 
-  "A {other.direction.name} of {dollars(other.amount)} {way} {store.hauler_name(other.hauler)} is already entered on {locale.date(other.date)}, with {reference}."
+  "A {other.direction.name} of {dollars(other.amount)} {way} {hauler_name(other.hauler)} is already entered on {locale.date(other.date)}, with {reference}."
 }
 
 fn describe_bill(other: Cost) -> Text {
-  payer = other.paid_by.map(id => store.hauler_name(id)) else store.details.owner
+  payer = other.paid_by.map(id => hauler_name(id)) else store.details.owner
   number = if other.invoice.is_blank() { "no invoice number" } else { "invoice {other.invoice}" }
-  "“{other.work}” on {store.stretch_name(other.stretch)} is already entered for {dollars(other.amount)} on {locale.date(other.date)}, paid by {payer}, with {number}."
+  "“{other.work}” on {stretch_name(other.stretch)} is already entered for {dollars(other.amount)} on {locale.date(other.date)}, paid by {payer}, with {number}."
 }
 
 fn about_lateness(change: Change) -> Question? {

@@ -3,7 +3,7 @@ import locale
 import ../rules/book { Problem }
 import ../rules/changes { Change }
 import ../rules/meanwhile { Refusal }
-import ../store
+import ../state/names { stretch_name }
 import ../words { dollars }
 
 pub fn explain(refusal: Refusal, change: Change) -> Text {
@@ -24,7 +24,7 @@ fn explain_problem(problem: Problem, change: Change) -> Text {
     :spread_too_far => "Its installments could run past the year 9999. Check its date."
     :cut_off(none) => "That would cut the stretch off from the mill."
     :cut_off(some(day)) => "That would cut the stretch off from the mill on {locale.date(day)}."
-    :needed_by(move) => "The move of {store.stretch_name(move.stretch)} on {locale.date(move.date)} depends on this stretch. Delete that move first."
+    :needed_by(move) => "The move of {stretch_name(move.stretch)} on {locale.date(move.date)} depends on this stretch. Delete that move first."
     :closed(period) =>
       "{period.title()} is closed, so nothing was changed. You can reopen it under Statements."
     :reroutes_closed(period) => "{period.title()} is closed, and this would reroute its loads. Make it a new route from a later date, or reopen the period under Statements."

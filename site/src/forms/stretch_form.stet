@@ -1,13 +1,14 @@
 import time { Date }
 import ../rules/road { Stretch, StretchId }
+import ../state/showing
 import ../store
 import ./editor
 import ./form_parts { Buttons, FormDialog, Name }
 import ./move_form { MoveQuestion, Reason, shown_since, since_for }
 
 pub view StretchForm(stretch: Stretch) {
-  live is_new = store.road.find(stretch.id) is none
-  live own_branches = store.road.beyond(stretch.id)
+  live is_new = showing.road.find(stretch.id) is none
+  live own_branches = showing.road.beyond(stretch.id)
   var parent = stretch.parent
   var shown = shown_since(stretch.id)
 
@@ -19,8 +20,8 @@ pub view StretchForm(stretch: Stretch) {
     site_name = if site.is_blank() { none } else { some(site.trim()) }
     entered = Stretch { id: stretch.id, name: name.trim(), parent: @parent, site: site_name }
     editor.commit(:put_stretch(entered, since))
-    if from is some(date) { store.show_day(date) }
-    store.select(stretch.id)
+    if from is some(date) { showing.show_day(date) }
+    showing.select(stretch.id)
   }
 
   <FormDialog title={if @is_new { "Add a stretch" } else { "Edit the stretch" }}>
@@ -30,7 +31,7 @@ pub view StretchForm(stretch: Stretch) {
         "Branches from"
         <select value={edit @parent}>
           <option value="">{store.details.mill}</option>
-          for other in store.road.stretches if not @own_branches.has(other.id) {
+          for other in showing.road.stretches if not @own_branches.has(other.id) {
             <option value="{other.id}">{other.name}</option>
           }
         </select>

@@ -1,13 +1,14 @@
 // The top of a screen: its title, the billing period, and its own buttons.
 import icons { Icon }
 import widgets/menus
+import ../state/showing
 import ../store
 
 pub view Heading(title: Str, subtitle: Str, has_period: Bool = true, children: view()) {
   <header class="heading">
     <hgroup><h1>{title}</h1><p>{subtitle}</p></hgroup>
     <div class="row">
-      if has_period and store.is_closed {
+      if has_period and showing.is_closed {
         <span class="badge warning closed"><Icon name={icons.lock}/>"Closed"</span>
       }
       if has_period { <PeriodPicker/> }
@@ -20,7 +21,7 @@ view PeriodPicker() {
   live periods = store.book.records.periods()
 
   fn step(by: Int) {
-    if store.period.shifted(by) is some(period) { store.show_day(period.first_day()) }
+    if showing.period.shifted(by) is some(period) { showing.show_day(period.first_day()) }
   }
 
   <div class="period" role="group" aria-label="Billing period">
@@ -29,14 +30,14 @@ view PeriodPicker() {
     </button>
     <menus.Menu
       class="ghost"
-      aria-label="{store.period.title()}: choose a period"
+      aria-label="{showing.period.title()}: choose a period"
       disabled={@periods.is_empty()}
     >
-      view label() { <output>{store.period.title()}</output> }
+      view label() { <output>{showing.period.title()}</output> }
       for period in @periods key period.number {
         <menus.RadioItem
-          checked={period == store.period}
-          on.click={store.show_day(period.first_day())}
+          checked={period == showing.period}
+          on.click={showing.show_day(period.first_day())}
         >
           {period.title()}
         </menus.RadioItem>

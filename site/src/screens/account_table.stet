@@ -8,7 +8,7 @@ import ../forms/editor
 import ../parts/late_badge { LateBadge }
 import ../rules/records { Money, Payment, PaymentId }
 import ../rules/standing { ClosedStatement, Standing }
-import ../store
+import ../state/calendar
 import ../words { direction_name, dollars }
 
 // `amount` is what the entry adds to the account, so that column adds up to what's owed.
@@ -38,7 +38,7 @@ fn statement_row(it: ClosedStatement) -> AccountRow {
     balance: it.balance,
     due: it.issue?.due,
     unpaid: it.unpaid,
-    is_overdue: it.is_overdue(store.today),
+    is_overdue: it.is_overdue(calendar.today),
   }
 }
 

@@ -6,6 +6,9 @@ import ../forms/editor
 import ../parts/colors { Swatch }
 import ../parts/heading { Heading }
 import ../rules/standing { Standing, standing_of }
+import ../state/calendar
+import ../state/names { hauler_name }
+import ../state/showing
 import ../store
 import ../words { dollars }
 import ./account_table { AccountTable }
@@ -17,7 +20,7 @@ pub view AccountsScreen() {
   // A statement can become overdue while this is showing.
   task follow_the_date {
     loop {
-      store.update_today()
+      calendar.update_today()
       if Window.is_visible() {
         await sleep(1m)
       } else {
@@ -28,16 +31,16 @@ pub view AccountsScreen() {
 
   <Heading
     title="Accounts"
-    subtitle="What each hauler owes on closed statements, on {locale.date(store.today)}"
+    subtitle="What each hauler owes on closed statements, on {locale.date(calendar.today)}"
     has_period={false}
   >
-    if @all.get(store.shown_account) is some(shown) {
+    if @all.get(showing.shown_account) is some(shown) {
       <button class="primary" on.click={editor.open(:payment(none, shown.hauler))}>
         <Icon name={icons.plus}/>"Record a payment"
       </button>
     }
   </Heading>
-  if @all.get(store.shown_account) is some(shown) {
+  if @all.get(showing.shown_account) is some(shown) {
     <div class="chooser">
       <tabs.Tabs
         id="accounts"
@@ -46,7 +49,7 @@ pub view AccountsScreen() {
         items={@all.map(it => it.hauler)}
         selected={shown.hauler}
         is_vertical
-        on.select={store.show_account(value)}
+        on.select={showing.show_account(value)}
       >
         view label(id) {
           for position, it in @all if it.hauler == id key it.hauler {
@@ -64,9 +67,9 @@ pub view AccountsScreen() {
 }
 
 view Owing(standing: Standing, position: Size) {
-  overdue = standing.overdue(store.today)
+  overdue = standing.overdue(calendar.today)
 
-  <span><Swatch position={position}/>{store.hauler_name(standing.hauler)}</span>
+  <span><Swatch position={position}/>{hauler_name(standing.hauler)}</span>
   <span class="figure">
     "{dollars(standing.owed)} "
     if overdue > 0 {
@@ -76,10 +79,10 @@ view Owing(standing: Standing, position: Size) {
 }
 
 view Account(standing: Standing) {
-  overdue = standing.overdue(store.today)
+  overdue = standing.overdue(calendar.today)
 
   <section class="panel">
-    <header><h2>{store.hauler_name(standing.hauler)}</h2></header>
+    <header><h2>{hauler_name(standing.hauler)}</h2></header>
     <dl class="stats">
       <div>
         <dt>

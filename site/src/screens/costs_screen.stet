@@ -11,6 +11,8 @@ import ../parts/late_badge { LateBadge }
 import ../parts/share_bar { ShareBar }
 import ../rules/records { Cost, CostId, Installment, Money }
 import ../rules/sharing { Split }
+import ../state/names { hauler_name, stretch_name }
+import ../state/showing
 import ../store
 import ../words { and_late, bill_date, dollars, kind_name }
 
@@ -35,9 +37,9 @@ fn row_for(installment: Installment) -> CostRow {
     work: cost.work,
     invoice: cost.invoice,
     date: cost.date,
-    stretch: store.stretch_name(cost.stretch),
+    stretch: stretch_name(cost.stretch),
     kind: kind_name(cost.kind),
-    paid_by: cost.paid_by.map(id => store.hauler_name(id)) else store.details.owner,
+    paid_by: cost.paid_by.map(id => hauler_name(id)) else store.details.owner,
     amount: installment.amount(),
     is_late: installment.billed_in() > installment.period.number,
   }
@@ -45,8 +47,8 @@ fn row_for(installment: Installment) -> CostRow {
 
 pub view CostsScreen() {
   live installments = store.book.records.costs
-    .filter(it => it.falls_in(store.period))
-    .map(cost => Installment { cost, period: store.period })
+    .filter(it => it.falls_in(showing.period))
+    .map(cost => Installment { cost, period: showing.period })
   live rows = @installments.map(it => row_for(it))
   live columns = [
     column("work", "Work", cell_class: "wrap", also_shows: ["invoice"]),
@@ -59,8 +61,8 @@ pub view CostsScreen() {
     data_table.actions_column("Edit"),
   ]
   live table = data_table.table(@rows, row => "{row.id}", @columns, default_sort: "date")
-  live total = dollars(store.settlement.whole_tally().cost)
-  live count = store.settlement.splits.size.with_noun("bill", "bills")
+  live total = dollars(showing.settlement.whole_tally().cost)
+  live count = showing.settlement.splits.size.with_noun("bill", "bills")
   live late = and_late(@rows.count(row => row.is_late))
 
   <Heading title="Costs" subtitle="{@count}, for {@total} in all{@late}">
@@ -69,7 +71,7 @@ pub view CostsScreen() {
     </button>
   </Heading>
   <section class="panel">
-    <DataTable table={@table} label="Costs" empty="No costs are dated in {store.period.title()}.">
+    <DataTable table={@table} label="Costs" empty="No costs are dated in {showing.period.title()}.">
       view cell(row, field) {
         entry = @installments.first_where(it => it.cost.id == row.id)
         match field {
@@ -80,7 +82,7 @@ pub view CostsScreen() {
             if row.is_late { <LateBadge/> }
             if entry is some(it) { <InstallmentNote installment={it}/> }
           </span>
-          "date" => "{bill_date(row.date, store.period)}"
+          "date" => "{bill_date(row.date, showing.period)}"
           "amount" => "{dollars(row.amount)}"
           "split" => if split_of(row.id) is some(split) {
             <ShareBar
@@ -100,7 +102,7 @@ pub view CostsScreen() {
 }
 
 fn split_of(id: CostId) -> Split? {
-  store.settlement.splits.first_where(it => it.installment.cost.id == id)
+  showing.settlement.splits.first_where(it => it.installment.cost.id == id)
 }
 
 view EditButton(cost: Cost) {

@@ -12,6 +12,8 @@ import ../parts/late_badge { LateBadge }
 import ../rules/changes { Change }
 import ../rules/records { Load, LoadId, Tonnes }
 import ../rules/settlement { timber_of }
+import ../state/names { hauler_name, site_name }
+import ../state/showing
 import ../store
 import ../words { and_late, load_count, load_name, scale_weight, short_date, tonnes }
 
@@ -34,9 +36,9 @@ fn row_for(load: Load) -> LoadRow {
     id: load.id,
     date: load.date,
     ticket: load.ticket,
-    hauler: store.hauler_name(load.hauler),
+    hauler: hauler_name(load.hauler),
     color: store.haulers.find_where(it => it.id == load.hauler) else 0,
-    site: store.site_name(load.start),
+    site: site_name(load.start),
     timber: load.timber,
     gross: load.gross,
     is_late: load.late_after is not none,
@@ -44,9 +46,9 @@ fn row_for(load: Load) -> LoadRow {
 }
 
 pub view LoadsScreen() {
-  live loads = store.settlement.loads()
+  live loads = showing.settlement.loads()
   live rows =
-    store.book.records.loads.filter(it => store.period.has(it.date)).map(load => row_for(load))
+    store.book.records.loads.filter(it => showing.period.has(it.date)).map(load => row_for(load))
   live late = and_late(@rows.count(row => row.is_late))
   live columns = [
     column("date", "Date"),
@@ -80,7 +82,7 @@ pub view LoadsScreen() {
     </button>
   </Heading>
   <section class="panel">
-    <DataTable table={@table} label="Loads" empty="No loads are dated in {store.period.title()}.">
+    <DataTable table={@table} label="Loads" empty="No loads are dated in {showing.period.title()}.">
       view cell(row, field) { <Cell row={row} field={field}/> }
       view buttons() {
         if @table.selected.size > 0 {

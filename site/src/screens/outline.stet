@@ -8,6 +8,8 @@ import ../forms/move_form { shown_since }
 import ../parts/share_bar { ShareBar }
 import ../rules/changes { Change }
 import ../rules/road { Stretch, StretchId }
+import ../state/names { stretch_name }
+import ../state/showing
 import ../store
 import ../words { dollars }
 
@@ -34,10 +36,10 @@ fn move_stretch(move: movable.Move) {
   id = stretch_id(move.id)
   (parent, before) = (move.parent.map(it => stretch_id(it)), move.before.map(it => stretch_id(it)))
   change = Change.move_stretch(id, parent, before, shown_since(id))
-  (seen, has_new_parent) = (copy store.book, store.road.find(id)?.parent != parent)
+  (seen, has_new_parent) = (copy store.book, showing.road.find(id)?.parent != parent)
   store.catch_up()
   if has_new_parent and is_in_use() { return editor.open(:move(id, parent, before)) }
-  editor.make_at_once(change, seen, "Moved {store.stretch_name(id)}.")
+  editor.make_at_once(change, seen, "Moved {stretch_name(id)}.")
 }
 
 pub view Outline(selected: StretchId, on.select: StretchId) {
@@ -45,8 +47,11 @@ pub view Outline(selected: StretchId, on.select: StretchId) {
   // only told of a stretch that was picked here.
   var picked: StretchId? = none
 
-  live content =
-    trees.from_records(store.road.stretches, it => item_for(it), it => it.parent.map(id => "{id}"))
+  live content = trees.from_records(
+    showing.road.stretches,
+    it => item_for(it),
+    it => it.parent.map(id => "{id}"),
+  )
   live tree = tree_view.tree(
     @content,
     selected: if @picked == selected { "{selected}" } else { none },
@@ -76,7 +81,7 @@ pub view Outline(selected: StretchId, on.select: StretchId) {
 }
 
 view Line(row: tree_view.Row, is_selected: Bool) {
-  live tally = store.settlement.tally_on(stretch_id(row.id))
+  live tally = showing.settlement.tally_on(stretch_id(row.id))
 
   <span class="line" class.selected={is_selected}>
     <span class="name">

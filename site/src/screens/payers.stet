@@ -3,12 +3,13 @@ import icons { Icon }
 import ../forms/editor
 import ../parts/colors { color_class }
 import ../rules/settlement { timber_of }
+import ../state/showing
 import ../store
 import ../words { dollars, load_count, tonnes }
 
 pub view Payers() {
-  live tally = store.settlement.whole_tally()
-  live loads = store.settlement.loads()
+  live tally = showing.settlement.whole_tally()
+  live loads = showing.settlement.loads()
 
   <ul class="payers" aria-label="Who pays">
     for position, hauler in store.haulers {

@@ -3,6 +3,7 @@ import icons { Icon }
 import ../forms/editor
 import ../map/road_map { RoadMap }
 import ../parts/heading { Heading }
+import ../state/showing
 import ../store
 import ../words { dollars, load_count }
 import ./outline { Outline }
@@ -10,8 +11,8 @@ import ./payers { Payers }
 import ./stretch_panel { StretchPanel }
 
 pub view RoadScreen() {
-  live total = dollars(store.settlement.whole_tally().cost)
-  live loads = load_count(store.settlement.loads().size)
+  live total = dollars(showing.settlement.whole_tally().cost)
+  live loads = load_count(showing.settlement.loads().size)
 
   <Heading
     title={store.details.title}
@@ -20,15 +21,15 @@ pub view RoadScreen() {
     <button on.click={editor.add_hauler()}><Icon name={icons.truck}/>"Add a hauler"</button>
   </Heading>
   <Payers/>
-  if store.selected is some(stretch) {
+  if showing.selected is some(stretch) {
     <div class="road">
       <div class="overview">
         <RoadMap
-          settlement={store.settlement}
+          settlement={showing.settlement}
           selected={stretch.id}
-          on.select={store.select(value)}
+          on.select={showing.select(value)}
         />
-        <Outline selected={stretch.id} on.select={store.select(value)}/>
+        <Outline selected={stretch.id} on.select={showing.select(value)}/>
       </div>
       <StretchPanel stretch={stretch}/>
     </div>

@@ -5,6 +5,8 @@ import ../parts/colors { Swatch }
 import ../parts/heading { Heading }
 import ../rules/account { accounts }
 import ../rules/records { HaulerId }
+import ../state/names { hauler_name }
+import ../state/showing
 import ../statements/close_button { CloseButton }
 import ../statements/hauler_sheet { HaulerSheet }
 import ../statements/owner_sheet { OwnerSheet }
@@ -17,7 +19,7 @@ type Choice = hauler(HaulerId) | owner | everyone
 var chosen: Choice? = none
 
 pub view StatementsScreen() {
-  live all = accounts(store.ledger, store.settlement)
+  live all = accounts(store.ledger, showing.settlement)
   live choices = store.haulers.map(it => Choice.hauler(it.id)) + [Choice.owner, Choice.everyone]
   live shown = @choices.first_where(it => @chosen == it) else @choices[0]
 
@@ -42,7 +44,7 @@ pub view StatementsScreen() {
           :hauler(id) => for position, it in @all
               if it.statement.hauler == id
               key it.statement.hauler {
-            <span><Swatch position={position}/>{store.hauler_name(id)}</span>
+            <span><Swatch position={position}/>{hauler_name(id)}</span>
             <span class="figure">{dollars(it.to_pay())}</span>
           }
           :owner => <span><span class="swatch owner"></span>"Owner's summary"</span>

@@ -9,15 +9,17 @@ import ../rules/network { Move }
 import ../rules/road { Stretch, StretchId }
 import ../rules/settlement { timber_of }
 import ../rules/sharing { Split }
+import ../state/names { hauler_name, junction_name }
+import ../state/showing
 import ../store
 import ../words { basis, bill_date, dollars, kind_name, load_count, tonnes, why_unshared }
 
 pub view StretchPanel(stretch: Stretch) {
-  live loads = store.settlement.loads_over(stretch.id)
+  live loads = showing.settlement.loads_over(stretch.id)
   live splits =
-    store.settlement.splits_on(stretch.id).sorted_by(it => it.installment.cost.date.day_number())
+    showing.settlement.splits_on(stretch.id).sorted_by(it => it.installment.cost.date.day_number())
   live traffic = if @loads.is_empty() {
-    "No loads crossed it in {store.period.title()}."
+    "No loads crossed it in {showing.period.title()}."
   } else {
     "{load_count(@loads.size)} crossed it, with {tonnes(timber_of(@loads))} of timber."
   }
@@ -40,7 +42,7 @@ pub view StretchPanel(stretch: Stretch) {
     } else {
       <p class="total">
         <span>"Cost of the stretch"</span>
-        <span class="figure">{dollars(store.settlement.tally_on(stretch.id).cost)}</span>
+        <span class="figure">{dollars(showing.settlement.tally_on(stretch.id).cost)}</span>
       </p>
     }
     <button class="add" on.click={editor.add_cost(place: stretch.id)}>
@@ -65,12 +67,12 @@ view Moves(id: StretchId) {
     <h3>"Moves"</h3>
     <ul>
       <li>
-        "At first it branched from {store.junction_name(store.book.records.road.find(id)?.parent)}."
+        "At first it branched from {junction_name(store.book.records.road.find(id)?.parent)}."
       </li>
       for move in @moves key move.date.day_number() {
         day = locale.date(move.date)
         <li>
-          "From {day}, it branches from {store.junction_name(move.parent)}."
+          "From {day}, it branches from {junction_name(move.parent)}."
           <button
             class="ghost icon small"
             aria-label="Delete the move of {day}"
@@ -94,8 +96,8 @@ view Bill(split: Split) {
       </button> <span class="figure">{dollars(split.amount)}</span>
     </h3>
     <p class="facts">
-      "{kind_name(cost.kind)} · {bill_date(cost.date, store.period)}"
-      if cost.paid_by is some(payer) { " · paid by {store.hauler_name(payer)}" }
+      "{kind_name(cost.kind)} · {bill_date(cost.date, showing.period)}"
+      if cost.paid_by is some(payer) { " · paid by {hauler_name(payer)}" }
       <InstallmentNote installment={split.installment}/>
     </p>
     <ShareBar
@@ -107,7 +109,7 @@ view Bill(split: Split) {
         <li>
           <span>
             <Swatch position={position}/>
-            "{store.hauler_name(share.hauler)} "
+            "{hauler_name(share.hauler)} "
             <small>{basis(cost.kind, share.weight, split.total_weight())}</small>
           </span>
           <span class="figure">{dollars(share.amount)}</span>

@@ -4,7 +4,7 @@ import ../map/road_map { RoadMap }
 import ../parts/heading { Heading }
 import ../rules/comparison { compare }
 import ../rules/what_if { imagine }
-import ../store
+import ../state/showing
 import ../what_if/plan { Controls }
 import ../what_if/shifts { Shifts }
 import ../words { dollars }
@@ -18,7 +18,7 @@ pub view WhatIfScreen() {
       <Icon name={icons.rotate_ccw}/>"Reset"
     </button>
   </Heading>
-  if store.road.stretches.is_empty() {
+  if showing.road.stretches.is_empty() {
     <p class="panel empty">"There's no road to try yet. Add its stretches under Road."</p>
   } else {
     <div class="what-if"><Controls/><Outcome/></div>
@@ -26,8 +26,8 @@ pub view WhatIfScreen() {
 }
 
 view Outcome() {
-  live imagined = imagine(store.settlement, plan.scenario)
-  live shifts = compare(store.settlement, @imagined)
+  live imagined = imagine(showing.settlement, plan.scenario)
+  live shifts = compare(showing.settlement, @imagined)
   live before = @shifts.sum(it => it.before)
   live after = @shifts.sum(it => it.after)
 

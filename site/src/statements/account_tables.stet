@@ -3,7 +3,7 @@ import locale
 import ../parts/installment_note { InstallmentNote }
 import ../rules/account { Account }
 import ../rules/records { Installment, Load, Money, Payment }
-import ../store
+import ../state/names { site_name, stretch_name }
 import ../words { basis, direction_name, dollars, scale_weight }
 
 pub view Summary(account: Account) {
@@ -79,7 +79,7 @@ pub view AdjustedBill(installment: Installment) {
   (cost, period) = (installment.cost, installment.period)
 
   <td>
-    "{cost.work} " <small>"{store.stretch_name(cost.stretch)}, {period.title()}"</small>
+    "{cost.work} " <small>"{stretch_name(cost.stretch)}, {period.title()}"</small>
     <InstallmentNote installment={installment}/>
   </td>
 }
@@ -147,7 +147,7 @@ pub view LateLoads(loads: [Load]) {
         <tr>
           <td>{locale.date(load.date)}</td>
           <td>{load.ticket}</td>
-          <td>{store.site_name(load.start)}</td>
+          <td>{site_name(load.start)}</td>
           <td class="figure">{scale_weight(load.timber)}</td>
           <td class="figure optional">{scale_weight(load.gross)}</td>
         </tr>

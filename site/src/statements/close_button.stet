@@ -7,11 +7,13 @@ import ../forms/refusals { explain }
 import ../rules/changes { Change }
 import ../rules/closing { after_reopening }
 import ../rules/meanwhile { Refusal }
+import ../state/calendar
+import ../state/showing
 import ../store
 
 pub view CloseButton() {
-  <button on.click={if store.is_closed { reopen() } else { close() }}>
-    if store.is_closed {
+  <button on.click={if showing.is_closed { reopen() } else { close() }}>
+    if showing.is_closed {
       <Icon name={icons.lock_open}/>"Reopen the period"
     } else {
       <Icon name={icons.lock}/>"Close the period"
@@ -20,15 +22,15 @@ pub view CloseButton() {
 }
 
 fn close() {
-  news = "Closed {store.period.title()} and all before it."
-  change = Change.close_period(store.period.last_day(), store.local_date())
+  news = "Closed {showing.period.title()} and all before it."
+  change = Change.close_period(showing.period.last_day(), calendar.local_date())
   editor.make_at_once(change, store.book, news)
 }
 
 action reopen() {
   skip if running
 
-  (period, seen) = (copy store.period, copy store.book)
+  (period, seen) = (copy showing.period, copy store.book)
   change = Change.reopen_period(period.last_day())
   closed_through = after_reopening(seen.records, period.last_day()) catch problem {
     return toasts.show(explain(Refusal.problem(problem), change), kind: :error)

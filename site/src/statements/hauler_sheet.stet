@@ -4,6 +4,8 @@ import ../parts/installment_note { InstallmentNote }
 import ../rules/account { Account }
 import ../rules/records { Money }
 import ../rules/statement { Charge, Statement }
+import ../state/names { hauler_name, stretch_name }
+import ../state/showing
 import ../store
 import ../words { basis, bill_date, dollars, kind_name, short_date }
 import ./account_tables { Adjustments, BalanceDue, LateLoads, Payments, Summary }
@@ -15,7 +17,7 @@ pub view HaulerSheet(account: Account, position: Size) {
   statement = account.statement
 
   <article class="sheet {color_class(position)}">
-    <Letterhead kind="Statement" title={store.hauler_name(statement.hauler)} issue={account.issue}>
+    <Letterhead kind="Statement" title={hauler_name(statement.hauler)} issue={account.issue}>
       <small>{verdict(account.to_pay())}</small>
       <strong>{dollars(account.to_pay().abs())}</strong>
     </Letterhead>
@@ -64,7 +66,8 @@ fn verdict(due: Money) -> Text {
 fn in_road_order(charges: [Charge]) -> List<Charge> {
   charges.sorted_by(
     it => (
-      store.road.stretches.find_where(stretch => stretch.id == it.installment.cost.stretch) else 0,
+      showing.road.stretches.find_where(stretch => stretch.id == it.installment.cost.stretch)
+        else 0,
       it.installment.cost.date.day_number(),
     )
   )
@@ -90,10 +93,10 @@ view Charges(statement: Statement) {
       for charge in in_road_order(statement.charges) key charge.installment.cost.id {
         cost = charge.installment.cost
         <tr>
-          <td>{store.stretch_name(cost.stretch)}</td>
+          <td>{stretch_name(cost.stretch)}</td>
           <td>
             "{cost.work} "
-            <small>"{kind_name(cost.kind)}, {bill_date(cost.date, store.period)}"</small>
+            <small>"{kind_name(cost.kind)}, {bill_date(cost.date, showing.period)}"</small>
             <InstallmentNote installment={charge.installment}/>
           </td>
           <td>{basis(cost.kind, charge.weight, charge.total_weight)}</td>
@@ -120,7 +123,7 @@ view Credits(statement: Statement) {
     <tbody>
       for cost in statement.credits.sorted_by(it => it.date.day_number()) {
         <tr>
-          <td>{store.stretch_name(cost.stretch)}</td>
+          <td>{stretch_name(cost.stretch)}</td>
           <td>
             "{cost.work} " <small>{short_date(cost.date)}</small>
             if cost.spread_over > 1 { " " <small>"All {cost.spread_over} installments"</small> }

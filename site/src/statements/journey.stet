@@ -4,6 +4,7 @@ import widgets/dialog
 import ../parts/installment_note { InstallmentNote }
 import ../rules/statement { Statement }
 import ../rules/trips { Trip }
+import ../state/names { site_name }
 import ../store
 import ../words { dollars, tonnes }
 
@@ -17,7 +18,7 @@ pub view Journey(statement: Statement, trip: Trip, on.close) {
       "{locale.date(load.date)} · {tonnes(load.timber)} of timber · {tonnes(load.gross)} with the truck"
     </p>
     <ol class="journey">
-      <li class="stop"><strong>{store.site_name(load.start)}</strong></li>
+      <li class="stop"><strong>{site_name(load.start)}</strong></li>
       for stretch in store.book.records.road.on(load.date).route(load.start) {
         <li>
           <p>

@@ -5,6 +5,8 @@ import ../rules/account { Account }
 import ../rules/ledger { Part }
 import ../rules/records { Money }
 import ../rules/statement { paid_by_owner }
+import ../state/names { hauler_name, stretch_name }
+import ../state/showing
 import ../store
 import ../words { bill_date, dollars, why_unshared }
 import ./account_tables { AdjustedBill }
@@ -16,12 +18,12 @@ const ahead_label = "Less what's for later installments"
 
 pub view OwnerSheet(accounts: [Account]) {
   live statements = accounts.map(it => it.statement)
-  live tally = store.settlement.whole_tally()
-  live paid = paid_by_owner(store.settlement)
-  live ahead = store.settlement.splits.sum(it => it.installment.credited_ahead())
+  live tally = showing.settlement.whole_tally()
+  live paid = paid_by_owner(showing.settlement)
+  live ahead = showing.settlement.splits.sum(it => it.installment.credited_ahead())
   live to_collect = accounts.sum(it => it.due())
   live unshared =
-    store.settlement.splits.filter(it => it.left_to_owner > 0).map(it => it.installment)
+    showing.settlement.splits.filter(it => it.left_to_owner > 0).map(it => it.installment)
 
   <article class="sheet owner">
     <Letterhead kind="Owner's summary" title={store.details.owner}>
@@ -44,7 +46,7 @@ pub view OwnerSheet(accounts: [Account]) {
       <tbody>
         for position, it in @statements key it.hauler {
           <tr>
-            <td><Swatch position={position}/>{store.hauler_name(it.hauler)}</td>
+            <td><Swatch position={position}/>{hauler_name(it.hauler)}</td>
             <Figures share={it.charged} paid={it.credited}/>
           </tr>
         }
@@ -76,9 +78,9 @@ pub view OwnerSheet(accounts: [Account]) {
           for it in @unshared key it.cost.id {
             cost = it.cost
             <tr>
-              <td>{store.stretch_name(cost.stretch)}</td>
+              <td>{stretch_name(cost.stretch)}</td>
               <td>
-                "{cost.work} " <small>{bill_date(cost.date, store.period)}</small>
+                "{cost.work} " <small>{bill_date(cost.date, showing.period)}</small>
                 <InstallmentNote installment={it}/>
               </td>
               <td>{why_unshared(cost.kind)}</td>
@@ -109,7 +111,7 @@ view Balances(accounts: [Account]) {
       for position, it in accounts key it.statement.hauler {
         <tr>
           <td>
-            <Swatch position={position}/>"{store.hauler_name(it.statement.hauler)} "
+            <Swatch position={position}/>"{hauler_name(it.statement.hauler)} "
             if it.issue is some(issue) { <small>"Statement {issue.number}"</small> }
           </td>
           for at, amount in [it.brought_forward(), -it.paid(), it.statement.balance, it.adjusted()]
@@ -128,11 +130,11 @@ data Adjustment { payer: Text, part: Part }
 // Each bill's are together, with the haulers' in order and then the owner's.
 fn everyones(accounts: [Account]) -> List<Adjustment> {
   haulers = accounts.flat_map(it => it.adjustments.map(part => Adjustment {
-    payer: store.hauler_name(it.statement.hauler),
+    payer: hauler_name(it.statement.hauler),
     part,
   }))
 
-  owners = store.ledger.adjustments(store.period.number, none)
+  owners = store.ledger.adjustments(showing.period.number, none)
     .map(part => Adjustment { payer: store.details.owner, part })
   (haulers + owners).sorted_by(
     it => (

@@ -1,6 +1,8 @@
 // The part of a statement that has every route that the hauler's loads took.
 import ../rules/records { HaulerId }
 import ../rules/routes { Run, runs_of }
+import ../state/names { site_name, stretch_name }
+import ../state/showing
 import ../store
 import ../words { short_date }
 
@@ -10,7 +12,7 @@ fn dates_of(run: Run) -> Text {
 }
 
 pub view RoutesTable(hauler: HaulerId) {
-  live runs = runs_of(store.settlement, hauler).sorted_by(run => store.site_name(run.start))
+  live runs = runs_of(showing.settlement, hauler).sorted_by(run => site_name(run.start))
 
   if @runs.is_empty() { return }
 
@@ -25,10 +27,10 @@ pub view RoutesTable(hauler: HaulerId) {
       for at, run in @runs key at {
         <tr>
           <td>
-            "{store.site_name(run.start)} "
+            "{site_name(run.start)} "
             if @runs.count(other => other.start == run.start) > 1 { <small>{dates_of(run)}</small> }
           </td>
-          <td>{run.route.map(id => store.stretch_name(id)).join(" → ")}</td>
+          <td>{run.route.map(id => stretch_name(id)).join(" → ")}</td>
           <td class="figure">{run.count}</td>
         </tr>
       }

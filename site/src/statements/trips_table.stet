@@ -3,13 +3,14 @@ import ../rules/records { Kind, LoadId }
 import ../rules/settlement { timber_of }
 import ../rules/statement { Statement }
 import ../rules/trips { Trip, trips }
-import ../store
+import ../state/names { site_name }
+import ../state/showing
 import ../words { dollars, load_name, scale_weight, short_date }
 import ./journey { Journey }
 
 pub view TripsTable(statement: Statement) {
   var followed: LoadId? = none
-  live all = trips(store.settlement, statement).sorted_by(trip => trip.load.date.day_number())
+  live all = trips(showing.settlement, statement).sorted_by(trip => trip.load.date.day_number())
 
   if @all.is_empty() { return }
 
@@ -42,7 +43,7 @@ pub view TripsTable(statement: Statement) {
             </button>
           </td>
           <td class="optional">{load.ticket}</td>
-          <td>{store.site_name(load.start)}</td>
+          <td>{site_name(load.start)}</td>
           <td class="figure">{scale_weight(load.timber)}</td>
           <td class="figure optional">{scale_weight(load.gross)}</td>
           <Amounts statement={statement} trips={[trip]}/>

@@ -3,6 +3,7 @@ import ../parts/colors { Swatch }
 import ../rules/records { Amount, HaulerId, Tonnes }
 import ../rules/road { StretchId }
 import ../rules/what_if { Opening, Scenario }
+import ../state/showing
 import ../store
 import ../words { load_count }
 
@@ -24,8 +25,8 @@ live staying = store.haulers.filter(it => not @gone.has(it.id))
 
 // What was chosen may since have been deleted. The junction is then the one that's farthest out,
 // and the hauler is a newcomer.
-live junction = (store.road.stretches.first_where(it => @chosen_junction == it.id)
-  else store.road.stretches.max_by(it => store.road.route(it.id).size))?.id
+live junction = (showing.road.stretches.first_where(it => @chosen_junction == it.id)
+  else showing.road.stretches.max_by(it => showing.road.route(it.id).size))?.id
 
 live hauler = @staying.first_where(it => @chosen_hauler == it.id)?.id
 
@@ -98,7 +99,7 @@ view OpeningFields() {
     <label>
       "On a spur beyond"
       <select value={@junction} on.change={@chosen_junction = value}>
-        for it in store.road.stretches { <option value="{it.id}">{it.name}</option> }
+        for it in showing.road.stretches { <option value="{it.id}">{it.name}</option> }
       </select>
     </label>
     <label>
