@@ -13,6 +13,7 @@ import ./screens/loads_screen { LoadsScreen }
 import ./screens/road_screen { RoadScreen }
 import ./screens/statements_screen { StatementsScreen }
 import ./screens/what_if_screen { WhatIfScreen }
+import ./state/history
 import ./statements/printer { BrowserPrinter, Printer }
 import ./store
 
@@ -80,8 +81,8 @@ view UndoButtons() {
     class="ghost icon"
     aria-label="Undo the last change"
     data-tip="Undo"
-    disabled={not store.can_undo}
-    on.click={store.undo_change()}
+    disabled={not history.can_undo}
+    on.click={history.undo_change()}
   >
     <Icon name={icons.undo_2}/>
   </button>
@@ -89,8 +90,8 @@ view UndoButtons() {
     class="ghost icon"
     aria-label="Redo"
     data-tip="Redo"
-    disabled={not store.can_redo}
-    on.click={store.redo_change()}
+    disabled={not history.can_redo}
+    on.click={history.redo_change()}
   >
     <Icon name={icons.redo_2}/>
   </button>

@@ -7,6 +7,7 @@ import ../rules/period { Period }
 import ../rules/records { Cost, Payment }
 import ../rules/repeats { bills_to_query, payments_to_query }
 import ../state/names { hauler_name, stretch_name }
+import ../state/saving
 import ../store
 import ../words { dollars, load_count }
 import ./editor
@@ -18,7 +19,7 @@ data Question { title: Text, detail: Text, accept: Text }
 pub fn confirmed(entered: Change) -> Change? {
   var answered = List<Question>()
   loop {
-    store.catch_up()
+    saving.catch_up()
     change = marked(store.book.records, entered)
     questions = [about_repeats(change), about_lateness(change)].filter_map(it => it)
     question = questions.first_where(it => not answered.has(it)) else return change

@@ -7,6 +7,7 @@ import widgets/menus { Menu, MenuItem }
 import ../example { example_book }
 import ../forms/editor
 import ../rules/book { Book }
+import ../state/unreadable
 import ../store
 
 pub view BookMenu() {
@@ -23,10 +24,10 @@ pub view BookMenu() {
       <Icon name={icons.file_plus}/>"Start a new road"
     </MenuItem>
     <MenuItem on.click={show_example()}><Icon name={icons.trees}/>"Load the example"</MenuItem>
-    for at, text in store.unreadable_texts key at {
+    for at, text in unreadable.texts key at {
       <MenuItem class="unreadable" on.click={download_unreadable(text)}>
         <Icon name={icons.file_x}/>
-        if store.unreadable_texts.size == 1 {
+        if unreadable.texts.size == 1 {
           "Download the unreadable road"
         } else {
           "Download unreadable road {at + 1}"

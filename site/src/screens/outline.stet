@@ -9,6 +9,7 @@ import ../parts/share_bar { ShareBar }
 import ../rules/changes { Change }
 import ../rules/road { Stretch, StretchId }
 import ../state/names { stretch_name }
+import ../state/saving
 import ../state/showing
 import ../store
 import ../words { dollars }
@@ -37,7 +38,7 @@ fn move_stretch(move: movable.Move) {
   (parent, before) = (move.parent.map(it => stretch_id(it)), move.before.map(it => stretch_id(it)))
   change = Change.move_stretch(id, parent, before, shown_since(id))
   (seen, has_new_parent) = (copy store.book, showing.road.find(id)?.parent != parent)
-  store.catch_up()
+  saving.catch_up()
   if has_new_parent and is_in_use() { return editor.open(:move(id, parent, before)) }
   editor.make_at_once(change, seen, "Moved {stretch_name(id)}.")
 }
