@@ -80,11 +80,15 @@ pub fn commit(change: Change, news: Str? = none) {
   close()
 }
 
-// Makes a change that has no form, and either reports it or says why it was refused.
-pub fn make_at_once(change: Change, before: Book, news: Str) {
+// Makes a change that has no form, and either reports it or says why it was refused. Returns
+// whether it was made.
+pub fn make_at_once(change: Change, before: Book, news: Str) -> ignorable Bool {
   store.make(change, before, news: news) catch refusal {
     toasts.show(explain(refusal, change), kind: :error)
+    return false
   }
+
+  true
 }
 
 // Fails as `commit` would, but changes nothing.

@@ -3,13 +3,10 @@ import fields
 import icons { Icon }
 import time { Date }
 import extra/data_table { DataTable, column }
-import widgets/toasts
 import ../forms/editor
-import ../forms/refusals { explain }
 import ../parts/colors { Swatch }
 import ../parts/heading { Heading }
 import ../parts/late_badge { LateBadge }
-import ../rules/changes { Change }
 import ../rules/records { Load, LoadId, Tonnes }
 import ../rules/settlement { timber_of }
 import ../state/names { hauler_name, site_name }
@@ -64,12 +61,8 @@ pub view LoadsScreen() {
 
   fn delete_selected() {
     ids = @table.selected_rows().map(row => row.id)
-    change = Change.remove_loads(ids)
-    store.make(change, store.book, news: "Deleted {load_count(ids.size)}.") catch refusal {
-      return toasts.show(explain(refusal, change), kind: :error)
-    }
-
-    @table.clear_selection()
+    news = "Deleted {load_count(ids.size)}."
+    if editor.make_at_once(:remove_loads(ids), store.book, news) { @table.clear_selection() }
   }
 
   <Heading
