@@ -13,7 +13,7 @@ import ./sharing { counted_loads, counts_toward, split }
 import ./spreading {
   installments_add_up, installments_are_the_books, one_in_a_period, sum_by_bills,
 }
-import ./statement { statement_for }
+import ./statement { credit_cents, statement_for }
 
 // A statement's lines take the balance from the last period's to this one's, which is what the next
 // statement brings forward.
@@ -180,6 +180,11 @@ proof fn own_bills_add_up(book: Book, period: Period, position: Size) {
     it.installment == Installment { cost: own[at], period }
       and it.shares[position].amount.units
         == share_by(book, Installment { cost: own[at], period }, period.number, position)
+  }
+
+  prove every at, it in splits {
+    credit_cents(it, hauler)
+      == credit_by(book, Installment { cost: own[at], period }, period.number, position)
   }
 
   prove statement_for(settle(known, period), position).charged.units

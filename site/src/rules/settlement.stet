@@ -122,6 +122,17 @@ pub fn Settlement.tally_on(self, stretch: StretchId) -> Tally {
   // An unused stretch is left to the owner.
   claim if @loads_over(stretch).is_empty() { result.left_to_owner == result.cost }
 
+  // A share of one of the stretch's bills needs a load that crossed it.
+  prove every it in own {
+    every at, share in it.shares {
+      share.amount == 0 or any load in @book.records.loads {
+        load.hauler == @book.records.haulers[at].id
+          and @period.has(load.date)
+          and @book.records.road.is_crossed(stretch, load)
+      }
+    }
+  }
+
   tally(@splits_on(stretch), @book.records.haulers.size)
 }
 

@@ -159,7 +159,7 @@ fn credits_for(settlement: Settlement, hauler: HaulerId) -> List<Cost> {
 }
 
 // What an installment adds to a hauler's credits.
-spec fn credit_cents(it: Split, hauler: HaulerId) -> Int {
+pub spec fn credit_cents(it: Split, hauler: HaulerId) -> Int {
   if it.installment.credited_to() == hauler { it.installment.cost.amount.units } else { 0 }
 }
 
