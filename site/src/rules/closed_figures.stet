@@ -85,9 +85,6 @@ proof fn entries_are_kept(book: Book, after: Book, number: Int) {
 proof fn list_is_kept<T: Billed>(records: Records, was: [T], now: [T], number: Int) {
   require number < records.first_open() and keeps_all(records, was, now)
   claim are_same_by(was, now, records.details.cycle, number)
-
-  (cycle, open) = (records.details.cycle, records.first_open())
-  same_within(was, now, it => it.billed_in(cycle) < open, it => it.billed_in(cycle) <= number)
 }
 
 // Lists that are the same up to a period have the same first item of any sort in that period.

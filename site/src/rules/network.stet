@@ -119,8 +119,6 @@ pub proof fn every_day_has_a_road(network: Network, day: Date) {
     prove first_cut_off(network.stretches, network.moves) is none
     prove network.moves.map(move => move.date).has(latest.date)
     prove road_after(network.stretches, made_by(network.moves, latest.date)) is not none
-  } else {
-    prove made_by(network.moves, day) == []
   }
 }
 

@@ -122,6 +122,12 @@ pub fn Settlement.tally_on(self, stretch: StretchId) -> Tally {
   // An unused stretch is left to the owner.
   claim if @loads_over(stretch).is_empty() { result.left_to_owner == result.cost }
 
+  // The splits are the bills that fall in the period, and any other has nothing there.
+  prove own.sum(it => it.amount.units)
+    == @book.records.costs
+      .filter(cost => cost.falls_in(@period))
+      .sum(cost => if cost.stretch == stretch { cost.amount_in(@period).units } else { 0 })
+
   // A share of one of the stretch's bills needs a load that crossed it.
   prove every it in own {
     every at, share in it.shares {

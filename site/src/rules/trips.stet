@@ -148,6 +148,5 @@ fn divide_among_loads(book: Book, charge: Charge, loads: [Load]) -> List<Money> 
   })
 
   prove every at, load in loads { weights[at] == load_weight(book, charge.installment, load) }
-  prove weights.sum() == loads.sum(load => load_weight(book, charge.installment, load))
   charge.amount.split_by_weights(weights) else panic("a hauler is only charged for their loads")
 }
