@@ -12,7 +12,11 @@ pub data Move { stretch: StretchId, date: Date, parent: StretchId? = none }
 pub Move is Json
 
 pub Move is Billed {
-  fn billed_in(self, cycle: Cycle) -> Int { cycle.number_of(@date) }
+  fn billed_in(self, cycle: Cycle) -> Int {
+    claim result == Period.around(@date, cycle).number
+
+    cycle.number_of(@date)
+  }
 }
 
 pub fn Move.is_of(self, stretch: StretchId, date: Date) -> Bool {

@@ -165,7 +165,11 @@ pub data Issue { number: Int, hauler: HaulerId, period_end: Date, issued: Date, 
 pub Issue is Json
 
 pub Issue is Billed {
-  fn billed_in(self, cycle: Cycle) -> Int { cycle.number_of(@period_end) }
+  fn billed_in(self, cycle: Cycle) -> Int {
+    claim result == Period.around(@period_end, cycle).number
+
+    cycle.number_of(@period_end)
+  }
 }
 
 // Everyone's payments and refunds that were dated after a period, as they were when it was closed.
@@ -174,7 +178,11 @@ pub data LaterList { period_end: Date, payments: List<Payment> }
 pub LaterList is Json
 
 pub LaterList is Billed {
-  fn billed_in(self, cycle: Cycle) -> Int { cycle.number_of(@period_end) }
+  fn billed_in(self, cycle: Cycle) -> Int {
+    claim result == Period.around(@period_end, cycle).number
+
+    cycle.number_of(@period_end)
+  }
 }
 
 pub type DaysToPay = Int where 0 <= it <= 120, "Enter a number of days from 0 to 120."
