@@ -152,13 +152,19 @@ pub proof fn a_closed_statement_keeps_its_later_payments(
   require are_both_closed(book, after, period)
   claim listed_later(after.records, period, hauler) == listed_later(book.records, period, hauler)
 
+  (was, now) = (book.records, after.records)
   both_have_same_entries(book, after, period, period.number)
   first_is_kept(
-    book.records.later_lists,
-    after.records.later_lists,
+    was.later_lists,
+    now.later_lists,
     period,
     it => it.billed_in(period.cycle) == period.number,
   )
+
+  // It's no draft in either book, so both read the list that was kept.
+  prove period.number < was.first_open() and period.number < now.first_open()
+  prove now.later_lists.first_where(it => it.billed_in(period.cycle) == period.number)
+    == was.later_lists.first_where(it => it.billed_in(period.cycle) == period.number)
 }
 
 pub proof fn a_closed_statement_keeps_its_payments_and_late_loads(
